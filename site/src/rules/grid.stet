@@ -1,0 +1,44 @@
+// The plain is a rectangle of square cells, which are numbered in rows from the top left.
+
+pub const width = 128
+pub const height = 80
+pub const cell_count = width * height
+
+pub type Cell = Int where 0 <= it < cell_count
+
+pub fn column(cell: Cell) -> Int { cell % width }
+
+pub fn row(cell: Cell) -> Int { cell / width }
+
+// Returns none for a place that's off the plain.
+pub fn cell_at(x: Int, y: Int) -> Cell? {
+  claim (result is not none) == (0 <= x < width and 0 <= y < height)
+  claim if result is some(cell) { column(cell) == x and row(cell) == y }
+
+  if 0 <= x < width and 0 <= y < height { y * width + x } else { none }
+}
+
+// Cells that only meet at a corner don't count, so even a thin slanting line divides the plain.
+pub fn share_a_side(a: Cell, b: Cell) -> Bool {
+  (column(a) - column(b)).abs() + (row(a) - row(b)).abs() == 1
+}
+
+pub fn are_within(a: Cell, b: Cell, distance: u8) -> Bool {
+  (across, down) = (column(a) - column(b), row(a) - row(b))
+  across * across + down * down <= Int(distance) * distance
+}
+
+test share_a_side {
+  0, 1             => true
+  width + 5, 5     => true
+  0, 0             => false
+  0, 2             => false
+  0, width + 1     => false
+  width - 1, width => false
+}
+
+test are_within {
+  0, 4 * width + 3, 5 => true
+  0, 4 * width + 4, 5 => false
+  width - 1, width, 5 => false
+}
