@@ -1,0 +1,95 @@
+// Where fire may go. Wind, damp and luck are somebody else's business: they propose sparks, and
+// this module decides which ones catch.
+import ./grass { Grass, Height }
+import ./grid { Cell, cell_count, share_a_side }
+
+// Grass that's shorter than this can't catch fire.
+pub const least_fuel = 32
+
+// How many units a flame takes from its cell in one round.
+const appetite: Height = 4
+
+pub type BurnId = Size
+
+// For each cell, the burn that's alight there, if any.
+pub type Fire { pub readonly flames: List<BurnId?> } where flames.size == cell_count
+
+pub data Spark { from: Cell, to: Cell }
+
+pub fn Fire.unlit() -> Fire {
+  claim every cell in 0..cell_count { not result.is_alight(cell) }
+
+  Fire { flames: List.filled(cell_count, none) }
+}
+
+pub fn Fire.is_alight(self, cell: Cell) -> Bool { @flames[cell] is not none }
+
+// Starts a burn, as a match or a lightning bolt does. Returns whether it caught.
+pub fn Fire.light(edit self, grass: Grass, cell: Cell, burn: BurnId) -> Bool {
+  claim result == (grass.heights[cell] >= least_fuel and not (old self).is_alight(cell))
+  claim @flames[cell] == if result { some(burn) } else { (old @flames)[cell] }
+  claim every other in 0..cell_count { other == cell or @flames[other] == (old @flames)[other] }
+
+  if grass.heights[cell] < least_fuel or @is_alight(cell) { return false }
+  @flames[cell] = burn
+  true
+}
+
+pub fn Fire.douse(edit self, cell: Cell) {
+  claim not @is_alight(cell)
+  claim every other in 0..cell_count { other == cell or @flames[other] == (old @flames)[other] }
+
+  @flames[cell] = none
+}
+
+// A spark catches if it goes from a flame to the next cell, and finds enough fuel there.
+spec fn catches(spark: Spark, fire: Fire, grass: Grass) -> Bool {
+  fire.is_alight(spark.from)
+    and share_a_side(spark.from, spark.to)
+    and grass.heights[spark.to] >= least_fuel
+}
+
+fn Fire.spread(edit self, grass: Grass, sparks: [Spark]) {
+  claim every cell in 0..cell_count {
+    @is_alight(cell)
+      == ((old self).is_alight(cell)
+        or any spark in sparks { spark.to == cell and catches(spark, old self, grass) })
+  }
+
+  // A cell that has only just caught can't pass the fire on in the same round.
+  before = copy @flames
+  for at, spark in sparks {
+    invariant every cell in 0..cell_count {
+      @is_alight(cell)
+        == ((old self).is_alight(cell)
+          or any done in sparks[..at] { done.to == cell and catches(done, old self, grass) })
+    }
+
+    burn = before[spark.from] else continue
+    if share_a_side(spark.from, spark.to) { _ = @light(grass, spark.to, burn) }
+  }
+}
+
+// Each flame eats some of its grass, and goes out when there's none left.
+fn Fire.consume(edit self, edit grass: Grass) {
+  claim every cell in 0..cell_count {
+    if (old self).is_alight(cell) {
+      grass.heights[cell] == max((old grass).heights[cell] - appetite, 0)
+        and @is_alight(cell) == (grass.heights[cell] > 0)
+    } else {
+      grass.heights[cell] == (old grass).heights[cell] and not @is_alight(cell)
+    }
+  }
+
+  for cell in 0..cell_count {
+    if not @is_alight(cell) { continue }
+    grass.burn(cell, appetite)
+    if grass.heights[cell] == 0 { @douse(cell) }
+  }
+}
+
+// One round of a fire, whatever sparks fly.
+pub fn Fire.advance(edit self, edit grass: Grass, sparks: [Spark]) {
+  @spread(grass, sparks)
+  @consume(edit grass)
+}
