@@ -1,0 +1,143 @@
+// What each animal knows and where it's going. Other modules can't write a Mind, so they can't
+// tell an animal about a fire that it hasn't seen, or send it to one.
+import ./fire { BurnId, Fire }
+import ./grid { Cell, are_within }
+
+// How far off an animal can see smoke, and a companion that's leaving, in cells.
+pub const smoke_sight: u8 = 44
+pub const companion_sight: u8 = 14
+
+pub type Species = wildebeest | gazelle | impala
+
+// `place` is where the smoke rose, and `tick` is when the animal first saw it.
+pub data Sighting { place: Cell, tick: Size, was_rained_on: Bool = false }
+
+pub type Errand = grazing | leading(burn: BurnId) | following(leader: Size)
+
+pub data Mind { species: Species, sightings: Map<BurnId, Sighting>, errand: Errand }
+
+// An animal travels to a burn only if it saw the smoke, or is following a companion who did.
+pub type Minds { pub readonly all: List<Mind> }
+  claim every animal in 0..@all.size { has_reason(@all[animal], @all) }
+
+spec fn has_reason(mind: Mind, all: [Mind]) -> Bool {
+  match mind.errand {
+    :grazing => true
+    :leading(burn) => mind.sightings.has(burn)
+    :following(leader) => leader < all.size
+      and all[leader].species == mind.species
+      and all[leader].errand is :leading(_)
+  }
+}
+
+pub fn Minds.new(species: [Species]) -> Minds {
+  claim every mind in result.all { mind.sightings.is_empty() and mind.errand == :grazing }
+
+  Minds { all: species.map(kind => Mind { species: kind, sightings: Map(), errand: :grazing }) }
+}
+
+// An animal that's standing in `from` looks toward `place`. This is the only way to learn of a
+// burn.
+pub fn Minds.look(edit self, animal: Size, from: Cell, place: Cell, fire: Fire, tick: Size) {
+  require animal < @all.size
+  spec known = (old @all)[animal].sightings
+  spec is_in_sight = are_within(from, place, smoke_sight)
+  claim every burn, sighting in @all[animal].sightings {
+    known.get(burn) == sighting
+      or (is_in_sight and fire.flames[place] == burn and sighting == Sighting { place, tick })
+  }
+
+  claim if is_in_sight and fire.flames[place] is some(burn) { @all[animal].sightings.has(burn) }
+  claim every other in 0..@all.size { other == animal or @all[other] == (old @all)[other] }
+
+  burn = fire.flames[place] else return
+  if @all[animal].sightings.has(burn) or not are_within(from, place, smoke_sight) { return }
+  @all[animal].sightings[burn] = Sighting { place, tick }
+}
+
+pub fn Minds.notice_rain(edit self, animal: Size, burn: BurnId) {
+  require animal < @all.size
+  claim learns_nothing(self, old self)
+
+  sighting = @all[animal].sightings.get(burn) else return
+  @all[animal].sightings[burn] = Sighting { ..sighting, was_rained_on: true }
+}
+
+// An animal doesn't forget the burn that it's on its way to.
+pub fn Minds.forget(edit self, animal: Size, burn: BurnId) {
+  require animal < @all.size
+  claim learns_nothing(self, old self)
+
+  if @all[animal].errand != :leading(burn) { _ = @all[animal].sightings.swap_remove(burn) }
+}
+
+// Returns whether the animal set off.
+pub fn Minds.lead(edit self, animal: Size, burn: BurnId) -> Bool {
+  require animal < @all.size
+  claim result == (old @all)[animal].sightings.has(burn)
+  claim if result { @all[animal].errand == :leading(burn) } else { identical(self, old self) }
+  claim learns_nothing(self, old self)
+
+  if not @all[animal].sightings.has(burn) { return false }
+  @all[animal].errand = :leading(burn)
+  true
+}
+
+// A grazing animal in `from` goes after a leader in `to`, if that's one of its own kind and near.
+pub fn Minds.follow(edit self, animal: Size, from: Cell, leader: Size, to: Cell) -> Bool {
+  require animal < @all.size and leader < @all.size
+  claim result
+    == old (@all[animal].errand == :grazing
+      and @all[leader].errand is :leading(_)
+      and @all[leader].species == @all[animal].species
+      and are_within(from, to, companion_sight))
+  claim if result { @all[animal].errand == :following(leader) } else { identical(self, old self) }
+  claim learns_nothing(self, old self)
+
+  if @all[animal].errand != :grazing or @all[leader].errand is not :leading(_) { return false }
+  if @all[leader].species != @all[animal].species { return false }
+  if not are_within(from, to, companion_sight) { return false }
+  @all[animal].errand = :following(leader)
+  true
+}
+
+// The animal goes back to grazing. So do its followers, who have no way to go on without it.
+pub fn Minds.settle(edit self, animal: Size) {
+  require animal < @all.size
+  claim every other in 0..@all.size {
+    before = (old @all)[other].errand
+    @all[other].errand
+      == if other == animal or before == :following(animal) { :grazing } else { before }
+  }
+
+  claim learns_nothing(self, old self)
+
+  for other, edit mind in @all {
+    if other == animal or mind.errand == :following(animal) { mind.errand = :grazing }
+  }
+}
+
+// Where an animal's journey will end, or none if it's grazing. That's always a place where it or
+// its leader saw smoke.
+pub fn Minds.destination(self, animal: Size) -> Cell? {
+  require animal < @all.size
+  spec guide = @all[if @all[animal].errand is :following(leader) { leader } else { animal }]
+  claim (result is none) == (@all[animal].errand == :grazing)
+  claim if result is some(place) {
+    guide.species == @all[animal].species
+      and any _, sighting in guide.sightings { sighting.place == place }
+  }
+
+  mind = @all[if @all[animal].errand is :following(leader) { leader } else { animal }]
+  :leading(burn) = mind.errand else return none
+  mind.sightings.get(burn)?.place
+}
+
+// No animal knows of a burn, or a place, that it didn't know of before.
+spec fn learns_nothing(after: Minds, before: Minds) -> Bool {
+  after.all.size == before.all.size and every animal in 0..after.all.size {
+    every burn, sighting in after.all[animal].sightings {
+      before.all[animal].sightings.get(burn)?.place == some(sighting.place)
+    }
+  }
+}
