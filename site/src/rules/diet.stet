@@ -1,0 +1,83 @@
+// How good grass is to eat, and whether a remembered burn is worth the walk.
+import ./fire { least_fuel }
+import ./grass { Height, stubble, tallest }
+
+pub type Sweetness = Int where 0 <= it <= 100
+
+// How much of a burn's ash is still feeding the grass, as a percentage.
+pub type Ash = Int where 0 <= it <= 100
+
+const lawn_sweetness = 55
+const straw_sweetness = 10
+
+// Short grass is tender, and the more so if it's growing out of ash. Tall grass turns to straw.
+pub fn sweetness(height: Height, ash: Ash) -> Sweetness {
+  claim (result == 0) == (height <= stubble)
+
+  if height <= stubble { return 0 }
+  if height < least_fuel { return lawn_sweetness + ash * 45 / 100 }
+  straw_sweetness + (tallest - height) * 30 / (tallest - least_fuel)
+}
+
+// Shoots on burned ground beat any lawn, and a lawn beats any grass that's dry enough to burn.
+pub proof fn shoots_are_best(shoots: Height, ash: Ash, lawn: Height, dry: Height, old_ash: Ash) {
+  require stubble < shoots < least_fuel and ash >= 3
+  require stubble < lawn < least_fuel <= dry
+  claim sweetness(shoots, ash) > sweetness(lawn, 0) > sweetness(dry, old_ash)
+}
+
+// What an animal can work out about a burn that it can't see. `effort` is how much sweetness it
+// would give up to be spared ten cells of walking.
+pub data Prospect { seconds_since_smoke: Size, was_rained_on: Bool, distance: u8, effort: u8 }
+
+// How long an animal gives the shoots to come up.
+pub fn seconds_to_wait(was_rained_on: Bool) -> Int {
+  if was_rained_on { 16 } else { 32 }
+}
+
+// After this long the shoots have turned to ordinary grass, and the burn is forgotten.
+pub const seconds_remembered = 85
+
+pub type Verdict = too_soon | not_worth_it | go
+
+// `lawn` is the sweetness of what the animal has been eating lately.
+pub fn weigh(prospect: Prospect, lawn: Sweetness) -> Verdict {
+  claim (result == :too_soon)
+    == (prospect.seconds_since_smoke < seconds_to_wait(prospect.was_rained_on))
+
+  overdue = prospect.seconds_since_smoke - seconds_to_wait(prospect.was_rained_on)
+  if overdue < 0 { return :too_soon }
+  promise = (if prospect.was_rained_on { 100 } else { 90 }) - overdue / 2
+  walk = Int(prospect.distance) * prospect.effort / 10
+  if promise - walk > lawn { :go } else { :not_worth_it }
+}
+
+// An animal that would go would also go from nearer, from a poorer lawn, or after rain.
+pub proof fn choices_make_sense(
+  prospect: Prospect,
+  lawn: Sweetness,
+  nearer: u8,
+  poorer: Sweetness,
+) {
+  require weigh(prospect, lawn) == :go and nearer <= prospect.distance and poorer <= lawn
+  claim weigh(Prospect { ..prospect, distance: nearer }, lawn) == :go
+  claim weigh(prospect, poorer) == :go
+  claim weigh(Prospect { ..prospect, was_rained_on: true }, lawn) == :go
+}
+
+test sweetness {
+  6, 100  => 0
+  7, 100  => 100
+  31, 0   => 55
+  32, 100 => 40
+  100, 0  => 10
+}
+
+test "a sweet lawn keeps an animal from a distant burn, unless rain has fallen on the burn" {
+  far = Prospect { seconds_since_smoke: 32, was_rained_on: false, distance: 36, effort: 10 }
+  expect weigh(far, 55) == :not_worth_it
+  expect weigh(far, 20) == :go
+  expect weigh(Prospect { ..far, distance: 20 }, 55) == :go
+  expect weigh(Prospect { ..far, was_rained_on: true }, 55) == :go
+  expect weigh(Prospect { ..far, seconds_since_smoke: 31 }, 0) == :too_soon
+}
