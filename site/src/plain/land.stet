@@ -1,0 +1,58 @@
+// The grass, and the soil that decides how fast it grows.
+import ./clock
+import ./terrain
+import ../rules/grass { Grass, Height }
+import ../rules/grid { Cell, cell_count }
+
+// Each cell is tended once in this many ticks, and they take turns.
+const ticks_between_turns = 8
+
+const units_per_second: F32 = 0.4
+const ash_seconds: F32 = 90
+const wet_seconds: F32 = 30
+
+// `ceiling` is how tall the grass can get here, and `sprout` is the part of its next unit that
+// has grown. The rest run from 0 to 1. `ash` and `wet` fade after a fire and after rain.
+pub data Soil { ceiling: Height, richness: F32, sprout: F32 = 0, ash: F32 = 0, wet: F32 = 0 }
+
+pub type Land { pub grass: Grass, pub soil: List<Soil> } where soil.size == cell_count
+
+// The plain at the end of a long dry season, with the grass as tall as it gets.
+pub fn Land.new() -> Land {
+  soil = List.filled_by(cell_count, cell => Soil.at(cell))
+  var grass = Grass.bare()
+  for cell in 0..cell_count { grass.grow(cell, soil[cell].ceiling) }
+  Land { grass, soil }
+}
+
+fn Soil.at(cell: Cell) -> Soil {
+  at = terrain.center_of(cell)
+  richness = terrain.richness(at)
+  ceiling = if terrain.is_barren(at) { 0 } else { (58 + richness * 55).to_int_clamped(0, 100) }
+  Soil { ceiling, richness }
+}
+
+pub fn Land.step(edit self, tick: Size) {
+  seconds = clock.seconds(ticks_between_turns)
+  for cell in tick % ticks_between_turns..cell_count by ticks_between_turns {
+    edit soil = @soil[cell]
+    soil.weather(seconds)
+    if @grass.heights[cell] >= soil.ceiling { continue }
+    soil.sprout += soil.growth_rate() * seconds
+    if soil.sprout >= 1 {
+      soil.sprout -= 1
+      @grass.grow(cell, 1)
+    }
+  }
+}
+
+fn Soil.weather(edit self, seconds: F32) {
+  @ash = max(@ash - seconds / ash_seconds, 0)
+  @wet = max(@wet - seconds / wet_seconds, 0)
+}
+
+// In units a second. Scorched roots rest for a while, unless rain wakes them.
+fn Soil.growth_rate(self) -> F32 {
+  if @ash > 0.86 and @wet == 0 { return 0 }
+  units_per_second * (0.7 + @richness * 0.6) * (1 + @wet * 2)
+}
