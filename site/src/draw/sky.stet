@@ -18,7 +18,7 @@ pub fn Sky.new(time: F32, pixel: F32) -> Sky {
     time,
     light: noon.mix(sunset, smoothstep(0.35, -0.55, cos(sun))).mix(moonlight, night),
     night,
-    shadow: vec2(sin(sun) * 1.1, 0.36),
+    shadow: vec2(sin(sun) * 0.75, 0.52),
     wind: clock.wind(time),
     pixel,
   }
