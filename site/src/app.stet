@@ -10,7 +10,7 @@ import ./plain/world { World }
 
 var screen: HTMLCanvasElement? = none
 var has_gpu: Bool? = none
-var world = World()
+var world = World(1)
 
 // A browser may take its GPU away, as after a long sleep, and then have none for a while.
 task find_gpu {

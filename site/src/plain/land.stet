@@ -46,6 +46,8 @@ pub fn Land.step(edit self, tick: Size) {
   }
 }
 
+pub fn Soil.scorch(edit self) { @ash = 1 }
+
 fn Soil.weather(edit self, seconds: F32) {
   @ash = max(@ash - seconds / ash_seconds, 0)
   @wet = max(@wet - seconds / wet_seconds, 0)

@@ -56,17 +56,16 @@ fn Fire.spread(edit self, grass: Grass, sparks: [Spark]) {
         or any spark in sparks { spark.to == cell and catches(spark, old self, grass) })
   }
 
-  // A cell that has only just caught can't pass the fire on in the same round.
-  before = copy @flames
-  for at, spark in sparks {
+  // These are chosen first, so a cell that has only just caught can't pass the fire on at once.
+  flying = sparks.filter(spark => @is_alight(spark.from) and share_a_side(spark.from, spark.to))
+  for at, spark in flying {
     invariant every cell in 0..cell_count {
       @is_alight(cell)
         == ((old self).is_alight(cell)
-          or any done in sparks[..at] { done.to == cell and catches(done, old self, grass) })
+          or any done in flying[..at] { done.to == cell and catches(done, old self, grass) })
     }
 
-    burn = before[spark.from] else continue
-    if share_a_side(spark.from, spark.to) { _ = @light(grass, spark.to, burn) }
+    if @flames[spark.from] is some(burn) { _ = @light(grass, spark.to, burn) }
   }
 }
 

@@ -1,0 +1,107 @@
+// How fires behave. This throws the sparks, and rules/fire.stet decides which of them catch.
+import random { Rng }
+import shading { Vec2, exp, noise, smoothstep, vec2 }
+import ./clock
+import ./land { Land }
+import ./terrain
+import ../rules/fire { BurnId, Fire, Spark }
+import ../rules/grid { Cell, cell_count }
+
+const ticks_per_round = 3
+const sides = [(1, 0), (-1, 0), (0, 1), (0, -1)]
+
+// A fire loses its heat between these ages, in seconds, which is what keeps it small.
+const prime_seconds: F32 = 12
+const spent_seconds: F32 = 30
+
+// Ground that's wetter than this puts flames out.
+const soaked: F32 = 0.5
+
+pub data Burn { origin: Vec2, lit_at: Size }
+
+// `burns` has those that are still going, and `alight` lists the cells that are in flames.
+pub type Wildfire {
+  pub readonly fire: Fire = Fire.unlit(),
+  pub readonly burns: Map<BurnId, Burn> = Map(),
+  pub readonly alight: List<Cell> = [],
+  next_id: BurnId = 0,
+}
+
+pub fn Wildfire.new() -> Wildfire { Wildfire {} }
+
+pub type Kindling = caught | too_short | too_wet
+
+// Sets light to the cell at a place and to those beside it, so that it doesn't just fizzle out.
+pub fn Wildfire.kindle(edit self, land: Land, at: Vec2, tick: Size) -> Kindling {
+  middle = terrain.cell_under(at)
+  if land.grass.heights[middle] < fire.least_fuel { return :too_short }
+  if land.soil[middle].wet > soaked { return :too_wet }
+
+  burn = @burn_for(at, tick)
+  if @fire.light(land.grass, middle, burn) { @alight.push(middle) }
+  for side in sides {
+    cell = beside(middle, side) else continue
+    if @fire.light(land.grass, cell, burn) { @alight.push(cell) }
+  }
+
+  :caught
+}
+
+// Flames that are lit close together, as by one stroke of a torch, make one burn with one smoke.
+fn Wildfire.burn_for(edit self, at: Vec2, tick: Size) -> BurnId {
+  for id, burn in @burns {
+    if clock.seconds(tick - burn.lit_at) < 3 and (burn.origin - at).length() < 14 { return id }
+  }
+
+  @burns[@next_id] = Burn { origin: at, lit_at: tick }
+  @next_id += 1
+  @next_id - 1
+}
+
+pub fn Wildfire.step(edit self, edit land: Land, tick: Size, edit rng: Rng) {
+  if tick % ticks_per_round != 0 or @burns.is_empty() { return }
+  var sparks = List<Spark>()
+  for cell in @alight {
+    if land.soil[cell].wet > soaked {
+      @fire.douse(cell)
+    } else {
+      land.soil[cell].scorch()
+      sparks.append(@sparks_from(cell, land, tick, edit rng))
+    }
+  }
+
+  @fire.advance(edit land.grass, sparks)
+  @take_stock()
+}
+
+// Sparks fly mostly downwind, and less often once the fire is old or the grass ahead is damp.
+fn Wildfire.sparks_from(self, from: Cell, land: Land, tick: Size, edit rng: Rng) -> List<Spark> {
+  var sparks = List<Spark>()
+  burn = @burns.get(@fire.flames[from] else return sparks) else panic("a flame has no burn")
+  heat = smoothstep(spent_seconds, prime_seconds, clock.seconds(tick - burn.lit_at))
+  tinder = 0.55 + noise(terrain.center_of(from) * 0.22) * 0.9
+  wind = clock.wind(clock.seconds(tick))
+  for side in sides {
+    to = beside(from, side) else continue
+    fanning = exp(wind.dot(vec2(F32(side.0), F32(side.1))) * 0.9)
+    dryness = smoothstep(soaked, 0, land.soil[to].wet)
+    if rng.chance(F64(0.05 * heat * tinder * fanning * dryness)) { sparks.push(Spark { from, to }) }
+  }
+
+  sparks
+}
+
+fn Wildfire.take_stock(edit self) {
+  var going = Set<BurnId>()
+  @alight.clear()
+  for cell in 0..cell_count {
+    going.add(@fire.flames[cell] else continue)
+    @alight.push(cell)
+  }
+
+  @burns.retain((id, _) => going.has(id))
+}
+
+fn beside(cell: Cell, side: (Int, Int)) -> Cell? {
+  grid.cell_at(grid.column(cell) + side.0, grid.row(cell) + side.1)
+}

@@ -1,0 +1,47 @@
+const meadow: Vec2 = vec2(50.5, 30.5)
+
+// Lights the meadow while the wind is from the west, and lets it burn for 45 seconds.
+fn burn_meadow(edit land: Land, seed: u8) {
+  var wildfire = Wildfire(), rng = random.new(seed)
+  expect wildfire.kindle(land, meadow, 0) == :caught
+  for tick in 1..45 * clock.ticks_per_second { wildfire.step(edit land, tick, edit rng) }
+  expect wildfire.alight.is_empty() and wildfire.burns.is_empty()
+}
+
+fn burned_places(land: Land) -> List<Vec2> {
+  List
+    .filled_by(cell_count, cell => terrain.center_of(cell))
+    .filter(at => land.soil[terrain.cell_under(at)].ash > 0)
+}
+
+test "a fire runs downwind, stays small and goes out by itself" {
+  var land = Land()
+  burn_meadow(edit land, each(1, 2, 3))
+  burned = burned_places(land)
+  expect 150 < burned.size < cell_count / 10
+  expect burned.count(at => at.x > meadow.x) > burned.size * 2 / 3
+}
+
+test "a strip of lawn turns a fire that would have crossed" {
+  var land = Land(), unbroken = Land()
+  for y in 0..grid.height { _ = land.grass.graze(y * grid.width + 55, 100) }
+  burn_meadow(edit land, 1)
+  burn_meadow(edit unbroken, 1)
+  expect burned_places(land).all(at => at.x < 55)
+  expect burned_places(unbroken).any(at => at.x > 60)
+}
+
+test "water and wet grass won't light" {
+  var land = Land(), wildfire = Wildfire()
+  land.soil[terrain.cell_under(meadow)].wet = 1
+  expect wildfire.kindle(land, meadow, 0) == :too_wet
+  expect wildfire.kindle(land, vec2(27, 57), 0) == :too_short
+  expect wildfire.alight.is_empty()
+}
+
+test "one stroke of the torch is one burn, and a fire far from it is another" {
+  land = Land()
+  var wildfire = Wildfire()
+  for x in [50, 53, 56, 10] { _ = wildfire.kindle(land, vec2(F32(x), 30), 0) }
+  expect wildfire.burns.size == 2
+}
