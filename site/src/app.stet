@@ -42,7 +42,7 @@ task play {
     }
 
     graphics.resize_to_display(canvas)
-    painter.draw(canvas, @world, camera_for(canvas))
+    painter.draw(canvas, @world, unspent, camera_for(canvas))
   }
 }
 
@@ -53,12 +53,19 @@ fn camera_for(canvas: HTMLCanvasElement) -> Camera2d {
   Camera2d { top_left: (terrain.size - size) / 2, size }
 }
 
+fn touch(event: PointerEvent) {
+  camera = camera_for(@screen else return)
+  across_window = vec2(F32(event.x / event.width), F32(event.y / event.height))
+  _ = @world.set_fire(camera.top_left + across_window * camera.size)
+}
+
 view Page() {
   <main>
     <canvas
       role="img"
       aria-label="A grassy plain with a river."
       on.mount={@screen = element}
+      on.pointerdown={touch(event)}
     ></canvas>
     if @has_gpu == false { <p>"This page needs WebGPU."</p> }
   </main>

@@ -15,11 +15,36 @@ fn open_plain() -> BrowserTab {
   tab
 }
 
+// Lets time pass. Frames are far cheaper while the window is tiny and nothing is drawn.
+fn skip(tab: BrowserTab, time: Duration) {
+  tab.set_gpu_drawing(false)
+  tab.resize(160, 100)
+  tab.set_frame_rate(5)
+  wait(time)
+  tab.set_frame_rate(60)
+  wait(400ms)
+  tab.resize(640, 400)
+  tab.set_gpu_drawing(true)
+  wait(50ms)
+}
+
+fn tap(tab: BrowserTab, x: F64, y: F64) {
+  tab.point_at(css("canvas"), x * cell_pixels, y * cell_pixels)
+  tab.pointer_down()
+  tab.pointer_up()
+}
+
+// The colors of a square of places, one cell apart.
+fn colors_around(tab: BrowserTab, x: F64, y: F64) -> List<TestColor> {
+  List.filled_by(25, k => color_at(tab, x + F64(k % 5 - 2), y + F64(k / 5 - 2)))
+}
+
 fn color_at(tab: BrowserTab, x: F64, y: F64) -> TestColor {
   tab.color_at(css("canvas"), x * cell_pixels, y * cell_pixels)
 }
 
 test "the grass is gold and the waterhole is blue" {
+  set_time_limit(120s)
   tab = open_plain()
   (grass, water) = (color_at(tab, 50.0, 30.0), color_at(tab, 27.0, 57.0))
   expect grass.r > grass.g > grass.b
@@ -27,15 +52,29 @@ test "the grass is gold and the waterhole is blue" {
 }
 
 test "tall grass is drawn as tufts, whose tips are paler than any ground" {
+  set_time_limit(120s)
   tab = open_plain()
   expect List.filled_by(20, k => color_at(tab, 5.0 + F64(k), 45.0)).any(color => color.r > 228)
 }
 
 test "a tree has a green crown above its root" {
+  set_time_limit(120s)
   tab = open_plain()
   tree = trees.plant()[0]
   crown = color_at(tab, F64(tree.root.x), F64(tree.root.y - tree.size * 0.9))
   expect crown.g > crown.r
+}
+
+test "a touch makes flames and then smoke, and leaves the ground black" {
+  set_time_limit(120s)
+  tab = open_plain()
+  tap(tab, 60.0, 40.0)
+  skip(tab, 0s)
+  expect colors_around(tab, 60.0, 39.0).any(color => color.r > 245 and color.b < 100)
+  skip(tab, 8s)
+  expect colors_around(tab, 69.0, 33.0).any(color => color.b > 120 and color.r - color.b < 50)
+  skip(tab, 10s)
+  expect colors_around(tab, 61.0, 40.0).any(color => color.r + color.g + color.b < 150)
 }
 
 test "a browser with no GPU is told why there's nothing to see" {

@@ -37,7 +37,7 @@ fn Figure.quad_toward(self, up: Vec2) -> Quad {
 pub fn Figure.color_at(self, pixel: Fragment, ground: Ground, sky: Sky) -> Rgba? {
   color = @unlit_color(pixel, sky)
   if color.a == 0 { return none }
-  sky.shade(color.rgb(), ground.patch_at(@foot).glow).with_alpha(color.a)
+  sky.shade(color.rgb(), ground.glow_at(@foot)).with_alpha(color.a)
 }
 
 pub fn Figure.shadow_at(self, pixel: Fragment, sky: Sky) -> Rgba {

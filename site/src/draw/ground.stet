@@ -2,16 +2,17 @@
 import gpu
 import graphics { Grid }
 import shading { Rgb, Vec2, noise, smoothstep, srgb, vec2 }
+import ./patchwork { Patch }
 import ./sky { Sky }
 import ../plain/terrain
 import ../plain/world { World }
-import ../rules/fire { least_fuel }
-import ../rules/grid { cell_count }
+import ../rules/grid
 
 const earth = srgb(0x8a5a36)
 const sand = srgb(0xe0c08c)
 const charcoal = srgb(0x171516)
 const pale_ash = srgb(0x4b4644)
+const coals = srgb(0xff5a14)
 const lawn = srgb(0x5f9a38)
 const shoots = srgb(0x7cc940)
 const straw = srgb(0xe3b756)
@@ -19,31 +20,20 @@ const rust = srgb(0xc98a38)
 const shallows = srgb(0x6fb4b0)
 const deeps = srgb(0x2f7690)
 
-// What shaders know of a cell. `height` is in units of grass, and the rest run from 0 to 1.
-pub data Patch { height: F32 = 0, ash: F32 = 0, wet: F32 = 0, glow: F32 = 0 }
-pub Patch is vector
-
 // The plain changes in ticks, and this copy of it on the GPU eases after it.
-pub type Ground { patches: Grid<Patch> }
+pub type Ground { patches: Grid<Patch>, latest: Grid<Patch>, tick: Size }
 
 pub fn Ground.new(world: World) -> Ground {
-  var ground = Ground { patches: Grid.filled(grid.width, grid.height, Patch {}) }
-  ground.follow(world, 1)
-  ground
+  var patches = Grid.filled(grid.width, grid.height, Patch {})
+  patches.cells = gpu.Buffer.of(patchwork.survey(world))
+  Ground { patches, latest: patches, tick: world.tick }
 }
 
 // Closes `share` of the gap between what's shown and the world.
 pub fn Ground.follow(edit self, world: World, share: F32) {
-  var latest = Grid.filled(grid.width, grid.height, Patch {})
-  latest.cells = gpu.Buffer.of(patches_of(world))
-  @patches.update((x, y, edit patch) => { patch += (latest.at(x, y) - patch) * share })
-}
-
-fn patches_of(world: World) -> List<Patch> {
-  List.filled_by(cell_count, cell => {
-    soil = world.land.soil[cell]
-    Patch { height: F32(world.land.grass.heights[cell]), ash: soil.ash, wet: soil.wet }
-  })
+  if world.tick != @tick { @latest.cells = gpu.Buffer.of(patchwork.survey(world)) }
+  @tick = world.tick
+  @patches.update((x, y, edit patch) => { patch += (@latest.at(x, y) - patch) * share })
 }
 
 // The place is nudged by noise, which hides the squareness of the cells.
@@ -52,12 +42,15 @@ pub fn Ground.patch_at(self, at: Vec2) -> Patch {
   @patches.sample((at + nudge * 1.1) / terrain.size, (a, b, t) => a + (b - a) * t)
 }
 
-// Grass turns from green to gold as it gets tall enough to burn, so its color shows where fire
-// can go.
-pub fn Patch.grass_color(self, at: Vec2) -> Rgb {
-  green = lawn.mix(shoots, @ash * 0.9 + noise(at * 0.23) * 0.35)
-  gold = straw.mix(rust, smoothstep(60, 110, @height) * noise(at * vec2(0.1, 0.17) + 9) * 1.3)
-  green.mix(gold, smoothstep(F32(least_fuel - 10), F32(least_fuel + 16), @height))
+pub fn Ground.glow_at(self, at: Vec2) -> F32 {
+  @patches.sample(at / terrain.size, (a, b, t) => a + (b - a) * t).glow
+}
+
+pub fn grass_color(patch: Patch, at: Vec2) -> Rgb {
+  green = lawn.mix(shoots, patch.ash * 0.8 + noise(at * 0.23) * 0.5)
+  gold = straw.mix(rust, smoothstep(60, 110, patch.height) * noise(at * vec2(0.1, 0.17) + 9) * 1.3)
+  dryness = patch.gold / max(patch.green + patch.gold, 0.001)
+  green.mix(gold, dryness).mix(charcoal, smoothstep(0.2, 0.8, patch.flame))
 }
 
 pub fn Ground.color_at(self, at: Vec2, sky: Sky) -> Rgb {
@@ -66,17 +59,23 @@ pub fn Ground.color_at(self, at: Vec2, sky: Sky) -> Rgb {
   grain = noise(at * vec2(2.3, 3.7)) * 0.6 + noise(at * vec2(6.1, 9.3)) * 0.4
   beach = smoothstep(1.3, 0.8, shore + (grain - 0.5) * 0.7)
   bank = sand * (0.6 + smoothstep(0, 0.6, shore) * 0.3 + grain * 0.15)
-  land = patch.turf_color(at, grain).mix(bank, beach) * (1 - patch.wet * 0.3)
-  sky.shade(land.mix(water_color(at, shore, sky), sky.coverage(shore)), patch.glow)
+  land = turf_color(patch, at, grain).mix(bank, beach) * (1 - patch.wet * 0.3)
+  surface = land.mix(water_color(at, shore, sky), sky.coverage(shore))
+  sky.shade(surface, patch.glow) + coals * smolder(patch, at, grain, sky)
 }
 
-fn Patch.turf_color(self, at: Vec2, grain: F32) -> Rgb {
-  cinders = charcoal.mix(pale_ash, smoothstep(0.5, 0.9, grain * (0.4 + noise(at * 0.4))) * @ash)
-  bare = earth.mix(cinders, smoothstep(0.05, 0.45, @ash))
+// Coals go on winking for a few seconds after the flames have passed.
+fn smolder(patch: Patch, at: Vec2, grain: F32, sky: Sky) -> F32 {
+  warmth = smoothstep(0.9, 1, patch.ash) * smoothstep(0.3, 0, patch.wet)
+  smoothstep(0.66, 0.9, grain * (0.6 + warmth * 0.45)) * warmth * noise(at * 1.3 + sky.time * 1.5)
+}
 
-  // Black shows between the shoots for as long as there's ash.
-  cover = smoothstep(1 + @ash * 7, 6 + @ash * 42, @height + (grain - 0.5) * 5)
-  bare.mix(@grass_color(at) * (0.72 + grain * 0.22), cover)
+fn turf_color(patch: Patch, at: Vec2, grain: F32) -> Rgb {
+  cinders =
+    charcoal.mix(pale_ash, smoothstep(0.5, 0.9, grain * (0.4 + noise(at * 0.4))) * patch.ash)
+  bare = earth.mix(cinders, smoothstep(0.05, 0.45, patch.ash))
+  cover = smoothstep(0.1, 0.9, patch.green + patch.gold + (grain - 0.5) * 0.4)
+  bare.mix(grass_color(patch, at) * (0.72 + grain * 0.22), cover)
 }
 
 fn water_color(at: Vec2, shore: F32, sky: Sky) -> Rgb {

@@ -4,6 +4,7 @@ import gpu
 import graphics { Frame, RenderPass }
 import shading { Camera2d, black }
 import ./figures
+import ./flames
 import ./ground { Ground }
 import ./sky { Sky }
 import ./trees { Tree }
@@ -16,20 +17,53 @@ pub fn Painter.new(world: World) -> Painter {
   Painter { ground: Ground(world), tufts: tufts.scatter(), grove: trees.plant() }
 }
 
-pub fn Painter.draw(edit self, canvas: HTMLCanvasElement, world: World, camera: Camera2d) {
-  sky = Sky(world.time(), camera.size.y / F32(max(canvas.height, 1)))
+// `ahead` is how many seconds have passed since the world's last tick.
+pub fn Painter.draw(
+  edit self,
+  canvas: HTMLCanvasElement,
+  world: World,
+  ahead: F32,
+  camera: Camera2d,
+) {
+  sky = Sky(world.time() + ahead, camera.size.y / F32(max(canvas.height, 1)))
   @ground.follow(world, 0.25)
   tufts.refresh(edit @tufts, @ground, sky)
   Frame.new(canvas).render_to_screen(black, (edit pass) => {
     pass.camera = camera
     @draw_grass(edit pass, sky)
+    @draw_flames(edit pass, sky)
     @draw_figures(edit pass, sky)
+    @draw_smoke(edit pass, world, ahead, sky)
   })
 }
 
 fn Painter.draw_grass(self, edit pass: RenderPass, sky: Sky) {
   pass.fill(pixel => @ground.color_at(pixel.position_2d(), sky))
   pass.draw_quads(@tufts, :alpha, tuft => tuft.quad(), (pixel, tuft) => tuft.color_at(pixel, sky))
+}
+
+fn Painter.draw_flames(self, edit pass: RenderPass, sky: Sky) {
+  pass.draw_quads(
+    @tufts,
+    :alpha,
+    tuft => flames.tongue_quad(tuft, sky),
+    (pixel, tuft) => flames.tongue_color(tuft, pixel, sky),
+  )
+  pass.draw_quads(
+    @tufts,
+    :add,
+    tuft => flames.ember_quad(tuft, sky),
+    (pixel, _) => flames.ember_color(pixel),
+  )
+}
+
+fn Painter.draw_smoke(self, edit pass: RenderPass, world: World, ahead: F32, sky: Sky) {
+  pass.draw_quads(
+    gpu.Buffer.of(world.puffs),
+    :alpha,
+    puff => flames.puff_quad(puff, ahead),
+    (pixel, puff) => flames.puff_color(puff, pixel, @ground, sky),
+  )
 }
 
 fn Painter.draw_figures(self, edit pass: RenderPass, sky: Sky) {

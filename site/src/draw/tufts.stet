@@ -4,7 +4,8 @@ import graphics { Fragment }
 import shading {
   Quad, Rgb, Rgba, Vec2, abs, black, fract, random, saturate, sin, smoothstep, srgb, vec2,
 }
-import ./ground { Ground, Patch }
+import ./ground { Ground, grass_color }
+import ./patchwork { Patch }
 import ./sky { Sky }
 import ../plain/terrain
 
@@ -41,7 +42,8 @@ pub fn refresh(edit tufts: gpu.Buffer<Tuft>, ground: Ground, sky: Sky) {
     sprouted = smoothstep(tuft.seed * 12, tuft.seed * 12 + 4, patch.height - 0.5)
     inland = smoothstep(0.7, 1.1, terrain.distance_to_water(tuft.root))
     flutter = sin(sky.time * 2.6 + tuft.seed * 40) * 0.06
-    color = patch.grass_color(tuft.root).mix(seed_heads, tallness * (gust * 0.36 + tuft.seed * 0.2))
+    color =
+      grass_color(patch, tuft.root).mix(seed_heads, tallness * (gust * 0.36 + tuft.seed * 0.2))
     tuft.patch = patch
     tuft.length = (0.34 + tallness * 1.25) * (0.7 + fract(tuft.seed * 31) * 0.5) * sprouted * inland
     tuft.lean = (sky.wind.x * (0.12 + gust * 0.5) + flutter) * tallness

@@ -3,11 +3,13 @@ import random { Rng }
 import shading { Vec2 }
 import ./clock
 import ./land { Land }
+import ./smoke { Puff }
 import ./wildfire { Kindling, Wildfire }
 
 pub type World {
   pub readonly land: Land,
   pub readonly wildfire: Wildfire,
+  pub readonly puffs: List<Puff> = [],
   pub readonly tick: Size = 0,
   rng: Rng,
 }
@@ -24,4 +26,5 @@ pub fn World.step(edit self) {
   @tick += 1
   @land.step(@tick)
   @wildfire.step(edit @land, @tick, edit @rng)
+  smoke.step(edit @puffs, @wildfire.alight, clock.wind(@time()), edit @rng)
 }
