@@ -1,6 +1,7 @@
 // The grass, and the soil that decides how fast it grows.
 import ./clock
 import ./terrain
+import ../rules/diet { Sweetness }
 import ../rules/grass { Grass, Height }
 import ../rules/grid { Cell, cell_count }
 
@@ -30,6 +31,10 @@ fn Soil.at(cell: Cell) -> Soil {
   richness = terrain.richness(at)
   ceiling = if terrain.is_barren(at) { 0 } else { (58 + richness * 55).to_int_clamped(0, 100) }
   Soil { ceiling, richness }
+}
+
+pub fn Land.sweetness(self, cell: Cell) -> Sweetness {
+  diet.sweetness(@grass.heights[cell], (@soil[cell].ash * 150).to_int_clamped(0, 100))
 }
 
 pub fn Land.step(edit self, tick: Size) {

@@ -32,5 +32,10 @@ pub fn richness(at: Vec2) -> F32 {
   noise(at * 0.06) * 0.55 + noise(at * 0.19) * 0.25 + smoothstep(9, 0, distance_to_water(at)) * 0.2
 }
 
+// Whether a place is on dry land, and not at the very edge of the plain.
+pub fn is_inland(at: Vec2) -> Bool {
+  2 < at.x < size.x - 2 and 3 < at.y < size.y - 1 and not is_barren(at)
+}
+
 // Nothing grows in the water, or on the sand beside it.
 pub fn is_barren(at: Vec2) -> Bool { distance_to_water(at) < 0.7 }

@@ -91,6 +91,17 @@ fn Wildfire.sparks_from(self, from: Cell, land: Land, tick: Size, edit rng: Rng)
   sparks
 }
 
+// The direction that leads away from the flames within `distance` of a place, if there are any.
+pub fn Wildfire.way_out(self, at: Vec2, distance: F32) -> Vec2? {
+  var away = Vec2.zero()
+  for cell in @alight {
+    offset = at - terrain.center_of(cell)
+    if offset.length() < distance { away += offset / (offset.length_squared() + 0.1) }
+  }
+
+  away.normalize()
+}
+
 fn Wildfire.take_stock(edit self) {
   var going = Set<BurnId>()
   @alight.clear()

@@ -1,21 +1,34 @@
 // Everything that happens on the plain. It has no GPU and no page in it, so tests can run it.
 import random { Rng }
-import shading { Vec2 }
+import shading { Vec2, vec2 }
 import ./clock
+import ./herds { Founders, Herds }
 import ./land { Land }
 import ./smoke { Puff }
 import ./wildfire { Kindling, Wildfire }
 
+const founders = [
+  Founders { species: :wildebeest, count: 30, home: vec2(22, 26) },
+  Founders { species: :wildebeest, count: 22, home: vec2(108, 52) },
+  Founders { species: :gazelle, count: 22, home: vec2(70, 58) },
+  Founders { species: :gazelle, count: 16, home: vec2(108, 20) },
+  Founders { species: :impala, count: 20, home: vec2(66, 16) },
+  Founders { species: :impala, count: 16, home: vec2(38, 64) },
+]
+
 pub type World {
   pub readonly land: Land,
   pub readonly wildfire: Wildfire,
+  pub readonly herds: Herds,
   pub readonly puffs: List<Puff> = [],
   pub readonly tick: Size = 0,
   rng: Rng,
 }
 
 pub fn World.new(seed: Int) -> World {
-  World { land: Land(), wildfire: Wildfire(), rng: random.new(seed) }
+  var land = Land(), rng = random.new(seed)
+  herds = Herds(founders, edit land, edit rng)
+  World { land, wildfire: Wildfire(), herds, rng }
 }
 
 pub fn World.time(self) -> F32 { clock.seconds(@tick) }
@@ -26,5 +39,6 @@ pub fn World.step(edit self) {
   @tick += 1
   @land.step(@tick)
   @wildfire.step(edit @land, @tick, edit @rng)
+  @herds.step(edit @land, @wildfire, @tick, edit @rng)
   smoke.step(edit @puffs, @wildfire.alight, clock.wind(@time()), edit @rng)
 }

@@ -1,0 +1,97 @@
+// All the animals. Nothing says which herd one is in: a herd is just whoever keeps together.
+import math { tau }
+import random { Rng }
+import shading { Vec2, direction, sqrt, vec2 }
+import ./animal { Animal, amble, gallop }
+import ./grazing { Company }
+import ./land { Land }
+import ./terrain
+import ./wildfire { Wildfire }
+import ../rules/grid { cell_count }
+import ../rules/minds { Minds, Species, companion_sight }
+
+// Each animal does these once in so many ticks, and they take turns.
+const ticks_between_bites = 4
+const ticks_between_thoughts = 8
+
+const fear_distance: F32 = 4.5
+
+// An animal has the same number in both lists.
+pub type Herds { pub readonly animals: List<Animal>, pub readonly minds: Minds }
+  where animals.size == minds.all.size
+
+pub data Founders { species: Species, count: Size, home: Vec2 }
+
+// Each herd begins on a lawn that it has already cropped.
+pub fn Herds.new(herds: [Founders], edit land: Land, edit rng: Rng) -> Herds {
+  var animals = List<Animal>(), species = List<Species>()
+  for herd in herds {
+    radius = sqrt(F32(herd.count)) * 2
+    crop_lawn(edit land, herd.home, radius)
+    for _ in 0..herd.count {
+      (turn, reach) = rng.float32_pair()
+      animals.push(
+        Animal(herd.home + direction(turn * tau) * (sqrt(reach) * radius), F32(rng.float()))
+      )
+      species.push(herd.species)
+    }
+  }
+
+  Herds { animals, minds: Minds(species) }
+}
+
+fn crop_lawn(edit land: Land, middle: Vec2, radius: F32) {
+  for cell in 0..cell_count {
+    at = terrain.center_of(cell)
+    if (at - middle).length() < radius * (0.6 + shading.noise(at * 0.17) * 0.8) {
+      _ = land.grass.graze(cell, max(land.grass.heights[cell] - 14, 0))
+    }
+  }
+}
+
+pub fn Herds.step(edit self, edit land: Land, wildfire: Wildfire, tick: Size, edit rng: Rng) {
+  for who in 0..@animals.size {
+    if (tick + who) % ticks_between_thoughts == 0 { @think(who, land, wildfire, edit rng) }
+
+    edit animal = @animals[who]
+    animal.move()
+    if animal.is_eating() and (tick + who) % ticks_between_bites == 0 {
+      grazing.bite(edit animal, edit land, edit rng)
+    }
+  }
+}
+
+fn Herds.think(edit self, who: Size, land: Land, wildfire: Wildfire, edit rng: Rng) {
+  if wildfire.way_out(@animals[who].at, fear_distance) is some(away) {
+    @animals[who].head_for(@animals[who].at + away * 6, gallop)
+  } else {
+    @graze(who, land, edit rng)
+  }
+}
+
+// Between mouthfuls an animal lifts its head now and then, and looks about.
+fn Herds.graze(edit self, who: Size, land: Land, edit rng: Rng) {
+  if @animals[who].distance_to(@animals[who].goal) > 0.4 { return }
+  company = @company_of(who)
+  edit animal = @animals[who]
+  animal.speed = amble
+  animal.is_alert = rng.chance(if animal.is_alert { 0.7 } else { 0.07 })
+  if not animal.is_alert and rng.chance(0.3) {
+    grazing.browse(edit animal, company, land, edit rng)
+  }
+}
+
+fn Herds.company_of(self, who: Size) -> Company {
+  var companions = 1, sum = @animals[who].at, crowd = List<Vec2>()
+  for other, animal in @animals {
+    distance = animal.distance_to(@animals[who].at)
+    if other == who or distance > F32(companion_sight) { continue }
+    if distance < 6 { crowd.push(animal.goal) }
+    if @minds.all[other].species == @minds.all[who].species {
+      companions += 1
+      sum += animal.at
+    }
+  }
+
+  Company { companions, middle: sum / F32(companions), crowd }
+}
