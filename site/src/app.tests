@@ -1,5 +1,7 @@
 import test_tabs { BrowserTab, TestColor, css, open_blank_tab, open_tab, wait }
+import ./draw/antelope
 import ./draw/trees
+import ./rules/minds { Species }
 
 with test_tabs
 
@@ -75,6 +77,32 @@ test "a touch makes flames and then smoke, and leaves the ground black" {
   expect colors_around(tab, 69.0, 33.0).any(color => color.b > 120 and color.r - color.b < 50)
   skip(tab, 10s)
   expect colors_around(tab, 61.0, 40.0).any(color => color.r + color.g + color.b < 150)
+}
+
+// What share of a species have a back of this color where the world says that they stand.
+fn share_colored(
+  tab: BrowserTab,
+  twin: World,
+  species: Species,
+  is_right: fn(TestColor) -> Bool,
+) -> F64 {
+  var seen = 0, right = 0
+  for who, animal in twin.herds.animals {
+    if twin.herds.minds.all[who].species != species { continue }
+    back = animal.at.y - antelope.breed_of(species).size * 0.58
+    seen += 1
+    if is_right(color_at(tab, F64(animal.at.x), F64(back))) { right += 1 }
+  }
+
+  F64(right) / F64(seen)
+}
+
+test "each kind of antelope is drawn where it stands, in its own colors" {
+  set_time_limit(120s)
+  (tab, twin) = (open_plain(), World(1))
+  expect share_colored(tab, twin, :wildebeest, color => color.b > color.r) > 0.5
+  expect share_colored(tab, twin, :impala, color => color.r > color.g + 40 and color.g < 130) > 0.5
+  expect share_colored(tab, twin, :gazelle, color => color.r > color.g and color.g < 165) > 0.5
 }
 
 test "a browser with no GPU is told why there's nothing to see" {

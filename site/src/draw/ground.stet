@@ -13,8 +13,9 @@ const sand = srgb(0xe0c08c)
 const charcoal = srgb(0x171516)
 const pale_ash = srgb(0x4b4644)
 const coals = srgb(0xff5a14)
-const lawn = srgb(0x5f9a38)
-const shoots = srgb(0x7cc940)
+const lawn = srgb(0x5a8f3a)
+const sward = srgb(0x9aae45)
+const shoots = srgb(0x86c848)
 const straw = srgb(0xe3b756)
 const rust = srgb(0xc98a38)
 const shallows = srgb(0x6fb4b0)
@@ -47,7 +48,8 @@ pub fn Ground.glow_at(self, at: Vec2) -> F32 {
 }
 
 pub fn grass_color(patch: Patch, at: Vec2) -> Rgb {
-  green = lawn.mix(shoots, patch.ash * 0.8 + noise(at * 0.23) * 0.5)
+  mottle = noise(at * vec2(0.3, 0.5)) * 0.6 + noise(at * 0.09) * 0.4
+  green = lawn.mix(sward, smoothstep(8, 44, patch.height + mottle * 26 - 10)).mix(shoots, patch.ash)
   gold = straw.mix(rust, smoothstep(60, 110, patch.height) * noise(at * vec2(0.1, 0.17) + 9) * 1.3)
   dryness = patch.gold / max(patch.green + patch.gold, 0.001)
   green.mix(gold, dryness).mix(charcoal, smoothstep(0.2, 0.8, patch.flame))

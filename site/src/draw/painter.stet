@@ -32,7 +32,7 @@ pub fn Painter.draw(
     pass.camera = camera
     @draw_grass(edit pass, sky)
     @draw_flames(edit pass, sky)
-    @draw_figures(edit pass, sky)
+    @draw_figures(edit pass, world, ahead, sky)
     @draw_smoke(edit pass, world, ahead, sky)
   })
 }
@@ -66,8 +66,8 @@ fn Painter.draw_smoke(self, edit pass: RenderPass, world: World, ahead: F32, sky
   )
 }
 
-fn Painter.draw_figures(self, edit pass: RenderPass, sky: Sky) {
-  standing = gpu.Buffer.of(figures.line_up(@grove))
+fn Painter.draw_figures(self, edit pass: RenderPass, world: World, ahead: F32, sky: Sky) {
+  standing = gpu.Buffer.of(figures.line_up(@grove, world, ahead))
   pass.draw_quads(
     standing,
     :alpha,

@@ -17,9 +17,9 @@ pub fn plant() -> List<Tree> {
     root = vec2(random(k * 4 + 700), 0.06 + random(k * 4 + 701) * 0.94) * terrain.size
     shore = terrain.distance_to_water(root)
     odds: F32 = if shore < 1.2 { 0 } else if shore < 5 { 0.6 } else { 0.045 }
-    if random(k * 4 + 702) < odds and trees.all(tree => (tree.root - root).length() > 5) {
+    if random(k * 4 + 702) < odds and trees.all(tree => (tree.root - root).length() > 7) {
       seed = random(k * 4 + 703)
-      trees.push(Tree { root, size: 3.2 + fract(seed * 9) * 2, seed })
+      trees.push(Tree { root, size: 4.4 + fract(seed * 9) * 2.4, seed })
     }
   }
 

@@ -38,6 +38,9 @@ pub fn Animal.head_for(edit self, goal: Vec2, speed: F32) {
 
 pub fn Animal.distance_to(self, place: Vec2) -> F32 { (place - @at).length() }
 
+// Where it will be in a moment. Drawing it there makes it move smoothly between ticks.
+pub fn Animal.place_after(self, seconds: F32) -> Vec2 { @at + @velocity * seconds }
+
 pub fn Animal.is_eating(self) -> Bool { @head < 0.3 }
 
 pub fn Animal.move(edit self) {
