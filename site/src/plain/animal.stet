@@ -2,6 +2,7 @@
 import shading { Vec2, clamp, mix, sign, vec2 }
 import ./clock { tick_seconds }
 import ./terrain
+import ../rules/grid { Cell }
 
 // Speeds, in cells a second.
 pub const amble: F32 = 1.2
@@ -33,8 +34,12 @@ pub fn Animal.new(at: Vec2, seed: F32) -> Animal {
 }
 
 pub fn Animal.head_for(edit self, goal: Vec2, speed: F32) {
-  (@goal, @speed) = (goal.max(nearest_corner).min(farthest_corner), speed)
+  (@goal, @speed) = (within_bounds(goal), speed)
 }
+
+pub fn within_bounds(place: Vec2) -> Vec2 { place.max(nearest_corner).min(farthest_corner) }
+
+pub fn Animal.cell(self) -> Cell { terrain.cell_under(@at) }
 
 pub fn Animal.distance_to(self, place: Vec2) -> F32 { (place - @at).length() }
 
@@ -46,7 +51,7 @@ pub fn Animal.is_eating(self) -> Bool { @head < 0.3 }
 pub fn Animal.move(edit self) {
   wanted = (@goal - @at).normalize_or_zero() * min(@speed, @distance_to(@goal) * 2.5)
   @velocity = @velocity.mix(wanted, 0.2)
-  @at = (@at + @velocity * tick_seconds).max(nearest_corner).min(farthest_corner)
+  @at = within_bounds(@at + @velocity * tick_seconds)
   @stride += @velocity.length() * tick_seconds
 
   side = if @velocity.x.abs() > 0.3 { sign(@velocity.x) } else if @facing < 0 { -1 } else { 1 }

@@ -10,12 +10,25 @@ import ../rules/grass { stubble }
 
 const bite_units = 2
 const search_radius: F32 = 4
+const elbow_room: F32 = 2.4
 const places_tried = 7
 
 // What an animal sees of the others. `companions` counts those of its own kind that are near,
-// itself included, and `middle` is where they are on average. `crowd` has the goals of the nearest
-// animals of any kind.
+// itself included, and `middle` is where they are on average. `crowd` has the places that the
+// nearest animals of any kind are taking up.
 pub data Company { companions: Size, middle: Vec2, crowd: List<Vec2> }
+
+// This is zero if nobody is too close, and longer the closer they are.
+pub fn Company.way_out_of_crowd(self, at: Vec2) -> Vec2 {
+  var away = Vec2.zero()
+  for other in @crowd {
+    away += (at - other).normalize_or_zero() * intrusion(at, other)
+  }
+
+  away
+}
+
+fn intrusion(at: Vec2, other: Vec2) -> F32 { max(elbow_room - (other - at).length(), 0) }
 
 // Takes a mouthful from somewhere within reach.
 pub fn bite(edit animal: Animal, edit land: Land, edit rng: Rng) {
@@ -44,6 +57,6 @@ fn appeal(place: Vec2, company: Company, land: Land) -> F32 {
   food = F32(land.sweetness(cell)) * saturate(F32(land.grass.heights[cell] - stubble) / 9)
   herd_radius = sqrt(F32(company.companions)) * 2.1
   loneliness = max((place - company.middle).length() - herd_radius, 0) * 5
-  crowding = company.crowd.sum(other => max(2.4 - (other - place).length(), 0) * 22)
+  crowding = company.crowd.sum(other => intrusion(place, other) * 22)
   food - loneliness - crowding - (if terrain.is_inland(place) { 0 } else { 60 })
 }

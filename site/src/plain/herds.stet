@@ -1,12 +1,14 @@
 // All the animals. Nothing says which herd one is in: a herd is just whoever keeps together.
 import math { tau }
 import random { Rng }
-import shading { Vec2, direction, sqrt, vec2 }
-import ./animal { Animal, amble, gallop }
+import shading { Vec2, clamp, direction, noise, sqrt, vec2 }
+import ./animal { Animal, amble, gallop, trek }
 import ./grazing { Company }
+import ./journeys
 import ./land { Land }
 import ./terrain
 import ./wildfire { Wildfire }
+import ../rules/fire { BurnId }
 import ../rules/grid { cell_count }
 import ../rules/minds { Minds, Species, companion_sight }
 
@@ -43,7 +45,7 @@ pub fn Herds.new(herds: [Founders], edit land: Land, edit rng: Rng) -> Herds {
 fn crop_lawn(edit land: Land, middle: Vec2, radius: F32) {
   for cell in 0..cell_count {
     at = terrain.center_of(cell)
-    if (at - middle).length() < radius * (0.6 + shading.noise(at * 0.17) * 0.8) {
+    if (at - middle).length() < radius * (0.6 + noise(at * 0.17) * 0.8) {
       _ = land.grass.graze(cell, max(land.grass.heights[cell] - 14, 0))
     }
   }
@@ -51,7 +53,7 @@ fn crop_lawn(edit land: Land, middle: Vec2, radius: F32) {
 
 pub fn Herds.step(edit self, edit land: Land, wildfire: Wildfire, tick: Size, edit rng: Rng) {
   for who in 0..@animals.size {
-    if (tick + who) % ticks_between_thoughts == 0 { @think(who, land, wildfire, edit rng) }
+    if (tick + who) % ticks_between_thoughts == 0 { @think(who, land, wildfire, tick, edit rng) }
 
     edit animal = @animals[who]
     animal.move()
@@ -61,12 +63,62 @@ pub fn Herds.step(edit self, edit land: Land, wildfire: Wildfire, tick: Size, ed
   }
 }
 
-fn Herds.think(edit self, who: Size, land: Land, wildfire: Wildfire, edit rng: Rng) {
+fn Herds.think(edit self, who: Size, land: Land, wildfire: Wildfire, tick: Size, edit rng: Rng) {
+  if not @animals[who].is_eating() {
+    journeys.watch(edit @minds, who, edit @animals[who], wildfire, tick, edit rng)
+  }
+
+  journeys.tidy_memory(edit @minds, who, @animals[who], tick)
+  if @minds.all[who].errand == :grazing {
+    journeys.consider_leaving(edit @minds, who, @animals, tick, edit rng)
+  }
+
   if wildfire.way_out(@animals[who].at, fear_distance) is some(away) {
     @animals[who].head_for(@animals[who].at + away * 6, gallop)
-  } else {
-    @graze(who, land, edit rng)
+    return
   }
+
+  match @minds.all[who].errand {
+    :grazing => @graze(who, land, edit rng)
+    :leading(burn) => @lead(who, burn, land)
+    :following(leader) => @follow(who, leader)
+  }
+}
+
+// A leader makes for the place that it remembers, until it can see the burn for itself. There it
+// waits for its followers to catch up, and then they all start to graze.
+fn Herds.lead(edit self, who: Size, burn: BurnId, land: Land) {
+  place = @minds.destination(who) else panic("a leader has nowhere to go")
+  is_near = @animals[who].distance_to(terrain.center_of(place)) < 14
+  @animals[who].head_for(
+    if is_near { land.heart_of_burn(place) } else { terrain.center_of(place) },
+    trek,
+  )
+  if @animals[who].distance_to(@animals[who].goal) > 2 { return }
+
+  followers = @followers_of(who)
+  if followers.any(other => @animals[other].distance_to(@animals[who].at) > 6) { return }
+  @minds.settle(who)
+  for other in followers + [who] { @minds.forget(other, burn) }
+}
+
+// A follower doesn't know the way, and only watches its leader. Each hangs back by its own amount,
+// which strings the herd out into a column.
+fn Herds.follow(edit self, who: Size, leader: Size) {
+  (ahead, elbow_room) = (@animals[leader].at, @company_of(who).way_out_of_crowd(@animals[who].at))
+  edit animal = @animals[who]
+  pace = clamp(animal.distance_to(ahead) / (2.5 + animal.seed * 11), 0.6, 1.4)
+  heading = (ahead - animal.at).normalize_or_zero() + elbow_room * 0.5
+  animal.head_for(animal.at + heading * 2, trek * pace)
+}
+
+pub fn Herds.followers_of(self, leader: Size) -> List<Size> {
+  var followers = List<Size>()
+  for who, mind in @minds.all {
+    if mind.errand == :following(leader) { followers.push(who) }
+  }
+
+  followers
 }
 
 // Between mouthfuls an animal lifts its head now and then, and looks about.
@@ -86,7 +138,10 @@ fn Herds.company_of(self, who: Size) -> Company {
   for other, animal in @animals {
     distance = animal.distance_to(@animals[who].at)
     if other == who or distance > F32(companion_sight) { continue }
-    if distance < 6 { crowd.push(animal.goal) }
+    if distance < 6 {
+      crowd.push(if animal.speed > amble { animal.at } else { animal.goal })
+    }
+
     if @minds.all[other].species == @minds.all[who].species {
       companions += 1
       sum += animal.at

@@ -6,8 +6,8 @@ const home: Vec2 = vec2(50, 30)
 // A plain with some herds on it, and no weather.
 data Pasture { land: Land, wildfire: Wildfire, herds: Herds, rng: Rng, tick: Size = 0 }
 
-fn Pasture.new(founders: [Founders]) -> Pasture {
-  var land = Land(), rng = random.new(1)
+fn Pasture.new(founders: [Founders], seed: u8 = 1) -> Pasture {
+  var land = Land(), rng = random.new(seed)
   herds = Herds(founders, edit land, edit rng)
   Pasture { land, wildfire: Wildfire(), herds, rng }
 }
@@ -53,4 +53,51 @@ test "an animal runs from flames" {
   expect pasture.wildfire.kindle(pasture.land, flames, 0) == :caught
   pasture.run(2)
   expect pasture.herds.animals[0].at.x < flames.x - 6
+}
+
+fn Pasture.set_fire(edit self, at: Vec2) { expect @wildfire.kindle(@land, at, @tick) == :caught }
+
+fn Pasture.is_anyone_traveling(self) -> Bool {
+  @herds.minds.all.any(mind => mind.errand != :grazing)
+}
+
+fn Pasture.count_on_ash(self) -> Int {
+  @herds.animals.count(animal => @land.soil[animal.cell()].ash > 0)
+}
+
+test "a herd waits for the shoots, and then walks to the burn behind those that saw the smoke" {
+  var pasture = Pasture([Founders { species: :wildebeest, count: 24, home }], each(1, 2, 3))
+  pasture.set_fire(home - vec2(34, 0))
+  var went_on_trust = Set<Size>()
+  for tick in 0..70 * clock.ticks_per_second {
+    pasture.step()
+    expect tick >= 32 * clock.ticks_per_second or not pasture.is_anyone_traveling()
+    for who, mind in pasture.herds.minds.all {
+      if mind.errand is :following(_) and mind.sightings.is_empty() { went_on_trust.add(who) }
+    }
+  }
+
+  expect went_on_trust.size > 0
+  expect pasture.count_on_ash() >= 16 and not pasture.is_anyone_traveling()
+}
+
+test "a herd that's too far off to see the smoke never goes" {
+  far_home = vec2(112, 60)
+  var pasture = Pasture([Founders { species: :wildebeest, count: 24, home: far_home }])
+  pasture.set_fire(vec2(16, 20))
+  for _ in 0..90 {
+    pasture.run(1)
+    expect pasture.herds.minds.all.all(mind => mind.sightings.is_empty())
+  }
+
+  expect pasture.herds.animals.all(animal => animal.distance_to(far_home) < 18)
+}
+
+test "an animal on a sweet lawn stays for it, where a hungry one would walk" {
+  sighting = minds.Sighting { place: terrain.cell_under(home - vec2(38, 0)), tick: 0 }
+  ripe = 32 * clock.ticks_per_second
+  (fed, hungry) = (Animal { ..Animal(home, 0), lawn: 55 }, Animal { ..Animal(home, 0), lawn: 20 })
+  expect journeys.verdict_on(sighting, fed, :gazelle, ripe) == :not_worth_it
+  expect journeys.verdict_on(sighting, hungry, :gazelle, ripe) == :go
+  expect journeys.verdict_on(sighting, fed, :wildebeest, ripe) == :go
 }

@@ -1,4 +1,5 @@
 // The grass, and the soil that decides how fast it grows.
+import shading { Vec2 }
 import ./clock
 import ./terrain
 import ../rules/diet { Sweetness }
@@ -35,6 +36,20 @@ fn Soil.at(cell: Cell) -> Soil {
 
 pub fn Land.sweetness(self, cell: Cell) -> Sweetness {
   diet.sweetness(@grass.heights[cell], (@soil[cell].ash * 150).to_int_clamped(0, 100))
+}
+
+// The middle of the ash that's around a cell, or that cell's own middle if there's none.
+pub fn Land.heart_of_burn(self, near: Cell) -> Vec2 {
+  var sum = terrain.center_of(near), weight: F32 = 1
+  for down in -9..=9 {
+    for across in -9..=9 {
+      cell = grid.cell_at(grid.column(near) + across, grid.row(near) + down) else continue
+      sum += terrain.center_of(cell) * @soil[cell].ash
+      weight += @soil[cell].ash
+    }
+  }
+
+  sum / weight
 }
 
 pub fn Land.step(edit self, tick: Size) {
