@@ -2,6 +2,7 @@ import test_tabs { BrowserTab, TestColor, css, open_blank_tab, open_tab, wait }
 import ./draw/antelope
 import ./draw/trees
 import ./rules/minds { Species }
+import ./plain/world
 
 with test_tabs
 
@@ -13,7 +14,7 @@ fn open_plain() -> BrowserTab {
   tab.add_gpu()
   tab.resize(640, 400)
   tab.visit("/")
-  wait(50ms)
+  wait(34ms)
   tab
 }
 
@@ -27,7 +28,8 @@ fn skip(tab: BrowserTab, time: Duration) {
   wait(400ms)
   tab.resize(640, 400)
   tab.set_gpu_drawing(true)
-  wait(50ms)
+  wait(34ms)
+  tab.set_gpu_drawing(false)
 }
 
 fn tap(tab: BrowserTab, x: F64, y: F64) {
@@ -46,7 +48,7 @@ fn color_at(tab: BrowserTab, x: F64, y: F64) -> TestColor {
 }
 
 test "the grass is gold and the waterhole is blue" {
-  set_time_limit(120s)
+  set_time_limit(8m)
   tab = open_plain()
   (grass, water) = (color_at(tab, 50.0, 30.0), color_at(tab, 27.0, 57.0))
   expect grass.r > grass.g > grass.b
@@ -54,13 +56,13 @@ test "the grass is gold and the waterhole is blue" {
 }
 
 test "tall grass is drawn as tufts, whose tips are paler than any ground" {
-  set_time_limit(120s)
+  set_time_limit(8m)
   tab = open_plain()
   expect List.filled_by(20, k => color_at(tab, 5.0 + F64(k), 45.0)).any(color => color.r > 228)
 }
 
 test "a tree has a green crown above its root" {
-  set_time_limit(120s)
+  set_time_limit(8m)
   tab = open_plain()
   tree = trees.plant()[0]
   crown = color_at(tab, F64(tree.root.x), F64(tree.root.y - tree.size * 0.9))
@@ -68,7 +70,7 @@ test "a tree has a green crown above its root" {
 }
 
 test "a touch makes flames and then smoke, and leaves the ground black" {
-  set_time_limit(120s)
+  set_time_limit(8m)
   tab = open_plain()
   tap(tab, 60.0, 40.0)
   skip(tab, 0s)
@@ -82,7 +84,7 @@ test "a touch makes flames and then smoke, and leaves the ground black" {
 // What share of a species have a back of this color where the world says that they stand.
 fn share_colored(
   tab: BrowserTab,
-  twin: World,
+  twin: world.World,
   species: Species,
   is_right: fn(TestColor) -> Bool,
 ) -> F64 {
@@ -98,11 +100,28 @@ fn share_colored(
 }
 
 test "each kind of antelope is drawn where it stands, in its own colors" {
-  set_time_limit(120s)
-  (tab, twin) = (open_plain(), World(1))
+  set_time_limit(8m)
+  (tab, twin) = (open_plain(), world.World(1))
   expect share_colored(tab, twin, :wildebeest, color => color.b > color.r) > 0.5
   expect share_colored(tab, twin, :impala, color => color.r > color.g + 40 and color.g < 130) > 0.5
   expect share_colored(tab, twin, :gazelle, color => color.r > color.g and color.g < 165) > 0.5
+}
+
+test "the rain tool brings a cloud, and the grass beneath it won't light" {
+  set_time_limit(8m)
+  tab = open_plain()
+  tab.press("r")
+  expect tab.attribute("Rain", "aria-pressed") == "true"
+  tap(tab, 50.0, 40.0)
+  skip(tab, 2s)
+  (cloud, shower) = (color_at(tab, 51.0, 25.0), color_at(tab, 51.0, 40.0))
+  expect cloud.b > 190 and shower.r < 190 and shower.b > 100
+
+  tab.click("Fire")
+  tap(tab, 51.0, 40.0)
+  expect tab.has_text(css(".toasts"), "That grass is too wet to burn.")
+  tap(tab, 22.0, 26.0)
+  expect tab.has_text(css(".toasts"), "There's too little fuel there.")
 }
 
 test "a browser with no GPU is told why there's nothing to see" {

@@ -3,6 +3,7 @@ import browser
 import gpu
 import graphics { Frame, RenderPass }
 import shading { Camera2d, black }
+import ./clouds
 import ./figures
 import ./flames
 import ./ground { Ground }
@@ -34,6 +35,7 @@ pub fn Painter.draw(
     @draw_flames(edit pass, sky)
     @draw_figures(edit pass, world, ahead, sky)
     @draw_smoke(edit pass, world, ahead, sky)
+    draw_weather(edit pass, world, ahead, sky)
   })
 }
 
@@ -79,5 +81,27 @@ fn Painter.draw_figures(self, edit pass: RenderPass, world: World, ahead: F32, s
     :alpha,
     figure => figure.quad(),
     (pixel, figure) => figure.color_at(pixel, @ground, sky),
+  )
+}
+
+fn draw_weather(edit pass: RenderPass, world: World, ahead: F32, sky: Sky) {
+  overhead = gpu.Buffer.of(world.weather.clouds.map(cloud => cloud.after(ahead, sky.wind)))
+  pass.draw_quads(
+    overhead,
+    :alpha,
+    cloud => clouds.shadow_quad(cloud),
+    (pixel, cloud) => clouds.shadow_color(cloud, pixel),
+  )
+  pass.draw_quads(
+    overhead,
+    :alpha,
+    cloud => clouds.fall_quad(cloud),
+    (pixel, cloud) => clouds.fall_color(cloud, pixel, sky),
+  )
+  pass.draw_quads(
+    overhead,
+    :alpha,
+    cloud => clouds.body_quad(cloud),
+    (pixel, cloud) => clouds.body_color(cloud, pixel, sky),
   )
 }

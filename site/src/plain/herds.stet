@@ -7,6 +7,7 @@ import ./grazing { Company }
 import ./journeys
 import ./land { Land }
 import ./terrain
+import ./weather { Cloud }
 import ./wildfire { Wildfire }
 import ../rules/fire { BurnId }
 import ../rules/grid { cell_count }
@@ -60,6 +61,12 @@ pub fn Herds.step(edit self, edit land: Land, wildfire: Wildfire, tick: Size, ed
     if animal.is_eating() and (tick + who) % ticks_between_bites == 0 {
       grazing.bite(edit animal, edit land, edit rng)
     }
+  }
+}
+
+pub fn Herds.watch_rain(edit self, clouds: [Cloud]) {
+  for cloud in clouds {
+    for who, animal in @animals { journeys.watch_rain(edit @minds, who, animal, cloud) }
   }
 }
 

@@ -4,6 +4,7 @@ import shading { saturate, sign }
 import ./animal { Animal }
 import ./clock { ticks_per_second }
 import ./terrain
+import ./weather { Cloud }
 import ./wildfire { Wildfire }
 import ../rules/diet { Prospect, Verdict }
 import ../rules/fire { BurnId }
@@ -41,6 +42,26 @@ pub fn watch(
   }
 }
 
+// Rain that falls where there was smoke means that the shoots will be early.
+pub fn watch_rain(edit minds: Minds, who: Size, animal: Animal, cloud: Cloud) {
+  if animal.distance_to(cloud.at) > F32(smoke_sight) { return }
+  for burn in burns_where(
+    minds.all[who],
+    seen => cloud.is_raining_on(terrain.center_of(seen.place)),
+  ) {
+    minds.notice_rain(who, burn)
+  }
+}
+
+fn burns_where(mind: Mind, is_wanted: fn(Sighting) -> Bool) -> List<BurnId> {
+  var burns = List<BurnId>()
+  for burn, sighting in mind.sightings {
+    if is_wanted(sighting) { burns.push(burn) }
+  }
+
+  burns
+}
+
 pub fn verdict_on(sighting: Sighting, animal: Animal, species: Species, tick: Size) -> Verdict {
   prospect = Prospect {
     seconds_since_smoke: (tick - sighting.tick) / ticks_per_second,
@@ -55,8 +76,7 @@ pub fn verdict_on(sighting: Sighting, animal: Animal, species: Species, tick: Si
 // A burn is forgotten once its shoots must be past their best, or once the animal is among them.
 pub fn tidy_memory(edit minds: Minds, who: Size, animal: Animal, tick: Size) {
   mind = minds.all[who]
-  finished = mind.sightings.keys().filter(burn => {
-    sighting = mind.sightings.get(burn) else return false
+  finished = burns_where(mind, sighting => {
     is_there = animal.distance_to(terrain.center_of(sighting.place)) < near_enough
     tick - sighting.tick > diet.seconds_remembered * ticks_per_second
       or (is_there and verdict_on(sighting, animal, mind.species, tick) != :too_soon)
@@ -86,11 +106,7 @@ pub fn consider_leaving(
 }
 
 fn tempting_burn(mind: Mind, animal: Animal, tick: Size) -> BurnId? {
-  for burn, sighting in mind.sightings {
-    if verdict_on(sighting, animal, mind.species, tick) == :go { return burn }
-  }
-
-  none
+  burns_where(mind, sighting => verdict_on(sighting, animal, mind.species, tick) == :go).last()
 }
 
 fn nearest_leader(minds: Minds, who: Size, animals: [Animal]) -> Size? {

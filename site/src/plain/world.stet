@@ -5,9 +5,10 @@ import ./clock
 import ./herds { Founders, Herds }
 import ./land { Land }
 import ./smoke { Puff }
+import ./weather { Weather }
 import ./wildfire { Kindling, Wildfire }
 
-const founders = [
+const first_herds = [
   Founders { species: :wildebeest, count: 30, home: vec2(22, 26) },
   Founders { species: :wildebeest, count: 22, home: vec2(108, 52) },
   Founders { species: :gazelle, count: 22, home: vec2(70, 58) },
@@ -18,27 +19,39 @@ const founders = [
 
 pub type World {
   pub readonly land: Land,
-  pub readonly wildfire: Wildfire,
   pub readonly herds: Herds,
+  pub readonly wildfire: Wildfire = Wildfire(),
+  pub readonly weather: Weather = Weather(),
   pub readonly puffs: List<Puff> = [],
   pub readonly tick: Size = 0,
+  pub has_lightning: Bool = true,
   rng: Rng,
 }
 
-pub fn World.new(seed: Int) -> World {
+pub fn World.new(seed: Int, founders: [Founders] = first_herds) -> World {
   var land = Land(), rng = random.new(seed)
   herds = Herds(founders, edit land, edit rng)
-  World { land, wildfire: Wildfire(), herds, rng }
+  World { land, herds, rng }
 }
 
 pub fn World.time(self) -> F32 { clock.seconds(@tick) }
 
 pub fn World.set_fire(edit self, at: Vec2) -> Kindling { @wildfire.kindle(@land, at, @tick) }
 
+pub fn World.bring_rain(edit self, at: Vec2) { @weather.bring_rain(at, edit @rng) }
+
 pub fn World.step(edit self) {
   @tick += 1
+  wind = clock.wind(@time())
+  if @has_lightning {
+    @weather.brew(@land, not @wildfire.alight.is_empty(), edit @rng)
+  }
+
+  if @weather.step(edit @land, wind) is some(strike) { _ = @set_fire(strike) }
+
   @land.step(@tick)
   @wildfire.step(edit @land, @tick, edit @rng)
   @herds.step(edit @land, @wildfire, @tick, edit @rng)
-  smoke.step(edit @puffs, @wildfire.alight, clock.wind(@time()), edit @rng)
+  @herds.watch_rain(@weather.clouds)
+  smoke.step(edit @puffs, @wildfire.alight, wind, edit @rng)
 }

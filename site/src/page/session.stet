@@ -1,0 +1,55 @@
+// The world that the page is showing, and what the viewer can do to it.
+import shading { Vec2 }
+import widgets/toasts
+import ../plain/clock { tick_seconds }
+import ../plain/world { World }
+
+pub table Tool | label: Str | hint: Str {
+  fire         | "Fire"     | "Touch the gold grass to set a fire, and watch who sees the smoke."
+  rain         | "Rain"     | "Touch to bring a shower. It douses flames, and hurries the shoots on a burn."
+}
+
+pub var world = World(1)
+pub var tool = Tool.fire
+pub var is_paused = false
+pub var is_hurried = false
+pub live has_lightning = @world.has_lightning
+
+// The time that has passed since the world's last tick, in seconds.
+pub var ahead: F32 = 0
+
+pub fn choose(chosen: Tool) { @tool = chosen }
+
+pub fn toggle_pause() { @is_paused = not @is_paused }
+
+pub fn toggle_hurry() { @is_hurried = not @is_hurried }
+
+pub fn toggle_lightning() { @world.has_lightning = not @world.has_lightning }
+
+pub fn pass_time(seconds: F32) {
+  if @is_paused { return }
+  @ahead += if @is_hurried { seconds * 4 } else { seconds }
+  while @ahead >= tick_seconds {
+    @world.step()
+    @ahead -= tick_seconds
+  }
+}
+
+// A tap that does nothing is told why.
+pub fn tap(at: Vec2) {
+  match @tool {
+    :rain => @world.bring_rain(at)
+    :fire => match @world.set_fire(at) {
+      :caught => {}
+      :too_short => toasts.show("There's too little fuel there. Try the gold grass.")
+      :too_wet => toasts.show("That grass is too wet to burn.")
+    }
+  }
+}
+
+pub fn drag(at: Vec2) {
+  match @tool {
+    :rain => @world.bring_rain(at)
+    :fire => _ = @world.set_fire(at)
+  }
+}

@@ -1,0 +1,66 @@
+// The buttons along the bottom, and the keys that do the same things.
+import icons { Icon }
+import widgets/shortcuts { Command }
+import ./session { Tool }
+
+pub type Action = pick(Tool) | pause | hurry | lightning
+
+pub const commands: List<Command<Action>> = [
+  Command { id: :pick(:fire), label: "Set fires", keys: "f" },
+  Command { id: :pick(:rain), label: "Bring rain", keys: "r" },
+  Command { id: :pause, label: "Pause", keys: "p" },
+  Command { id: :hurry, label: "Hurry", keys: "h" },
+  Command { id: :lightning, label: "Lightning", keys: "z" },
+]
+
+pub fn perform(action: Action) {
+  match action {
+    :pick(tool) => session.choose(tool)
+    :pause => session.toggle_pause()
+    :hurry => session.toggle_hurry()
+    :lightning => session.toggle_lightning()
+  }
+}
+
+pub view Toolbar() {
+  <footer>
+    <p class="hint">{session.tool.hint}</p>
+    <div class="toolbar panel">
+      <ToolButton tool={:fire} icon={icons.flame}/>
+      <ToolButton tool={:rain} icon={icons.cloud_rain}/>
+      <hr/>
+      <Toggle action={:pause} icon={icons.pause} is_on={session.is_paused}/>
+      <Toggle action={:hurry} icon={icons.fast_forward} is_on={session.is_hurried}/>
+      <Toggle action={:lightning} icon={icons.zap} is_on={session.has_lightning}/>
+    </div>
+  </footer>
+}
+
+view ToolButton(tool: Tool, icon: icons.Drawing) {
+  command = commands.first_where(known => known.id == :pick(tool)) else return
+
+  <button
+    class="ghost tool-{tool.name}"
+    aria-pressed={session.tool == tool}
+    data-tip={command.label}
+    data-tip-keys={command.keys.upper_ascii()}
+    on.click={perform(:pick(tool))}
+  >
+    <Icon name={icon}/>{tool.label}
+  </button>
+}
+
+view Toggle(action: Action, icon: icons.Drawing, is_on: Bool) {
+  command = commands.first_where(known => known.id == action) else return
+
+  <button
+    class="ghost icon"
+    aria-label={command.label}
+    aria-pressed={is_on}
+    data-tip={command.label}
+    data-tip-keys={command.keys.upper_ascii()}
+    on.click={perform(action)}
+  >
+    <Icon name={icon}/>
+  </button>
+}

@@ -1,0 +1,108 @@
+// Showers, which the viewer brings, and the dry storms that start a fire when nobody else does.
+import random { Rng }
+import shading { Vec2, saturate, smoothstep, vec2 }
+import ./clock { tick_seconds }
+import ./land { Land }
+import ./terrain
+import ../rules/fire { least_fuel }
+import ../rules/grid
+
+pub const rain_radius: F32 = 9
+pub const strike_age: F32 = 4.5
+
+const shower_seconds: F32 = 9
+const storm_seconds: F32 = 8
+const most_showers = 5
+
+// A storm gathers once nothing has burned for this long.
+const seconds_of_peace: F32 = 14
+
+// `at` is the place on the ground beneath it, and `seed` is a random number that gives it a shape.
+pub data Cloud { at: Vec2, seed: F32, is_storm: Bool, age: F32 = 0, seconds_left: F32 }
+
+// From 0 to 1, as it gathers and as it clears.
+pub fn Cloud.strength(self) -> F32 { smoothstep(0, 1, @age) * smoothstep(0, 2, @seconds_left) }
+
+pub fn Cloud.after(self, seconds: F32, wind: Vec2) -> Cloud {
+  Cloud {
+    ..self,
+    at: @at + wind * (0.6 * seconds),
+    age: @age + seconds,
+    seconds_left: @seconds_left - seconds,
+  }
+}
+
+pub type Weather { pub readonly clouds: List<Cloud> = [], quiet_seconds: F32 = 0 }
+
+pub fn Weather.new() -> Weather { Weather {} }
+
+// A shower that's already there is drawn along and kept going. If there are too many, the oldest
+// one clears.
+pub fn Weather.bring_rain(edit self, at: Vec2, edit rng: Rng) {
+  if @clouds.find_where(cloud => cloud.is_raining_on(at)) is some(near) {
+    @clouds[near].at = @clouds[near].at.mix(at, 0.2)
+    @clouds[near].seconds_left = shower_seconds
+    return
+  }
+
+  @clouds.push(Cloud { at, seed: F32(rng.float()), is_storm: false, seconds_left: shower_seconds })
+  var newer_showers = 0
+  for k in reverse 0..@clouds.size {
+    if @clouds[k].is_storm { continue }
+    if newer_showers >= most_showers { @clouds[k].seconds_left = min(@clouds[k].seconds_left, 2) }
+    newer_showers += 1
+  }
+}
+
+pub fn Cloud.is_raining_on(self, place: Vec2) -> Bool {
+  not @is_storm and @seconds_left > 2 and (place - @at).length() < rain_radius
+}
+
+// Returns the place where lightning has just struck, if it has.
+pub fn Weather.step(edit self, edit land: Land, wind: Vec2) -> Vec2? {
+  var strike: Vec2? = none
+  for edit cloud in @clouds {
+    if cloud.is_storm and cloud.age < strike_age <= cloud.age + tick_seconds { strike = cloud.at }
+    if not cloud.is_storm { soak(edit land, cloud) }
+    cloud = cloud.after(tick_seconds, wind)
+  }
+
+  @clouds.retain(cloud => cloud.seconds_left > 0)
+  strike
+}
+
+fn soak(edit land: Land, cloud: Cloud) {
+  (left, top) = (cloud.at.x.to_int_clamped(-99, 999) - 10, cloud.at.y.to_int_clamped(-99, 999) - 10)
+  for y in top..=top + 20 {
+    for x in left..=left + 20 {
+      cell = grid.cell_at(x, y) else continue
+      nearness =
+        smoothstep(rain_radius + 1, rain_radius - 2, (terrain.center_of(cell) - cloud.at).length())
+      land.soil[cell].wet =
+        saturate(land.soil[cell].wet + nearness * cloud.strength() * 1.5 * tick_seconds)
+    }
+  }
+}
+
+// Call this on each tick that lightning is allowed. A storm gathers over the best fuel that it
+// finds.
+pub fn Weather.brew(edit self, land: Land, is_burning: Bool, edit rng: Rng) {
+  @quiet_seconds = if is_burning { 0 } else { @quiet_seconds + tick_seconds }
+  if @quiet_seconds < seconds_of_peace { return }
+
+  @quiet_seconds = 0
+  var places = List<Vec2>()
+  for _ in 0..8 {
+    (x, y) = rng.float32_pair()
+    places.push(vec2(0.04 + x * 0.84, 0.14 + y * 0.76) * terrain.size)
+  }
+
+  at = places.max_by(place => fuel_around(land, place)) else return
+  @clouds.push(Cloud { at, seed: F32(rng.float()), is_storm: true, seconds_left: storm_seconds })
+}
+
+fn fuel_around(land: Land, place: Vec2) -> Int {
+  List
+    .filled_by(25, k => terrain.cell_under(place + vec2(F32(k % 5 - 1), F32(k / 5 - 2)) * 2.5))
+    .count(cell => land.grass.heights[cell] >= least_fuel)
+}

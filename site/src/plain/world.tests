@@ -1,0 +1,61 @@
+import ./clock { ticks_per_second }
+
+const meadow: Vec2 = vec2(30, 30)
+
+fn run(edit world: World, seconds: Size) {
+  for _ in 0..seconds * ticks_per_second { world.step() }
+}
+
+test "rain puts a fire out" {
+  var wet = World(1, [])
+  expect wet.set_fire(meadow) == :caught
+  run(edit wet, 3)
+  var dry = copy wet
+  wet.bring_rain(meadow)
+  run(edit wet, 4)
+  run(edit dry, 4)
+  expect wet.wildfire.alight.is_empty() and dry.wildfire.alight.size > 10
+}
+
+test "wet grass won't burn until it has dried" {
+  var world = World(1, [])
+  world.has_lightning = false
+  world.bring_rain(meadow)
+  run(edit world, 5)
+  expect world.set_fire(meadow) == :too_wet
+  run(edit world, 30)
+  expect world.set_fire(meadow) == :caught
+}
+
+test "lightning starts a fire if nobody else does, unless it's turned off" {
+  var stormy = World(1, []), calm = World(1, [])
+  calm.has_lightning = false
+  run(edit stormy, 25)
+  run(edit calm, 25)
+  expect stormy.land.grass.burned > 0 and calm.land.grass.burned == 0
+}
+
+// The second at which the first animal leaves for a burn, which may have had a shower.
+fn first_departure(is_watered: Bool) -> Int? {
+  var world = World(1, [Founders { species: :wildebeest, count: 24, home: meadow + vec2(0, 26) }])
+  expect world.set_fire(meadow) == :caught
+  for second in 0..60 {
+    if is_watered and second == 12 { world.bring_rain(meadow + vec2(4, 0)) }
+    run(edit world, 1)
+    if world.herds.minds.all.any(mind => mind.errand != :grazing) { return second }
+  }
+
+  none
+}
+
+test "rain on a burn brings the herd sooner" {
+  expect first_departure(true) is some(16..=31)
+  expect first_departure(false) is some(32..=59)
+}
+
+test "however much rain is called for, only five showers last" {
+  var world = World(1, [])
+  for k in 0..12 { world.bring_rain(vec2(F32(k) * 10, 40)) }
+  run(edit world, 3)
+  expect world.weather.clouds.size == 5
+}
