@@ -19,4 +19,7 @@ main > footer { position: fixed; inset: auto 0.5rem 0.75rem; display: grid; just
 .toolbar .tool-fire[aria-pressed="true"] { background: #c2441a; }
 .toolbar .tool-rain[aria-pressed="true"] { background: #2f7098; }
 
+/* A toast mustn't get in the way of the next touch. */
 .toasts { --toasts-inset: auto 1rem 6.5rem auto; }
+.toasts, .toast { pointer-events: none; }
+.toast button { display: none; }

@@ -5,7 +5,7 @@ import graphics
 import widgets/shortcuts
 import widgets/toasts
 import widgets/tooltips
-import ./draw/painter { Painter }
+import ./draw/painter { Painter, Shot }
 import ./page/session
 import ./page/toolbar { Toolbar }
 import ./page/viewport { Viewport }
@@ -39,7 +39,11 @@ task play {
     last_frame = now
     graphics.resize_to_display(canvas)
     camera = viewport.camera_for(F64(canvas.width), F64(canvas.height))
-    painter.draw(canvas, session.world, session.ahead, camera)
+    painter.draw(canvas, session.world, Shot {
+      camera,
+      ahead: session.ahead,
+      open_minds: session.open_minds(),
+    })
   }
 }
 

@@ -1,129 +1,129 @@
-import test_tabs { BrowserTab, TestColor, css, open_blank_tab, open_tab, wait }
+import shading { Vec2, vec2 }
+import test_tabs { BrowserTab, TestColor, css, open_tab }
 import ./draw/antelope
 import ./draw/trees
+import ./helpers {
+  color_at, colors_around, draw, is_black, is_flame, is_gold, is_gray, is_green, open_plain, play,
+  tap,
+}
+import ./plain/opening
+import ./plain/terrain
+import ./plain/world { World }
 import ./rules/minds { Species }
-import ./plain/world
 
 with test_tabs
 
-// The window is the same shape as the plain, with this many pixels to a cell.
-const cell_pixels = 5.0
+const meadow = vec2(18, 10)
 
-fn open_plain() -> BrowserTab {
-  tab = open_blank_tab()
-  tab.add_gpu()
-  tab.resize(640, 400)
-  tab.visit("/")
-  wait(34ms)
-  tab
-}
-
-// Lets time pass. Frames are far cheaper while the window is tiny and nothing is drawn.
-fn skip(tab: BrowserTab, time: Duration) {
-  tab.set_gpu_drawing(false)
-  tab.resize(160, 100)
-  tab.set_frame_rate(5)
-  wait(time)
-  tab.set_frame_rate(60)
-  wait(400ms)
-  tab.resize(640, 400)
-  tab.set_gpu_drawing(true)
-  wait(34ms)
-  tab.set_gpu_drawing(false)
-}
-
-fn tap(tab: BrowserTab, x: F64, y: F64) {
-  tab.point_at(css("canvas"), x * cell_pixels, y * cell_pixels)
-  tab.pointer_down()
-  tab.pointer_up()
-}
-
-// The colors of a square of places, one cell apart.
-fn colors_around(tab: BrowserTab, x: F64, y: F64) -> List<TestColor> {
-  List.filled_by(25, k => color_at(tab, x + F64(k % 5 - 2), y + F64(k / 5 - 2)))
-}
-
-fn color_at(tab: BrowserTab, x: F64, y: F64) -> TestColor {
-  tab.color_at(css("canvas"), x * cell_pixels, y * cell_pixels)
-}
-
-test "the grass is gold and the waterhole is blue" {
+test "the first screen has gold grass, a green lawn, a black burn, water and trees" {
   set_time_limit(8m)
   tab = open_plain()
-  (grass, water) = (color_at(tab, 50.0, 30.0), color_at(tab, 27.0, 57.0))
-  expect grass.r > grass.g > grass.b
-  expect water.b > water.r
-}
+  draw(tab)
+  expect colors_around(tab, meadow).all(is_gold)
+  expect colors_around(tab, vec2(72, 56)).count(is_green) > 12
+  expect colors_around(tab, vec2(50, 27)).count(is_black) > 12
+  expect color_at(tab, vec2(25, 56)).b > color_at(tab, vec2(25, 56)).r
 
-test "tall grass is drawn as tufts, whose tips are paler than any ground" {
-  set_time_limit(8m)
-  tab = open_plain()
-  expect List.filled_by(20, k => color_at(tab, 5.0 + F64(k), 45.0)).any(color => color.r > 228)
-}
-
-test "a tree has a green crown above its root" {
-  set_time_limit(8m)
-  tab = open_plain()
+  // The tips of the tufts are paler than any ground.
+  expect colors_around(tab, meadow, gap: 3).any(color => color.r > 222)
   tree = trees.plant()[0]
-  crown = color_at(tab, F64(tree.root.x), F64(tree.root.y - tree.size * 0.9))
-  expect crown.g > crown.r
+  expect colors_around(tab, tree.root - vec2(0, tree.size * 0.9), gap: 0.2)
+      .count(color => color.g > color.r)
+    > 12
 }
 
-test "a touch makes flames and then smoke, and leaves the ground black" {
-  set_time_limit(8m)
-  tab = open_plain()
-  tap(tab, 60.0, 40.0)
-  skip(tab, 0s)
-  expect colors_around(tab, 60.0, 39.0).any(color => color.r > 245 and color.b < 100)
-  skip(tab, 8s)
-  expect colors_around(tab, 69.0, 33.0).any(color => color.b > 120 and color.r - color.b < 50)
-  skip(tab, 10s)
-  expect colors_around(tab, 61.0, 40.0).any(color => color.r + color.g + color.b < 150)
-}
-
-// What share of a species have a back of this color where the world says that they stand.
-fn share_colored(
+// The percentage of a species whose backs have such a color, where the twin world has them.
+fn percent_colored(
   tab: BrowserTab,
-  twin: world.World,
+  twin: World,
   species: Species,
   is_right: fn(TestColor) -> Bool,
-) -> F64 {
-  var seen = 0, right = 0
+) -> Int {
+  var backs = List<Vec2>()
   for who, animal in twin.herds.animals {
-    if twin.herds.minds.all[who].species != species { continue }
-    back = animal.at.y - antelope.breed_of(species).size * 0.58
-    seen += 1
-    if is_right(color_at(tab, F64(animal.at.x), F64(back))) { right += 1 }
+    if twin.herds.minds.all[who].species == species {
+      backs.push(animal.at - vec2(0, antelope.breed_of(species).size * 0.58))
+    }
   }
 
-  F64(right) / F64(seen)
+  backs.count(back => is_right(color_at(tab, back))) * 100 / backs.size
 }
 
-test "each kind of antelope is drawn where it stands, in its own colors" {
+test "the antelope, the flames and the smoke are drawn where the world has them" {
   set_time_limit(8m)
-  (tab, twin) = (open_plain(), world.World(1))
-  expect share_colored(tab, twin, :wildebeest, color => color.b > color.r) > 0.5
-  expect share_colored(tab, twin, :impala, color => color.r > color.g + 40 and color.g < 130) > 0.5
-  expect share_colored(tab, twin, :gazelle, color => color.r > color.g and color.g < 165) > 0.5
+  (tab, twin) = (open_plain(), opening.world(1))
+  draw(tab)
+  expect percent_colored(tab, twin, :wildebeest, color => color.b > color.r) > 50
+  expect percent_colored(tab, twin, :impala, color => color.r > color.g + 40 and color.g < 130) > 50
+  expect percent_colored(tab, twin, :gazelle, color => color.r > color.g and color.g < 165) > 50
+  expect twin.wildfire.alight.count(cell => is_flame(color_at(tab, terrain.center_of(cell)))) > 8
+
+  plume = twin.puffs.filter(puff => 0.3 < puff.life < 0.4)
+  expect plume.count(puff => is_gray(color_at(tab, puff.at))) > plume.size / 2
 }
 
-test "the rain tool brings a cloud, and the grass beneath it won't light" {
+// Where the bubbles should be, over the grazing animals that do or don't remember smoke.
+fn overhead(twin: World, remembers: Bool) -> List<Vec2> {
+  var places = List<Vec2>()
+  for who, mind in twin.herds.minds.all {
+    if mind.errand == :grazing and mind.sightings.is_empty() != remembers {
+      places.push(twin.herds.animals[who].at - vec2(0, antelope.breed_of(mind.species).size + 0.3))
+    }
+  }
+
+  places
+}
+
+// A bubble's face is orange or green, and is brighter than any lawn or coat.
+fn has_bubble(tab: BrowserTab, at: Vec2) -> Bool {
+  color = color_at(tab, at)
+  (color.r > 235 and color.g < 160) or (color.g > 165 and color.r < color.g + 30 and color.b < 130)
+}
+
+test "a bubble hangs over each animal that saw smoke, until thoughts are hidden" {
+  set_time_limit(8m)
+  (tab, twin) = (open_plain(), opening.world(1))
+  (knowing, unaware) = (overhead(twin, true), overhead(twin, false))
+  draw(tab)
+  expect knowing.size > 5 and knowing.count(at => has_bubble(tab, at)) > knowing.size * 3 / 4
+  expect unaware.count(at => has_bubble(tab, at)) < unaware.size / 5
+
+  tab.click("Thoughts")
+  draw(tab)
+  expect knowing.count(at => has_bubble(tab, at)) < knowing.size / 4
+}
+
+test "a touch sets a fire there, which leaves the ground black" {
   set_time_limit(8m)
   tab = open_plain()
+  tap(tab, meadow)
+  play(tab, 400ms)
+  draw(tab)
+  expect colors_around(tab, meadow, gap: 0.5).any(is_flame)
+  play(tab, 32s)
+  draw(tab)
+  expect colors_around(tab, meadow + vec2(3, 2)).count(is_black) > 8
+}
+
+test "the rain tool brings a cloud, and neither wet grass nor a lawn will light" {
+  set_time_limit(8m)
+  (tab, shower) = (open_plain(), vec2(30, 24))
   tab.press("r")
   expect tab.attribute("Rain", "aria-pressed") == "true"
-  tap(tab, 50.0, 40.0)
-  skip(tab, 2s)
-  (cloud, shower) = (color_at(tab, 51.0, 25.0), color_at(tab, 51.0, 40.0))
-  expect cloud.b > 190 and shower.r < 190 and shower.b > 100
+  tap(tab, shower)
+  play(tab, 2s)
+  draw(tab)
+  expect color_at(tab, shower - vec2(0, 15)).b > 190
+  expect colors_around(tab, shower).all(color => color.r < 200 and color.b > 100)
 
   tab.click("Fire")
-  tap(tab, 51.0, 40.0)
+  tap(tab, shower)
   expect tab.has_text(css(".toasts"), "That grass is too wet to burn.")
-  tap(tab, 22.0, 26.0)
+  tap(tab, vec2(72, 56))
   expect tab.has_text(css(".toasts"), "There's too little fuel there.")
 }
 
 test "a browser with no GPU is told why there's nothing to see" {
+  set_time_limit(2m)
   expect open_tab("/").is_visible("This page needs WebGPU.")
 }

@@ -60,8 +60,8 @@ pub fn puff_color(puff: Puff, pixel: Fragment, ground: Ground, sky: Sky) -> Rgba
   swirl = offset + vec2(puff.seed * 60, puff.life * 2)
   billow = noise(swirl * 2) * 0.65 + noise(swirl * 4.7) * 0.35
   density = smoothstep(1, 0.35, offset.length() + (1 - billow) * 0.45)
-  fade = smoothstep(0, 0.14, puff.life) * smoothstep(1, 0.1, puff.life) * (1 - puff.life * 0.7)
+  fade = smoothstep(0, 0.22, puff.life) * smoothstep(1, 0.1, puff.life) * (1 - puff.life * 0.7)
   color = soot.mix(haze, smoothstep(-0.15, 0.55, puff.life - offset.y * 0.2 + (billow - 0.5) * 0.3))
   glow = ground.glow_at(pixel.position_2d() + vec2(0, 3)) * 0.6
-  sky.shade(color, glow).with_alpha(density * fade * 0.42)
+  sky.shade(color, glow).with_alpha(density * fade * 0.36)
 }

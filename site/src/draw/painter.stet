@@ -8,6 +8,7 @@ import ./figures
 import ./flames
 import ./ground { Ground }
 import ./sky { Sky }
+import ./thoughts
 import ./trees { Tree }
 import ./tufts { Tuft }
 import ../plain/world { World }
@@ -18,24 +19,24 @@ pub fn Painter.new(world: World) -> Painter {
   Painter { ground: Ground(world), tufts: tufts.scatter(), grove: trees.plant() }
 }
 
-// `ahead` is how many seconds have passed since the world's last tick.
-pub fn Painter.draw(
-  edit self,
-  canvas: HTMLCanvasElement,
-  world: World,
-  ahead: F32,
-  camera: Camera2d,
-) {
-  sky = Sky(world.time() + ahead, camera.size.y / F32(max(canvas.height, 1)))
+// `ahead` is how many seconds have passed since the world's last tick, and `open_minds` has the
+// animals whose thoughts are shown.
+pub data Shot { camera: Camera2d, ahead: F32, open_minds: List<Size> }
+
+pub fn Painter.draw(edit self, canvas: HTMLCanvasElement, world: World, shot: Shot) {
+  sky = Sky(world.time() + shot.ahead, shot.camera.size.y / F32(max(canvas.height, 1)))
   @ground.follow(world, 0.25)
   tufts.refresh(edit @tufts, @ground, sky)
   Frame.new(canvas).render_to_screen(black, (edit pass) => {
-    pass.camera = camera
+    pass.camera = shot.camera
     @draw_grass(edit pass, sky)
+    @draw_figures(edit pass, world, shot.ahead, sky)
+    @draw_smoke(edit pass, world, shot.ahead, sky)
+
+    // Flames are bright enough to show through their own smoke.
     @draw_flames(edit pass, sky)
-    @draw_figures(edit pass, world, ahead, sky)
-    @draw_smoke(edit pass, world, ahead, sky)
-    draw_weather(edit pass, world, ahead, sky)
+    draw_thoughts(edit pass, world, shot, sky)
+    draw_weather(edit pass, world, shot.ahead, sky)
   })
 }
 
@@ -82,6 +83,11 @@ fn Painter.draw_figures(self, edit pass: RenderPass, world: World, ahead: F32, s
     figure => figure.quad(),
     (pixel, figure) => figure.color_at(pixel, @ground, sky),
   )
+}
+
+fn draw_thoughts(edit pass: RenderPass, world: World, shot: Shot, sky: Sky) {
+  marks = gpu.Buffer.of(shot.open_minds.flat_map(who => thoughts.marks_of(world, who, shot.ahead)))
+  pass.draw_quads(marks, :alpha, mark => mark.quad(sky), (pixel, mark) => mark.color_at(pixel, sky))
 }
 
 fn draw_weather(edit pass: RenderPass, world: World, ahead: F32, sky: Sky) {

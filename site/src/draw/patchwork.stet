@@ -28,7 +28,7 @@ pub fn survey(world: World) -> List<Patch> {
 // can go. Black shows between the shoots for as long as there's ash.
 fn Patch.of(world: World, cell: Cell) -> Patch {
   (height, soil) = (F32(world.land.grass.heights[cell]), world.land.soil[cell])
-  cover = smoothstep(0, 5 + soil.ash * 38, height)
+  cover = smoothstep(0, 5 + soil.ash * 30, height)
   dryness = smoothstep(F32(least_fuel - 9), F32(least_fuel + 14), height)
   Patch {
     height,

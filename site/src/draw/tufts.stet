@@ -11,7 +11,6 @@ import ../plain/terrain
 
 const columns = 176
 const rows = 150
-const half_width: F32 = 0.95
 const seed_heads = srgb(0xfbe7a6)
 
 // `seed` is a random number that gives the tuft its own shape. The other fields follow the ground.
@@ -45,28 +44,30 @@ pub fn refresh(edit tufts: gpu.Buffer<Tuft>, ground: Ground, sky: Sky) {
     color =
       grass_color(patch, tuft.root).mix(seed_heads, tallness * (gust * 0.36 + tuft.seed * 0.2))
     tuft.patch = patch
-    tuft.length = (0.34 + tallness * 1.25) * (0.7 + fract(tuft.seed * 31) * 0.5) * sprouted * inland
+    tuft.length = (0.48 + tallness * 1.15) * (0.7 + fract(tuft.seed * 31) * 0.5) * sprouted * inland
     tuft.lean = (sky.wind.x * (0.12 + gust * 0.5) + flutter) * tallness
     tuft.color =
       sky.shade(color * (0.86 + fract(tuft.seed * 7) * 0.26 - patch.wet * 0.2), patch.glow)
   })
 }
 
+fn Tuft.half_width(self) -> F32 { 0.15 + @length * 0.6 }
+
 pub fn Tuft.quad(self) -> Quad {
   up = vec2(0, @length / 2)
-  Quad { center: @root - up, across: vec2(half_width, 0), down: up }
+  Quad { center: @root - up, across: vec2(@half_width(), 0), down: up }
 }
 
 // Five blades fan out from the root, and are paler toward their tips.
 pub fn Tuft.color_at(self, pixel: Fragment, sky: Sky) -> Rgba? {
-  (x, y) = ((pixel.uv.x * 2 - 1) * half_width, 1 - pixel.uv.y)
+  (x, y) = ((pixel.uv.x * 2 - 1) * @half_width(), 1 - pixel.uv.y)
   var coverage: F32 = 0
   for blade in 0..5 {
     chance = fract(@seed * (F32(blade) * 17 + 23))
     along = y / (0.55 + chance * 0.45)
-    spread = (F32(blade) - 2.5 + chance) * (0.07 + along * along * 0.075)
-    width = 0.055 * saturate(1 - along * along)
-    off_center = abs(x - spread - @lean * y * y)
+    spread = (F32(blade) - 2.5 + chance) * (0.07 + along * along * 0.075) * @half_width()
+    width = (0.025 + @length * 0.025) * saturate(1 - along * along)
+    off_center = abs(x - spread - @lean * @half_width() * y * y)
     coverage += min(sky.coverage(off_center - width), 2 * width / sky.pixel)
   }
 

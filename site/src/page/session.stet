@@ -2,21 +2,28 @@
 import shading { Vec2 }
 import widgets/toasts
 import ../plain/clock { tick_seconds }
-import ../plain/world { World }
+import ../plain/opening
 
 pub table Tool | label: Str | hint: Str {
   fire         | "Fire"     | "Touch the gold grass to set a fire, and watch who sees the smoke."
   rain         | "Rain"     | "Touch to bring a shower. It douses flames, and hurries the shoots on a burn."
 }
 
-pub var world = World(1)
+pub var world = opening.world(choose_seed())
 pub var tool = Tool.fire
 pub var is_paused = false
 pub var is_hurried = false
+pub var shows_thoughts = true
 pub live has_lightning = @world.has_lightning
 
 // The time that has passed since the world's last tick, in seconds.
 pub var ahead: F32 = 0
+
+// Each visit is different, unless the address ends with something like "?seed=7".
+fn choose_seed() -> Int {
+  (_, asked_for) = Window.address().cut_text("?seed=")
+  asked_for?.to_int() else Random.below(1_000_000)
+}
 
 pub fn choose(chosen: Tool) { @tool = chosen }
 
@@ -25,6 +32,13 @@ pub fn toggle_pause() { @is_paused = not @is_paused }
 pub fn toggle_hurry() { @is_hurried = not @is_hurried }
 
 pub fn toggle_lightning() { @world.has_lightning = not @world.has_lightning }
+
+pub fn toggle_thoughts() { @shows_thoughts = not @shows_thoughts }
+
+// The animals whose thoughts are drawn.
+pub fn open_minds() -> List<Size> {
+  if @shows_thoughts { List.filled_by(@world.herds.animals.size, who => who) } else { [] }
+}
 
 pub fn pass_time(seconds: F32) {
   if @is_paused { return }

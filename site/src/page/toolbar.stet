@@ -3,7 +3,7 @@ import icons { Icon }
 import widgets/shortcuts { Command }
 import ./session { Tool }
 
-pub type Action = pick(Tool) | pause | hurry | lightning
+pub type Action = pick(Tool) | pause | hurry | lightning | thoughts
 
 pub const commands: List<Command<Action>> = [
   Command { id: :pick(:fire), label: "Set fires", keys: "f" },
@@ -11,6 +11,7 @@ pub const commands: List<Command<Action>> = [
   Command { id: :pause, label: "Pause", keys: "p" },
   Command { id: :hurry, label: "Hurry", keys: "h" },
   Command { id: :lightning, label: "Lightning", keys: "z" },
+  Command { id: :thoughts, label: "Thoughts", keys: "t" },
 ]
 
 pub fn perform(action: Action) {
@@ -19,6 +20,7 @@ pub fn perform(action: Action) {
     :pause => session.toggle_pause()
     :hurry => session.toggle_hurry()
     :lightning => session.toggle_lightning()
+    :thoughts => session.toggle_thoughts()
   }
 }
 
@@ -32,6 +34,7 @@ pub view Toolbar() {
       <Toggle action={:pause} icon={icons.pause} is_on={session.is_paused}/>
       <Toggle action={:hurry} icon={icons.fast_forward} is_on={session.is_hurried}/>
       <Toggle action={:lightning} icon={icons.zap} is_on={session.has_lightning}/>
+      <Toggle action={:thoughts} icon={icons.message_circle} is_on={session.shows_thoughts}/>
     </div>
   </footer>
 }

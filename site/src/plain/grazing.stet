@@ -2,21 +2,20 @@
 // ground again and again, and that is what makes a lawn.
 import math { tau }
 import random { Rng }
-import shading { Vec2, direction, mix, saturate, sqrt, vec2 }
+import shading { Vec2, direction, mix, saturate, smoothstep, sqrt, vec2 }
 import ./animal { Animal, amble }
 import ./land { Land }
 import ./terrain
 import ../rules/grass { stubble }
 
 const bite_units = 2
-const search_radius: F32 = 4
+const search_radius: F32 = 6
 const elbow_room: F32 = 2.4
-const places_tried = 7
+const places_tried = 9
 
-// What an animal sees of the others. `companions` counts those of its own kind that are near,
-// itself included, and `middle` is where they are on average. `crowd` has the places that the
-// nearest animals of any kind are taking up.
-pub data Company { companions: Size, middle: Vec2, crowd: List<Vec2> }
+// What an animal sees of the others. `companions` has the places of those of its own kind that are
+// in sight, and `crowd` those that the nearest animals of any kind are taking up.
+pub data Company { companions: List<Vec2> = [], crowd: List<Vec2> = [] }
 
 // This is zero if nobody is too close, and longer the closer they are.
 pub fn Company.way_out_of_crowd(self, at: Vec2) -> Vec2 {
@@ -35,7 +34,7 @@ pub fn bite(edit animal: Animal, edit land: Land, edit rng: Rng) {
   (x, y) = rng.float32_pair()
   cell = terrain.cell_under(animal.at + (vec2(x, y) - 0.5) * 2.8)
   sweetness = land.sweetness(cell)
-  if land.grass.graze(cell, bite_units) > 0 { animal.lawn = mix(animal.lawn, F32(sweetness), 0.04) }
+  if land.graze(cell, bite_units) { animal.lawn = mix(animal.lawn, F32(sweetness), 0.04) }
 }
 
 // Stays put, or ambles to a place nearby if that's clearly better.
@@ -51,12 +50,12 @@ pub fn browse(edit animal: Animal, company: Company, land: Land, edit rng: Rng) 
   animal.head_for(best, amble)
 }
 
-// A good place has sweet grass, is within the herd, and leaves some elbow room.
+// A good place has sweet grass, is close to companions, and leaves some elbow room.
 fn appeal(place: Vec2, company: Company, land: Land) -> F32 {
   cell = terrain.cell_under(place)
-  food = F32(land.sweetness(cell)) * saturate(F32(land.grass.heights[cell] - stubble) / 9)
-  herd_radius = sqrt(F32(company.companions)) * 2.1
-  loneliness = max((place - company.middle).length() - herd_radius, 0) * 5
+  food = F32(land.sweetness(cell)) * saturate(F32(land.grass.heights[cell] - stubble) / 7)
+  closeness = company.companions.sum(other => smoothstep(14, 2, (other - place).length()))
+  safety = sqrt(closeness) * 19
   crowding = company.crowd.sum(other => intrusion(place, other) * 22)
-  food - loneliness - crowding - (if terrain.is_inland(place) { 0 } else { 60 })
+  food + safety - crowding - (if terrain.is_inland(place) { 0 } else { 60 })
 }

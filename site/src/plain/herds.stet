@@ -104,7 +104,8 @@ fn Herds.lead(edit self, who: Size, burn: BurnId, land: Land) {
   if @animals[who].distance_to(@animals[who].goal) > 2 { return }
 
   followers = @followers_of(who)
-  if followers.any(other => @animals[other].distance_to(@animals[who].at) > 6) { return }
+  room = 4 + sqrt(F32(followers.size))
+  if followers.any(other => @animals[other].distance_to(@animals[who].at) > room) { return }
   @minds.settle(who)
   for other in followers + [who] { @minds.forget(other, burn) }
 }
@@ -131,29 +132,25 @@ pub fn Herds.followers_of(self, leader: Size) -> List<Size> {
 // Between mouthfuls an animal lifts its head now and then, and looks about.
 fn Herds.graze(edit self, who: Size, land: Land, edit rng: Rng) {
   if @animals[who].distance_to(@animals[who].goal) > 0.4 { return }
-  company = @company_of(who)
-  edit animal = @animals[who]
-  animal.speed = amble
-  animal.is_alert = rng.chance(if animal.is_alert { 0.7 } else { 0.07 })
-  if not animal.is_alert and rng.chance(0.3) {
-    grazing.browse(edit animal, company, land, edit rng)
+  @animals[who].speed = amble
+  @animals[who].is_alert = rng.chance(if @animals[who].is_alert { 0.7 } else { 0.07 })
+  if not @animals[who].is_alert and rng.chance(0.3) {
+    company = @company_of(who)
+    grazing.browse(edit @animals[who], company, land, edit rng)
   }
 }
 
 fn Herds.company_of(self, who: Size) -> Company {
-  var companions = 1, sum = @animals[who].at, crowd = List<Vec2>()
+  var company = Company {}
   for other, animal in @animals {
     distance = animal.distance_to(@animals[who].at)
     if other == who or distance > F32(companion_sight) { continue }
     if distance < 6 {
-      crowd.push(if animal.speed > amble { animal.at } else { animal.goal })
+      company.crowd.push(if animal.speed > amble { animal.at } else { animal.goal })
     }
 
-    if @minds.all[other].species == @minds.all[who].species {
-      companions += 1
-      sum += animal.at
-    }
+    if @minds.all[other].species == @minds.all[who].species { company.companions.push(animal.at) }
   }
 
-  Company { companions, middle: sum / F32(companions), crowd }
+  company
 }

@@ -69,7 +69,7 @@ test "a herd waits for the shoots, and then walks to the burn behind those that 
   var pasture = Pasture([Founders { species: :wildebeest, count: 24, home }], each(1, 2, 3))
   pasture.set_fire(home - vec2(34, 0))
   var went_on_trust = Set<Size>()
-  for tick in 0..70 * clock.ticks_per_second {
+  for tick in 0..80 * clock.ticks_per_second {
     pasture.step()
     expect tick >= 32 * clock.ticks_per_second or not pasture.is_anyone_traveling()
     for who, mind in pasture.herds.minds.all {

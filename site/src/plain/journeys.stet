@@ -17,9 +17,9 @@ const smallest_herd = 7
 
 // How much sweetness it would give up to be spared ten cells of walking.
 table effort_of(species: Species) -> u8 {
-  :wildebeest => 5
-  :impala     => 8
-  :gazelle    => 11
+  :wildebeest => 7
+  :impala     => 10
+  :gazelle    => 13
 }
 
 // Smoke is easier to notice if it's near, and if the fire is large.

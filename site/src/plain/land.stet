@@ -9,13 +9,22 @@ import ../rules/grid { Cell, cell_count }
 // Each cell is tended once in this many ticks, and they take turns.
 const ticks_between_turns = 8
 
-const units_per_second: F32 = 0.4
-const ash_seconds: F32 = 90
+const units_per_second: F32 = 0.3
+const ash_seconds: F32 = 110
+const turf_seconds: F32 = 240
 const wet_seconds: F32 = 30
 
 // `ceiling` is how tall the grass can get here, and `sprout` is the part of its next unit that
-// has grown. The rest run from 0 to 1. `ash` and `wet` fade after a fire and after rain.
-pub data Soil { ceiling: Height, richness: F32, sprout: F32 = 0, ash: F32 = 0, wet: F32 = 0 }
+// has grown. The rest run from 0 to 1. `ash`, `wet` and `turf` fade after a fire, after rain and
+// after grazing.
+pub data Soil {
+  ceiling: Height,
+  richness: F32,
+  sprout: F32 = 0,
+  ash: F32 = 0,
+  wet: F32 = 0,
+  turf: F32 = 0,
+}
 
 pub type Land { pub grass: Grass, pub soil: List<Soil> } where soil.size == cell_count
 
@@ -38,6 +47,12 @@ pub fn Land.sweetness(self, cell: Cell) -> Sweetness {
   diet.sweetness(@grass.heights[cell], (@soil[cell].ash * 150).to_int_clamped(0, 100))
 }
 
+// Returns whether there was anything to eat.
+pub fn Land.graze(edit self, cell: Cell, units: Height) -> Bool {
+  @soil[cell].turf = min(@soil[cell].turf + 0.1, 1)
+  @grass.graze(cell, units) > 0
+}
+
 // The middle of the ash that's around a cell, or that cell's own middle if there's none.
 pub fn Land.heart_of_burn(self, near: Cell) -> Vec2 {
   var sum = terrain.center_of(near), weight: F32 = 1
@@ -58,7 +73,7 @@ pub fn Land.step(edit self, tick: Size) {
     edit soil = @soil[cell]
     soil.weather(seconds)
     if @grass.heights[cell] >= soil.ceiling { continue }
-    soil.sprout += soil.growth_rate() * seconds
+    soil.sprout += soil.growth_rate(@grass.heights[cell]) * seconds
     if soil.sprout >= 1 {
       soil.sprout -= 1
       @grass.grow(cell, 1)
@@ -66,15 +81,18 @@ pub fn Land.step(edit self, tick: Size) {
   }
 }
 
-pub fn Soil.scorch(edit self) { @ash = 1 }
+pub fn Soil.scorch(edit self) { (@ash, @turf) = (1, 0) }
 
 fn Soil.weather(edit self, seconds: F32) {
   @ash = max(@ash - seconds / ash_seconds, 0)
   @wet = max(@wet - seconds / wet_seconds, 0)
+  @turf = max(@turf - seconds / turf_seconds, 0)
 }
 
-// In units a second. Scorched roots rest for a while, unless rain wakes them.
-fn Soil.growth_rate(self) -> F32 {
-  if @ash > 0.86 and @wet == 0 { return 0 }
-  units_per_second * (0.7 + @richness * 0.6) * (1 + @wet * 2)
+// In units a second. Scorched roots rest for a while, unless rain wakes them, and then send up a
+// flush of shoots. Turf is slow to grow tall, so a lawn outlasts the herd that made it.
+fn Soil.growth_rate(self, height: Height) -> F32 {
+  if @ash > 0.88 and @wet == 0 { return 0 }
+  habit = if height < 10 { 1 + @ash * 0.5 } else if height < 18 { 1 } else { 1 - @turf * 0.6 }
+  units_per_second * habit * (0.7 + @richness * 0.6) * (1 + @wet * 2)
 }

@@ -14,8 +14,9 @@ const shower_seconds: F32 = 9
 const storm_seconds: F32 = 8
 const most_showers = 5
 
-// A storm gathers once nothing has burned for this long.
-const seconds_of_peace: F32 = 14
+// A storm gathers once there have been no more than this many flames for this long.
+const smoldering_flames = 30
+const seconds_of_peace: F32 = 11
 
 // `at` is the place on the ground beneath it, and `seed` is a random number that gives it a shape.
 pub data Cloud { at: Vec2, seed: F32, is_storm: Bool, age: F32 = 0, seconds_left: F32 }
@@ -86,13 +87,13 @@ fn soak(edit land: Land, cloud: Cloud) {
 
 // Call this on each tick that lightning is allowed. A storm gathers over the best fuel that it
 // finds.
-pub fn Weather.brew(edit self, land: Land, is_burning: Bool, edit rng: Rng) {
-  @quiet_seconds = if is_burning { 0 } else { @quiet_seconds + tick_seconds }
+pub fn Weather.brew(edit self, land: Land, flames: Size, edit rng: Rng) {
+  @quiet_seconds = if flames > smoldering_flames { 0 } else { @quiet_seconds + tick_seconds }
   if @quiet_seconds < seconds_of_peace { return }
 
   @quiet_seconds = 0
   var places = List<Vec2>()
-  for _ in 0..8 {
+  for _ in 0..12 {
     (x, y) = rng.float32_pair()
     places.push(vec2(0.04 + x * 0.84, 0.14 + y * 0.76) * terrain.size)
   }
@@ -103,6 +104,6 @@ pub fn Weather.brew(edit self, land: Land, is_burning: Bool, edit rng: Rng) {
 
 fn fuel_around(land: Land, place: Vec2) -> Int {
   List
-    .filled_by(25, k => terrain.cell_under(place + vec2(F32(k % 5 - 1), F32(k / 5 - 2)) * 2.5))
+    .filled_by(25, k => terrain.cell_under(place + vec2(F32(k % 5 - 1), F32(k / 5 - 2)) * 4))
     .count(cell => land.grass.heights[cell] >= least_fuel)
 }

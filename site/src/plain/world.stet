@@ -1,21 +1,12 @@
 // Everything that happens on the plain. It has no GPU and no page in it, so tests can run it.
 import random { Rng }
-import shading { Vec2, vec2 }
+import shading { Vec2 }
 import ./clock
 import ./herds { Founders, Herds }
 import ./land { Land }
 import ./smoke { Puff }
 import ./weather { Weather }
 import ./wildfire { Kindling, Wildfire }
-
-const first_herds = [
-  Founders { species: :wildebeest, count: 30, home: vec2(22, 26) },
-  Founders { species: :wildebeest, count: 22, home: vec2(108, 52) },
-  Founders { species: :gazelle, count: 22, home: vec2(70, 58) },
-  Founders { species: :gazelle, count: 16, home: vec2(108, 20) },
-  Founders { species: :impala, count: 20, home: vec2(66, 16) },
-  Founders { species: :impala, count: 16, home: vec2(38, 64) },
-]
 
 pub type World {
   pub readonly land: Land,
@@ -28,7 +19,7 @@ pub type World {
   rng: Rng,
 }
 
-pub fn World.new(seed: Int, founders: [Founders] = first_herds) -> World {
+pub fn World.new(seed: Int, founders: [Founders]) -> World {
   var land = Land(), rng = random.new(seed)
   herds = Herds(founders, edit land, edit rng)
   World { land, herds, rng }
@@ -43,9 +34,7 @@ pub fn World.bring_rain(edit self, at: Vec2) { @weather.bring_rain(at, edit @rng
 pub fn World.step(edit self) {
   @tick += 1
   wind = clock.wind(@time())
-  if @has_lightning {
-    @weather.brew(@land, not @wildfire.alight.is_empty(), edit @rng)
-  }
+  if @has_lightning { @weather.brew(@land, @wildfire.alight.size, edit @rng) }
 
   if @weather.step(edit @land, wind) is some(strike) { _ = @set_fire(strike) }
 

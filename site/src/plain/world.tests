@@ -1,3 +1,4 @@
+import shading { vec2 }
 import ./clock { ticks_per_second }
 
 const meadow: Vec2 = vec2(30, 30)

@@ -1,0 +1,90 @@
+// What the animals have in mind. A bubble hangs over each one that remembers smoke, a trail of dots
+// runs ahead of each leader, and a thread ties each follower to the one that it's trusting.
+import graphics { Fragment }
+import math { tau }
+import shading { Quad, Rgba, Vec2, abs, fract, modulo, saturate, srgb, step, vec2, white }
+import ./antelope
+import ./sky { Sky }
+import ../plain/clock
+import ../plain/world { World }
+import ../rules/diet
+import ../rules/minds { Sighting }
+
+const ember = srgb(0xff6a1f)
+const leaf = srgb(0x3fd45a)
+const ink = srgb(0x20160e)
+
+type Kind = bubble | trail | thread
+
+// A bubble is at `from`, and goes from orange to green as `ripeness` goes from 0 to 1.
+pub data Mark { kind: Kind, from: Vec2, to: Vec2, ripeness: F32 = 0 }
+
+pub fn marks_of(world: World, who: Size, ahead: F32) -> List<Mark> {
+  (mind, at) = (world.herds.minds.all[who], world.herds.animals[who].place_after(ahead))
+  var marks = List<Mark>()
+  if mind.errand is :following(leader) {
+    marks.push(Mark { kind: :thread, from: at, to: world.herds.animals[leader].place_after(ahead) })
+    return marks
+  }
+
+  if world.herds.minds.destination(who) is not none {
+    marks.push(Mark { kind: :trail, from: at, to: world.herds.animals[who].goal })
+  }
+
+  if mind.sightings.values().map(seen => ripeness_of(seen, world.tick)).max() is some(ripeness) {
+    overhead = at - vec2(0, antelope.breed_of(mind.species).size + 0.3)
+    marks.push(Mark { kind: :bubble, from: overhead, to: overhead, ripeness })
+  }
+
+  marks
+}
+
+fn ripeness_of(sighting: Sighting, tick: Size) -> F32 {
+  saturate(clock.seconds(tick - sighting.tick) / F32(diet.seconds_to_wait(sighting.was_rained_on)))
+}
+
+pub fn Mark.quad(self, sky: Sky) -> Quad {
+  if @kind == :bubble {
+    Quad.square(@from, unit(sky) * 1.4)
+  } else {
+    Quad.stroke(@from, @to, unit(sky) * 2.4)
+  }
+}
+
+// Marks grow more slowly than the plain does as the viewer zooms in.
+fn unit(sky: Sky) -> F32 { min(0.24 + sky.pixel * 2.6, 0.6) }
+
+pub fn Mark.color_at(self, pixel: Fragment, sky: Sky) -> Rgba {
+  at = pixel.position_2d()
+  match @kind {
+    :bubble => @bubble_color(at - @from, sky)
+    :trail => @trail_color(at, sky)
+    :thread => white.with_alpha(sky.coverage(abs(@along_and_across(at).y) - sky.pixel * 0.4) * 0.2)
+  }
+}
+
+// It fills like a clock's face.
+fn Mark.bubble_color(self, offset: Vec2, sky: Sky) -> Rgba {
+  outside = offset.length() - unit(sky)
+  turn = fract(offset.x.atan2(0.00001 - offset.y) / tau)
+  face = ember.mix(leaf, step(turn, @ripeness))
+  rim = white.mix(ink, 1 - sky.coverage(outside))
+  rim.mix(face, sky.coverage(outside + unit(sky) * 0.27))
+    .with_alpha(sky.coverage(outside - sky.pixel * 0.6))
+}
+
+// The dots march toward a ring at the journey's end.
+fn Mark.trail_color(self, at: Vec2, sky: Sky) -> Rgba {
+  (place, gap) = (@along_and_across(at), unit(sky) * 2.6)
+  dot = vec2(modulo(place.x + sky.time * 1.2, gap) - gap / 2, place.y).length() - unit(sky) * 0.36
+  ring = abs((at - @to).length() - unit(sky) * 1.6) - unit(sky) * 0.16
+  is_on_the_way = unit(sky) * 2 < place.x < (@to - @from).length()
+  outside = if is_on_the_way { min(dot, ring) } else { ring }
+  ink.mix(white, sky.coverage(outside)).with_alpha(sky.coverage(outside - sky.pixel * 0.8) * 0.9)
+}
+
+// A place, measured back along the line from its end, and out to one side.
+fn Mark.along_and_across(self, at: Vec2) -> Vec2 {
+  back = (@from - @to).normalize_or_zero()
+  vec2((at - @to).dot(back), (at - @to).cross(back))
+}

@@ -1,0 +1,87 @@
+import ./census { Census }
+import ./terrain
+import ../rules/fire { BurnId }
+import ../rules/grid { cell_count }
+
+test "the viewer arrives to a fire, a burn and some lawns" {
+  plain = world(each(1, 2, 3, 4))
+  cover = Census.of(plain).cover
+  expect plain.wildfire.alight.size > 20 and cover.black > 200 and cover.green > 1000
+}
+
+test "left alone for twenty minutes, it stays a patchwork and the herds keep moving" {
+  set_time_limit(2m)
+  var plain = world(each(1, 2, 3)), checks_with_travelers = 0
+  for _ in 0..40 {
+    for _ in 0..30 * ticks_per_second { plain.step() }
+    Census { cover, errands, .. } = Census.of(plain)
+    expect cover.black > 50 and cover.percent(cover.green) >= 15 and cover.percent(cover.gold) >= 45
+    if errands.following > 0 { checks_with_travelers += 1 }
+  }
+
+  expect checks_with_travelers > 20
+}
+
+test "every journey ends within a minute" {
+  set_time_limit(2m)
+  var plain = world(each(1, 2)), seconds_away = List.filled(plain.herds.animals.size, 0)
+  for _ in 0..900 {
+    for _ in 0..ticks_per_second { plain.step() }
+    for who, mind in plain.herds.minds.all {
+      seconds_away[who] = if mind.errand == :grazing { 0 } else { seconds_away[who] + 1 }
+    }
+
+    expect seconds_away.all(seconds => seconds < 60)
+  }
+}
+
+// A place on the plain or a little way off it, and how many seconds pass after the touch.
+data Touch { is_rain: Bool, x: u8, y: u8, seconds: u8 }
+type Touches = List<Touch> where it.size <= 12
+
+// This watches from outside, and keeps its own list of who has been within sight of which fire.
+type Warden { witnesses: Set<(Size, BurnId)> = Set() }
+
+fn Warden.check_step(edit self, edit plain: World) {
+  before = copy plain
+  plain.step()
+  for cell in plain.wildfire.alight {
+    // A cell may gain one unit in the same tick that it catches.
+    expect before.wildfire.fire.is_alight(cell) or before.land.grass.heights[cell] + 1 >= 32
+    burn = plain.wildfire.fire.flames[cell] else panic("a listed flame isn't alight")
+    for who, animal in before.herds.animals {
+      if animal.distance_to(terrain.center_of(cell)) < 45 { @witnesses.add((who, burn)) }
+    }
+  }
+
+  minds = plain.herds.minds.all
+  for who, mind in minds {
+    guide = if mind.errand is :following(leader) { leader } else { who }
+    if mind.errand == :grazing { continue }
+    expect minds[guide].errand is :leading(burn) and @witnesses.has((guide, burn))
+  }
+}
+
+test "whatever the viewer does, fire needs fuel and only witnesses lead" (
+  seed: u8,
+  touches: Touches,
+) {
+  set_time_limit(2m)
+  var plain = World(seed, founders), warden = Warden {}
+  for touch in touches {
+    at = vec2(F32(Int(touch.x) * 37 % 140 - 6), F32(Int(touch.y) * 37 % 90 - 5))
+    if touch.is_rain { plain.bring_rain(at) } else { _ = plain.set_fire(at) }
+    for _ in 0..Int(touch.seconds % 10) * ticks_per_second { warden.check_step(edit plain) }
+  }
+
+  for _ in 0..45 * ticks_per_second { warden.check_step(edit plain) }
+  expect plain.wildfire.alight.size == plain.wildfire.fire.flames.count(flame => flame is not none)
+}
+
+test "the plain recovers after all of it is set alight" {
+  var plain = world(1)
+  for cell in 0..cell_count by 3 { _ = plain.set_fire(terrain.center_of(cell)) }
+  for _ in 0..300 * ticks_per_second { plain.step() }
+  cover = Census.of(plain).cover
+  expect cover.percent(cover.gold) > 40
+}
