@@ -4,6 +4,9 @@
 :root { --radius: 10px; --font-heading: "Iowan Old Style", Palatino, Georgia, serif; }
 html, body { margin: 0; height: 100%; overflow: hidden; background: #1d1813; }
 canvas { position: fixed; inset: 0; width: 100%; height: 100%; touch-action: none; cursor: crosshair; }
+canvas.grab { cursor: grab; }
+canvas:focus-visible { outline-offset: -3px; }
+.zoom { position: fixed; right: 0.25rem; bottom: 0.25rem; width: 10rem; height: 0; }
 
 .apology { position: fixed; inset: 40% 1rem auto; text-align: center; }
 
@@ -18,8 +21,14 @@ main > footer { position: fixed; inset: auto 0.5rem 0.75rem; display: grid; just
 .toolbar button[aria-pressed="true"] { color: #fff; background: rgb(255 255 255 / 0.16); }
 .toolbar .tool-fire[aria-pressed="true"] { background: #c2441a; }
 .toolbar .tool-rain[aria-pressed="true"] { background: #2f7098; }
+.toolbar .tool-watch[aria-pressed="true"] { background: #4a7a2c; }
 
 /* A toast mustn't get in the way of the next touch. */
 .toasts { --toasts-inset: auto 1rem 6.5rem auto; }
 .toasts, .toast { pointer-events: none; }
 .toast button { display: none; }
+
+/* A phone has no room for the zoom buttons, and has a pinch instead. */
+@media (max-width: 700px) {
+  .zoom { display: none; }
+}

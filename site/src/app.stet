@@ -38,7 +38,7 @@ task play {
     session.pass_time(F32(min(now - last_frame, 250.0) / 1000.0))
     last_frame = now
     graphics.resize_to_display(canvas)
-    camera = viewport.camera_for(F64(canvas.width), F64(canvas.height))
+    camera = viewport.camera()
     painter.draw(canvas, session.world, Shot {
       camera,
       ahead: session.ahead,

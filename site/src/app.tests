@@ -123,6 +123,23 @@ test "the rain tool brings a cloud, and neither wet grass nor a lawn will light"
   expect tab.has_text(css(".toasts"), "There's too little fuel there.")
 }
 
+test "zooming in magnifies the plain, and a touch still lands where it's aimed" {
+  set_time_limit(8m)
+  tab = open_plain()
+  tab.click("Zoom in")
+  draw(tab)
+
+  // At twice the size, the lawn at (72, 52) is twice as far from the middle, and the
+  // waterhole is out of sight.
+  lawn = vec2(64, 40) + vec2(8, 12) * 2
+  expect colors_around(tab, lawn).count(is_green) > 12
+  expect color_at(tab, vec2(25, 56)).b < color_at(tab, vec2(25, 56)).r
+
+  // Without the zoom, this would be gold grass. With it, it's the river.
+  tap(tab, vec2(64, 40) + vec2(22.3, -2) * 2)
+  expect tab.has_text(css(".toasts"), "There's too little fuel there.")
+}
+
 test "a browser with no GPU is told why there's nothing to see" {
   set_time_limit(2m)
   expect open_tab("/").is_visible("This page needs WebGPU.")

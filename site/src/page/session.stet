@@ -7,6 +7,7 @@ import ../plain/opening
 pub table Tool | label: Str | hint: Str {
   fire         | "Fire"     | "Touch the gold grass to set a fire, and watch who sees the smoke."
   rain         | "Rain"     | "Touch to bring a shower. It douses flames, and hurries the shoots on a burn."
+  watch        | "Watch"    | "Drag to look around, and scroll or pinch to go closer."
 }
 
 pub var world = opening.world(choose_seed())
@@ -58,6 +59,7 @@ pub fn tap(at: Vec2) {
       :too_short => toasts.show("There's too little fuel there. Try the gold grass.")
       :too_wet => toasts.show("That grass is too wet to burn.")
     }
+    :watch => {}
   }
 }
 
@@ -65,5 +67,6 @@ pub fn drag(at: Vec2) {
   match @tool {
     :rain => @world.bring_rain(at)
     :fire => _ = @world.set_fire(at)
+    :watch => {}
   }
 }

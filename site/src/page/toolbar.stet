@@ -8,6 +8,7 @@ pub type Action = pick(Tool) | pause | hurry | lightning | thoughts
 pub const commands: List<Command<Action>> = [
   Command { id: :pick(:fire), label: "Set fires", keys: "f" },
   Command { id: :pick(:rain), label: "Bring rain", keys: "r" },
+  Command { id: :pick(:watch), label: "Watch an animal", keys: "w" },
   Command { id: :pause, label: "Pause", keys: "p" },
   Command { id: :hurry, label: "Hurry", keys: "h" },
   Command { id: :lightning, label: "Lightning", keys: "z" },
@@ -30,6 +31,7 @@ pub view Toolbar() {
     <div class="toolbar panel">
       <ToolButton tool={:fire} icon={icons.flame}/>
       <ToolButton tool={:rain} icon={icons.cloud_rain}/>
+      <ToolButton tool={:watch} icon={icons.binoculars}/>
       <hr/>
       <Toggle action={:pause} icon={icons.pause} is_on={session.is_paused}/>
       <Toggle action={:hurry} icon={icons.fast_forward} is_on={session.is_hurried}/>

@@ -1,33 +1,87 @@
 // The canvas: which part of the plain it shows, and what the pointer does on it.
 import browser
 import shading { Camera2d, Vec2, vec2 }
-import extra/gestures
+import extra/gestures { Motion }
+import extra/zoomable/buttons { Buttons }
+import extra/zoomable/zoom { Extent, Zoom }
 import ./session
 import ../plain/terrain
 
+const closest = 5.0
+
 pub var screen: HTMLCanvasElement? = none
 var pointers = gestures.Pointers.new()
+var view_point = Zoom()
 
-// The plain covers the window, so a window of another shape leaves some of it out.
-pub fn camera_for(width: F64, height: F64) -> Camera2d {
-  shape = vec2(F32(max(width, 1.0)), F32(max(height, 1.0)))
-  size = shape * min(terrain.size.x / shape.x, terrain.size.y / shape.y)
-  Camera2d { top_left: (terrain.size - size) / 2, size }
+// The plain covers the window, so a window of another shape leaves some of it to be dragged in.
+fn extents() -> (Extent, Extent) {
+  (width, height) = Window.size()
+  cell_pixels = max(F64(width) / F64(terrain.size.x), F64(height) / F64(terrain.size.y))
+  (
+    Extent.new(F64(width), cell_pixels * F64(terrain.size.x)),
+    Extent.new(F64(height), cell_pixels * F64(terrain.size.y)),
+  )
 }
 
-fn place_of(event: PointerEvent) -> Vec2 {
-  camera = camera_for(event.width, event.height)
-  camera.top_left + vec2(F32(event.x / event.width), F32(event.y / event.height)) * camera.size
+// The place on the plain that's shown at a pixel of the window.
+fn place_at(x: F64, y: F64) -> Vec2 {
+  (across, down) = extents()
+  right = zoom.point_at(x, @view_point.x, @view_point.scale, across)
+  below = zoom.point_at(y, @view_point.y, @view_point.scale, down)
+  vec2(F32(right), F32(below)) * terrain.size
+}
+
+pub fn camera() -> Camera2d {
+  (across, down) = extents()
+  top_left = place_at(0.0, 0.0)
+  Camera2d { top_left, size: place_at(across.frame, down.frame) - top_left }
+}
+
+fn move_view(motion: Motion) {
+  (across, down) = extents()
+  @view_point.follow(motion, across, down, closest)
+}
+
+fn zoom_by(scale: F64) {
+  (across, down) = extents()
+  move_view(Motion { x: across.frame / 2.0, y: down.frame / 2.0, scale })
+}
+
+// Two fingers move the view, whatever tool is in hand.
+fn drag(motion: Motion) {
+  if motion.pointer_count > 1 or session.tool == :watch {
+    move_view(motion)
+  } else {
+    session.drag(place_at(motion.x, motion.y))
+  }
+}
+
+// The arrows, +, - and 0 move the view, and Enter uses the tool in the middle of it.
+fn press(event: KeyEvent) {
+  (across, down) = extents()
+  if event.key == "Enter" { session.tap(place_at(across.frame / 2.0, down.frame / 2.0)) }
+  if gestures.key(event, across.frame, down.frame) is some(motion) { move_view(motion) }
 }
 
 pub view Viewport() {
   <canvas
     role="img"
-    aria-label="A grassy plain with a river, where herds of antelope graze among burns and lawns."
+    aria-label="A grassy plain with a river, where herds of antelope graze among burns and lawns. The arrow keys, plus and minus move the view, and Enter uses the chosen tool in the middle of it."
+    tabindex="0"
+    class.grab={session.tool == :watch}
     on.mount={@screen = element}
-    on.pointerdown={@pointers.press(event)}
-    on.pointermove={if @pointers.move(event) is not none { session.drag(place_of(event)) }}
-    on.pointerup={if @pointers.lift(event) { session.tap(place_of(event)) }}
+    on.keydown={press(event)}
+    on.pointerdown={if event.button == 0 { @pointers.press(event) }}
+    on.pointermove={if @pointers.move(event) is some(motion) { drag(motion) }}
+    on.pointerup={if @pointers.lift(event) { session.tap(place_at(event.x, event.y)) }}
     on.pointercancel={@pointers.cancel(event)}
+    on.wheel.prevent={move_view(gestures.wheel(event, always_zooms: true))}
   ></canvas>
+  <div class="zoom">
+    <Buttons
+      can_zoom_in={@view_point.scale < closest}
+      can_zoom_out={@view_point.scale > 1.0}
+      on.zoom={zoom_by(value)}
+    />
+  </div>
 }
