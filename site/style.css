@@ -23,6 +23,10 @@ main > footer { position: fixed; inset: auto 0.5rem 0.75rem; display: grid; just
 .toolbar .tool-rain[aria-pressed="true"] { background: #2f7098; }
 .toolbar .tool-watch[aria-pressed="true"] { background: #4a7a2c; }
 
+.story { position: fixed; top: 0.75rem; right: 0.75rem; width: 17rem; padding: 0.7rem 1rem 0.8rem; display: grid; grid-template-columns: 1fr auto; gap: 0.25rem; align-items: center; }
+.story h2 { margin: 0; font-size: 1.1rem; }
+.story p { grid-column: 1 / -1; margin: 0; font-size: 0.85rem; }
+
 /* A toast mustn't get in the way of the next touch. */
 .toasts { --toasts-inset: auto 1rem 6.5rem auto; }
 .toasts, .toast { pointer-events: none; }
@@ -31,4 +35,5 @@ main > footer { position: fixed; inset: auto 0.5rem 0.75rem; display: grid; just
 /* A phone has no room for the zoom buttons, and has a pinch instead. */
 @media (max-width: 700px) {
   .zoom { display: none; }
+  .story { inset: auto 0.75rem 7.5rem; width: auto; }
 }

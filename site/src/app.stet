@@ -6,6 +6,7 @@ import widgets/shortcuts
 import widgets/toasts
 import widgets/tooltips
 import ./draw/painter { Painter, Shot }
+import ./page/card { Card }
 import ./page/session
 import ./page/toolbar { Toolbar }
 import ./page/viewport { Viewport }
@@ -35,14 +36,17 @@ task play {
     now = await Window.next_frame()
 
     // A hidden tab gets no frames, so the gap is limited.
-    session.pass_time(F32(min(now - last_frame, 250.0) / 1000.0))
+    seconds = F32(min(now - last_frame, 250.0) / 1000.0)
     last_frame = now
+    session.pass_time(seconds)
+    viewport.keep_up(seconds)
     graphics.resize_to_display(canvas)
     camera = viewport.camera()
     painter.draw(canvas, session.world, Shot {
       camera,
       ahead: session.ahead,
       open_minds: session.open_minds(),
+      watched: session.watched,
     })
   }
 }
@@ -56,6 +60,7 @@ view Page() {
     if @has_gpu == false {
       <p class="apology">"This page needs WebGPU."</p>
     } else {
+      <Card/>
       <Toolbar/>
     }
     <toasts.ToastList/>

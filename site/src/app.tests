@@ -123,6 +123,24 @@ test "the rain tool brings a cloud, and neither wet grass nor a lawn will light"
   expect tab.has_text(css(".toasts"), "There's too little fuel there.")
 }
 
+test "watching an animal rings it, and tells what it knows" {
+  set_time_limit(8m)
+  (tab, twin) = (open_plain(), opening.world(1))
+  who = twin.herds.minds.all.find_where(
+    mind => mind.species == :wildebeest and mind.sightings.is_empty()
+  ) else panic("all saw it")
+  body = twin.herds.animals[who].at - vec2(0, 1.1)
+  tab.click("Watch")
+  tap(tab, body)
+  draw(tab)
+  expect tab.texts(css(".story h2")) == ["Wildebeest"]
+  expect tab.texts(css(".story p"))[0] == "It knows of no burn."
+  expect color_at(tab, body + vec2(2.3, 0)).b > 200
+
+  tab.click("Stop watching")
+  expect tab.count(css(".story")) == 0
+}
+
 test "zooming in magnifies the plain, and a touch still lands where it's aimed" {
   set_time_limit(8m)
   tab = open_plain()

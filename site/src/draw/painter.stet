@@ -21,7 +21,7 @@ pub fn Painter.new(world: World) -> Painter {
 
 // `ahead` is how many seconds have passed since the world's last tick, and `open_minds` has the
 // animals whose thoughts are shown.
-pub data Shot { camera: Camera2d, ahead: F32, open_minds: List<Size> }
+pub data Shot { camera: Camera2d, ahead: F32, open_minds: List<Size>, watched: Size? }
 
 pub fn Painter.draw(edit self, canvas: HTMLCanvasElement, world: World, shot: Shot) {
   sky = Sky(world.time() + shot.ahead, shot.camera.size.y / F32(max(canvas.height, 1)))
@@ -86,8 +86,9 @@ fn Painter.draw_figures(self, edit pass: RenderPass, world: World, ahead: F32, s
 }
 
 fn draw_thoughts(edit pass: RenderPass, world: World, shot: Shot, sky: Sky) {
-  marks = gpu.Buffer.of(shot.open_minds.flat_map(who => thoughts.marks_of(world, who, shot.ahead)))
-  pass.draw_quads(marks, :alpha, mark => mark.quad(sky), (pixel, mark) => mark.color_at(pixel, sky))
+  var marks = shot.open_minds.flat_map(who => thoughts.marks_of(world, who, shot.ahead))
+  if shot.watched is some(who) { marks.append(thoughts.spotlight_on(world, who, shot.ahead)) }
+  pass.draw_quads(gpu.Buffer.of(marks), :alpha, mark => mark.quad(sky), (pixel, mark) => mark.color_at(pixel, sky))
 }
 
 fn draw_weather(edit pass: RenderPass, world: World, ahead: F32, sky: Sky) {

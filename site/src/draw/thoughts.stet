@@ -6,6 +6,7 @@ import shading { Quad, Rgba, Vec2, abs, fract, modulo, saturate, srgb, step, vec
 import ./antelope
 import ./sky { Sky }
 import ../plain/clock
+import ../plain/terrain
 import ../plain/world { World }
 import ../rules/diet
 import ../rules/minds { Sighting }
@@ -13,8 +14,9 @@ import ../rules/minds { Sighting }
 const ember = srgb(0xff6a1f)
 const leaf = srgb(0x3fd45a)
 const ink = srgb(0x20160e)
+const halo_radius: F32 = 2.3
 
-type Kind = bubble | trail | thread
+type Kind = bubble | trail | thread | halo
 
 // A bubble is at `from`, and goes from orange to green as `ripeness` goes from 0 to 1.
 pub data Mark { kind: Kind, from: Vec2, to: Vec2, ripeness: F32 = 0 }
@@ -39,15 +41,25 @@ pub fn marks_of(world: World, who: Size, ahead: F32) -> List<Mark> {
   marks
 }
 
+// A ring around the animal that's being watched, and a trail to each burn that it's thinking of.
+pub fn spotlight_on(world: World, who: Size, ahead: F32) -> List<Mark> {
+  (mind, at) = (world.herds.minds.all[who], world.herds.animals[who].place_after(ahead))
+  var marks: List<Mark> = [Mark { kind: :halo, from: at - vec2(0, 1.1), to: at }]
+  if mind.errand != :grazing { return marks }
+  for _, seen in mind.sightings { marks.push(Mark { kind: :trail, from: at, to: terrain.center_of(seen.place) }) }
+  marks
+}
+
 fn ripeness_of(sighting: Sighting, tick: Size) -> F32 {
   saturate(clock.seconds(tick - sighting.tick) / F32(diet.seconds_to_wait(sighting.was_rained_on)))
 }
 
 pub fn Mark.quad(self, sky: Sky) -> Quad {
-  if @kind == :bubble {
-    Quad.square(@from, unit(sky) * 1.4)
-  } else {
-    Quad.stroke(@from, @to, unit(sky) * 2.4)
+  match @kind {
+    :bubble => Quad.square(@from, unit(sky) * 1.4)
+    :halo => Quad.square(@from, halo_radius + unit(sky))
+    :trail => Quad.stroke(@from, @to, unit(sky) * 2.4)
+    :thread => Quad.stroke(@from, @to, sky.pixel * 2)
   }
 }
 
@@ -58,6 +70,7 @@ pub fn Mark.color_at(self, pixel: Fragment, sky: Sky) -> Rgba {
   at = pixel.position_2d()
   match @kind {
     :bubble => @bubble_color(at - @from, sky)
+    :halo => white.with_alpha(sky.coverage(abs((at - @from).length() - halo_radius) - sky.pixel) * 0.9)
     :trail => @trail_color(at, sky)
     :thread => white.with_alpha(sky.coverage(abs(@along_and_across(at).y) - sky.pixel * 0.4) * 0.2)
   }

@@ -1,13 +1,14 @@
 // The world that the page is showing, and what the viewer can do to it.
-import shading { Vec2 }
+import shading { Vec2, vec2 }
 import widgets/toasts
 import ../plain/clock { tick_seconds }
 import ../plain/opening
+import ../plain/story { Story }
 
 pub table Tool | label: Str | hint: Str {
   fire         | "Fire"     | "Touch the gold grass to set a fire, and watch who sees the smoke."
   rain         | "Rain"     | "Touch to bring a shower. It douses flames, and hurries the shoots on a burn."
-  watch        | "Watch"    | "Drag to look around, and scroll or pinch to go closer."
+  watch        | "Watch"    | "Touch an animal to read its mind. Drag to look around, and scroll or pinch to go closer."
 }
 
 pub var world = opening.world(choose_seed())
@@ -15,6 +16,8 @@ pub var tool = Tool.fire
 pub var is_paused = false
 pub var is_hurried = false
 pub var shows_thoughts = true
+pub var watched: Size? = none
+pub live story = @watched.map(who => Story.of(@world, who))
 pub live has_lightning = @world.has_lightning
 
 // The time that has passed since the world's last tick, in seconds.
@@ -38,8 +41,10 @@ pub fn toggle_thoughts() { @shows_thoughts = not @shows_thoughts }
 
 // The animals whose thoughts are drawn.
 pub fn open_minds() -> List<Size> {
-  if @shows_thoughts { List.filled_by(@world.herds.animals.size, who => who) } else { [] }
+  List.filled_by(@world.herds.animals.size, who => Size(who)).filter(who => @shows_thoughts or @watched == who)
 }
+
+pub fn stop_watching() { @watched = none }
 
 pub fn pass_time(seconds: F32) {
   if @is_paused { return }
@@ -59,7 +64,8 @@ pub fn tap(at: Vec2) {
       :too_short => toasts.show("There's too little fuel there. Try the gold grass.")
       :too_wet => toasts.show("That grass is too wet to burn.")
     }
-    :watch => {}
+    // An animal's body is a little above its feet.
+    :watch => @watched = @world.herds.animal_near(at + vec2(0, 1.2))
   }
 }
 

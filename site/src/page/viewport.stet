@@ -37,6 +37,16 @@ pub fn camera() -> Camera2d {
   Camera2d { top_left, size: place_at(across.frame, down.frame) - top_left }
 }
 
+// Drifts after the animal that's being watched. Even with none, this brings the view back onto the
+// plain if the window's shape has changed.
+pub fn keep_up(seconds: F32) {
+  (across, down) = extents()
+  middle = place_at(across.frame / 2.0, down.frame / 2.0)
+  target = session.watched.map(who => session.world.herds.animals[who].place_after(session.ahead)) else middle
+  shift = (middle - target) / camera().size * min(seconds * 2, 1)
+  move_view(Motion { x: across.frame / 2.0, y: down.frame / 2.0, dx: F64(shift.x) * across.frame, dy: F64(shift.y) * down.frame })
+}
+
 fn move_view(motion: Motion) {
   (across, down) = extents()
   @view_point.follow(motion, across, down, closest)
@@ -47,9 +57,10 @@ fn zoom_by(scale: F64) {
   move_view(Motion { x: across.frame / 2.0, y: down.frame / 2.0, scale })
 }
 
-// Two fingers move the view, whatever tool is in hand.
+// Two fingers move the view, whatever tool is in hand. Dragging the view away lets an animal go.
 fn drag(motion: Motion) {
   if motion.pointer_count > 1 or session.tool == :watch {
+    if motion.pointer_count == 1 { session.stop_watching() }
     move_view(motion)
   } else {
     session.drag(place_at(motion.x, motion.y))

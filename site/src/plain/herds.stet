@@ -120,6 +120,12 @@ fn Herds.follow(edit self, who: Size, leader: Size) {
   animal.head_for(animal.at + heading * 2, trek * pace)
 }
 
+// The nearest animal to a place, unless they're all more than a few steps from it.
+pub fn Herds.animal_near(self, place: Vec2) -> Size? {
+  nearest = try @animals.min_by(animal => animal.distance_to(place))
+  if nearest.distance_to(place) < 4 { @animals.find(nearest) } else { none }
+}
+
 pub fn Herds.followers_of(self, leader: Size) -> List<Size> {
   var followers = List<Size>()
   for who, mind in @minds.all {

@@ -1,0 +1,73 @@
+// What one animal knows and means to do, in words.
+import ./clock { ticks_per_second }
+import ./journeys
+import ./world { World }
+import ../rules/diet
+import ../rules/minds { Sighting, Species }
+
+pub data Story { name: Text, plan: Text, food: Text }
+
+pub fn Story.of(world: World, who: Size) -> Story {
+  name = name_of(world.herds.minds.all[who].species)
+  Story {
+    name,
+    plan: plan_of(world, who),
+    food: food_of(world.herds.animals[who].lawn.to_int_clamped(0, 100)),
+  }
+}
+
+table name_of(species: Species) -> Str {
+  :wildebeest => "Wildebeest"
+  :gazelle    => "Gazelle"
+  :impala     => "Impala"
+}
+
+table food_of(sweetness: Int) -> Str {
+  66..=100 => "It has been eating fresh shoots."
+  45..=65  => "It has been eating sweet lawn."
+  else     => "It has been making do with dry grass."
+}
+
+fn plan_of(world: World, who: Size) -> Text {
+  mind = world.herds.minds.all[who]
+  match mind.errand {
+    :leading(_) => {
+      followers = world.herds.followers_of(who).size
+      company = if followers == 0 { "alone" } else { "with {followers} following" }
+      "It saw the smoke, and is walking to the burn {company}."
+    }
+    :following(leader) => {
+      has_seen = world.herds.minds.all[leader].errand is :leading(burn) and mind.sightings.has(burn)
+      if has_seen {
+        "It saw the smoke too, and is following a companion there."
+      } else {
+        "It never saw this smoke, but is following a companion who did."
+      }
+    }
+    :grazing => {
+      latest =
+        mind.sightings.values().max_by(sighting => sighting.tick) else return "It knows of no burn."
+      opinion_of(latest, world, who)
+    }
+  }
+}
+
+fn opinion_of(sighting: Sighting, world: World, who: Size) -> Text {
+  seconds = (world.tick - sighting.tick) / ticks_per_second
+  seen = if sighting.was_rained_on {
+    "It saw smoke {seconds} s ago, and then rain."
+  } else {
+    "It saw smoke {seconds} s ago."
+  }
+
+  match journeys.verdict_on(
+    sighting,
+    world.herds.animals[who],
+    world.herds.minds.all[who].species,
+    world.tick,
+  ) {
+    :too_soon => "{seen} It will give the shoots {diet.seconds_to_wait(sighting.was_rained_on) - seconds} s more."
+    :not_worth_it => "{seen} The walk isn't worth leaving what it has."
+    :go => "{seen} The shoots should be up, and it's tempted."
+  }
+}
