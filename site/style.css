@@ -23,6 +23,30 @@ main > footer { position: fixed; inset: auto 0.5rem 0.75rem; display: grid; just
 .toolbar .tool-rain[aria-pressed="true"] { background: #2f7098; }
 .toolbar .tool-watch[aria-pressed="true"] { background: #4a7a2c; }
 
+.tally { position: fixed; top: 0.75rem; left: 0.75rem; box-sizing: border-box; width: 13.5rem; padding: 0.55rem 0.8rem 0.65rem; font-size: 0.75rem; line-height: 1.45; font-variant-numeric: tabular-nums; }
+.tally summary { display: block; margin: 0; padding: 0; cursor: pointer; }
+.tally summary::after { display: none; }
+.tally h1 { margin: 0 0 0.35rem; font-size: 1rem; white-space: nowrap; }
+.tally h1::after { content: "+"; float: right; color: #cdbfa8; }
+.tally[open] h1::after { content: "−"; }
+.cover-bar { display: flex; height: 0.5rem; overflow: hidden; border-radius: 1rem; outline: 1px solid rgb(255 255 255 / 0.3); }
+.cover-bar .black { background: #000; }
+.cover-bar .green { background: #62a23e; }
+.cover-bar .gold { background: #e3b756; }
+.cover-key, .tally dl div { display: flex; justify-content: space-between; }
+.cover-key { margin: 0.3rem 0 0; }
+.tally dl { display: block; margin: 0.4rem 0 0; padding-top: 0.35rem; border-top: 1px solid rgb(255 255 255 / 0.15); }
+.tally dt, .tally dd { margin: 0; font: inherit; color: #cdbfa8; }
+.tally dd, .tally .total dt { color: inherit; }
+.errands i { display: inline-block; box-sizing: border-box; width: 11px; margin-right: 0.45rem; vertical-align: middle; }
+.errands .bubble { height: 11px; border: 1.5px solid #fff; border-radius: 50%; background: conic-gradient(#3fd45a 40%, #ff6a1f 0); }
+.errands .trail { border-top: 3px dotted #fff; }
+.errands .thread { border-top: 1px solid #cdbfa8; }
+
+.help { font-size: 0.9rem; }
+.help p { color: inherit; }
+.help dl { display: block; columns: 2; column-gap: 2rem; }
+
 .story { position: fixed; top: 0.75rem; right: 0.75rem; width: 17rem; padding: 0.7rem 1rem 0.8rem; display: grid; grid-template-columns: 1fr auto; gap: 0.25rem; align-items: center; }
 .story h2 { margin: 0; font-size: 1.1rem; }
 .story p { grid-column: 1 / -1; margin: 0; font-size: 0.85rem; }
@@ -35,5 +59,8 @@ main > footer { position: fixed; inset: auto 0.5rem 0.75rem; display: grid; just
 /* A phone has no room for the zoom buttons, and has a pinch instead. */
 @media (max-width: 700px) {
   .zoom { display: none; }
+  .toolbar button span { position: absolute; clip-path: inset(50%); width: 1px; overflow: hidden; }
+  .toolbar { gap: 0; }
+  .toolbar button { width: min(2.6rem, 10.5vw); min-width: 0; padding-inline: 0; }
   .story { inset: auto 0.75rem 7.5rem; width: auto; }
 }

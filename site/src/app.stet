@@ -7,7 +7,9 @@ import widgets/toasts
 import widgets/tooltips
 import ./draw/painter { Painter, Shot }
 import ./page/card { Card }
+import ./page/help { Help }
 import ./page/session
+import ./page/tally { Tally }
 import ./page/toolbar { Toolbar }
 import ./page/viewport { Viewport }
 
@@ -60,9 +62,11 @@ view Page() {
     if @has_gpu == false {
       <p class="apology">"This page needs WebGPU."</p>
     } else {
+      <Tally/>
       <Card/>
       <Toolbar/>
     }
+    if toolbar.shows_help { <Help on.close={toolbar.perform(:help)}/> }
     <toasts.ToastList/>
     <tooltips.Tooltips/>
   </main>

@@ -6,6 +6,7 @@ import ./helpers {
   color_at, colors_around, draw, is_black, is_flame, is_gold, is_gray, is_green, open_plain, play,
   tap,
 }
+import ./plain/census { Census }
 import ./plain/opening
 import ./plain/terrain
 import ./plain/world { World }
@@ -13,7 +14,7 @@ import ./rules/minds { Species }
 
 with test_tabs
 
-const meadow = vec2(18, 10)
+const meadow = vec2(104, 36)
 
 test "the first screen has gold grass, a green lawn, a black burn, water and trees" {
   set_time_limit(8m)
@@ -107,7 +108,7 @@ test "a touch sets a fire there, which leaves the ground black" {
 
 test "the rain tool brings a cloud, and neither wet grass nor a lawn will light" {
   set_time_limit(8m)
-  (tab, shower) = (open_plain(), vec2(30, 24))
+  (tab, shower) = (open_plain(), meadow)
   tab.press("r")
   expect tab.attribute("Rain", "aria-pressed") == "true"
   tap(tab, shower)
@@ -126,7 +127,7 @@ test "the rain tool brings a cloud, and neither wet grass nor a lawn will light"
 test "watching an animal rings it, and tells what it knows" {
   set_time_limit(8m)
   (tab, twin) = (open_plain(), opening.world(1))
-  who = twin.herds.minds.all.find_where(
+  who = twin.herds.minds.all.find_last_where(
     mind => mind.species == :wildebeest and mind.sightings.is_empty()
   ) else panic("all saw it")
   body = twin.herds.animals[who].at - vec2(0, 1.1)
@@ -156,6 +157,39 @@ test "zooming in magnifies the plain, and a touch still lands where it's aimed" 
   // Without the zoom, this would be gold grass. With it, it's the river.
   tap(tab, vec2(64, 40) + vec2(22.3, -2) * 2)
   expect tab.has_text(css(".toasts"), "There's too little fuel there.")
+}
+
+fn figures(tab: BrowserTab, list: Str) -> List<Int> {
+  tab.texts(css("{list} dd")).filter_map(text => text.replace(",", "").to_int())
+}
+
+test "the tally shows the world's own figures, which balance and move on" {
+  set_time_limit(8m)
+  (tab, twin) = (open_plain(), opening.world(1))
+  (grass, cover) = (twin.land.grass, Census.of(twin).cover)
+  expect tab.texts(css(".ledger dt")) == ["Grass grown", "Standing", "Eaten", "Burned"]
+  expect figures(tab, ".ledger") == [grass.grown, grass.heights.sum(), grass.eaten, grass.burned]
+  expect tab.texts(css(".cover-key span"))[1] == "{cover.percent(cover.green)}% lawn"
+  expect figures(tab, ".errands")[0] == overhead(twin, true).size
+
+  play(tab, 8s)
+  [grown, standing, eaten, burned] = figures(tab, ".ledger") else panic("a figure is missing")
+  expect grown == standing + eaten + burned and eaten > grass.eaten and burned > grass.burned
+  [_, leading, following] = figures(tab, ".errands") else panic("a figure is missing")
+  expect 0 < leading < following
+}
+
+test "the help opens by its key, and the page fits a phone" {
+  set_time_limit(8m)
+  tab = open_plain()
+  tab.press("?")
+  expect tab.has_text(css("dialog"), "An antelope that sees smoke remembers where it was.")
+  tab.click("Back to the plain")
+  expect tab.count(css("dialog")) == 0
+
+  tab.resize(360, 700)
+  toolbar = tab.bounding_box(css(".toolbar"))
+  expect toolbar.x >= 0.0 and toolbar.x + toolbar.width <= 360.0
 }
 
 test "a browser with no GPU is told why there's nothing to see" {

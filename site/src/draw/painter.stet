@@ -88,7 +88,12 @@ fn Painter.draw_figures(self, edit pass: RenderPass, world: World, ahead: F32, s
 fn draw_thoughts(edit pass: RenderPass, world: World, shot: Shot, sky: Sky) {
   var marks = shot.open_minds.flat_map(who => thoughts.marks_of(world, who, shot.ahead))
   if shot.watched is some(who) { marks.append(thoughts.spotlight_on(world, who, shot.ahead)) }
-  pass.draw_quads(gpu.Buffer.of(marks), :alpha, mark => mark.quad(sky), (pixel, mark) => mark.color_at(pixel, sky))
+  pass.draw_quads(
+    gpu.Buffer.of(marks),
+    :alpha,
+    mark => mark.quad(sky),
+    (pixel, mark) => mark.color_at(pixel, sky),
+  )
 }
 
 fn draw_weather(edit pass: RenderPass, world: World, ahead: F32, sky: Sky) {

@@ -46,7 +46,10 @@ pub fn spotlight_on(world: World, who: Size, ahead: F32) -> List<Mark> {
   (mind, at) = (world.herds.minds.all[who], world.herds.animals[who].place_after(ahead))
   var marks: List<Mark> = [Mark { kind: :halo, from: at - vec2(0, 1.1), to: at }]
   if mind.errand != :grazing { return marks }
-  for _, seen in mind.sightings { marks.push(Mark { kind: :trail, from: at, to: terrain.center_of(seen.place) }) }
+  for _, seen in mind.sightings {
+    marks.push(Mark { kind: :trail, from: at, to: terrain.center_of(seen.place) })
+  }
+
   marks
 }
 
@@ -70,7 +73,8 @@ pub fn Mark.color_at(self, pixel: Fragment, sky: Sky) -> Rgba {
   at = pixel.position_2d()
   match @kind {
     :bubble => @bubble_color(at - @from, sky)
-    :halo => white.with_alpha(sky.coverage(abs((at - @from).length() - halo_radius) - sky.pixel) * 0.9)
+    :halo =>
+      white.with_alpha(sky.coverage(abs((at - @from).length() - halo_radius) - sky.pixel) * 0.9)
     :trail => @trail_color(at, sky)
     :thread => white.with_alpha(sky.coverage(abs(@along_and_across(at).y) - sky.pixel * 0.4) * 0.2)
   }

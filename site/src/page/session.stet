@@ -1,9 +1,12 @@
 // The world that the page is showing, and what the viewer can do to it.
 import shading { Vec2, vec2 }
 import widgets/toasts
+import ../plain/census { Census }
 import ../plain/clock { tick_seconds }
 import ../plain/opening
 import ../plain/story { Story }
+
+const ticks_between_censuses = 10
 
 pub table Tool | label: Str | hint: Str {
   fire         | "Fire"     | "Touch the gold grass to set a fire, and watch who sees the smoke."
@@ -12,6 +15,7 @@ pub table Tool | label: Str | hint: Str {
 }
 
 pub var world = opening.world(choose_seed())
+pub var census = Census.of(@world)
 pub var tool = Tool.fire
 pub var is_paused = false
 pub var is_hurried = false
@@ -41,7 +45,9 @@ pub fn toggle_thoughts() { @shows_thoughts = not @shows_thoughts }
 
 // The animals whose thoughts are drawn.
 pub fn open_minds() -> List<Size> {
-  List.filled_by(@world.herds.animals.size, who => Size(who)).filter(who => @shows_thoughts or @watched == who)
+  List
+    .filled_by(@world.herds.animals.size, who => Size(who))
+    .filter(who => @shows_thoughts or @watched == who)
 }
 
 pub fn stop_watching() { @watched = none }
@@ -52,6 +58,7 @@ pub fn pass_time(seconds: F32) {
   while @ahead >= tick_seconds {
     @world.step()
     @ahead -= tick_seconds
+    if @world.tick % ticks_between_censuses == 0 { @census = Census.of(@world) }
   }
 }
 

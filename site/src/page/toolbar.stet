@@ -3,7 +3,7 @@ import icons { Icon }
 import widgets/shortcuts { Command }
 import ./session { Tool }
 
-pub type Action = pick(Tool) | pause | hurry | lightning | thoughts
+pub type Action = pick(Tool) | pause | hurry | lightning | thoughts | help
 
 pub const commands: List<Command<Action>> = [
   Command { id: :pick(:fire), label: "Set fires", keys: "f" },
@@ -13,7 +13,10 @@ pub const commands: List<Command<Action>> = [
   Command { id: :hurry, label: "Hurry", keys: "h" },
   Command { id: :lightning, label: "Lightning", keys: "z" },
   Command { id: :thoughts, label: "Thoughts", keys: "t" },
+  Command { id: :help, label: "Help", keys: "?" },
 ]
+
+pub var shows_help = false
 
 pub fn perform(action: Action) {
   match action {
@@ -22,6 +25,7 @@ pub fn perform(action: Action) {
     :hurry => session.toggle_hurry()
     :lightning => session.toggle_lightning()
     :thoughts => session.toggle_thoughts()
+    :help => @shows_help = not @shows_help
   }
 }
 
@@ -37,6 +41,7 @@ pub view Toolbar() {
       <Toggle action={:hurry} icon={icons.fast_forward} is_on={session.is_hurried}/>
       <Toggle action={:lightning} icon={icons.zap} is_on={session.has_lightning}/>
       <Toggle action={:thoughts} icon={icons.message_circle} is_on={session.shows_thoughts}/>
+      <Toggle action={:help} icon={icons.circle_question_mark} is_on={@shows_help}/>
     </div>
   </footer>
 }
@@ -51,7 +56,7 @@ view ToolButton(tool: Tool, icon: icons.Drawing) {
     data-tip-keys={command.keys.upper_ascii()}
     on.click={perform(:pick(tool))}
   >
-    <Icon name={icon}/>{tool.label}
+    <Icon name={icon}/><span>{tool.label}</span>
   </button>
 }
 

@@ -42,9 +42,15 @@ pub fn camera() -> Camera2d {
 pub fn keep_up(seconds: F32) {
   (across, down) = extents()
   middle = place_at(across.frame / 2.0, down.frame / 2.0)
-  target = session.watched.map(who => session.world.herds.animals[who].place_after(session.ahead)) else middle
+  target = session.watched.map(who => session.world.herds.animals[who].place_after(session.ahead))
+    else middle
   shift = (middle - target) / camera().size * min(seconds * 2, 1)
-  move_view(Motion { x: across.frame / 2.0, y: down.frame / 2.0, dx: F64(shift.x) * across.frame, dy: F64(shift.y) * down.frame })
+  move_view(Motion {
+    x: across.frame / 2.0,
+    y: down.frame / 2.0,
+    dx: F64(shift.x) * across.frame,
+    dy: F64(shift.y) * down.frame,
+  })
 }
 
 fn move_view(motion: Motion) {

@@ -1,0 +1,22 @@
+// A few words on how the plain works, and the keys.
+import widgets/dialog { Dialog }
+import widgets/shortcuts
+import ./toolbar
+
+pub view Help(on.close) {
+  <Dialog class="dark help" aria-label="How the plain works" on.close={on.close()}>
+    <h2>"How the plain works"</h2>
+    <p>
+      "Tall gold grass burns, and is poor food. Short green grass is sweet, and won't carry a flame. "
+      "Sweetest of all are the shoots that come up through the ash."
+    </p>
+    <p>
+      "An antelope that sees smoke remembers where it was. The bubble over its head turns green as it "
+      "waits for the shoots. Then it weighs the walk against the lawn that it has, and if it goes, "
+      "companions may follow on trust."
+    </p>
+    <p>"Try to drive a fire at a lawn, or to lure a herd over the river by raining on a burn."</p>
+    <shortcuts.Sheet commands={toolbar.commands}/>
+    <footer><button class="primary" on.click={on.close()}>"Back to the plain"</button></footer>
+  </Dialog>
+}
