@@ -3,8 +3,8 @@ import test_tabs { BrowserTab, TestColor, css, open_tab }
 import ./draw/antelope
 import ./draw/trees
 import ./helpers {
-  color_at, colors_around, draw, is_black, is_flame, is_gold, is_gray, is_green, open_plain, play,
-  tap,
+  color_at, colors_around, draw, is_black, is_flame, is_gold, is_gray, is_green, is_pink,
+  open_plain, play, tap,
 }
 import ./plain/census { Census }
 import ./plain/opening
@@ -122,6 +122,21 @@ test "the rain tool brings a cloud, and neither wet grass nor a lawn will light"
   expect tab.has_text(css(".toasts"), "That grass is too wet to burn.")
   tap(tab, vec2(72, 56))
   expect tab.has_text(css(".toasts"), "There's too little fuel there.")
+}
+
+test "rain on a burn turns it green, and brings out lilies" {
+  set_time_limit(8m)
+  (tab, burn) = (open_plain(), vec2(50, 30))
+  tab.click("Rain")
+  tap(tab, burn - vec2(2, 0))
+  play(tab, 14s)
+  tab.click("Thoughts")
+  draw(tab)
+  expect colors_around(tab, burn).count(is_green) > 12
+
+  // The lilies are the only thing there that's pink.
+  places = List.filled_by(400, k => burn + vec2(F32(k % 20 - 10), F32(k / 20 - 10)) * 0.34)
+  expect places.any(at => is_pink(color_at(tab, at)))
 }
 
 test "watching an animal rings it, and tells what it knows" {

@@ -15,7 +15,7 @@ const reach: F32 = 0.9
 const headroom: F32 = 1.25
 const footroom: F32 = 0.06
 
-const shadow_color = rgb(0.02, 0.015, 0.03)
+const shadow_color = rgb(0.006, 0.005, 0.008)
 
 // `facing` is -1 to mirror it, and `sunk` is how much of it is hidden by grass or water, in cells.
 // A tree has no use for `breed` and `pose`.
@@ -48,8 +48,7 @@ fn Figure.of(animal: Animal, breed: Breed, world: World, ahead: F32) -> Figure {
   is_calf = fract(animal.seed * 13) < 0.14
   size = breed.size * (if is_calf { 0.66 } else { 0.92 + fract(animal.seed * 29) * 0.16 })
   grass = F32(world.land.grass.heights[terrain.cell_under(foot)])
-  sunk =
-    max(smoothstep(20, 100, grass) * 0.75, smoothstep(0, -0.9, terrain.distance_to_water(foot)))
+  sunk = max(smoothstep(20, 100, grass) * 0.6, smoothstep(0, -0.9, terrain.distance_to_water(foot)))
   pose = Pose {
     head: animal.head,
     pace: saturate(speed / trek).sqrt(),
@@ -63,7 +62,10 @@ fn Figure.of(animal: Animal, breed: Breed, world: World, ahead: F32) -> Figure {
 
 pub fn Figure.quad(self) -> Quad { @quad_toward(vec2(0, -1)) }
 
-pub fn Figure.shadow_quad(self, sky: Sky) -> Quad { @quad_toward(sky.shadow) }
+// A shadow lies on top of the grass, so it starts from where the legs come out of it.
+pub fn Figure.shadow_quad(self, sky: Sky) -> Quad {
+  Figure { ..self, foot: @foot - (sky.shadow + vec2(0, 1)) * (@sunk * 0.8) }.quad_toward(sky.shadow)
+}
 
 fn Figure.quad_toward(self, up: Vec2) -> Quad {
   Quad {
@@ -80,7 +82,10 @@ pub fn Figure.color_at(self, pixel: Fragment, ground: Ground, sky: Sky) -> Rgba?
   // Its feet are lost behind a ragged edge of grass.
   at = pixel.position_2d()
   showing = smoothstep(-0.12, 0.08, @foot.y - at.y - @sunk * (0.6 + noise(vec2(at.x * 7, 0)) * 0.6))
-  sky.shade(color.rgb(), ground.glow_at(@foot)).with_alpha(color.a * showing)
+
+  // The moon picks out the animals, or they'd be lost against the dark ground.
+  moonlit = color.rgb() * (1 + sky.night * (if @is_tree { 0.3 } else { 1.8 }))
+  sky.shade(moonlit, ground.glow_at(@foot)).with_alpha(color.a * showing)
 }
 
 pub fn Figure.shadow_at(self, pixel: Fragment, sky: Sky) -> Rgba {

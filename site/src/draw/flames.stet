@@ -20,18 +20,18 @@ pub fn tongue_quad(tuft: Tuft, sky: Sky) -> Quad {
   flicker = noise(vec2(tuft.seed * 90, sky.time * 4.5))
   height = tuft.patch.flame * (0.5 + tuft.patch.height / 32) * (0.3 + flicker * 1.1)
   up = vec2(sky.wind.x * 0.4, -1) * (height / 2)
-  Quad { center: tuft.root + up, across: vec2(0.3 + height * 0.15, 0), down: up * -1 }
+  Quad { center: tuft.root + up, across: vec2(sqrt(height) * 0.36, 0), down: up * -1 }
 }
 
 pub fn tongue_color(tuft: Tuft, pixel: Fragment, sky: Sky) -> Rgba {
   y = 1 - pixel.uv.y
-  lick = (noise(vec2(tuft.seed * 70, y * 2.5 - sky.time * 6)) - 0.5) * y * 1.5
+  lick = (noise(vec2(tuft.seed * 70, y * 2.5 - sky.time * 6)) - 0.5) * y * 1.9
   width = sqrt(max(y, 0)) * (1 - y) * 2.3
   depth = width - abs(pixel.uv.x * 2 - 1 + lick)
   heat = (depth * 0.6 + 0.45) * (1 - y) * (0.4 + tuft.patch.height / 100)
   color = flame_edge.mix(flame_body, smoothstep(0.05, 0.4, heat))
   color.mix(flame_heart, smoothstep(0.38, 0.8, heat))
-    .with_alpha(smoothstep(0, 0.45, depth) * smoothstep(0, 0.15, y) * 0.9)
+    .with_alpha(smoothstep(0, 0.45, depth) * smoothstep(0, 0.3, y) * 0.9)
 }
 
 // One tuft in four throws up an ember, again and again.

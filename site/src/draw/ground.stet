@@ -58,7 +58,7 @@ pub fn grass_color(patch: Patch, at: Vec2) -> Rgb {
 pub fn Ground.color_at(self, at: Vec2, sky: Sky) -> Rgb {
   patch = @patch_at(at)
   shore = terrain.distance_to_water(at)
-  grain = noise(at * vec2(2.3, 3.7)) * 0.6 + noise(at * vec2(6.1, 9.3)) * 0.4
+  grain = noise(at.rotate(vec2(2.3, 1.4))) * 0.55 + noise(at.rotate(vec2(5.1, -4.3))) * 0.45
   beach = smoothstep(1.3, 0.8, shore + (grain - 0.5) * 0.7)
   bank = sand * (0.6 + smoothstep(0, 0.6, shore) * 0.3 + grain * 0.15)
   land = turf_color(patch, at, grain).mix(bank, beach) * (1 - patch.wet * 0.3)
@@ -73,11 +73,10 @@ fn smolder(patch: Patch, at: Vec2, grain: F32, sky: Sky) -> F32 {
 }
 
 fn turf_color(patch: Patch, at: Vec2, grain: F32) -> Rgb {
-  cinders =
-    charcoal.mix(pale_ash, smoothstep(0.5, 0.9, grain * (0.4 + noise(at * 0.4))) * patch.ash)
+  cinders = charcoal.mix(pale_ash, smoothstep(0.3, 1, grain * (0.4 + noise(at * 0.4))) * patch.ash)
   bare = earth.mix(cinders, smoothstep(0.05, 0.45, patch.ash))
-  cover = smoothstep(0.1, 0.9, patch.green + patch.gold + (grain - 0.5) * 0.4)
-  bare.mix(grass_color(patch, at) * (0.72 + grain * 0.22), cover)
+  cover = smoothstep(0.2, 0.85, patch.green + patch.gold * patch.gold + (grain - 0.5) * 0.6)
+  bare.mix(grass_color(patch, at) * (0.7 - patch.gold * 0.1 + grain * 0.26), cover)
 }
 
 fn water_color(at: Vec2, shore: F32, sky: Sky) -> Rgb {

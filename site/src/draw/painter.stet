@@ -31,6 +31,7 @@ pub fn Painter.draw(edit self, canvas: HTMLCanvasElement, world: World, shot: Sh
     pass.camera = shot.camera
     @draw_grass(edit pass, sky)
     @draw_figures(edit pass, world, shot.ahead, sky)
+    pass.fill_with_alpha(:multiply, pixel => sky.dapple(pixel.position_2d()).opaque())
     @draw_smoke(edit pass, world, shot.ahead, sky)
 
     // Flames are bright enough to show through their own smoke.

@@ -1,11 +1,12 @@
 // The light and the wind at one moment. Everything is colored by the same sky, which makes the
 // parts look like one place.
-import shading { Rgb, Vec2, cos, gray, noise, rgb, sin, smoothstep, vec2 }
+import shading { Rgb, Vec2, cos, gray, noise, rgb, sin, smoothstep, vec2, white }
 import ../plain/clock
 
 const noon = rgb(1.04, 1, 0.94)
 const sunset = rgb(1.12, 0.74, 0.52)
-const moonlight = rgb(0.12, 0.2, 0.46)
+const moonlight = rgb(0.15, 0.24, 0.52)
+const cloud_shade = rgb(0.68, 0.7, 0.8)
 const firelight = rgb(2.2, 0.7, 0.14)
 
 // `shadow` is where the shadow of a point falls for each unit that it's above the ground, and
@@ -27,7 +28,7 @@ pub fn Sky.new(time: F32, pixel: F32) -> Sky {
 // How a surface looks by the light of the sky, and by `glow` of a fire's.
 pub fn Sky.shade(self, color: Rgb, glow: F32) -> Rgb {
   // Colors fade by moonlight, as they do to the eye.
-  faded = color.mix(gray(color.r * 0.3 + color.g * 0.6 + color.b * 0.1), @night * 0.6)
+  faded = color.mix(gray(color.r * 0.3 + color.g * 0.6 + color.b * 0.1), @night * 0.52)
   faded * @light + color * firelight * (glow * (0.2 + @night * 0.55))
 }
 
@@ -35,6 +36,13 @@ pub fn Sky.shade(self, color: Rgb, glow: F32) -> Rgb {
 pub fn Sky.gust(self, at: Vec2) -> F32 {
   swell = noise(at * vec2(0.11, 0.07) - vec2(@time * 0.42, 0))
   smoothstep(0.3, 0.9, swell * 0.7 + noise(at * 0.3 - vec2(@time * 0.9, @time * 0.1)) * 0.3)
+}
+
+// A tint for the whole picture, from the shadows of high clouds that drift across it.
+pub fn Sky.dapple(self, at: Vec2) -> Rgb {
+  drift = at * vec2(0.028, 0.04) - vec2(@time * 0.022, @time * 0.006)
+  cloudiness = smoothstep(0.52, 0.75, noise(drift) * 0.7 + noise(drift * 2.7) * 0.3)
+  white.mix(cloud_shade, cloudiness)
 }
 
 // How much of a pixel a shape covers, given the distance to its outline, which is negative inside.

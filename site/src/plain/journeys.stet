@@ -131,7 +131,7 @@ fn wants_to_follow(mind: Mind, animal: Animal, leader: Mind, tick: Size) -> Bool
   animal.lawn < 42 + animal.seed * 36
 }
 
-// No animal will stay behind with only a few others.
+// An animal would sooner go than be left with only a few others.
 fn is_deserted(minds: Minds, who: Size, animals: [Animal]) -> Bool {
   var staying = 0
   for other, mind in minds.all {
