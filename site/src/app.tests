@@ -1,6 +1,7 @@
 import shading { Vec2, vec2 }
 import test_tabs { BrowserTab, TestColor, css, open_tab }
 import ./draw/antelope
+import ./draw/birds
 import ./draw/trees
 import ./helpers {
   color_at, colors_around, draw, is_black, is_flame, is_gold, is_gray, is_green, is_pink,
@@ -50,7 +51,7 @@ fn percent_colored(
   backs.count(back => is_right(color_at(tab, back))) * 100 / backs.size
 }
 
-test "the antelope, the flames and the smoke are drawn where the world has them" {
+test "the antelope, the kites, the flames and the smoke are drawn where the world has them" {
   set_time_limit(8m)
   (tab, twin) = (open_plain(), opening.world(1))
   draw(tab)
@@ -58,6 +59,10 @@ test "the antelope, the flames and the smoke are drawn where the world has them"
   expect percent_colored(tab, twin, :impala, color => color.r > color.g + 40 and color.g < 130) > 50
   expect percent_colored(tab, twin, :gazelle, color => color.r > color.g and color.g < 165) > 50
   expect twin.wildfire.alight.count(cell => is_flame(color_at(tab, terrain.center_of(cell)))) > 8
+
+  overhead_kites =
+    twin.flock.map(kite => color_at(tab, kite.place_after(0) - vec2(0, birds.altitude)))
+  expect overhead_kites.count(color => 100 < color.r < 150 and color.r > color.g + 25) > 6
 
   plume = twin.puffs.filter(puff => 0.3 < puff.life < 0.4)
   expect plume.count(puff => is_gray(color_at(tab, puff.at))) > plume.size / 2

@@ -3,6 +3,7 @@ import browser
 import gpu
 import graphics { Frame, RenderPass }
 import shading { Camera2d, black }
+import ./birds
 import ./clouds
 import ./figures
 import ./flames
@@ -36,6 +37,7 @@ pub fn Painter.draw(edit self, canvas: HTMLCanvasElement, world: World, shot: Sh
 
     // Flames are bright enough to show through their own smoke.
     @draw_flames(edit pass, sky)
+    draw_birds(edit pass, world, shot.ahead, sky)
     draw_thoughts(edit pass, world, shot, sky)
     draw_weather(edit pass, world, shot.ahead, sky)
   })
@@ -84,6 +86,11 @@ fn Painter.draw_figures(self, edit pass: RenderPass, world: World, ahead: F32, s
     figure => figure.quad(),
     (pixel, figure) => figure.color_at(pixel, @ground, sky),
   )
+}
+
+fn draw_birds(edit pass: RenderPass, world: World, ahead: F32, sky: Sky) {
+  flying = gpu.Buffer.of(birds.of(world.flock, ahead, sky))
+  pass.draw_quads(flying, :alpha, bird => bird.quad(), (pixel, bird) => bird.color_at(pixel, sky))
 }
 
 fn draw_thoughts(edit pass: RenderPass, world: World, shot: Shot, sky: Sky) {

@@ -3,6 +3,7 @@ import random { Rng }
 import shading { Vec2 }
 import ./clock
 import ./herds { Founders, Herds }
+import ./kites { Kite }
 import ./land { Land }
 import ./smoke { Puff }
 import ./weather { Weather }
@@ -14,6 +15,7 @@ pub type World {
   pub readonly wildfire: Wildfire = Wildfire(),
   pub readonly weather: Weather = Weather(),
   pub readonly puffs: List<Puff> = [],
+  pub readonly flock: List<Kite> = kites.flock(),
   pub readonly tick: Size = 0,
   pub has_lightning: Bool = true,
   rng: Rng,
@@ -43,4 +45,5 @@ pub fn World.step(edit self) {
   @herds.step(edit @land, @wildfire, @tick, edit @rng)
   @herds.watch_rain(@weather.clouds)
   smoke.step(edit @puffs, @wildfire.alight, wind, edit @rng)
+  for edit kite in @flock { kite.step(@wildfire.alight) }
 }
