@@ -1,5 +1,5 @@
 import shading { Vec2, vec2 }
-import test_tabs { BrowserTab, TestColor, css, open_tab }
+import test_tabs { BrowserTab, TestColor, css, open_tab, wait }
 import ./draw/antelope
 import ./draw/birds
 import ./draw/trees
@@ -99,11 +99,11 @@ test "a bubble hangs over each animal that saw smoke, until thoughts are hidden"
   expect knowing.count(at => has_bubble(tab, at)) < knowing.size / 4
 }
 
-test "a touch sets a fire there, which leaves the ground black" {
+test "a touch sets a fire there even during a pause, and it leaves the ground black" {
   set_time_limit(8m)
   tab = open_plain()
   tap(tab, meadow)
-  play(tab, 400ms)
+  wait(500ms)
   draw(tab)
   expect colors_around(tab, meadow, gap: 0.5).any(is_flame)
   play(tab, 32s)

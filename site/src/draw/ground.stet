@@ -22,18 +22,21 @@ const shallows = srgb(0x6fb4b0)
 const deeps = srgb(0x2f7690)
 
 // The plain changes in ticks, and this copy of it on the GPU eases after it.
-pub type Ground { patches: Grid<Patch>, latest: Grid<Patch>, tick: Size }
+pub type Ground { patches: Grid<Patch>, latest: Grid<Patch>, version: (Size, Size) }
+
+// This changes whenever the ground does. A fire can be lit between ticks, as it is during a pause.
+fn version_of(world: World) -> (Size, Size) { (world.tick, world.wildfire.alight.size) }
 
 pub fn Ground.new(world: World) -> Ground {
   var patches = Grid.filled(grid.width, grid.height, Patch {})
   patches.cells = gpu.Buffer.of(patchwork.survey(world))
-  Ground { patches, latest: patches, tick: world.tick }
+  Ground { patches, latest: patches, version: version_of(world) }
 }
 
 // Closes `share` of the gap between what's shown and the world.
 pub fn Ground.follow(edit self, world: World, share: F32) {
-  if world.tick != @tick { @latest.cells = gpu.Buffer.of(patchwork.survey(world)) }
-  @tick = world.tick
+  if version_of(world) != @version { @latest.cells = gpu.Buffer.of(patchwork.survey(world)) }
+  @version = version_of(world)
   @patches.update((x, y, edit patch) => { patch += (@latest.at(x, y) - patch) * share })
 }
 

@@ -29,7 +29,7 @@ pub fn survey(world: World) -> List<Patch> {
 fn Patch.of(world: World, cell: Cell) -> Patch {
   (height, soil) = (F32(world.land.grass.heights[cell]), world.land.soil[cell])
   cover = smoothstep(0, 5 + soil.ash * 30, height)
-  dryness = smoothstep(F32(least_fuel - 9), F32(least_fuel + 14), height)
+  dryness = smoothstep(F32(least_fuel - 10), F32(least_fuel + 10), height)
   Patch {
     height,
     green: cover * (1 - dryness),

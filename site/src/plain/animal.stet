@@ -46,6 +46,11 @@ pub fn Animal.distance_to(self, place: Vec2) -> F32 { (place - @at).length() }
 // Where it will be in a moment. Drawing it there makes it move smoothly between ticks.
 pub fn Animal.place_after(self, seconds: F32) -> Vec2 { @at + @velocity * seconds }
 
+// `move` finishes the turn.
+pub fn Animal.turn_toward(edit self, place: Vec2) {
+  if (place.x - @at.x) * @facing < 0 { @facing = sign(@facing) * -0.2 }
+}
+
 pub fn Animal.is_eating(self) -> Bool { @head < 0.3 }
 
 pub fn Animal.move(edit self) {

@@ -1,6 +1,6 @@
 // Noticing smoke, and deciding to go there. rules/minds.stet has the last word on both.
 import random { Rng }
-import shading { saturate, sign }
+import shading { saturate }
 import ./animal { Animal }
 import ./clock { ticks_per_second }
 import ./terrain
@@ -37,9 +37,7 @@ pub fn watch(
   if not rng.chance(F64(thickness * (0.03 + nearness * nearness * 0.25))) { return }
 
   minds.look(who, animal.cell(), flame, wildfire.fire, tick)
-  if nearness > 0 {
-    animal.facing = sign(terrain.center_of(flame).x - animal.at.x) * 0.2
-  }
+  if nearness > 0 { animal.turn_toward(terrain.center_of(flame)) }
 }
 
 // Rain that falls where there was smoke means that the shoots will be early.

@@ -21,8 +21,8 @@ const seconds_of_peace: F32 = 11
 // `at` is the place on the ground beneath it, and `seed` is a random number that gives it a shape.
 pub data Cloud { at: Vec2, seed: F32, is_storm: Bool, age: F32 = 0, seconds_left: F32 }
 
-// From 0 to 1, as it gathers and as it clears.
-pub fn Cloud.strength(self) -> F32 { smoothstep(0, 1, @age) * smoothstep(0, 2, @seconds_left) }
+// From 0 to 1, as it gathers and as it clears. It shows a little at once, to answer the touch.
+pub fn Cloud.strength(self) -> F32 { smoothstep(-0.5, 1, @age) * smoothstep(0, 2, @seconds_left) }
 
 pub fn Cloud.after(self, seconds: F32, wind: Vec2) -> Cloud {
   Cloud {
