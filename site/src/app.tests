@@ -4,12 +4,13 @@ import ./draw/antelope
 import ./draw/birds
 import ./draw/trees
 import ./helpers {
-  color_at, colors_around, draw, is_black, is_flame, is_gold, is_gray, is_green, is_pink,
-  open_plain, play, tap,
+  color_at, colors_around, draw, is_black, is_flame, is_gold, is_gray, is_green, is_pink, is_rust,
+  is_white, open_plain, play, point_at, tap,
 }
 import ./plain/census { Census }
 import ./plain/opening
 import ./plain/terrain
+import ./plain/weather
 import ./plain/world { World }
 import ./rules/minds { Species }
 
@@ -68,6 +69,21 @@ test "the antelope, the kites, the flames and the smoke are drawn where the worl
   expect plume.count(puff => is_gray(color_at(tab, puff.at))) > plume.size / 2
 }
 
+test "a grazing impala's neck slopes down on the side that it faces" {
+  set_time_limit(8m)
+  (tab, twin) = (open_plain(), opening.world(1))
+  draw(tab)
+  var in_front = 0, behind = 0
+  for who, animal in twin.herds.animals {
+    if twin.herds.minds.all[who].species != :impala or animal.head > 0.1 { continue }
+    (shoulder, reach) = (animal.at - vec2(0, 0.85), vec2(animal.facing, 0))
+    if is_rust(color_at(tab, shoulder + reach)) { in_front += 1 }
+    if is_rust(color_at(tab, shoulder - reach)) { behind += 1 }
+  }
+
+  expect in_front > 5 and in_front > behind * 2
+}
+
 // Where the bubbles should be, over the grazing animals that do or don't remember smoke.
 fn overhead(twin: World, remembers: Bool) -> List<Vec2> {
   var places = List<Vec2>()
@@ -97,6 +113,65 @@ test "a bubble hangs over each animal that saw smoke, until thoughts are hidden"
   tab.click("Thoughts")
   draw(tab)
   expect knowing.count(at => has_bubble(tab, at)) < knowing.size / 4
+}
+
+test "a leader's trail ends in a ring at the burn" {
+  set_time_limit(8m)
+  tab = open_plain()
+  var twin = opening.world(1)
+  play(tab, 8s)
+  for _ in 0..8 * 20 { twin.step() }
+  draw(tab)
+
+  leader =
+    twin.herds.minds.all.find_where(mind => mind.errand is :leading(_)) else panic("nobody left")
+  goal = twin.herds.animals[leader].goal
+  expect is_white(color_at(tab, goal + vec2(0, 0.96))) and not is_white(color_at(tab, goal))
+}
+
+test "lightning is seen to strike where the next fire starts" {
+  set_time_limit(8m)
+  var twin = opening.world(1), ticks = 0
+  while not twin.weather.clouds.any(cloud => cloud.age > weather.strike_age + 0.1) {
+    twin.step()
+    ticks += 1
+  }
+
+  tab = open_plain()
+  play(tab, 200ms * (ticks / 4 + 1))
+  draw(tab)
+  strike = twin.weather.clouds[0].at
+  expect colors_around(tab, strike - vec2(0, 0.5), gap: 0.25).any(color => color.b > 220)
+  expect twin.wildfire.fire.is_alight(terrain.cell_under(strike))
+}
+
+test "hurrying brings the night four times as fast, and a lost GPU loses nothing" {
+  set_time_limit(8m)
+  tab = open_plain()
+  tab.click("Hurry")
+  play(tab, 31s)
+  ledger = figures(tab, ".ledger")
+  tab.lose_gpu(missing_for: 1s)
+  tab.set_frame_rate(2)
+  wait(5s)
+  tab.set_frame_rate(60)
+  wait(500ms)
+  draw(tab)
+  expect figures(tab, ".ledger") == ledger
+  expect colors_around(tab, vec2(60, 4), gap: 1.5).count(color => color.b > color.r > 20) > 12
+}
+
+test "dragging the torch lights a line" {
+  set_time_limit(8m)
+  tab = open_plain()
+  point_at(tab, meadow)
+  tab.pointer_down()
+  for k in 1..=8 { point_at(tab, meadow + vec2(F32(k) * 2, 0)) }
+  tab.pointer_up()
+  wait(500ms)
+  draw(tab)
+  expect colors_around(tab, meadow + vec2(6, 0), gap: 0.5).any(is_flame)
+  expect colors_around(tab, meadow + vec2(14, 0), gap: 0.5).any(is_flame)
 }
 
 test "a touch sets a fire there even during a pause, and it leaves the ground black" {

@@ -68,3 +68,7 @@ pub fn is_gray(color: TestColor) -> Bool { color.b > 130 and color.r - color.b <
 pub fn is_pink(color: TestColor) -> Bool {
   color.r > color.g + 50 and color.b > 75 and color.b > color.g - 30
 }
+
+pub fn is_white(color: TestColor) -> Bool { min(color.r, min(color.g, color.b)) > 180 }
+
+pub fn is_rust(color: TestColor) -> Bool { color.r > color.g + 25 and color.g < 125 }
