@@ -42,6 +42,10 @@ pub type Verdict = too_soon | not_worth_it | go
 
 // `lawn` is the sweetness of what the animal has been eating lately.
 pub fn weigh(prospect: Prospect, lawn: Sweetness) -> Verdict {
+  claim if result == :go {
+    prospect.seconds_since_smoke >= if prospect.was_rained_on { 16 } else { 32 }
+  }
+
   claim (result == :too_soon)
     == (prospect.seconds_since_smoke < seconds_to_wait(prospect.was_rained_on))
 

@@ -89,6 +89,13 @@ fn Fire.consume(edit self, edit grass: Grass) {
 
 // One round of a fire, whatever sparks fly.
 pub fn Fire.advance(edit self, edit grass: Grass, sparks: [Spark]) {
+  // A cell with too little fuel neither catches nor loses any grass.
+  claim every cell in 0..cell_count {
+    if (old grass).heights[cell] < least_fuel and not (old self).is_alight(cell) {
+      not @is_alight(cell) and grass.heights[cell] == (old grass).heights[cell]
+    }
+  }
+
   @spread(grass, sparks)
   @consume(edit grass)
 }

@@ -47,6 +47,8 @@ pub fn Minds.look(edit self, animal: Size, from: Cell, place: Cell, fire: Fire, 
       or (is_in_sight and fire.flames[place] == burn and sighting == Sighting { place, tick })
   }
 
+  claim keeps_errands(self, old self, none)
+
   claim if is_in_sight and fire.flames[place] is some(burn) { @all[animal].sightings.has(burn) }
   claim every other in 0..@all.size { other == animal or @all[other] == (old @all)[other] }
 
@@ -58,6 +60,7 @@ pub fn Minds.look(edit self, animal: Size, from: Cell, place: Cell, fire: Fire, 
 pub fn Minds.notice_rain(edit self, animal: Size, burn: BurnId) {
   require animal < @all.size
   claim learns_nothing(self, old self)
+  claim keeps_errands(self, old self, none)
 
   sighting = @all[animal].sightings.get(burn) else return
   @all[animal].sightings[burn] = Sighting { ..sighting, was_rained_on: true }
@@ -67,6 +70,7 @@ pub fn Minds.notice_rain(edit self, animal: Size, burn: BurnId) {
 pub fn Minds.forget(edit self, animal: Size, burn: BurnId) {
   require animal < @all.size
   claim learns_nothing(self, old self)
+  claim keeps_errands(self, old self, none)
 
   if @all[animal].errand != :leading(burn) { _ = @all[animal].sightings.swap_remove(burn) }
 }
@@ -77,6 +81,7 @@ pub fn Minds.lead(edit self, animal: Size, burn: BurnId) -> Bool {
   claim result == (old @all)[animal].sightings.has(burn)
   claim if result { @all[animal].errand == :leading(burn) } else { identical(self, old self) }
   claim learns_nothing(self, old self)
+  claim keeps_errands(self, old self, animal)
 
   if not @all[animal].sightings.has(burn) { return false }
   @all[animal].errand = :leading(burn)
@@ -93,6 +98,7 @@ pub fn Minds.follow(edit self, animal: Size, from: Cell, leader: Size, to: Cell)
       and are_within(from, to, companion_sight))
   claim if result { @all[animal].errand == :following(leader) } else { identical(self, old self) }
   claim learns_nothing(self, old self)
+  claim keeps_errands(self, old self, animal)
 
   if @all[animal].errand != :grazing or @all[leader].errand is not :leading(_) { return false }
   if @all[leader].species != @all[animal].species { return false }
@@ -139,5 +145,12 @@ spec fn learns_nothing(after: Minds, before: Minds) -> Bool {
     every burn, sighting in after.all[animal].sightings {
       before.all[animal].sightings.get(burn)?.place == some(sighting.place)
     }
+  }
+}
+
+// Every animal but `except` is still doing what it was.
+spec fn keeps_errands(after: Minds, before: Minds, except: Size?) -> Bool {
+  every animal in 0..before.all.size {
+    except == some(animal) or after.all[animal].errand == before.all[animal].errand
   }
 }
