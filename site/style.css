@@ -3,43 +3,107 @@
 
 :root { --radius: 10px; --font-heading: "Iowan Old Style", Palatino, Georgia, serif; }
 html, body { margin: 0; height: 100%; overflow: hidden; background: #1d1813; }
-canvas { position: fixed; inset: 0; width: 100%; height: 100%; touch-action: none; cursor: crosshair; }
+canvas {
+  position: fixed;
+  inset: 0;
+  width: 100%;
+  height: 100%;
+  touch-action: none;
+  cursor: crosshair;
+}
 canvas.grab { cursor: grab; }
 canvas:focus-visible { outline-offset: -3px; }
 .zoom { position: fixed; right: 0.25rem; bottom: 0.25rem; width: 10rem; height: 0; }
 
 .apology { position: fixed; inset: 40% 1rem auto; text-align: center; }
 
-.panel { color: #f6ecd9; background: rgb(29 22 16 / 0.86); border-radius: 14px; box-shadow: 0 2px 14px rgb(0 0 0 / 0.25); }
+.panel {
+  color: #f6ecd9;
+  background: rgb(29 22 16 / 0.86);
+  border-radius: 14px;
+  box-shadow: 0 2px 14px rgb(0 0 0 / 0.25);
+}
 
 /* Only the buttons take the pointer, so the plain can be touched right up to them. */
-main > footer { position: fixed; inset: auto 0.5rem 0.75rem; display: grid; justify-items: center; gap: 0.4rem; pointer-events: none; }
-.hint { margin: 0; padding: 0.2rem 0.8rem; border-radius: 1rem; font-size: 0.85rem; text-align: center; color: #fff7e6; background: rgb(29 22 16 / 0.7); }
+main > footer {
+  position: fixed;
+  inset: auto 0.5rem 0.75rem;
+  display: grid;
+  justify-items: center;
+  gap: 0.4rem;
+  pointer-events: none;
+}
+.hint {
+  margin: 0;
+  padding: 0.2rem 0.8rem;
+  border-radius: 1rem;
+  font-size: 0.85rem;
+  text-align: center;
+  color: #fff7e6;
+  background: rgb(29 22 16 / 0.7);
+}
 .toolbar { display: flex; align-items: center; gap: 2px; padding: 5px; pointer-events: auto; }
-.toolbar hr { height: 1.4rem; margin: 0 5px; border: 0; border-left: 1px solid rgb(255 255 255 / 0.2); }
+.toolbar hr {
+  height: 1.4rem;
+  margin: 0 5px;
+  border: 0;
+  border-left: 1px solid rgb(255 255 255 / 0.2);
+}
 .toolbar button { color: #cdbfa8; }
 .toolbar button[aria-pressed="true"] { color: #fff; background: rgb(255 255 255 / 0.16); }
 .toolbar .tool-fire[aria-pressed="true"] { background: #c2441a; }
 .toolbar .tool-rain[aria-pressed="true"] { background: #2f7098; }
 .toolbar .tool-watch[aria-pressed="true"] { background: #4a7a2c; }
 
-.tally { position: fixed; top: 0.75rem; left: 0.75rem; box-sizing: border-box; width: 13.5rem; padding: 0.55rem 0.8rem 0.65rem; font-size: 0.75rem; line-height: 1.45; font-variant-numeric: tabular-nums; }
+.tally {
+  position: fixed;
+  top: 0.75rem;
+  left: 0.75rem;
+  box-sizing: border-box;
+  width: 13.5rem;
+  padding: 0.55rem 0.8rem 0.65rem;
+  font-size: 0.75rem;
+  line-height: 1.45;
+  font-variant-numeric: tabular-nums;
+}
 .tally summary { display: block; margin: 0; padding: 0; cursor: pointer; }
 .tally summary::after { display: none; }
 .tally h1 { margin: 0 0 0.35rem; font-size: 1rem; white-space: nowrap; }
 .tally h1::after { content: "+"; float: right; color: #cdbfa8; }
 .tally[open] h1::after { content: "−"; }
-.cover-bar { display: flex; height: 0.5rem; overflow: hidden; border-radius: 1rem; outline: 1px solid rgb(255 255 255 / 0.3); }
+.cover-bar {
+  display: flex;
+  height: 0.5rem;
+  overflow: hidden;
+  border-radius: 1rem;
+  outline: 1px solid rgb(255 255 255 / 0.3);
+}
 .cover-bar .black { background: #000; }
 .cover-bar .green { background: #62a23e; }
 .cover-bar .gold { background: #e3b756; }
 .cover-key, .tally dl div { display: flex; justify-content: space-between; }
 .cover-key { margin: 0.3rem 0 0; }
-.tally dl { display: block; margin: 0.4rem 0 0; padding-top: 0.35rem; border-top: 1px solid rgb(255 255 255 / 0.15); }
+.tally dl {
+  display: block;
+  margin: 0.4rem 0 0;
+  padding-top: 0.35rem;
+  border-top: 1px solid rgb(255 255 255 / 0.15);
+}
 .tally dt, .tally dd { margin: 0; font: inherit; color: #cdbfa8; }
 .tally dd, .tally .total dt { color: inherit; }
-.errands i { display: inline-block; box-sizing: border-box; width: 11px; margin-right: 0.45rem; vertical-align: middle; }
-.errands .bubble { height: 11px; border: 1.5px solid #fff; border-radius: 50%; background: conic-gradient(#3fd45a 40%, #ff6a1f 0); }
+.errands i {
+  display: inline-block;
+  box-sizing: border-box;
+  width: 11px;
+  margin-right: 0.45rem;
+  vertical-align: middle;
+}
+.errands .bubble {
+  height: 11px;
+  border: 1.5px solid #fff;
+  border-radius: 50%;
+  background: conic-gradient(#3fd45a 40%, #ff6a1f 0);
+}
 .errands .trail { border-top: 3px dotted #fff; }
 .errands .thread { border-top: 1px solid #cdbfa8; }
 
@@ -47,7 +111,17 @@ main > footer { position: fixed; inset: auto 0.5rem 0.75rem; display: grid; just
 .help p { color: inherit; }
 .help dl { display: block; columns: 2; column-gap: 2rem; }
 
-.story { position: fixed; top: 0.75rem; right: 0.75rem; width: 17rem; padding: 0.7rem 1rem 0.8rem; display: grid; grid-template-columns: 1fr auto; gap: 0.25rem; align-items: center; }
+.story {
+  position: fixed;
+  top: 0.75rem;
+  right: 0.75rem;
+  width: 17rem;
+  padding: 0.7rem 1rem 0.8rem;
+  display: grid;
+  grid-template-columns: 1fr auto;
+  gap: 0.25rem;
+  align-items: center;
+}
 .story h2 { margin: 0; font-size: 1.1rem; }
 .story p { grid-column: 1 / -1; margin: 0; font-size: 0.85rem; }
 
