@@ -35,8 +35,8 @@ const wildebeest = Breed {
   belly: srgb(0x444a58),
   bulk: 1,
   mane: 1,
-  horn_bend: vec2(-0.08, 0.06),
-  horn_tip: vec2(-0.03, 0.16),
+  horn_bend: vec2(-0.04, 0.15),
+  horn_tip: vec2(-0.15, 0.2),
 }
 
 const gazelle = Breed {
@@ -121,7 +121,7 @@ fn distance_to_head(at: Vec2, breed: Breed) -> F32 {
 }
 
 fn distance_to_horns(at: Vec2, breed: Breed) -> F32 {
-  lower = limb(at, vec2(0.02, 0.04), breed.horn_bend, 0.02, 0.015)
+  lower = limb(at, vec2(0.02, 0.04), breed.horn_bend, 0.02 + breed.bulk * 0.012, 0.015)
   min(lower, limb(at, breed.horn_bend, breed.horn_tip, 0.015, 0.004))
 }
 

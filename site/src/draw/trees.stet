@@ -1,5 +1,5 @@
 // Flat-topped acacias. They're scenery, and too tall for a grass fire to harm.
-import shading { Rgba, Vec2, fract, noise, random, sin, smoothstep, srgb, transparent, vec2 }
+import shading { Rgba, Vec2, fract, noise, random, sign, sin, smoothstep, srgb, transparent, vec2 }
 import ./shapes { limb, oval }
 import ./sky { Sky }
 import ../plain/terrain
@@ -32,7 +32,7 @@ pub fn color_at(at: Vec2, seed: F32, size: F32, sky: Sky) -> Rgba {
   swayed = at - vec2(sin(sky.time * 1.1 + seed * 30) * 0.012 * at.y, 0)
   leaves = noise(swayed * vec2(13, 26) + seed * 50) * 0.65 + noise(swayed * vec2(34, 55)) * 0.35
   main = oval(swayed, vec2(tilt, 0.9), vec2(0.62, 0.135))
-  side = oval(swayed, vec2(-tilt * 2 + 0.3 - fract(seed * 5) * 0.6, 0.72), vec2(0.36, 0.085))
+  side = oval(swayed, vec2(tilt - sign(tilt) * 0.36, 0.72), vec2(0.33, 0.085))
   crown = sky.coverage((min(main, side) + (leaves - 0.5) * 0.09) * size)
   wood = sky.coverage(distance_to_wood(swayed, tilt) * size)
   if crown + wood == 0 { return transparent }
