@@ -6,6 +6,7 @@ import shading { Quad, Rgba, Vec2, abs, fract, modulo, saturate, srgb, step, vec
 import ./antelope
 import ./sky { Sky }
 import ../plain/clock
+import ../plain/journeys
 import ../plain/terrain
 import ../plain/world { World }
 import ../rules/diet
@@ -33,7 +34,8 @@ pub fn marks_of(world: World, who: Size, ahead: F32) -> List<Mark> {
     marks.push(Mark { kind: :trail, from: at, to: world.herds.animals[who].goal })
   }
 
-  if mind.sightings.values().map(seen => ripeness_of(seen, world.tick)).max() is some(ripeness) {
+  if journeys.foremost_sighting(mind, world.herds.animals[who], world.tick) is some(seen) {
+    ripeness = ripeness_of(seen, world.tick)
     overhead = at - vec2(0, antelope.breed_of(mind.species).size + 0.3)
     marks.push(Mark { kind: :bubble, from: overhead, to: overhead, ripeness })
   }

@@ -107,6 +107,18 @@ fn tempting_burn(mind: Mind, animal: Animal, tick: Size) -> BurnId? {
   burns_where(mind, sighting => verdict_on(sighting, animal, mind.species, tick) == :go).last()
 }
 
+// Of the burns that an animal remembers, the one that it would leave for, or else the one whose
+// shoots are due first. Its card and its bubble both speak of this one.
+pub fn foremost_sighting(mind: Mind, animal: Animal, tick: Size) -> Sighting? {
+  if tempting_burn(mind, animal, tick) is some(burn) { return mind.sightings.get(burn) }
+  mind.sightings.values().min_by(shoots_due)
+}
+
+// The tick at which an animal stops waiting for a burn's shoots.
+fn shoots_due(sighting: Sighting) -> Int {
+  sighting.tick + diet.seconds_to_wait(sighting.was_rained_on) * ticks_per_second
+}
+
 fn nearest_leader(minds: Minds, who: Size, animals: [Animal]) -> Size? {
   var nearest: Size? = none, least_distance = F32(companion_sight)
   for other, mind in minds.all {

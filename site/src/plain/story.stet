@@ -45,9 +45,8 @@ fn plan_of(world: World, who: Size) -> Text {
       }
     }
     :grazing => {
-      latest =
-        mind.sightings.values().max_by(sighting => sighting.tick) else return "It knows of no burn."
-      opinion_of(latest, world, who)
+      foremost = journeys.foremost_sighting(mind, world.herds.animals[who], world.tick)
+      opinion_of(foremost else return "It knows of no burn.", world, who)
     }
   }
 }

@@ -24,3 +24,32 @@ test "each animal's story fits its errand, and every kind of story gets told" {
     expect told.contains(words)
   }
 }
+
+// The seconds that a card says it will wait, or none if it isn't waiting.
+fn promised_wait(plan: Str) -> Int? {
+  rest = try plan.cut_text("It will give the shoots ").1
+  rest.cut(' ').0.to_int() else panic("the card doesn't say how long")
+}
+
+// On seed 7, animal 60 once said that it would wait 26 s, and set off on the next tick, 1092.
+test "no animal leads the way before the wait on its card is over" {
+  set_time_limit(2m)
+  var plain = opening.world(each(7, 1)), departures = 0
+  var waits_until = List.filled(plain.herds.animals.size, 0)
+  for _ in 0..300 * ticks_per_second {
+    before = plain.herds.minds.all.map(mind => mind.errand)
+    plain.step()
+    for who, mind in plain.herds.minds.all {
+      if mind.errand is :leading(_) and before[who] == :grazing {
+        expect plain.tick >= waits_until[who]
+        departures += 1
+      }
+
+      // The card rounds its seconds up.
+      wait = promised_wait(Story.of(plain, who).plan) else 0
+      waits_until[who] = plain.tick + (wait - 1) * ticks_per_second
+    }
+  }
+
+  expect departures > 20
+}
