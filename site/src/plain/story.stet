@@ -41,7 +41,7 @@ fn plan_of(world: World, who: Size) -> Text {
       if has_seen {
         "It saw the smoke too, and is following a companion there."
       } else {
-        "It never saw this smoke, but is following a companion who did."
+        "It has no memory of this smoke, but is following a companion who saw it."
       }
     }
     :grazing => {

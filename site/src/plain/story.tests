@@ -15,7 +15,7 @@ test "each animal's story fits its errand, and every kind of story gets told" {
 
   for words in [
     "knows of no burn",
-    "never saw",
+    "no memory of this smoke",
     "smoke too",
     "isn't worth",
     "tempted",
@@ -52,4 +52,42 @@ test "no animal leads the way before the wait on its card is over" {
   }
 
   expect departures > 20
+}
+
+// A follower may forget a burn before it gets there, and its card once said that it never saw it.
+test "a follower's card tells what it remembers, and a leader's counts its followers" {
+  set_time_limit(2m)
+  var plain = opening.world(1), seen = Set<(Size, Size)>(), have_forgotten = 0
+  for _ in 0..300 {
+    for _ in 0..ticks_per_second { plain.step() }
+    minds = plain.herds.minds.all
+    for who, mind in minds {
+      for burn, _ in mind.sightings { seen.add((who, burn)) }
+      plan = Story.of(plain, who).plan
+      if mind.errand is :leading(_) {
+        followers = minds.count(other => other.errand == :following(who))
+        expect plan.ends_with(if followers == 0 { " alone." } else { " {followers} following." })
+      } else if mind.errand is :following(leader) and minds[leader].errand is :leading(burn) {
+        remembers = mind.sightings.has(burn)
+        expect plan.starts_with(if remembers { "It saw the smoke too" } else { "It has no memory" })
+        if seen.has((who, burn)) and not remembers { have_forgotten += 1 }
+      }
+    }
+  }
+
+  expect have_forgotten > 0
+}
+
+test "the card tells an animal's kind, and what it has been eating" {
+  plain = opening.world(1)
+  var foods = Set<Text>()
+  for who, animal in plain.herds.animals {
+    story = Story.of(plain, who)
+    food = if animal.lawn >= 66 { "shoots" } else if animal.lawn >= 45 { "lawn" } else { "dry" }
+    expect story.food.contains(food)
+    expect story.name.lower_ascii() == plain.herds.minds.all[who].species.name
+    foods.add(food)
+  }
+
+  expect foods.size > 1
 }
