@@ -12,6 +12,19 @@ import ./page/session
 import ./page/tally { Tally }
 import ./page/toolbar { Toolbar }
 import ./page/viewport { Viewport }
+import ./plain/grazing
+import ./plain/herds { Herds }
+import ./plain/land { Land }
+import ./plain/wildfire { Wildfire }
+import ./rules/fire { Fire }
+import ./rules/grass { Grass }
+
+// Nothing on the page can go around the functions that have the claims. Each entry in the books of
+// grass has one author, apart from the grass and the lawns that the plain begins with.
+claim never uses Grass.grow except [Land.step, Land.new]
+claim never uses Grass.graze except [grazing.bite, Herds.new]
+claim never uses Grass.burn except [Fire.advance]
+claim never uses Fire.advance except [Wildfire.step]
 
 var has_gpu: Bool? = none
 var keys = shortcuts.Listener()

@@ -7,6 +7,7 @@ import ./animal { Animal, amble }
 import ./land { Land }
 import ./terrain
 import ../rules/grass { stubble }
+import ../rules/grid { Cell, cell_count }
 
 const bite_units = 2
 const search_radius: F32 = 6
@@ -31,10 +32,49 @@ fn intrusion(at: Vec2, other: Vec2) -> F32 { max(elbow_room - (other - at).lengt
 
 // Takes a mouthful from somewhere within reach.
 pub fn bite(edit animal: Animal, edit land: Land, edit rng: Rng) {
-  (x, y) = rng.float32_pair()
-  cell = terrain.cell_under(animal.at + (vec2(x, y) - 0.5) * 2.8)
+  claim every cell in 0..cell_count {
+    loss = (old land).grass.heights[cell] - land.grass.heights[cell]
+    loss == 0 or (loss > 0 and can_reach(animal, cell))
+  }
+
+  claim land.grass.grown == old land.grass.grown and land.grass.burned == old land.grass.burned
+  claim identical(animal, Animal { ..old animal, lawn: animal.lawn })
+
+  cell = cell_in_reach(animal, edit rng)
   sweetness = land.sweetness(cell)
   if land.graze(cell, bite_units) { animal.lawn = mix(animal.lawn, F32(sweetness), 0.04) }
+}
+
+// A mouth reaches no more than two cells across or down from the one that the animal stands in.
+pub spec fn can_reach(animal: Animal, cell: Cell) -> Bool {
+  (grid.column(cell) - grid.column(animal.cell())).abs() <= 2
+    and (grid.row(cell) - grid.row(animal.cell())).abs() <= 2
+}
+
+fn cell_in_reach(animal: Animal, edit rng: Rng) -> Cell {
+  claim can_reach(animal, result)
+
+  (x, y) = rng.float32_pair()
+  proof stays_close(animal.at.x, x, grid.width - 1)
+  proof stays_close(animal.at.y, y, grid.height - 1)
+  terrain.cell_under(animal.at + (vec2(x, y) - 0.5) * 2.8)
+}
+
+// This holds of any float, so it doesn't rely on the animal being on the plain.
+proof fn stays_close(at: F32, share: F32, last: u8) {
+  require 0 <= share <= 1
+
+  spec moved = at + (share - 0.5) * 2.8
+  claim (moved.to_int_clamped(0, last) - at.to_int_clamped(0, last)).abs() <= 2 by {
+    prove -1.5 <= (share - 0.5) * 2.8 <= 1.5
+    if at < -2 { prove moved <= 0 }
+    if at > 300 { prove moved >= 298 }
+    if -2 <= at <= 300 {
+      prove (moved.to_int_clamped(0, last) - at.to_int_clamped(0, last)).abs() <= 2
+    }
+
+    if at.is_nan() { prove moved.is_nan() }
+  }
 }
 
 // Stays put, or ambles to a place nearby if that's clearly better.

@@ -3,7 +3,7 @@ import math { tau }
 import random { Rng }
 import shading { Vec2, clamp, direction, noise, sqrt, vec2 }
 import ./animal { Animal, amble, gallop, trek }
-import ./grazing { Company }
+import ./grazing { Company, can_reach }
 import ./journeys
 import ./land { Land }
 import ./terrain
@@ -53,7 +53,23 @@ fn crop_lawn(edit land: Land, middle: Vec2, radius: F32) {
 }
 
 pub fn Herds.step(edit self, edit land: Land, wildfire: Wildfire, tick: Size, edit rng: Rng) {
+  // Grass is only eaten where an animal is standing, and none of that counts as burned.
+  claim every cell in 0..cell_count {
+    loss = (old land).grass.heights[cell] - land.grass.heights[cell]
+    loss == 0 or (loss > 0 and any animal in @animals { can_reach(animal, cell) })
+  }
+
+  claim land.grass.grown == old land.grass.grown and land.grass.burned == old land.grass.burned
+
   for who in 0..@animals.size {
+    invariant @animals.size == old @animals.size
+    invariant land.grass.grown == old land.grass.grown
+      and land.grass.burned == old land.grass.burned
+    invariant every cell in 0..cell_count {
+      loss = (old land).grass.heights[cell] - land.grass.heights[cell]
+      loss == 0 or (loss > 0 and any done in 0..who { can_reach(@animals[done], cell) })
+    }
+
     if (tick + who) % ticks_between_thoughts == 0 { @think(who, land, wildfire, tick, edit rng) }
 
     edit animal = @animals[who]
@@ -65,12 +81,19 @@ pub fn Herds.step(edit self, edit land: Land, wildfire: Wildfire, tick: Size, ed
 }
 
 pub fn Herds.watch_rain(edit self, clouds: [Cloud]) {
+  claim identical(@animals, old @animals)
+
   for cloud in clouds {
     for who, animal in @animals { journeys.watch_rain(edit @minds, who, animal, cloud) }
   }
 }
 
 fn Herds.think(edit self, who: Size, land: Land, wildfire: Wildfire, tick: Size, edit rng: Rng) {
+  claim @animals.size == old @animals.size
+  claim every other in 0..@animals.size {
+    other == who or identical(@animals[other], (old @animals)[other])
+  }
+
   if not @animals[who].is_eating() {
     journeys.watch(edit @minds, who, edit @animals[who], wildfire, tick, edit rng)
   }

@@ -49,6 +49,8 @@ pub fn Land.sweetness(self, cell: Cell) -> Sweetness {
 
 // Returns whether there was anything to eat.
 pub fn Land.graze(edit self, cell: Cell, units: Height) -> Bool {
+  claim result == (@grass.heights[cell] < old @grass.heights[cell])
+
   @soil[cell].turf = min(@soil[cell].turf + 0.1, 1)
   @grass.graze(cell, units) > 0
 }
@@ -68,8 +70,18 @@ pub fn Land.heart_of_burn(self, near: Cell) -> Vec2 {
 }
 
 pub fn Land.step(edit self, tick: Size) {
+  // Left to itself, grass only grows, and by no more than a unit at a time.
+  claim @grass.eaten == old @grass.eaten and @grass.burned == old @grass.burned
+  claim every cell in 0..cell_count { 0 <= @grass.heights[cell] - (old @grass).heights[cell] <= 1 }
+
   seconds = clock.seconds(ticks_between_turns)
   for cell in tick % ticks_between_turns..cell_count by ticks_between_turns {
+    invariant @grass.eaten == old @grass.eaten and @grass.burned == old @grass.burned
+    invariant every other in 0..cell_count {
+      growth = @grass.heights[other] - (old @grass).heights[other]
+      growth == 0 or (growth == 1 and other < cell)
+    }
+
     edit soil = @soil[cell]
     soil.weather(seconds)
     if @grass.heights[cell] >= soil.ceiling { continue }

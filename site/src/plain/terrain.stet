@@ -10,6 +10,9 @@ pub fn center_of(cell: Cell) -> Vec2 {
 
 // A place that's off the plain gives the nearest cell on it.
 pub fn cell_under(at: Vec2) -> Cell {
+  claim grid.column(result) == at.x.to_int_clamped(0, grid.width - 1)
+  claim grid.row(result) == at.y.to_int_clamped(0, grid.height - 1)
+
   at.y.to_int_clamped(0, grid.height - 1) * grid.width + at.x.to_int_clamped(0, grid.width - 1)
 }
 

@@ -61,6 +61,8 @@ pub fn Cloud.is_raining_on(self, place: Vec2) -> Bool {
 
 // Returns the place where lightning has just struck, if it has.
 pub fn Weather.step(edit self, edit land: Land, wind: Vec2) -> Vec2? {
+  claim identical(land.grass, old land.grass)
+
   var strike: Vec2? = none
   for edit cloud in @clouds {
     if cloud.is_storm and cloud.age < strike_age <= cloud.age + tick_seconds { strike = cloud.at }

@@ -33,6 +33,10 @@ pub type Kindling = caught | too_short | too_wet
 
 // Sets light to the cell at a place and to those beside it, so that it doesn't just fizzle out.
 pub fn Wildfire.kindle(edit self, land: Land, at: Vec2, tick: Size) -> Kindling {
+  claim every cell in 0..cell_count {
+    @fire.flames[cell] == (old @fire).flames[cell] or land.grass.heights[cell] >= fire.least_fuel
+  }
+
   middle = terrain.cell_under(at)
   if land.grass.heights[middle] < fire.least_fuel { return :too_short }
   if land.soil[middle].wet > soaked { return :too_wet }
@@ -59,6 +63,15 @@ fn Wildfire.burn_for(edit self, at: Vec2, tick: Size) -> BurnId {
 }
 
 pub fn Wildfire.step(edit self, edit land: Land, tick: Size, edit rng: Rng) {
+  // Grass is only lost to a flame, which is still there unless it has taken the last few units.
+  claim every cell in 0..cell_count {
+    loss = (old land).grass.heights[cell] - land.grass.heights[cell]
+    has_burned_out = (old @fire).is_alight(cell) and land.grass.heights[cell] == 0
+    loss == 0 or (0 < loss <= 4 and (@fire.is_alight(cell) or has_burned_out))
+  }
+
+  claim land.grass.grown == old land.grass.grown and land.grass.eaten == old land.grass.eaten
+
   if tick % ticks_per_round != 0 or @burns.is_empty() { return }
   var sparks = List<Spark>()
   for cell in @alight {

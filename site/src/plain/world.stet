@@ -2,12 +2,14 @@
 import random { Rng }
 import shading { Vec2 }
 import ./clock
+import ./grazing { can_reach }
 import ./herds { Founders, Herds }
 import ./kites { Kite }
 import ./land { Land }
 import ./smoke { Puff }
 import ./weather { Weather }
 import ./wildfire { Kindling, Wildfire }
+import ../rules/grid { cell_count }
 
 pub type World {
   pub readonly land: Land,
@@ -34,6 +36,15 @@ pub fn World.set_fire(edit self, at: Vec2) -> Kindling { @wildfire.kindle(@land,
 pub fn World.bring_rain(edit self, at: Vec2) { @weather.bring_rain(at, edit @rng) }
 
 pub fn World.step(edit self) {
+  // A cell only loses grass to a flame that's in it, or to an animal that can reach it.
+  claim every cell in 0..cell_count {
+    if @land.grass.heights[cell] < (old @land).grass.heights[cell] {
+      (old @wildfire).fire.is_alight(cell)
+        or @wildfire.fire.is_alight(cell)
+        or any animal in @herds.animals { can_reach(animal, cell) }
+    }
+  }
+
   @tick += 1
   wind = clock.wind(@time())
   if @has_lightning { @weather.brew(@land, @wildfire.alight.size, edit @rng) }

@@ -80,6 +80,8 @@ fn Fire.consume(edit self, edit grass: Grass) {
     }
   }
 
+  claim grass.grown == old grass.grown and grass.eaten == old grass.eaten
+
   for cell in 0..cell_count {
     if not @is_alight(cell) { continue }
     grass.burn(cell, appetite)
@@ -95,6 +97,17 @@ pub fn Fire.advance(edit self, edit grass: Grass, sparks: [Spark]) {
       not @is_alight(cell) and grass.heights[cell] == (old grass).heights[cell]
     }
   }
+
+  // Grass burns just where there was a flame or a spark has caught, and none of it counts as eaten.
+  claim every cell in 0..cell_count {
+    before = (old grass).heights[cell]
+    is_burning = (old self).is_alight(cell)
+      or any spark in sparks { spark.to == cell and catches(spark, old self, old grass) }
+    grass.heights[cell] == (if is_burning { max(before - appetite, 0) } else { before })
+      and @is_alight(cell) == (is_burning and before > appetite)
+  }
+
+  claim grass.grown == old grass.grown and grass.eaten == old grass.eaten
 
   @spread(grass, sparks)
   @consume(edit grass)

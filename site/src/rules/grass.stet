@@ -20,7 +20,7 @@ pub type Grass {
   claim @grown == @heights.sum() + @eaten + @burned
 
 pub fn Grass.bare() -> Grass {
-  claim result.grown == 0
+  claim result.grown == 0 and result.eaten == 0 and result.burned == 0
 
   Grass { heights: List.filled(cell_count, 0) }
 }

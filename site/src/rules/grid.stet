@@ -20,10 +20,17 @@ pub fn cell_at(x: Int, y: Int) -> Cell? {
 
 // Cells that only meet at a corner don't count, so even a thin slanting line divides the plain.
 pub fn share_a_side(a: Cell, b: Cell) -> Bool {
+  claim result == ((a - b).abs() == width or ((a - b).abs() == 1 and a / width == b / width))
+
   (column(a) - column(b)).abs() + (row(a) - row(b)).abs() == 1
 }
 
+// This goes by the straight line between the cells' middles.
 pub fn are_within(a: Cell, b: Cell, distance: u8) -> Bool {
+  spec x = a % width - b % width
+  spec y = a / width - b / width
+  claim result == (x * x + y * y <= distance * distance)
+
   (across, down) = (column(a) - column(b), row(a) - row(b))
   across * across + down * down <= Int(distance) * distance
 }
