@@ -16,6 +16,7 @@ import ./plain/grazing
 import ./plain/herds { Herds }
 import ./plain/land { Land }
 import ./plain/wildfire { Wildfire }
+import ./plain/world { World }
 import ./rules/fire { Fire }
 import ./rules/grass { Grass }
 
@@ -25,6 +26,10 @@ claim never uses Grass.grow except [Land.step, Land.new]
 claim never uses Grass.graze except [grazing.bite, Herds.new]
 claim never uses Grass.burn except [Fire.advance]
 claim never uses Fire.advance except [Wildfire.step]
+
+// A flame comes from a spark, a touch or a bolt.
+claim never uses Fire.light except [Fire.advance, Wildfire.kindle]
+claim never uses Wildfire.kindle except [World.set_fire]
 
 var has_gpu: Bool? = none
 var keys = shortcuts.Listener()

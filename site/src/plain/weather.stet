@@ -59,13 +59,20 @@ pub fn Cloud.is_raining_on(self, place: Vec2) -> Bool {
   not @is_storm and @seconds_left > 2 and (place - @at).length() < rain_radius
 }
 
+pub fn Cloud.is_about_to_strike(self) -> Bool {
+  @is_storm and @age < strike_age <= @age + tick_seconds
+}
+
 // Returns the place where lightning has just struck, if it has.
 pub fn Weather.step(edit self, edit land: Land, wind: Vec2) -> Vec2? {
   claim identical(land.grass, old land.grass)
+  claim if result is some(place) {
+    any cloud in old @clouds { cloud.is_about_to_strike() and identical(cloud.at, place) }
+  }
 
   var strike: Vec2? = none
   for edit cloud in @clouds {
-    if cloud.is_storm and cloud.age < strike_age <= cloud.age + tick_seconds { strike = cloud.at }
+    if cloud.is_about_to_strike() { strike = cloud.at }
     if not cloud.is_storm { soak(edit land, cloud) }
     cloud = cloud.after(tick_seconds, wind)
   }
@@ -90,6 +97,10 @@ fn soak(edit land: Land, cloud: Cloud) {
 // Call this on each tick that lightning is allowed. A storm gathers over the best fuel that it
 // finds.
 pub fn Weather.brew(edit self, land: Land, flames: Size, edit rng: Rng) {
+  claim every cloud in @clouds {
+    not cloud.is_about_to_strike() or any known in old @clouds { identical(known, cloud) }
+  }
+
   @quiet_seconds = if flames > smoldering_flames { 0 } else { @quiet_seconds + tick_seconds }
   if @quiet_seconds < seconds_of_peace { return }
 

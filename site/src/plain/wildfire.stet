@@ -5,7 +5,8 @@ import ./clock
 import ./land { Land }
 import ./terrain
 import ../rules/fire { BurnId, Fire, Spark }
-import ../rules/grid { Cell, cell_count }
+import ../rules/firebreak { is_confined, is_ringed }
+import ../rules/grid { Cell, cell_count, share_a_side }
 
 const ticks_per_round = 3
 const sides = [(1, 0), (-1, 0), (0, 1), (0, -1)]
@@ -33,8 +34,22 @@ pub type Kindling = caught | too_short | too_wet
 
 // Sets light to the cell at a place and to those beside it, so that it doesn't just fizzle out.
 pub fn Wildfire.kindle(edit self, land: Land, at: Vec2, tick: Size) -> Kindling {
+  spec touched = terrain.cell_under(at)
+  claim (result == :too_short) == (land.grass.heights[touched] < fire.least_fuel)
+
+  // It lights just the fuel in that cell and the four beside it, and only if that cell catches.
   claim every cell in 0..cell_count {
-    @fire.flames[cell] == (old @fire).flames[cell] or land.grass.heights[cell] >= fire.least_fuel
+    is_lit = result == :caught
+      and (cell == touched or share_a_side(touched, cell))
+      and land.grass.heights[cell] >= fire.least_fuel
+    @fire.is_alight(cell) == ((old @fire).is_alight(cell) or is_lit)
+  }
+
+  // So a match that's dropped inside a ring of short grass lights nothing outside.
+  claim every inside: List<Bool> {
+    if is_ringed(land.grass, inside) and is_confined(old @fire, inside) and inside[touched] {
+      is_confined(@fire, inside)
+    }
   }
 
   middle = terrain.cell_under(at)
@@ -68,6 +83,14 @@ pub fn Wildfire.step(edit self, edit land: Land, tick: Size, edit rng: Rng) {
     loss = (old land).grass.heights[cell] - land.grass.heights[cell]
     has_burned_out = (old @fire).is_alight(cell) and land.grass.heights[cell] == 0
     loss == 0 or (0 < loss <= 4 and (@fire.is_alight(cell) or has_burned_out))
+  }
+
+  // A new flame has fuel, and is beside one that was already there.
+  claim every cell in 0..cell_count {
+    if @fire.is_alight(cell) and not (old @fire).is_alight(cell) {
+      (old land).grass.heights[cell] >= fire.least_fuel
+        and any from in 0..cell_count { (old @fire).is_alight(from) and share_a_side(from, cell) }
+    }
   }
 
   claim land.grass.grown == old land.grass.grown and land.grass.eaten == old land.grass.eaten

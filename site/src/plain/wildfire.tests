@@ -45,3 +45,22 @@ test "one stroke of the torch is one burn, and a fire far from it is another" {
   for x in [50, 53, 56, 10] { _ = wildfire.kindle(land, vec2(F32(x), 30), 0) }
   expect wildfire.burns.size == 2
 }
+
+test "a match lights its own cell and the four beside it, and doesn't reach over a strip of lawn" {
+  var land = Land(), wildfire = Wildfire()
+  middle = terrain.cell_under(meadow)
+  expect wildfire.kindle(land, meadow, 0) == :caught
+  expect wildfire.alight.sorted() == [middle - 128, middle - 1, middle, middle + 1, middle + 128]
+
+  wildfire = Wildfire()
+  for y in 0..grid.height { _ = land.grass.graze(y * grid.width + 51, 100) }
+  expect wildfire.kindle(land, meadow + vec2(1, 0), 0) == :too_short
+  expect wildfire.kindle(land, meadow + vec2(0.49, 0), 0) == :caught
+  expect wildfire.alight.sorted() == [middle - 128, middle - 1, middle, middle + 128]
+}
+
+test "a match at one edge of the plain lights nothing at the other" {
+  var wildfire = Wildfire()
+  expect wildfire.kindle(Land(), vec2(127.5, 10.5), 0) == :caught
+  expect wildfire.alight.map(grid.column).sorted() == [126, 127, 127, 127]
+}

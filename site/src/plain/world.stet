@@ -7,8 +7,10 @@ import ./herds { Founders, Herds }
 import ./kites { Kite }
 import ./land { Land }
 import ./smoke { Puff }
+import ./terrain
 import ./weather { Weather }
 import ./wildfire { Kindling, Wildfire }
+import ../rules/firebreak { is_confined, is_ringed, stays_ringed }
 import ../rules/grid { cell_count }
 
 pub type World {
@@ -31,7 +33,18 @@ pub fn World.new(seed: Int, founders: [Founders]) -> World {
 
 pub fn World.time(self) -> F32 { clock.seconds(@tick) }
 
-pub fn World.set_fire(edit self, at: Vec2) -> Kindling { @wildfire.kindle(@land, at, @tick) }
+pub fn World.set_fire(edit self, at: Vec2) -> Kindling {
+  claim identical(self, World { ..old self, wildfire: @wildfire })
+  claim every inside: List<Bool> {
+    if is_ringed(@land.grass, inside)
+        and is_confined(old @wildfire.fire, inside)
+        and inside[terrain.cell_under(at)] {
+      is_confined(@wildfire.fire, inside)
+    }
+  }
+
+  @wildfire.kindle(@land, at, @tick)
+}
 
 pub fn World.bring_rain(edit self, at: Vec2) { @weather.bring_rain(at, edit @rng) }
 
@@ -42,6 +55,18 @@ pub fn World.step(edit self) {
       (old @wildfire).fire.is_alight(cell)
         or @wildfire.fire.is_alight(cell)
         or any animal in @herds.animals { can_reach(animal, cell) }
+    }
+  }
+
+  // A fire stays inside any ring of short grass, unless a bolt strikes outside. The ring needs a
+  // unit to spare, since the grass grows before the sparks fly.
+  claim every inside: List<Bool> {
+    if stays_ringed(old @land.grass, inside, 1)
+        and is_confined(old @wildfire.fire, inside)
+        and every cloud in old @weather.clouds {
+          not cloud.is_about_to_strike() or inside[terrain.cell_under(cloud.at)]
+        } {
+      is_confined(@wildfire.fire, inside)
     }
   }
 

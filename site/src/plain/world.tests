@@ -36,6 +36,15 @@ test "lightning starts a fire if nobody else does, unless it's turned off" {
   expect stormy.land.grass.burned > 0 and calm.land.grass.burned == 0
 }
 
+test "a bolt lights the ground beneath its cloud, and a shower lights nothing" {
+  var world = World(each(1, 2, 3), [])
+  world.bring_rain(vec2(2, 2))
+  while world.wildfire.alight.is_empty() and world.tick < 20 * ticks_per_second { world.step() }
+  [storm] = world.weather.clouds else panic("there should be one cloud")
+  expect storm.is_storm and 4.5 <= storm.age < 4.6 and world.wildfire.alight.size >= 5
+  expect world.wildfire.alight.all(cell => (terrain.center_of(cell) - storm.at).length() < 3)
+}
+
 // The second at which the first animal leaves for a burn, which may have had a shower.
 fn first_departure(is_watered: Bool) -> Int? {
   var world = World(1, [Founders { species: :wildebeest, count: 24, home: meadow + vec2(0, 26) }])

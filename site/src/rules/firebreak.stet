@@ -4,17 +4,20 @@ import ./grass { Grass }
 import ./grid { cell_count, share_a_side }
 
 // `inside` marks any part of the plain. It's ringed if each cell just outside it is short of fuel.
-spec fn is_ringed(grass: Grass, inside: [Bool]) -> Bool {
+pub spec fn is_ringed(grass: Grass, inside: [Bool]) -> Bool { stays_ringed(grass, inside, 0) }
+
+// The same, even if the grass grows by `growth` units.
+pub spec fn stays_ringed(grass: Grass, inside: [Bool], growth: Int) -> Bool {
   inside.size == cell_count and every from in 0..cell_count {
     every to in 0..cell_count {
       if inside[from] and not inside[to] and share_a_side(from, to) {
-        grass.heights[to] < least_fuel
+        grass.heights[to] + growth < least_fuel
       }
     }
   }
 }
 
-spec fn is_confined(fire: Fire, inside: [Bool]) -> Bool {
+pub spec fn is_confined(fire: Fire, inside: [Bool]) -> Bool {
   inside.size == cell_count
     and every cell in 0..cell_count { inside[cell] or not fire.is_alight(cell) }
 }
