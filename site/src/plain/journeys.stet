@@ -7,8 +7,12 @@ import ./terrain
 import ./weather { Cloud }
 import ./wildfire { Wildfire }
 import ../rules/diet { Prospect, Verdict }
-import ../rules/fire { BurnId }
-import ../rules/minds { Mind, Minds, Sighting, Species, companion_sight, smoke_sight }
+import ../rules/fire { BurnId, Fire }
+import ../rules/grid { Cell, are_within }
+import ../rules/minds {
+  Mind, Minds, Sighting, Species, companion_sight, keeps_errands, keeps_memories, learns_nothing,
+  smoke_sight,
+}
 
 // An animal that's this near to where it saw smoke can taste the grass for itself.
 const near_enough: F32 = 6
@@ -22,6 +26,22 @@ table effort_of(species: Species) -> u8 {
   :gazelle    => 13
 }
 
+// Whatever is new in a mind is a flame that's burning now, within 44 cells of the animal's body.
+pub spec fn learns_by_sight(
+  after: Mind,
+  before: Mind,
+  animal: Animal,
+  fire: Fire,
+  tick: Size,
+) -> Bool {
+  every burn, sighting in after.sightings {
+    before.sightings.get(burn) == sighting
+      or (sighting == Sighting { place: sighting.place, tick }
+        and fire.flames[sighting.place] == burn
+        and are_within(animal.cell(), sighting.place, 44))
+  }
+}
+
 // Smoke is easier to notice if it's near, and if the fire is large.
 pub fn watch(
   edit minds: Minds,
@@ -31,6 +51,11 @@ pub fn watch(
   tick: Size,
   edit rng: Rng,
 ) {
+  require who < minds.all.size
+  claim keeps_errands(minds, old minds, none) and keeps_memories(minds, old minds, who)
+  claim learns_by_sight(minds.all[who], (old minds).all[who], animal, wildfire.fire, tick)
+  claim identical(animal, Animal { ..old animal, facing: animal.facing })
+
   flame = rng.choice(wildfire.alight) else return
   nearness = saturate(1 - animal.distance_to(terrain.center_of(flame)) / F32(smoke_sight))
   thickness = saturate(F32(wildfire.alight.size) / 80)
@@ -40,18 +65,41 @@ pub fn watch(
   if nearness > 0 { animal.turn_toward(terrain.center_of(flame)) }
 }
 
+// The cloud is a shower that hasn't begun to clear, and is both over the place and in sight.
+pub spec fn sees_rain_on(place: Cell, animal: Animal, cloud: Cloud) -> Bool {
+  not cloud.is_storm
+    and cloud.seconds_left > 2
+    and (terrain.center_of(place) - cloud.at).length() < 9
+    and (cloud.at - animal.at).length() <= 44
+}
+
 // Rain that falls where there was smoke means that the shoots will be early.
 pub fn watch_rain(edit minds: Minds, who: Size, animal: Animal, cloud: Cloud) {
-  if animal.distance_to(cloud.at) > F32(smoke_sight) { return }
-  for burn in burns_where(
-    minds.all[who],
-    seen => cloud.is_raining_on(terrain.center_of(seen.place)),
-  ) {
+  require who < minds.all.size
+  claim keeps_errands(minds, old minds, none) and keeps_memories(minds, old minds, who)
+  claim learns_nothing(minds, old minds)
+  claim every burn, before in (old minds).all[who].sightings {
+    was_rained_on = before.was_rained_on or sees_rain_on(before.place, animal, cloud)
+    minds.all[who].sightings.get(burn) == Sighting { ..before, was_rained_on }
+  }
+
+  is_in_sight = animal.distance_to(cloud.at) <= F32(smoke_sight)
+  if not is_in_sight { return }
+  watered = burns_where(minds.all[who], seen => cloud.is_raining_on(terrain.center_of(seen.place)))
+  for at, burn in watered {
+    invariant every other, before in (old minds).all[who].sightings {
+      was_rained_on = before.was_rained_on or watered[..at].has(other)
+      minds.all[who].sightings.get(other) == Sighting { ..before, was_rained_on }
+    }
+
     minds.notice_rain(who, burn)
   }
 }
 
 fn burns_where(mind: Mind, is_wanted: fn(Sighting) -> Bool) -> List<BurnId> {
+  claim every burn in result { mind.sightings.has(burn) }
+  claim every burn, sighting in mind.sightings { result.has(burn) == is_wanted(sighting) }
+
   var burns = List<BurnId>()
   for burn, sighting in mind.sightings {
     if is_wanted(sighting) { burns.push(burn) }
@@ -61,6 +109,8 @@ fn burns_where(mind: Mind, is_wanted: fn(Sighting) -> Bool) -> List<BurnId> {
 }
 
 pub fn verdict_on(sighting: Sighting, animal: Animal, species: Species, tick: Size) -> Verdict {
+  claim (result == :too_soon) == (tick < shoots_due(sighting))
+
   prospect = Prospect {
     seconds_since_smoke: (tick - sighting.tick) / ticks_per_second,
     was_rained_on: sighting.was_rained_on,
@@ -73,6 +123,17 @@ pub fn verdict_on(sighting: Sighting, animal: Animal, species: Species, tick: Si
 
 // A burn is forgotten once its shoots must be past their best, or once the animal is among them.
 pub fn tidy_memory(edit minds: Minds, who: Size, animal: Animal, tick: Size) {
+  require who < minds.all.size
+  claim keeps_errands(minds, old minds, none) and keeps_memories(minds, old minds, who)
+  claim learns_nothing(minds, old minds)
+  claim every burn, before in (old minds).all[who].sightings {
+    is_stale = tick - before.tick > 85 * ticks_per_second
+    has_tasted =
+      animal.distance_to(terrain.center_of(before.place)) < 6 and tick >= shoots_due(before)
+    is_forgotten = (is_stale or has_tasted) and minds.all[who].errand != :leading(burn)
+    minds.all[who].sightings.get(burn) == if is_forgotten { none } else { some(before) }
+  }
+
   mind = minds.all[who]
   finished = burns_where(mind, sighting => {
     is_there = animal.distance_to(terrain.center_of(sighting.place)) < near_enough
@@ -80,7 +141,14 @@ pub fn tidy_memory(edit minds: Minds, who: Size, animal: Animal, tick: Size) {
       or (is_there and verdict_on(sighting, animal, mind.species, tick) != :too_soon)
   })
 
-  for burn in finished { minds.forget(who, burn) }
+  for at, burn in finished {
+    invariant every other, before in (old minds).all[who].sightings {
+      is_forgotten = finished[..at].has(other) and minds.all[who].errand != :leading(other)
+      minds.all[who].sightings.get(other) == if is_forgotten { none } else { some(before) }
+    }
+
+    minds.forget(who, burn)
+  }
 }
 
 // A grazing animal goes with a companion that's leaving, or else works up the nerve to go first.
@@ -116,6 +184,8 @@ pub fn foremost_sighting(mind: Mind, animal: Animal, tick: Size) -> Sighting? {
 
 // The tick at which an animal stops waiting for a burn's shoots.
 fn shoots_due(sighting: Sighting) -> Int {
+  claim result == sighting.tick + (if sighting.was_rained_on { 16 } else { 32 }) * ticks_per_second
+
   sighting.tick + diet.seconds_to_wait(sighting.was_rained_on) * ticks_per_second
 }
 

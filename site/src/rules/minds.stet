@@ -47,10 +47,11 @@ pub fn Minds.look(edit self, animal: Size, from: Cell, place: Cell, fire: Fire, 
       or (is_in_sight and fire.flames[place] == burn and sighting == Sighting { place, tick })
   }
 
+  claim every burn, sighting in known { @all[animal].sightings.get(burn) == sighting }
   claim keeps_errands(self, old self, none)
 
   claim if is_in_sight and fire.flames[place] is some(burn) { @all[animal].sightings.has(burn) }
-  claim every other in 0..@all.size { other == animal or @all[other] == (old @all)[other] }
+  claim keeps_memories(self, old self, animal)
 
   burn = fire.flames[place] else return
   if @all[animal].sightings.has(burn) or not are_within(from, place, smoke_sight) { return }
@@ -61,6 +62,11 @@ pub fn Minds.notice_rain(edit self, animal: Size, burn: BurnId) {
   require animal < @all.size
   claim learns_nothing(self, old self)
   claim keeps_errands(self, old self, none)
+  claim keeps_memories(self, old self, animal)
+  claim every other, before in (old @all)[animal].sightings {
+    @all[animal].sightings.get(other)
+      == Sighting { ..before, was_rained_on: before.was_rained_on or other == burn }
+  }
 
   sighting = @all[animal].sightings.get(burn) else return
   @all[animal].sightings[burn] = Sighting { ..sighting, was_rained_on: true }
@@ -71,6 +77,11 @@ pub fn Minds.forget(edit self, animal: Size, burn: BurnId) {
   require animal < @all.size
   claim learns_nothing(self, old self)
   claim keeps_errands(self, old self, none)
+  claim keeps_memories(self, old self, animal)
+  claim every other, before in (old @all)[animal].sightings {
+    is_forgotten = other == burn and @all[animal].errand != :leading(burn)
+    @all[animal].sightings.get(other) == if is_forgotten { none } else { some(before) }
+  }
 
   if @all[animal].errand != :leading(burn) { _ = @all[animal].sightings.swap_remove(burn) }
 }
@@ -80,7 +91,7 @@ pub fn Minds.lead(edit self, animal: Size, burn: BurnId) -> Bool {
   require animal < @all.size
   claim result == (old @all)[animal].sightings.has(burn)
   claim if result { @all[animal].errand == :leading(burn) } else { identical(self, old self) }
-  claim learns_nothing(self, old self)
+  claim keeps_memories(self, old self, none)
   claim keeps_errands(self, old self, animal)
 
   if not @all[animal].sightings.has(burn) { return false }
@@ -97,7 +108,7 @@ pub fn Minds.follow(edit self, animal: Size, from: Cell, leader: Size, to: Cell)
       and @all[leader].species == @all[animal].species
       and are_within(from, to, companion_sight))
   claim if result { @all[animal].errand == :following(leader) } else { identical(self, old self) }
-  claim learns_nothing(self, old self)
+  claim keeps_memories(self, old self, none)
   claim keeps_errands(self, old self, animal)
 
   if @all[animal].errand != :grazing or @all[leader].errand is not :leading(_) { return false }
@@ -116,7 +127,7 @@ pub fn Minds.settle(edit self, animal: Size) {
       == if other == animal or before == :following(animal) { :grazing } else { before }
   }
 
-  claim learns_nothing(self, old self)
+  claim keeps_memories(self, old self, none)
 
   for other, edit mind in @all {
     if other == animal or mind.errand == :following(animal) { mind.errand = :grazing }
@@ -131,7 +142,8 @@ pub fn Minds.destination(self, animal: Size) -> Cell? {
   claim (result is none) == (@all[animal].errand == :grazing)
   claim if result is some(place) {
     guide.species == @all[animal].species
-      and any _, sighting in guide.sightings { sighting.place == place }
+      and guide.errand is :leading(burn)
+      and guide.sightings.get(burn)?.place == some(place)
   }
 
   mind = @all[if @all[animal].errand is :following(leader) { leader } else { animal }]
@@ -140,7 +152,7 @@ pub fn Minds.destination(self, animal: Size) -> Cell? {
 }
 
 // No animal knows of a burn, or a place, that it didn't know of before.
-spec fn learns_nothing(after: Minds, before: Minds) -> Bool {
+pub spec fn learns_nothing(after: Minds, before: Minds) -> Bool {
   after.all.size == before.all.size and every animal in 0..after.all.size {
     every burn, sighting in after.all[animal].sightings {
       before.all[animal].sightings.get(burn)?.place == some(sighting.place)
@@ -148,8 +160,17 @@ spec fn learns_nothing(after: Minds, before: Minds) -> Bool {
   }
 }
 
+// No animal has changed its kind, and all but `except` remember exactly what they did.
+pub spec fn keeps_memories(after: Minds, before: Minds, except: Size?) -> Bool {
+  after.all.size == before.all.size and every animal in 0..before.all.size {
+    after.all[animal].species == before.all[animal].species
+      and (except == some(animal)
+        or identical(after.all[animal].sightings, before.all[animal].sightings))
+  }
+}
+
 // Every animal but `except` is still doing what it was.
-spec fn keeps_errands(after: Minds, before: Minds, except: Size?) -> Bool {
+pub spec fn keeps_errands(after: Minds, before: Minds, except: Size?) -> Bool {
   every animal in 0..before.all.size {
     except == some(animal) or after.all[animal].errand == before.all[animal].errand
   }
