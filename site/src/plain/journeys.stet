@@ -111,6 +111,12 @@ fn burns_where(mind: Mind, is_wanted: fn(Sighting) -> Bool) -> List<BurnId> {
 pub fn verdict_on(sighting: Sighting, animal: Animal, species: Species, tick: Size) -> Verdict {
   claim (result == :too_soon) == (tick < shoots_due(sighting))
 
+  // What's weighed is this animal's own lawn, and its own walk.
+  spec walk = (terrain.center_of(sighting.place) - animal.at).length().to_int_clamped(0, 255)
+  spec price = animal.lawn.to_int_clamped(0, 100) + walk * effort_of(species) / 10
+  claim if result == :go { price < 100 }
+  claim if result == :not_worth_it and tick - sighting.tick <= 85 * ticks_per_second { price >= 60 }
+
   prospect = Prospect {
     seconds_since_smoke: (tick - sighting.tick) / ticks_per_second,
     was_rained_on: sighting.was_rained_on,
@@ -151,6 +157,14 @@ pub fn tidy_memory(edit minds: Minds, who: Size, animal: Animal, tick: Size) {
   }
 }
 
+// An animal that has just set off remembered that burn, and found it ripe and worth the walk.
+pub spec fn leads_by_choice(after: Mind, before: Mind, animal: Animal, tick: Size) -> Bool {
+  if after.errand is :leading(burn) and before.errand != after.errand {
+    before.sightings.get(burn) is some(sighting)
+      and verdict_on(sighting, animal, before.species, tick) == :go
+  }
+}
+
 // A grazing animal goes with a companion that's leaving, or else works up the nerve to go first.
 pub fn consider_leaving(
   edit minds: Minds,
@@ -159,6 +173,18 @@ pub fn consider_leaving(
   tick: Size,
   edit rng: Rng,
 ) {
+  require who < minds.all.size and animals.size == minds.all.size
+  claim keeps_errands(minds, old minds, who) and keeps_memories(minds, old minds, none)
+  claim leads_by_choice(minds.all[who], (old minds).all[who], animals[who], tick)
+
+  // It only joins a leader whose body is within 14 cells of its own, and only if it's willing.
+  claim if minds.all[who].errand is :following(leader)
+      and (old minds).all[who].errand != :following(leader) {
+    are_within(animals[who].cell(), animals[leader].cell(), 14)
+      and (wants_to_follow((old minds).all[who], animals[who], (old minds).all[leader], tick)
+        or is_deserted(old minds, who, animals))
+  }
+
   animal = animals[who]
   if nearest_leader(minds, who, animals) is some(leader) {
     is_willing = wants_to_follow(minds.all[who], animal, minds.all[leader], tick)
@@ -172,12 +198,32 @@ pub fn consider_leaving(
 }
 
 fn tempting_burn(mind: Mind, animal: Animal, tick: Size) -> BurnId? {
+  claim if result is some(burn) {
+    mind.sightings.get(burn) is some(sighting)
+      and verdict_on(sighting, animal, mind.species, tick) == :go
+  } else {
+    every _, sighting in mind.sightings { verdict_on(sighting, animal, mind.species, tick) != :go }
+  }
+
   burns_where(mind, sighting => verdict_on(sighting, animal, mind.species, tick) == :go).last()
 }
 
 // Of the burns that an animal remembers, the one that it would leave for, or else the one whose
 // shoots are due first. Its card and its bubble both speak of this one.
 pub fn foremost_sighting(mind: Mind, animal: Animal, tick: Size) -> Sighting? {
+  claim (result is none) == mind.sightings.is_empty()
+  claim if result is some(foremost) {
+    any _, sighting in mind.sightings { sighting == foremost }
+  }
+
+  // If this one doesn't tempt it, none does. If it's waiting for this one, none is due sooner.
+  claim if result is some(foremost) and verdict_on(foremost, animal, mind.species, tick) != :go {
+    every _, other in mind.sightings {
+      verdict_on(other, animal, mind.species, tick) != :go
+        and shoots_due(foremost) <= shoots_due(other)
+    }
+  }
+
   if tempting_burn(mind, animal, tick) is some(burn) { return mind.sightings.get(burn) }
   mind.sightings.values().min_by(shoots_due)
 }
@@ -203,6 +249,17 @@ fn nearest_leader(minds: Minds, who: Size, animals: [Animal]) -> Size? {
 // One that saw the same smoke has its own opinion. The others go on trust, unless their lawn is
 // too sweet to leave, and some are harder to please than others.
 fn wants_to_follow(mind: Mind, animal: Animal, leader: Mind, tick: Size) -> Bool {
+  spec opinion = if leader.errand is :leading(burn) and mind.sightings.get(burn) is some(seen) {
+    verdict_on(seen, animal, mind.species, tick)
+  } else {
+    Verdict.too_soon
+  }
+
+  claim if opinion != :too_soon { result == (opinion == :go) }
+  claim if opinion == :too_soon and 0 <= animal.seed <= 1 {
+    (if animal.lawn < 42 { result }) and (if animal.lawn >= 79 { not result })
+  }
+
   if leader.errand is :leading(burn) and mind.sightings.get(burn) is some(sighting) {
     verdict = verdict_on(sighting, animal, mind.species, tick)
     if verdict != :too_soon { return verdict == :go }

@@ -49,6 +49,14 @@ pub fn weigh(prospect: Prospect, lawn: Sweetness) -> Verdict {
   claim (result == :too_soon)
     == (prospect.seconds_since_smoke < seconds_to_wait(prospect.was_rained_on))
 
+  // Nothing is sweeter than 100, so nobody gives up more than that in lawn and walk together. Nor
+  // does anybody turn down a remembered burn that would cost it little.
+  spec price = lawn + prospect.distance * prospect.effort / 10
+  claim if result == :go { price < 100 }
+  claim if result == :not_worth_it and prospect.seconds_since_smoke <= seconds_remembered {
+    price >= 60
+  }
+
   overdue = prospect.seconds_since_smoke - seconds_to_wait(prospect.was_rained_on)
   if overdue < 0 { return :too_soon }
   promise = (if prospect.was_rained_on { 100 } else { 90 }) - overdue / 2
