@@ -3,15 +3,18 @@ import math { tau }
 import random { Rng }
 import shading { Vec2, clamp, direction, noise, sqrt, vec2 }
 import ./animal { Animal, amble, gallop, trek }
+import ./clock
 import ./grazing { Company, can_reach }
-import ./journeys
+import ./journeys { leads_by_choice, learns_by_sight, sees_rain_on }
 import ./land { Land }
 import ./terrain
 import ./weather { Cloud }
 import ./wildfire { Wildfire }
-import ../rules/fire { BurnId }
-import ../rules/grid { cell_count }
-import ../rules/minds { Minds, Species, companion_sight }
+import ../rules/fire { BurnId, Fire }
+import ../rules/grid { are_within, cell_count }
+import ../rules/minds {
+  Mind, Minds, Sighting, Species, companion_sight, keeps_errands, learns_nothing, only_lets_go,
+}
 
 // Each animal does these once in so many ticks, and they take turns.
 const ticks_between_bites = 4
@@ -52,6 +55,24 @@ fn crop_lawn(edit land: Land, middle: Vec2, radius: F32) {
   }
 }
 
+// In one tick, an animal learns only of flames that its body is within sight of, sets off only for
+// a burn that's worth it, and only joins a leader that's within 14 cells before or after its step.
+pub spec fn acts_on_own_senses(
+  after: Herds,
+  before: Herds,
+  who: Size,
+  fire: Fire,
+  tick: Size,
+) -> Bool {
+  (mind, old_mind, body) = (after.minds.all[who], before.minds.all[who], before.animals[who])
+  learns_by_sight(mind, old_mind, body, fire, tick)
+    and leads_by_choice(mind, old_mind, body, tick)
+    and if mind.errand is :following(leader) and old_mind.errand != mind.errand {
+      are_within(body.cell(), before.animals[leader].cell(), 14)
+        or (leader < who and are_within(body.cell(), after.animals[leader].cell(), 14))
+    }
+}
+
 pub fn Herds.step(edit self, edit land: Land, wildfire: Wildfire, tick: Size, edit rng: Rng) {
   // Grass is only eaten where an animal is standing, and none of that counts as burned.
   claim every cell in 0..cell_count {
@@ -61,6 +82,11 @@ pub fn Herds.step(edit self, edit land: Land, wildfire: Wildfire, tick: Size, ed
 
   claim land.grass.grown == old land.grass.grown and land.grass.burned == old land.grass.burned
 
+  claim @animals.size == old @animals.size
+  claim every who in 0..@animals.size {
+    acts_on_own_senses(self, old self, who, wildfire.fire, tick)
+  }
+
   for who in 0..@animals.size {
     invariant @animals.size == old @animals.size
     invariant land.grass.grown == old land.grass.grown
@@ -68,6 +94,15 @@ pub fn Herds.step(edit self, edit land: Land, wildfire: Wildfire, tick: Size, ed
     invariant every cell in 0..cell_count {
       loss = (old land).grass.heights[cell] - land.grass.heights[cell]
       loss == 0 or (loss > 0 and any done in 0..who { can_reach(@animals[done], cell) })
+    }
+
+    invariant every done in 0..who {
+      acts_on_own_senses(self, old self, done, wildfire.fire, tick)
+    }
+
+    invariant every later in who..@animals.size {
+      identical(@animals[later], (old @animals)[later])
+        and only_lets_go(@minds.all[later], (old @minds).all[later])
     }
 
     if (tick + who) % ticks_between_thoughts == 0 { @think(who, land, wildfire, tick, edit rng) }
@@ -80,11 +115,35 @@ pub fn Herds.step(edit self, edit land: Land, wildfire: Wildfire, tick: Size, ed
   }
 }
 
+// The only change is that it knows of rain on each burn where it sees one of these clouds raining.
+spec fn has_watched(after: Mind, before: Mind, animal: Animal, clouds: [Cloud]) -> Bool {
+  every burn, seen in before.sightings {
+    was_rained_on = seen.was_rained_on
+      or any cloud in clouds { sees_rain_on(seen.place, animal, cloud) }
+    after.sightings.get(burn) == Sighting { ..seen, was_rained_on }
+  }
+}
+
 pub fn Herds.watch_rain(edit self, clouds: [Cloud]) {
   claim identical(@animals, old @animals)
+  claim keeps_errands(@minds, old @minds, none) and learns_nothing(@minds, old @minds)
+  claim every who in 0..@animals.size {
+    has_watched(@minds.all[who], (old @minds).all[who], @animals[who], clouds)
+  }
 
-  for cloud in clouds {
-    for who, animal in @animals { journeys.watch_rain(edit @minds, who, animal, cloud) }
+  for at, cloud in clouds {
+    invariant every who in 0..@animals.size {
+      has_watched(@minds.all[who], (old @minds).all[who], @animals[who], clouds[..at])
+    }
+
+    for who, animal in @animals {
+      invariant every other in 0..@animals.size {
+        seen = if other < who { clouds[..at + 1] } else { clouds[..at] }
+        has_watched(@minds.all[other], (old @minds).all[other], @animals[other], seen)
+      }
+
+      journeys.watch_rain(edit @minds, who, animal, cloud)
+    }
   }
 }
 
@@ -92,6 +151,19 @@ fn Herds.think(edit self, who: Size, land: Land, wildfire: Wildfire, tick: Size,
   claim @animals.size == old @animals.size
   claim every other in 0..@animals.size {
     other == who or identical(@animals[other], (old @animals)[other])
+  }
+
+  claim identical(@animals[who].at, (old @animals)[who].at)
+  claim every other in 0..@animals.size {
+    other == who or only_lets_go(@minds.all[other], (old @minds).all[other])
+  }
+
+  claim acts_on_own_senses(self, old self, who, wildfire.fire, tick)
+
+  // It thinks of no burn for longer than 85 seconds, unless it was on its way there.
+  claim every burn, sighting in @minds.all[who].sightings {
+    tick - sighting.tick <= 85 * clock.ticks_per_second
+      or (old @minds).all[who].errand == :leading(burn)
   }
 
   if not @animals[who].is_eating() {
@@ -118,6 +190,9 @@ fn Herds.think(edit self, who: Size, land: Land, wildfire: Wildfire, tick: Size,
 // A leader makes for the place that it remembers, until it can see the burn for itself. There it
 // waits for its followers to catch up, and then they all start to graze.
 fn Herds.lead(edit self, who: Size, burn: BurnId, land: Land) {
+  claim @animals.size == old @animals.size
+  claim every other in 0..@animals.size { only_lets_go(@minds.all[other], (old @minds).all[other]) }
+
   place = @minds.destination(who) else panic("a leader has nowhere to go")
   is_near = @animals[who].distance_to(terrain.center_of(place)) < 14
   @animals[who].head_for(

@@ -4,6 +4,7 @@ import shading { Vec2 }
 import ./clock
 import ./grazing { can_reach }
 import ./herds { Founders, Herds }
+import ./journeys { sees_rain_on }
 import ./kites { Kite }
 import ./land { Land }
 import ./smoke { Puff }
@@ -11,7 +12,7 @@ import ./terrain
 import ./weather { Weather }
 import ./wildfire { Kindling, Wildfire }
 import ../rules/firebreak { is_confined, is_ringed, stays_ringed }
-import ../rules/grid { cell_count }
+import ../rules/grid { are_within, cell_count }
 
 pub type World {
   pub readonly land: Land,
@@ -67,6 +68,22 @@ pub fn World.step(edit self) {
           not cloud.is_about_to_strike() or inside[terrain.cell_under(cloud.at)]
         } {
       is_confined(@wildfire.fire, inside)
+    }
+  }
+
+  // An animal only learns of a burn from a flame that's within 44 cells of where it's standing, and
+  // only of rain on it from a shower that it can see there.
+  claim every who, mind in @herds.minds.all {
+    every burn, seen in mind.sightings {
+      known = (old @herds).minds.all[who].sightings.get(burn)
+      is_known = known is some(before) and before.place == seen.place and before.tick == seen.tick
+      is_new = seen.tick == @tick
+        and @wildfire.fire.flames[seen.place] == burn
+        and are_within((old @herds).animals[who].cell(), seen.place, 44)
+      (is_known or is_new)
+        and if seen.was_rained_on and known != seen {
+          any cloud in @weather.clouds { sees_rain_on(seen.place, @herds.animals[who], cloud) }
+        }
     }
   }
 

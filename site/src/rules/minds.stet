@@ -160,6 +160,13 @@ pub spec fn learns_nothing(after: Minds, before: Minds) -> Bool {
   }
 }
 
+// An animal may have forgotten burns or gone back to grazing, but has taken up nothing new.
+pub spec fn only_lets_go(after: Mind, before: Mind) -> Bool {
+  after.species == before.species
+    and (after.errand == before.errand or after.errand == :grazing)
+    and every burn, sighting in after.sightings { before.sightings.get(burn) == sighting }
+}
+
 // No animal has changed its kind, and all but `except` remember exactly what they did.
 pub spec fn keeps_memories(after: Minds, before: Minds, except: Size?) -> Bool {
   after.all.size == before.all.size and every animal in 0..before.all.size {
