@@ -40,6 +40,15 @@ pub fn bite(edit animal: Animal, edit land: Land, edit rng: Rng) {
   claim land.grass.grown == old land.grass.grown and land.grass.burned == old land.grass.burned
   claim identical(animal, Animal { ..old animal, lawn: animal.lawn })
 
+  // Its sense of its lawn moves toward the grass that it has just bitten, and only if it got some.
+  claim every cell in 0..cell_count {
+    if land.grass.heights[cell] < (old land).grass.heights[cell] {
+      identical(animal.lawn, mix(old animal.lawn, F32((old land).sweetness(cell)), 0.04))
+    }
+  }
+
+  claim if land.grass.eaten == old land.grass.eaten { identical(animal.lawn, old animal.lawn) }
+
   cell = cell_in_reach(animal, edit rng)
   sweetness = land.sweetness(cell)
   if land.graze(cell, bite_units) { animal.lawn = mix(animal.lawn, F32(sweetness), 0.04) }

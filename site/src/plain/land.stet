@@ -3,7 +3,8 @@ import shading { Vec2 }
 import ./clock
 import ./terrain
 import ../rules/diet { Sweetness }
-import ../rules/grass { Grass, Height }
+import ../rules/fire { least_fuel }
+import ../rules/grass { Grass, Height, stubble }
 import ../rules/grid { Cell, cell_count }
 
 // Each cell is tended once in this many ticks, and they take turns.
@@ -44,6 +45,14 @@ fn Soil.at(cell: Cell) -> Soil {
 }
 
 pub fn Land.sweetness(self, cell: Cell) -> Sweetness {
+  // Shoots beat a lawn until their ash is all but gone, and a lawn beats any grass that can burn.
+  spec height = @grass.heights[cell]
+  spec lawn = diet.sweetness(least_fuel - 1, 0)
+  claim (result == 0) == (height <= stubble)
+  claim if stubble < height < least_fuel and 0.03 <= @soil[cell].ash <= 1 { result > lawn }
+  claim if stubble < height < least_fuel and @soil[cell].ash == 0 { result == lawn }
+  claim if height >= least_fuel { result < lawn }
+
   diet.sweetness(@grass.heights[cell], (@soil[cell].ash * 150).to_int_clamped(0, 100))
 }
 

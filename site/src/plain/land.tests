@@ -26,6 +26,22 @@ test "rain brings the shoots up sooner" {
   expect land.grass.heights[meadow] > 6
 }
 
+test "a burn's shoots are sweeter than a lawn for as long as an animal remembers it" {
+  var land = with_meadow_burned()
+  (lawn, straw) = (meadow + 1, meadow + 2)
+  _ = land.graze(lawn, land.grass.heights[lawn] - 14)
+  expect land.sweetness(meadow) == 0 and land.sweetness(lawn) == 55 and land.sweetness(straw) < 40
+  run(edit land, 32)
+  expect land.sweetness(meadow) == 100
+  run(edit land, 53)
+  expect 55 < land.sweetness(meadow) < 80
+
+  // The ash is spent after 110 seconds, and then what's kept short there is ordinary lawn.
+  run(edit land, 26)
+  _ = land.graze(meadow, land.grass.heights[meadow] - 14)
+  expect land.sweetness(meadow) == 55
+}
+
 test "nothing grows in the waterhole" {
   var land = Land()
   run(edit land, 10)
