@@ -1,6 +1,7 @@
+import random
 import ./census { Census }
 import ./terrain
-import ../rules/fire { BurnId }
+import ./warden { Warden }
 import ../rules/grid { cell_count }
 
 test "the viewer arrives to a fire, a burn and some lawns" {
@@ -39,35 +40,12 @@ test "every journey ends within a minute" {
 data Touch { is_rain: Bool, x: u8, y: u8, seconds: u8 }
 type Touches = List<Touch> where it.size <= 12
 
-// This watches from outside, and keeps its own list of who has been within sight of which fire.
-type Warden { witnesses: Set<(Size, BurnId)> = Set() }
-
-fn Warden.check_step(edit self, edit plain: World) {
-  before = copy plain
-  plain.step()
-  for cell in plain.wildfire.alight {
-    // A cell may gain one unit in the same tick that it catches.
-    expect before.wildfire.fire.is_alight(cell) or before.land.grass.heights[cell] + 1 >= 32
-    burn = plain.wildfire.fire.flames[cell] else panic("a listed flame isn't alight")
-    for who, animal in before.herds.animals {
-      if animal.distance_to(terrain.center_of(cell)) < 45 { @witnesses.add((who, burn)) }
-    }
-  }
-
-  minds = plain.herds.minds.all
-  for who, mind in minds {
-    guide = if mind.errand is :following(leader) { leader } else { who }
-    if mind.errand == :grazing { continue }
-    expect minds[guide].errand is :leading(burn) and @witnesses.has((guide, burn))
-  }
-}
-
 test "whatever the viewer does, fire needs fuel and only witnesses lead" (
   seed: u8,
   touches: Touches,
 ) {
   set_time_limit(2m)
-  var plain = World(seed, founders), warden = Warden {}
+  var plain = World(seed, founders), warden = Warden()
   for touch in touches {
     at = vec2(F32(Int(touch.x) * 37 % 140 - 6), F32(Int(touch.y) * 37 % 90 - 5))
     if touch.is_rain { plain.bring_rain(at) } else { _ = plain.set_fire(at) }
@@ -76,6 +54,23 @@ test "whatever the viewer does, fire needs fuel and only witnesses lead" (
 
   for _ in 0..45 * ticks_per_second { warden.check_step(edit plain) }
   expect plain.wildfire.alight.size == plain.wildfire.fire.flames.count(flame => flame is not none)
+}
+
+test "for five minutes of fires and showers, legs obey errands and ash follows flames" {
+  set_time_limit(2m)
+  seed = each(1, 2, 3)
+  var plain = World(seed, founders), warden = Warden(checks_ground: true), viewer = random.new(seed)
+  for tick in 0..300 * ticks_per_second {
+    if tick % 300 == 0 {
+      (x, y) = viewer.float32_pair()
+      at = vec2(x, y) * terrain.size
+      if tick % 600 == 0 { _ = plain.set_fire(at) } else { plain.bring_rain(at) }
+    }
+
+    warden.check_step(edit plain)
+  }
+
+  expect warden.arrivals > 10
 }
 
 test "the plain recovers after all of it is set alight" {

@@ -1,0 +1,128 @@
+// A warden watches the world from outside, a tick at a time. It goes by the figures in README.md,
+// and not by the code's constants.
+import shading { Vec2 }
+import ./clock { ticks_per_second }
+import ./terrain
+import ./world { World }
+import ../rules/fire { BurnId }
+import ../rules/grid { cell_count }
+
+// It keeps its own list of who has been within sight of which fire, and counts finished journeys.
+pub type Warden {
+  witnesses: Set<(Size, BurnId)> = Set(),
+  pub readonly arrivals: Size = 0,
+  checks_ground: Bool,
+}
+
+// Looking at every cell on every tick is slow, so a test has to ask for it.
+pub fn Warden.new(checks_ground: Bool = false) -> Warden { Warden { checks_ground } }
+
+pub fn Warden.check_step(edit self, edit plain: World) {
+  before = copy plain
+  plain.step()
+  for cell in plain.wildfire.alight {
+    // A cell may gain one unit in the same tick that it catches.
+    expect before.wildfire.fire.is_alight(cell) or before.land.grass.heights[cell] + 1 >= 32
+    burn = plain.wildfire.fire.flames[cell] else panic("a listed flame isn't alight")
+    for who, animal in before.herds.animals {
+      if animal.distance_to(terrain.center_of(cell)) < 45 { @witnesses.add((who, burn)) }
+    }
+  }
+
+  minds = plain.herds.minds.all
+  for who, mind in minds {
+    check_legs(before, plain, who)
+    check_memory(plain, who)
+    if before.herds.minds.all[who].errand is :leading(burn) and mind.errand != :leading(burn) {
+      check_arrival(before, plain, who, burn)
+      @arrivals += 1
+    }
+
+    guide = if mind.errand is :following(leader) { leader } else { who }
+    if mind.errand == :grazing { continue }
+    expect minds[guide].errand is :leading(burn) and @witnesses.has((guide, burn))
+  }
+
+  if @checks_ground { check_ground(before, plain) }
+}
+
+fn check_legs(before: World, after: World, who: Size) {
+  (was, now) = (before.herds.animals[who], after.herds.animals[who])
+
+  // Nothing outruns a gallop, which is 5.5 cells a second.
+  expect was.distance_to(now.at) < 0.28
+
+  // The rest is about where it has just decided to go. One that's changing errands, or is running
+  // from flames, may go any way.
+  errand = after.herds.minds.all[who].errand
+  if now.goal == was.goal or errand != before.herds.minds.all[who].errand { return }
+  is_afraid = after.wildfire.alight.any(cell => was.distance_to(terrain.center_of(cell)) < 4.5)
+  if is_afraid or errand == :grazing {
+    expect was.distance_to(now.goal) < 6.01
+  } else if errand is :leading(burn) {
+    // It can't tell where the burn's middle is until it's within 14 cells. A place at the very
+    // edge of the plain is a few steps farther than it can go.
+    smoke = terrain.center_of(after.herds.minds.all[who].sightings[burn].place)
+    expect (now.goal - smoke).length() < if was.distance_to(smoke) < 14 { 13 } else { 3 }
+  } else if errand is :following(leader)
+      and has_room(before, was.at, who)
+      and has_room(after, was.at, who) {
+    ahead = before.herds.animals[leader]
+    expect ahead.distance_to(now.goal) < ahead.distance_to(was.at) - 1.5
+  }
+}
+
+// In a crowd, a follower steps aside from the others and from where they're going.
+fn has_room(plain: World, at: Vec2, who: Size) -> Bool {
+  for other, animal in plain.herds.animals {
+    if other != who and min(animal.distance_to(at), (animal.goal - at).length()) < 2.5 {
+      return false
+    }
+  }
+
+  true
+}
+
+// An animal only thinks every eighth tick, so it may be that much late in forgetting.
+fn check_memory(plain: World, who: Size) {
+  mind = plain.herds.minds.all[who]
+  for burn, seen in mind.sightings {
+    expect plain.tick - seen.tick <= 85 * ticks_per_second + 8 or mind.errand == :leading(burn)
+  }
+}
+
+// A leader only stops at the burn, with its followers around it, and then they all put it out of
+// their minds.
+fn check_arrival(before: World, after: World, leader: Size, burn: BurnId) {
+  body = before.herds.animals[leader]
+  expect body.distance_to(terrain.center_of(before.herds.minds.all[leader].sightings[burn].place))
+    < 14
+  expect not after.herds.minds.all[leader].sightings.has(burn)
+  for who in before.herds.followers_of(leader) {
+    expect body.distance_to(before.herds.animals[who].at) < 12
+  }
+}
+
+// Ash only comes from flames and wet from showers, and the list of flames is the true one.
+fn check_ground(before: World, plain: World) {
+  var flames = 0
+  for cell in 0..cell_count {
+    (was, now) = (before.land.soil[cell], plain.land.soil[cell])
+    is_alight = plain.wildfire.fire.is_alight(cell)
+    if is_alight { flames += 1 }
+    if now.ash > was.ash { expect is_alight or before.wildfire.fire.is_alight(cell) }
+    if now.wet > was.wet {
+      at = terrain.center_of(cell)
+      expect before.weather.clouds.any(
+        cloud => not cloud.is_storm and (cloud.at - at).length() < 10
+      )
+    }
+
+    // Ground that has just burned bare is covered in ash.
+    if plain.land.grass.heights[cell] == 0 and before.land.grass.heights[cell] > 0 {
+      expect now.ash == 1
+    }
+  }
+
+  expect plain.wildfire.alight.size == flames and Set.of(plain.wildfire.alight).size == flames
+}
