@@ -12,24 +12,30 @@ import ./page/session
 import ./page/tally { Tally }
 import ./page/toolbar { Toolbar }
 import ./page/viewport { Viewport }
-import ./plain/grazing
 import ./plain/herds { Herds }
 import ./plain/land { Land }
 import ./plain/wildfire { Wildfire }
 import ./plain/world { World }
 import ./rules/fire { Fire }
 import ./rules/grass { Grass }
+import ./rules/minds { Minds }
 
 // Nothing on the page can go around the functions that have the claims. Each entry in the books of
 // grass has one author, apart from the grass and the lawns that the plain begins with.
 claim never uses Grass.grow except [Land.step, Land.new]
-claim never uses Grass.graze except [grazing.bite, Herds.new]
+claim never uses Grass.graze except [Herds.step, Herds.new]
 claim never uses Grass.burn except [Fire.advance]
 claim never uses Fire.advance except [Wildfire.step]
 
 // A flame comes from a spark, a touch or a bolt.
 claim never uses Fire.light except [Fire.advance, Wildfire.kindle]
 claim never uses Wildfire.kindle except [World.set_fire]
+
+// Animals only learn and leave where it's proved that they go by their own senses.
+claim never uses Minds.look except [Herds.step]
+claim never uses Minds.lead except [Herds.step]
+claim never uses Minds.follow except [Herds.step]
+claim never uses Minds.notice_rain except [Herds.watch_rain]
 
 var has_gpu: Bool? = none
 var keys = shortcuts.Listener()

@@ -44,6 +44,7 @@ pub fn Cover.percent(self, cells: Size) -> Int {
 
 fn ledger_of(world: World) -> Ledger {
   claim result.standing + result.eaten + result.burned == result.grown
+  claim result.eaten == world.land.grass.eaten and result.burned == world.land.grass.burned
 
   grass = world.land.grass
   Ledger {

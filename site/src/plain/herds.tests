@@ -101,3 +101,31 @@ test "an animal on a sweet lawn stays for it, where a hungry one would walk" {
   expect journeys.verdict_on(sighting, hungry, :gazelle, ripe) == :go
   expect journeys.verdict_on(sighting, fed, :wildebeest, ripe) == :go
 }
+
+test "a herd's sense of its lawn follows what it has been eating" {
+  var pasture = one_herd()
+  for cell in 0..cell_count {
+    _ = pasture.land.graze(cell, max(pasture.land.grass.heights[cell] - 14, 0))
+  }
+
+  pasture.run(30)
+  expect pasture.herds.animals.all(animal => 54 < animal.lawn <= 55)
+
+  for edit soil in pasture.land.soil { soil.ash = 0.8 }
+  pasture.run(20)
+  expect pasture.herds.animals.all(animal => animal.lawn > 66)
+
+  pasture.land = Land()
+  pasture.run(6)
+  expect pasture.herds.animals.count(animal => animal.lawn < 66) > 10
+}
+
+test "a herd begins on a lawn of its own, and no other grass has been eaten" {
+  (grass, wild) = (one_herd().land.grass, Land().grass)
+  expect grass.eaten == wild.standing() - grass.standing() and grass.burned == 0
+  for cell in 0..cell_count {
+    distance = (terrain.center_of(cell) - home).length()
+    if distance < 5 { expect grass.heights[cell] == 14 }
+    if distance > 13 { expect grass.heights[cell] == wild.heights[cell] }
+  }
+}

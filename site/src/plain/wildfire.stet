@@ -36,6 +36,7 @@ pub type Kindling = caught | too_short | too_wet
 pub fn Wildfire.kindle(edit self, land: Land, at: Vec2, tick: Size) -> Kindling {
   spec touched = terrain.cell_under(at)
   claim (result == :too_short) == (land.grass.heights[touched] < fire.least_fuel)
+  claim if result != :too_short { (result == :too_wet) == (land.soil[touched].wet > soaked) }
 
   // It lights just the fuel in that cell and the four beside it, and only if that cell catches.
   claim every cell in 0..cell_count {

@@ -64,3 +64,24 @@ test "a match at one edge of the plain lights nothing at the other" {
   expect wildfire.kindle(Land(), vec2(127.5, 10.5), 0) == :caught
   expect wildfire.alight.map(grid.column).sorted() == [126, 127, 127, 127]
 }
+
+test "a later fire is another burn, and a flame belongs to the burn that it spread from" {
+  var land = Land(), wildfire = Wildfire(), rng = random.new(1)
+  expect wildfire.kindle(land, meadow, 0) == :caught
+  expect wildfire.kindle(land, meadow + vec2(0, 10), 3 * clock.ticks_per_second) == :caught
+  expect wildfire.burns.keys() == [0, 1]
+  for tick in 60..60 * clock.ticks_per_second { wildfire.step(edit land, tick, edit rng) }
+  expect wildfire.burns.is_empty()
+
+  // If a number were used again, an animal that remembered the old burn wouldn't see the new one.
+  tick = 60 * clock.ticks_per_second
+  for y in [10, 70] {
+    expect wildfire.kindle(land, vec2(10, F32(y)), tick) == :caught
+  }
+
+  for later in tick..tick + 100 { wildfire.step(edit land, later, edit rng) }
+  expect wildfire.alight.size > 20
+  for cell in wildfire.alight {
+    expect wildfire.fire.flames[cell] == if grid.row(cell) < 40 { 2 } else { 3 }
+  }
+}

@@ -47,7 +47,11 @@ pub fn World.set_fire(edit self, at: Vec2) -> Kindling {
   @wildfire.kindle(@land, at, @tick)
 }
 
-pub fn World.bring_rain(edit self, at: Vec2) { @weather.bring_rain(at, edit @rng) }
+pub fn World.bring_rain(edit self, at: Vec2) {
+  claim identical(self, World { ..old self, weather: @weather, rng: @rng })
+
+  @weather.bring_rain(at, edit @rng)
+}
 
 pub fn World.step(edit self) {
   // A cell only loses grass to a flame that's in it, or to an animal that can reach it.
