@@ -88,9 +88,6 @@ pub fn Herds.step(edit self, edit land: Land, wildfire: Wildfire, tick: Size, ed
   }
 
   for who in 0..@animals.size {
-    invariant @animals.size == old @animals.size
-    invariant land.grass.grown == old land.grass.grown
-      and land.grass.burned == old land.grass.burned
     invariant every cell in 0..cell_count {
       loss = (old land).grass.heights[cell] - land.grass.heights[cell]
       loss == 0 or (loss > 0 and any done in 0..who { can_reach(@animals[done], cell) })
@@ -132,10 +129,6 @@ pub fn Herds.watch_rain(edit self, clouds: [Cloud]) {
   }
 
   for at, cloud in clouds {
-    invariant every who in 0..@animals.size {
-      has_watched(@minds.all[who], (old @minds).all[who], @animals[who], clouds[..at])
-    }
-
     for who, animal in @animals {
       invariant every other in 0..@animals.size {
         seen = if other < who { clouds[..at + 1] } else { clouds[..at] }

@@ -85,7 +85,6 @@ pub fn Land.step(edit self, tick: Size) {
 
   seconds = clock.seconds(ticks_between_turns)
   for cell in tick % ticks_between_turns..cell_count by ticks_between_turns {
-    invariant @grass.eaten == old @grass.eaten and @grass.burned == old @grass.burned
     invariant every other in 0..cell_count {
       growth = @grass.heights[other] - (old @grass).heights[other]
       growth == 0 or (growth == 1 and other < cell)
