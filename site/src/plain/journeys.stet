@@ -270,6 +270,15 @@ fn wants_to_follow(mind: Mind, animal: Animal, leader: Mind, tick: Size) -> Bool
 
 // An animal would sooner go than be left with only a few others.
 fn is_deserted(minds: Minds, who: Size, animals: [Animal]) -> Bool {
+  require who < minds.all.size and animals.size == minds.all.size
+  spec company = range_list(0, animals.size).count(other => {
+    minds.all[other].species == minds.all[who].species
+      and minds.all[other].errand == :grazing
+      and (animals[other].at - animals[who].at).length() < 14
+  })
+
+  claim result == (company < 7)
+
   var staying = 0
   for other, mind in minds.all {
     is_near = animals[who].distance_to(animals[other].at) < F32(companion_sight)

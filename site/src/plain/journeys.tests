@@ -131,6 +131,19 @@ test follows {
   5, 59, 7, 10      => true
 }
 
+test "only its own kind, grazing within 14 cells, keep an animal from being deserted" {
+  var minds = Minds(List.filled(7, Species.impala) + [Species.gazelle])
+  var animals = List.filled(8, animal_at(0))
+  animals[6] = animal_at(13.9)
+  expect not is_deserted(minds, 0, animals)
+  animals[6] = animal_at(14.1)
+  expect is_deserted(minds, 0, animals)
+
+  animals[6] = animal_at(0)
+  show_smoke(edit minds, 6, burn, meadow, 0)
+  expect minds.lead(6, burn) and is_deserted(minds, 0, animals)
+}
+
 test "of two burns, the foremost is the one that tempts, or else the one that's due first" {
   var minds = witness()
   near = meadow + vec2(20, 0)
