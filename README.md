@@ -28,47 +28,79 @@ Each visit is different, unless the address ends with a seed such as `?seed=7`.
 
 ### Proved
 
-These are in site/src/rules, in whole numbers. Other code can't write the state that they're about.
+The rules are in site/src/rules, in whole numbers, and other code can't write the state that they're
+about. Claims in site/src/plain carry them through the simulation's real tick, and those at the top
+of app.stet stop the page from going around them.
 
-- **Every unit of grass that has grown is standing, eaten or burned.** Growing, grazing and burning
-  each change one cell, and move the units to the right total. Grazing never bares the ground.
+- **Every unit of grass that has grown is standing, eaten or burned.** A cell only loses grass to a
+  flame that's in it, or to an animal that's no more than two cells across and down from it. The
+  first counts as burned, and the second as eaten. Grazing never bares the ground. The lawns that
+  the herds begin on are the one exception to an animal being there, and their place is only tested.
 - **Fire can't cross ground with too little fuel.** A cell with under 32 units doesn't catch, from
   a match or from a spark. A spark does catch if it goes from a flame to the next cell and finds
-  that much. A fire inside any ring of short grass is still inside after a round of burning, and
-  nothing outside has burned, whatever sparks fly. A ring that grows tall again is no firebreak.
-- **An animal travels to a burn only if it saw the smoke, or is following a companion who did.** A
-  leader always remembers the burn that it's going to. A follower's leader is always of its own
-  kind and leading, and was within 14 cells when it was joined. The only way to learn of a burn is
-  to look at one of its flames from within 44 cells. This is proved of each animal's memory and
-  errand. That those are given its true position, and that its legs obey them, is only tested.
-- **Shoots on ash are better food than a lawn, and a lawn is better than grass that can burn.**
-- **The walk is weighed sensibly.** No burn is judged worth it until 32 seconds after its smoke was
-  seen, or 16 after rain on it. One that's worth it would also be from nearer, from a poorer lawn or
-  after rain. That animals wait for this verdict is only tested.
+  that much. A touch or a bolt lights the fuel in its own cell and the four beside it, and nothing
+  if its own cell is short or soaked, so it can't reach over a ring of short grass. A fire inside
+  such a ring is still inside after a round of burning, whatever sparks fly. It's still inside after
+  a whole tick too, unless a bolt strikes outside or the ring is within a unit of growing to 32.
+- **An animal travels to a burn only if it saw the smoke, or is following a companion who did.** The
+  only way to learn of a burn is from one of its flames, within 44 cells of where the animal is
+  standing. A leader always remembers the burn that it's going to. A follower's leader is always of
+  its own kind and leading, and was standing within 14 cells when it was joined. This is proved of
+  each animal's memory and errand. That its legs obey them is only tested.
+- **Shoots on ash are better food than a lawn, and a lawn is better than grass that can burn.** This
+  holds of each cell of the plain, while at least 3% of its ash is left. That fires leave ash, and
+  that animals choose the better food, is only tested.
+- **A leader only sets off for a burn that it judges worth the walk.** None is until 32 seconds after
+  its smoke was seen, or 16 if rain fell on it. The animal weighs its own distance and its own sense
+  of its lawn, which each bite moves toward the grass that was bitten. A burn that's worth it would
+  also be from nearer, from a poorer lawn or after rain. Just where the balance tips, and that a
+  tempted animal does go, are only tested.
+- **A follower only goes if it's willing, or would be left in a group of fewer than seven.** If it
+  has finished waiting for that burn itself, it goes by its own verdict. If not, it's willing on a
+  poor lawn and not on a very sweet one. Where it draws the line between them is only tested.
+- **Rain hurries just those that see it fall on their burn.** The shower has to be within 9 cells of
+  where they saw the smoke, and within 44 of them. A dry storm doesn't count.
+- **A burn is forgotten** when an animal next thinks, once it's 85 seconds old, or once the animal
+  is within six cells of it and has finished waiting. A leader keeps the one that it's going to.
+  That each animal thinks every eighth tick, and forgets a burn at a journey's end, is only tested.
+- **Of several burns in mind, the foremost is one that the animal would leave for,** or if there's
+  none, the one that's due first. That the card and the bubble speak of it is only tested.
 
-The claims share grid.stet's measures of distance with the code, and those are only tested.
+The claims share a few small helpers with the code, such as which cell an animal is in, where a
+cell's middle is and when a storm strikes, and those are only tested. A claim says nothing of a call
+that panics. Some are checked for at run time: an index or a number that's out of range, a flame
+with no burn, and a leader with nowhere to go.
 
 ### Only tested
 
 - A herd keeps its lawn too short to burn, and a lawn that's left grows tall again.
 - Fires run downwind, stay small and go out. Rain puts them out, and brings shoots and herds sooner.
 - A herd waits, and then reaches the burn. One that's out of sight of the smoke stays at home.
-- Under random fires and showers, only cells with fuel catch, and every leader has really been
-  within sight of its fire.
+- An animal leaves straw for a lawn and a lawn for shoots, if they're within six cells.
+- Under random fires and showers, a warden checks each tick from outside. A grazing animal never
+  heads for a place more than six cells off, a leader heads for the smoke that it saw and stops only
+  there, and a follower heads for its leader unless it's crowded. On three seeds it also checks that
+  ash comes only from flames, and wet ground only from showers.
+- No animal leads the way before the wait on its card is over. A grazing animal's bubble agrees with
+  its card, and a traveler's card with its errand.
 - Left alone for twenty minutes, on three seeds, the plain has black, green and gold at each
   half minute.
 - The page's tests run the shaders. They look in the picture for the grass, burns, water, trees,
   antelope, kites, flames, smoke, rain, lightning, lilies, night, bubbles and a leader's ring,
   mostly where a twin of the world says that they are. They also read the tally and the card.
 
-Nothing checks the shadows, the embers, the followers' threads, the gait or a pinch. The picture
-has only been seen on Chromium's software GPU, so its frame rate on a real one is unmeasured.
+Nothing checks the shadows, the embers, the gait or a pinch, and a follower's thread is only checked
+before it's drawn. The picture has only been seen on Chromium's software GPU, so its frame rate on a
+real one is unmeasured.
 
 ### Where the brief was silent
 
 - Grazing isn't traveling. An animal looks for food within six cells, so it may wander onto a burn
   beside it without having seen the smoke. It also runs from flames, wherever that takes it.
-- A follower goes when its leader does, even if it would have waited longer itself.
+- A follower goes when its leader does, even if it would have waited longer itself. So the wait on a
+  card only says when that animal might lead. A follower may also forget the smoke on the way.
+- With several burns in mind, the card and the bubble speak of the foremost. So an animal that has
+  turned one down says so, even while it waits for a newer one.
 - Antelope wade through water, and are never born, burned or starved. Trees and kites are scenery.
 - The grass that stands at the start counts as grown, and the first lawns count as eaten.
 
@@ -78,8 +110,8 @@ It's all in site/src, and each folder only uses those above it.
 
 | | |
 |-|-|
-| rules/ | The proved rules: grass, fire, minds and diet |
-| plain/ | The simulation, which needs no GPU. Start with world.stet. It proposes sparks, bites and journeys, and the rules decide |
+| rules/ | The rules: grass, fire, minds and diet |
+| plain/ | The simulation, which needs no GPU. Start with world.stet. It proposes sparks, bites and journeys, and the rules decide. Its claims prove that it gives them the true facts |
 | draw/ | The shaders. Start with painter.stet. There are no images, since each shape is cut out of a quad |
 | page/ | The controls and panels, which app.stet puts together |
 
