@@ -78,9 +78,9 @@ with no burn, and a leader with nowhere to go.
 - A herd waits, and then reaches the burn. One that's out of sight of the smoke stays at home.
 - An animal leaves straw for a lawn and a lawn for shoots, if they're within six cells.
 - Under random fires and showers, a warden checks each tick from outside. A grazing animal never
-  heads for a place more than six cells off, a leader heads for the smoke that it saw and stops only
-  there, and a follower heads for its leader unless it's crowded. On three seeds it also checks that
-  ash comes only from flames, and wet ground only from showers.
+  heads for a place more than six cells off. Unless it's running from flames, a leader heads for the
+  smoke that it saw, and an uncrowded follower for its leader. A journey only ends at its burn. On
+  three seeds it also checks that ash comes only from flames, and wet ground only from showers.
 - No animal leads the way before the wait on its card is over. A grazing animal's bubble agrees with
   its card, and a traveler's card with its errand.
 - Left alone for twenty minutes, on three seeds, the plain has black, green and gold at each

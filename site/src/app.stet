@@ -12,7 +12,9 @@ import ./page/session
 import ./page/tally { Tally }
 import ./page/toolbar { Toolbar }
 import ./page/viewport { Viewport }
+import ./plain/grazing
 import ./plain/herds { Herds }
+import ./plain/journeys
 import ./plain/land { Land }
 import ./plain/wildfire { Wildfire }
 import ./plain/world { World }
@@ -36,6 +38,10 @@ claim never uses Minds.look except [Herds.step]
 claim never uses Minds.lead except [Herds.step]
 claim never uses Minds.follow except [Herds.step]
 claim never uses Minds.notice_rain except [Herds.watch_rain]
+
+// Within that step, these are the functions whose claims speak of an animal's lawn.
+claim never uses Grass.graze except [grazing.bite, Herds.new]
+claim never uses Minds.follow except [journeys.consider_leaving]
 
 var has_gpu: Bool? = none
 var keys = shortcuts.Listener()
