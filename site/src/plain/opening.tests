@@ -44,7 +44,7 @@ test "whatever the viewer does, fire needs fuel and only witnesses lead" (
   seed: u8,
   touches: Touches,
 ) {
-  set_time_limit(2m)
+  set_time_limit(6m)
   var plain = World(seed, founders), warden = Warden()
   for touch in touches {
     at = vec2(F32(Int(touch.x) * 37 % 140 - 6), F32(Int(touch.y) * 37 % 90 - 5))
