@@ -4,7 +4,7 @@ import ./draw/antelope
 import ./draw/birds
 import ./draw/trees
 import ./helpers {
-  color_at, colors_around, draw, is_black, is_flame, is_gold, is_gray, is_green, is_pink, is_rust,
+  color_at, colors_around, draw, figures, is_black, is_flame, is_gold, is_gray, is_green, is_pink, is_rust,
   is_white, open_plain, play, point_at, tap,
 }
 import ./plain/census { Census }
@@ -252,10 +252,6 @@ test "zooming in magnifies the plain, and a touch still lands where it's aimed" 
   // Without the zoom, this would be gold grass. With it, it's the river.
   tap(tab, vec2(64, 40) + vec2(22.3, -2) * 2)
   expect tab.has_text(css(".toasts"), "There's too little fuel there.")
-}
-
-fn figures(tab: BrowserTab, list: Str) -> List<Int> {
-  tab.texts(css("{list} dd")).filter_map(text => text.replace(",", "").to_int())
 }
 
 test "the tally shows the world's own figures, which balance and move on" {

@@ -46,6 +46,11 @@ pub fn tap(tab: BrowserTab, at: Vec2) {
   tab.pointer_up()
 }
 
+// The numbers in one of the tally's lists.
+pub fn figures(tab: BrowserTab, list: Str) -> List<Int> {
+  tab.texts(css("{list} dd")).filter_map(text => text.replace(",", "").to_int())
+}
+
 pub fn color_at(tab: BrowserTab, at: Vec2) -> TestColor {
   tab.color_at(css("canvas"), F64(at.x * F32(cell_pixels)), F64(at.y * F32(cell_pixels)))
 }
