@@ -1,3 +1,4 @@
+import random { Rng }
 import test_tabs { BrowserTab, css }
 import ../helpers { figures, open_plain, play, tap }
 import ../plain/opening
@@ -11,7 +12,7 @@ const herd = vec2(72, 56)
 fn is_untouched(tab: BrowserTab) -> Bool {
   play(tab, 2s)
   var twin = opening.world(1)
-  for _ in 0..60 {
+  for _ in 0..100 {
     twin.step()
     grass = twin.land.grass
     if figures(tab, ".ledger") == [grass.grown, grass.standing(), grass.eaten, grass.burned] {
@@ -47,4 +48,47 @@ test "a pinch goes on watching the animal" {
   tap(tab, herd)
   pinch(tab)
   expect tab.texts(css(".story h2")) == ["Gazelle"]
+}
+
+// Two fingers come down, and then three come, go and move at random until none is left. They keep
+// clear of the panels.
+fn fumble(tab: BrowserTab, edit rng: Rng) {
+  var down = Set<Int>(), step = 0
+  while step < 2 or not down.is_empty() {
+    finger = if step < 2 { step + 1 } else { rng.below(3) + 1 }
+    (x, y) = (240.0 + rng.float() * 230.0, 20.0 + rng.float() * 360.0)
+    if down.add(finger) {
+      tab.finger_down(css("canvas"), x, y, finger: finger)
+    } else if step < 12 and rng.chance(0.5) {
+      tab.finger_move(css("canvas"), x, y, finger: finger)
+    } else {
+      tab.finger_up(finger)
+      _ = down.swap_remove(finger)
+    }
+
+    step += 1
+    if step == 24 {
+      tab.cancel_touch()
+      return
+    }
+  }
+}
+
+test "a touch that has had two fingers only moves the view, and the next one uses the tool" {
+  set_time_limit(8m)
+  (tab, tool) = (open_plain(), each("Fire", "Rain", "Watch"))
+  tab.click("Watch")
+  tap(tab, herd)
+  tab.click(tool)
+  var rng = random.new(1)
+  for _ in 0..8 { fumble(tab, edit rng) }
+  expect tab.texts(css(".story h2")) == ["Gazelle"]
+  expect is_untouched(tab)
+
+  tab.focus(css("canvas"))
+  tab.press("0")
+  tab.finger_down(css("canvas"), 300.0, 20.0)
+  tab.finger_move(css("canvas"), 340.0, 20.0)
+  tab.finger_up()
+  expect if tool == "Watch" { tab.count(css(".story")) == 0 } else { not is_untouched(tab) }
 }
