@@ -13,6 +13,9 @@ pub var screen: HTMLCanvasElement? = none
 var pointers = gestures.Pointers.new()
 var view_point = Zoom()
 
+// A touch that has had two fingers is a pinch until the last of them lifts.
+var is_pinch = false
+
 // The plain covers the window, so a window of another shape leaves some of it to be dragged in.
 fn extents() -> (Extent, Extent) {
   (width, height) = Window.size()
@@ -63,10 +66,17 @@ fn zoom_by(scale: F64) {
   move_view(Motion { x: across.frame / 2.0, y: down.frame / 2.0, scale })
 }
 
-// Two fingers move the view, whatever tool is in hand. Dragging the view away lets an animal go.
+fn touch(event: PointerEvent) {
+  @pointers.press(event)
+  @is_pinch = @pointers.count() > 1
+}
+
+// A pinch moves the view, whatever tool is in hand. Dragging the view away lets an animal go.
 fn drag(motion: Motion) {
-  if motion.pointer_count > 1 or session.tool == :watch {
-    if motion.pointer_count == 1 { session.stop_watching() }
+  if @is_pinch {
+    move_view(motion)
+  } else if session.tool == :watch {
+    session.stop_watching()
     move_view(motion)
   } else {
     session.drag(place_at(motion.x, motion.y))
@@ -88,7 +98,7 @@ pub view Viewport() {
     class.grab={session.tool == :watch}
     on.mount={@screen = element}
     on.keydown={press(event)}
-    on.pointerdown={if event.button == 0 { @pointers.press(event) }}
+    on.pointerdown={if event.button == 0 { touch(event) }}
     on.pointermove={if @pointers.move(event) is some(motion) { drag(motion) }}
     on.pointerup={if @pointers.lift(event) { session.tap(place_at(event.x, event.y)) }}
     on.pointercancel={@pointers.cancel(event)}
