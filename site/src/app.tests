@@ -4,8 +4,8 @@ import ./draw/antelope
 import ./draw/birds
 import ./draw/trees
 import ./helpers {
-  color_at, colors_around, draw, figures, is_black, is_flame, is_gold, is_gray, is_green, is_pink, is_rust,
-  is_white, open_plain, play, point_at, tap,
+  color_at, colors_around, draw, figures, is_black, is_flame, is_gold, is_gray, is_green, is_pink,
+  is_rust, is_white, open_plain, play, point_at, tap,
 }
 import ./plain/census { Census }
 import ./plain/opening
@@ -172,6 +172,20 @@ test "dragging the torch lights a line" {
   draw(tab)
   expect colors_around(tab, meadow + vec2(6, 0), gap: 0.5).any(is_flame)
   expect colors_around(tab, meadow + vec2(14, 0), gap: 0.5).any(is_flame)
+}
+
+test "a quick drag lights its whole line, from where it began" {
+  set_time_limit(8m)
+  tab = open_plain()
+  point_at(tab, meadow)
+  tab.pointer_down()
+  point_at(tab, meadow + vec2(16, 0))
+  tab.pointer_up()
+  wait(500ms)
+  draw(tab)
+  for along in [16, 8, 0] {
+    expect colors_around(tab, meadow + vec2(F32(along), 0), gap: 0.5).any(is_flame)
+  }
 }
 
 test "a touch sets a fire there even during a pause, and it leaves the ground black" {
