@@ -76,10 +76,10 @@ pub fn tap(at: Vec2) {
   }
 }
 
-pub fn drag(at: Vec2) {
+pub fn drag(from: Vec2, to: Vec2) {
   match @tool {
-    :rain => @world.bring_rain(at)
-    :fire => _ = @world.set_fire(at)
+    :rain => @world.drag_shower(from, to)
+    :fire => @world.drag_torch(from, to)
     :watch => {}
   }
 }

@@ -79,7 +79,7 @@ fn drag(motion: Motion) {
     session.stop_watching()
     move_view(motion)
   } else {
-    session.drag(place_at(motion.x, motion.y))
+    session.drag(place_at(motion.x - motion.dx, motion.y - motion.dy), place_at(motion.x, motion.y))
   }
 }
 

@@ -69,3 +69,46 @@ test "however much rain is called for, only five showers last" {
   run(edit world, 3)
   expect world.weather.clouds.size == 5
 }
+
+// A straight drag, which the browser reports in so many moves. It may go a little way off the
+// plain.
+data Stroke { from: (u8, u8), to: (u8, u8), moves: Moves }
+type Moves = Int where 1 <= it <= 40
+
+// The place that's `share` of the way along it.
+fn Stroke.at(self, share: F32) -> Vec2 {
+  (from, to) = (vec2(F32(@from.0), F32(@from.1)), vec2(F32(@to.0), F32(@to.1)))
+  from.mix(to, share) / 255 * (terrain.size + 12) - 6
+}
+
+fn Stroke.after(self, moves: Int) -> Vec2 { @at(F32(moves) / F32(@moves)) }
+
+test "however fast the torch is dragged, it lights the fuel along its line and no other" (
+  stroke: Stroke,
+) {
+  var world = World(1, [Founders { species: :impala, count: 30, home: meadow }])
+  for k in 0..stroke.moves { world.drag_torch(stroke.after(k), stroke.after(k + 1)) }
+
+  line = List.filled_by(601, k => stroke.at(F32(k) / 600))
+  for at in line {
+    // A line may clip a cell's corner at the edge of a lawn, and not light it.
+    is_deep_in_fuel = [vec2(0, 0), vec2(1, 0), vec2(-1, 0), vec2(0, 1), vec2(0, -1)].all(
+      offset => world.land.grass.heights[terrain.cell_under(at + offset)] >= 32
+    )
+    is_on_plain = 0.5 < at.x < 127.5 and 0.5 < at.y < 79.5
+    if is_on_plain and is_deep_in_fuel {
+      expect world.wildfire.fire.is_alight(terrain.cell_under(at))
+    }
+  }
+
+  for cell in world.wildfire.alight {
+    expect line.any(at => (terrain.center_of(cell) - at).length() < 2)
+  }
+}
+
+test "however fast a shower is dragged, it's still one shower and it keeps up" (stroke: Stroke) {
+  var world = World(1, [])
+  for k in 0..stroke.moves { world.drag_shower(stroke.after(k), stroke.after(k + 1)) }
+  expect world.weather.clouds.size == 1
+  expect (world.weather.clouds[0].at - stroke.at(1)).length() < 2.5
+}
