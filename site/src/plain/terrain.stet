@@ -16,6 +16,14 @@ pub fn cell_under(at: Vec2) -> Cell {
   at.y.to_int_clamped(0, grid.height - 1) * grid.width + at.x.to_int_clamped(0, grid.width - 1)
 }
 
+pub fn is_on_plain(at: Vec2) -> Bool { 0 <= at.x < size.x and 0 <= at.y < size.y }
+
+// Both ends of a straight line, and a place at least every half cell between them.
+pub fn places_along(from: Vec2, to: Vec2) -> List<Vec2> {
+  steps = ((to - from).length() * 2).to_int() else panic("a line's ends aren't finite")
+  List.filled_by(steps + 2, k => from.mix(to, F32(k) / F32(steps + 1)))
+}
+
 // The distance to the nearest shore, which is negative in the water.
 pub fn distance_to_water(at: Vec2) -> F32 { min(distance_to_river(at), distance_to_waterhole(at)) }
 

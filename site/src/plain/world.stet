@@ -53,9 +53,15 @@ pub fn World.bring_rain(edit self, at: Vec2) {
   @weather.bring_rain(at, edit @rng)
 }
 
-pub fn World.drag_torch(edit self, from: Vec2, to: Vec2) { _ = @set_fire(to) }
+pub fn World.drag_torch(edit self, from: Vec2, to: Vec2) {
+  for at in terrain.places_along(from, to) {
+    if terrain.is_on_plain(at) { _ = @set_fire(at) }
+  }
+}
 
-pub fn World.drag_shower(edit self, from: Vec2, to: Vec2) { @bring_rain(to) }
+pub fn World.drag_shower(edit self, from: Vec2, to: Vec2) {
+  for at in terrain.places_along(from, to) { @bring_rain(at) }
+}
 
 pub fn World.step(edit self) {
   // A cell only loses grass to a flame that's in it, or to an animal that can reach it.
