@@ -36,6 +36,20 @@ test "lightning starts a fire if nobody else does, unless it's turned off" {
   expect stormy.land.grass.burned > 0 and calm.land.grass.burned == 0
 }
 
+test "turning lightning off calls off a storm that has gathered, and no bolt is seen" {
+  var world = World(1, [])
+  while world.weather.clouds.is_empty() { world.step() }
+  for _ in 0..each(0, 40, 88) { world.step() }
+  world.has_lightning = false
+  for _ in 0..5 * ticks_per_second {
+    world.step()
+    expect world.wildfire.alight.is_empty()
+    expect world.weather.clouds.all(cloud => cloud.age < weather.strike_age)
+  }
+
+  expect world.weather.clouds.is_empty()
+}
+
 test "a bolt lights the ground beneath its cloud, and a shower lights nothing" {
   var world = World(each(1, 2, 3), [])
   world.bring_rain(vec2(2, 2))
