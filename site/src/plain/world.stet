@@ -12,7 +12,7 @@ import ./terrain
 import ./weather { Weather }
 import ./wildfire { Kindling, Wildfire }
 import ../rules/firebreak { is_confined, is_ringed, stays_ringed }
-import ../rules/grid { are_within, cell_count }
+import ../rules/grid { are_within, cell_count, share_a_side }
 
 pub type World {
   pub readonly land: Land,
@@ -82,6 +82,15 @@ pub fn World.step(edit self) {
           not cloud.is_about_to_strike() or inside[terrain.cell_under(cloud.at)]
         } {
       is_confined(@wildfire.fire, inside)
+    }
+  }
+
+  // With lightning off, no fire starts by itself: each new flame is beside one that was there.
+  claim every cell in 0..cell_count {
+    if not old @has_lightning and @wildfire.fire.is_alight(cell) {
+      any from in 0..cell_count {
+        (old @wildfire).fire.is_alight(from) and (from == cell or share_a_side(from, cell))
+      }
     }
   }
 
