@@ -115,6 +115,18 @@ pub fn Weather.brew(edit self, land: Land, flames: Size, edit rng: Rng) {
   @clouds.push(Cloud { at, seed: F32(rng.float()), is_storm: true, seconds_left: storm_seconds })
 }
 
+// Call this on each tick that lightning isn't allowed. A storm that hasn't struck yet clears, and
+// is made too young to strike before it has gone.
+pub fn Weather.call_off_storms(edit self) {
+  claim every cloud in @clouds { not cloud.is_about_to_strike() }
+
+  for edit cloud in @clouds {
+    if cloud.is_storm and cloud.age < strike_age {
+      (cloud.age, cloud.seconds_left) = (min(cloud.age, 1), min(cloud.seconds_left, 2))
+    }
+  }
+}
+
 fn fuel_around(land: Land, place: Vec2) -> Int {
   List
     .filled_by(25, k => terrain.cell_under(place + vec2(F32(k % 5 - 1), F32(k / 5 - 2)) * 4))

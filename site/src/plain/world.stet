@@ -112,7 +112,11 @@ pub fn World.step(edit self) {
 
   @tick += 1
   wind = clock.wind(@time())
-  if @has_lightning { @weather.brew(@land, @wildfire.alight.size, edit @rng) }
+  if @has_lightning {
+    @weather.brew(@land, @wildfire.alight.size, edit @rng)
+  } else {
+    @weather.call_off_storms()
+  }
 
   if @weather.step(edit @land, wind) is some(strike) { _ = @set_fire(strike) }
 
