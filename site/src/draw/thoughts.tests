@@ -1,3 +1,5 @@
+import ../plain/animal { gallop }
+import ../plain/herds { Founders }
 import ../plain/opening
 import ../plain/story { Story }
 
@@ -38,4 +40,30 @@ test "a follower's thread runs to its leader, and only a leader has a trail" {
       expect not marks.any(mark => mark.kind == :thread)
     }
   }
+}
+
+// How far the ring at the end of a leader's trail is from where it saw the smoke.
+fn ring_from_smoke(plain: World, leader: Size) -> F32 {
+  trail = marks_of(plain, leader, 0).first_where(mark => mark.kind == :trail) else panic("no trail")
+  smoke = plain.herds.minds.destination(leader) else panic("it isn't traveling")
+  (trail.to - terrain.center_of(smoke)).length()
+}
+
+test "a leader that runs from flames still has its ring on the burn" {
+  var plain = World(1, [Founders { species: :wildebeest, count: 24, home: vec2(56, 30) }])
+  plain.has_lightning = false
+  expect plain.set_fire(vec2(16, 30)) == :caught
+  while plain.herds.minds.all.all(mind => mind.errand == :grazing) and plain.tick < 2000 {
+    plain.step()
+  }
+
+  leader =
+    plain.herds.minds.all.find_where(mind => mind.errand is :leading(_)) else panic("nobody left")
+  while plain.set_fire(plain.herds.animals[leader].at) != :caught and plain.tick < 2000 {
+    plain.step()
+  }
+
+  for _ in 0..8 { plain.step() }
+  expect plain.herds.animals[leader].speed == gallop
+  expect ring_from_smoke(plain, leader) < 13
 }
