@@ -1,3 +1,4 @@
+import random
 import ../plain/animal { gallop }
 import ../plain/herds { Founders }
 import ../plain/opening
@@ -66,4 +67,25 @@ test "a leader that runs from flames still has its ring on the burn" {
   for _ in 0..8 { plain.step() }
   expect plain.herds.animals[leader].speed == gallop
   expect ring_from_smoke(plain, leader) < 13
+}
+
+// A leader can't tell where the burn's middle is until it's within 14 cells of the smoke. A place
+// at the very edge of the plain is a few steps farther than it can go.
+test "however many fires are in the way, each leader's ring is on its burn" {
+  set_time_limit(2m)
+  seed = each(1, 2, 3)
+  var plain = opening.world(seed), viewer = random.new(seed), frights = 0
+  for tick in 0..200 * clock.ticks_per_second {
+    (x, y) = viewer.float32_pair()
+    if tick % 60 == 0 { _ = plain.set_fire(vec2(x, y) * terrain.size) }
+    plain.step()
+    for who, animal in plain.herds.animals {
+      :leading(burn) = plain.herds.minds.all[who].errand else continue
+      smoke = terrain.center_of(plain.herds.minds.all[who].sightings[burn].place)
+      expect ring_from_smoke(plain, who) < if animal.distance_to(smoke) < 14 { 13 } else { 3 }
+      if animal.speed == gallop { frights += 1 }
+    }
+  }
+
+  expect frights > 0
 }
