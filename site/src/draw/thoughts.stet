@@ -30,8 +30,8 @@ pub fn marks_of(world: World, who: Size, ahead: F32) -> List<Mark> {
     return marks
   }
 
-  if world.herds.minds.destination(who) is not none {
-    marks.push(Mark { kind: :trail, from: at, to: world.herds.animals[who].goal })
+  if mind.errand is :leading(_) {
+    marks.push(Mark { kind: :trail, from: at, to: world.herds.end_of_journey(who, world.land) })
   }
 
   if journeys.foremost_sighting(mind, world.herds.animals[who], world.tick) is some(seen) {

@@ -2,7 +2,7 @@
 import math { tau }
 import random { Rng }
 import shading { Vec2, clamp, direction, noise, sqrt, vec2 }
-import ./animal { Animal, amble, gallop, trek }
+import ./animal { Animal, amble, gallop, trek, within_bounds }
 import ./clock
 import ./grazing { Company, can_reach }
 import ./journeys { leads_by_choice, learns_by_sight, sees_rain_on }
@@ -181,18 +181,19 @@ fn Herds.think(edit self, who: Size, land: Land, wildfire: Wildfire, tick: Size,
   }
 }
 
-// A leader makes for the place that it remembers, until it can see the burn for itself. There it
-// waits for its followers to catch up, and then they all start to graze.
+// A leader makes for the place that it remembers, until it can see the burn for itself.
+pub fn Herds.end_of_journey(self, leader: Size, land: Land) -> Vec2 {
+  place = @minds.destination(leader) else panic("a leader has nowhere to go")
+  is_near = @animals[leader].distance_to(terrain.center_of(place)) < 14
+  within_bounds(if is_near { land.heart_of_burn(place) } else { terrain.center_of(place) })
+}
+
+// At the burn, a leader waits for its followers to catch up, and then they all start to graze.
 fn Herds.lead(edit self, who: Size, burn: BurnId, land: Land) {
   claim @animals.size == old @animals.size
   claim every other in 0..@animals.size { only_lets_go(@minds.all[other], (old @minds).all[other]) }
 
-  place = @minds.destination(who) else panic("a leader has nowhere to go")
-  is_near = @animals[who].distance_to(terrain.center_of(place)) < 14
-  @animals[who].head_for(
-    if is_near { land.heart_of_burn(place) } else { terrain.center_of(place) },
-    trek,
-  )
+  @animals[who].head_for(@end_of_journey(who, land), trek)
   if @animals[who].distance_to(@animals[who].goal) > 2 { return }
 
   followers = @followers_of(who)
