@@ -93,6 +93,25 @@ test "a herd that's too far off to see the smoke never goes" {
   expect pasture.herds.animals.all(animal => animal.distance_to(far_home) < 18)
 }
 
+// Of ten herds, how many animals see a fire that's 20 cells off. The other fires are out of sight.
+fn count_witnesses(other_fires: [Vec2]) -> Int {
+  var witnesses = 0
+  for seed in 0..10 {
+    var pasture = Pasture([Founders { species: :impala, count: 20, home: vec2(12, 20) }], u8(seed))
+    pasture.set_fire(vec2(30, 30))
+    for at in other_fires { pasture.set_fire(at) }
+    pasture.run(31)
+    witnesses += pasture.herds.minds.all.count(mind => mind.sightings.has(0))
+  }
+
+  witnesses
+}
+
+test "a herd notices the fire beside it, even while others burn across the plain" {
+  far_off = [vec2(75, 8), vec2(110, 8), vec2(75, 28), vec2(110, 28)]
+  expect count_witnesses(far_off) > count_witnesses([]) * 2 / 3 > 10
+}
+
 test "an animal on a sweet lawn stays for it, where a hungry one would walk" {
   sighting = minds.Sighting { place: terrain.cell_under(home - vec2(38, 0)), tick: 0 }
   ripe = 32 * clock.ticks_per_second
