@@ -112,6 +112,39 @@ test "a herd notices the fire beside it, even while others burn across the plain
   expect count_witnesses(far_off) > count_witnesses([]) * 2 / 3 > 10
 }
 
+// Each is a place at the far east of the plain.
+type FarFires = List<(u8, u8)> where it.size <= 6
+
+// The herds have their own dice, and the flames stand still while they watch, so that nothing but
+// the animals' senses could carry news from the east.
+test "fires and burns that a herd can't see change nothing that it does" (
+  seed: u8,
+  far_fires: FarFires,
+) {
+  set_time_limit(2m)
+  var calm = Pasture([Founders { species: :wildebeest, count: 12, home: vec2(12, 20) }], seed)
+  var fiery = copy calm, sparks = random.new(seed)
+  for (x, y) in far_fires {
+    _ = fiery.wildfire.kindle(fiery.land, vec2(F32(108 + x % 20), F32(y % 80)), 0)
+  }
+
+  for tick in 0..200 { fiery.wildfire.step(edit fiery.land, tick, edit sparks) }
+  calm.watch_line_of_fire()
+  fiery.watch_line_of_fire()
+  expect fiery.herds.animals == calm.herds.animals
+}
+
+// It burns nearby for 20 seconds, and then there's time for the herd to go there.
+fn Pasture.watch_line_of_fire(edit self) {
+  @tick = 200
+  for y in 20..36 { @set_fire(vec2(26, F32(y))) }
+  for tick in 200..1200 {
+    if tick == 600 { @wildfire = Wildfire() }
+    @land.step(tick)
+    @herds.step(edit @land, @wildfire, tick, edit @rng)
+  }
+}
+
 test "an animal on a sweet lawn stays for it, where a hungry one would walk" {
   sighting = minds.Sighting { place: terrain.cell_under(home - vec2(38, 0)), tick: 0 }
   ripe = 32 * clock.ticks_per_second
