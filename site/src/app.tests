@@ -66,7 +66,7 @@ test "the antelope, the kites, the flames and the smoke are drawn where the worl
   expect overhead_kites.count(color => 100 < color.r < 150 and color.r > color.g + 25) > 6
 
   plume = twin.puffs.filter(puff => 0.3 < puff.life < 0.4)
-  expect plume.count(puff => is_gray(color_at(tab, puff.at))) > plume.size / 2
+  expect plume.count(puff => is_gray(color_at(tab, puff.at))) > plume.size * 9 / 10
 }
 
 test "a grazing impala's neck slopes down on the side that it faces" {

@@ -68,7 +68,8 @@ pub fn is_black(color: TestColor) -> Bool { color.r + color.g + color.b < 240 }
 
 pub fn is_flame(color: TestColor) -> Bool { color.r > 230 and color.g < 160 and color.b < 70 }
 
-pub fn is_gray(color: TestColor) -> Bool { color.b > 130 and color.r - color.b < 45 }
+// The ground shows through smoke. Ash has far less blue than this, and gold grass far more red.
+pub fn is_gray(color: TestColor) -> Bool { color.b > 100 and color.r - color.b < 65 }
 
 pub fn is_pink(color: TestColor) -> Bool {
   color.r > color.g + 50 and color.b > 75 and color.b > color.g - 30

@@ -42,7 +42,7 @@ pub spec fn learns_by_sight(
   }
 }
 
-// Smoke is easier to notice if it's near, and if the fire is large.
+// Smoke is easier to notice if it's near, and if the fire is large. Only flames in sight count.
 pub fn watch(
   edit minds: Minds,
   who: Size,
@@ -56,13 +56,14 @@ pub fn watch(
   claim learns_by_sight(minds.all[who], (old minds).all[who], animal, wildfire.fire, tick)
   claim identical(animal, Animal { ..old animal, facing: animal.facing })
 
-  flame = rng.choice(wildfire.alight) else return
+  in_sight = wildfire.alight.filter(cell => are_within(animal.cell(), cell, smoke_sight))
+  flame = rng.choice(in_sight) else return
   nearness = saturate(1 - animal.distance_to(terrain.center_of(flame)) / F32(smoke_sight))
-  thickness = saturate(F32(wildfire.alight.size) / 80)
+  thickness = saturate(F32(in_sight.size) / 80)
   if not rng.chance(F64(thickness * (0.03 + nearness * nearness * 0.25))) { return }
 
   minds.look(who, animal.cell(), flame, wildfire.fire, tick)
-  if nearness > 0 { animal.turn_toward(terrain.center_of(flame)) }
+  animal.turn_toward(terrain.center_of(flame))
 }
 
 // The cloud is a shower that hasn't begun to clear, and is both over the place and in sight.

@@ -31,7 +31,7 @@ fn promised_wait(plan: Str) -> Int? {
   rest.cut(' ').0.to_int() else panic("the card doesn't say how long")
 }
 
-// On seed 7, animal 60 once said that it would wait 26 s, and set off on the next tick, 1092.
+// An animal with two burns in mind is the likeliest to break its word.
 test "no animal leads the way before the wait on its card is over" {
   set_time_limit(2m)
   var plain = opening.world(each(7, 1)), departures = 0
