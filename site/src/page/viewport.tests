@@ -2,16 +2,18 @@ import random { Rng }
 import test_tabs { BrowserTab, css }
 import ../helpers { figures, open_plain, play, tap }
 import ../plain/opening
+import ../plain/world { World }
 
 with test_tabs
 
 // The middle of a herd of gazelles.
 const herd = vec2(72, 56)
 
-// Whether the plain goes on just as one does that nobody has touched.
-fn is_untouched(tab: BrowserTab) -> Bool {
+fn is_untouched(tab: BrowserTab) -> Bool { goes_on_like(tab, opening.world(1)) }
+
+// Whether the page's plain comes to have just the figures that its twin does.
+fn goes_on_like(tab: BrowserTab, take twin: World) -> Bool {
   play(tab, 2s)
-  var twin = opening.world(1)
   for _ in 0..100 {
     twin.step()
     grass = twin.land.grass
@@ -91,4 +93,35 @@ test "a touch that has had two fingers only moves the view, and the next one use
   tab.finger_move(css("canvas"), 340.0, 20.0)
   tab.finger_up()
   expect if tool == "Watch" { tab.count(css(".story")) == 0 } else { not is_untouched(tab) }
+}
+
+fn press_keys(tab: BrowserTab, key: Str, times: Int) {
+  for _ in 0..times { tab.press(key) }
+}
+
+test "the keyboard can set a fire in the corner of the plain, and the help says how" {
+  set_time_limit(8m)
+  var tab = open_plain(), twin = opening.world(1)
+  tab.focus(css("canvas"))
+  press_keys(tab, "+", 3)
+  press_keys(tab, "right", 30)
+  press_keys(tab, "up", 30)
+  tab.press("enter")
+  expect twin.set_fire(vec2(127.5, 0.5)) == :caught
+  expect goes_on_like(tab, twin)
+
+  tab.press("?")
+  expect tab.has_text(css("dialog"), "arrow keys") and tab.has_text(css("dialog"), "Enter")
+}
+
+test "the arrow keys let a watched animal go, as a drag does, and the zoom keys don't" {
+  set_time_limit(8m)
+  tab = open_plain()
+  tab.click("Watch")
+  tap(tab, herd)
+  tab.focus(css("canvas"))
+  tab.press("+")
+  expect tab.count(css(".story")) == 1
+  tab.press("left")
+  expect tab.count(css(".story")) == 0
 }
