@@ -2,6 +2,7 @@ import random { Rng }
 import test_tabs { BrowserTab, css }
 import ../helpers { figures, open_plain, play, tap }
 import ../plain/opening
+import ../plain/terrain
 import ../plain/world { World }
 
 with test_tabs
@@ -124,4 +125,43 @@ test "the arrow keys let a watched animal go, as a drag does, and the zoom keys 
   expect tab.count(css(".story")) == 1
   tab.press("left")
   expect tab.count(css(".story")) == 0
+}
+
+// An arrow moves the aim by a tenth of the view, as far as the middle of the outermost cells.
+const arrows: List<(Text, Vec2)> = [
+  ("left", vec2(-12.8, 0)),
+  ("right", vec2(12.8, 0)),
+  ("up", vec2(0, -8)),
+  ("down", vec2(0, 8)),
+]
+
+// The pixel that a place is drawn at, when the view is centered on it as nearly as it can be.
+fn pixel_of(place: Vec2, scale: F32) -> Vec2 {
+  half = terrain.size / 2 / scale
+  (place - place.max(half).min(terrain.size - half) + half) * scale * 6
+}
+
+test "at any zoom, the arrows take a mark all over the plain, and Enter acts where it is" {
+  set_time_limit(8m)
+  (zooms, scale) = each((0, 1), (1, 2), (2, 4))
+  var tab = open_plain(), twin = opening.world(1), rng = random.new(zooms), aim = terrain.size / 2
+  tab.focus(css("canvas"))
+  press_keys(tab, "+", zooms)
+  for turn in 0..10 {
+    // It first goes into a corner, so that it never stops on the line between two cells.
+    (key, step) = arrows[if turn < 2 { turn * 2 + zooms % 2 } else { rng.below(4) }]
+    times = if turn < 2 { 5 * scale } else { rng.below(8 * scale) }
+    press_keys(tab, key, times)
+    aim += step * F32(times) / F32(scale)
+    aim = aim.max(vec2(0.5, 0.5)).min(terrain.size - 0.5)
+    if turn == 0 { continue }
+
+    mark = tab.bounding_box(css(".aim"))
+    middle = vec2(F32(mark.x + mark.width / 2.0), F32(mark.y + mark.height / 2.0))
+    expect mark.width > 10.0 and (middle - pixel_of(aim, F32(scale))).length() < 1
+    tab.press("enter")
+    _ = twin.set_fire(aim)
+  }
+
+  expect goes_on_like(tab, twin)
 }
