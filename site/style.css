@@ -13,6 +13,23 @@ canvas {
 }
 canvas.grab { cursor: grab; }
 canvas:focus-visible { outline-offset: -3px; }
+
+/* It's only for the keyboard, and is drawn over the panels, since it can be aimed beneath them. */
+.aim {
+  display: none;
+  position: fixed;
+  z-index: 1;
+  box-sizing: border-box;
+  width: 22px;
+  height: 22px;
+  translate: -50% -50%;
+  border: 2px solid #fff;
+  border-radius: 3px;
+  box-shadow: 0 0 0 1.5px #20160e, inset 0 0 0 1.5px #20160e;
+  pointer-events: none;
+}
+canvas:focus-visible + .aim { display: block; }
+
 .zoom { position: fixed; right: 0.25rem; bottom: 0.25rem; width: 10rem; height: 0; }
 
 .apology { position: fixed; inset: 40% 1rem auto; text-align: center; }

@@ -17,6 +17,10 @@ pub view Help(on.close) {
     </p>
     <p>"Try to drive a fire at a lawn, or to lure a herd over the river by raining on a burn."</p>
     <shortcuts.Sheet commands={toolbar.commands}/>
+    <p>
+      "Tab to the plain, and the arrow keys move a mark over it. Enter uses the tool there, and +, − "
+      "and 0 zoom."
+    </p>
     <footer><button class="primary" on.click={on.close()}>"Back to the plain"</button></footer>
   </Dialog>
 }

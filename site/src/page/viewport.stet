@@ -16,6 +16,9 @@ var view_point = Zoom()
 // A touch that has had two fingers is a pinch until the last of them lifts.
 var is_pinch = false
 
+// Where Enter uses the tool, as a share of the window's width and height.
+var aim = vec2(0.5, 0.5)
+
 // The plain covers the window, so a window of another shape leaves some of it to be dragged in.
 fn extents() -> (Extent, Extent) {
   (width, height) = Window.size()
@@ -40,14 +43,20 @@ pub fn camera() -> Camera2d {
   Camera2d { top_left, size: place_at(across.frame, down.frame) - top_left }
 }
 
+// The place on the plain that's shown at a share of the window's width and height.
+fn place_shown(share: Vec2) -> Vec2 { camera().top_left + camera().size * share }
+
 // Drifts after the animal that's being watched. Even with none, this brings the view back onto the
 // plain if the window's shape has changed.
 pub fn keep_up(seconds: F32) {
-  (across, down) = extents()
-  middle = place_at(across.frame / 2.0, down.frame / 2.0)
   target = session.watched.map(who => session.world.herds.animals[who].place_after(session.ahead))
-    else middle
-  shift = (middle - target) / camera().size * min(seconds * 2, 1)
+  move_toward(target else place_shown(vec2(0.5, 0.5)), min(seconds * 2, 1))
+}
+
+// Moves the middle of the view this share of the way to a place, or as far as the plain allows.
+fn move_toward(target: Vec2, share: F32) {
+  (across, down) = extents()
+  shift = (place_shown(vec2(0.5, 0.5)) - target) / camera().size * share
   move_view(Motion {
     x: across.frame / 2.0,
     y: down.frame / 2.0,
@@ -83,17 +92,24 @@ fn drag(motion: Motion) {
   }
 }
 
-// The arrows, +, - and 0 move the view, and Enter uses the tool in the middle of it.
+// The arrows move the aim, +, - and 0 zoom about it, and Enter uses the tool there. The view keeps
+// the aim in its middle, except near the edges of the plain.
 fn press(event: KeyEvent) {
+  if event.key == "Enter" { session.tap(place_shown(@aim)) }
   (across, down) = extents()
-  if event.key == "Enter" { session.tap(place_at(across.frame / 2.0, down.frame / 2.0)) }
-  if gestures.key(event, across.frame, down.frame) is some(motion) { move_view(motion) }
+  motion = gestures.key(event, across.frame, down.frame) else return
+  step = vec2(F32(motion.dx / across.frame), F32(motion.dy / down.frame))
+  if step != Vec2.zero() { session.stop_watching() }
+  target = place_shown(@aim - step).max(vec2(0.5, 0.5)).min(terrain.size - 0.5)
+  zoom_by(motion.scale)
+  move_toward(target, 1)
+  @aim = (target - camera().top_left) / camera().size
 }
 
 pub view Viewport() {
   <canvas
     role="img"
-    aria-label="A grassy plain with a river, where herds of antelope graze among burns and lawns. The arrow keys, plus and minus move the view, and Enter uses the chosen tool in the middle of it."
+    aria-label="A grassy plain with a river, where herds of antelope graze among burns and lawns. The arrow keys move a mark over it, plus and minus zoom, and Enter uses the chosen tool at the mark."
     tabindex="0"
     class.grab={session.tool == :watch}
     on.mount={@screen = element}
@@ -104,6 +120,7 @@ pub view Viewport() {
     on.pointercancel={@pointers.cancel(event)}
     on.wheel.prevent={move_view(gestures.wheel(event, always_zooms: true))}
   ></canvas>
+  <div class="aim" style.left="{@aim.x * 100}%" style.top="{@aim.y * 100}%"></div>
   <div class="zoom">
     <Buttons
       can_zoom_in={@view_point.scale < closest}

@@ -144,7 +144,7 @@ fn pixel_of(place: Vec2, scale: F32) -> Vec2 {
 test "at any zoom, the arrows take a mark all over the plain, and Enter acts where it is" {
   set_time_limit(8m)
   (zooms, scale) = each((0, 1), (1, 2), (2, 4))
-  var tab = open_plain(), twin = opening.world(1), rng = random.new(zooms), aim = terrain.size / 2
+  var tab = open_plain(), twin = opening.world(1), rng = random.new(zooms), place = terrain.size / 2
   tab.focus(css("canvas"))
   press_keys(tab, "+", zooms)
   for turn in 0..10 {
@@ -152,15 +152,15 @@ test "at any zoom, the arrows take a mark all over the plain, and Enter acts whe
     (key, step) = arrows[if turn < 2 { turn * 2 + zooms % 2 } else { rng.below(4) }]
     times = if turn < 2 { 5 * scale } else { rng.below(8 * scale) }
     press_keys(tab, key, times)
-    aim += step * F32(times) / F32(scale)
-    aim = aim.max(vec2(0.5, 0.5)).min(terrain.size - 0.5)
+    place += step * F32(times) / F32(scale)
+    place = place.max(vec2(0.5, 0.5)).min(terrain.size - 0.5)
     if turn == 0 { continue }
 
     mark = tab.bounding_box(css(".aim"))
     middle = vec2(F32(mark.x + mark.width / 2.0), F32(mark.y + mark.height / 2.0))
-    expect mark.width > 10.0 and (middle - pixel_of(aim, F32(scale))).length() < 1
+    expect mark.width > 10.0 and (middle - pixel_of(place, F32(scale))).length() < 1
     tab.press("enter")
-    _ = twin.set_fire(aim)
+    _ = twin.set_fire(place)
   }
 
   expect goes_on_like(tab, twin)
