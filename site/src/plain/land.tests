@@ -47,3 +47,19 @@ test "nothing grows in the waterhole" {
   run(edit land, 10)
   expect land.grass.heights[57 * 128 + 27] == 0
 }
+
+// A spark only goes to the next cell, so this finds everywhere that a fire in the meadow could get.
+test "no line of fuel crosses the river, even where the grass is as tall as it gets" {
+  land = Land()
+  var reached = Set<Cell>(), to_try: List<Cell> = [meadow]
+  while to_try.pop() is some(cell) {
+    if land.grass.heights[cell] < 32 or not reached.add(cell) { continue }
+    for (across, down) in [(1, 0), (-1, 0), (0, 1), (0, -1)] {
+      to_try.push(grid.cell_at(grid.column(cell) + across, grid.row(cell) + down) else continue)
+    }
+  }
+
+  for y in 0..grid.height {
+    expect reached.has(y * 128) and not reached.has(y * 128 + 127)
+  }
+}
