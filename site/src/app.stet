@@ -39,6 +39,10 @@ claim never uses Minds.lead except [Herds.step]
 claim never uses Minds.follow except [Herds.step]
 claim never uses Minds.notice_rain except [Herds.watch_rain]
 
+// They only forget a burn when they tidy their memory, or when a leader ends a journey.
+claim never uses Minds.forget except [journeys.tidy_memory, Herds.lead]
+claim never uses Minds.settle except [Herds.lead]
+
 // Within that step, these are the functions whose claims speak of an animal's lawn.
 claim never uses Grass.graze except [grazing.bite, Herds.new]
 claim never uses Minds.follow except [journeys.consider_leaving]

@@ -33,6 +33,7 @@ pub fn Warden.check_step(edit self, edit plain: World) {
   for who, mind in minds {
     check_legs(before, plain, who)
     check_memory(plain, who)
+    check_forgetting(before, plain, who)
     if before.herds.minds.all[who].errand is :leading(burn) and mind.errand != :leading(burn) {
       check_arrival(before, plain, who, burn)
       @arrivals += 1
@@ -89,6 +90,32 @@ fn check_memory(plain: World, who: Size) {
   for burn, seen in mind.sightings {
     expect plain.tick - seen.tick <= 85 * ticks_per_second + 8 or mind.errand == :leading(burn)
   }
+}
+
+// A burn is only forgotten once it's old, or the animal has tasted it or ended a journey there.
+fn check_forgetting(before: World, after: World, who: Size) {
+  (was, now) = (before.herds.animals[who], after.herds.animals[who])
+  for burn, seen in before.herds.minds.all[who].sightings {
+    if after.herds.minds.all[who].sightings.has(burn) { continue }
+    (age, distance) = (after.tick - seen.tick, was.distance_to(terrain.center_of(seen.place)))
+    has_waited = age >= (if seen.was_rained_on { 16 } else { 32 }) * ticks_per_second
+
+    // One that's already in the middle of the burn sets off and arrives within a tick.
+    is_there = distance < 6 or (distance < 14 and was.distance_to(now.goal) <= 2)
+    expect age > 85 * ticks_per_second
+      or (has_waited and is_there)
+      or has_arrived_near(before, after, burn, was.at)
+  }
+}
+
+fn has_arrived_near(before: World, after: World, burn: BurnId, at: Vec2) -> Bool {
+  for leader, animal in before.herds.animals {
+    has_arrived = before.herds.minds.all[leader].errand == :leading(burn)
+      and after.herds.minds.all[leader].errand == :grazing
+    if has_arrived and animal.distance_to(at) < 12 { return true }
+  }
+
+  false
 }
 
 // A leader only stops at the burn, with its followers around it, and then they all put it out of
