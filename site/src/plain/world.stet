@@ -25,6 +25,10 @@ pub type World {
   pub has_lightning: Bool = true,
   rng: Rng,
 }
+  // No smoke is remembered from the future, which the rules for weighing a burn couldn't handle.
+  claim every mind in @herds.minds.all {
+    every _, seen in mind.sightings { seen.tick <= @tick }
+  }
 
 pub fn World.new(seed: Int, founders: [Founders]) -> World {
   var land = Land(), rng = random.new(seed)
