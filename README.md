@@ -10,6 +10,18 @@ can go.
     stet test    # runs the tests, some of which need Chromium
     stet prove   # proves the claims
 
+## Questions for the owner
+
+- **May an animal graze its way onto a burn that it never saw?** It may, since grazing doesn't count
+  as traveling: it looks for food within six cells, keeps near its companions and runs from flames.
+  About one arrival on a burn in eighty is of this kind, and a few have come 20 cells in 40 seconds.
+  The alternative is an animal that shuns shoots at its feet unless it saw their smoke.
+- **May a follower go against its own judgment?** It may leave before its own wait is over, and one
+  that would be left in a group of fewer than seven goes even if it thinks the walk isn't worth it.
+  It may also forget the smoke on the way. The alternative leaves more animals behind on their own.
+- **How small is a small fire?** Each dies within about half a minute, but there's no limit on how
+  many are lit, so a long drag can burn much of the plain. The alternative is to ration the torch.
+
 ## What you can do
 
 - **Fire.** Touch the gold grass, or drag a line through it. A fire runs before the wind, stops at
@@ -19,10 +31,13 @@ can go.
 - **Watch.** Touch an animal to read what it knows and means to do. Scroll or pinch to go closer,
   and the view follows it.
 
-A bubble hangs over each animal that remembers smoke, and turns green as it waits. A dotted trail
-runs ahead of a leader, and threads tie its followers to it. The toolbar can hide those, pause or
-hurry time, and turn off the dry lightning that starts a fire when you don't. `?` lists the keys.
-Each visit is different, unless the address ends with a seed such as `?seed=7`.
+A bubble hangs over an animal that remembers smoke, and turns green as it waits. A dotted trail runs
+from a leader to its burn, and its followers have threads to it in place of bubbles. The toolbar can
+hide those, pause or hurry time, and turn off the dry lightning that starts a fire when you don't.
+That also clears a storm that has yet to strike.
+
+With a keyboard, Tab to the plain. The arrows move a mark over it, and Enter uses the tool there.
+`?` lists the keys. Each visit is different, unless the address ends with a seed such as `?seed=7`.
 
 ## The rules
 
@@ -42,6 +57,8 @@ of app.stet stop the page from going around them.
   if its own cell is short or soaked, so it can't reach over a ring of short grass. A fire inside
   such a ring is still inside after a round of burning, whatever sparks fly. It's still inside after
   a whole tick too, unless a bolt strikes outside or the ring is within a unit of growing to 32.
+- **With lightning off, no fire starts by itself.** Each flame after a tick was there before it, or
+  is beside one that was.
 - **An animal travels to a burn only if it saw the smoke, or is following a companion who did.** The
   only way to learn of a burn is from one of its flames, within 44 cells of where the animal is
   standing. A leader always remembers the burn that it's going to. A follower's leader is always of
@@ -62,43 +79,48 @@ of app.stet stop the page from going around them.
   where they saw the smoke, and within 44 of them. A dry storm doesn't count.
 - **A burn is forgotten** when an animal next thinks, once it's 85 seconds old, or once the animal
   is within six cells of it and has finished waiting. A leader keeps the one that it's going to.
-  That each animal thinks every eighth tick, and forgets a burn at a journey's end, is only tested.
+  That each animal thinks every eighth tick, forgets a burn at a journey's end, and forgets for no
+  other reason, is only tested. No smoke is ever remembered from the future.
 - **Of several burns in mind, the foremost is one that the animal would leave for,** or if there's
   none, the one that's due first. That the card and the bubble speak of it is only tested.
 
-The claims share a few small helpers with the code, such as which cell an animal is in, where a
-cell's middle is and when a storm strikes, and those are only tested. A claim says nothing of a call
-that panics. Some are checked for at run time: an index or a number that's out of range, a flame
-with no burn, and a leader with nowhere to go.
+Most claims about a tick only limit what it may do. That grass grows, fires spread, and animals eat
+and notice smoke at all, is only tested. The claims share a few small helpers with the code, such as
+which cell an animal is in, where a cell's middle is and when a storm strikes, and those are only
+tested. A claim says nothing of a call that panics. Some are checked for at run time: an index or a
+number that's out of range, a flame with no burn, and a leader with nowhere to go.
 
 ### Only tested
 
 - A herd keeps its lawn too short to burn, and a lawn that's left grows tall again.
 - Fires run downwind, stay small and go out. Rain puts them out, and brings shoots and herds sooner.
-- A herd waits, and then reaches the burn. One that's out of sight of the smoke stays at home.
+- No line of fuel crosses the river.
+- A herd waits, and then reaches the burn. One that's out of sight of the smoke stays at home, and
+  fires and burns at the far side of the plain change nothing that it does or notices.
 - An animal leaves straw for a lawn and a lawn for shoots, if they're within six cells.
 - Under random fires and showers, a warden checks each tick from outside. A grazing animal never
   heads for a place more than six cells off. Unless it's running from flames, a leader heads for the
   smoke that it saw, and an uncrowded follower for its leader. A journey only ends at its burn. On
   three seeds it also checks that ash comes only from flames, and wet ground only from showers.
 - No animal leads the way before the wait on its card is over. A grazing animal's bubble agrees with
-  its card, and a traveler's card with its errand.
+  its card, a traveler's card with its errand, and a leader's ring with the smoke that it saw.
+- A drag lights its whole line, or draws one shower along, however fast it is. A touch that has had
+  two fingers only moves the view. The keyboard's mark reaches the corners, and Enter acts under it.
 - Left alone for twenty minutes, on three seeds, the plain has black, green and gold at each
   half minute.
 - The page's tests run the shaders. They look in the picture for the grass, burns, water, trees,
   antelope, kites, flames, smoke, rain, lightning, lilies, night, bubbles and a leader's ring,
   mostly where a twin of the world says that they are. They also read the tally and the card.
 
-Nothing checks the shadows, the embers, the gait or a pinch, and a follower's thread is only checked
-before it's drawn. The picture has only been seen on Chromium's software GPU, so its frame rate on a
-real one is unmeasured.
+No test checks the shadows, the embers or the gait, and a follower's thread is only checked before
+it's drawn. The picture has only been seen on Chromium's software GPU, so its frame rate on a real
+one is unmeasured.
 
 ### Where the brief was silent
 
-- Grazing isn't traveling. An animal looks for food within six cells, so it may wander onto a burn
-  beside it without having seen the smoke. It also runs from flames, wherever that takes it.
-- A follower goes when its leader does, even if it would have waited longer itself. So the wait on a
-  card only says when that animal might lead. A follower may also forget the smoke on the way.
+- The wait on a card only says when that animal might lead, since it may follow sooner.
+- The tally is counted twice in each second of the plain's time, so it can lag a little in a pause.
+  Its "Remembering smoke" leaves out those that are traveling.
 - With several burns in mind, the card and the bubble speak of the foremost. So an animal that has
   turned one down says so, even while it waits for a newer one.
 - Antelope wade through water, and are never born, burned or starved. Trees and kites are scenery.

@@ -1,5 +1,5 @@
-// What the animals have in mind. A bubble hangs over each one that remembers smoke, a trail of dots
-// runs ahead of each leader, and a thread ties each follower to the one that it's trusting.
+// What the animals have in mind. A thread ties each follower to the one that it's trusting. A
+// bubble hangs over any other that remembers smoke, and a trail of dots runs ahead of each leader.
 import graphics { Fragment }
 import math { tau }
 import shading { Quad, Rgba, Vec2, abs, fract, modulo, saturate, srgb, step, vec2, white }
