@@ -10,18 +10,6 @@ can go.
     stet test    # runs the tests, some of which need Chromium
     stet prove   # proves the claims
 
-## Questions for the owner
-
-- **May an animal graze its way onto a burn that it never saw?** It may, since grazing doesn't count
-  as traveling: it looks for food within six cells, keeps near its companions and runs from flames.
-  About one arrival on a burn in eighty is of this kind, and a few have come 20 cells in 40 seconds.
-  The alternative is an animal that shuns shoots at its feet unless it saw their smoke.
-- **May a follower go against its own judgment?** It may leave before its own wait is over, and one
-  that would be left in a group of fewer than seven goes even if it thinks the walk isn't worth it.
-  It may also forget the smoke on the way. The alternative leaves more animals behind on their own.
-- **How small is a small fire?** Each dies within about half a minute, but there's no limit on how
-  many are lit, so a long drag can burn much of the plain. The alternative is to ration the torch.
-
 ## What you can do
 
 - **Fire.** Touch the gold grass, or drag a line through it. A fire runs before the wind, stops at
@@ -40,6 +28,19 @@ With a keyboard, Tab to the plain. The arrows move a mark over it, and Enter use
 `?` lists the keys. Each visit is different, unless the address ends with a seed such as `?seed=7`.
 
 ## The rules
+
+- **Grazing onto a burn isn't traveling.** An animal looks for food within six cells, keeps near its
+  companions and runs from flames, and that may bring it to a burn that it never saw.
+- **A follower may go early, or against its own verdict.** It may leave before its own wait is over,
+  and one that would be left in a group of fewer than seven goes even if it thinks the walk isn't
+  worth it. It may also forget the smoke on the way. So a card only says when an animal might lead.
+- **The viewer has three matches,** and never more. A touch, Enter or one whole drag spends one when
+  it first lights a cell, and is free if it lights nothing. While there are fewer than three, one
+  comes back every 20 seconds of the plain's time, and spending another doesn't restart that wait.
+  With none left, nothing lights, and one message gives the seconds to the next. Lightning, the
+  opening fires and rain use none.
+- **A drag lights only 20 cells of its path,** measured along it from where it first caught, short
+  grass included. As with a touch, the fuel in the four cells beside each of those catches too.
 
 ### Proved
 
@@ -118,7 +119,6 @@ one is unmeasured.
 
 ### Where the brief was silent
 
-- The wait on a card only says when that animal might lead, since it may follow sooner.
 - The tally is counted twice in each second of the plain's time, so it can lag a little in a pause.
   Its "Remembering smoke" leaves out those that are traveling.
 - With several burns in mind, the card and the bubble speak of the foremost. So an animal that has
