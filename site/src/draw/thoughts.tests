@@ -15,7 +15,7 @@ test "a grazing animal's bubble is as full as its card says" {
       if mind.sightings.size > 1 { with_two_burns += 1 }
       if plan == "It knows of no burn." {
         expect marks.is_empty()
-      } else if plan.cut_text("It will give the shoots ").1 is some(rest) {
+      } else if plan.cut_text("It won't lead the way for another ").1 is some(rest) {
         whole: F32 = if plan.contains("then rain") { 16 } else { 32 }
         left = F32(rest.cut(' ').0.to_int() else panic("the card doesn't say how long"))
         expect marks.size == 1 and left - 1 < (1 - marks[0].ripeness) * whole <= left + 0.001

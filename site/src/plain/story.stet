@@ -65,7 +65,7 @@ fn opinion_of(sighting: Sighting, world: World, who: Size) -> Text {
     world.herds.minds.all[who].species,
     world.tick,
   ) {
-    :too_soon => "{seen} It will give the shoots {diet.seconds_to_wait(sighting.was_rained_on) - seconds} s more."
+    :too_soon => "{seen} It won't lead the way for another {diet.seconds_to_wait(sighting.was_rained_on) - seconds} s."
     :not_worth_it => "{seen} The walk isn't worth leaving what it has."
     :go => "{seen} The shoots should be up, and it's tempted."
   }

@@ -19,15 +19,15 @@ test "each animal's story fits its errand, and every kind of story gets told" {
     "smoke too",
     "isn't worth",
     "tempted",
-    "2 s ago. It will give the shoots 30 s more",
+    "2 s ago. It won't lead the way for another 30 s.",
   ] {
     expect told.contains(words)
   }
 }
 
-// The seconds that a card says it will wait, or none if it isn't waiting.
+// The seconds that a card says it won't lead for, or none if it isn't waiting.
 fn promised_wait(plan: Str) -> Int? {
-  rest = try plan.cut_text("It will give the shoots ").1
+  rest = try plan.cut_text("It won't lead the way for another ").1
   rest.cut(' ').0.to_int() else panic("the card doesn't say how long")
 }
 
