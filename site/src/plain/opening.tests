@@ -10,6 +10,19 @@ test "the viewer arrives to a fire, a burn and some lawns" {
   expect plain.wildfire.alight.size > 20 and cover.black > 200 and cover.green > 1000
 }
 
+// Only change these figures on purpose, since people may have kept a seed that they liked.
+test "left alone, a seed gives the plain that it always has" {
+  (seed, figures) = each(
+    (1, [877_544, 208_365, 157_515, 830_240]),
+    (7, [879_825, 206_117, 176_310, 663_894]),
+    (42, [872_852, 203_688, 135_303, 733_552]),
+  )
+  var plain = world(seed)
+  for _ in 0..120 * ticks_per_second { plain.step() }
+  (grass, places) = (plain.land.grass, plain.herds.animals.sum(animal => Int(animal.cell())))
+  expect [grass.grown, grass.eaten, grass.burned, places] == figures
+}
+
 test "left alone for twenty minutes, it stays a patchwork and the herds keep moving" {
   set_time_limit(2m)
   var plain = world(each(1, 2, 3)), checks_with_travelers = 0
