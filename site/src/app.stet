@@ -16,6 +16,9 @@ import ./plain/grazing
 import ./plain/herds { Herds }
 import ./plain/journeys
 import ./plain/land { Land }
+import ./plain/matches { Matchbox }
+import ./plain/opening
+import ./plain/stroke { Stroke }
 import ./plain/wildfire { Wildfire }
 import ./plain/world { World }
 import ./rules/fire { Fire }
@@ -32,6 +35,12 @@ claim never uses Fire.advance except [Wildfire.step]
 // A flame comes from a spark, a touch or a bolt.
 claim never uses Fire.light except [Fire.advance, Wildfire.kindle]
 claim never uses Wildfire.kindle except [World.set_fire]
+
+// The viewer has to pay for a fire, and only time brings a match back.
+claim never uses World.set_fire except [World.apply_torch, World.step, opening.world]
+claim never uses Stroke.catch_at except [World.apply_torch]
+claim never uses Matchbox.spend except [World.apply_torch]
+claim never uses Matchbox.step except [World.step]
 
 // Animals only learn and leave where it's proved that they go by their own senses.
 claim never uses Minds.look except [Herds.step]

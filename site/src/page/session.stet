@@ -5,6 +5,7 @@ import ../plain/census { Census }
 import ../plain/clock { tick_seconds }
 import ../plain/opening
 import ../plain/story { Story }
+import ../plain/stroke { Stroke }
 
 const ticks_between_censuses = 10
 
@@ -26,6 +27,10 @@ pub live has_lightning = @world.has_lightning
 
 // The time that has passed since the world's last tick, in seconds.
 pub var ahead: F32 = 0
+
+// The torch's stroke in the latest drag, and whether that drag has been told that it has no match.
+var drag_stroke = Stroke()
+var is_drag_told = false
 
 // Each visit is different, unless the address ends with something like "?seed=7".
 fn choose_seed() -> Int {
@@ -66,20 +71,33 @@ pub fn pass_time(seconds: F32) {
 pub fn tap(at: Vec2) {
   match @tool {
     :rain => @world.bring_rain(at)
-    :fire => match @world.set_fire(at) {
-      :caught => {}
-      :too_short => toasts.show("There's too little fuel there. Try the gold grass.")
-      :too_wet => toasts.show("That grass is too wet to burn.")
+    :fire => match @world.touch_torch(at) {
+      :tried(:caught) | :out_of_reach => {}
+      :tried(:too_short) => toasts.show("There's too little fuel there. Try the gold grass.")
+      :tried(:too_wet) => toasts.show("That grass is too wet to burn.")
+      :no_match => tell_of_next_match()
     }
     // An animal's body is a little above its feet.
     :watch => @watched = @world.herds.animal_near(at + vec2(0, 1.2))
   }
 }
 
+pub fn begin_drag() { (@drag_stroke, @is_drag_told) = (Stroke(), false) }
+
 pub fn drag(from: Vec2, to: Vec2) {
   match @tool {
     :rain => @world.drag_shower(from, to)
-    :fire => @world.drag_torch(from, to)
+    :fire => {
+      wants_match = @world.drag_torch(edit @drag_stroke, from, to)
+      if wants_match and not @is_drag_told {
+        tell_of_next_match()
+        @is_drag_told = true
+      }
+    }
     :watch => {}
   }
+}
+
+fn tell_of_next_match() {
+  toasts.show("You're out of matches. The next comes in {@world.matchbox.seconds_to_next()} s.")
 }

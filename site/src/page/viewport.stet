@@ -78,6 +78,7 @@ fn zoom_by(scale: F64) {
 fn touch(event: PointerEvent) {
   @pointers.press(event)
   @is_pinch = @pointers.count() > 1
+  session.begin_drag()
 }
 
 // A pinch moves the view, whatever tool is in hand. Dragging the view away lets an animal go.

@@ -144,6 +144,9 @@ fn pixel_of(place: Vec2, scale: F32) -> Vec2 {
 test "at any zoom, the arrows take a mark all over the plain, and Enter acts where it is" {
   set_time_limit(8m)
   (zooms, scale) = each((0, 1), (1, 2), (2, 4))
+
+  // There are only three matches, so it takes three visits to try all nine stops.
+  visit = each(0..3)
   var tab = open_plain(), twin = opening.world(1), rng = random.new(zooms), place = terrain.size / 2
   tab.focus(css("canvas"))
   press_keys(tab, "+", zooms)
@@ -159,6 +162,7 @@ test "at any zoom, the arrows take a mark all over the plain, and Enter acts whe
     mark = tab.bounding_box(css(".aim"))
     middle = vec2(F32(mark.x + mark.width / 2.0), F32(mark.y + mark.height / 2.0))
     expect mark.width > 10.0 and (middle - pixel_of(place, F32(scale))).length() < 1
+    if turn % 3 != visit { continue }
     tab.press("enter")
     _ = twin.set_fire(place)
   }

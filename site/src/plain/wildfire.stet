@@ -46,6 +46,10 @@ pub fn Wildfire.kindle(edit self, land: Land, at: Vec2, tick: Size) -> Kindling 
     @fire.is_alight(cell) == ((old @fire).is_alight(cell) or is_lit)
   }
 
+  // The list of flames grows just when a new cell is lit.
+  claim (@alight.size > old @alight.size)
+    == any cell in 0..cell_count { @fire.is_alight(cell) and not (old @fire).is_alight(cell) }
+
   // So a match that's dropped inside a ring of short grass lights nothing outside.
   claim every inside: List<Bool> {
     if is_ringed(land.grass, inside) and is_confined(old @fire, inside) and inside[touched] {

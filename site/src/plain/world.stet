@@ -7,7 +7,9 @@ import ./herds { Founders, Herds }
 import ./journeys { sees_rain_on }
 import ./kites { Kite }
 import ./land { Land }
+import ./matches { Matchbox }
 import ./smoke { Puff }
+import ./stroke { Stroke }
 import ./terrain
 import ./weather { Weather }
 import ./wildfire { Kindling, Wildfire }
@@ -19,6 +21,7 @@ pub type World {
   pub readonly herds: Herds,
   pub readonly wildfire: Wildfire = Wildfire(),
   pub readonly weather: Weather = Weather(),
+  pub readonly matchbox: Matchbox = Matchbox(),
   pub readonly puffs: List<Puff> = [],
   pub readonly flock: List<Kite> = kites.flock(),
   pub readonly tick: Size = 0,
@@ -57,10 +60,60 @@ pub fn World.bring_rain(edit self, at: Vec2) {
   @weather.bring_rain(at, edit @rng)
 }
 
-pub fn World.drag_torch(edit self, from: Vec2, to: Vec2) {
-  for at in terrain.places_along(from, to) {
-    if terrain.is_on_plain(at) { _ = @set_fire(at) }
+pub type Torching = tried(Kindling) | no_match | out_of_reach
+
+// This is the viewer's only way to start a fire.
+pub fn World.apply_torch(edit self, edit stroke: Stroke, at: Vec2) -> Torching {
+  claim identical(self, World { ..old self, wildfire: @wildfire, matchbox: @matchbox })
+
+  // A stroke catches when it first lights a cell. That costs one match, and nothing else costs any.
+  claim stroke.has_caught()
+    == (old stroke.has_caught() or any cell in 0..cell_count {
+      @wildfire.fire.is_alight(cell) and not (old @wildfire).fire.is_alight(cell)
+    })
+
+  claim @matchbox.saved
+    == old @matchbox.saved
+      - (if stroke.has_caught() and not old stroke.has_caught() { 400 } else { 0 })
+
+  // It does nothing without a match, off the plain, or once it has gone 20 cells since it caught.
+  // Otherwise it lights dry fuel.
+  spec has_match = old stroke.has_caught() or old @matchbox.count() > 0
+  spec touched = terrain.cell_under(at)
+  claim if not has_match or not terrain.is_on_plain(at) or stroke.length >= 20 {
+    identical(self, old self)
+  } else if @land.grass.heights[touched] >= 32 and @land.soil[touched].wet <= 0.5 {
+    @wildfire.fire.is_alight(touched)
   }
+
+  stroke.move_to(at)
+  if stroke.is_spent() or not terrain.is_on_plain(at) { return :out_of_reach }
+  if stroke.has_caught() { return :tried(@set_fire(at)) }
+  if @matchbox.count() == 0 { return :no_match }
+
+  flames = @wildfire.alight.size
+  kindling = @set_fire(at)
+  if @wildfire.alight.size > flames {
+    @matchbox.spend()
+    stroke.catch_at(at)
+  }
+
+  :tried(kindling)
+}
+
+pub fn World.touch_torch(edit self, at: Vec2) -> Torching {
+  var stroke = Stroke()
+  @apply_torch(edit stroke, at)
+}
+
+// Returns whether any of it went unlit for want of a match.
+pub fn World.drag_torch(edit self, edit stroke: Stroke, from: Vec2, to: Vec2) -> Bool {
+  var wants_match = false
+  for at in terrain.places_along(from, to) {
+    if @apply_torch(edit stroke, at) == :no_match { wants_match = true }
+  }
+
+  wants_match
 }
 
 pub fn World.drag_shower(edit self, from: Vec2, to: Vec2) {
@@ -114,7 +167,11 @@ pub fn World.step(edit self) {
     }
   }
 
+  // Each tick brings the next match one tick nearer.
+  claim @tick == old @tick + 1 and @matchbox.saved == min(old @matchbox.saved + 1, 3 * 400)
+
   @tick += 1
+  @matchbox.step()
   wind = clock.wind(@time())
   if @has_lightning {
     @weather.brew(@land, @wildfire.alight.size, edit @rng)

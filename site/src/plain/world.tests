@@ -1,5 +1,6 @@
 import shading { vec2 }
 import ./clock { ticks_per_second }
+import ./opening
 
 const meadow: Vec2 = vec2(30, 30)
 
@@ -86,43 +87,123 @@ test "however much rain is called for, only five showers last" {
 
 // A straight drag, which the browser reports in so many moves. It may go a little way off the
 // plain.
-data Stroke { from: (u8, u8), to: (u8, u8), moves: Moves }
+data Drag { from: (u8, u8), to: (u8, u8), moves: Moves }
 type Moves = Int where 1 <= it <= 40
 
 // The place that's `share` of the way along it.
-fn Stroke.at(self, share: F32) -> Vec2 {
+fn Drag.at(self, share: F32) -> Vec2 {
   (from, to) = (vec2(F32(@from.0), F32(@from.1)), vec2(F32(@to.0), F32(@to.1)))
   from.mix(to, share) / 255 * (terrain.size + 12) - 6
 }
 
-fn Stroke.after(self, moves: Int) -> Vec2 { @at(F32(moves) / F32(@moves)) }
+fn Drag.after(self, moves: Int) -> Vec2 { @at(F32(moves) / F32(@moves)) }
 
-test "however fast the torch is dragged, it lights the fuel along its line and no other" (
-  stroke: Stroke,
+// Draws the torch through each of these places in turn.
+fn drag_through(edit world: World, places: [Vec2]) {
+  var stroke = Stroke()
+  for k in 1..places.size { _ = world.drag_torch(edit stroke, places[k - 1], places[k]) }
+}
+
+fn is_alight(world: World, at: Vec2) -> Bool {
+  world.wildfire.fire.is_alight(terrain.cell_under(at))
+}
+
+fn has_fuel(world: World, at: Vec2) -> Bool {
+  world.land.grass.heights[terrain.cell_under(at)] >= 32
+}
+
+// A line may clip a cell's corner at the edge of a lawn, and not light it.
+fn is_deep_in_fuel(world: World, at: Vec2) -> Bool {
+  0.5 < at.x < 127.5
+    and 0.5 < at.y < 79.5
+    and [vec2(0, 0), vec2(1, 0), vec2(-1, 0), vec2(0, 1), vec2(0, -1)].all(
+      offset => has_fuel(world, at + offset)
+    )
+}
+
+// Where a drag turns, in cells from its last corner.
+type Turns = List<(i8, i8)> where it.size <= 4
+
+test "however the torch is dragged, it lights 20 cells of its path from where it caught" (
+  drag: Drag,
+  turns: Turns,
 ) {
   var world = World(1, [Founders { species: :impala, count: 30, home: meadow }])
-  for k in 0..stroke.moves { world.drag_torch(stroke.after(k), stroke.after(k + 1)) }
+  var corners = List.filled_by(drag.moves + 1, k => drag.after(k))
+  for turn in turns {
+    corners.push(corners[corners.size - 1] + vec2(F32(turn.0), F32(turn.1)) / 8)
+  }
 
-  line = List.filled_by(601, k => stroke.at(F32(k) / 600))
-  for at in line {
-    // A line may clip a cell's corner at the edge of a lawn, and not light it.
-    is_deep_in_fuel = [vec2(0, 0), vec2(1, 0), vec2(-1, 0), vec2(0, 1), vec2(0, -1)].all(
-      offset => world.land.grass.heights[terrain.cell_under(at + offset)] >= 32
-    )
-    is_on_plain = 0.5 < at.x < 127.5 and 0.5 < at.y < 79.5
-    if is_on_plain and is_deep_in_fuel {
-      expect world.wildfire.fire.is_alight(terrain.cell_under(at))
+  drag_through(edit world, corners)
+
+  // Places all along the path, each with how far along it is.
+  var path = List<(Vec2, F32)>(), length: F32 = 0
+  for k in 1..corners.size {
+    (from, to) = (corners[k - 1], corners[k])
+    for share in List.filled_by(601, n => F32(n) / 600) {
+      path.push((from.mix(to, share), length + (to - from).length() * share))
+    }
+
+    length += (to - from).length()
+  }
+
+  // It catches between where it first clips some fuel and where it's first deep in it.
+  earliest = path.first_where(((at, _)) => terrain.is_on_plain(at) and has_fuel(world, at))?.1
+  latest = path.first_where(((at, _)) => is_deep_in_fuel(world, at))?.1
+  for (at, along) in path {
+    if is_deep_in_fuel(world, at) and along < (earliest else 0) + 19.5 {
+      expect is_alight(world, at)
     }
   }
 
+  reached = path.filter(((_, along)) => along < (latest else length) + 20.5)
   for cell in world.wildfire.alight {
-    expect line.any(at => (terrain.center_of(cell) - at).length() < 2)
+    expect reached.any(((at, _)) => (terrain.center_of(cell) - at).length() < 2)
   }
+
+  expect world.matchbox.count() == if world.wildfire.alight.is_empty() { 3 } else { 2 }
 }
 
-test "however fast a shower is dragged, it's still one shower and it keeps up" (stroke: Stroke) {
+test "a long drag lights 20 cells for one match, in one move or in sixty" {
+  var world = opening.world(7)
+  moves = each(1, 60)
+  drag_through(edit world, List.filled_by(moves + 1, k => vec2(F32(10 + k * 60 / moves), 76)))
+  for column in 10..=29 { expect is_alight(world, vec2(F32(column), 76)) }
+  for column in 32..=70 { expect not is_alight(world, vec2(F32(column), 76)) }
+  expect world.matchbox.count() == 2
+}
+
+test "a drag's 20 cells begin where it leaves the lawn" {
+  var world = opening.world(7)
+  drag_through(edit world, [vec2(72, 56), vec2(72, 79)])
+  for row in 56..=78 { expect is_alight(world, vec2(72, F32(row))) == (row >= 66) }
+  expect world.matchbox.count() == 2
+}
+
+test "a lawn that a drag crosses counts toward its 20 cells" {
+  var world = opening.world(7)
+  drag_through(edit world, [vec2(72, 70), vec2(72, 58), vec2(72, 79)])
+  expect is_alight(world, vec2(72, 66)) and not is_alight(world, vec2(72, 72))
+}
+
+test "a touch that lights nothing new is free, and so are lightning and rain" {
+  var world = opening.world(7)
+  expect world.matchbox.count() == 3
+  expect world.touch_torch(vec2(20, 5)) == :tried(:caught) and world.matchbox.count() == 2
+  expect world.touch_torch(vec2(20, 5)) == :tried(:caught) and world.matchbox.count() == 2
+  expect world.touch_torch(vec2(72, 56)) == :tried(:too_short) and world.matchbox.count() == 2
+
+  var stormy = World(1, [])
+  stormy.bring_rain(vec2(2, 2))
+  run(edit stormy, 5)
+  expect stormy.touch_torch(vec2(2, 2)) == :tried(:too_wet)
+  while stormy.wildfire.alight.is_empty() { stormy.step() }
+  expect stormy.matchbox.count() == 3
+}
+
+test "however fast a shower is dragged, it's still one shower and it keeps up" (drag: Drag) {
   var world = World(1, [])
-  for k in 0..stroke.moves { world.drag_shower(stroke.after(k), stroke.after(k + 1)) }
+  for k in 0..drag.moves { world.drag_shower(drag.after(k), drag.after(k + 1)) }
   expect world.weather.clouds.size == 1
-  expect (world.weather.clouds[0].at - stroke.at(1)).length() < 2.5
+  expect (world.weather.clouds[0].at - drag.at(1)).length() < 2.5
 }
