@@ -72,6 +72,24 @@ main > footer {
 .toolbar .tool-rain[aria-pressed="true"] { background: #2f7098; }
 .toolbar .tool-watch[aria-pressed="true"] { background: #4a7a2c; }
 
+.torch { position: relative; display: flex; }
+#matches {
+  position: absolute;
+  top: -0.55rem;
+  right: -0.1rem;
+  width: 1.15rem;
+  border-radius: 50%;
+  font-size: 0.75rem;
+  font-weight: 700;
+  line-height: 1.15rem;
+  text-align: center;
+  color: #20160e;
+  background: #ffd98a;
+  box-shadow: 0 0 0 1.5px #20160e;
+  pointer-events: none;
+}
+#matches.empty-box { color: #f6ecd9; background: #5d5450; }
+
 .tally {
   position: fixed;
   top: 0.75rem;

@@ -1,18 +1,19 @@
-// For tests that look at the picture. The window has the plain's shape, so a place on the plain is
-// always at the same place in the window.
+// For tests that look at the picture. Unless a test asks for another size, the window has the
+// plain's shape, so a place on the plain is always at the same place in the window.
 import shading { Vec2, vec2 }
 import test_tabs { BrowserTab, TestColor, css, open_blank_tab, wait }
+import ./plain/world { World }
 
 const cell_pixels = 6
 
-// The page opens paused, and so shows exactly what `opening.world(1)` holds. The GPU is drawn in
+// The page opens paused, and so shows exactly what `opening.world(seed)` holds. The GPU is drawn in
 // software, which is slow, so it only draws when a test asks for a picture.
-pub fn open_plain() -> BrowserTab {
+pub fn open_plain(seed: Int = 1, size: (Int, Int) = (128 * cell_pixels, 80 * cell_pixels)) -> BrowserTab {
   tab = open_blank_tab()
   tab.add_gpu()
   tab.set_gpu_drawing(false)
-  tab.resize(128 * cell_pixels, 80 * cell_pixels)
-  tab.visit("/?seed=1")
+  tab.resize(size.0, size.1)
+  tab.visit("/?seed={seed}")
   tab.press("p")
   tab
 }
@@ -26,6 +27,7 @@ pub fn draw(tab: BrowserTab) {
 
 // Lets about this much time pass on the plain, and pauses again. A tiny window makes it cheap.
 pub fn play(tab: BrowserTab, time: Duration) {
+  window = tab.bounding_box(css("canvas"))
   tab.resize(160, 100)
   tab.set_frame_rate(5)
   tab.press("p")
@@ -33,7 +35,26 @@ pub fn play(tab: BrowserTab, time: Duration) {
   tab.press("p")
   tab.set_frame_rate(60)
   wait(500ms)
-  tab.resize(128 * cell_pixels, 80 * cell_pixels)
+  tab.resize(window.width.to_int_clamped(1, 9999), window.height.to_int_clamped(1, 9999))
+}
+
+// Whether the page's plain comes to have just the figures that its twin does.
+pub fn goes_on_like(tab: BrowserTab, take twin: World) -> Bool {
+  play(tab, 2s)
+  for _ in 0..100 {
+    twin.step()
+    grass = twin.land.grass
+    if figures(tab, ".ledger") == [grass.grown, grass.standing(), grass.eaten, grass.burned] {
+      return true
+    }
+  }
+
+  false
+}
+
+// The count at the Fire button.
+pub fn matches_left(tab: BrowserTab) -> Int {
+  tab.texts(css("#matches"))[0].cut(' ').0.to_int() else panic("the count isn't a number")
 }
 
 pub fn point_at(tab: BrowserTab, at: Vec2) {

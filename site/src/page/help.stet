@@ -2,6 +2,8 @@
 import widgets/dialog { Dialog }
 import widgets/shortcuts
 import ./toolbar
+import ../plain/matches
+import ../plain/stroke
 
 pub view Help(on.close) {
   <Dialog class="dark help" aria-label="How the plain works" on.close={on.close()}>
@@ -14,6 +16,11 @@ pub view Help(on.close) {
       "An antelope that sees smoke remembers where it was. The bubble over its head turns green as it "
       "waits for the shoots. Then it weighs the walk against the lawn that it has, and if it goes, "
       "companions may follow on trust."
+    </p>
+    <p>
+      "You have {matches.most} matches, and one comes back every {matches.seconds_per_match} seconds "
+      "of the plain's time. A touch or a drag spends one if it lights anything, and a drag only lights "
+      "{stroke.reach} cells of its path from where it catches. Rain is free."
     </p>
     <p>"Try to drive a fire at a lawn, or to lure a herd over the river by raining on a burn."</p>
     <shortcuts.Sheet commands={toolbar.commands}/>

@@ -24,6 +24,7 @@ pub var shows_thoughts = true
 pub var watched: Size? = none
 pub live story = @watched.map(who => Story.of(@world, who))
 pub live has_lightning = @world.has_lightning
+pub live matches_left = @world.matchbox.count()
 
 // The time that has passed since the world's last tick, in seconds.
 pub var ahead: F32 = 0

@@ -33,7 +33,10 @@ pub view Toolbar() {
   <footer>
     <p class="hint">{session.tool.hint}</p>
     <div class="toolbar panel">
-      <ToolButton tool={:fire} icon={icons.flame}/>
+      <div class="torch">
+        <ToolButton tool={:fire} icon={icons.flame} aria-describedby="matches"/>
+        <MatchCount/>
+      </div>
       <ToolButton tool={:rain} icon={icons.cloud_rain}/>
       <ToolButton tool={:watch} icon={icons.binoculars}/>
       <hr/>
@@ -46,7 +49,7 @@ pub view Toolbar() {
   </footer>
 }
 
-view ToolButton(tool: Tool, icon: icons.Drawing) {
+view ToolButton(tool: Tool, icon: icons.Drawing, ...button) {
   command = commands.first_where(known => known.id == :pick(tool)) else return
 
   <button
@@ -55,9 +58,18 @@ view ToolButton(tool: Tool, icon: icons.Drawing) {
     data-tip={command.label}
     data-tip-keys={command.keys.upper_ascii()}
     on.click={perform(:pick(tool))}
+    ...
   >
     <Icon name={icon}/><span>{tool.label}</span>
   </button>
+}
+
+view MatchCount() {
+  count = session.matches_left
+
+  <span id="matches" class.empty-box={count == 0} role="status">
+    "{count}"<span class="sr-only">if count == 1 { " match left" } else { " matches left" }</span>
+  </span>
 }
 
 view Toggle(action: Action, icon: icons.Drawing, is_on: Bool) {

@@ -1,9 +1,8 @@
 import random { Rng }
 import test_tabs { BrowserTab, css }
-import ../helpers { figures, open_plain, play, tap }
+import ../helpers { goes_on_like, open_plain, tap }
 import ../plain/opening
 import ../plain/terrain
-import ../plain/world { World }
 
 with test_tabs
 
@@ -11,20 +10,6 @@ with test_tabs
 const herd = vec2(72, 56)
 
 fn is_untouched(tab: BrowserTab) -> Bool { goes_on_like(tab, opening.world(1)) }
-
-// Whether the page's plain comes to have just the figures that its twin does.
-fn goes_on_like(tab: BrowserTab, take twin: World) -> Bool {
-  play(tab, 2s)
-  for _ in 0..100 {
-    twin.step()
-    grass = twin.land.grass
-    if figures(tab, ".ledger") == [grass.grown, grass.standing(), grass.eaten, grass.burned] {
-      return true
-    }
-  }
-
-  false
-}
 
 // Two fingers spread over gold grass. One lifts, and the other slips a little before it does.
 fn pinch(tab: BrowserTab) {

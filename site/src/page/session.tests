@@ -1,0 +1,106 @@
+import test_tabs { BrowserTab, css, wait }
+import ../helpers { goes_on_like, matches_left, open_plain, play }
+
+with test_tabs
+
+// In a window this large, the tally doesn't cover (20, 5).
+const cell_pixels = 12
+
+fn open_wide() -> BrowserTab {
+  open_plain(seed: 7, size: (128 * cell_pixels, 80 * cell_pixels))
+}
+
+// One place makes a touch, and several make a drag.
+fn trace_out(tab: BrowserTab, places: [(Int, Int)]) {
+  for k, (x, y) in places {
+    tab.point_at(css("canvas"), F64(x * cell_pixels) + 0.5, F64(y * cell_pixels) + 0.5)
+    if k == 0 { tab.pointer_down() }
+  }
+
+  tab.pointer_up()
+}
+
+// The messages that are showing. It then waits for them to go.
+fn messages(tab: BrowserTab) -> List<Text> {
+  shown = tab.texts(css(".toast"))
+  tab.set_frame_rate(1)
+  wait(6s)
+  shown
+}
+
+test "three touches catch, and then a touch, a drag or Enter is only told how long to wait" {
+  set_time_limit(8m)
+  var tab = open_wide(), twin = opening.world(7)
+  trace_out(tab, [(72, 56)])
+  expect messages(tab) == ["There's too little fuel there. Try the gold grass."]
+  expect matches_left(tab) == 3
+  for k, x in [20, 60, 100] {
+    trace_out(tab, [(x, 5)])
+    expect twin.set_fire(vec2(F32(x), 5)) == :caught and matches_left(tab) == 2 - k
+  }
+
+  expect messages(tab).is_empty()
+  refusal: List<Text> = ["You're out of matches. The next comes in 20 s."]
+  trace_out(tab, [(120, 5)])
+  expect messages(tab) == refusal
+  for _ in 0..2 {
+    trace_out(tab, [(100, 40), (110, 40), (120, 40)])
+    expect messages(tab) == refusal
+  }
+
+  tab.press_in(css("canvas"), "enter")
+  expect messages(tab) == refusal and matches_left(tab) == 0
+  expect goes_on_like(tab, twin)
+
+  // The plain has now run for a little under or over two seconds.
+  trace_out(tab, [(120, 5)])
+  expect messages(tab)[0].cut_text("comes in ").1 is some("18 s." | "19 s.")
+}
+
+test "matches come back by the plain's time, hurried or not" {
+  set_time_limit(8m)
+  (tab, speed) = (open_wide(), each(1, 4))
+  if speed == 4 { tab.click("Hurry") }
+  trace_out(tab, [(20, 5)])
+  play(tab, 10s / speed)
+  trace_out(tab, [(60, 5)])
+  for (seconds, count) in [(9, 1), (2, 2), (20, 3), (59, 3)] {
+    play(tab, 1s * seconds / speed)
+    expect matches_left(tab) == count
+  }
+}
+
+test "each drag spends one match, and the one that takes the last isn't refused" {
+  set_time_limit(8m)
+  var tab = open_wide(), twin = opening.world(7)
+  for k, places in [
+    List.filled_by(61, n => (10 + n, 76)),
+    List.filled_by(2, n => (72, 56 + n * 23)),
+    List.filled_by(2, n => (10 + n * 60, 72)),
+  ] {
+    trace_out(tab, places)
+    var stroke = Stroke()
+    for n in 1..places.size {
+      _ = twin.drag_torch(edit stroke, place_of(places[n - 1]), place_of(places[n]))
+    }
+
+    expect matches_left(tab) == 2 - k
+  }
+
+  expect messages(tab).is_empty() and goes_on_like(tab, twin)
+}
+
+fn place_of(cell: (Int, Int)) -> Vec2 { vec2(F32(cell.0), F32(cell.1)) + 0.5 / F32(cell_pixels) }
+
+test "on a phone the count is at the Fire button, a screen reader has it, and the help explains" {
+  set_time_limit(8m)
+  tab = open_plain(seed: 7, size: (390, 800))
+  count = tab.bounding_box(css("#matches"))
+  expect count.width > 14.0 and count.overlaps(tab.bounding_box("Fire"))
+  expect tab.attribute("Fire", "aria-describedby") == "matches"
+  expect tab.texts(css("#matches[role=status]")) == ["3 matches left"]
+
+  tab.press("?")
+  expect tab.has_text(css("dialog"), "You have 3 matches, and one comes back every 20 seconds")
+  expect tab.has_text(css("dialog"), "a drag only lights 20 cells")
+}
