@@ -1,6 +1,6 @@
 import random { Rng }
-import test_tabs { BrowserTab, css }
-import ../helpers { goes_on_like, open_plain, tap }
+import test_tabs { BrowserTab, css, wait }
+import ../helpers { goes_on_like, matches_left, open_plain, tap }
 import ../plain/opening
 import ../plain/terrain
 
@@ -36,6 +36,36 @@ test "a pinch goes on watching the animal" {
   tap(tab, herd)
   pinch(tab)
   expect tab.texts(css(".story h2")) == ["Gazelle"]
+}
+
+// The plain's cells are ten pixels wide here at first, and the window's left edge is at 44.5.
+fn open_phone() -> BrowserTab { open_plain(seed: 7, size: (390, 800)) }
+
+fn tap_pixel(tab: BrowserTab, x: F64, y: F64) {
+  tab.finger_down(css("canvas"), x, y)
+  tab.finger_up()
+}
+
+test "a pinch whose first finger slides before the second lands only zooms" {
+  set_time_limit(8m)
+  (tab, tool) = (open_phone(), each("Fire", "Rain", "Watch"))
+  tab.click("Watch")
+  tap_pixel(tab, 260.0, 590.0)
+  tab.click(tool)
+  tab.finger_down(css("canvas"), 200.0, 340.0)
+  tab.finger_move(css("canvas"), 188.0, 340.0)
+  wait(34ms)
+  tab.finger_down(css("canvas"), 230.0, 340.0, finger: 2)
+  tab.finger_move(css("canvas"), 380.0, 340.0, finger: 2)
+  tab.finger_move(css("canvas"), 20.0, 340.0)
+  wait(300ms)
+  tab.finger_up(2)
+  tab.finger_up()
+  expect matches_left(tab) == 3 and tab.texts(css(".story h2")) == ["Gazelle"]
+
+  // A phone hides the zoom buttons.
+  tab.resize(780, 1600)
+  expect tab.is_disabled("Zoom in") and goes_on_like(tab, opening.world(7))
 }
 
 // Two fingers come down, and then three come, go and move at random until none is left. They keep
