@@ -1,7 +1,8 @@
 import random { Rng }
 import test_tabs { BrowserTab, css, wait }
-import ../helpers { goes_on_like, matches_left, open_plain, tap }
+import ../helpers { goes_on_like, matches_left, open_plain, point_at, tap }
 import ../plain/opening
+import ../plain/stroke { Stroke }
 import ../plain/terrain
 
 with test_tabs
@@ -68,13 +69,28 @@ test "a pinch whose first finger slides before the second lands only zooms" {
   expect tab.is_disabled("Zoom in") and goes_on_like(tab, opening.world(7))
 }
 
-// Two fingers come down, and then three come, go and move at random until none is left. They keep
-// clear of the panels.
+// Lets up to this many milliseconds pass, while the first finger slides about or stays still.
+fn dither(tab: BrowserTab, edit rng: Rng, most: Int) {
+  first = rng.below(most + 1)
+  for pause in [first, if rng.chance(0.5) { most - first } else { 0 }] {
+    (x, y) = open_pixel(edit rng)
+    if rng.chance(0.7) { tab.finger_move(css("canvas"), x, y) }
+    wait(Duration.from_ms(pause))
+  }
+}
+
+// It's clear of the panels.
+fn open_pixel(edit rng: Rng) -> (F64, F64) {
+  (240.0 + rng.float() * 230.0, 20.0 + rng.float() * 360.0)
+}
+
+// Two fingers come down within 150 ms, and then three come, go and move at random until none is
+// left.
 fn fumble(tab: BrowserTab, edit rng: Rng) {
   var down = Set<Int>(), step = 0
   while step < 2 or not down.is_empty() {
     finger = if step < 2 { step + 1 } else { rng.below(3) + 1 }
-    (x, y) = (240.0 + rng.float() * 230.0, 20.0 + rng.float() * 360.0)
+    (x, y) = open_pixel(edit rng)
     if down.add(finger) {
       tab.finger_down(css("canvas"), x, y, finger: finger)
     } else if step < 12 and rng.chance(0.5) {
@@ -84,6 +100,7 @@ fn fumble(tab: BrowserTab, edit rng: Rng) {
       _ = down.swap_remove(finger)
     }
 
+    if step == 0 { dither(tab, edit rng, 150) } else if rng.chance(0.2) { wait(160ms) }
     step += 1
     if step == 24 {
       tab.cancel_touch()
@@ -92,7 +109,25 @@ fn fumble(tab: BrowserTab, edit rng: Rng) {
   }
 }
 
-test "a touch that has had two fingers only moves the view, and the next one uses the tool" {
+// One finger is on the plain and the other is on the tally, and either may be the first.
+fn straddle(tab: BrowserTab, edit rng: Rng, is_plain_first: Bool) {
+  (x, y) = open_pixel(edit rng)
+  if is_plain_first {
+    tab.finger_down(css("canvas"), x, y)
+    dither(tab, edit rng, 150)
+    tab.finger_down(css(".ledger"), 20.0, 20.0, finger: 2)
+  } else {
+    tab.finger_down(css(".ledger"), 20.0, 20.0, finger: 2)
+    wait(Duration.from_ms(rng.below(151)))
+    tab.finger_down(css("canvas"), x, y)
+  }
+
+  dither(tab, edit rng, 200)
+  tab.finger_up(2)
+  tab.finger_up()
+}
+
+test "a touch with two fingers in 150 ms only moves the view, and the next one uses the tool" {
   set_time_limit(8m)
   (tab, tool) = (open_plain(), each("Fire", "Rain", "Watch"))
   tab.click("Watch")
@@ -100,7 +135,8 @@ test "a touch that has had two fingers only moves the view, and the next one use
   tab.click(tool)
   var rng = random.new(1)
   for _ in 0..8 { fumble(tab, edit rng) }
-  expect tab.texts(css(".story h2")) == ["Gazelle"]
+  for k in 0..6 { straddle(tab, edit rng, k % 2 == 0) }
+  expect tab.texts(css(".story h2")) == ["Gazelle"] and matches_left(tab) == 3
   expect is_untouched(tab)
 
   tab.focus(css("canvas"))
@@ -109,6 +145,59 @@ test "a touch that has had two fingers only moves the view, and the next one use
   tab.finger_move(css("canvas"), 340.0, 20.0)
   tab.finger_up()
   expect if tool == "Watch" { tab.count(css(".story")) == 0 } else { not is_untouched(tab) }
+}
+
+type Ending = lifts_early | lifts_late | is_joined_late | is_cut_off_early
+
+test "one finger's drag acts from where it began, once it lifts or 150 ms have passed" {
+  set_time_limit(8m)
+  var tab = open_plain(seed: 7), twin = opening.world(7)
+  for row, ending in [Ending.is_cut_off_early, :lifts_early, :lifts_late, :is_joined_late] {
+    (from, matches) = (vec2(10.5, 72.5) + vec2(0, F32(row) * 2), matches_left(tab))
+    y = F64(from.y) * 6.0
+    tab.finger_down(css("canvas"), 63.0, y)
+    tab.finger_move(css("canvas"), 87.0, y)
+    wait(100ms)
+    tab.finger_move(css("canvas"), 111.0, y)
+    expect matches_left(tab) == matches
+    match ending {
+      :is_cut_off_early => tab.cancel_touch()
+      :lifts_early => tab.finger_up()
+      :lifts_late => {
+        wait(70ms)
+        expect matches_left(tab) == matches - 1
+        tab.finger_up()
+      }
+      :is_joined_late => {
+        wait(51ms)
+        tab.finger_down(css("canvas"), 300.0, 300.0, finger: 2)
+        tab.finger_up(2)
+        tab.finger_up()
+      }
+    }
+
+    wait(200ms)
+    var torch = Stroke()
+    if ending != :is_cut_off_early { _ = twin.drag_torch(edit torch, from, from + vec2(8, 0)) }
+    expect matches_left(tab) == twin.matchbox.count()
+  }
+
+  expect matches_left(tab) == 0 and goes_on_like(tab, twin)
+}
+
+test "the mouse doesn't wait, and nor does a finger that taps just after another has lifted" {
+  set_time_limit(8m)
+  tab = open_plain(seed: 7)
+  point_at(tab, vec2(60, 5))
+  tab.pointer_down()
+  point_at(tab, vec2(64, 5))
+  expect matches_left(tab) == 2
+  tab.pointer_up()
+
+  tab.tap("Fire")
+  tap_pixel(tab, 600.0, 30.0)
+  tap_pixel(tab, 720.0, 30.0)
+  expect matches_left(tab) == 0
 }
 
 fn press_keys(tab: BrowserTab, key: Str, times: Int) {
