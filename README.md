@@ -41,6 +41,10 @@ With a keyboard, Tab to the plain. The arrows move a mark over it, and Enter use
   opening fires and rain use none.
 - **A drag lights only 20 cells of its path,** measured along it from where it first caught, short
   grass included. As with a touch, the fuel in the four cells beside each of those catches too.
+- **A finger uses no tool in its first 150 ms, unless it lifts.** If a second lands in that time,
+  even on a panel, the touch only moves the view. Otherwise the drag acts from where it began. No
+  rule can tell every pinch from a drag: if the second finger comes later, whatever the first has
+  lit, watered or let go by then stays so. A mouse or a pen acts at once.
 
 ### Proved
 

@@ -100,6 +100,9 @@ view Page() {
   <main
     class="dark"
     on.keydown={if @keys.press(event, toolbar.commands) is some(action) { toolbar.perform(action) }}
+    on.pointerdown={viewport.notice_landing(event)}
+    on.pointerup={viewport.notice_leaving(event)}
+    on.pointercancel={viewport.notice_leaving(event)}
   >
     <Viewport/>
     if @has_gpu == false {

@@ -9,12 +9,25 @@ import ../plain/terrain
 
 const closest = 5.0
 
+// How long a finger waits for a second one before it uses the tool, in milliseconds.
+const pinch_ms = 150.0
+
+// What a touch is for. Once it's a pinch, it stays one until the last of its fingers lifts.
+type Grip = undecided(since: F64) | tool | pinch
+
+// A step of a drag, and the places on the plain that it went between when it was made.
+data Move { motion: Motion, from: Vec2, to: Vec2 }
+
 pub var screen: HTMLCanvasElement? = none
 var pointers = gestures.Pointers.new()
 var view_point = Zoom()
+var grip = Grip.tool
 
-// A touch that has had two fingers is a pinch until the last of them lifts.
-var is_pinch = false
+// The moves of a touch that's still undecided.
+var held_moves = List<Move>()
+
+// When each finger landed, for those that are still down and did so lately.
+var landings = Map<Int, F64>()
 
 // Where Enter uses the tool, as a share of the window's width and height.
 var aim = vec2(0.5, 0.5)
@@ -76,21 +89,78 @@ fn zoom_by(scale: F64) {
 }
 
 fn touch(event: PointerEvent) {
+  decide_by(event.time_stamp)
   @pointers.press(event)
-  @is_pinch = @pointers.count() > 1
+  if @pointers.count() > 1 {
+    @grip = :pinch
+    return
+  }
+
+  @grip = if event.touch { :undecided(event.time_stamp) } else { :tool }
+  @held_moves.clear()
   session.begin_drag()
 }
 
-// A pinch moves the view, whatever tool is in hand. Dragging the view away lets an animal go.
-fn drag(motion: Motion) {
-  if @is_pinch {
-    move_view(motion)
-  } else if session.tool == :watch {
-    session.stop_watching()
-    move_view(motion)
-  } else {
-    session.drag(place_at(motion.x - motion.dx, motion.y - motion.dy), place_at(motion.x, motion.y))
+// The page calls these two for every pointer, since one finger of a pinch may be on a panel.
+pub fn notice_landing(event: PointerEvent) {
+  if not event.touch { return }
+  @landings.retain((_, time) => event.time_stamp - time <= pinch_ms)
+  if @grip is :undecided(_) and not @landings.is_empty() { @grip = :pinch }
+  @landings[event.id] = event.time_stamp
+}
+
+pub fn notice_leaving(event: PointerEvent) { _ = @landings.swap_remove(event.id) }
+
+// A finger that has stopped sends no events. Frames come after any that are on their way.
+task wait_for_second_finger {
+  run while @grip is :undecided(_)
+
+  loop { decide_by(await Window.next_frame()) }
+}
+
+fn decide_by(now: F64) {
+  if @grip is :undecided(since) and now - since > pinch_ms { take_up_tool() }
+}
+
+fn take_up_tool() {
+  @grip = :tool
+  for move in @held_moves { use_tool(move) }
+}
+
+// A pinch moves the view, whatever tool is in hand.
+fn drag(event: PointerEvent) {
+  motion = @pointers.move(event) else return
+  from = place_at(motion.x - motion.dx, motion.y - motion.dy)
+  move = Move { motion, from, to: place_at(motion.x, motion.y) }
+  decide_by(event.time_stamp)
+  match @grip {
+    :undecided(_) => @held_moves.push(move)
+    :tool => use_tool(move)
+    :pinch => move_view(motion)
   }
+}
+
+// Dragging the view away lets an animal go.
+fn use_tool(move: Move) {
+  if session.tool == :watch {
+    session.stop_watching()
+    move_view(move.motion)
+  } else {
+    session.drag(move.from, move.to)
+  }
+}
+
+fn lift(event: PointerEvent) {
+  is_tap = @pointers.lift(event)
+  if @grip is :undecided(_) and @pointers.count() == 0 { take_up_tool() }
+  if is_tap and @grip == :tool { session.tap(place_at(event.x, event.y)) }
+}
+
+// A touch that the browser takes away before it's decided does nothing.
+fn cancel(event: PointerEvent) {
+  decide_by(event.time_stamp)
+  @pointers.cancel(event)
+  @grip = :pinch
 }
 
 // The arrows move the aim, +, - and 0 zoom about it, and Enter uses the tool there. The view keeps
@@ -116,9 +186,9 @@ pub view Viewport() {
     on.mount={@screen = element}
     on.keydown={press(event)}
     on.pointerdown={if event.button == 0 { touch(event) }}
-    on.pointermove={if @pointers.move(event) is some(motion) { drag(motion) }}
-    on.pointerup={if @pointers.lift(event) { session.tap(place_at(event.x, event.y)) }}
-    on.pointercancel={@pointers.cancel(event)}
+    on.pointermove={drag(event)}
+    on.pointerup={lift(event)}
+    on.pointercancel={cancel(event)}
     on.wheel.prevent={move_view(gestures.wheel(event, always_zooms: true))}
   ></canvas>
   <div class="aim" style.left="{@aim.x * 100}%" style.top="{@aim.y * 100}%"></div>

@@ -64,8 +64,9 @@ test "a pinch whose first finger slides before the second lands only zooms" {
   tab.finger_up()
   expect matches_left(tab) == 3 and tab.texts(css(".story h2")) == ["Gazelle"]
 
-  // A phone hides the zoom buttons.
+  // A phone hides the zoom buttons, and starts with the tally closed.
   tab.resize(780, 1600)
+  tab.click(css("summary"))
   expect tab.is_disabled("Zoom in") and goes_on_like(tab, opening.world(7))
 }
 
