@@ -1,6 +1,6 @@
 import random { Rng }
 import test_tabs { BrowserTab, css, wait }
-import ../helpers { goes_on_like, matches_left, open_plain, point_at, tap }
+import ../helpers { draw, goes_on_like, matches_left, open_plain, point_at, tap }
 import ../plain/opening
 import ../plain/stroke { Stroke }
 import ../plain/terrain
@@ -272,5 +272,60 @@ test "at any zoom, the arrows take a mark all over the plain, and Enter acts whe
     _ = twin.set_fire(place)
   }
 
+  expect goes_on_like(tab, twin)
+}
+
+// Where a place is drawn when all of the plain is in the middle of the window.
+fn pixel_in_whole(tab: BrowserTab, place: Vec2) -> (F64, F64) {
+  window = tab.bounding_box(css("canvas"))
+  cell_pixels = min(window.width / 128.0, window.height / 80.0)
+  (
+    window.width / 2.0 + F64(place.x - 64) * cell_pixels,
+    window.height / 2.0 + F64(place.y - 40) * cell_pixels,
+  )
+}
+
+fn tap_in_whole(tab: BrowserTab, place: Vec2) {
+  (x, y) = pixel_in_whole(tab, place)
+  tap_pixel(tab, x, y)
+}
+
+fn pinch_out(tab: BrowserTab) {
+  window = tab.bounding_box(css("canvas"))
+  (x, y) = (window.width * 0.7, window.height * 0.3)
+  for _ in 0..2 {
+    tab.finger_down(css("canvas"), x - 40.0, y)
+    tab.finger_down(css("canvas"), x + 60.0, y, finger: 2)
+    tab.finger_move(css("canvas"), x - 30.0, y, finger: 2)
+    tab.finger_up(2)
+    tab.finger_up()
+  }
+}
+
+test "a wide window and a phone can both show all, and a touch on the margin does nothing" {
+  set_time_limit(8m)
+  (size, margin) = each(((1440, 640), vec2(131, 40)), ((390, 800), vec2(60, -3)))
+  var tab = open_plain(seed: 7, size: size), twin = opening.world(7)
+  if size.0 > 700 { tab.click("Show all") } else { pinch_out(tab) }
+  draw(tab)
+  for corner in [vec2(0.7, 0.7), vec2(127.3, 0.7), vec2(0.7, 79.3), vec2(127.3, 79.3)] {
+    (x, y) = pixel_in_whole(tab, corner)
+    color = tab.color_at(css("canvas"), x, y)
+    expect color.r > color.g > color.b + 40
+  }
+
+  for tool in ["Rain", "Fire"] {
+    tab.click(tool)
+    tap_in_whole(tab, margin)
+    (x, y) = pixel_in_whole(tab, margin)
+    tab.finger_down(css("canvas"), x, y)
+    tab.finger_move(css("canvas"), x + 30.0, y - 30.0)
+    tab.finger_up()
+  }
+
+  expect matches_left(tab) == 3 and tab.count(css(".toast")) == 0
+  tap_in_whole(tab, vec2(60.5, 38.5))
+  expect matches_left(tab) == 2 and twin.set_fire(vec2(60.5, 38.5)) == :caught
+  if size.0 <= 700 { tab.click(css("summary")) }
   expect goes_on_like(tab, twin)
 }
