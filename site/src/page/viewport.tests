@@ -1,6 +1,6 @@
 import random { Rng }
 import test_tabs { BrowserTab, css, wait }
-import ../helpers { draw, goes_on_like, matches_left, open_plain, point_at, tap }
+import ../helpers { draw, goes_on_like, is_black, matches_left, open_plain, point_at, tap }
 import ../plain/opening
 import ../plain/stroke { Stroke }
 import ../plain/terrain
@@ -328,4 +328,66 @@ test "a wide window and a phone can both show all, and a touch on the margin doe
   expect matches_left(tab) == 2 and twin.set_fire(vec2(60.5, 38.5)) == :caught
   if size.0 <= 700 { tab.click(css("summary")) }
   expect goes_on_like(tab, twin)
+}
+
+// The picture has grass just inside each corner of the centered plain, and none just outside it.
+fn expect_whole_plain(tab: BrowserTab) {
+  draw(tab)
+  window = tab.bounding_box(css("canvas"))
+  for (right, below) in [(0, 0), (1, 0), (0, 1), (1, 1)] {
+    (x, y) = pixel_in_whole(tab, terrain.size * vec2(F32(right), F32(below)))
+    (dx, dy) = (F64(right * 4 - 2), F64(below * 4 - 2))
+    expect not is_black(tab.color_at(css("canvas"), x - dx, y - dy))
+    for (out_x, out_y) in [(x + dx, y - dy), (x - dx, y + dy)] {
+      if 0.0 <= out_x < window.width and 0.0 <= out_y < window.height {
+        expect is_black(tab.color_at(css("canvas"), out_x, out_y))
+      }
+    }
+  }
+}
+
+fn expect_no_margin(tab: BrowserTab) {
+  draw(tab)
+  window = tab.bounding_box(css("canvas"))
+  for x in [0.0, window.width - 1.0] {
+    for y in [0.0, window.height - 1.0] { expect not is_black(tab.color_at(css("canvas"), x, y)) }
+  }
+}
+
+type WayOut = show_all | zoom_out | zero | minus | wheel | pinch
+
+test "in any window the plain fills it at first, and every way out reaches the whole plain" {
+  set_time_limit(8m)
+  is_tall = each(false, true)
+  var tab = open_plain(seed: 7), rng = random.new(if is_tall { 1 } else { 2 })
+  for k, way in WayOut.all {
+    // Only a window that's over 700 pixels wide has the buttons.
+    width = if k < 2 { 701 + rng.below(100) } else { 320 + rng.below(480) }
+    tab.resize(
+      width,
+      if is_tall { width + rng.below(200) } else { 190 + rng.below(width / 2 - 150) },
+    )
+    if k == 0 { expect_no_margin(tab) }
+
+    tab.focus(css("canvas"))
+    press_keys(tab, "+", 1 + rng.below(5))
+    press_keys(tab, arrows[rng.below(4)].0, rng.below(12))
+    match way {
+      :show_all => tab.click("Show all")
+      :zoom_out => while tab.is_enabled("Zoom out") { tab.click("Zoom out") }
+      :zero => tab.press("0")
+      :minus => press_keys(tab, "-", 12)
+      :wheel => for _ in 0..12 { tab.scroll_by(css("canvas"), 0.0, 400.0) }
+      :pinch => pinch_out(tab)
+    }
+
+    expect_whole_plain(tab)
+    if k < 2 {
+      expect tab.is_disabled("Show all") and tab.is_disabled("Zoom out")
+    }
+  }
+
+  // It's still all there if the phone is turned.
+  tab.resize(300, 700)
+  expect_whole_plain(tab)
 }

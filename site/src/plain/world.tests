@@ -207,3 +207,11 @@ test "however fast a shower is dragged, it's still one shower and it keeps up" (
   expect world.weather.clouds.size == 1
   expect (world.weather.clouds[0].at - drag.at(1)).length() < 2.5
 }
+
+test "rain only comes where a touch or a drag is on the plain" (drag: Drag) {
+  var touched = World(1, []), dragged = World(1, [])
+  touched.bring_rain(drag.at(0))
+  expect touched.weather.clouds.is_empty() != terrain.is_on_plain(drag.at(0))
+  for k in 0..drag.moves { dragged.drag_shower(drag.after(k), drag.after(k + 1)) }
+  expect dragged.weather.clouds.all(cloud => terrain.is_on_plain(cloud.at))
+}
