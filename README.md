@@ -45,6 +45,8 @@ With a keyboard, Tab to the plain. The arrows move a mark over it, and Enter use
   even on a panel, the touch only moves the view. Otherwise the drag acts from where it began. No
   rule can tell every pinch from a drag: if the second finger comes later, whatever the first has
   lit, watered or let go by then stays so. A mouse or a pen acts at once.
+- **A visit opens with the plain filling the window,** and every way of zooming out reaches the whole
+  of it, centered. A touch on the margin around it lights nothing, brings no rain and gets no message.
 
 ### Proved
 

@@ -2,7 +2,7 @@
 import browser
 import gpu
 import graphics { Frame, RenderPass }
-import shading { Camera2d, black }
+import shading { Camera2d, Vec2, srgb, vec2 }
 import ./birds
 import ./clouds
 import ./figures
@@ -12,7 +12,10 @@ import ./sky { Sky }
 import ./thoughts
 import ./trees { Tree }
 import ./tufts { Tuft }
+import ../plain/terrain
 import ../plain/world { World }
+
+const margin = srgb(0x382e25)
 
 pub type Painter { ground: Ground, tufts: gpu.Buffer<Tuft>, grove: List<Tree> }
 
@@ -28,8 +31,9 @@ pub fn Painter.draw(edit self, canvas: HTMLCanvasElement, world: World, shot: Sh
   sky = Sky(world.time() + shot.ahead, shot.camera.size.y / F32(max(canvas.height, 1)))
   @ground.follow(world, 0.25)
   tufts.refresh(edit @tufts, @ground, sky)
-  Frame.new(canvas).render_to_screen(black, (edit pass) => {
+  Frame.new(canvas).render_to_screen(margin, (edit pass) => {
     pass.camera = shot.camera
+    keep_to_plain(edit pass, canvas)
     @draw_grass(edit pass, sky)
     @draw_figures(edit pass, world, shot.ahead, sky)
     pass.fill_with_alpha(:multiply, pixel => sky.dapple(pixel.position_2d()).opaque())
@@ -41,6 +45,18 @@ pub fn Painter.draw(edit self, canvas: HTMLCanvasElement, world: World, shot: Sh
     draw_thoughts(edit pass, world, shot, sky)
     draw_weather(edit pass, world, shot.ahead, sky)
   })
+}
+
+// Nothing is drawn on the margin, not even a cloud.
+fn keep_to_plain(edit pass: RenderPass, canvas: HTMLCanvasElement) {
+  (left, top) = nearest_pixel(Vec2.zero(), pass.camera, canvas)
+  (right, bottom) = nearest_pixel(terrain.size, pass.camera, canvas)
+  pass.set_scissor(left, top, right - left, bottom - top)
+}
+
+fn nearest_pixel(place: Vec2, camera: Camera2d, canvas: HTMLCanvasElement) -> (Int, Int) {
+  pixel = (place - camera.top_left) / camera.size * vec2(F32(canvas.width), F32(canvas.height)) + 0.5
+  (pixel.x.to_int_clamped(0, canvas.width), pixel.y.to_int_clamped(0, canvas.height))
 }
 
 fn Painter.draw_grass(self, edit pass: RenderPass, sky: Sky) {

@@ -7,6 +7,7 @@ import extra/zoomable/zoom { Extent, Zoom }
 import ./session
 import ../plain/terrain
 
+// How many times closer the view can go than it starts.
 const closest = 5.0
 
 // How long a finger waits for a second one before it uses the tool, in milliseconds.
@@ -20,7 +21,12 @@ data Move { motion: Motion, from: Vec2, to: Vec2 }
 
 pub var screen: HTMLCanvasElement? = none
 var pointers = gestures.Pointers.new()
-var view_point = Zoom()
+
+// A scale of 1 shows the whole plain. `filling` is the scale at which it filled the window, when
+// the view last moved.
+var filling = filling_scale()
+var view_point = Zoom(scale: @filling)
+
 var grip = Grip.tool
 
 // The moves of a touch that's still undecided.
@@ -32,22 +38,37 @@ var landings = Map<Int, F64>()
 // Where Enter uses the tool, as a share of the window's width and height.
 var aim = vec2(0.5, 0.5)
 
-// The plain covers the window, so a window of another shape leaves some of it to be dragged in.
+// The whole plain fits the window, so a window of another shape has a margin on two sides.
 fn extents() -> (Extent, Extent) {
   (width, height) = Window.size()
-  cell_pixels = max(F64(width) / F64(terrain.size.x), F64(height) / F64(terrain.size.y))
+  cell_pixels = min(F64(width) / F64(terrain.size.x), F64(height) / F64(terrain.size.y))
   (
     Extent.new(F64(width), cell_pixels * F64(terrain.size.x)),
     Extent.new(F64(height), cell_pixels * F64(terrain.size.y)),
   )
 }
 
-// The place on the plain that's shown at a pixel of the window.
-fn place_at(x: F64, y: F64) -> Vec2 {
+fn filling_scale() -> F64 {
   (across, down) = extents()
-  right = zoom.point_at(x, @view_point.x, @view_point.scale, across)
-  below = zoom.point_at(y, @view_point.y, @view_point.scale, down)
-  vec2(F32(right), F32(below)) * terrain.size
+  max(across.frame / across.picture, down.frame / down.picture)
+}
+
+// If the window's shape has changed, a view that filled it still does, and one that showed the
+// whole plain still shows it.
+fn fitted_view() -> Zoom {
+  (scale, now) = (@view_point.scale, filling_scale())
+  if now == @filling { return @view_point }
+  fitted = if scale >= @filling { scale / @filling * now } else { min(scale, now) }
+  Zoom(scale: fitted, x: @view_point.x, y: @view_point.y)
+}
+
+// The place that's shown at a pixel of the window, which may be in the margin. It's rounded, or a
+// pixel at the very edge of the plain could come out just off it.
+fn place_at(x: F64, y: F64) -> Vec2 {
+  ((across, down), shown) = (extents(), fitted_view())
+  right = zoom.point_at(x, shown.x, shown.scale, across)
+  below = zoom.point_at(y, shown.y, shown.scale, down)
+  (vec2(F32(right), F32(below)) * terrain.size * 4096).map(part => part.round()) / 4096
 }
 
 pub fn camera() -> Camera2d {
@@ -80,7 +101,8 @@ fn move_toward(target: Vec2, share: F32) {
 
 fn move_view(motion: Motion) {
   (across, down) = extents()
-  @view_point.follow(motion, across, down, closest)
+  (@view_point, @filling) = (fitted_view(), filling_scale())
+  @view_point.follow(motion, across, down, closest * @filling)
 }
 
 fn zoom_by(scale: F64) {
@@ -194,7 +216,7 @@ pub view Viewport() {
   <div class="aim" style.left="{@aim.x * 100}%" style.top="{@aim.y * 100}%"></div>
   <div class="zoom">
     <Buttons
-      can_zoom_in={@view_point.scale < closest}
+      can_zoom_in={@view_point.scale < closest * @filling}
       can_zoom_out={@view_point.scale > 1.0}
       on.zoom={zoom_by(value)}
     />

@@ -56,8 +56,9 @@ pub fn World.set_fire(edit self, at: Vec2) -> Kindling {
 
 pub fn World.bring_rain(edit self, at: Vec2) {
   claim identical(self, World { ..old self, weather: @weather, rng: @rng })
+  claim terrain.is_on_plain(at) or identical(self, old self)
 
-  @weather.bring_rain(at, edit @rng)
+  if terrain.is_on_plain(at) { @weather.bring_rain(at, edit @rng) }
 }
 
 pub type Torching = tried(Kindling) | no_match | out_of_reach

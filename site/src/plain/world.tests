@@ -204,8 +204,13 @@ test "a touch that lights nothing new is free, and so are lightning and rain" {
 test "however fast a shower is dragged, it's still one shower and it keeps up" (drag: Drag) {
   var world = World(1, [])
   for k in 0..drag.moves { world.drag_shower(drag.after(k), drag.after(k + 1)) }
+
+  // It's left where the drag ends or goes off the plain. A drag that only clips the plain may miss.
+  on_plain = List.filled_by(1001, k => drag.at(F32(k) / 1000)).filter(terrain.is_on_plain)
+  end = on_plain.last() else return
+  if world.weather.clouds.is_empty() and (end - on_plain[0]).length() < 0.5 { return }
   expect world.weather.clouds.size == 1
-  expect (world.weather.clouds[0].at - drag.at(1)).length() < 2.5
+  expect (world.weather.clouds[0].at - end).length() < 2.5
 }
 
 test "rain only comes where a touch or a drag is on the plain" (drag: Drag) {
