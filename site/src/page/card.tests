@@ -1,3 +1,4 @@
+import random
 import shading { Vec2, vec2 }
 import test_tabs { BoundingBox, BrowserTab, css, wait }
 import ../helpers { draw, open_plain }
@@ -45,5 +46,49 @@ test "on a phone, the card keeps off a gazelle and an impala near the bottom of 
       tab.finger_move(css("canvas"), 380.0, 400.0)
       tab.finger_up()
     }
+  }
+}
+
+// Phones held each way, and a desktop.
+const windows = [((320, 430), (560, 900)), ((560, 900), (320, 420)), ((701, 1100), (420, 800))]
+
+test "in any window, at any zoom, a watched animal isn't under its card" {
+  set_time_limit(8m)
+  kind = each(0..3)
+  (widths, heights) = windows[kind]
+  var tab = open_plain(seed: 7), twin = opening.world(7), rng = random.new(kind)
+  tab.click("Watch")
+  tab.set_frame_rate(2)
+  tab.focus(css("canvas"))
+  for _ in 0..30 {
+    (x, y) = rng.float32_pair()
+    animal = twin.herds.animals.min_by(other => other.distance_to(vec2(x, y) * terrain.size))
+      else panic("there are no animals")
+
+    // In a window this large, no panel is in the way of picking it.
+    tab.resize(1280, 2000)
+    wait(500ms)
+    tab.press("0")
+    tap_pixel(tab, (animal.at - vec2(0, 1.2)) * 10 + vec2(0, 600))
+
+    (width, height) =
+      (widths.0 + rng.below(widths.1 - widths.0), heights.0 + rng.below(heights.1 - heights.0))
+    tab.resize(width, height)
+    zooms = rng.below(5)
+    for _ in 0..zooms { tab.press("+") }
+    wait(4s)
+
+    window = vec2(F32(width), F32(height))
+    fits = window / terrain.size
+    cell_pixels = min(min(fits.x, fits.y) * F32(2.pow(zooms)), max(fits.x, fits.y) * 5)
+    (ring, card) = (ring_box(animal.at, window, cell_pixels), tab.bounding_box(css(".story")))
+    expect not card.overlaps(ring)
+
+    // Hiding the card would be no answer.
+    if max(ring.y, F64(height) - ring.y - ring.height) > card.height + 24.0 {
+      expect card.y >= 0.0 and card.y + card.height <= F64(height)
+    }
+
+    if height >= 560 { expect not card.overlaps(tab.bounding_box(css(".toolbar"))) }
   }
 }
