@@ -47,6 +47,8 @@ With a keyboard, Tab to the plain. The arrows move a mark over it, and Enter use
   lit, watered or let go by then stays so. A mouse or a pen acts at once.
 - **A visit opens with the plain filling the window,** and every way of zooming out reaches the whole
   of it, centered. A touch on the margin around it lights nothing, brings no rain and gets no message.
+- **The card keeps off its animal.** It moves up or down the window when the animal comes near, and
+  goes back once there's room.
 
 ### Proved
 

@@ -15,7 +15,7 @@ import ../rules/minds { Sighting }
 const ember = srgb(0xff6a1f)
 const leaf = srgb(0x3fd45a)
 const ink = srgb(0x20160e)
-const halo_radius: F32 = 2.3
+pub const halo_radius: F32 = 2.3
 
 type Kind = bubble | trail | thread | halo
 
@@ -46,13 +46,17 @@ pub fn marks_of(world: World, who: Size, ahead: F32) -> List<Mark> {
 // A ring around the animal that's being watched, and a trail to each burn that it's thinking of.
 pub fn spotlight_on(world: World, who: Size, ahead: F32) -> List<Mark> {
   (mind, at) = (world.herds.minds.all[who], world.herds.animals[who].place_after(ahead))
-  var marks: List<Mark> = [Mark { kind: :halo, from: at - vec2(0, 1.1), to: at }]
+  var marks: List<Mark> = [Mark { kind: :halo, from: halo_center(world, who, ahead), to: at }]
   if mind.errand != :grazing { return marks }
   for _, seen in mind.sightings {
     marks.push(Mark { kind: :trail, from: at, to: terrain.center_of(seen.place) })
   }
 
   marks
+}
+
+pub fn halo_center(world: World, who: Size, ahead: F32) -> Vec2 {
+  world.herds.animals[who].place_after(ahead) - vec2(0, 1.1)
 }
 
 fn ripeness_of(sighting: Sighting, tick: Size) -> F32 {

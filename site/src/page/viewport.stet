@@ -1,10 +1,12 @@
 // The canvas: which part of the plain it shows, and what the pointer does on it.
 import browser
+import page { Rect }
 import shading { Camera2d, Vec2, vec2 }
 import extra/gestures { Motion }
 import extra/zoomable/buttons { Buttons }
 import extra/zoomable/zoom { Extent, Zoom }
 import ./session
+import ../draw/thoughts { halo_center, halo_radius }
 import ../plain/terrain
 
 // How many times closer the view can go than it starts.
@@ -79,6 +81,14 @@ pub fn camera() -> Camera2d {
 
 // The place on the plain that's shown at a share of the window's width and height.
 fn place_shown(share: Vec2) -> Vec2 { camera().top_left + camera().size * share }
+
+// The part of the window that a watched animal and its ring take up.
+pub fn ring_around(who: Size) -> Rect {
+  cell_pixels = F32(Window.size().0) / camera().size.x
+  corner = (halo_center(session.world, who, session.ahead) - halo_radius - camera().top_left) * cell_pixels
+  size = F64(halo_radius * 2 * cell_pixels)
+  Rect { x: F64(corner.x), y: F64(corner.y), width: size, height: size }
+}
 
 // Drifts after the animal that's being watched. Even with none, this brings the view back onto the
 // plain if the window's shape has changed.
