@@ -161,6 +161,64 @@ test "hurrying brings the night four times as fast, and a lost GPU loses nothing
   expect colors_around(tab, vec2(60, 4), gap: 1.5).count(color => color.b > color.r > 20) > 12
 }
 
+// Places where the grass all around is of such a height, with nothing on it or over it.
+fn open_places(twin: World, is_right: fn(Int) -> Bool) -> List<Vec2> {
+  var places = List<Vec2>()
+  for k in 0..31 * 19 {
+    at = vec2(F32(k % 31 + 1), F32(k / 31 + 1)) * 4
+    around = List.filled_by(25, n => terrain.cell_under(at + vec2(F32(n % 5 - 2), F32(n / 5 - 2))))
+    if around.all(cell => is_right(twin.land.grass.heights[cell]) and twin.land.soil[cell].ash == 0)
+        and terrain.distance_to_water(at) > 4
+        and twin.wildfire.alight.all(cell => (terrain.center_of(cell) - at).length() > 10)
+        and twin.puffs.all(puff => (puff.at - at).length() > 10)
+        and twin.weather.clouds.all(cloud => (cloud.at - at).length() > 28)
+        and twin.herds.animals.all(animal => animal.distance_to(at) > 4)
+        and trees.plant().all(tree => (tree.root - at).length() > tree.size * 1.6) {
+      places.push(at)
+    }
+  }
+
+  places
+}
+
+// Plays on to a time of day, and returns the colors of the tall grass and of the lawns.
+fn grass_colors(
+  tab: BrowserTab,
+  edit twin: World,
+  time: F32,
+) -> (List<TestColor>, List<TestColor>) {
+  var ticks = 0
+  while twin.time() < time {
+    twin.step()
+    ticks += 1
+  }
+
+  // It's hurried, so a frame is 16 ticks.
+  play(tab, 200ms * (ticks / 16))
+  draw(tab)
+  (
+    open_places(twin, height => height >= 50).map(at => color_at(tab, at)),
+    open_places(twin, height => 6 <= height <= 24).map(at => color_at(tab, at)),
+  )
+}
+
+fn brightness(colors: [TestColor]) -> Int {
+  colors.sum(color => Int(color.r) + color.g + color.b) / colors.size
+}
+
+test "in the dead of night, fuel is dim gold and a lawn is dim green" {
+  set_time_limit(8m)
+  var tab = open_plain(seed: 7), twin = opening.world(7)
+  tab.click("Hurry")
+  tab.click("Thoughts")
+  (noon_fuel, noon_lawns) = grass_colors(tab, edit twin, 72)
+  (fuel, lawns) = grass_colors(tab, edit twin, 162)
+  expect fuel.size > 20 and fuel.all(color => color.r > color.g > color.b)
+  expect lawns.size > 2 and lawns.all(color => color.g > color.r and color.g > color.b)
+  expect brightness(fuel) < brightness(noon_fuel) * 6 / 10
+  expect brightness(lawns) < brightness(noon_lawns) * 6 / 10
+}
+
 test "dragging the torch lights a line" {
   set_time_limit(8m)
   tab = open_plain()
