@@ -49,6 +49,7 @@ With a keyboard, Tab to the plain. The arrows move a mark over it, and Enter use
   of it, centered. A touch on the margin around it lights nothing, brings no rain and gets no message.
 - **The card keeps off its animal.** It moves up or down the window when the animal comes near, and
   goes back once there's room.
+- **The grass keeps its colors at night.** Fuel is dim gold, and a lawn is dim green.
 
 ### Proved
 

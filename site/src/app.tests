@@ -158,7 +158,7 @@ test "hurrying brings the night four times as fast, and a lost GPU loses nothing
   wait(500ms)
   draw(tab)
   expect figures(tab, ".ledger") == ledger
-  expect colors_around(tab, vec2(60, 4), gap: 1.5).count(color => color.b > color.r > 20) > 12
+  expect colors_around(tab, vec2(60, 4), gap: 1.5).count(color => 20 < color.b < color.r < 125) > 12
 }
 
 // Places where the grass all around is of such a height, with nothing on it or over it.

@@ -1,11 +1,13 @@
 // The light and the wind at one moment. Everything is colored by the same sky, which makes the
 // parts look like one place.
-import shading { Rgb, Vec2, cos, gray, noise, rgb, sin, smoothstep, vec2, white }
+import shading { Rgb, Vec2, cos, noise, rgb, sin, smoothstep, vec2, white }
 import ../plain/clock
 
 const noon = rgb(1.04, 1, 0.94)
 const sunset = rgb(1.12, 0.74, 0.52)
-const moonlight = rgb(0.15, 0.24, 0.52)
+
+// This is only a little blue, so that the grass still shows by its color where fire can go.
+const moonlight = rgb(0.15, 0.185, 0.28)
 const cloud_shade = rgb(0.68, 0.7, 0.8)
 const firelight = rgb(2.2, 0.7, 0.14)
 
@@ -27,9 +29,7 @@ pub fn Sky.new(time: F32, pixel: F32) -> Sky {
 
 // How a surface looks by the light of the sky, and by `glow` of a fire's.
 pub fn Sky.shade(self, color: Rgb, glow: F32) -> Rgb {
-  // Colors fade by moonlight, as they do to the eye.
-  faded = color.mix(gray(color.r * 0.3 + color.g * 0.6 + color.b * 0.1), @night * 0.52)
-  faded * @light + color * firelight * (glow * (0.2 + @night * 0.55))
+  color * @light + color * firelight * (glow * (0.2 + @night * 0.55))
 }
 
 // How hard the wind is pressing on the grass here, from 0 to 1. Gusts run across the plain.
