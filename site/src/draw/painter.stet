@@ -15,7 +15,7 @@ import ./tufts { Tuft }
 import ../plain/terrain
 import ../plain/world { World }
 
-const margin = srgb(0x382e25)
+const margin = srgb(0x25262d)
 
 pub type Painter { ground: Ground, tufts: gpu.Buffer<Tuft>, grove: List<Tree> }
 
