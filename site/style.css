@@ -76,7 +76,7 @@ main > footer {
 #matches {
   position: absolute;
   top: -0.55rem;
-  right: -0.1rem;
+  left: -0.2rem;
   width: 1.15rem;
   border-radius: 50%;
   font-size: 0.75rem;
@@ -145,6 +145,9 @@ main > footer {
 .help { font-size: 0.9rem; }
 .help p { color: inherit; }
 .help dl { display: block; columns: 2; column-gap: 2rem; }
+
+/* Its button takes the focus, which would scroll a small phone to the end. */
+.help footer { position: sticky; bottom: 0; }
 
 .story {
   position: fixed;

@@ -353,6 +353,8 @@ test "the help opens by its key, and the page fits a phone" {
   tab.resize(360, 700)
   toolbar = tab.bounding_box(css(".toolbar"))
   expect toolbar.x >= 0.0 and toolbar.x + toolbar.width <= 360.0
+  tab.press("?")
+  expect tab.bounding_box(css("dialog h2")).y > 0.0
 }
 
 test "a browser with no GPU is told why there's nothing to see" {
