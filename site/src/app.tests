@@ -129,6 +129,45 @@ test "a leader's trail ends in a ring at the burn" {
   expect is_white(color_at(tab, goal + vec2(0, 0.96))) and not is_white(color_at(tab, goal))
 }
 
+// Where the first follower that's at least six cells from its leader is, and where that leader is.
+fn long_thread(twin: World) -> (Vec2, Vec2)? {
+  for who, mind in twin.herds.minds.all {
+    :following(leader) = mind.errand else continue
+    (from, to) = (twin.herds.animals[who].at, twin.herds.animals[leader].at)
+    if (to - from).length() >= 6 { return (from, to) }
+  }
+
+  none
+}
+
+// The picture's blue at nine places along a line, each with the pixels around it. White has far
+// more of it than any grass does.
+fn blues_along(tab: BrowserTab, from: Vec2, to: Vec2) -> List<List<Int>> {
+  List.filled_by(9, k => {
+    at = from.mix(to, F32(k + 1) / 10)
+    List.filled_by(9, n => Int(color_at(tab, at + vec2(F32(n % 3 - 1), F32(n / 3 - 1)) / 6).b))
+  })
+}
+
+test "a thread runs from a follower to its leader, until thoughts are hidden" {
+  set_time_limit(8m)
+  var tab = open_plain(seed: 7), twin = opening.world(7), frames = 0
+  while long_thread(twin) is none {
+    for _ in 0..4 { twin.step() }
+    frames += 1
+  }
+
+  (from, to) = long_thread(twin) else panic("nobody is following")
+  play(tab, 200ms * frames)
+  draw(tab)
+  with_thoughts = blues_along(tab, from, to)
+  tab.click("Thoughts")
+  draw(tab)
+  without = blues_along(tab, from, to)
+  paling = List.filled_by(9, k => List.filled_by(9, n => with_thoughts[k][n] - without[k][n]).max())
+  expect paling.all(gain => (gain else 0) > 15)
+}
+
 test "lightning is seen to strike where the next fire starts" {
   set_time_limit(8m)
   var twin = opening.world(1), ticks = 0
