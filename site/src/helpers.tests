@@ -8,7 +8,10 @@ const cell_pixels = 6
 
 // The page opens paused, and so shows exactly what `opening.world(seed)` holds. The GPU is drawn in
 // software, which is slow, so it only draws when a test asks for a picture.
-pub fn open_plain(seed: Int = 1, size: (Int, Int) = (128 * cell_pixels, 80 * cell_pixels)) -> BrowserTab {
+pub fn open_plain(
+  seed: Int = 1,
+  size: (Int, Int) = (128 * cell_pixels, 80 * cell_pixels),
+) -> BrowserTab {
   tab = open_blank_tab()
   tab.add_gpu()
   tab.set_gpu_drawing(false)

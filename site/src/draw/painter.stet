@@ -55,7 +55,8 @@ fn keep_to_plain(edit pass: RenderPass, canvas: HTMLCanvasElement) {
 }
 
 fn nearest_pixel(place: Vec2, camera: Camera2d, canvas: HTMLCanvasElement) -> (Int, Int) {
-  pixel = (place - camera.top_left) / camera.size * vec2(F32(canvas.width), F32(canvas.height)) + 0.5
+  pixel =
+    (place - camera.top_left) / camera.size * vec2(F32(canvas.width), F32(canvas.height)) + 0.5
   (pixel.x.to_int_clamped(0, canvas.width), pixel.y.to_int_clamped(0, canvas.height))
 }
 

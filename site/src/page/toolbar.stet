@@ -68,7 +68,10 @@ view MatchCount() {
   count = session.matches_left
 
   <span id="matches" class.empty-box={count == 0} role="status">
-    "{count}"<span class="sr-only">if count == 1 { " match left" } else { " matches left" }</span>
+    "{count}"
+    <span class="sr-only">
+      if count == 1 { " match left" } else { " matches left" }
+    </span>
   </span>
 }
 

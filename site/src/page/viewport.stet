@@ -85,7 +85,8 @@ fn place_shown(share: Vec2) -> Vec2 { camera().top_left + camera().size * share 
 // The part of the window that a watched animal and its ring take up.
 pub fn ring_around(who: Size) -> Rect {
   cell_pixels = F32(Window.size().0) / camera().size.x
-  corner = (halo_center(session.world, who, session.ahead) - halo_radius - camera().top_left) * cell_pixels
+  corner =
+    (halo_center(session.world, who, session.ahead) - halo_radius - camera().top_left) * cell_pixels
   size = F64(halo_radius * 2 * cell_pixels)
   Rect { x: F64(corner.x), y: F64(corner.y), width: size, height: size }
 }

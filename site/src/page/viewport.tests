@@ -391,3 +391,13 @@ test "in any window the plain fills it at first, and every way out reaches the w
   tab.resize(300, 700)
   expect_whole_plain(tab)
 }
+
+// At this size, the sums put the plain's left edge a hair inside the window.
+test "a touch on the window's very edge is on the plain, when that fills it" {
+  set_time_limit(8m)
+  tab = open_plain(seed: 7, size: (1920, 652))
+  tab.point_at(css("canvas"), 0.0, 500.0)
+  tab.pointer_down()
+  tab.pointer_up()
+  expect matches_left(tab) == 2
+}

@@ -186,6 +186,35 @@ test "a lawn that a drag crosses counts toward its 20 cells" {
   expect is_alight(world, vec2(72, 66)) and not is_alight(world, vec2(72, 72))
 }
 
+type Act = touch(u8, u8) | drag(Drag) | wait(ticks: u8)
+type Acts = List<Act> where it.size <= 24
+
+test "whatever the viewer does, the matches agree with a plain count and a timer" (acts: Acts) {
+  var world = World(1, []), count = 3, wait = 0, lit_at = List<Int>()
+  for act in acts {
+    flames = world.wildfire.alight.size
+    match act {
+      :touch(x, y) => _ = world.touch_torch(vec2(F32(x % 140), F32(y % 90)))
+      :drag(drag) => drag_through(edit world, List.filled_by(drag.moves + 1, k => drag.after(k)))
+      :wait(ticks) => for _ in 0..ticks {
+        world.step()
+        if count < 3 { wait += 1 }
+        if wait == 20 * 20 { (count, wait) = (count + 1, 0) }
+      }
+    }
+
+    if act is not :wait(_) and world.wildfire.alight.size > flames {
+      count -= 1
+      lit_at.push(world.tick)
+    }
+
+    expect world.matchbox.count() == count
+    for k, tick in lit_at {
+      expect lit_at.size - k <= 3 + (world.tick - tick) / (20 * 20)
+    }
+  }
+}
+
 test "a touch that lights nothing new is free, and so are lightning and rain" {
   var world = opening.world(7)
   expect world.matchbox.count() == 3
