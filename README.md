@@ -12,8 +12,8 @@ can go.
 
 ## What you can do
 
-- **Fire.** Touch the gold grass, or drag a line through it. A fire runs before the wind, stops at
-  lawns and water, and dies within about half a minute.
+- **Fire.** Touch the gold grass, or drag a line through it. The button shows how many matches you
+  have. A fire runs before the wind, stops at lawns and water, and dies within about half a minute.
 - **Rain.** Bring a shower, and drag it along. It douses flames and hurries the shoots, and animals
   that see it fall on a burn go there sooner.
 - **Watch.** Touch an animal to read what it knows and means to do. Scroll or pinch to go closer,
@@ -53,7 +53,7 @@ With a keyboard, Tab to the plain. The arrows move a mark over it, and Enter use
 
 ### Proved
 
-The rules are in site/src/rules, in whole numbers, and other code can't write the state that they're
+Most rules are in site/src/rules, in whole numbers, and other code can't write the state that they're
 about. Claims in site/src/plain carry them through the simulation's real tick, and those at the top
 of app.stet stop the page from going around them.
 
@@ -69,6 +69,15 @@ of app.stet stop the page from going around them.
   a whole tick too, unless a bolt strikes outside or the ring is within a unit of growing to 32.
 - **With lightning off, no fire starts by itself.** Each flame after a tick was there before it, or
   is beside one that was.
+- **In any T seconds of the plain's time, at most 3 + T/20 strokes of the torch begin to light
+  anything.** The viewer has no other way to start a fire. A stroke pays one match when it first
+  lights a cell, and at no other time, and one comes back in every 400 ticks that the box isn't full.
+  A stroke does nothing without a match, off the plain, or once its length is 20 cells, and otherwise
+  it lights dry fuel. That each touch, Enter or drag is one stroke, and that its length is measured
+  along its path from where it caught, is only tested.
+- **Calling for rain off the plain changes nothing.** Which place a pixel shows is only tested.
+- **The place that's chosen for the card doesn't overlap its animal's ring.** Measuring the two,
+  putting the card there, and that it stays in the window if there's room, are only tested.
 - **An animal travels to a burn only if it saw the smoke, or is following a companion who did.** The
   only way to learn of a burn is from one of its flames, within 44 cells of where the animal is
   standing. A leader always remembers the burn that it's going to. A follower's leader is always of
@@ -96,9 +105,10 @@ of app.stet stop the page from going around them.
 
 Most claims about a tick only limit what it may do. That grass grows, fires spread, and animals eat
 and notice smoke at all, is only tested. The claims share a few small helpers with the code, such as
-which cell an animal is in, where a cell's middle is and when a storm strikes, and those are only
-tested. A claim says nothing of a call that panics. Some are checked for at run time: an index or a
-number that's out of range, a flame with no burn, and a leader with nowhere to go.
+which cell an animal is in, where a cell's middle is, whether a place is on the plain and when a storm
+strikes, and those are only tested. A claim says nothing of a call that panics. Some are checked for
+at run time: an index or a number that's out of range, a flame with no burn, and a leader with
+nowhere to go.
 
 ### Only tested
 
@@ -114,20 +124,30 @@ number that's out of range, a flame with no burn, and a leader with nowhere to g
   three seeds it also checks that ash comes only from flames, and wet ground only from showers.
 - No animal leads the way before the wait on its card is over. A grazing animal's bubble agrees with
   its card, a traveler's card with its errand, and a leader's ring with the smoke that it saw.
-- A drag lights its whole line, or draws one shower along, however fast it is. A touch that has had
-  two fingers only moves the view. The keyboard's mark reaches the corners, and Enter acts under it.
+- A drag lights its 20 cells, or draws one shower along, however fast it is. A touch whose second
+  finger lands within 150 ms changes nothing on the plain, and spends no match. The keyboard's mark
+  reaches the corners, and Enter acts under it.
+- The count at the Fire button follows the matches, and a refused touch or drag gets one message.
+- In windows of many shapes, the buttons, the keys, the wheel and a pinch all reach the whole plain.
+- Tall grass is gold at every hour, and a lawn is green except that a sunset may redden it.
+- Left alone for two minutes, three seeds give the same figures that they always have.
 - Left alone for twenty minutes, on three seeds, the plain has black, green and gold at each
   half minute.
 - The page's tests run the shaders. They look in the picture for the grass, burns, water, trees,
-  antelope, kites, flames, smoke, rain, lightning, lilies, night, bubbles and a leader's ring,
-  mostly where a twin of the world says that they are. They also read the tally and the card.
+  antelope, kites, flames, smoke, rain, lightning, lilies, night, bubbles, a leader's ring and a
+  follower's thread, mostly where a twin of the world says that they are. They also read the tally
+  and the card.
 
-No test checks the shadows, the embers or the gait, and a follower's thread is only checked before
-it's drawn. The picture has only been seen on Chromium's software GPU, so its frame rate on a real
-one is unmeasured.
+No test checks the shadows, the embers or the gait. The picture has only been seen on Chromium's
+software GPU, so its frame rate on a real one is unmeasured, and touches have only been simulated.
 
 ### Where the brief was silent
 
+- A touch on flames that lights no new cell is free. A drag that began with no match can still catch
+  if one comes back before it ends.
+- A finger's drag that the browser interrupts in its first 150 ms does nothing.
+- When the window changes shape, a view that filled it still does, and one that showed all still does.
+- In a window too short for both, the card runs off the edge sooner than cover its animal.
 - The tally is counted twice in each second of the plain's time, so it can lag a little in a pause.
   Its "Remembering smoke" leaves out those that are traveling.
 - With several burns in mind, the card and the bubble speak of the foremost. So an animal that has
