@@ -10,10 +10,14 @@ fn open_wide() -> BrowserTab {
   open_plain(seed: 7, size: (128 * cell_pixels, 80 * cell_pixels))
 }
 
-// One place makes a touch, and several make a drag.
+// One cell makes a touch, and several make a drag. It goes through their middles.
 fn trace_out(tab: BrowserTab, places: [(Int, Int)]) {
   for k, (x, y) in places {
-    tab.point_at(css("canvas"), F64(x * cell_pixels) + 0.5, F64(y * cell_pixels) + 0.5)
+    tab.point_at(
+      css("canvas"),
+      (F64(x) + 0.5) * F64(cell_pixels),
+      (F64(y) + 0.5) * F64(cell_pixels),
+    )
     if k == 0 { tab.pointer_down() }
   }
 
@@ -36,7 +40,7 @@ test "three touches catch, and then a touch, a drag or Enter is only told how lo
   expect matches_left(tab) == 3
   for k, x in [20, 60, 100] {
     trace_out(tab, [(x, 5)])
-    expect twin.set_fire(vec2(F32(x), 5)) == :caught and matches_left(tab) == 2 - k
+    expect twin.set_fire(place_of((x, 5))) == :caught and matches_left(tab) == 2 - k
   }
 
   expect messages(tab).is_empty()
@@ -90,7 +94,7 @@ test "each drag spends one match, and the one that takes the last isn't refused"
   expect messages(tab).is_empty() and goes_on_like(tab, twin)
 }
 
-fn place_of(cell: (Int, Int)) -> Vec2 { vec2(F32(cell.0), F32(cell.1)) + 0.5 / F32(cell_pixels) }
+fn place_of(cell: (Int, Int)) -> Vec2 { vec2(F32(cell.0), F32(cell.1)) + 0.5 }
 
 test "on a phone the count is at the Fire button, a screen reader has it, and the help explains" {
   set_time_limit(8m)
