@@ -34,6 +34,21 @@ With a keyboard, Tab to the plain. The arrows move a mark over it, and Enter use
 - **A follower may go early, or against its own verdict.** It may leave before its own wait is over,
   and one that would be left in a group of fewer than seven goes even if it thinks the walk isn't
   worth it. It may also forget the smoke on the way. So a card only says when an animal might lead.
+- **A cell becomes old lawn once 40 units have been eaten from it while it stood under 32.** Its
+  count returns to zero when it reaches 32, or goes 180 seconds without a bite, and then old lawn
+  lapses. A bite that gets nothing doesn't count. The lawns that the herds begin on start old.
+- **Old lawn stops growing at 24 units,** rain or not, and anything above that stands until it's
+  eaten. It's sweeter than an ordinary lawn, but not than shoots with a quarter of their ash.
+- **An animal's home is the last cell of old lawn that it ate from.** If it's grazing more than 14
+  cells from there, it soon walks back, once it's no longer eating fresh shoots and 30 seconds have
+  passed since any journey to a burn. Companions tend to leave together, but each goes by its own
+  memory, and nobody follows it. It only learns that its home has lapsed within six cells of it, and
+  then forgets it.
+- **Going home isn't traveling to a burn,** even across one, or if home has since burned. On the way
+  an animal runs from flames, notices smoke, and may lead or follow as a grazing animal would.
+- **Herds travel and arrive with room between them.**
+- **With Watch, a touch or Enter that finds no animal gets one message** about the ground there.
+- **Old lawn has its own color and texture,** by day and night, and they fade over its last minute.
 - **The viewer has three matches,** and never more. A touch, Enter or one whole drag spends one when
   it first lights a cell, and is free if it lights nothing. While there are fewer than three, one
   comes back every 20 seconds of the plain's time, and spending another doesn't restart that wait.
