@@ -32,6 +32,10 @@ claim never uses Grass.graze except [Herds.step, Herds.new]
 claim never uses Grass.burn except [Fire.advance]
 claim never uses Fire.advance except [Wildfire.step]
 
+// Only the first lawns are old without being grazed, and only the plain's time ages one.
+claim never uses Grass.found_old_lawn except [Herds.new]
+claim never uses Grass.pass_tick except [Land.step]
+
 // A flame comes from a spark, a touch or a bolt.
 claim never uses Fire.light except [Fire.advance, Wildfire.kindle]
 claim never uses Wildfire.kindle except [World.set_fire]

@@ -28,7 +28,7 @@ pub type Herds { pub readonly animals: List<Animal>, pub readonly minds: Minds }
 
 pub data Founders { species: Species, count: Size, home: Vec2 }
 
-// Each herd begins on a lawn that it has already cropped.
+// Each herd begins on an old lawn that it has just cropped.
 pub fn Herds.new(herds: [Founders], edit land: Land, edit rng: Rng) -> Herds {
   var animals = List<Animal>(), species = List<Species>()
   for herd in herds {
@@ -49,8 +49,10 @@ pub fn Herds.new(herds: [Founders], edit land: Land, edit rng: Rng) -> Herds {
 fn crop_lawn(edit land: Land, middle: Vec2, radius: F32) {
   for cell in 0..cell_count {
     at = terrain.center_of(cell)
-    if (at - middle).length() < radius * (0.6 + noise(at * 0.17) * 0.8) {
+    is_inside = (at - middle).length() < radius * (0.6 + noise(at * 0.17) * 0.8)
+    if is_inside and land.soil[cell].ceiling > 0 {
       _ = land.grass.graze(cell, max(land.grass.heights[cell] - 14, 0))
+      land.grass.found_old_lawn(cell)
     }
   }
 }

@@ -39,9 +39,11 @@ test "a herd stays together and keeps its lawn too short to burn" {
   expect pasture.herds.animals.all(animal => animal.distance_to(home) < 18)
 }
 
-test "a lawn that nobody keeps grows tall enough to burn" {
+test "a lawn that nobody keeps lapses, and grows tall enough to burn" {
   var pasture = one_herd()
   pasture.herds = Pasture([]).herds
+  pasture.run(180)
+  expect pasture.lawn_size() > 90
   pasture.run(90)
   expect pasture.lawn_size() == 0
 }
@@ -172,12 +174,22 @@ test "a herd's sense of its lawn follows what it has been eating" {
   expect pasture.herds.animals.count(animal => animal.lawn < 66) > 10
 }
 
-test "a herd begins on a lawn of its own, and no other grass has been eaten" {
+test "a herd begins on an old lawn of its own, and no other grass has been eaten" {
   (grass, wild) = (one_herd().land.grass, Land().grass)
   expect grass.eaten == wild.standing() - grass.standing() and grass.burned == 0
   for cell in 0..cell_count {
     distance = (terrain.center_of(cell) - home).length()
     if distance < 5 { expect grass.heights[cell] == 14 }
     if distance > 13 { expect grass.heights[cell] == wild.heights[cell] }
+    expect grass.is_old_lawn(cell) == (grass.heights[cell] == 14)
+    if grass.is_old_lawn(cell) {
+      expect grass.ticks_left(cell) == 180 * clock.ticks_per_second
+    }
   }
+}
+
+test "the water in a first lawn isn't old lawn" {
+  grass = Pasture([Founders { species: :impala, count: 20, home: vec2(27, 57) }]).land.grass
+  expect not grass.is_old_lawn(terrain.cell_under(vec2(27, 57)))
+  expect grass.is_old_lawn(terrain.cell_under(vec2(27, 61.5)))
 }

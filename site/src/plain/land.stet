@@ -83,6 +83,7 @@ pub fn Land.step(edit self, tick: Size) {
   claim @grass.eaten == old @grass.eaten and @grass.burned == old @grass.burned
   claim every cell in 0..cell_count { 0 <= @grass.heights[cell] - (old @grass).heights[cell] <= 1 }
 
+  @grass.pass_tick()
   seconds = clock.seconds(ticks_between_turns)
   for cell in tick % ticks_between_turns..cell_count by ticks_between_turns {
     invariant every other in 0..cell_count {
@@ -92,7 +93,7 @@ pub fn Land.step(edit self, tick: Size) {
 
     edit soil = @soil[cell]
     soil.weather(seconds)
-    if @grass.heights[cell] >= soil.ceiling { continue }
+    if @grass.heights[cell] >= min(soil.ceiling, @grass.limit(cell)) { continue }
     soil.sprout += soil.growth_rate(@grass.heights[cell]) * seconds
     if soil.sprout >= 1 {
       soil.sprout -= 1

@@ -42,6 +42,44 @@ test "a burn's shoots are sweeter than a lawn for as long as an animal remembers
   expect land.sweetness(meadow) == 55
 }
 
+// Old lawn that stands at 14 units, and has just been bitten.
+fn with_meadow_old() -> Land {
+  var land = Land()
+  _ = land.graze(meadow, land.grass.heights[meadow] - 14)
+  land.grass.found_old_lawn(meadow)
+  land
+}
+
+fn run_in_rain(edit land: Land, seconds: Size) {
+  for tick in 0..seconds * clock.ticks_per_second {
+    land.soil[meadow].wet = 1
+    land.step(tick)
+  }
+}
+
+test "old lawn stops at 24 even in rain, lapses after 180 seconds, and then grows tall" {
+  var land = with_meadow_old()
+  run_in_rain(edit land, 179)
+  expect land.grass.is_old_lawn(meadow) and land.grass.heights[meadow] == 24
+  run_in_rain(edit land, 2)
+  expect not land.grass.is_old_lawn(meadow) and land.grass.heights[meadow] <= 25
+  run_in_rain(edit land, 20)
+  expect land.grass.heights[meadow] >= 32
+}
+
+test "a bite at 179 seconds keeps old lawn until 359" {
+  var land = with_meadow_old()
+  run_in_rain(edit land, 179)
+  expect land.graze(meadow, 2)
+  run_in_rain(edit land, 179)
+  for tick in 0..clock.ticks_per_second {
+    expect land.grass.is_old_lawn(meadow)
+    land.step(tick)
+  }
+
+  expect not land.grass.is_old_lawn(meadow)
+}
+
 test "nothing grows in the waterhole" {
   var land = Land()
   run(edit land, 10)

@@ -13,9 +13,9 @@ test "the viewer arrives to a fire, a burn and some lawns" {
 // Only change these figures on purpose, since people may have kept a seed that they liked.
 test "left alone, a seed gives the plain that it always has" {
   (seed, figures) = each(
-    (1, [877_544, 208_365, 157_515, 830_240]),
-    (7, [879_825, 206_117, 176_310, 663_894]),
-    (42, [872_852, 203_688, 135_303, 733_552]),
+    (1, [868_233, 204_268, 156_872, 685_093]),
+    (7, [869_064, 213_204, 143_830, 700_629]),
+    (42, [866_945, 209_966, 158_764, 794_090]),
   )
   var plain = world(seed)
   for _ in 0..120 * ticks_per_second { plain.step() }
