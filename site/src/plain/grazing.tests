@@ -1,11 +1,13 @@
 const home: Vec2 = vec2(50.5, 30.5)
 
 // The height of the grass, and how much ash it's growing from.
-table Food | height: Int | ash: F32 {
-  bare     | 6           | 0
-  straw    | 100         | 0
-  lawn     | 31          | 0
-  shoots   | 31          | 1
+table Food      | height: Int | ash: F32 {
+  bare          | 6           | 0
+  straw         | 100         | 0
+  lawn          | 31          | 0
+  old_lawn      | 31          | 0
+  fading_shoots | 31          | 0.25
+  shoots        | 31          | 1
 }
 
 // A plain that has one food in the cells that are east of `border`, and another in the rest.
@@ -15,6 +17,7 @@ fn land_of(west: Food, east: Food, border: F32) -> Land {
     food = if terrain.center_of(cell).x > border { east } else { west }
     land.grass.grow(cell, food.height)
     land.soil[cell].ash = food.ash
+    if food == :old_lawn { land.grass.found_old_lawn(cell) }
   }
 
   land
@@ -29,10 +32,11 @@ fn lawn_after_eating(food: Food) -> Int {
 
 // Forty bites go four fifths of the way. Straw is 10, and a little sweeter once it's cropped.
 test lawn_after_eating {
-  :bare   => 50
-  :straw  => 19
-  :lawn   => 54
-  :shoots => 90
+  :bare     => 50
+  :straw    => 19
+  :lawn     => 54
+  :old_lawn => 62
+  :shoots   => 90
 }
 
 // How many of a hundred animals at home go east of the border when they browse.
@@ -52,6 +56,13 @@ fn count_crossing(west: Food, east: Food, border: F32) -> Int {
 test "an animal leaves straw for a lawn and a lawn for shoots, and never the other way" {
   expect count_crossing(:straw, :lawn, 0.5) > 90 and count_crossing(:lawn, :straw, 0.5) == 0
   expect count_crossing(:lawn, :shoots, 0.5) > 90 and count_crossing(:shoots, :lawn, 0.5) == 0
+}
+
+test "an animal leaves a lawn for old lawn and old lawn for shoots, and never the other way" {
+  expect count_crossing(:lawn, :old_lawn, 0.5) > 80 and count_crossing(:old_lawn, :lawn, 0.5) == 0
+  expect count_crossing(:old_lawn, :shoots, 0.5) > 90
+  expect count_crossing(:shoots, :old_lawn, 0.5) == 0
+  expect count_crossing(:fading_shoots, :old_lawn, 0.5) == 0
 }
 
 test "an animal finds shoots within six cells, and no farther" {

@@ -158,12 +158,17 @@ test "an animal on a sweet lawn stays for it, where a hungry one would walk" {
 
 test "a herd's sense of its lawn follows what it has been eating" {
   var pasture = one_herd()
+  pasture.land = Land()
   for cell in 0..cell_count {
     _ = pasture.land.graze(cell, max(pasture.land.grass.heights[cell] - 14, 0))
   }
 
   pasture.run(30)
   expect pasture.herds.animals.all(animal => 54 < animal.lawn <= 55)
+
+  for cell in 0..cell_count { pasture.land.grass.found_old_lawn(cell) }
+  pasture.run(20)
+  expect pasture.herds.animals.all(animal => 63 < animal.lawn <= 65)
 
   for edit soil in pasture.land.soil { soil.ash = 0.8 }
   pasture.run(20)

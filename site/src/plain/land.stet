@@ -50,10 +50,19 @@ pub fn Land.sweetness(self, cell: Cell) -> Sweetness {
   spec lawn = diet.sweetness(least_fuel - 1, 0)
   claim (result == 0) == (height <= stubble)
   claim if stubble < height < least_fuel and 0.03 <= @soil[cell].ash <= 1 { result > lawn }
-  claim if stubble < height < least_fuel and @soil[cell].ash == 0 { result == lawn }
   claim if height >= least_fuel { result < lawn }
 
-  diet.sweetness(@grass.heights[cell], (@soil[cell].ash * 150).to_int_clamped(0, 100))
+  // Old lawn is sweeter than other lawn, but not than shoots with a quarter of their ash.
+  spec old_lawn = diet.sweetness(least_fuel - 1, 0, is_old_lawn: true)
+  claim if stubble < height < least_fuel and @soil[cell].ash == 0 {
+    result == if @grass.is_old_lawn(cell) { old_lawn } else { lawn }
+  }
+
+  claim if stubble < height and @grass.is_old_lawn(cell) { result >= old_lawn > lawn }
+  claim if stubble < height < least_fuel and 0.25 <= @soil[cell].ash <= 1 { result > old_lawn }
+
+  ash = (@soil[cell].ash * 150).to_int_clamped(0, 100)
+  diet.sweetness(@grass.heights[cell], ash, is_old_lawn: @grass.is_old_lawn(cell))
 }
 
 // Returns whether there was anything to eat.

@@ -13,9 +13,9 @@ test "the viewer arrives to a fire, a burn and some lawns" {
 // Only change these figures on purpose, since people may have kept a seed that they liked.
 test "left alone, a seed gives the plain that it always has" {
   (seed, figures) = each(
-    (1, [868_233, 204_268, 156_872, 685_093]),
-    (7, [869_064, 213_204, 143_830, 700_629]),
-    (42, [866_945, 209_966, 158_764, 794_090]),
+    (1, [876_881, 210_877, 155_763, 729_922]),
+    (7, [875_373, 214_535, 139_548, 738_244]),
+    (42, [874_447, 215_314, 145_081, 743_770]),
   )
   var plain = world(seed)
   for _ in 0..120 * ticks_per_second { plain.step() }

@@ -8,22 +8,35 @@ pub type Sweetness = Int where 0 <= it <= 100
 pub type Ash = Int where 0 <= it <= 100
 
 const lawn_sweetness = 55
+const old_lawn_sweetness = 65
 const straw_sweetness = 10
 
-// Short grass is tender, and the more so if it's growing out of ash. Tall grass turns to straw.
-pub fn sweetness(height: Height, ash: Ash) -> Sweetness {
+// Short grass is tender, and the more so if it's old lawn or is growing out of ash. Tall grass
+// turns to straw.
+pub fn sweetness(height: Height, ash: Ash, is_old_lawn: Bool = false) -> Sweetness {
   claim (result == 0) == (height <= stubble)
 
   if height <= stubble { return 0 }
-  if height < least_fuel { return lawn_sweetness + ash * 45 / 100 }
-  straw_sweetness + (tallest - height) * 30 / (tallest - least_fuel)
+  if height >= least_fuel {
+    return straw_sweetness + (tallest - height) * 30 / (tallest - least_fuel)
+  }
+
+  shoots = lawn_sweetness + ash * 45 / 100
+  if is_old_lawn { max(shoots, old_lawn_sweetness) } else { shoots }
 }
 
-// Shoots on burned ground beat any lawn, and a lawn beats any grass that's dry enough to burn.
+// Shoots on burned ground beat an ordinary lawn, and that beats any grass that can burn.
 pub proof fn shoots_are_best(shoots: Height, ash: Ash, lawn: Height, dry: Height, old_ash: Ash) {
   require stubble < shoots < least_fuel and ash >= 3
   require stubble < lawn < least_fuel <= dry
   claim sweetness(shoots, ash) > sweetness(lawn, 0) > sweetness(dry, old_ash)
+}
+
+// Old lawn beats an ordinary lawn, and shoots with a quarter of their ash beat old lawn.
+pub proof fn old_lawn_is_between(shoots: Height, ash: Ash, aged: Height, lawn: Height) {
+  require stubble < shoots < least_fuel and ash >= 25
+  require stubble < aged < least_fuel and stubble < lawn < least_fuel
+  claim sweetness(shoots, ash) > sweetness(aged, 0, is_old_lawn: true) > sweetness(lawn, 0)
 }
 
 // What an animal can work out about a burn that it can't see. `effort` is how much sweetness it
@@ -78,11 +91,14 @@ pub proof fn choices_make_sense(
 }
 
 test sweetness {
-  6, 100  => 0
-  7, 100  => 100
-  31, 0   => 55
-  32, 100 => 40
-  100, 0  => 10
+  6, 100, false  => 0
+  7, 100, false  => 100
+  31, 0, false   => 55
+  32, 100, false => 40
+  100, 0, false  => 10
+  6, 0, true     => 0
+  24, 0, true    => 65
+  24, 100, true  => 100
 }
 
 test "a sweet lawn keeps an animal from a distant burn, unless rain has fallen on the burn" {
