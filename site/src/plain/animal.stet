@@ -13,9 +13,10 @@ pub const gallop: F32 = 5.5
 const nearest_corner = vec2(1.5, 3)
 const farthest_corner = terrain.size - vec2(1.5, 1)
 
-// It walks toward `goal` at `speed`. `lawn` is the sweetness of its recent bites, and `seed` is a
-// random number that sets it apart from the others. `facing` goes from -1 for left to 1 for right,
-// `head` from 0 in the grass to 1 held high, and `stride` is how far it has ever walked.
+// It walks toward `goal` at `speed`. `lawn` is the sweetness of its recent bites, `old_lawn_share`
+// is how much of them was old lawn, and `seed` is a random number that sets it apart from the
+// others. `facing` goes from -1 for left to 1 for right, `head` from 0 in the grass to 1 held high,
+// and `stride` is how far it has ever walked.
 pub data Animal {
   at: Vec2,
   seed: F32,
@@ -23,6 +24,7 @@ pub data Animal {
   speed: F32 = amble,
   velocity: Vec2 = Vec2.zero(),
   lawn: F32 = 50,
+  old_lawn_share: F32 = 0,
   is_alert: Bool = false,
   facing: F32 = 1,
   head: F32 = 0,
@@ -52,6 +54,8 @@ pub fn Animal.turn_toward(edit self, place: Vec2) {
 }
 
 pub fn Animal.is_eating(self) -> Bool { @head < 0.3 }
+
+pub fn Animal.has_been_eating_old_lawn(self) -> Bool { @old_lawn_share > 0.5 }
 
 pub fn Animal.move(edit self) {
   wanted = (@goal - @at).normalize_or_zero() * min(@speed, @distance_to(@goal) * 2.5)

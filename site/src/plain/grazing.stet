@@ -30,15 +30,25 @@ pub fn Company.way_out_of_crowd(self, at: Vec2) -> Vec2 {
 
 fn intrusion(at: Vec2, other: Vec2) -> F32 { max(elbow_room - (other - at).length(), 0) }
 
-// Takes a mouthful from somewhere within reach.
-pub fn bite(edit animal: Animal, edit land: Land, edit rng: Rng) {
+// Takes a mouthful from somewhere within reach. Returns the cell, if what it ate was old lawn.
+pub fn bite(edit animal: Animal, edit land: Land, edit rng: Rng) -> Cell? {
   claim every cell in 0..cell_count {
     loss = (old land).grass.heights[cell] - land.grass.heights[cell]
     loss == 0 or (loss > 0 and can_reach(animal, cell))
   }
 
   claim land.grass.grown == old land.grass.grown and land.grass.burned == old land.grass.burned
-  claim identical(animal, Animal { ..old animal, lawn: animal.lawn })
+  claim identical(animal, Animal {
+    ..old animal,
+    lawn: animal.lawn,
+    old_lawn_share: animal.old_lawn_share,
+  })
+
+  claim every cell in 0..cell_count {
+    (result == some(cell))
+      == ((old land).grass.is_old_lawn(cell)
+        and land.grass.heights[cell] < (old land).grass.heights[cell])
+  }
 
   // Its sense of its lawn moves toward the grass that it has just bitten, and only if it got some.
   claim every cell in 0..cell_count {
@@ -50,8 +60,11 @@ pub fn bite(edit animal: Animal, edit land: Land, edit rng: Rng) {
   claim if land.grass.eaten == old land.grass.eaten { identical(animal.lawn, old animal.lawn) }
 
   cell = cell_in_reach(animal, edit rng)
-  sweetness = land.sweetness(cell)
-  if land.graze(cell, bite_units) { animal.lawn = mix(animal.lawn, F32(sweetness), 0.04) }
+  (sweetness, is_old_lawn) = (land.sweetness(cell), land.grass.is_old_lawn(cell))
+  if not land.graze(cell, bite_units) { return none }
+  animal.lawn = mix(animal.lawn, F32(sweetness), 0.04)
+  animal.old_lawn_share = mix(animal.old_lawn_share, if is_old_lawn { 1 } else { 0 }, 0.04)
+  if is_old_lawn { cell } else { none }
 }
 
 // A mouth reaches no more than two cells across or down from the one that the animal stands in.

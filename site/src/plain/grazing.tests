@@ -26,7 +26,7 @@ fn land_of(west: Food, east: Food, border: F32) -> Land {
 // What an animal thinks of its lawn after 40 bites of one food, having begun at 50.
 fn lawn_after_eating(food: Food) -> Int {
   var land = land_of(food, food, 0), animal = Animal(home, 0.5), rng = random.new(1)
-  for _ in 0..40 { bite(edit animal, edit land, edit rng) }
+  for _ in 0..40 { _ = bite(edit animal, edit land, edit rng) }
   animal.lawn.to_int_clamped(0, 100)
 }
 
@@ -37,6 +37,18 @@ test lawn_after_eating {
   :lawn     => 54
   :old_lawn => 62
   :shoots   => 90
+}
+
+test "an animal has been eating old lawn once most of its recent bites were" {
+  var animal = Animal(home, 0.5), rng = random.new(1)
+  for (food, bites, has_been) in [
+    (Food.old_lawn, 10, false), (Food.old_lawn, 30, true), (Food.bare, 40, true),
+    (Food.lawn, 5, true), (Food.lawn, 15, false),
+  ] {
+    var land = land_of(food, food, 0)
+    for _ in 0..bites { _ = bite(edit animal, edit land, edit rng) }
+    expect animal.has_been_eating_old_lawn() == has_been
+  }
 }
 
 // How many of a hundred animals at home go east of the border when they browse.

@@ -5,6 +5,7 @@ import shading { Vec2, clamp, direction, noise, sqrt, vec2 }
 import ./animal { Animal, amble, gallop, trek, within_bounds }
 import ./clock
 import ./grazing { Company, can_reach }
+import ./homing
 import ./journeys { leads_by_choice, learns_by_sight, sees_rain_on }
 import ./land { Land }
 import ./terrain
@@ -106,11 +107,16 @@ pub fn Herds.step(edit self, edit land: Land, wildfire: Wildfire, tick: Size, ed
 
     if (tick + who) % ticks_between_thoughts == 0 { @think(who, land, wildfire, tick, edit rng) }
 
-    edit animal = @animals[who]
-    animal.move()
-    if animal.is_eating() and (tick + who) % ticks_between_bites == 0 {
-      grazing.bite(edit animal, edit land, edit rng)
+    @animals[who].move()
+    if @animals[who].is_eating() and (tick + who) % ticks_between_bites == 0 {
+      @feed(who, edit land, edit rng)
     }
+  }
+}
+
+fn Herds.feed(edit self, who: Size, edit land: Land, edit rng: Rng) {
+  if grazing.bite(edit @animals[who], edit land, edit rng) is some(cell) {
+    @minds.make_home(who, cell)
   }
 }
 
@@ -167,6 +173,7 @@ fn Herds.think(edit self, who: Size, land: Land, wildfire: Wildfire, tick: Size,
   }
 
   journeys.tidy_memory(edit @minds, who, @animals[who], tick)
+  homing.check_home(edit @minds, who, @animals[who], land.grass)
   if @minds.all[who].errand == :grazing {
     journeys.consider_leaving(edit @minds, who, @animals, tick, edit rng)
   }

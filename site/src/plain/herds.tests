@@ -198,3 +198,26 @@ test "the water in a first lawn isn't old lawn" {
   expect not grass.is_old_lawn(terrain.cell_under(vec2(27, 57)))
   expect grass.is_old_lawn(terrain.cell_under(vec2(27, 61.5)))
 }
+
+test "an animal's home is the last cell that it ate from while that was old lawn" {
+  var pasture = Pasture([Founders { species: :impala, count: 1, home }])
+  var expected: Int? = none, homes = Set<Int>(), other_bites = 0
+  for tick in 1..60 * clock.ticks_per_second {
+    pasture.land.step(tick)
+    before = copy pasture.land.grass
+    pasture.herds.step(edit pasture.land, pasture.wildfire, tick, edit pasture.rng)
+    for cell in 0..cell_count {
+      if pasture.land.grass.heights[cell] == before.heights[cell] { continue }
+      if before.is_old_lawn(cell) {
+        expected = cell
+        homes.add(cell)
+      } else {
+        other_bites += 1
+      }
+    }
+
+    expect pasture.herds.minds.all[0].home == expected
+  }
+
+  expect homes.size > 3 and other_bites > 3
+}

@@ -8,11 +8,11 @@ import ../rules/minds { Sighting, Species }
 pub data Story { name: Text, plan: Text, food: Text }
 
 pub fn Story.of(world: World, who: Size) -> Story {
-  name = name_of(world.herds.minds.all[who].species)
+  animal = world.herds.animals[who]
   Story {
-    name,
+    name: name_of(world.herds.minds.all[who].species),
     plan: plan_of(world, who),
-    food: food_of(world.herds.animals[who].lawn.to_int_clamped(0, 100)),
+    food: food_of(animal.has_been_eating_old_lawn(), animal.lawn.to_int_clamped(0, 100)),
   }
 }
 
@@ -22,10 +22,11 @@ table name_of(species: Species) -> Str {
   :impala     => "Impala"
 }
 
-table food_of(sweetness: Int) -> Str {
-  66..=100 => "It has been eating fresh shoots."
-  45..=65  => "It has been eating sweet lawn."
-  else     => "It has been making do with dry grass."
+table food_of(is_old_lawn: Bool, sweetness: Int) -> Str {
+  true  | _        => "It has been eating old lawn."
+  false | 66..=100 => "It has been eating fresh shoots."
+  false | 45..=65  => "It has been eating sweet lawn."
+  false | _        => "It has been making do with dry grass."
 }
 
 fn plan_of(world: World, who: Size) -> Text {

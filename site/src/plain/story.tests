@@ -83,11 +83,19 @@ test "the card tells an animal's kind, and what it has been eating" {
   var foods = Set<Text>()
   for who, animal in plain.herds.animals {
     story = Story.of(plain, who)
-    food = if animal.lawn >= 66 { "shoots" } else if animal.lawn >= 45 { "lawn" } else { "dry" }
+    other = if animal.lawn >= 66 {
+      "shoots"
+    } else if animal.lawn >= 45 {
+      "sweet lawn"
+    } else {
+      "dry"
+    }
+
+    food = if animal.old_lawn_share > 0.5 { "It has been eating old lawn." } else { other }
     expect story.food.contains(food)
     expect story.name.lower_ascii() == plain.herds.minds.all[who].species.name
     foods.add(food)
   }
 
-  expect foods.size > 1
+  expect foods.size > 1 and foods.has("It has been eating old lawn.")
 }

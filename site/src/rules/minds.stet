@@ -14,7 +14,13 @@ pub data Sighting { place: Cell, tick: Size, was_rained_on: Bool = false }
 
 pub type Errand = grazing | leading(burn: BurnId) | following(leader: Size)
 
-pub data Mind { species: Species, sightings: Map<BurnId, Sighting>, errand: Errand }
+// `home` is the last cell of old lawn that it ate from.
+pub data Mind {
+  species: Species,
+  sightings: Map<BurnId, Sighting>,
+  errand: Errand,
+  home: Cell? = none,
+}
 
 // An animal travels to a burn only if it saw the smoke, or is following a companion who did.
 pub type Minds { pub readonly all: List<Mind> }
@@ -32,6 +38,7 @@ spec fn has_reason(mind: Mind, all: [Mind]) -> Bool {
 
 pub fn Minds.new(species: [Species]) -> Minds {
   claim every mind in result.all { mind.sightings.is_empty() and mind.errand == :grazing }
+  claim every mind in result.all { mind.home is none }
 
   Minds { all: species.map(kind => Mind { species: kind, sightings: Map(), errand: :grazing }) }
 }
@@ -134,6 +141,23 @@ pub fn Minds.settle(edit self, animal: Size) {
   }
 }
 
+// This is the only way to get a home. Call it when the animal has eaten old lawn from that cell.
+pub fn Minds.make_home(edit self, animal: Size, cell: Cell) {
+  require animal < @all.size
+  claim @all[animal].home == some(cell) and keeps_homes(self, old self, animal)
+  claim keeps_memories(self, old self, none) and keeps_errands(self, old self, none)
+
+  @all[animal].home = cell
+}
+
+pub fn Minds.forget_home(edit self, animal: Size) {
+  require animal < @all.size
+  claim @all[animal].home is none and keeps_homes(self, old self, animal)
+  claim keeps_memories(self, old self, none) and keeps_errands(self, old self, none)
+
+  @all[animal].home = none
+}
+
 // Where an animal's journey will end, or none if it's grazing. That's always a place where it or
 // its leader saw smoke.
 pub fn Minds.destination(self, animal: Size) -> Cell? {
@@ -180,5 +204,12 @@ pub spec fn keeps_memories(after: Minds, before: Minds, except: Size?) -> Bool {
 pub spec fn keeps_errands(after: Minds, before: Minds, except: Size?) -> Bool {
   every animal in 0..before.all.size {
     except == some(animal) or after.all[animal].errand == before.all[animal].errand
+  }
+}
+
+// Every animal but `except` has the home that it had.
+pub spec fn keeps_homes(after: Minds, before: Minds, except: Size?) -> Bool {
+  every animal in 0..before.all.size {
+    except == some(animal) or after.all[animal].home == before.all[animal].home
   }
 }
