@@ -24,6 +24,7 @@ import ./plain/world { World }
 import ./rules/fire { Fire }
 import ./rules/grass { Grass }
 import ./rules/minds { Minds }
+import ./plain/homing
 
 // Nothing on the page can go around the functions that have the claims. Each entry in the books of
 // grass has one author, apart from the grass and the lawns that the plain begins with.
@@ -55,6 +56,12 @@ claim never uses Minds.notice_rain except [Herds.watch_rain]
 // They only forget a burn when they tidy their memory, or when a leader ends a journey.
 claim never uses Minds.forget except [journeys.tidy_memory, Herds.lead]
 claim never uses Minds.settle except [Herds.lead]
+
+// An animal only gets a home by eating, and only leaves for it or forgets it by the rules for that.
+claim never uses Minds.make_home except [Herds.feed]
+claim never uses Minds.go_home except [homing.consider_going]
+claim never uses Minds.reach_home except [homing.check_home]
+claim never uses Minds.forget_home except [homing.check_home]
 
 // Within that step, these are the functions whose claims speak of an animal's lawn.
 claim never uses Grass.graze except [grazing.bite, Herds.new]

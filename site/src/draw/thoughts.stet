@@ -47,7 +47,7 @@ pub fn marks_of(world: World, who: Size, ahead: F32) -> List<Mark> {
 pub fn spotlight_on(world: World, who: Size, ahead: F32) -> List<Mark> {
   (mind, at) = (world.herds.minds.all[who], world.herds.animals[who].place_after(ahead))
   var marks: List<Mark> = [Mark { kind: :halo, from: halo_center(world, who, ahead), to: at }]
-  if mind.errand != :grazing { return marks }
+  if mind.errand.is_traveling() { return marks }
   for _, seen in mind.sightings {
     marks.push(Mark { kind: :trail, from: at, to: terrain.center_of(seen.place) })
   }

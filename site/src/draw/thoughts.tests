@@ -51,9 +51,11 @@ fn ring_from_smoke(plain: World, leader: Size) -> F32 {
 }
 
 test "a leader that runs from flames still has its ring on the burn" {
-  var plain = World(1, [Founders { species: :wildebeest, count: 24, home: vec2(56, 30) }])
+  var plain = World(1, [Founders { species: :wildebeest, count: 24, home: vec2(26, 30) }])
   plain.has_lightning = false
-  expect plain.set_fire(vec2(16, 30)) == :caught
+
+  // It's downwind, which leaves fuel along the way.
+  expect plain.set_fire(vec2(54, 30)) == :caught
   while plain.herds.minds.all.all(mind => mind.errand == :grazing) and plain.tick < 2000 {
     plain.step()
   }

@@ -55,6 +55,8 @@ pub fn Animal.turn_toward(edit self, place: Vec2) {
 
 pub fn Animal.is_eating(self) -> Bool { @head < 0.3 }
 
+pub fn Animal.has_been_eating_shoots(self) -> Bool { @lawn >= 66 }
+
 pub fn Animal.has_been_eating_old_lawn(self) -> Bool { @old_lawn_share > 0.5 }
 
 pub fn Animal.move(edit self) {

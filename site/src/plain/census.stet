@@ -11,7 +11,7 @@ pub data Cover { black: Size = 0, green: Size = 0, gold: Size = 0 }
 // These count units of grass.
 pub data Ledger { standing: Int, eaten: Int, burned: Int, grown: Int }
 
-// These count animals. `remembering` are those that know of a burn and are still grazing.
+// These count animals. `remembering` are those that know of a burn and aren't traveling to one.
 pub data Errands { remembering: Size, leading: Size, following: Size }
 
 pub data Census { cover: Cover, ledger: Ledger, errands: Errands }
@@ -58,7 +58,9 @@ fn ledger_of(world: World) -> Ledger {
 fn errands_of(world: World) -> Errands {
   minds = world.herds.minds.all
   Errands {
-    remembering: minds.count(mind => mind.errand == :grazing and not mind.sightings.is_empty()),
+    remembering: minds.count(
+      mind => not mind.errand.is_traveling() and not mind.sightings.is_empty()
+    ),
     leading: minds.count(mind => mind.errand is :leading(_)),
     following: minds.count(mind => mind.errand is :following(_)),
   }

@@ -174,8 +174,9 @@ fn Herds.think(edit self, who: Size, land: Land, wildfire: Wildfire, tick: Size,
 
   journeys.tidy_memory(edit @minds, who, @animals[who], tick)
   homing.check_home(edit @minds, who, @animals[who], land.grass)
-  if @minds.all[who].errand == :grazing {
+  if not @minds.all[who].errand.is_traveling() {
     journeys.consider_leaving(edit @minds, who, @animals, tick, edit rng)
+    homing.consider_going(edit @minds, who, @animals, tick, edit rng)
   }
 
   if wildfire.way_out(@animals[who].at, fear_distance) is some(away) {
@@ -185,8 +186,9 @@ fn Herds.think(edit self, who: Size, land: Land, wildfire: Wildfire, tick: Size,
 
   match @minds.all[who].errand {
     :grazing => @graze(who, land, edit rng)
-    :leading(burn) => @lead(who, burn, land)
+    :leading(burn) => @lead(who, burn, land, tick)
     :following(leader) => @follow(who, leader)
+    :going_home => @walk_home(who)
   }
 }
 
@@ -198,7 +200,7 @@ pub fn Herds.end_of_journey(self, leader: Size, land: Land) -> Vec2 {
 }
 
 // At the burn, a leader waits for its followers to catch up, and then they all start to graze.
-fn Herds.lead(edit self, who: Size, burn: BurnId, land: Land) {
+fn Herds.lead(edit self, who: Size, burn: BurnId, land: Land, tick: Size) {
   claim @animals.size == old @animals.size
   claim every other in 0..@animals.size { only_lets_go(@minds.all[other], (old @minds).all[other]) }
 
@@ -208,18 +210,29 @@ fn Herds.lead(edit self, who: Size, burn: BurnId, land: Land) {
   followers = @followers_of(who)
   room = 4 + sqrt(F32(followers.size))
   if followers.any(other => @animals[other].distance_to(@animals[who].at) > room) { return }
-  @minds.settle(who)
+  @minds.settle(who, tick)
   for other in followers + [who] { @minds.forget(other, burn) }
 }
 
 // A follower doesn't know the way, and only watches its leader. Each hangs back by its own amount,
 // which strings the herd out into a column.
 fn Herds.follow(edit self, who: Size, leader: Size) {
-  (ahead, elbow_room) = (@animals[leader].at, @company_of(who).way_out_of_crowd(@animals[who].at))
+  ahead = @animals[leader].at
+  pace = clamp(@animals[who].distance_to(ahead) / (2.5 + @animals[who].seed * 11), 0.6, 1.4)
+  @walk_toward(who, ahead, trek * pace)
+}
+
+fn Herds.walk_home(edit self, who: Size) {
+  home = @minds.all[who].home else panic("an animal has no home to go to")
+  @walk_toward(who, terrain.center_of(home), trek)
+}
+
+// It takes a few steps that way, and steps aside from any others that are too close.
+fn Herds.walk_toward(edit self, who: Size, place: Vec2, speed: F32) {
+  elbow_room = @company_of(who).way_out_of_crowd(@animals[who].at)
   edit animal = @animals[who]
-  pace = clamp(animal.distance_to(ahead) / (2.5 + animal.seed * 11), 0.6, 1.4)
-  heading = (ahead - animal.at).normalize_or_zero() + elbow_room * 0.5
-  animal.head_for(animal.at + heading * 2, trek * pace)
+  heading = (place - animal.at).normalize_or_zero() + elbow_room * 0.5
+  animal.head_for(animal.at + heading * 2, speed)
 }
 
 // The nearest animal to a place, unless they're all more than a few steps from it.

@@ -60,7 +60,7 @@ test "an animal runs from flames" {
 fn Pasture.set_fire(edit self, at: Vec2) { expect @wildfire.kindle(@land, at, @tick) == :caught }
 
 fn Pasture.is_anyone_traveling(self) -> Bool {
-  @herds.minds.all.any(mind => mind.errand != :grazing)
+  @herds.minds.all.any(mind => mind.errand.is_traveling())
 }
 
 fn Pasture.count_on_ash(self) -> Int {
@@ -220,4 +220,101 @@ test "an animal's home is the last cell that it ate from while that was old lawn
   }
 
   expect homes.size > 3 and other_bites > 3
+}
+
+fn Pasture.count_near(self, place: Vec2) -> Int {
+  @herds.animals.count(animal => animal.distance_to(place) <= 14)
+}
+
+test "wildebeest stay at a burn for at least 30 seconds, and are home within three minutes" {
+  set_time_limit(2m)
+  var pasture = Pasture([Founders { species: :wildebeest, count: 24, home }], each(1, 2, 3))
+  pasture.set_fire(home + each(vec2(25, 0), vec2(-25, 0), vec2(0, 25), vec2(0, -25)))
+  var last_traveled = Map<Size, Size>(), arrival: Size? = none, went_home = Set<Size>()
+  while pasture.tick < (arrival else 2000) + 180 * clock.ticks_per_second {
+    pasture.step()
+    for who, mind in pasture.herds.minds.all {
+      if mind.errand.is_traveling() { last_traveled[who] = pasture.tick }
+      if mind.errand == :going_home and last_traveled.get(who) is some(tick) {
+        expect pasture.tick - tick > 30 * clock.ticks_per_second
+        went_home.add(who)
+      }
+    }
+
+    if arrival is none and not last_traveled.is_empty() and not pasture.is_anyone_traveling() {
+      arrival = pasture.tick
+    }
+  }
+
+  are_back = last_traveled.count((who, _) => pasture.herds.animals[who].distance_to(home) <= 14)
+  expect went_home.size > 0 and are_back * 2 > last_traveled.size and pasture.count_near(home) > 12
+}
+
+// One impala that has grazed its lawn, and has then been put down 30 cells away on tall grass.
+fn stray() -> Pasture {
+  var pasture = Pasture([Founders { species: :impala, count: 1, home }])
+  pasture.run(3)
+  pasture.herds.animals[0] = Animal(home + vec2(30, 0), 0.5)
+  pasture
+}
+
+fn Pasture.errand(self) -> minds.Errand { @herds.minds.all[0].errand }
+
+// Returns whether the first animal came to have that errand within a minute.
+fn Pasture.run_until(edit self, errand: minds.Errand) -> Bool {
+  for _ in 0..60 * clock.ticks_per_second {
+    if @errand() == errand { return true }
+    @step()
+  }
+
+  false
+}
+
+test "an animal that has never eaten old lawn never goes home" {
+  var pasture = Pasture([Founders { species: :impala, count: 1, home }])
+  pasture.herds.animals[0] = Animal(home + vec2(30, 0), 0.5)
+  expect not pasture.run_until(:going_home)
+}
+
+test "an animal walks back to a home that has lapsed or burned, and only forgets it there" {
+  var pasture = stray()
+  place = terrain.center_of(pasture.herds.minds.all[0].home else panic("it ate no old lawn"))
+  pasture.land = Land()
+  if each(false, true) {
+    for edit soil in pasture.land.soil[..] { soil.ash = 0.1 }
+    pasture.land.grass.burn(terrain.cell_under(place), 100)
+  }
+
+  expect pasture.run_until(:going_home) and pasture.run_until(:grazing)
+  expect 4.5 < pasture.herds.animals[0].distance_to(place) <= 6
+  expect pasture.herds.minds.all[0].home is none and pasture.herds.minds.all[0].arrived_at is none
+
+  eaten = pasture.land.grass.eaten
+  expect not pasture.run_until(:going_home) and pasture.land.grass.eaten > eaten
+}
+
+test "on its way home an animal runs from flames, and then goes on" {
+  var pasture = stray()
+  expect pasture.run_until(:going_home)
+  pasture.set_fire(pasture.herds.animals[0].at - vec2(3, 0))
+  pasture.run(1)
+  expect pasture.errand() == :going_home and pasture.herds.animals[0].velocity.x > 2
+  pasture.wildfire = Wildfire()
+  expect pasture.run_until(:grazing) and pasture.herds.animals[0].distance_to(home) < 6
+}
+
+test "on its way home an animal notices smoke, and may lead the way to the burn" {
+  var pasture = stray()
+  expect pasture.run_until(:going_home)
+  for x in 55..80 { pasture.set_fire(vec2(F32(x), 40)) }
+
+  // It's held where it is, so that it's still on its way when the shoots are due.
+  body = copy pasture.herds.animals[0]
+  for tick in 2000..4000 {
+    if pasture.errand() != :going_home { break }
+    pasture.herds.animals[0] = Animal { ..body, head: 1 }
+    pasture.herds.step(edit pasture.land, pasture.wildfire, tick, edit pasture.rng)
+  }
+
+  expect pasture.errand() is :leading(_)
 }

@@ -166,7 +166,8 @@ pub spec fn leads_by_choice(after: Mind, before: Mind, animal: Animal, tick: Siz
   }
 }
 
-// A grazing animal goes with a companion that's leaving, or else works up the nerve to go first.
+// An animal that's grazing or going home goes with a companion that's leaving for a burn, or else
+// works up the nerve to go first.
 pub fn consider_leaving(
   edit minds: Minds,
   who: Size,
@@ -274,7 +275,7 @@ fn is_deserted(minds: Minds, who: Size, animals: [Animal]) -> Bool {
   require who < minds.all.size and animals.size == minds.all.size
   spec company = range_list(0, animals.size).count(other => {
     minds.all[other].species == minds.all[who].species
-      and minds.all[other].errand == :grazing
+      and minds.all[other].errand is :grazing | :going_home
       and (animals[other].at - animals[who].at).length() < 14
   })
 
@@ -283,7 +284,7 @@ fn is_deserted(minds: Minds, who: Size, animals: [Animal]) -> Bool {
   var staying = 0
   for other, mind in minds.all {
     is_near = animals[who].distance_to(animals[other].at) < F32(companion_sight)
-    if is_near and mind.errand == :grazing and mind.species == minds.all[who].species {
+    if is_near and not mind.errand.is_traveling() and mind.species == minds.all[who].species {
       staying += 1
     }
   }

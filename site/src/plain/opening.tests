@@ -13,9 +13,9 @@ test "the viewer arrives to a fire, a burn and some lawns" {
 // Only change these figures on purpose, since people may have kept a seed that they liked.
 test "left alone, a seed gives the plain that it always has" {
   (seed, figures) = each(
-    (1, [876_881, 210_877, 155_763, 729_922]),
-    (7, [875_373, 214_535, 139_548, 738_244]),
-    (42, [874_447, 215_314, 145_081, 743_770]),
+    (1, [876_789, 209_832, 141_329, 667_964]),
+    (7, [877_944, 212_587, 154_224, 716_866]),
+    (42, [875_126, 214_905, 145_759, 672_283]),
   )
   var plain = world(seed)
   for _ in 0..120 * ticks_per_second { plain.step() }
@@ -83,7 +83,7 @@ test "for five minutes of fires and showers, legs obey errands and ash follows f
     warden.check_step(edit plain)
   }
 
-  expect warden.arrivals > 10
+  expect warden.arrivals > 10 and warden.homecomings > 10
 }
 
 test "the plain recovers after all of it is set alight" {

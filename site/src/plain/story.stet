@@ -1,4 +1,5 @@
 // What one animal knows and means to do, in words.
+import ./animal { Animal }
 import ./clock { ticks_per_second }
 import ./journeys
 import ./world { World }
@@ -8,11 +9,10 @@ import ../rules/minds { Sighting, Species }
 pub data Story { name: Text, plan: Text, food: Text }
 
 pub fn Story.of(world: World, who: Size) -> Story {
-  animal = world.herds.animals[who]
   Story {
     name: name_of(world.herds.minds.all[who].species),
     plan: plan_of(world, who),
-    food: food_of(animal.has_been_eating_old_lawn(), animal.lawn.to_int_clamped(0, 100)),
+    food: food_of(world.herds.animals[who]),
   }
 }
 
@@ -22,11 +22,11 @@ table name_of(species: Species) -> Str {
   :impala     => "Impala"
 }
 
-table food_of(is_old_lawn: Bool, sweetness: Int) -> Str {
-  true  | _        => "It has been eating old lawn."
-  false | 66..=100 => "It has been eating fresh shoots."
-  false | 45..=65  => "It has been eating sweet lawn."
-  false | _        => "It has been making do with dry grass."
+fn food_of(animal: Animal) -> Str {
+  if animal.has_been_eating_old_lawn() { return "It has been eating old lawn." }
+  if animal.has_been_eating_shoots() { return "It has been eating fresh shoots." }
+  if animal.lawn >= 45 { return "It has been eating sweet lawn." }
+  "It has been making do with dry grass."
 }
 
 fn plan_of(world: World, who: Size) -> Text {
@@ -45,6 +45,7 @@ fn plan_of(world: World, who: Size) -> Text {
         "It has no memory of this smoke, but is following a companion who saw it."
       }
     }
+    :going_home => "It's going back to the lawn that it remembers."
     :grazing => {
       foremost = journeys.foremost_sighting(mind, world.herds.animals[who], world.tick)
       opinion_of(foremost else return "It knows of no burn.", world, who)

@@ -8,6 +8,8 @@ test "each animal's story fits its errand, and every kind of story gets told" {
       plan = Story.of(plain, who).plan
       expect plan.contains("walking to the burn") == (mind.errand is :leading(_))
       expect plan.contains("following a companion") == (mind.errand is :following(_))
+      expect (plan == "It's going back to the lawn that it remembers.")
+        == (mind.errand == :going_home)
       expect not (mind.sightings.is_empty() and plan.starts_with("It saw"))
       if not told.contains(plan) { told.add(plan) }
     }
@@ -19,6 +21,7 @@ test "each animal's story fits its errand, and every kind of story gets told" {
     "smoke too",
     "isn't worth",
     "tempted",
+    "going back",
     "2 s ago. It won't lead the way for another 30 s.",
   ] {
     expect told.contains(words)
@@ -40,7 +43,7 @@ test "no animal leads the way before the wait on its card is over" {
     before = plain.herds.minds.all.map(mind => mind.errand)
     plain.step()
     for who, mind in plain.herds.minds.all {
-      if mind.errand is :leading(_) and before[who] == :grazing {
+      if mind.errand is :leading(_) and not before[who].is_traveling() {
         expect plain.tick >= waits_until[who]
         departures += 1
       }

@@ -7,10 +7,13 @@ import ./world { World }
 import ../rules/fire { BurnId }
 import ../rules/grid { cell_count }
 
-// It keeps its own list of who has been within sight of which fire, and counts finished journeys.
+// It keeps its own list of who has been within sight of which fire, and of the tick at which
+// each was last traveling. It counts finished journeys and walks home.
 pub type Warden {
   witnesses: Set<(Size, BurnId)> = Set(),
   pub readonly arrivals: Size = 0,
+  pub readonly homecomings: Size = 0,
+  last_traveled: Map<Size, Size> = Map(),
   checks_ground: Bool,
 }
 
@@ -34,13 +37,15 @@ pub fn Warden.check_step(edit self, edit plain: World) {
     check_legs(before, plain, who)
     check_memory(plain, who)
     check_forgetting(before, plain, who)
+    check_home(before, plain, who)
+    @check_walk_home(before, plain, who)
     if before.herds.minds.all[who].errand is :leading(burn) and mind.errand != :leading(burn) {
       check_arrival(before, plain, who, burn)
       @arrivals += 1
     }
 
     guide = if mind.errand is :following(leader) { leader } else { who }
-    if mind.errand == :grazing { continue }
+    if mind.errand is :grazing | :going_home { continue }
     expect minds[guide].errand is :leading(burn) and @witnesses.has((guide, burn))
   }
 
@@ -65,15 +70,50 @@ fn check_legs(before: World, after: World, who: Size) {
     // edge of the plain is a few steps farther than it can go.
     smoke = terrain.center_of(after.herds.minds.all[who].sightings[burn].place)
     expect (now.goal - smoke).length() < if was.distance_to(smoke) < 14 { 13 } else { 3 }
-  } else if errand is :following(leader)
-      and has_room(before, was.at, who)
-      and has_room(after, was.at, who) {
-    ahead = before.herds.animals[leader]
-    expect ahead.distance_to(now.goal) < ahead.distance_to(was.at) - 1.5
+  } else if has_room(before, was.at, who) and has_room(after, was.at, who) {
+    aim = if errand is :following(leader) {
+      before.herds.animals[leader].at
+    } else {
+      terrain.center_of(before.herds.minds.all[who].home else panic("it has no home to go to"))
+    }
+
+    expect (aim - now.goal).length() < was.distance_to(aim) - 1.5
   }
 }
 
-// In a crowd, a follower steps aside from the others and from where they're going.
+// A new home is old lawn that's in reach and has just been bitten. One is only forgotten when it
+// has lapsed, and is within six cells.
+fn check_home(before: World, after: World, who: Size) {
+  (known, home) = (before.herds.minds.all[who].home, after.herds.minds.all[who].home)
+  if home == known { return }
+  if home is some(cell) {
+    expect after.land.grass.is_old_lawn(cell) and after.land.grass.ticks_left(cell) == 180 * 20
+    expect after.herds.animals[who].distance_to(terrain.center_of(cell)) < 2.7
+  } else if known is some(cell) {
+    expect not after.land.grass.is_old_lawn(cell)
+    expect before.herds.animals[who].distance_to(terrain.center_of(cell)) <= 6
+  }
+}
+
+// A walk home only begins far from it, off the shoots and well after any journey. It only ends
+// there, unless the animal leaves for a burn.
+fn Warden.check_walk_home(edit self, before: World, after: World, who: Size) {
+  (was, now) = (before.herds.minds.all[who], after.herds.minds.all[who])
+  if was.errand is :leading(_) | :following(_) { @last_traveled[who] = after.tick }
+  if (was.errand == :going_home) == (now.errand == :going_home) { return }
+
+  body = before.herds.animals[who]
+  distance = body.distance_to(terrain.center_of(was.home else panic("it had no home")))
+  if now.errand == :going_home {
+    expect was.errand == :grazing and distance > 14 and body.lawn < 66
+    if @last_traveled.get(who) is some(tick) { expect after.tick - tick >= 30 * ticks_per_second }
+  } else if now.errand == :grazing and now.arrived_at != after.tick {
+    expect distance <= 6
+    @homecomings += 1
+  }
+}
+
+// In a crowd, an animal that's on its way steps aside from the others and from where they're going.
 fn has_room(plain: World, at: Vec2, who: Size) -> Bool {
   for other, animal in plain.herds.animals {
     if other != who and min(animal.distance_to(at), (animal.goal - at).length()) < 2.5 {

@@ -67,7 +67,7 @@ fn first_departure(is_watered: Bool) -> Int? {
   for second in 0..60 {
     if is_watered and second == 12 { world.bring_rain(meadow + vec2(4, 0)) }
     run(edit world, 1)
-    if world.herds.minds.all.any(mind => mind.errand != :grazing) { return second }
+    if world.herds.minds.all.any(mind => mind.errand.is_traveling()) { return second }
   }
 
   none

@@ -12,23 +12,30 @@ pub type Species = wildebeest | gazelle | impala
 // `place` is where the smoke rose, and `tick` is when the animal first saw it.
 pub data Sighting { place: Cell, tick: Size, was_rained_on: Bool = false }
 
-pub type Errand = grazing | leading(burn: BurnId) | following(leader: Size)
+pub type Errand = grazing | leading(burn: BurnId) | following(leader: Size) | going_home
 
-// `home` is the last cell of old lawn that it ate from.
+// Whether it's a journey to a burn, which going home never is.
+pub fn Errand.is_traveling(self) -> Bool { self is :leading(_) | :following(_) }
+
+// `home` is the last cell of old lawn that it ate from, and `arrived_at` is the tick at which its
+// last journey to a burn ended.
 pub data Mind {
   species: Species,
   sightings: Map<BurnId, Sighting>,
   errand: Errand,
   home: Cell? = none,
+  arrived_at: Size? = none,
 }
 
-// An animal travels to a burn only if it saw the smoke, or is following a companion who did.
+// An animal travels to a burn only if it saw the smoke, or is following a companion who did. It
+// only goes home if it has one.
 pub type Minds { pub readonly all: List<Mind> }
   claim every animal in 0..@all.size { has_reason(@all[animal], @all) }
 
 spec fn has_reason(mind: Mind, all: [Mind]) -> Bool {
   match mind.errand {
     :grazing => true
+    :going_home => mind.home is not none
     :leading(burn) => mind.sightings.has(burn)
     :following(leader) => leader < all.size
       and all[leader].species == mind.species
@@ -106,11 +113,12 @@ pub fn Minds.lead(edit self, animal: Size, burn: BurnId) -> Bool {
   true
 }
 
-// A grazing animal in `from` goes after a leader in `to`, if that's one of its own kind and near.
+// An animal in `from` that isn't traveling goes after a leader in `to`, if that's one of its own
+// kind and near.
 pub fn Minds.follow(edit self, animal: Size, from: Cell, leader: Size, to: Cell) -> Bool {
   require animal < @all.size and leader < @all.size
   claim result
-    == old (@all[animal].errand == :grazing
+    == old (not @all[animal].errand.is_traveling()
       and @all[leader].errand is :leading(_)
       and @all[leader].species == @all[animal].species
       and are_within(from, to, companion_sight))
@@ -118,7 +126,7 @@ pub fn Minds.follow(edit self, animal: Size, from: Cell, leader: Size, to: Cell)
   claim keeps_memories(self, old self, none)
   claim keeps_errands(self, old self, animal)
 
-  if @all[animal].errand != :grazing or @all[leader].errand is not :leading(_) { return false }
+  if @all[animal].errand.is_traveling() or @all[leader].errand is not :leading(_) { return false }
   if @all[leader].species != @all[animal].species { return false }
   if not are_within(from, to, companion_sight) { return false }
   @all[animal].errand = :following(leader)
@@ -126,18 +134,23 @@ pub fn Minds.follow(edit self, animal: Size, from: Cell, leader: Size, to: Cell)
 }
 
 // The animal goes back to grazing. So do its followers, who have no way to go on without it.
-pub fn Minds.settle(edit self, animal: Size) {
+pub fn Minds.settle(edit self, animal: Size, tick: Size) {
   require animal < @all.size
   claim every other in 0..@all.size {
-    before = (old @all)[other].errand
-    @all[other].errand
-      == if other == animal or before == :following(animal) { :grazing } else { before }
+    before = (old @all)[other]
+    if other == animal or before.errand == :following(animal) {
+      @all[other].errand == :grazing and @all[other].arrived_at == some(tick)
+    } else {
+      @all[other].errand == before.errand and @all[other].arrived_at == before.arrived_at
+    }
   }
 
   claim keeps_memories(self, old self, none)
 
   for other, edit mind in @all {
-    if other == animal or mind.errand == :following(animal) { mind.errand = :grazing }
+    if other == animal or mind.errand == :following(animal) {
+      (mind.errand, mind.arrived_at) = (:grazing, tick)
+    }
   }
 }
 
@@ -151,19 +164,41 @@ pub fn Minds.make_home(edit self, animal: Size, cell: Cell) {
 }
 
 pub fn Minds.forget_home(edit self, animal: Size) {
-  require animal < @all.size
+  require animal < @all.size and @all[animal].errand != :going_home
   claim @all[animal].home is none and keeps_homes(self, old self, animal)
   claim keeps_memories(self, old self, none) and keeps_errands(self, old self, none)
 
   @all[animal].home = none
 }
 
-// Where an animal's journey will end, or none if it's grazing. That's always a place where it or
-// its leader saw smoke.
+// Returns whether the animal set off, which it only does if it's grazing and has a home.
+pub fn Minds.go_home(edit self, animal: Size) -> Bool {
+  require animal < @all.size
+  claim result == old (@all[animal].errand == :grazing and @all[animal].home is not none)
+  claim if result { @all[animal].errand == :going_home } else { identical(self, old self) }
+  claim keeps_memories(self, old self, none) and keeps_errands(self, old self, animal)
+
+  if @all[animal].errand != :grazing or @all[animal].home is none { return false }
+  @all[animal].errand = :going_home
+  true
+}
+
+// An animal that was going home grazes again.
+pub fn Minds.reach_home(edit self, animal: Size) {
+  require animal < @all.size
+  spec before = (old @all)[animal].errand
+  claim @all[animal].errand == if before == :going_home { :grazing } else { before }
+  claim keeps_memories(self, old self, none) and keeps_errands(self, old self, animal)
+
+  if @all[animal].errand == :going_home { @all[animal].errand = :grazing }
+}
+
+// Where an animal's journey will end, or none if it isn't traveling. That's always a place where it
+// or its leader saw smoke.
 pub fn Minds.destination(self, animal: Size) -> Cell? {
   require animal < @all.size
   spec guide = @all[if @all[animal].errand is :following(leader) { leader } else { animal }]
-  claim (result is none) == (@all[animal].errand == :grazing)
+  claim (result is none) == (@all[animal].errand is :grazing | :going_home)
   claim if result is some(place) {
     guide.species == @all[animal].species
       and guide.errand is :leading(burn)

@@ -39,7 +39,7 @@ test "a follower shares its leader's destination, and stops when its leader does
   var minds = with_scout_leading()
   expect minds.follow(friend, 12, scout, 10)
   expect minds.destination(friend) == smoke and minds.all[friend].sightings.is_empty()
-  minds.settle(scout)
+  minds.settle(scout, 9)
   expect minds.destination(friend) is none
 }
 
@@ -55,7 +55,22 @@ test "a burn can be forgotten only once the journey there is over" {
   var minds = with_scout_leading()
   minds.forget(scout, burn)
   expect minds.destination(scout) == smoke
-  minds.settle(scout)
+  minds.settle(scout, 9)
   minds.forget(scout, burn)
   expect not minds.lead(scout, burn)
+}
+
+test "only a grazing animal with a home can go there, and nobody can follow it" {
+  var minds = with_scout_leading()
+  for animal in [scout, friend] { minds.make_home(animal, 3) }
+  expect not minds.go_home(scout) and not minds.go_home(cousin) and minds.go_home(friend)
+  expect minds.destination(friend) is none and not minds.follow(cousin, 11, friend, 10)
+}
+
+test "an animal that's going home can still follow a leader, and keeps its home" {
+  var minds = with_scout_leading()
+  minds.make_home(friend, 3)
+  expect minds.go_home(friend) and minds.follow(friend, 12, scout, 10)
+  minds.settle(scout, 9)
+  expect minds.all[friend].home == 3 and minds.all[friend].arrived_at == 9
 }
