@@ -208,7 +208,7 @@ fn Herds.lead(edit self, who: Size, burn: BurnId, land: Land, tick: Size) {
   if @animals[who].distance_to(@animals[who].goal) > 2 { return }
 
   followers = @followers_of(who)
-  room = 4 + sqrt(F32(followers.size))
+  room = min(6 + sqrt(F32(followers.size)) * 1.2, 11.5)
   if followers.any(other => @animals[other].distance_to(@animals[who].at) > room) { return }
   @minds.settle(who, tick)
   for other in followers + [who] { @minds.forget(other, burn) }
@@ -231,8 +231,13 @@ fn Herds.walk_home(edit self, who: Size) {
 fn Herds.walk_toward(edit self, who: Size, place: Vec2, speed: F32) {
   elbow_room = @company_of(who).way_out_of_crowd(@animals[who].at)
   edit animal = @animals[who]
-  heading = (place - animal.at).normalize_or_zero() + elbow_room * 0.5
-  animal.head_for(animal.at + heading * 2, speed)
+  forward = (place - animal.at).normalize_or_zero()
+
+  // It goes around those that are in its way, or a row of grazers could hold it up for good.
+  (left, hindrance) = (vec2(forward.y, -forward.x), max(-elbow_room.dot(forward), 0))
+  detour = left * (if elbow_room.dot(left) < 0 { -hindrance } else { hindrance })
+  heading = forward + elbow_room * 2 + detour
+  animal.head_for(animal.at + heading / max(heading.length(), 1) * 2, speed)
 }
 
 // The nearest animal to a place, unless they're all more than a few steps from it.

@@ -13,9 +13,9 @@ test "the viewer arrives to a fire, a burn and some lawns" {
 // Only change these figures on purpose, since people may have kept a seed that they liked.
 test "left alone, a seed gives the plain that it always has" {
   (seed, figures) = each(
-    (1, [876_789, 209_832, 141_329, 667_964]),
-    (7, [877_944, 212_587, 154_224, 716_866]),
-    (42, [875_126, 214_905, 145_759, 672_283]),
+    (1, [880_856, 210_340, 171_112, 630_086]),
+    (7, [882_397, 213_975, 165_292, 641_210]),
+    (42, [879_343, 216_741, 147_223, 703_621]),
   )
   var plain = world(seed)
   for _ in 0..120 * ticks_per_second { plain.step() }
@@ -34,6 +34,20 @@ test "left alone for twenty minutes, it stays a patchwork and the herds keep mov
   }
 
   expect checks_with_travelers > 20
+}
+
+test "herds travel and arrive with room between them" {
+  set_time_limit(2m)
+  var plain = world(each(1, 3, 7)), heaps = 0
+  for _ in 0..600 {
+    for _ in 0..ticks_per_second { plain.step() }
+    animals = plain.herds.animals
+    if animals.any(one => animals.count(other => one.distance_to(other.at) <= 3) > 12) {
+      heaps += 1
+    }
+  }
+
+  expect heaps <= 15
 }
 
 test "every journey ends within a minute" {
