@@ -45,6 +45,8 @@ pub fn Animal.cell(self) -> Cell { terrain.cell_under(@at) }
 
 pub fn Animal.distance_to(self, place: Vec2) -> F32 { (place - @at).length() }
 
+pub fn Animal.has_arrived(self) -> Bool { @distance_to(@goal) <= 2 }
+
 // Where it will be in a moment. Drawing it there makes it move smoothly between ticks.
 pub fn Animal.place_after(self, seconds: F32) -> Vec2 { @at + @velocity * seconds }
 

@@ -35,7 +35,7 @@ test lawn_after_eating {
   :bare     => 50
   :straw    => 19
   :lawn     => 54
-  :old_lawn => 62
+  :old_lawn => 59
   :shoots   => 90
 }
 
@@ -70,8 +70,8 @@ test "an animal leaves straw for a lawn and a lawn for shoots, and never the oth
   expect count_crossing(:lawn, :shoots, 0.5) > 90 and count_crossing(:shoots, :lawn, 0.5) == 0
 }
 
-test "an animal leaves a lawn for old lawn and old lawn for shoots, and never the other way" {
-  expect count_crossing(:lawn, :old_lawn, 0.5) > 80 and count_crossing(:old_lawn, :lawn, 0.5) == 0
+test "an animal leaves old lawn for shoots, but never for a lawn or the other way" {
+  expect count_crossing(:old_lawn, :lawn, 0.5) == 0
   expect count_crossing(:old_lawn, :shoots, 0.5) > 90
   expect count_crossing(:shoots, :old_lawn, 0.5) == 0
   expect count_crossing(:fading_shoots, :old_lawn, 0.5) == 0

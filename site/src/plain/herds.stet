@@ -23,6 +23,9 @@ const ticks_between_thoughts = 8
 
 const fear_distance: F32 = 4.5
 
+// No follower ends a journey farther than this from its leader.
+const widest_arrival: F32 = 11.5
+
 // An animal has the same number in both lists.
 pub type Herds { pub readonly animals: List<Animal>, pub readonly minds: Minds }
   where animals.size == minds.all.size
@@ -187,7 +190,7 @@ fn Herds.think(edit self, who: Size, land: Land, wildfire: Wildfire, tick: Size,
   match @minds.all[who].errand {
     :grazing => @graze(who, land, edit rng)
     :leading(burn) => @lead(who, burn, land, tick)
-    :following(leader) => @follow(who, leader)
+    :following(leader) => @follow(who, leader, land)
     :going_home => @walk_home(who)
   }
 }
@@ -205,21 +208,30 @@ fn Herds.lead(edit self, who: Size, burn: BurnId, land: Land, tick: Size) {
   claim every other in 0..@animals.size { only_lets_go(@minds.all[other], (old @minds).all[other]) }
 
   @animals[who].head_for(@end_of_journey(who, land), trek)
-  if @animals[who].distance_to(@animals[who].goal) > 2 { return }
+  if not @animals[who].has_arrived() { return }
 
   followers = @followers_of(who)
-  room = min(6 + sqrt(F32(followers.size)) * 1.2, 11.5)
-  if followers.any(other => @animals[other].distance_to(@animals[who].at) > room) { return }
+  if not followers.all(other => @has_caught_up(other, who, land)) { return }
   @minds.settle(who, tick)
   for other in followers + [who] { @minds.forget(other, burn) }
 }
 
+// A follower that's already on the burn needn't come as close as one that's still short of it.
+fn Herds.has_caught_up(self, who: Size, leader: Size, land: Land) -> Bool {
+  distance = @animals[who].distance_to(@animals[leader].at)
+  is_on_burn = land.soil[@animals[who].cell()].ash > 0
+  distance <= widest_arrival
+    and (is_on_burn or distance <= 5 + sqrt(F32(@followers_of(leader).size)))
+}
+
 // A follower doesn't know the way, and only watches its leader. Each hangs back by its own amount,
-// which strings the herd out into a column.
-fn Herds.follow(edit self, who: Size, leader: Size) {
+// which strings the herd out into a column. At the burn it slows down, and doesn't press on those
+// in front while they wait for the rest.
+fn Herds.follow(edit self, who: Size, leader: Size, land: Land) {
   ahead = @animals[leader].at
   pace = clamp(@animals[who].distance_to(ahead) / (2.5 + @animals[who].seed * 11), 0.6, 1.4)
-  @walk_toward(who, ahead, trek * pace)
+  is_there = @animals[leader].has_arrived() and @has_caught_up(who, leader, land)
+  @walk_toward(who, ahead, if is_there { amble } else { trek * pace })
 }
 
 fn Herds.walk_home(edit self, who: Size) {

@@ -156,6 +156,38 @@ test "an animal on a sweet lawn stays for it, where a hungry one would walk" {
   expect journeys.verdict_on(sighting, fed, :wildebeest, ripe) == :go
 }
 
+// Of ten herds, how many animals set off for a line of fire that's 30 cells away.
+fn count_leaving(is_lawn_old: Bool) -> Int {
+  var leaving = 0
+  for seed in 0..10 {
+    var pasture = Pasture([Founders { species: :impala, count: 20, home }], u8(seed))
+    pasture.land = Land()
+    for cell in 0..cell_count {
+      if (terrain.center_of(cell) - home).length() > 20 { continue }
+      _ = pasture.land.graze(cell, pasture.land.grass.heights[cell] - 14)
+      if is_lawn_old { pasture.land.grass.found_old_lawn(cell) }
+    }
+
+    for down in -5..5 { pasture.set_fire(home + vec2(30, F32(down))) }
+    var travelers = Set<Size>()
+    for _ in 0..50 {
+      pasture.run(1)
+      for who, mind in pasture.herds.minds.all {
+        if mind.errand.is_traveling() { travelers.add(who) }
+      }
+    }
+
+    leaving += travelers.size
+  }
+
+  leaving
+}
+
+test "old lawn holds a herd better than an ordinary lawn does" {
+  set_time_limit(2m)
+  expect count_leaving(true) < count_leaving(false) * 3 / 4
+}
+
 test "a herd's sense of its lawn follows what it has been eating" {
   var pasture = one_herd()
   pasture.land = Land()
@@ -168,7 +200,7 @@ test "a herd's sense of its lawn follows what it has been eating" {
 
   for cell in 0..cell_count { pasture.land.grass.found_old_lawn(cell) }
   pasture.run(20)
-  expect pasture.herds.animals.all(animal => 63 < animal.lawn <= 65)
+  expect pasture.herds.animals.all(animal => 61 < animal.lawn <= 62)
 
   for edit soil in pasture.land.soil { soil.ash = 0.8 }
   pasture.run(20)

@@ -13,9 +13,9 @@ test "the viewer arrives to a fire, a burn and some lawns" {
 // Only change these figures on purpose, since people may have kept a seed that they liked.
 test "left alone, a seed gives the plain that it always has" {
   (seed, figures) = each(
-    (1, [880_856, 210_340, 171_112, 630_086]),
-    (7, [882_397, 213_975, 165_292, 641_210]),
-    (42, [879_343, 216_741, 147_223, 703_621]),
+    (1, [874_785, 207_092, 163_006, 786_148]),
+    (7, [878_392, 213_548, 147_992, 699_555]),
+    (42, [872_159, 209_106, 145_831, 726_275]),
   )
   var plain = world(seed)
   for _ in 0..120 * ticks_per_second { plain.step() }
@@ -34,6 +34,60 @@ test "left alone for twenty minutes, it stays a patchwork and the herds keep mov
   }
 
   expect checks_with_travelers > 20
+}
+
+test "left alone for twenty minutes, the lawns last, new ones grow old and the fires go on" {
+  set_time_limit(2m)
+  var plain = world(each(1, 3, 7)), looks_short = List.filled(cell_count, 0), departures = 0
+  opening_grass = copy plain.land.grass
+  for look in 1..=240 {
+    for _ in 0..5 * ticks_per_second {
+      before = plain.herds.minds.all.map(mind => mind.errand)
+      plain.step()
+      for who, mind in plain.herds.minds.all {
+        if mind.errand is :leading(_) and before[who] is not :leading(_) { departures += 1 }
+      }
+    }
+
+    cover = Census.of(plain).cover
+    expect cover.percent(cover.gold) >= 40
+    if look % 6 == 0 { expect cover.black > 0 and cover.green > 0 }
+    for cell in 0..cell_count {
+      is_short = plain.land.soil[cell].ceiling > 0 and plain.land.grass.heights[cell] < 32
+      if look > 60 and is_short { looks_short[cell] += 1 }
+    }
+  }
+
+  expect looks_short.count(looks => looks >= 180 * 9 / 10) >= 1000 and departures >= 80
+  expect old_lawn_of(plain).count(cell => not opening_grass.is_old_lawn(cell)) >= 400
+}
+
+fn old_lawn_of(plain: World) -> List<Int> {
+  List.filled_by(cell_count, cell => cell).filter(cell => plain.land.grass.is_old_lawn(cell))
+}
+
+// How much of the first burn is old lawn, five minutes after two minutes that may have had showers.
+// A viewer takes a few ticks to begin.
+fn old_lawn_on_burn(is_watered: Bool, delay: Size = 0) -> Int {
+  var plain = world(7)
+  plain.has_lightning = false
+  for _ in 0..delay { plain.step() }
+  for second in 0..112 + 300 {
+    if is_watered and second % 8 == 0 and second < 120 { plain.bring_rain(vec2(46, 24)) }
+    for _ in 0..ticks_per_second { plain.step() }
+  }
+
+  old_lawn_of(plain).count(cell => (terrain.center_of(cell) - vec2(46, 24)).length() <= 9)
+}
+
+test "watering a burn draws a herd, and makes an old lawn that stays" {
+  set_time_limit(2m)
+  expect old_lawn_on_burn(true, delay: each(0, 15, 40)) >= 40
+}
+
+test "the same burn makes no old lawn to speak of without the showers" {
+  set_time_limit(2m)
+  expect old_lawn_on_burn(false) <= 20
 }
 
 test "herds travel and arrive with room between them" {

@@ -7,9 +7,11 @@ pub type Sweetness = Int where 0 <= it <= 100
 // How much of a burn's ash is still feeding the grass, as a percentage.
 pub type Ash = Int where 0 <= it <= 100
 
-const lawn_sweetness = 55
-const old_lawn_sweetness = 65
 const straw_sweetness = 10
+const lawn_sweetness = 55
+
+// Much sweeter than this, and too few leave it for a burn to start another.
+const old_lawn_sweetness = 62
 
 // Short grass is tender, and the more so if it's old lawn or is growing out of ash. Tall grass
 // turns to straw.
@@ -97,7 +99,7 @@ test sweetness {
   32, 100, false => 40
   100, 0, false  => 10
   6, 0, true     => 0
-  24, 0, true    => 65
+  24, 0, true    => 62
   24, 100, true  => 100
 }
 
