@@ -113,11 +113,20 @@ main > footer {
   border-radius: 1rem;
   outline: 1px solid rgb(255 255 255 / 0.3);
 }
-.cover-bar .black { background: #000; }
-.cover-bar .green { background: #62a23e; }
-.cover-bar .gold { background: #e3b756; }
-.cover-key, .tally dl div { display: flex; justify-content: space-between; }
-.cover-key { margin: 0.3rem 0 0; }
+.tally .black { background: #000; }
+.tally .green { background: #86b545; }
+.tally .old-lawn { background: #1f7d50; }
+.tally .gold { background: #e3b756; }
+.cover-key { display: grid; grid-template-columns: 1fr 1fr; margin: 0.3rem 0 0; white-space: nowrap; }
+.cover-key i {
+  display: inline-block;
+  width: 7px;
+  height: 7px;
+  margin-right: 0.35rem;
+  border-radius: 50%;
+  outline: 1px solid rgb(255 255 255 / 0.3);
+}
+.tally dl div { display: flex; justify-content: space-between; }
 .tally dl {
   display: block;
   margin: 0.4rem 0 0;
@@ -141,6 +150,11 @@ main > footer {
 }
 .errands .trail { border-top: 3px dotted #fff; }
 .errands .thread { border-top: 1px solid #cdbfa8; }
+.errands .house {
+  height: 11px;
+  background: #58c8f0;
+  clip-path: polygon(50% 0, 100% 50%, 85% 50%, 85% 100%, 15% 100%, 15% 50%, 0 50%);
+}
 
 .help { font-size: 0.9rem; }
 .help p { color: inherit; }

@@ -371,13 +371,18 @@ test "the tally shows the world's own figures, which balance and move on" {
   (grass, cover) = (twin.land.grass, Census.of(twin).cover)
   expect tab.texts(css(".ledger dt")) == ["Grass grown", "Standing", "Eaten", "Burned"]
   expect figures(tab, ".ledger") == [grass.grown, grass.heights.sum(), grass.eaten, grass.burned]
-  expect tab.texts(css(".cover-key span"))[1] == "{cover.percent(cover.green)}% lawn"
+  expect tab.texts(css(".cover-key span")) == [
+    "{cover.percent(cover.black)}% burn",
+    "{cover.percent(cover.green)}% lawn",
+    "{cover.percent(cover.old_lawn)}% old lawn",
+    "{cover.percent(cover.gold)}% fuel",
+  ]
   expect figures(tab, ".errands")[0] == overhead(twin, true).size
 
   play(tab, 8s)
   [grown, standing, eaten, burned] = figures(tab, ".ledger") else panic("a figure is missing")
   expect grown == standing + eaten + burned and eaten > grass.eaten and burned > grass.burned
-  [_, leading, following] = figures(tab, ".errands") else panic("a figure is missing")
+  [_, leading, following, _] = figures(tab, ".errands") else panic("a figure is missing")
   expect 0 < leading < following
 }
 

@@ -19,15 +19,17 @@ view CoverBar(cover: Cover) {
   <span class="cover-bar" aria-hidden="true">
     <i class="black" style.flex-grow={cover.black}></i>
     <i class="green" style.flex-grow={cover.green}></i>
+    <i class="old-lawn" style.flex-grow={cover.old_lawn}></i>
     <i class="gold" style.flex-grow={cover.gold}></i>
   </span>
 }
 
 view CoverKey(cover: Cover) {
   <p class="cover-key">
-    <span>"{cover.percent(cover.black)}% burn"</span>
-    <span>"{cover.percent(cover.green)}% lawn"</span>
-    <span>"{cover.percent(cover.gold)}% fuel"</span>
+    <span><i class="black"></i>"{cover.percent(cover.black)}% burn"</span>
+    <span><i class="green"></i>"{cover.percent(cover.green)}% lawn"</span>
+    <span><i class="old-lawn"></i>"{cover.percent(cover.old_lawn)}% old lawn"</span>
+    <span><i class="gold"></i>"{cover.percent(cover.gold)}% fuel"</span>
   </p>
 }
 
@@ -45,5 +47,6 @@ view ErrandRows(errands: Errands) {
     <div><dt><i class="bubble"></i>"Remembering smoke"</dt><dd>{errands.remembering}</dd></div>
     <div><dt><i class="trail"></i>"Leading the way"</dt><dd>{errands.leading}</dd></div>
     <div><dt><i class="thread"></i>"Following"</dt><dd>{errands.following}</dd></div>
+    <div><dt><i class="house"></i>"Going home"</dt><dd>{errands.going_home}</dd></div>
   </dl>
 }

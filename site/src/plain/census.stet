@@ -5,14 +5,14 @@ import ../rules/grass { stubble }
 import ../rules/grid { cell_count }
 
 // These count cells. Black is a burn whose shoots don't hide it yet, green is too short to burn,
-// and gold is fuel. Water and sand are left out.
-pub data Cover { black: Size = 0, green: Size = 0, gold: Size = 0 }
+// and gold is fuel. Old lawn is counted apart from them all, and water and sand are left out.
+pub data Cover { black: Size = 0, green: Size = 0, old_lawn: Size = 0, gold: Size = 0 }
 
 // These count units of grass.
 pub data Ledger { standing: Int, eaten: Int, burned: Int, grown: Int }
 
 // These count animals. `remembering` are those that know of a burn and aren't traveling to one.
-pub data Errands { remembering: Size, leading: Size, following: Size }
+pub data Errands { remembering: Size, leading: Size, following: Size, going_home: Size }
 
 pub data Census { cover: Cover, ledger: Ledger, errands: Errands }
 
@@ -27,6 +27,8 @@ fn cover_of(world: World) -> Cover {
     if soil.ceiling == 0 { continue }
     if height >= least_fuel {
       cover.gold += 1
+    } else if world.land.grass.is_old_lawn(cell) {
+      cover.old_lawn += 1
     } else if height <= stubble * 2 and soil.ash > 0.4 {
       cover.black += 1
     } else {
@@ -38,7 +40,7 @@ fn cover_of(world: World) -> Cover {
 }
 
 pub fn Cover.percent(self, cells: Size) -> Int {
-  total = max(@black + @green + @gold, 1)
+  total = max(@black + @green + @old_lawn + @gold, 1)
   (cells * 100 + total / 2) / total
 }
 
@@ -63,5 +65,6 @@ fn errands_of(world: World) -> Errands {
     ),
     leading: minds.count(mind => mind.errand is :leading(_)),
     following: minds.count(mind => mind.errand is :following(_)),
+    going_home: minds.count(mind => mind.errand == :going_home),
   }
 }

@@ -7,7 +7,7 @@ import ../rules/grid { cell_count }
 test "the viewer arrives to a fire, a burn and some lawns" {
   plain = world(each(1, 2, 3, 4))
   cover = Census.of(plain).cover
-  expect plain.wildfire.alight.size > 20 and cover.black > 200 and cover.green > 1000
+  expect plain.wildfire.alight.size > 20 and cover.black > 200 and cover.old_lawn > 1000
 }
 
 // Only change these figures on purpose, since people may have kept a seed that they liked.
@@ -29,7 +29,9 @@ test "left alone for twenty minutes, it stays a patchwork and the herds keep mov
   for _ in 0..40 {
     for _ in 0..30 * ticks_per_second { plain.step() }
     Census { cover, errands, .. } = Census.of(plain)
-    expect cover.black > 50 and cover.percent(cover.green) >= 15 and cover.percent(cover.gold) >= 45
+    expect cover.black > 50
+      and cover.percent(cover.green + cover.old_lawn) >= 15
+      and cover.percent(cover.gold) >= 45
     if errands.following > 0 { checks_with_travelers += 1 }
   }
 
