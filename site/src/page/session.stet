@@ -6,13 +6,14 @@ import ../plain/clock { tick_seconds }
 import ../plain/opening
 import ../plain/story { Story }
 import ../plain/stroke { Stroke }
+import ../plain/survey
 
 const ticks_between_censuses = 10
 
 pub table Tool | label: Str | hint: Str {
   fire         | "Fire"     | "Touch the gold grass to set a fire, and watch who sees the smoke."
   rain         | "Rain"     | "Touch to bring a shower. It douses flames, and hurries the shoots on a burn."
-  watch        | "Watch"    | "Touch an animal to read its mind. Drag to look around, and scroll or pinch to go closer."
+  watch        | "Watch"    | "Touch an animal to read its mind, or touch the grass. Drag to look around, and scroll or pinch to go closer."
 }
 
 pub var world = opening.world(choose_seed())
@@ -78,9 +79,14 @@ pub fn tap(at: Vec2) {
       :tried(:too_wet) => toasts.show("That grass is too wet to burn.")
       :no_match => tell_of_next_match()
     }
-    // An animal's body is a little above its feet.
-    :watch => @watched = @world.herds.animal_near(at + vec2(0, 1.2))
+    :watch => watch(at)
   }
+}
+
+// An animal's body is a little above its feet. With none there, it tells of the ground.
+fn watch(at: Vec2) {
+  @watched = @world.herds.animal_near(at + vec2(0, 1.2))
+  if @watched is none and survey.report(@world, at) is some(words) { toasts.show(words) }
 }
 
 pub fn begin_drag() { (@drag_stroke, @is_drag_told) = (Stroke(), false) }

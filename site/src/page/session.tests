@@ -1,5 +1,7 @@
 import test_tabs { BrowserTab, css, wait }
 import ../helpers { goes_on_like, matches_left, open_plain, play }
+import ../plain/terrain
+import ../rules/grass { Grass }
 
 with test_tabs
 
@@ -107,4 +109,54 @@ test "on a phone the count is at the Fire button, a screen reader has it, and th
   tab.press("?")
   expect tab.has_text(css("dialog"), "You have 3 matches, and one comes back every 20 seconds")
   expect tab.has_text(css("dialog"), "a drag only lights 20 cells")
+}
+
+// The first cell of such grass that's away from the animals and the panels.
+fn lonely_cell(is_right: fn(Grass, Int) -> Bool) -> (Int, Int) {
+  twin = opening.world(7)
+  for y in 5..70 {
+    for x in 25..100 {
+      at = place_of((x, y))
+      if is_right(twin.land.grass, terrain.cell_under(at))
+          and twin.herds.animal_near(at + vec2(0, 1.2)) is none {
+        return (x, y)
+      }
+    }
+  }
+
+  panic("there's no such grass")
+}
+
+test "with Watch, a touch or Enter that finds no animal lets go, and tells of the ground" {
+  set_time_limit(8m)
+  (tab, twin) = (open_wide(), opening.world(7))
+  tab.click("Watch")
+  trace_out(tab, [(60, 5)])
+  expect messages(tab) == ["Fuel."]
+  trace_out(tab, [(27, 57)])
+  expect messages(tab) == ["Nothing grows here."]
+  trace_out(tab, [lonely_cell((_, cell) => twin.wildfire.fire.is_alight(cell))])
+  expect messages(tab) == ["Burning."]
+  trace_out(tab, [
+    lonely_cell((grass, cell) => grass.is_old_lawn(cell) and grass.ticks_left(cell) == 142 * 20),
+  ])
+  expect messages(tab) == ["Old lawn. It lasts another 142 s ungrazed."]
+
+  trace_out(tab, [(72, 56)])
+  expect messages(tab).is_empty() and tab.texts(css(".story h2")) == ["Gazelle"]
+  trace_out(tab, [(50, 30)])
+  expect messages(tab) == ["Short grass. 40 more units grazed will make it old lawn."]
+  expect tab.count(css(".story")) == 0
+
+  tab.press_in(css("canvas"), "enter")
+  expect messages(tab) == [survey.report(twin, vec2(64, 40)) else "nothing"]
+
+  // This window has a margin above the plain.
+  tab.resize(1280, 2000)
+  wait(1s)
+  tab.press("0")
+  tab.point_at(css("canvas"), 640.0, 590.0)
+  tab.pointer_down()
+  tab.pointer_up()
+  expect messages(tab).is_empty() and matches_left(tab) == 3
 }
