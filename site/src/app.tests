@@ -168,6 +168,50 @@ test "a thread runs from a follower to its leader, until thoughts are hidden" {
   expect paling.all(gain => (gain else 0) > 15)
 }
 
+// Those that are going home with no smoke in mind.
+fn homebound(twin: World) -> List<Size> {
+  List.filled_by(twin.herds.animals.size, who => Size(who)).filter(who => {
+    twin.herds.minds.all[who].errand == :going_home
+      and twin.herds.minds.all[who].sightings.is_empty()
+  })
+}
+
+fn has_house(tab: BrowserTab, twin: World, who: Size) -> Bool {
+  size = antelope.breed_of(twin.herds.minds.all[who].species).size
+  color = color_at(tab, twin.herds.animals[who].at - vec2(0, size + 0.3))
+  color.b > 210 and color.r < 130
+}
+
+test "an animal that's going home has a mark that Thoughts hides, a card and a place in the tally" {
+  set_time_limit(8m)
+  var tab = open_plain(seed: 7), twin = opening.world(7), frames = 0
+
+  // It's hurried, so a frame is 16 ticks. The tally is counted on every tenth.
+  while homebound(twin).size < 3 or twin.tick % 10 != 0 {
+    for _ in 0..16 { twin.step() }
+    frames += 1
+  }
+
+  tab.click("Hurry")
+  play(tab, 200ms * frames)
+  draw(tab)
+  going = homebound(twin)
+  expect going.all(who => has_house(tab, twin, who))
+  expect tab.texts(css(".errands dt"))[3] == "Going home"
+  expect figures(tab, ".errands")[3]
+    == twin.herds.minds.all.count(mind => mind.errand == :going_home)
+
+  tab.click("Thoughts")
+  draw(tab)
+  expect not going.any(who => has_house(tab, twin, who))
+
+  tab.click("Watch")
+  clear_of_tally =
+    going.map(who => twin.herds.animals[who].at).max_by(at => at.x) else panic("nobody")
+  tap(tab, clear_of_tally - vec2(0, 1.2))
+  expect tab.texts(css(".story p"))[0] == "It's going back to the lawn that it remembers."
+}
+
 test "lightning is seen to strike where the next fire starts" {
   set_time_limit(8m)
   var twin = opening.world(1), ticks = 0

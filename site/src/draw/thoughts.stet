@@ -1,5 +1,6 @@
 // What the animals have in mind. A thread ties each follower to the one that it's trusting. A
 // bubble hangs over any other that remembers smoke, and a trail of dots runs ahead of each leader.
+// One that's going home has a little house over it.
 import graphics { Fragment }
 import math { tau }
 import shading { Quad, Rgba, Vec2, abs, fract, modulo, saturate, srgb, step, vec2, white }
@@ -14,10 +15,11 @@ import ../rules/minds { Sighting }
 
 const ember = srgb(0xff6a1f)
 const leaf = srgb(0x3fd45a)
+const sky_blue = srgb(0x58c8f0)
 const ink = srgb(0x20160e)
 pub const halo_radius: F32 = 2.3
 
-type Kind = bubble | trail | thread | halo
+type Kind = bubble | trail | thread | house | halo
 
 // A bubble is at `from`, and goes from orange to green as `ripeness` goes from 0 to 1.
 pub data Mark { kind: Kind, from: Vec2, to: Vec2, ripeness: F32 = 0 }
@@ -34,10 +36,15 @@ pub fn marks_of(world: World, who: Size, ahead: F32) -> List<Mark> {
     marks.push(Mark { kind: :trail, from: at, to: world.herds.end_of_journey(who, world.land) })
   }
 
+  var overhead = at - vec2(0, antelope.breed_of(mind.species).size + 0.3)
   if journeys.foremost_sighting(mind, world.herds.animals[who], world.tick) is some(seen) {
     ripeness = ripeness_of(seen, world.tick)
-    overhead = at - vec2(0, antelope.breed_of(mind.species).size + 0.3)
     marks.push(Mark { kind: :bubble, from: overhead, to: overhead, ripeness })
+    overhead.y -= 1.3
+  }
+
+  if mind.errand == :going_home {
+    marks.push(Mark { kind: :house, from: overhead, to: overhead })
   }
 
   marks
@@ -66,6 +73,7 @@ fn ripeness_of(sighting: Sighting, tick: Size) -> F32 {
 pub fn Mark.quad(self, sky: Sky) -> Quad {
   match @kind {
     :bubble => Quad.square(@from, unit(sky) * 1.4)
+    :house => Quad.square(@from, unit(sky) * 1.9)
     :halo => Quad.square(@from, halo_radius + unit(sky))
     :trail => Quad.stroke(@from, @to, unit(sky) * 2.4)
     :thread => Quad.stroke(@from, @to, sky.pixel * 2)
@@ -79,6 +87,7 @@ pub fn Mark.color_at(self, pixel: Fragment, sky: Sky) -> Rgba {
   at = pixel.position_2d()
   match @kind {
     :bubble => @bubble_color(at - @from, sky)
+    :house => house_color(at - @from, sky)
     :halo =>
       white.with_alpha(sky.coverage(abs((at - @from).length() - halo_radius) - sky.pixel) * 0.9)
     :trail => @trail_color(at, sky)
@@ -93,6 +102,17 @@ fn Mark.bubble_color(self, offset: Vec2, sky: Sky) -> Rgba {
   face = ember.mix(leaf, step(turn, @ripeness))
   rim = white.mix(ink, 1 - sky.coverage(outside))
   rim.mix(face, sky.coverage(outside + unit(sky) * 0.27))
+    .with_alpha(sky.coverage(outside - sky.pixel * 0.6))
+}
+
+// A square with a roof on it.
+fn house_color(offset: Vec2, sky: Sky) -> Rgba {
+  (x, y) = (abs(offset.x) / unit(sky), offset.y / unit(sky))
+  walls = max(x - 0.8, abs(y - 0.3) - 0.7)
+  roof = max((x - y - 1.25) * 0.7, y - 0.05)
+  outside = min(walls, roof) * unit(sky)
+  rim = white.mix(ink, 1 - sky.coverage(outside))
+  rim.mix(sky_blue, sky.coverage(outside + unit(sky) * 0.2))
     .with_alpha(sky.coverage(outside - sky.pixel * 0.6))
 }
 

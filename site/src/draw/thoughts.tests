@@ -91,3 +91,25 @@ test "however many fires are in the way, each leader's ring is on its burn" {
 
   expect frights > 0
 }
+
+test "just those that are going home have a house, which is clear of any bubble" {
+  var plain = opening.world(7), with_bubble = 0, without = 0
+  for _ in 0..120 {
+    for _ in 0..clock.ticks_per_second { plain.step() }
+    for who, mind in plain.herds.minds.all {
+      marks = marks_of(plain, who, 0)
+      expect marks.any(mark => mark.kind == :house) == (mind.errand == :going_home)
+      if mind.errand != :going_home { continue }
+      if mind.sightings.is_empty() {
+        expect marks.size == 1
+        without += 1
+      } else {
+        [bubble, house] = marks else panic("there should be two marks")
+        expect bubble.kind == :bubble and house.from.y < bubble.from.y - 1.2
+        with_bubble += 1
+      }
+    }
+  }
+
+  expect with_bubble > 0 and without > 0
+}
