@@ -302,6 +302,55 @@ test "in the dead of night, fuel is dim gold and a lawn is dim green" {
   expect brightness(lawns) < brightness(noon_lawns) * 6 / 10
 }
 
+// The middle one of the colors around each place, by their blue, so that a daisy doesn't count.
+fn typical_colors(tab: BrowserTab, places: [Vec2]) -> List<TestColor> {
+  places.map(
+    at => List
+      .filled_by(3, k => color_at(tab, at + vec2(F32(k - 1), 0)))
+      .sorted_by(color => color.b)[1]
+  )
+}
+
+// Whether all the ground near a place is old lawn that hasn't begun to fade, or else none of it is.
+fn is_all_aged(twin: World, at: Vec2, is_old: Bool) -> Bool {
+  List
+    .filled_by(25, n => terrain.cell_under(at + vec2(F32(n % 5 - 2), F32(n / 5 - 2))))
+    .all(cell => {
+      twin.land.grass.is_old_lawn(cell) == is_old
+        and (not is_old or twin.land.grass.ticks_left(cell) > 60 * 20)
+    })
+}
+
+test "in the dead of night and at noon, the picture tells old lawn from other lawn and from fuel" {
+  set_time_limit(8m)
+  var tab = open_plain(seed: 7), twin = opening.world(7)
+  tab.click("Hurry")
+  tab.click("Thoughts")
+  for time in [F32(162), F32(252)] {
+    (fuel, _) = grass_colors(tab, edit twin, time)
+    lawns = open_places(twin, height => 6 <= height <= 24)
+    aged = lawns.filter(at => is_all_aged(twin, at, true))
+    young = lawns.filter(at => is_all_aged(twin, at, false))
+    expect fuel.size > 20 and aged.size > 2 and young.size >= 2
+    expect fuel.all(color => color.r > color.g)
+    expect typical_colors(tab, young).all(color => color.g > color.r > color.b)
+    expect typical_colors(tab, aged).all(color => color.g > color.b > color.r)
+
+    // Only old lawn has daisies.
+    expect has_daisy(tab, aged) and not has_daisy(tab, young)
+  }
+}
+
+// A daisy is far paler than the grass around it.
+fn has_daisy(tab: BrowserTab, places: [Vec2]) -> Bool {
+  places[..min(places.size, 4)].any(at => {
+    reds = List
+      .filled_by(144, k => Int(color_at(tab, at + vec2(F32(k % 12 - 6), F32(k / 12 - 6)) / 6).r))
+      .sorted()
+    reds[143] > reds[72] * 2
+  })
+}
+
 test "dragging the torch lights a line" {
   set_time_limit(8m)
   tab = open_plain()

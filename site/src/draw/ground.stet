@@ -1,7 +1,7 @@
 // The ground, with its patchwork of black, green and gold, and the water that runs through it.
 import gpu
 import graphics { Grid }
-import shading { Rgb, Vec2, noise, smoothstep, srgb, vec2 }
+import shading { Rgb, Vec2, floor, fract, noise, smoothstep, srgb, vec2 }
 import ./patchwork { Patch }
 import ./sky { Sky }
 import ../plain/terrain
@@ -15,6 +15,8 @@ const pale_ash = srgb(0x4b4644)
 const coals = srgb(0xff5a14)
 const lawn = srgb(0x5a8f3a)
 const sward = srgb(0x9aae45)
+const moss = srgb(0x278550)
+const clover = srgb(0x58bb76)
 const shoots = srgb(0x86c848)
 const straw = srgb(0xe3b756)
 const rust = srgb(0xc98a38)
@@ -55,7 +57,17 @@ pub fn grass_color(patch: Patch, at: Vec2) -> Rgb {
   green = lawn.mix(sward, smoothstep(8, 44, patch.height + mottle * 26 - 10)).mix(shoots, patch.ash)
   gold = straw.mix(rust, smoothstep(60, 110, patch.height) * noise(at * vec2(0.1, 0.17) + 9) * 1.3)
   dryness = patch.gold / max(patch.green + patch.gold, 0.001)
-  green.mix(gold, dryness).mix(charcoal, smoothstep(0.2, 0.8, patch.flame))
+  turf = if patch.old_lawn > 0 { green.mix(old_lawn_color(at), patch.old_lawn) } else { green }
+  turf.mix(gold, dryness).mix(charcoal, smoothstep(0.2, 0.8, patch.flame))
+}
+
+// Old lawn is a deeper, cooler green, and has grown into cushions of clover that are lit from
+// above.
+fn old_lawn_color(at: Vec2) -> Rgb {
+  spot =
+    at.rotate(vec2(0.7, 0.38)) * vec2(1, 1.25) + vec2(noise(at * 0.6), noise(at * 0.6 + 17)) * 0.9
+  across_cushion = (spot + vec2(floor(spot.y) * 0.5, 0)).map(fract) - 0.5
+  moss.mix(clover, smoothstep(0.56, 0.12, across_cushion.length()) * (0.7 - across_cushion.y * 0.8))
 }
 
 pub fn Ground.color_at(self, at: Vec2, sky: Sky) -> Rgb {

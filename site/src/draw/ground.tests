@@ -27,3 +27,25 @@ test "at any hour, fuel is gold and a lawn is green, and both are dim at night" 
     }
   }
 }
+
+test "at noon and by moonlight, old lawn is a cooler green than other lawn" (
+  short: Short,
+  place: (u8, u8),
+) {
+  cropped = Patch { height: F32(short), green: 1 }
+  for time in [F32(72), F32(162)] {
+    (young, aged) = (lit(cropped, place, time), lit(Patch { ..cropped, old_lawn: 1 }, place, time))
+    expect young.r > young.b and aged.g > aged.b * 1.3 and aged.b > aged.r * 1.5
+  }
+}
+
+// How much the green changes from place to place, half a cell apart.
+fn roughness(old_lawn: F32) -> F32 {
+  patch = Patch { height: 14, green: 1, old_lawn }
+  greens = List.filled_by(100, k => grass_color(patch, vec2(20 + F32(k) / 2, 30)).g)
+  List.filled_by(99, k => (greens[k + 1] - greens[k]).abs()).sum()
+}
+
+test "old lawn has a texture that other lawn hasn't, and loses it as it fades" {
+  expect roughness(1) > roughness(0.5) * 1.5 and roughness(0.5) > roughness(0) * 3
+}

@@ -1,15 +1,22 @@
 // What the shaders know of each cell.
-import shading { smoothstep }
+import shading { saturate, smoothstep }
+import ../plain/clock
 import ../plain/world { World }
 import ../rules/fire { least_fuel }
+import ../rules/grass { Grass }
 import ../rules/grid { Cell, cell_count }
 
+// Old lawn loses its look over this many seconds before it lapses.
+const fading_seconds: F32 = 60
+
 // `height` is in units of grass, and the rest run from 0 to 1. `green` and `gold` are how much of
-// the ground each kind of grass hides, and `glow` is the light of the flames nearby.
+// the ground each kind of grass hides, `old_lawn` is how much of that look it has left, and `glow`
+// is the light of the flames nearby.
 pub data Patch {
   height: F32 = 0,
   green: F32 = 0,
   gold: F32 = 0,
+  old_lawn: F32 = 0,
   ash: F32 = 0,
   wet: F32 = 0,
   flame: F32 = 0,
@@ -29,14 +36,21 @@ pub fn survey(world: World) -> List<Patch> {
 fn Patch.of(world: World, cell: Cell) -> Patch {
   (height, soil) = (F32(world.land.grass.heights[cell]), world.land.soil[cell])
   cover = smoothstep(0, 5 + soil.ash * 30, height)
-  dryness = smoothstep(F32(least_fuel - 10), F32(least_fuel + 10), height)
+  old_lawn = freshness(world.land.grass, cell)
+  dryness = smoothstep(F32(least_fuel - 10), F32(least_fuel + 10), height) * (1 - old_lawn)
   Patch {
     height,
     green: cover * (1 - dryness),
     gold: cover * dryness,
+    old_lawn,
     ash: soil.ash,
     wet: soil.wet,
   }
+}
+
+fn freshness(grass: Grass, cell: Cell) -> F32 {
+  if not grass.is_old_lawn(cell) { return 0 }
+  saturate(clock.seconds(grass.ticks_left(cell)) / fading_seconds)
 }
 
 fn light_up(edit patches: List<Patch>, source: Cell) {

@@ -13,10 +13,12 @@ import ../plain/terrain
 const columns = 176
 const rows = 150
 const lily = srgb(0xff4f6d)
+const daisy = srgb(0xfdfbf0)
 const seed_heads = srgb(0xfbe7a6)
 
 // `seed` is a random number that gives the tuft its own shape. The other fields follow the ground.
-// A few tufts `bloom` as fire lilies, where rain falls on ash.
+// A few tufts `bloom` as fire lilies where rain falls on ash, or as daisies on old lawn, and have
+// `petals` to suit.
 pub data Tuft {
   root: Vec2,
   seed: F32,
@@ -25,6 +27,7 @@ pub data Tuft {
   length: F32 = 0,
   lean: F32 = 0,
   bloom: F32 = 0,
+  petals: Rgb = black,
 }
 
 // They come in rows from the back of the plain, so nearer ones are drawn over farther ones.
@@ -48,11 +51,12 @@ pub fn refresh(edit tufts: gpu.Buffer<Tuft>, ground: Ground, sky: Sky) {
     color =
       grass_color(patch, tuft.root).mix(seed_heads, tallness * (gust * 0.36 + tuft.seed * 0.2))
     tuft.patch = patch
-    tuft.bloom = smoothstep(
-      0,
-      0.2,
-      patch.wet * patch.ash * (1 - tallness) - fract(tuft.seed * 53) * 6,
-    ) * sprouted
+    as_lily = smoothstep(0, 0.2, patch.wet * patch.ash * (1 - tallness) - fract(tuft.seed * 53) * 6)
+
+    // The daisies go one by one as the lawn fades, and the moon picks them out.
+    as_daisy = smoothstep(0, 0.1, patch.old_lawn - 0.1 - tallness * 4 - fract(tuft.seed * 71) * 7)
+    tuft.bloom = max(as_lily, as_daisy) * sprouted
+    tuft.petals = if as_daisy > as_lily { daisy * (1 + sky.night * 0.6) } else { lily }
     tuft.length = (0.48 + tallness * 1.15) * (0.7 + fract(tuft.seed * 31) * 0.5) * sprouted * inland
     tuft.lean = (sky.wind.x * (0.12 + gust * 0.5) + flutter) * tallness
     tuft.color =
@@ -89,6 +93,6 @@ pub fn Tuft.color_at(self, pixel: Fragment, sky: Sky) -> Rgba? {
 fn Tuft.flower_at(self, offset: Vec2, sky: Sky) -> Rgba {
   if @bloom == 0 { return transparent }
   reach = @length * (0.29 + cos(offset.y.atan2(offset.x + 0.0001) * 5 + @seed * 30) * 0.08)
-  color = seed_heads.mix(lily, smoothstep(0.03, 0.06, offset.length()))
+  color = seed_heads.mix(@petals, smoothstep(0.03, 0.06, offset.length()))
   sky.shade(color, 0).with_alpha(sky.coverage(offset.length() - reach) * @bloom)
 }
