@@ -156,7 +156,7 @@ main > footer {
   clip-path: polygon(50% 0, 100% 50%, 85% 50%, 85% 100%, 15% 100%, 15% 50%, 0 50%);
 }
 
-.help { font-size: 0.9rem; }
+.help { width: 36rem; font-size: 0.9rem; }
 .help p { color: inherit; }
 .help dl { display: block; columns: 2; column-gap: 2rem; }
 

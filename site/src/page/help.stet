@@ -2,8 +2,10 @@
 import widgets/dialog { Dialog }
 import widgets/shortcuts
 import ./toolbar
+import ../plain/clock
 import ../plain/matches
 import ../plain/stroke
+import ../rules/grass
 
 pub view Help(on.close) {
   <Dialog class="dark help" aria-label="How the plain works" on.close={on.close()}>
@@ -18,11 +20,20 @@ pub view Help(on.close) {
       "companions may follow on trust."
     </p>
     <p>
+      "Grass that's kept short until {grass.units_for_old_lawn} units have been eaten from it "
+      "becomes old lawn, which is deep green with daisies. It can't burn, and lasts until it goes "
+      "{grass.ticks_to_lapse / clock.ticks_per_second} seconds without a bite. An antelope with a "
+      "little house over it is going home to one."
+    </p>
+    <p>
       "You have {matches.most} matches, and one comes back every {matches.seconds_per_match} seconds "
       "of the plain's time. A touch or a drag spends one if it lights anything, and a drag only lights "
       "{stroke.reach} cells of its path from where it catches. Rain is free."
     </p>
-    <p>"Try to drive a fire at a lawn, or to lure a herd over the river by raining on a burn."</p>
+    <p>
+      "Try to make an old lawn of your own: burn a patch near a herd, and keep watering it while they "
+      "graze. Or drive a fire at a lawn, or lure a herd over the river by raining on a burn."
+    </p>
     <shortcuts.Sheet commands={toolbar.commands}/>
     <p>
       "Tab to the plain, and the arrow keys move a mark over it. Enter uses the tool there, and +, − "
