@@ -6,7 +6,7 @@ import shading { Vec2, direction, mix, saturate, smoothstep, sqrt, vec2 }
 import ./animal { Animal, amble }
 import ./land { Land }
 import ./terrain
-import ../rules/grass { stubble }
+import ../rules/grass { Grass, follows_bites, stubble }
 import ../rules/grid { Cell, cell_count }
 
 const bite_units = 2
@@ -38,6 +38,7 @@ pub fn bite(edit animal: Animal, edit land: Land, edit rng: Rng) -> Cell? {
   }
 
   claim land.grass.grown == old land.grass.grown and land.grass.burned == old land.grass.burned
+  claim every cell in 0..cell_count { follows_bites(land.grass, old land.grass, cell) }
   claim identical(animal, Animal {
     ..old animal,
     lawn: animal.lawn,
@@ -45,9 +46,7 @@ pub fn bite(edit animal: Animal, edit land: Land, edit rng: Rng) -> Cell? {
   })
 
   claim every cell in 0..cell_count {
-    (result == some(cell))
-      == ((old land).grass.is_old_lawn(cell)
-        and land.grass.heights[cell] < (old land).grass.heights[cell])
+    (result == some(cell)) == has_eaten_old_lawn(land.grass, old land.grass, cell)
   }
 
   // Its sense of its lawn moves toward the grass that it has just bitten, and only if it got some.
@@ -65,6 +64,10 @@ pub fn bite(edit animal: Animal, edit land: Land, edit rng: Rng) -> Cell? {
   animal.lawn = mix(animal.lawn, F32(sweetness), 0.04)
   animal.old_lawn_share = mix(animal.old_lawn_share, if is_old_lawn { 1 } else { 0 }, 0.04)
   if is_old_lawn { cell } else { none }
+}
+
+pub spec fn has_eaten_old_lawn(after: Grass, before: Grass, cell: Cell) -> Bool {
+  before.is_old_lawn(cell) and after.heights[cell] < before.heights[cell]
 }
 
 // A mouth reaches no more than two cells across or down from the one that the animal stands in.

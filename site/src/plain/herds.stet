@@ -4,7 +4,7 @@ import random { Rng }
 import shading { Vec2, clamp, direction, noise, sqrt, vec2 }
 import ./animal { Animal, amble, gallop, trek, within_bounds }
 import ./clock
-import ./grazing { Company, can_reach }
+import ./grazing { Company, can_reach, has_eaten_old_lawn }
 import ./homing
 import ./journeys { leads_by_choice, learns_by_sight, sees_rain_on }
 import ./land { Land }
@@ -12,9 +12,11 @@ import ./terrain
 import ./weather { Cloud }
 import ./wildfire { Wildfire }
 import ../rules/fire { BurnId, Fire }
+import ../rules/grass { Grass, follows_bites }
 import ../rules/grid { are_within, cell_count }
 import ../rules/minds {
-  Mind, Minds, Sighting, Species, companion_sight, keeps_errands, learns_nothing, only_lets_go,
+  Mind, Minds, Sighting, Species, companion_sight, keeps_errands, keeps_homes, learns_nothing,
+  only_lets_go,
 }
 
 // Each animal does these once in so many ticks, and they take turns.
@@ -79,6 +81,15 @@ pub spec fn acts_on_own_senses(
     }
 }
 
+// A new home is old lawn that has just been bitten, and is within this animal's reach.
+pub spec fn homes_where_it_ate(after: Herds, before: Herds, who: Size, grass: Grass) -> Bool {
+  if after.minds.all[who].home is some(cell) and before.minds.all[who].home != some(cell) {
+    can_reach(after.animals[who], cell)
+      and grass.is_old_lawn(cell)
+      and grass.ticks_left(cell) == 180 * 20
+  }
+}
+
 pub fn Herds.step(edit self, edit land: Land, wildfire: Wildfire, tick: Size, edit rng: Rng) {
   // Grass is only eaten where an animal is standing, and none of that counts as burned.
   claim every cell in 0..cell_count {
@@ -88,10 +99,14 @@ pub fn Herds.step(edit self, edit land: Land, wildfire: Wildfire, tick: Size, ed
 
   claim land.grass.grown == old land.grass.grown and land.grass.burned == old land.grass.burned
 
+  claim every cell in 0..cell_count { follows_bites(land.grass, old land.grass, cell) }
+
   claim @animals.size == old @animals.size
   claim every who in 0..@animals.size {
     acts_on_own_senses(self, old self, who, wildfire.fire, tick)
   }
+
+  claim every who in 0..@animals.size { homes_where_it_ate(self, old self, who, land.grass) }
 
   for who in 0..@animals.size {
     invariant every cell in 0..cell_count {
@@ -103,6 +118,8 @@ pub fn Herds.step(edit self, edit land: Land, wildfire: Wildfire, tick: Size, ed
       acts_on_own_senses(self, old self, done, wildfire.fire, tick)
     }
 
+    invariant every cell in 0..cell_count { follows_bites(land.grass, old land.grass, cell) }
+    invariant every done in 0..who { homes_where_it_ate(self, old self, done, land.grass) }
     invariant every later in who..@animals.size {
       identical(@animals[later], (old @animals)[later])
         and only_lets_go(@minds.all[later], (old @minds).all[later])
@@ -118,6 +135,17 @@ pub fn Herds.step(edit self, edit land: Land, wildfire: Wildfire, tick: Size, ed
 }
 
 fn Herds.feed(edit self, who: Size, edit land: Land, edit rng: Rng) {
+  require who < @animals.size
+
+  // Its home becomes the cell that it eats from if that was old lawn, and doesn't change otherwise.
+  claim every cell in 0..cell_count {
+    if has_eaten_old_lawn(land.grass, old land.grass, cell) { @minds.all[who].home == some(cell) }
+  }
+
+  claim @minds.all[who].home == (old @minds).all[who].home
+    or (@minds.all[who].home is some(cell) and has_eaten_old_lawn(land.grass, old land.grass, cell))
+  claim keeps_homes(@minds, old @minds, who)
+
   if grazing.bite(edit @animals[who], edit land, edit rng) is some(cell) {
     @minds.make_home(who, cell)
   }
@@ -135,6 +163,7 @@ spec fn has_watched(after: Mind, before: Mind, animal: Animal, clouds: [Cloud]) 
 pub fn Herds.watch_rain(edit self, clouds: [Cloud]) {
   claim identical(@animals, old @animals)
   claim keeps_errands(@minds, old @minds, none) and learns_nothing(@minds, old @minds)
+  claim keeps_homes(@minds, old @minds, none)
   claim every who in 0..@animals.size {
     has_watched(@minds.all[who], (old @minds).all[who], @animals[who], clouds)
   }
@@ -164,6 +193,7 @@ fn Herds.think(edit self, who: Size, land: Land, wildfire: Wildfire, tick: Size,
   }
 
   claim acts_on_own_senses(self, old self, who, wildfire.fire, tick)
+  claim @minds.all[who].home is none or @minds.all[who].home == (old @minds).all[who].home
 
   // It thinks of no burn for longer than 85 seconds, unless it was on its way there.
   claim every burn, sighting in @minds.all[who].sightings {

@@ -10,8 +10,8 @@ import ../rules/diet { Prospect, Verdict }
 import ../rules/fire { BurnId, Fire }
 import ../rules/grid { Cell, are_within }
 import ../rules/minds {
-  Mind, Minds, Sighting, Species, companion_sight, keeps_errands, keeps_memories, learns_nothing,
-  smoke_sight,
+  Mind, Minds, Sighting, Species, companion_sight, keeps_errands, keeps_homes, keeps_memories,
+  learns_nothing, smoke_sight,
 }
 
 // An animal that's this near to where it saw smoke can taste the grass for itself.
@@ -53,6 +53,7 @@ pub fn watch(
 ) {
   require who < minds.all.size
   claim keeps_errands(minds, old minds, none) and keeps_memories(minds, old minds, who)
+  claim keeps_homes(minds, old minds, none)
   claim learns_by_sight(minds.all[who], (old minds).all[who], animal, wildfire.fire, tick)
   claim identical(animal, Animal { ..old animal, facing: animal.facing })
 
@@ -78,6 +79,7 @@ pub spec fn sees_rain_on(place: Cell, animal: Animal, cloud: Cloud) -> Bool {
 pub fn watch_rain(edit minds: Minds, who: Size, animal: Animal, cloud: Cloud) {
   require who < minds.all.size
   claim keeps_errands(minds, old minds, none) and keeps_memories(minds, old minds, who)
+  claim keeps_homes(minds, old minds, none)
   claim learns_nothing(minds, old minds)
   claim every burn, before in (old minds).all[who].sightings {
     was_rained_on = before.was_rained_on or sees_rain_on(before.place, animal, cloud)
@@ -132,6 +134,7 @@ pub fn verdict_on(sighting: Sighting, animal: Animal, species: Species, tick: Si
 pub fn tidy_memory(edit minds: Minds, who: Size, animal: Animal, tick: Size) {
   require who < minds.all.size
   claim keeps_errands(minds, old minds, none) and keeps_memories(minds, old minds, who)
+  claim keeps_homes(minds, old minds, none)
   claim learns_nothing(minds, old minds)
   claim every burn, before in (old minds).all[who].sightings {
     is_stale = tick - before.tick > 85 * ticks_per_second
@@ -177,6 +180,7 @@ pub fn consider_leaving(
 ) {
   require who < minds.all.size and animals.size == minds.all.size
   claim keeps_errands(minds, old minds, who) and keeps_memories(minds, old minds, none)
+  claim keeps_homes(minds, old minds, none)
   claim leads_by_choice(minds.all[who], (old minds).all[who], animals[who], tick)
 
   // It only joins a leader whose body is within 14 cells of its own, and only if it's willing.

@@ -4,7 +4,7 @@ import ./clock
 import ./terrain
 import ../rules/diet { Sweetness }
 import ../rules/fire { least_fuel }
-import ../rules/grass { Grass, Height, stubble }
+import ../rules/grass { Grass, Height, has_aged, stubble }
 import ../rules/grid { Cell, cell_count }
 
 // Each cell is tended once in this many ticks, and they take turns.
@@ -92,12 +92,25 @@ pub fn Land.step(edit self, tick: Size) {
   claim @grass.eaten == old @grass.eaten and @grass.burned == old @grass.burned
   claim every cell in 0..cell_count { 0 <= @grass.heights[cell] - (old @grass).heights[cell] <= 1 }
 
+  // Old lawn ages by a tick, and doesn't grow past 24.
+  claim every cell in 0..cell_count { has_aged(@grass, old @grass, cell) }
+  claim every cell in 0..cell_count {
+    if @grass.is_old_lawn(cell) { @grass.heights[cell] <= max((old @grass).heights[cell], 24) }
+  }
+
   @grass.pass_tick()
   seconds = clock.seconds(ticks_between_turns)
   for cell in tick % ticks_between_turns..cell_count by ticks_between_turns {
     invariant every other in 0..cell_count {
       growth = @grass.heights[other] - (old @grass).heights[other]
       growth == 0 or (growth == 1 and other < cell)
+    }
+
+    invariant every other in 0..cell_count { has_aged(@grass, old @grass, other) }
+    invariant every other in 0..cell_count {
+      if @grass.is_old_lawn(other) {
+        @grass.heights[other] <= max((old @grass).heights[other], 24)
+      }
     }
 
     edit soil = @soil[cell]

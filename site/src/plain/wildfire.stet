@@ -6,6 +6,7 @@ import ./land { Land }
 import ./terrain
 import ../rules/fire { BurnId, Fire, Spark }
 import ../rules/firebreak { is_confined, is_ringed }
+import ../rules/grass { keeps_lawns }
 import ../rules/grid { Cell, cell_count, share_a_side }
 
 const ticks_per_round = 3
@@ -99,6 +100,7 @@ pub fn Wildfire.step(edit self, edit land: Land, tick: Size, edit rng: Rng) {
   }
 
   claim land.grass.grown == old land.grass.grown and land.grass.eaten == old land.grass.eaten
+  claim keeps_lawns(land.grass, old land.grass)
 
   if tick % ticks_per_round != 0 or @burns.is_empty() { return }
   var sparks = List<Spark>()

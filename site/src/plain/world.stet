@@ -3,7 +3,7 @@ import random { Rng }
 import shading { Vec2 }
 import ./clock
 import ./grazing { can_reach }
-import ./herds { Founders, Herds }
+import ./herds { Founders, Herds, homes_where_it_ate }
 import ./journeys { sees_rain_on }
 import ./kites { Kite }
 import ./land { Land }
@@ -166,6 +166,29 @@ pub fn World.step(edit self) {
           any cloud in @weather.clouds { sees_rain_on(seen.place, @herds.animals[who], cloud) }
         }
     }
+  }
+
+  // Only a bite makes old lawn or gives it more time, and it only ends when its time runs out.
+  claim every cell in 0..cell_count {
+    is_bitten = @land.grass.ticks_left(cell) == 180 * 20
+      and any animal in @herds.animals { can_reach(animal, cell) }
+    (was_old, had) = ((old @land).grass.is_old_lawn(cell), (old @land).grass.ticks_left(cell))
+    if @land.grass.is_old_lawn(cell) {
+      is_bitten or (was_old and @land.grass.ticks_left(cell) == had - 1)
+    } else {
+      not was_old or had == 1
+    }
+  }
+
+  // Old lawn doesn't catch fire.
+  claim every cell in 0..cell_count {
+    if (old @land).grass.is_old_lawn(cell) and (old @land).grass.ticks_left(cell) > 1 {
+      (old @wildfire).fire.is_alight(cell) or not @wildfire.fire.is_alight(cell)
+    }
+  }
+
+  claim every who in 0..@herds.animals.size {
+    homes_where_it_ate(@herds, old @herds, who, @land.grass)
   }
 
   // Each tick brings the next match one tick nearer.

@@ -1,6 +1,6 @@
 // Where fire may go. Wind, damp and luck are somebody else's business: they propose sparks, and
 // this module decides which ones catch.
-import ./grass { Grass, Height }
+import ./grass { Grass, Height, keeps_lawns }
 import ./grid { Cell, cell_count, share_a_side }
 
 // Grass that's shorter than this can't catch fire.
@@ -81,6 +81,7 @@ fn Fire.consume(edit self, edit grass: Grass) {
   }
 
   claim grass.grown == old grass.grown and grass.eaten == old grass.eaten
+  claim keeps_lawns(grass, old grass)
 
   for cell in 0..cell_count {
     if not @is_alight(cell) { continue }
@@ -108,6 +109,7 @@ pub fn Fire.advance(edit self, edit grass: Grass, sparks: [Spark]) {
   }
 
   claim grass.grown == old grass.grown and grass.eaten == old grass.eaten
+  claim keeps_lawns(grass, old grass)
 
   @spread(grass, sparks)
   @consume(edit grass)

@@ -157,6 +157,24 @@ pub spec fn keeps_lawns(after: Grass, before: Grass) -> Bool {
   after.tick == before.tick and identical(after.croppings, before.croppings)
 }
 
+// A cell is a tick nearer to lapsing, and is old lawn just if it was and has time left.
+pub spec fn has_aged(after: Grass, before: Grass, cell: Cell) -> Bool {
+  after.ticks_left(cell) == max(before.ticks_left(cell) - 1, 0)
+    and after.is_old_lawn(cell) == (before.is_old_lawn(cell) and before.ticks_left(cell) > 1)
+}
+
+// Old lawn stays old, and has its full time again if it has lost grass. A cell that has lost none
+// is as it was.
+pub spec fn follows_bites(after: Grass, before: Grass, cell: Cell) -> Bool {
+  if after.heights[cell] < before.heights[cell] {
+    (if before.is_old_lawn(cell) { after.is_old_lawn(cell) })
+      and (if after.is_old_lawn(cell) { after.ticks_left(cell) == 180 * 20 })
+  } else {
+    after.is_old_lawn(cell) == before.is_old_lawn(cell)
+      and after.ticks_left(cell) == before.ticks_left(cell)
+  }
+}
+
 test "a unit leaves the standing grass only by being eaten or burned" {
   var grass = Grass.bare()
   grass.grow(7, 80)

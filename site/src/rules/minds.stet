@@ -54,6 +54,7 @@ pub fn Minds.new(species: [Species]) -> Minds {
 // burn.
 pub fn Minds.look(edit self, animal: Size, from: Cell, place: Cell, fire: Fire, tick: Size) {
   require animal < @all.size
+  claim keeps_homes(self, old self, none)
   spec known = (old @all)[animal].sightings
   spec is_in_sight = are_within(from, place, smoke_sight)
   claim every burn, sighting in @all[animal].sightings {
@@ -74,6 +75,7 @@ pub fn Minds.look(edit self, animal: Size, from: Cell, place: Cell, fire: Fire, 
 
 pub fn Minds.notice_rain(edit self, animal: Size, burn: BurnId) {
   require animal < @all.size
+  claim keeps_homes(self, old self, none)
   claim learns_nothing(self, old self)
   claim keeps_errands(self, old self, none)
   claim keeps_memories(self, old self, animal)
@@ -89,6 +91,7 @@ pub fn Minds.notice_rain(edit self, animal: Size, burn: BurnId) {
 // An animal doesn't forget the burn that it's on its way to.
 pub fn Minds.forget(edit self, animal: Size, burn: BurnId) {
   require animal < @all.size
+  claim keeps_homes(self, old self, none)
   claim learns_nothing(self, old self)
   claim keeps_errands(self, old self, none)
   claim keeps_memories(self, old self, animal)
@@ -103,6 +106,7 @@ pub fn Minds.forget(edit self, animal: Size, burn: BurnId) {
 // Returns whether the animal set off.
 pub fn Minds.lead(edit self, animal: Size, burn: BurnId) -> Bool {
   require animal < @all.size
+  claim keeps_homes(self, old self, none)
   claim result == (old @all)[animal].sightings.has(burn)
   claim if result { @all[animal].errand == :leading(burn) } else { identical(self, old self) }
   claim keeps_memories(self, old self, none)
@@ -117,6 +121,7 @@ pub fn Minds.lead(edit self, animal: Size, burn: BurnId) -> Bool {
 // kind and near.
 pub fn Minds.follow(edit self, animal: Size, from: Cell, leader: Size, to: Cell) -> Bool {
   require animal < @all.size and leader < @all.size
+  claim keeps_homes(self, old self, none)
   claim result
     == old (not @all[animal].errand.is_traveling()
       and @all[leader].errand is :leading(_)
@@ -136,6 +141,7 @@ pub fn Minds.follow(edit self, animal: Size, from: Cell, leader: Size, to: Cell)
 // The animal goes back to grazing. So do its followers, who have no way to go on without it.
 pub fn Minds.settle(edit self, animal: Size, tick: Size) {
   require animal < @all.size
+  claim keeps_homes(self, old self, none)
   claim every other in 0..@all.size {
     before = (old @all)[other]
     if other == animal or before.errand == :following(animal) {
@@ -174,6 +180,7 @@ pub fn Minds.forget_home(edit self, animal: Size) {
 // Returns whether the animal set off, which it only does if it's grazing and has a home.
 pub fn Minds.go_home(edit self, animal: Size) -> Bool {
   require animal < @all.size
+  claim keeps_homes(self, old self, none)
   claim result == old (@all[animal].errand == :grazing and @all[animal].home is not none)
   claim if result { @all[animal].errand == :going_home } else { identical(self, old self) }
   claim keeps_memories(self, old self, none) and keeps_errands(self, old self, animal)
@@ -186,6 +193,7 @@ pub fn Minds.go_home(edit self, animal: Size) -> Bool {
 // An animal that was going home grazes again.
 pub fn Minds.reach_home(edit self, animal: Size) {
   require animal < @all.size
+  claim keeps_homes(self, old self, none)
   spec before = (old @all)[animal].errand
   claim @all[animal].errand == if before == :going_home { :grazing } else { before }
   claim keeps_memories(self, old self, none) and keeps_errands(self, old self, animal)
@@ -222,6 +230,7 @@ pub spec fn learns_nothing(after: Minds, before: Minds) -> Bool {
 // An animal may have forgotten burns or gone back to grazing, but has taken up nothing new.
 pub spec fn only_lets_go(after: Mind, before: Mind) -> Bool {
   after.species == before.species
+    and after.home == before.home
     and (after.errand == before.errand or after.errand == :grazing)
     and every burn, sighting in after.sightings { before.sightings.get(burn) == sighting }
 }
