@@ -4,7 +4,8 @@ A grassy plain in the browser, drawn by WebGPU. Tall gold grass burns, and sweet
 through the ash. An antelope that sees the smoke remembers the place, waits for the shoots, and
 weighs the walk against the lawn that it already has. If it goes, companions may follow on trust.
 Wherever they graze, the grass stays too short to burn, so the herds decide where the next fire
-can go.
+can go. Grass that they keep short for long enough becomes old lawn, a firebreak that lasts, and
+they come home to it.
 
     stet run     # serves it at http://127.0.0.1:8080, for a browser that has WebGPU
     stet test    # runs the tests, some of which need Chromium
@@ -17,12 +18,16 @@ can go.
 - **Rain.** Bring a shower, and drag it along. It douses flames and hurries the shoots, and animals
   that see it fall on a burn go there sooner.
 - **Watch.** Touch an animal to read what it knows and means to do. Scroll or pinch to go closer,
-  and the view follows it.
+  and the view follows it. Touch the ground to learn how near it is to old lawn, or how long that
+  will last.
+
+To make an old lawn, burn a patch near a herd, and keep watering it while they graze. It's deep green
+with cushions of clover and daisies.
 
 A bubble hangs over an animal that remembers smoke, and turns green as it waits. A dotted trail runs
-from a leader to its burn, and its followers have threads to it in place of bubbles. The toolbar can
-hide those, pause or hurry time, and turn off the dry lightning that starts a fire when you don't.
-That also clears a storm that has yet to strike.
+from a leader to its burn, and its followers have threads to it in place of bubbles. One that's going
+home has a little blue house over it. The toolbar can hide those, pause or hurry time, and turn off
+the dry lightning that starts a fire when you don't. That also clears a storm that has yet to strike.
 
 With a keyboard, Tab to the plain. The arrows move a mark over it, and Enter uses the tool there.
 `?` lists the keys. Each visit is different, unless the address ends with a seed such as `?seed=7`.
@@ -82,6 +87,18 @@ of app.stet stop the page from going around them.
   if its own cell is short or soaked, so it can't reach over a ring of short grass. A fire inside
   such a ring is still inside after a round of burning, whatever sparks fly. It's still inside after
   a whole tick too, unless a bolt strikes outside or the ring is within a unit of growing to 32.
+- **Old lawn never has enough fuel to burn,** and doesn't grow past 24 units. A bite adds to a cell's
+  count just if it gets something from grass under 32, the 40th unit makes old lawn, and reaching 32
+  clears the count.
+- **Beyond the first lawns, only grazing makes old lawn, and only 180 seconds without a bite ends
+  it.** In each tick it comes one tick nearer to lapsing, unless an animal within reach bites it, and
+  then it has its full time again.
+- **An animal only goes home to a cell that it ate from itself, while that was old lawn.** Each such
+  bite makes that cell its home, and nothing else gives it one. It only sets off if it's grazing more
+  than 14 cells away, hasn't been eating fresh shoots, and ended its last journey at least 30 seconds
+  ago. When it checks on its home, it forgets it just if that has lapsed and is within six cells. That
+  those two rules are given the true place and time, that it does set off, and that its legs take it
+  there, are only tested.
 - **With lightning off, no fire starts by itself.** Each flame after a tick was there before it, or
   is beside one that was.
 - **In any T seconds of the plain's time, at most 3 + T/20 strokes of the torch begin to light
@@ -91,6 +108,8 @@ of app.stet stop the page from going around them.
   it lights dry fuel. That each touch, Enter or drag is one stroke, and that its length is measured
   along its path from where it caught, is only tested.
 - **Calling for rain off the plain changes nothing.** Which place a pixel shows is only tested.
+- **The seconds and units that Watch reports are the cell's own,** with the seconds rounded up.
+  Finding the cell and wording the message are only tested.
 - **The place that's chosen for the card doesn't overlap its animal's ring.** Measuring the two,
   putting the card there, and that it stays in the window if there's room, are only tested.
 - **An animal travels to a burn only if it saw the smoke, or is following a companion who did.** The
@@ -99,8 +118,9 @@ of app.stet stop the page from going around them.
   its own kind and leading, and was standing within 14 cells when it was joined. This is proved of
   each animal's memory and errand. That its legs obey them is only tested.
 - **Shoots on ash are better food than a lawn, and a lawn is better than grass that can burn.** This
-  holds of each cell of the plain, while at least 3% of its ash is left. That fires leave ash, and
-  that animals choose the better food, is only tested.
+  holds of each cell of the plain, while at least 3% of its ash is left. Old lawn is better than an
+  ordinary lawn, and shoots with a quarter of their ash are better than old lawn that has none. That
+  fires leave ash, and that animals choose the better food, is only tested.
 - **A leader only sets off for a burn that it judges worth the walk.** None is until 32 seconds after
   its smoke was seen, or 16 if rain fell on it. The animal weighs its own distance and its own sense
   of its lawn, which each bite moves toward the grass that was bitten. A burn that's worth it would
@@ -127,7 +147,13 @@ nowhere to go.
 
 ### Only tested
 
-- A herd keeps its lawn too short to burn, and a lawn that's left grows tall again.
+- A herd keeps its lawn too short to burn, and a lawn that's left lapses and grows tall again. Old
+  lawn holds a herd better than other lawn does.
+- Wildebeest that leave for a burn are mostly home three minutes after they arrive. An animal walks
+  back to a home that has lapsed or burned, and on its way runs from flames and may leave for a burn.
+  One that sees a companion going home leaves sooner.
+- On seed 7, watering the first burn for two minutes leaves at least 40 cells of old lawn five minutes
+  later, where there would be at most 20.
 - Fires run downwind, stay small and go out. Rain puts them out, and brings shoots and herds sooner.
 - No line of fuel crosses the river.
 - A herd waits, and then reaches the burn. One that's out of sight of the smoke stays at home, and
@@ -135,8 +161,9 @@ nowhere to go.
 - An animal leaves straw for a lawn and a lawn for shoots, if they're within six cells.
 - Under random fires and showers, a warden checks each tick from outside. A grazing animal never
   heads for a place more than six cells off. Unless it's running from flames, a leader heads for the
-  smoke that it saw, and an uncrowded follower for its leader. A journey only ends at its burn. On
-  three seeds it also checks that ash comes only from flames, and wet ground only from showers.
+  smoke that it saw, and an uncrowded follower for its leader. A journey only ends at its burn, and
+  a walk home only begins and ends as the rules say. On three seeds it also checks that ash comes
+  only from flames, and wet ground only from showers.
 - No animal leads the way before the wait on its card is over. A grazing animal's bubble agrees with
   its card, a traveler's card with its errand, and a leader's ring with the smoke that it saw.
 - A drag lights its 20 cells, or draws one shower along, however fast it is. A touch whose second
@@ -145,13 +172,16 @@ nowhere to go.
 - The count at the Fire button follows the matches, and a refused touch or drag gets one message.
 - In windows of many shapes, the buttons, the keys, the wheel and a pinch all reach the whole plain.
 - Tall grass is gold at every hour, and a lawn is green except that a sunset may redden it.
-- Left alone for two minutes, three seeds give the same figures that they always have.
+- Left alone for two minutes, three seeds give the same figures that they have since old lawns came.
 - Left alone for twenty minutes, on three seeds, the plain has black, green and gold at each
-  half minute.
+  half minute. At least 1,000 cells stay short nine tenths of the time after minute 5, at least 400
+  become old lawn, and at least 80 leaders set off. In the first ten minutes, at most 15 of 600 looks
+  find more than 12 animals within three cells of one.
 - The page's tests run the shaders. They look in the picture for the grass, burns, water, trees,
-  antelope, kites, flames, smoke, rain, lightning, lilies, night, bubbles, a leader's ring and a
-  follower's thread, mostly where a twin of the world says that they are. They also read the tally
-  and the card.
+  antelope, kites, flames, smoke, rain, lightning, lilies, night, bubbles, a leader's ring, a
+  follower's thread, a house, and old lawn at noon and at night, mostly where a twin of the world says
+  that they are. They also read the tally, the card and Watch's messages. Old lawn's fading is tested
+  in the shaders' formulas, and not in the picture.
 
 No test checks the shadows, the embers or the gait. The picture has only been seen on Chromium's
 software GPU, so its frame rate on a real one is unmeasured, and touches have only been simulated.
@@ -164,7 +194,18 @@ software GPU, so its frame rate on a real one is unmeasured, and touches have on
 - When the window changes shape, a view that filled it still does, and one that showed all still does.
 - In a window too short for both, the card runs off the edge sooner than cover its animal.
 - The tally is counted twice in each second of the plain's time, so it can lag a little in a pause.
-  Its "Remembering smoke" leaves out those that are traveling.
+  Its "Remembering smoke" leaves out those that are traveling to a burn, but not those that are going
+  home, which have a bubble as well as a house. Old lawn is counted as that even if it has ash on it.
+- An animal is "eating fresh shoots" while its recent bites average a sweetness of 66, as on its card.
+  The card says old lawn instead once that's more than half of them.
+- Old lawn's sweetness is 62, against 55 for other lawn. If it still has ash, it's as sweet as those
+  shoots would be.
+- The bite that makes a cell old doesn't make it a home, since it wasn't old lawn yet. A walk home ends
+  three cells from it, or six if it has lapsed. Those that are going home count as company for an
+  animal that would otherwise be deserted.
+- A follower that's standing on ash has arrived once it's within 11.5 cells of its leader, and it ambles
+  and may eat while the rest catch up.
+- Bare ash is "Short grass", and the message says "1 more units" as the ticket words it.
 - With several burns in mind, the card and the bubble speak of the foremost. So an animal that has
   turned one down says so, even while it waits for a newer one.
 - Antelope wade through water, and are never born, burned or starved. Trees and kites are scenery.
@@ -176,7 +217,7 @@ It's all in site/src, and each folder only uses those above it.
 
 | | |
 |-|-|
-| rules/ | The rules: grass, fire, minds and diet |
+| rules/ | The rules: grass and old lawn, fire, minds and diet |
 | plain/ | The simulation, which needs no GPU. Start with world.stet. It proposes sparks, bites and journeys, and the rules decide. Its claims prove that it gives them the true facts |
 | draw/ | The shaders. Start with painter.stet. There are no images, since each shape is cut out of a quad |
 | page/ | The controls and panels, which app.stet puts together |
