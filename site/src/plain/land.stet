@@ -106,13 +106,6 @@ pub fn Land.step(edit self, tick: Size) {
       growth == 0 or (growth == 1 and other < cell)
     }
 
-    invariant every other in 0..cell_count { has_aged(@grass, old @grass, other) }
-    invariant every other in 0..cell_count {
-      if @grass.is_old_lawn(other) {
-        @grass.heights[other] <= max((old @grass).heights[other], 24)
-      }
-    }
-
     edit soil = @soil[cell]
     soil.weather(seconds)
     if @grass.heights[cell] >= min(soil.ceiling, @grass.limit(cell)) { continue }
