@@ -108,7 +108,10 @@ pub fn Land.step(edit self, tick: Size) {
 
     edit soil = @soil[cell]
     soil.weather(seconds)
-    if @grass.heights[cell] >= min(soil.ceiling, @grass.limit(cell)) { continue }
+    if @grass.heights[cell] >= soil.ceiling or @grass.heights[cell] >= @grass.limit(cell) {
+      continue
+    }
+
     soil.sprout += soil.growth_rate(@grass.heights[cell]) * seconds
     if soil.sprout >= 1 {
       soil.sprout -= 1
