@@ -153,7 +153,8 @@ nowhere to go.
   back to a home that has lapsed or burned, and on its way runs from flames and may leave for a burn.
   One that sees a companion going home leaves sooner.
 - On seed 7, watering the first burn for two minutes leaves at least 40 cells of old lawn five minutes
-  later, where there would be at most 20.
+  later, where there would be at most 20. It depends on a herd coming: of 50 moments to begin that
+  were tried by hand, one fell short.
 - Fires run downwind, stay small and go out. Rain puts them out, and brings shoots and herds sooner.
 - No line of fuel crosses the river.
 - A herd waits, and then reaches the burn. One that's out of sight of the smoke stays at home, and
