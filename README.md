@@ -14,7 +14,8 @@ they come home to it.
 ## What you can do
 
 - **Fire.** Touch the gold grass, or drag a line through it. The button shows how many matches you
-  have. A fire runs before the wind, stops at lawns and water, and dies within about half a minute.
+  have. A fire runs before the wind, throws embers ahead of itself, stops at lawns and water, and
+  dies within about half a minute.
 - **Rain.** Bring a shower, and drag it along. It douses flames and hurries the shoots, and animals
   that see it fall on a burn go there sooner.
 - **Watch.** Touch an animal to read what it knows and means to do. Scroll or pinch to go closer,
@@ -34,6 +35,17 @@ With a keyboard, Tab to the plain. The arrows move a mark over it, and Enter use
 
 ## The rules
 
+- **While a fire is under 20 seconds old, its flames now and then throw an ember.** That goes for the
+  viewer's fires, lightning's and the opening ones, with lightning on or off, and uses no match. An
+  ember comes down about a second later, three to five cells downwind and up to one to either side.
+- **Where an ember lands it can start a spot fire,** which begins as that one cell, is part of the burn
+  that threw it, and is as old. A fire in open grass makes about ten. An ember dies if it comes down
+  off the plain, or on ground that's too short or too wet for a match.
+- **An ember can't carry a fire over a firebreak.** It also dies if any cell under its flight is too
+  short to burn and isn't alight, as a lawn, water or burned ground is. The ticket for embers doesn't
+  say so, but SPEC.md says that fire cannot cross ground with too little fuel, and that comes first.
+- **A thrown ember is a bright speck that arcs to the ground,** by day and night, and is larger than
+  those that only rise. Pause holds it in the air, and Thoughts doesn't hide it.
 - **Grazing onto a burn isn't traveling.** An animal looks for food within six cells, keeps near its
   companions and runs from flames, and that may bring it to a burn that it never saw.
 - **A follower may go early, or against its own verdict.** It may leave before its own wait is over,
