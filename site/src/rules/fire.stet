@@ -35,6 +35,23 @@ pub fn Fire.light(edit self, grass: Grass, cell: Cell, burn: BurnId) -> Bool {
   true
 }
 
+// Whether each cell on the straight line after `from`, as far as `to`, has fuel or is in flames.
+pub fn Fire.has_way(self, grass: Grass, from: Cell, to: Cell) -> Bool {
+  var at = from
+  while at != to {
+    at = grid.next_on_line(at, from, to)
+    if grass.heights[at] < least_fuel and not @is_alight(at) { return false }
+  }
+
+  true
+}
+
+// Starts a spot fire where an ember has come down, unless it has flown over a firebreak. Returns
+// whether it caught.
+pub fn Fire.light_spot(edit self, grass: Grass, from: Cell, to: Cell, burn: BurnId) -> Bool {
+  @has_way(grass, from, to) and @light(grass, to, burn)
+}
+
 pub fn Fire.douse(edit self, cell: Cell) {
   claim not @is_alight(cell)
   claim every other in 0..cell_count { other == cell or @flames[other] == (old @flames)[other] }

@@ -35,6 +35,21 @@ pub fn are_within(a: Cell, b: Cell, distance: u8) -> Bool {
   across * across + down * down <= Int(distance) * distance
 }
 
+// The cell that comes after `at` on the straight line from the middle of `from` to that of `to`. The
+// line never slips between two cells that only meet at a corner.
+pub fn next_on_line(at: Cell, from: Cell, to: Cell) -> Cell {
+  require at != to
+
+  (across, down) = (column(to) - column(at), row(to) - row(at))
+  (run, rise) = ((column(to) - column(from)).abs(), (row(to) - row(from)).abs())
+  meets_column_first = (across.abs() * 2 - 1) * rise > (down.abs() * 2 - 1) * run
+  if down == 0 or (across != 0 and meets_column_first) {
+    at + across.clamp(-1, 1)
+  } else {
+    at + down.clamp(-1, 1) * width
+  }
+}
+
 test share_a_side {
   0, 1             => true
   width + 5, 5     => true
