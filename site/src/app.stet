@@ -37,8 +37,9 @@ claim never uses Fire.advance except [Wildfire.step]
 claim never uses Grass.found_old_lawn except [Herds.new]
 claim never uses Grass.pass_tick except [Land.step]
 
-// A flame comes from a spark, a touch or a bolt.
-claim never uses Fire.light except [Fire.advance, Wildfire.kindle]
+// A flame comes from a spark, an ember, a touch or a bolt.
+claim never uses Fire.light except [Fire.advance, Fire.light_spot, Wildfire.kindle]
+claim never uses Fire.light_spot except [Wildfire.step]
 claim never uses Wildfire.kindle except [World.set_fire]
 
 // The viewer has to pay for a fire, and only time brings a match back.

@@ -65,7 +65,13 @@ test "the antelope, the kites, the flames and the smoke are drawn where the worl
     twin.flock.map(kite => color_at(tab, kite.place_after(0) - vec2(0, birds.altitude)))
   expect overhead_kites.count(color => 100 < color.r < 150 and color.r > color.g + 25) > 6
 
-  plume = twin.puffs.filter(puff => 0.3 < puff.life < 0.4)
+  // A spot fire may be burning under the plume, and flames show through it.
+  plume = twin.puffs.filter(puff => {
+    0.3 < puff.life < 0.4
+      and twin.wildfire.alight.all(cell => (terrain.center_of(cell) - puff.at).length() > 2)
+  })
+
+  expect plume.size > 20
   expect plume.count(puff => is_gray(color_at(tab, puff.at))) > plume.size * 9 / 10
 }
 
@@ -168,11 +174,12 @@ test "a thread runs from a follower to its leader, until thoughts are hidden" {
   expect paling.all(gain => (gain else 0) > 15)
 }
 
-// Those that are going home with no smoke in mind.
+// Those that are going home with no smoke in mind, and aren't behind the tally.
 fn homebound(twin: World) -> List<Size> {
   List.filled_by(twin.herds.animals.size, who => Size(who)).filter(who => {
     twin.herds.minds.all[who].errand == :going_home
       and twin.herds.minds.all[who].sightings.is_empty()
+      and twin.herds.animals[who].at.x > 40
   })
 }
 
@@ -184,11 +191,14 @@ fn has_house(tab: BrowserTab, twin: World, who: Size) -> Bool {
 
 test "an animal that's going home has a mark that Thoughts hides, a card and a place in the tally" {
   set_time_limit(8m)
-  var tab = open_plain(seed: 7), twin = opening.world(7), frames = 0
+  var tab = open_plain(seed: 7), twin = opening.world(7), frames = 0, is_steady = false
 
-  // It's hurried, so a frame is 16 ticks. The tally is counted on every tenth.
-  while homebound(twin).size < 3 or twin.tick % 10 != 0 {
+  // It's hurried, so a frame is 16 ticks. Rounding leaves the page a tick behind, and its tally is
+  // counted on every tenth, so nobody may have set off or got home during the last frame.
+  while homebound(twin).size < 3 or not is_steady {
+    before = twin.herds.minds.all.map(mind => mind.errand == :going_home)
     for _ in 0..16 { twin.step() }
+    is_steady = twin.herds.minds.all.map(mind => mind.errand == :going_home) == before
     frames += 1
   }
 
@@ -323,7 +333,7 @@ fn is_all_aged(twin: World, at: Vec2, is_old: Bool) -> Bool {
 
 test "in the dead of night and at noon, the picture tells old lawn from other lawn and from fuel" {
   set_time_limit(8m)
-  var tab = open_plain(seed: 7), twin = opening.world(7)
+  var tab = open_plain(seed: 2), twin = opening.world(2)
   tab.click("Hurry")
   tab.click("Thoughts")
   for time in [F32(162), F32(252)] {

@@ -13,9 +13,9 @@ test "the viewer arrives to a fire, a burn and some lawns" {
 // Only change these figures on purpose, since people may have kept a seed that they liked.
 test "left alone, a seed gives the plain that it always has" {
   (seed, figures) = each(
-    (1, [874_785, 207_092, 163_006, 786_148]),
-    (7, [878_392, 213_548, 147_992, 699_555]),
-    (42, [872_159, 209_106, 145_831, 726_275]),
+    (1, [882_379, 214_625, 155_707, 652_138]),
+    (7, [879_944, 217_190, 150_576, 660_667]),
+    (42, [880_297, 212_143, 163_675, 779_997]),
   )
   var plain = world(seed)
   for _ in 0..120 * ticks_per_second { plain.step() }

@@ -19,7 +19,7 @@ test "a flame is burning, however much of its fuel is left" {
 
 test "old lawn gives its seconds rounded up, and short grass the units that it still needs" {
   var plain = opening.world(7), told = Set<Text>()
-  for _ in 0..30 * ticks_per_second {
+  for _ in 0..45 * ticks_per_second {
     plain.step()
     for cell in 0..grid.cell_count {
       grass = plain.land.grass

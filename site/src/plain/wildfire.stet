@@ -1,7 +1,8 @@
-// How fires behave. This throws the sparks, and rules/fire.stet decides which of them catch.
+// How fires behave. This throws the sparks and embers, and rules/fire.stet decides which catch.
 import random { Rng }
 import shading { Vec2, exp, noise, smoothstep, vec2 }
 import ./clock
+import ./embers { Ember }
 import ./land { Land }
 import ./terrain
 import ../rules/fire { BurnId, Fire, Spark }
@@ -21,11 +22,13 @@ const soaked: F32 = 0.5
 
 pub data Burn { origin: Vec2, lit_at: Size }
 
-// `burns` has those that are still going, and `alight` lists the cells that are in flames.
+// `burns` has those that are still going, `alight` lists the cells that are in flames, and `embers`
+// has those that are in the air.
 pub type Wildfire {
   pub readonly fire: Fire = Fire.unlit(),
   pub readonly burns: Map<BurnId, Burn> = Map(),
   pub readonly alight: List<Cell> = [],
+  pub readonly embers: List<Ember> = [],
   next_id: BurnId = 0,
 }
 
@@ -110,11 +113,29 @@ pub fn Wildfire.step(edit self, edit land: Land, tick: Size, edit rng: Rng) {
     } else {
       land.soil[cell].scorch()
       sparks.append(@sparks_from(cell, land, tick, edit rng))
+      if @ember_from(cell, tick, edit rng) is some(ember) { @embers.push(ember) }
     }
   }
 
   @fire.advance(edit land.grass, sparks)
+  @land_embers(land, tick)
   @take_stock()
+}
+
+fn Wildfire.ember_from(self, from: Cell, tick: Size, edit rng: Rng) -> Ember? {
+  id = try @fire.flames[from]
+  burn = @burns.get(id) else panic("a flame has no burn")
+  embers.throw(from, id, tick - burn.lit_at, tick, edit rng)
+}
+
+fn Wildfire.land_embers(edit self, land: Land, tick: Size) {
+  for ember in @embers {
+    if ember.has_landed(tick) and ember.landing() is some(cell) and land.soil[cell].wet <= soaked {
+      _ = @fire.light_spot(land.grass, ember.from, cell, ember.burn)
+    }
+  }
+
+  @embers.retain(ember => not ember.has_landed(tick))
 }
 
 // Sparks fly mostly downwind, and less often once the fire is old or the grass ahead is damp.
@@ -153,6 +174,8 @@ fn Wildfire.take_stock(edit self) {
     @alight.push(cell)
   }
 
+  // An ember may outlast the flames that threw it, and bring its burn back to life.
+  for ember in @embers { going.add(ember.burn) }
   @burns.retain((id, _) => going.has(id))
 }
 

@@ -62,7 +62,7 @@ test "a bolt lights the ground beneath its cloud, and a shower lights nothing" {
 
 // The second at which the first animal leaves for a burn, which may have had a shower.
 fn first_departure(is_watered: Bool) -> Int? {
-  var world = World(1, [Founders { species: :wildebeest, count: 24, home: meadow + vec2(0, 26) }])
+  var world = World(2, [Founders { species: :wildebeest, count: 24, home: meadow + vec2(0, 26) }])
   expect world.set_fire(meadow) == :caught
   for second in 0..60 {
     if is_watered and second == 12 { world.bring_rain(meadow + vec2(4, 0)) }

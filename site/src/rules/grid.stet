@@ -35,8 +35,8 @@ pub fn are_within(a: Cell, b: Cell, distance: u8) -> Bool {
   across * across + down * down <= Int(distance) * distance
 }
 
-// The cell that comes after `at` on the straight line from the middle of `from` to that of `to`. The
-// line never slips between two cells that only meet at a corner.
+// The cell that comes after `at` on the straight line from the middle of `from` to that of `to`.
+// The line never slips between two cells that only meet at a corner.
 pub fn next_on_line(at: Cell, from: Cell, to: Cell) -> Cell {
   require at != to
 
