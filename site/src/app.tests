@@ -2,12 +2,14 @@ import shading { Vec2, vec2 }
 import test_tabs { BrowserTab, TestColor, css, open_tab, wait }
 import ./draw/antelope
 import ./draw/birds
+import ./draw/specks { Speck }
 import ./draw/trees
 import ./helpers {
   color_at, colors_around, draw, figures, is_black, is_flame, is_gold, is_gray, is_green, is_pink,
   is_rust, is_white, open_plain, play, point_at, tap,
 }
 import ./plain/census { Census }
+import ./plain/embers { Ember }
 import ./plain/opening
 import ./plain/terrain
 import ./plain/weather
@@ -359,6 +361,56 @@ fn has_daisy(tab: BrowserTab, places: [Vec2]) -> Bool {
       .sorted()
     reds[143] > reds[72] * 2
   })
+}
+
+// An ember that's in mid-flight and clear of the panels, and will light a cell far from any flame.
+fn promising_ember(twin: World) -> Ember? {
+  twin.wildfire.embers.first_where(ember => {
+    cell = ember.landing() else return false
+    at = terrain.center_of(cell)
+    5 <= twin.tick - ember.thrown_at <= 16
+      and at.y < 62
+      and (at.x > 45 or at.y > 50)
+      and twin.wildfire.fire.has_way(twin.land.grass, ember.from, cell)
+      and twin.wildfire.alight.all(flame => (terrain.center_of(flame) - at).length() > 2.5)
+  })
+}
+
+// No flame or rising ember has this much blue.
+fn is_white_hot(color: TestColor) -> Bool { color.r > 245 and color.g > 235 and color.b > 200 }
+
+test "by day and night a pause holds an ember in the air, and nothing lights until it lands" {
+  set_time_limit(8m)
+  (seed, time) = each((1, F32(68)), (6, F32(150)))
+  var tab = open_plain(seed: seed), twin = opening.world(seed), frames = 0
+
+  // It's hurried, so a frame is 16 ticks.
+  while twin.time() < time or promising_ember(twin) is none {
+    for _ in 0..16 { twin.step() }
+    frames += 1
+  }
+
+  expect twin.time() < time + 15
+  ember = promising_ember(twin) else panic("no ember is in the air")
+  speck = Speck.of(ember, twin.tick, 0).head
+  landing = terrain.center_of(ember.from) + ember.flight()
+  tab.click("Hurry")
+  play(tab, 200ms * frames)
+  ledger = figures(tab, ".ledger")
+  for _ in 0..2 {
+    draw(tab)
+    expect colors_around(tab, speck, gap: 1.0 / 6).count(is_white_hot) >= 4
+    expect not colors_around(tab, landing, gap: 0.3).any(is_flame)
+    tab.click("Thoughts")
+    wait(2s)
+  }
+
+  expect figures(tab, ".ledger") == ledger
+  play(tab, 200ms)
+  play(tab, 200ms)
+  draw(tab)
+  expect not is_white_hot(color_at(tab, speck))
+  expect colors_around(tab, landing, gap: 0.3).any(is_flame)
 }
 
 test "dragging the torch lights a line" {

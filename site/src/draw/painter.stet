@@ -9,6 +9,7 @@ import ./figures
 import ./flames
 import ./ground { Ground }
 import ./sky { Sky }
+import ./specks { Speck }
 import ./thoughts
 import ./trees { Tree }
 import ./tufts { Tuft }
@@ -43,6 +44,7 @@ pub fn Painter.draw(edit self, canvas: HTMLCanvasElement, world: World, shot: Sh
     @draw_flames(edit pass, sky)
     draw_birds(edit pass, world, shot.ahead, sky)
     draw_thoughts(edit pass, world, shot, sky)
+    draw_thrown_embers(edit pass, world, shot.ahead, sky)
     draw_weather(edit pass, world, shot.ahead, sky)
   })
 }
@@ -118,6 +120,15 @@ fn draw_thoughts(edit pass: RenderPass, world: World, shot: Shot, sky: Sky) {
     :alpha,
     mark => mark.quad(sky),
     (pixel, mark) => mark.color_at(pixel, sky),
+  )
+}
+
+fn draw_thrown_embers(edit pass: RenderPass, world: World, ahead: F32, sky: Sky) {
+  pass.draw_quads(
+    gpu.Buffer.of(world.wildfire.embers.map(ember => Speck.of(ember, world.tick, ahead))),
+    :alpha,
+    speck => speck.quad(sky),
+    (pixel, speck) => speck.color_at(pixel, sky),
   )
 }
 
