@@ -548,6 +548,7 @@ test "the help opens by its key, and the page fits a phone" {
   expect tab.has_text(css("dialog"), "An antelope that sees smoke remembers where it was.")
   expect tab.has_text(css("dialog"), "until 40 units have been eaten from it becomes old lawn")
   expect tab.has_text(css("dialog"), "until it goes 180 seconds without a bite")
+  expect tab.has_text(css("dialog"), "A young fire throws embers downwind")
   expect tab.has_text(css("dialog"), "Try to make an old lawn of your own")
   tab.click("Back to the plain")
   expect tab.count(css("dialog")) == 0

@@ -12,7 +12,8 @@ pub view Help(on.close) {
     <h2>"How the plain works"</h2>
     <p>
       "Tall gold grass burns, and is poor food. Short green grass is sweet, and won't carry a flame. "
-      "Sweetest of all are the shoots that come up through the ash."
+      "Sweetest of all are the shoots that come up through the ash. A young fire throws embers "
+      "downwind, which can start new flames ahead of it, but never beyond a lawn or water."
     </p>
     <p>
       "An antelope that sees smoke remembers where it was. The bubble over its head turns green as it "
