@@ -13,11 +13,22 @@ const throwing_seconds = 20
 // For each flame, in each round.
 const throwing_chance = 0.0035
 
+type Offset = Int where -5 <= it <= 5
+
 // It comes down in the middle of the cell that's `across` and `down` from its flame.
-pub data Ember { from: Cell, across: Int, down: Int, burn: BurnId, thrown_at: Size }
+pub data Ember { from: Cell, across: Offset, down: Offset, burn: BurnId, thrown_at: Size }
 
 // The ember that a flame throws in one round, if any. `age` is its burn's, in ticks.
 pub fn throw(from: Cell, burn: BurnId, age: Int, tick: Size, edit rng: Rng) -> Ember? {
+  claim if result is some(ember) {
+    age < 20 * 20 and ember.from == from and ember.burn == burn and ember.thrown_at == tick
+  }
+
+  spec wind = clock.wind(clock.seconds(tick)).normalize_or_zero()
+  claim if result is some(ember) {
+    3 <= ember.flight().dot(wind) <= 5 and ember.flight().dot(vec2(wind.y, -wind.x)).abs() <= 1
+  }
+
   if age >= throwing_seconds * clock.ticks_per_second or not rng.chance(throwing_chance) {
     return none
   }
@@ -45,4 +56,8 @@ pub fn Ember.landing(self) -> Cell? {
   grid.cell_at(grid.column(@from) + @across, grid.row(@from) + @down)
 }
 
-pub fn Ember.has_landed(self, tick: Size) -> Bool { tick - @thrown_at >= flight_ticks }
+pub fn Ember.has_landed(self, tick: Size) -> Bool {
+  claim result == (tick >= @thrown_at + 21)
+
+  tick - @thrown_at >= flight_ticks
+}

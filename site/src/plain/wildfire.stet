@@ -8,7 +8,7 @@ import ./terrain
 import ../rules/fire { BurnId, Fire, Spark }
 import ../rules/firebreak { is_confined, is_ringed }
 import ../rules/grass { keeps_lawns }
-import ../rules/grid { Cell, cell_count, share_a_side }
+import ../rules/grid { Cell, cell_count, is_between, share_a_side }
 
 const ticks_per_round = 3
 const sides = [(1, 0), (-1, 0), (0, 1), (0, -1)]
@@ -33,6 +33,29 @@ pub type Wildfire {
 }
 
 pub fn Wildfire.new() -> Wildfire { Wildfire {} }
+
+// Its flames are all inside a part of the plain, and its embers were all thrown from there.
+pub spec fn is_within(wildfire: Wildfire, inside: [Bool]) -> Bool {
+  is_confined(wildfire.fire, inside) and every ember in wildfire.embers { inside[ember.from] }
+}
+
+// One of the embers that were in the air has come down in this cell, which is now part of its burn.
+pub spec fn is_spot_fire(cell: Cell, fire: Fire, in_air: [Ember], tick: Size) -> Bool {
+  any ember in in_air {
+    ember.has_landed(tick)
+      and ember.landing() == some(cell)
+      and fire.flames[cell] == some(ember.burn)
+  }
+}
+
+// It has just been thrown by a flame, and belongs to that flame's burn, which is under 20 seconds
+// old.
+spec fn is_thrown(ember: Ember, by: Wildfire, tick: Size) -> Bool {
+  ember.thrown_at == tick
+    and by.fire.flames[ember.from] == some(ember.burn)
+    and by.burns.get(ember.burn) is some(burn)
+    and tick - burn.lit_at < 20 * 20
+}
 
 pub type Kindling = caught | too_short | too_wet
 
@@ -60,6 +83,8 @@ pub fn Wildfire.kindle(edit self, land: Land, at: Vec2, tick: Size) -> Kindling 
       is_confined(@fire, inside)
     }
   }
+
+  claim identical(@embers, old @embers)
 
   middle = terrain.cell_under(at)
   if land.grass.heights[middle] < fire.least_fuel { return :too_short }
@@ -94,12 +119,27 @@ pub fn Wildfire.step(edit self, edit land: Land, tick: Size, edit rng: Rng) {
     loss == 0 or (0 < loss <= 4 and (@fire.is_alight(cell) or has_burned_out))
   }
 
-  // A new flame has fuel, and is beside one that was already there.
+  // A new flame has fuel. It's beside one that was already there, or an ember has come down there
+  // on ground that isn't soaked.
   claim every cell in 0..cell_count {
     if @fire.is_alight(cell) and not (old @fire).is_alight(cell) {
       (old land).grass.heights[cell] >= fire.least_fuel
-        and any from in 0..cell_count { (old @fire).is_alight(from) and share_a_side(from, cell) }
+        and ((any from in 0..cell_count {
+          (old @fire).is_alight(from) and share_a_side(from, cell)
+        }) or (is_spot_fire(cell, @fire, old @embers, tick) and land.soil[cell].wet <= 0.5))
     }
+  }
+
+  // Embers only come from flames, and stay in the air until they land.
+  claim every ember in @embers { (old @embers).has(ember) or is_thrown(ember, old self, tick) }
+  claim every ember in old @embers { ember.has_landed(tick) or @embers.has(ember) }
+
+  // No burn is begun here, or made any younger.
+  claim every id, burn in @burns { identical((old @burns).get(id), some(burn)) }
+
+  // Neither a spark nor an ember gets out of a ring of short grass.
+  claim every inside: List<Bool> {
+    if is_ringed(old land.grass, inside) and is_within(old self, inside) { is_within(self, inside) }
   }
 
   claim land.grass.grown == old land.grass.grown and land.grass.eaten == old land.grass.eaten
@@ -108,6 +148,14 @@ pub fn Wildfire.step(edit self, edit land: Land, tick: Size, edit rng: Rng) {
   if tick % ticks_per_round != 0 or @burns.is_empty() { return }
   var sparks = List<Spark>()
   for cell in @alight {
+    invariant every other in 0..cell_count {
+      @fire.flames[other] is none or @fire.flames[other] == (old @fire).flames[other]
+    }
+
+    invariant every ember in @embers {
+      (old @embers).has(ember) or is_thrown(ember, old self, tick)
+    }
+
     if land.soil[cell].wet > soaked {
       @fire.douse(cell)
     } else {
@@ -129,6 +177,35 @@ fn Wildfire.ember_from(self, from: Cell, tick: Size, edit rng: Rng) -> Ember? {
 }
 
 fn Wildfire.land_embers(edit self, land: Land, tick: Size) {
+  claim every cell in 0..cell_count {
+    @fire.flames[cell] == (old @fire).flames[cell]
+      or (not (old @fire).is_alight(cell)
+        and land.grass.heights[cell] >= fire.least_fuel
+        and land.soil[cell].wet <= 0.5
+        and is_spot_fire(cell, @fire, old @embers, tick))
+  }
+
+  claim every inside: List<Bool> {
+    if is_ringed(land.grass, inside) and is_within(old self, inside) { is_within(self, inside) }
+  }
+
+  // One that comes down on dry fuel does light it, if there's nothing short on the way.
+  claim every ember in old @embers {
+    if ember.has_landed(tick)
+        and ember.landing() is some(cell)
+        and land.soil[cell].wet <= 0.5
+        and land.grass.heights[cell] >= fire.least_fuel
+        and every under in 0..cell_count {
+          if is_between(under, ember.from, cell) {
+            land.grass.heights[under] >= fire.least_fuel or under == ember.from
+          }
+        } {
+      @fire.is_alight(cell)
+    }
+  }
+
+  claim @embers == (old @embers).filter(ember => not ember.has_landed(tick))
+
   for ember in @embers {
     if ember.has_landed(tick) and ember.landing() is some(cell) and land.soil[cell].wet <= soaked {
       _ = @fire.light_spot(land.grass, ember.from, cell, ember.burn)

@@ -12,7 +12,7 @@ import ./smoke { Puff }
 import ./stroke { Stroke }
 import ./terrain
 import ./weather { Weather }
-import ./wildfire { Kindling, Wildfire }
+import ./wildfire { Kindling, Wildfire, is_spot_fire, is_within }
 import ../rules/firebreak { is_confined, is_ringed, stays_ringed }
 import ../rules/grid { are_within, cell_count, share_a_side }
 
@@ -131,25 +131,33 @@ pub fn World.step(edit self) {
     }
   }
 
-  // A fire stays inside any ring of short grass, unless a bolt strikes outside. The ring needs a
-  // unit to spare, since the grass grows before the sparks fly.
+  // A fire stays inside any ring of short grass, embers and all, unless a bolt strikes outside. The
+  // ring needs a unit to spare, since the grass grows before the sparks fly.
   claim every inside: List<Bool> {
     if stays_ringed(old @land.grass, inside, 1)
-        and is_confined(old @wildfire.fire, inside)
+        and is_within(old @wildfire, inside)
         and every cloud in old @weather.clouds {
           not cloud.is_about_to_strike() or inside[terrain.cell_under(cloud.at)]
         } {
-      is_confined(@wildfire.fire, inside)
+      is_within(@wildfire, inside)
     }
   }
 
-  // With lightning off, no fire starts by itself: each new flame is beside one that was there.
+  // With lightning off, no fire starts by itself: each new flame is beside one that was there, or
+  // is where an ember has come down.
   claim every cell in 0..cell_count {
     if not old @has_lightning and @wildfire.fire.is_alight(cell) {
-      any from in 0..cell_count {
+      is_spot_fire(cell, @wildfire.fire, old @wildfire.embers, @tick) or any from in 0..cell_count {
         (old @wildfire).fire.is_alight(from) and (from == cell or share_a_side(from, cell))
       }
     }
+  }
+
+  // Each new ember is thrown by a flame that was there, unless a bolt has only just lit it.
+  claim every ember in @wildfire.embers {
+    (old @wildfire).embers.has(ember)
+      or (old @wildfire).fire.flames[ember.from] == some(ember.burn)
+      or (old @has_lightning and any cloud in old @weather.clouds { cloud.is_about_to_strike() })
   }
 
   // An animal only learns of a burn from a flame that's within 44 cells of where it's standing, and

@@ -1,7 +1,8 @@
 // Where fire may go. Wind, damp and luck are somebody else's business: they propose sparks, and
 // this module decides which ones catch.
+import ./firebreak { is_confined, is_ringed }
 import ./grass { Grass, Height, keeps_lawns }
-import ./grid { Cell, cell_count, share_a_side }
+import ./grid { Cell, cell_count, is_between, share_a_side }
 
 // Grass that's shorter than this can't catch fire.
 pub const least_fuel = 32
@@ -37,8 +38,30 @@ pub fn Fire.light(edit self, grass: Grass, cell: Cell, burn: BurnId) -> Bool {
 
 // Whether each cell on the straight line after `from`, as far as `to`, has fuel or is in flames.
 pub fn Fire.has_way(self, grass: Grass, from: Cell, to: Cell) -> Bool {
+  // There's no way out of a ring of short grass, and there's always one through open grass.
+  claim every inside: List<Bool> {
+    if result and is_ringed(grass, inside) and is_confined(self, inside) and inside[from] {
+      inside[to]
+    }
+  }
+
+  claim result or any cell in 0..cell_count {
+    cell != from
+      and is_between(cell, from, to)
+      and grass.heights[cell] < least_fuel
+      and not @is_alight(cell)
+  }
+
+  claim terminates
+
   var at = from
   while at != to {
+    decreases (grid.column(to) - grid.column(at)).abs() + (grid.row(to) - grid.row(at)).abs()
+    invariant is_between(at, from, to)
+    invariant every inside: List<Bool> {
+      if is_ringed(grass, inside) and is_confined(self, inside) and inside[from] { inside[at] }
+    }
+
     at = grid.next_on_line(at, from, to)
     if grass.heights[at] < least_fuel and not @is_alight(at) { return false }
   }
@@ -49,6 +72,13 @@ pub fn Fire.has_way(self, grass: Grass, from: Cell, to: Cell) -> Bool {
 // Starts a spot fire where an ember has come down, unless it has flown over a firebreak. Returns
 // whether it caught.
 pub fn Fire.light_spot(edit self, grass: Grass, from: Cell, to: Cell, burn: BurnId) -> Bool {
+  claim result
+    == ((old self).has_way(grass, from, to)
+      and grass.heights[to] >= least_fuel
+      and not (old self).is_alight(to))
+  claim @flames[to] == if result { some(burn) } else { (old @flames)[to] }
+  claim every other in 0..cell_count { other == to or @flames[other] == (old @flames)[other] }
+
   @has_way(grass, from, to) and @light(grass, to, burn)
 }
 

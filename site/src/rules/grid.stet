@@ -39,6 +39,7 @@ pub fn are_within(a: Cell, b: Cell, distance: u8) -> Bool {
 // The line never slips between two cells that only meet at a corner.
 pub fn next_on_line(at: Cell, from: Cell, to: Cell) -> Cell {
   require at != to
+  claim share_a_side(at, result) and is_between(result, at, to)
 
   (across, down) = (column(to) - column(at), row(to) - row(at))
   (run, rise) = ((column(to) - column(from)).abs(), (row(to) - row(from)).abs())
@@ -48,6 +49,12 @@ pub fn next_on_line(at: Cell, from: Cell, to: Cell) -> Cell {
   } else {
     at + down.clamp(-1, 1) * width
   }
+}
+
+// It's in the rectangle that has the other two at its corners.
+pub spec fn is_between(cell: Cell, a: Cell, b: Cell) -> Bool {
+  min(column(a), column(b)) <= column(cell) <= max(column(a), column(b))
+    and min(row(a), row(b)) <= row(cell) <= max(row(a), row(b))
 }
 
 test share_a_side {
