@@ -94,11 +94,19 @@ of app.stet stop the page from going around them.
   first counts as burned, and the second as eaten. Grazing never bares the ground. The lawns that
   the herds begin on are the one exception to an animal being there, and their place is only tested.
 - **Fire can't cross ground with too little fuel.** A cell with under 32 units doesn't catch, from
-  a match or from a spark. A spark does catch if it goes from a flame to the next cell and finds
+  a match, a spark or an ember. A spark does catch if it goes from a flame to the next cell and finds
   that much. A touch or a bolt lights the fuel in its own cell and the four beside it, and nothing
   if its own cell is short or soaked, so it can't reach over a ring of short grass. A fire inside
   such a ring is still inside after a round of burning, whatever sparks fly. It's still inside after
   a whole tick too, unless a bolt strikes outside or the ring is within a unit of growing to 32.
+  There a fire includes its embers in the air: one that was thrown from inside lights nothing outside.
+  That an ember is also stopped by short grass that it could have gone around is only tested.
+- **A spot fire only comes from an ember, and an ember only from a flame** whose burn is under 20
+  seconds old. It's thrown three to five cells downwind and up to one aside, and lights nothing for 21
+  ticks. Then it can only light the cell where it lands, if that's on the plain, has fuel and isn't
+  soaked. That flame is part of the ember's burn, which gets no younger. When it's landed on such a
+  cell with only fuel around its path, it does light it. That embers are thrown at all, and how often,
+  which way the wind blows, and that they land on just the 21st tick, are only tested.
 - **Old lawn never has enough fuel to burn,** and doesn't grow past 24 units. A bite adds to a cell's
   count just if it gets something from grass under 32, the 40th unit makes old lawn, and reaching 32
   clears the count.
@@ -111,8 +119,8 @@ of app.stet stop the page from going around them.
   ago. When it checks on its home, it forgets it just if that has lapsed and is within six cells. That
   those two rules are given the true place and time, that it does set off, and that its legs take it
   there, are only tested.
-- **With lightning off, no fire starts by itself.** Each flame after a tick was there before it, or
-  is beside one that was.
+- **With lightning off, no fire starts by itself.** Each flame after a tick was there before it, is
+  beside one that was, or is where an ember that was in the air has come down.
 - **In any T seconds of the plain's time, at most 3 + T/20 strokes of the torch begin to light
   anything.** The viewer has no other way to start a fire. A stroke pays one match when it first
   lights a cell, and at no other time, and one comes back in every 400 ticks that the box isn't full.
@@ -152,8 +160,8 @@ of app.stet stop the page from going around them.
 
 Most claims about a tick only limit what it may do. That grass grows, fires spread, and animals eat
 and notice smoke at all, is only tested. The claims share a few small helpers with the code, such as
-which cell an animal is in, where a cell's middle is, whether a place is on the plain and when a storm
-strikes, and those are only tested. A claim says nothing of a call that panics. Some are checked for
+which cell an animal is in, where a cell's middle is, whether a place is on the plain, where an ember
+lands and when a storm strikes, and those are only tested. A claim says nothing of a call that panics. Some are checked for
 at run time: an index or a number that's out of range, a flame with no burn, and a leader with
 nowhere to go.
 
@@ -165,10 +173,14 @@ nowhere to go.
   back to a home that has lapsed or burned, and on its way runs from flames and may leave for a burn.
   One that sees a companion going home leaves sooner.
 - On seed 7, watering the first burn for two minutes leaves at least 40 cells of old lawn five minutes
-  later, where there would be at most 20. It depends on a herd coming: of 50 moments to begin that
-  were tried by hand, one fell short.
+  later, where there would be at most 20. It depends on a herd coming, which one did at each of ten
+  moments to begin that were tried by hand.
 - Fires run downwind, stay small and go out. Rain puts them out, and brings shoots and herds sooner.
-- No line of fuel crosses the river.
+- Over 20 seeds, a touch in open grass makes 5 to 15 spot fires and burns at most 850 cells on average,
+  and is always out within 35 seconds. A herd that sees it remembers one smoke. Lightning's fires and
+  an opening fire make spot fires too, and none costs a match.
+- An ember that outlasts its flames still lights its cell, and that fire dies down on time.
+- No line of fuel crosses the river, and no ember lights the far bank.
 - A herd waits, and then reaches the burn. One that's out of sight of the smoke stays at home, and
   fires and burns at the far side of the plain change nothing that it does or notices.
 - An animal leaves straw for a lawn and a lawn for shoots, if they're within six cells.
@@ -185,22 +197,27 @@ nowhere to go.
 - The count at the Fire button follows the matches, and a refused touch or drag gets one message.
 - In windows of many shapes, the buttons, the keys, the wheel and a pinch all reach the whole plain.
 - Tall grass is gold at every hour, and a lawn is green except that a sunset may redden it.
-- Left alone for two minutes, three seeds give the same figures that they have since old lawns came.
+- Left alone for two minutes, three seeds give the same figures that they have since embers came.
 - Left alone for twenty minutes, on three seeds, the plain has black, green and gold at each
   half minute. At least 1,000 cells stay short nine tenths of the time after minute 5, at least 400
   become old lawn, and at least 80 leaders set off. In the first ten minutes, at most 15 of 600 looks
   find more than 12 animals within three cells of one.
 - The page's tests run the shaders. They look in the picture for the grass, burns, water, trees,
   antelope, kites, flames, smoke, rain, lightning, lilies, night, bubbles, a leader's ring, a
-  follower's thread, a house, and old lawn at noon and at night, mostly where a twin of the world says
-  that they are. They also read the tally, the card and Watch's messages. Old lawn's fading is tested
-  in the shaders' formulas, and not in the picture.
+  follower's thread, a house, and old lawn and a paused ember at noon and at night, mostly where a twin
+  of the world says that they are. They also read the tally, the card and Watch's messages. Old lawn's
+  fading and an ember's arc are tested in their formulas, and not in the picture.
 
-No test checks the shadows, the embers or the gait. The picture has only been seen on Chromium's
+No test checks the shadows, the rising embers or the gait. The picture has only been seen on Chromium's
 software GPU, so its frame rate on a real one is unmeasured, and touches have only been simulated.
 
 ### Where the brief was silent
 
+- An ember flies for 1.05 seconds, to the middle of a cell. The ground is judged when it lands, so it
+  can still catch after rain has put out the fire that threw it. It flies over wet grass and through
+  rain unharmed, and one that will light nothing is drawn like any other.
+- Every flame is as likely to throw an ember, so a long drag throws more than a touch. About three in
+  four make no spot fire, mostly because they come down in or behind the fire's own front.
 - A touch on flames that lights no new cell is free. A drag that began with no match can still catch
   if one comes back before it ends.
 - A finger's drag that the browser interrupts in its first 150 ms does nothing.
@@ -231,7 +248,7 @@ It's all in site/src, and each folder only uses those above it.
 | | |
 |-|-|
 | rules/ | The rules: grass and old lawn, fire, minds and diet |
-| plain/ | The simulation, which needs no GPU. Start with world.stet. It proposes sparks, bites and journeys, and the rules decide. Its claims prove that it gives them the true facts |
+| plain/ | The simulation, which needs no GPU. Start with world.stet. It proposes sparks, embers, bites and journeys, and the rules decide. Its claims prove that it gives them the true facts |
 | draw/ | The shaders. Start with painter.stet. There are no images, since each shape is cut out of a quad |
 | page/ | The controls and panels, which app.stet puts together |
 
