@@ -86,47 +86,48 @@ With a keyboard, Tab to the plain. The arrows move a mark over it, and Enter use
 ### Proved
 
 Most rules are in site/src/rules, in whole numbers, and other code can't write the state that they're
-about. Claims in site/src/plain carry them through the simulation's real tick, and those at the top
-of app.stet stop the page from going around them.
+about. Claims in site/src/plain carry them into the running simulation, and those at the top of
+app.stet stop the page from going around them. A tick is a twentieth of a second of the plain's time,
+and fuel is grass that stands at 32 units or more.
 
 - **Every unit of grass that has grown is standing, eaten or burned.** A cell only loses grass to a
-  flame that's in it, or to an animal that's no more than two cells across and down from it. The
-  first counts as burned, and the second as eaten. Grazing never bares the ground. The lawns that
-  the herds begin on are the one exception to an animal being there, and their place is only tested.
-- **Fire can't cross ground with too little fuel.** A cell with under 32 units doesn't catch, from
-  a match, a spark or an ember. A spark does catch if it goes from a flame to the next cell and finds
-  that much. A touch or a bolt lights the fuel in its own cell and the four beside it, and nothing
-  if its own cell is short or soaked, so it can't reach over a ring of short grass. A fire inside
-  such a ring is still inside after a round of burning, whatever sparks fly. It's still inside after
-  a whole tick too, unless a bolt strikes outside or the ring is within a unit of growing to 32.
-  There a fire includes its embers in the air: one that was thrown from inside lights nothing outside.
-  That an ember is also stopped by short grass that it could have gone around is only tested.
+  flame that's in it, which counts as burned, or to an animal within two cells across and down, which
+  counts as eaten. Grazing never bares the ground. The one exception is the lawns that the herds begin
+  on, which start out cropped. Where those lie is only tested.
+- **Fire can't cross ground with too little fuel.** A cell with under 32 units doesn't catch, from a
+  match, a spark or an ember. A spark that goes from a flame to fuel in the next cell does light it. A
+  touch or a bolt lights the fuel in its own cell and the four beside it, and nothing if its own cell
+  is short or soaked.
+- **A fire that's ringed by short grass stays inside, embers and all,** for as long as the ring stands
+  under 31 units and no other fire is burning or lit outside it. A touch or a bolt inside the ring
+  lights nothing outside. That short grass also stops an ember while there's a fire outside the ring,
+  or where it doesn't make a ring, is only tested.
 - **A spot fire only comes from an ember, and an ember only from a flame** whose burn is under 20
-  seconds old. It's thrown three to five cells downwind and up to one aside, and lights nothing for 21
-  ticks. Then it can only light the cell where it lands, if that's on the plain, has fuel and isn't
-  soaked. That flame is part of the ember's burn, which gets no younger. When it's landed on such a
-  cell with only fuel around its path, it does light it. That embers are thrown at all, and how often,
-  which way the wind blows, and that they land on just the 21st tick, are only tested.
-- **Old lawn never has enough fuel to burn,** and doesn't grow past 24 units. A bite adds to a cell's
-  count just if it gets something from grass under 32, the 40th unit makes old lawn, and reaching 32
-  clears the count.
-- **Beyond the first lawns, only grazing makes old lawn, and only 180 seconds without a bite ends
-  it.** In each tick it comes one tick nearer to lapsing, unless an animal within reach bites it, and
-  then it has its full time again.
-- **An animal only goes home to a cell that it ate from itself, while that was old lawn.** Each such
-  bite makes that cell its home, and nothing else gives it one. It only sets off if it's grazing more
-  than 14 cells away, hasn't been eating fresh shoots, and ended its last journey at least 30 seconds
-  ago. When it checks on its home, it forgets it just if that has lapsed and is within six cells. That
-  those two rules are given the true place and time, that it does set off, and that its legs take it
-  there, are only tested.
+  seconds old. An ember lights nothing for 21 ticks. Then it can only light the cell where it lands, if
+  that's on the plain, has fuel and isn't soaked, and the new flame joins the ember's burn. It does
+  light such a cell if there's only fuel around its path. That a burn's age runs from when it was lit,
+  and that a spreading flame stays part of its burn, are only tested.
+- **The place that's chosen for an ember to land is three to five cells downwind,** and up to one aside.
+  That it then lands there, on just the 21st tick, is only tested. So are which way the wind blows and
+  how often embers are thrown.
 - **With lightning off, no fire starts by itself.** Each flame after a tick was there before it, is
-  beside one that was, or is where an ember that was in the air has come down.
+  beside one that was, or is where an ember has come down.
+- **Old lawn never has enough fuel to burn,** and doesn't grow past 24 units. A cell counts the units
+  that are eaten from it while it's under 32. The 40th makes it old lawn, and reaching 32 clears the
+  count.
+- **Beyond the first lawns, only grazing makes old lawn, and only 180 seconds without a bite ends
+  it.** Each bite gives it the full 180 seconds again.
+- **An animal only goes home to a cell that it ate from itself, while that was old lawn.** Each such
+  bite makes that cell its home. It only sets off if it's grazing more than 14 cells away, hasn't been
+  eating fresh shoots, and ended its last journey at least 30 seconds ago. When it checks on its home,
+  it forgets it if that has lapsed and is within six cells, and not otherwise. That setting off and
+  forgetting go by the animal's true place and time is only tested.
 - **In any T seconds of the plain's time, at most 3 + T/20 strokes of the torch begin to light
-  anything.** The viewer has no other way to start a fire. A stroke pays one match when it first
-  lights a cell, and at no other time, and one comes back in every 400 ticks that the box isn't full.
-  A stroke does nothing without a match, off the plain, or once its length is 20 cells, and otherwise
-  it lights dry fuel. That each touch, Enter or drag is one stroke, and that its length is measured
-  along its path from where it caught, is only tested.
+  anything.** The viewer has no other way to start a fire. A stroke pays one match, when it first
+  lights a cell, and one comes back for every 20 seconds that the box isn't full. A stroke lights dry
+  fuel, unless it has no match to pay with, is off the plain, or has gone 20 cells. That each touch,
+  Enter or drag is one stroke, and that the 20 cells are measured along its path from where it caught,
+  are only tested.
 - **Calling for rain off the plain changes nothing.** Which place a pixel shows is only tested.
 - **The seconds and units that Watch reports are the cell's own,** with the seconds rounded up.
   Finding the cell and wording the message are only tested.
@@ -135,35 +136,40 @@ of app.stet stop the page from going around them.
 - **An animal travels to a burn only if it saw the smoke, or is following a companion who did.** The
   only way to learn of a burn is from one of its flames, within 44 cells of where the animal is
   standing. A leader always remembers the burn that it's going to. A follower's leader is always of
-  its own kind and leading, and was standing within 14 cells when it was joined. This is proved of
-  each animal's memory and errand. That its legs obey them is only tested.
-- **Shoots on ash are better food than a lawn, and a lawn is better than grass that can burn.** This
-  holds of each cell of the plain, while at least 3% of its ash is left. Old lawn is better than an
-  ordinary lawn, and shoots with a quarter of their ash are better than old lawn that has none. That
-  fires leave ash, and that animals choose the better food, is only tested.
-- **A leader only sets off for a burn that it judges worth the walk.** None is until 32 seconds after
-  its smoke was seen, or 16 if rain fell on it. The animal weighs its own distance and its own sense
-  of its lawn, which each bite moves toward the grass that was bitten. A burn that's worth it would
-  also be from nearer, from a poorer lawn or after rain. Just where the balance tips, and that a
-  tempted animal does go, are only tested.
+  its own kind, is leading, and was within 14 cells when the follower joined it.
+- **Shoots on ash are better food than an ordinary lawn, and that is better than fuel.** Shoots count
+  while at least 3% of their ash is left. Old lawn is better than an ordinary lawn too, and shoots with
+  a quarter of their ash are better than old lawn that has none. All of this is about grass that's over
+  6 units tall, since anything shorter is no food at all. That fires leave ash, and that animals choose
+  the better food, are only tested.
+- **A leader only sets off for a burn that it judges worth the walk.** No burn is worth it until 32
+  seconds after the animal saw its smoke, or 16 if the animal saw rain fall there. It weighs its own
+  distance against how sweet its recent bites were. A shorter walk, a poorer lawn or rain never turns
+  a yes into a no. Just where the balance tips is only tested.
 - **A follower only goes if it's willing, or would be left in a group of fewer than seven.** If it
-  has finished waiting for that burn itself, it goes by its own verdict. If not, it's willing on a
-  poor lawn and not on a very sweet one. Where it draws the line between them is only tested.
-- **Rain hurries just those that see it fall on their burn.** The shower has to be within 9 cells of
-  where they saw the smoke, and within 44 of them. A dry storm doesn't count.
-- **A burn is forgotten** when an animal next thinks, once it's 85 seconds old, or once the animal
-  is within six cells of it and has finished waiting. A leader keeps the one that it's going to.
-  That each animal thinks every eighth tick, forgets a burn at a journey's end, and forgets for no
-  other reason, is only tested. No smoke is ever remembered from the future.
+  has finished waiting for that burn itself, it's willing when it judges the walk worth it. If not,
+  it's willing on a poor lawn and not on a very sweet one. Where it draws that line is only tested.
+- **Rain only hurries an animal that sees it fall where it saw the smoke.** The shower has to be within
+  9 cells of the flame that the animal first noticed, and within 44 of the animal. Rain on another part
+  of the same burn doesn't count, and nor does a dry storm.
+- **An animal forgets a burn 85 seconds after it first saw the smoke,** or sooner if it has finished
+  waiting and is within six cells of where it saw it. It does so when it next thinks, and a leader
+  keeps the burn that it's going to. That each animal thinks every eighth tick, forgets a burn at a
+  journey's end, and forgets for no other reason, are only tested.
 - **Of several burns in mind, the foremost is one that the animal would leave for,** or if there's
-  none, the one that's due first. That the card and the bubble speak of it is only tested.
+  none, the one whose wait ends first. That the card and the bubble speak of it is only tested.
 
-Most claims about a tick only limit what it may do. That grass grows, fires spread, and animals eat
-and notice smoke at all, is only tested. The claims share a few small helpers with the code, such as
-which cell an animal is in, where a cell's middle is, whether a place is on the plain, where an ember
-lands and when a storm strikes, and those are only tested. A claim says nothing of a call that panics. Some are checked for
-at run time: an index or a number that's out of range, a flame with no burn, and a leader with
-nowhere to go.
+These gaps apply to the whole list:
+
+- Most claims only limit what may happen. That grass grows, fires spread and throw embers, and animals
+  eat, notice smoke and rain, and set off at all, is only tested.
+- The rules about journeys and going home are proved of what an animal remembers and means to do. That
+  its legs obey is only tested.
+- The claims share a few small helpers with the code, which are only tested. They give the cell that an
+  animal is in, a cell's middle, whether a place is on the plain, where an ember lands and when a storm
+  strikes.
+- A claim says nothing of a call that panics. The program checks as it runs, and would panic, for an
+  index or a number that's out of range, a flame with no burn, and a leader with nowhere to go.
 
 ### Only tested
 
