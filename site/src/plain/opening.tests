@@ -157,6 +157,26 @@ test "for five minutes of fires and showers, legs obey errands and ash follows f
   expect warden.arrivals > 10 and warden.homecomings > 10
 }
 
+test "wherever rain falls on or near burns, it hurries just those that see it on one that they know" {
+  set_time_limit(2m)
+  seed = each(1, 2, 3, 4)
+  var plain = World(seed, founders), warden = Warden(), viewer = random.new(seed)
+  for tick in 0..240 * ticks_per_second {
+    (x, y) = viewer.float32_pair()
+    if tick % 200 == 0 {
+      _ = plain.set_fire(vec2(x, y) * terrain.size)
+    } else if tick % 90 == 0 {
+      ash = List.filled_by(cell_count, cell => cell).filter(cell => plain.land.soil[cell].ash > 0.5)
+      near = viewer.choice(ash) else continue
+      plain.bring_rain(terrain.center_of(near) + (vec2(x, y) - 0.5) * 12)
+    }
+
+    warden.check_step(edit plain)
+  }
+
+  expect warden.hurryings > 30
+}
+
 test "the plain recovers after all of it is set alight" {
   var plain = world(1)
   for cell in 0..cell_count by 3 { _ = plain.set_fire(terrain.center_of(cell)) }

@@ -5,15 +5,18 @@ import ./clock { ticks_per_second }
 import ./terrain
 import ./world { World }
 import ../rules/fire { BurnId }
-import ../rules/grid { cell_count }
+import ../rules/grid { Cell, cell_count }
 
-// It keeps its own list of who has been within sight of which fire, and of the tick at which
-// each was last traveling. It counts finished journeys and walks home.
+// It keeps its own list of who has been within sight of which fire, of the tick at which each was
+// last traveling, and of the fire that last burned each cell. It counts finished journeys, walks
+// home, and the times that an animal has seen rain on a burn.
 pub type Warden {
   witnesses: Set<(Size, BurnId)> = Set(),
   pub readonly arrivals: Size = 0,
   pub readonly homecomings: Size = 0,
+  pub readonly hurryings: Size = 0,
   last_traveled: Map<Size, Size> = Map(),
+  last_burned_by: Map<Cell, BurnId> = Map(),
   checks_ground: Bool,
 }
 
@@ -49,7 +52,47 @@ pub fn Warden.check_step(edit self, edit plain: World) {
     expect minds[guide].errand is :leading(burn) and @witnesses.has((guide, burn))
   }
 
+  @note_burning(before, plain)
+  @check_rain(before, plain)
   if @checks_ground { check_ground(before, plain) }
+}
+
+fn Warden.note_burning(edit self, before: World, after: World) {
+  for plain in [before, after] {
+    for cell in plain.wildfire.alight {
+      if after.land.grass.heights[cell] < before.land.grass.heights[cell] {
+        @last_burned_by[cell] = plain.wildfire.fire.flames[cell] else panic("it isn't alight")
+      }
+    }
+  }
+}
+
+// The fires that are burning the ground within two cells of a place, or were the last to.
+fn Warden.burns_around(self, plain: World, at: Vec2) -> List<BurnId> {
+  (plain.wildfire.alight + @last_burned_by.keys())
+    .filter(cell => (terrain.center_of(cell) - at).length() <= 2)
+    .filter_map(cell => plain.wildfire.fire.flames[cell] else @last_burned_by.get(cell))
+}
+
+// An animal knows of rain on a burn just when it has seen a shower on that burn's ground, or by the
+// flame that it noticed.
+fn Warden.check_rain(edit self, before: World, after: World) {
+  showers = after.weather.clouds
+    .filter(cloud => not cloud.is_storm and cloud.seconds_left > 2)
+    .map(cloud => (cloud.at, @burns_around(after, cloud.at)))
+  for who, mind in after.herds.minds.all {
+    for burn, seen in mind.sightings {
+      earlier = before.herds.minds.all[who].sightings.get(burn)
+      knew = earlier is some(known) and known.tick == seen.tick and known.was_rained_on
+      sees = showers.any(((at, burns)) => {
+        after.herds.animals[who].distance_to(at) <= 44
+          and (burns.has(burn) or (terrain.center_of(seen.place) - at).length() < 9)
+      })
+
+      expect seen.was_rained_on == (knew or sees)
+      if sees and not knew { @hurryings += 1 }
+    }
+  }
 }
 
 fn check_legs(before: World, after: World, who: Size) {
