@@ -48,6 +48,10 @@ With a keyboard, Tab to the plain. The arrows move a mark over it, and Enter use
   those that only rise. Pause holds it in the air, and Thoughts doesn't hide it.
 - **Grazing onto a burn isn't traveling.** An animal looks for food within six cells, keeps near its
   companions and runs from flames, and that may bring it to a burn that it never saw.
+- **A shower is rain on a burn when its middle is within two cells of ground that the fire has burned or
+  is burning.** Ground belongs to the last fire that burned it. A shower within nine cells of the flame
+  that an animal noticed counts too. It only hurries an animal that remembers that burn and is within 44
+  cells of the shower, and a leader still walks to where it saw the smoke.
 - **A follower may go early, or against its own verdict.** It may leave before its own wait is over,
   and one that would be left in a group of fewer than seven goes even if it thinks the walk isn't
   worth it. It may also forget the smoke on the way. So a card only says when an animal might lead.
@@ -149,9 +153,11 @@ and fuel is grass that stands at 32 units or more.
 - **A follower only goes if it's willing, or would be left in a group of fewer than seven.** If it
   has finished waiting for that burn itself, it's willing when it judges the walk worth it. If not,
   it's willing on a poor lawn and not on a very sweet one. Where it draws that line is only tested.
-- **Rain only hurries an animal that sees it fall where it saw the smoke.** The shower has to be within
-  9 cells of the flame that the animal first noticed, and within 44 of the animal. Rain on another part
-  of the same burn doesn't count, and nor does a dry storm.
+- **Rain hurries an animal just when it sees it fall on a burn that it remembers,** and only toward that
+  burn. The shower has to be within 44 cells of the animal, and within two of the burn's ground or nine
+  of the flame that the animal first noticed. A dry storm doesn't count, and nor does a shower in its
+  last two seconds. Rain tells no animal of a burn that it hasn't seen.
+- **Ground belongs to the burn that's alight there, or else to the last one that took grass from it.**
 - **An animal forgets a burn 85 seconds after it first saw the smoke,** or sooner if it has finished
   waiting and is within six cells of where it saw it. It does so when it next thinks, and a leader
   keeps the burn that it's going to. That each animal thinks every eighth tick, forgets a burn at a
@@ -162,7 +168,7 @@ and fuel is grass that stands at 32 units or more.
 These gaps apply to the whole list:
 
 - Most claims only limit what may happen. That grass grows, fires spread and throw embers, and animals
-  eat, notice smoke and rain, and set off at all, is only tested.
+  eat, notice smoke and set off at all, is only tested.
 - The rules about journeys and going home are proved of what an animal remembers and means to do. That
   its legs obey is only tested.
 - The claims share a few small helpers with the code, which are only tested. They give the cell that an
@@ -193,7 +199,8 @@ These gaps apply to the whole list:
 - Under random fires and showers, a warden checks each tick from outside. A grazing animal never
   heads for a place more than six cells off. Unless it's running from flames, a leader heads for the
   smoke that it saw, and an uncrowded follower for its leader. A journey only ends at its burn, and
-  a walk home only begins and ends as the rules say. On three seeds it also checks that ash comes
+  a walk home only begins and ends as the rules say. It keeps its own record of which fire burned each
+  cell, and says just who has seen rain on which burn. On three seeds it also checks that ash comes
   only from flames, and wet ground only from showers.
 - No animal leads the way before the wait on its card is over. A grazing animal's bubble agrees with
   its card, a traveler's card with its errand, and a leader's ring with the smoke that it saw.
@@ -224,6 +231,9 @@ software GPU, so its frame rate on a real one is unmeasured, and touches have on
   rain unharmed, and one that will light nothing is drawn like any other.
 - Every flame is as likely to throw an ember, so a long drag throws more than a touch. About three in
   four make no spot fire, mostly because they come down in or behind the fire's own front.
+- The two cells between a shower and a burn are measured to the middle of a burned cell, as the nine are
+  to the middle of the flame's. Animals go by where the shower is as a tick begins, since that's where
+  its rain falls. One shower can be on two burns at once.
 - A touch on flames that lights no new cell is free. A drag that began with no match can still catch
   if one comes back before it ends.
 - A finger's drag that the browser interrupts in its first 150 ms does nothing.

@@ -75,9 +75,9 @@ fn Warden.burns_around(self, plain: World, at: Vec2) -> List<BurnId> {
 }
 
 // An animal knows of rain on a burn just when it has seen a shower on that burn's ground, or by the
-// flame that it noticed.
+// flame that it noticed. A tick's rain falls where the shower was when the tick began.
 fn Warden.check_rain(edit self, before: World, after: World) {
-  showers = after.weather.clouds
+  showers = before.weather.clouds
     .filter(cloud => not cloud.is_storm and cloud.seconds_left > 2)
     .map(cloud => (cloud.at, @burns_around(after, cloud.at)))
   for who, mind in after.herds.minds.all {

@@ -4,8 +4,8 @@ import shading { Vec2, saturate, smoothstep, vec2 }
 import ./clock { tick_seconds }
 import ./land { Land }
 import ./terrain
-import ../rules/fire { least_fuel }
-import ../rules/grid
+import ../rules/fire { BurnId, Fire, least_fuel }
+import ../rules/grid { cell_count }
 
 pub const rain_radius: F32 = 9
 pub const strike_age: F32 = 4.5
@@ -55,8 +55,24 @@ pub fn Weather.bring_rain(edit self, at: Vec2, edit rng: Rng) {
   }
 }
 
+// It's a shower that hasn't begun to clear.
+fn Cloud.is_raining(self) -> Bool { not @is_storm and @seconds_left > 2 }
+
 pub fn Cloud.is_raining_on(self, place: Vec2) -> Bool {
-  not @is_storm and @seconds_left > 2 and (place - @at).length() < rain_radius
+  @is_raining() and (place - @at).length() < rain_radius
+}
+
+// The place is within two cells of the middle of a cell that belongs to this burn.
+pub spec fn is_by_burn(at: Vec2, burn: BurnId, fire: Fire) -> Bool {
+  any cell in 0..cell_count {
+    fire.burn_at(cell) == some(burn) and (terrain.center_of(cell) - at).length() <= 2
+  }
+}
+
+pub fn Cloud.is_raining_on_burn(self, burn: BurnId, fire: Fire) -> Bool {
+  claim result == (not @is_storm and @seconds_left > 2 and is_by_burn(@at, burn, fire))
+
+  @is_raining() and terrain.cells_near(@at).any(cell => fire.burn_at(cell) == some(burn))
 }
 
 pub fn Cloud.is_about_to_strike(self) -> Bool {

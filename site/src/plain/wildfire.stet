@@ -5,7 +5,7 @@ import ./clock
 import ./embers { Ember }
 import ./land { Land }
 import ./terrain
-import ../rules/fire { BurnId, Fire, Spark }
+import ../rules/fire { BurnId, Fire, Spark, follows_flames }
 import ../rules/firebreak { is_confined, is_ringed }
 import ../rules/grass { keeps_lawns }
 import ../rules/grid { Cell, cell_count, is_between, share_a_side }
@@ -84,7 +84,7 @@ pub fn Wildfire.kindle(edit self, land: Land, at: Vec2, tick: Size) -> Kindling 
     }
   }
 
-  claim identical(@embers, old @embers)
+  claim identical(@embers, old @embers) and identical(@fire.scars, old @fire.scars)
 
   middle = terrain.cell_under(at)
   if land.grass.heights[middle] < fire.least_fuel { return :too_short }
@@ -117,6 +117,11 @@ pub fn Wildfire.step(edit self, edit land: Land, tick: Size, edit rng: Rng) {
     loss = (old land).grass.heights[cell] - land.grass.heights[cell]
     has_burned_out = (old @fire).is_alight(cell) and land.grass.heights[cell] == 0
     loss == 0 or (0 < loss <= 4 and (@fire.is_alight(cell) or has_burned_out))
+  }
+
+  claim every cell in 0..cell_count {
+    has_lost_grass = land.grass.heights[cell] < (old land).grass.heights[cell]
+    follows_flames(@fire, old @fire, cell, has_lost_grass)
   }
 
   // A new flame has fuel. It's beside one that was already there, or an ember has come down there

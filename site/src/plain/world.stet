@@ -160,8 +160,8 @@ pub fn World.step(edit self) {
       or (old @has_lightning and any cloud in old @weather.clouds { cloud.is_about_to_strike() })
   }
 
-  // An animal only learns of a burn from a flame that's within 44 cells of where it's standing, and
-  // only of rain on it from a shower that it can see there.
+  // An animal only learns of a burn from a flame that's within 44 cells of where it's standing. It
+  // learns of rain on it from each shower that it can see there, and in no other way.
   claim every who, mind in @herds.minds.all {
     every burn, seen in mind.sightings {
       known = (old @herds).minds.all[who].sightings.get(burn)
@@ -169,10 +169,12 @@ pub fn World.step(edit self) {
       is_new = seen.tick == @tick
         and @wildfire.fire.flames[seen.place] == burn
         and are_within((old @herds).animals[who].cell(), seen.place, 44)
+      sees_rain = any cloud in old @weather.clouds {
+        sees_rain_on(burn, seen.place, @herds.animals[who], cloud, @wildfire.fire)
+      }
+
       (is_known or is_new)
-        and if seen.was_rained_on and known != seen {
-          any cloud in @weather.clouds { sees_rain_on(seen.place, @herds.animals[who], cloud) }
-        }
+        and if seen.was_rained_on { sees_rain or known == seen } else { not sees_rain }
     }
   }
 
@@ -205,6 +207,9 @@ pub fn World.step(edit self) {
   @tick += 1
   @matchbox.step()
   wind = clock.wind(@time())
+
+  // This tick's rain falls where the clouds are now, before they drift.
+  clouds = @weather.clouds
   if @has_lightning {
     @weather.brew(@land, @wildfire.alight.size, edit @rng)
   } else {
@@ -216,7 +221,7 @@ pub fn World.step(edit self) {
   @land.step(@tick)
   @wildfire.step(edit @land, @tick, edit @rng)
   @herds.step(edit @land, @wildfire, @tick, edit @rng)
-  @herds.watch_rain(@weather.clouds)
+  @herds.watch_rain(clouds, @wildfire.fire)
   smoke.step(edit @puffs, @wildfire.alight, wind, edit @rng)
   for edit kite in @flock { kite.step(@wildfire.alight) }
 }

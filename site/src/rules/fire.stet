@@ -12,18 +12,26 @@ const appetite: Height = 4
 
 pub type BurnId = Size
 
-// For each cell, the burn that's alight there, if any.
-pub type Fire { pub readonly flames: List<BurnId?> } where flames.size == cell_count
+// For each cell, the burn that's alight there and the last one that took grass from it, if any.
+pub type Fire { pub readonly flames: List<BurnId?>, pub readonly scars: List<BurnId?> }
+  where flames.size == cell_count and scars.size == cell_count
 
 pub data Spark { from: Cell, to: Cell }
 
 pub fn Fire.unlit() -> Fire {
-  claim every cell in 0..cell_count { not result.is_alight(cell) }
+  claim every cell in 0..cell_count { not result.is_alight(cell) and result.scars[cell] is none }
 
-  Fire { flames: List.filled(cell_count, none) }
+  Fire { flames: List.filled(cell_count, none), scars: List.filled(cell_count, none) }
 }
 
 pub fn Fire.is_alight(self, cell: Cell) -> Bool { @flames[cell] is not none }
+
+// The burn that a cell's ground belongs to.
+pub fn Fire.burn_at(self, cell: Cell) -> BurnId? {
+  claim result == if @is_alight(cell) { @flames[cell] } else { @scars[cell] }
+
+  @flames[cell] else @scars[cell]
+}
 
 // Starts a burn, as a match or a lightning bolt does. Returns whether it caught.
 pub fn Fire.light(edit self, grass: Grass, cell: Cell, burn: BurnId) -> Bool {
@@ -103,6 +111,10 @@ fn Fire.spread(edit self, grass: Grass, sparks: [Spark]) {
         or any spark in sparks { spark.to == cell and catches(spark, old self, grass) })
   }
 
+  claim every cell in 0..cell_count {
+    not (old self).is_alight(cell) or @flames[cell] == (old @flames)[cell]
+  }
+
   // These are chosen first, so a cell that has only just caught can't pass the fire on at once.
   flying = sparks.filter(spark => @is_alight(spark.from) and share_a_side(spark.from, spark.to))
   for at, spark in flying {
@@ -116,6 +128,12 @@ fn Fire.spread(edit self, grass: Grass, sparks: [Spark]) {
   }
 }
 
+// Ground that has lost grass belongs to the burn that took it, and other ground keeps its scar.
+pub spec fn follows_flames(after: Fire, before: Fire, cell: Cell, has_lost_grass: Bool) -> Bool {
+  flame = if after.is_alight(cell) { after.flames[cell] } else { before.flames[cell] }
+  after.scars[cell] == if has_lost_grass { flame } else { before.scars[cell] }
+}
+
 // Each flame eats some of its grass, and goes out when there's none left.
 fn Fire.consume(edit self, edit grass: Grass) {
   claim every cell in 0..cell_count {
@@ -127,11 +145,16 @@ fn Fire.consume(edit self, edit grass: Grass) {
     }
   }
 
+  claim every cell in 0..cell_count {
+    follows_flames(self, old self, cell, grass.heights[cell] < (old grass).heights[cell])
+  }
+
   claim grass.grown == old grass.grown and grass.eaten == old grass.eaten
   claim keeps_lawns(grass, old grass)
 
   for cell in 0..cell_count {
     if not @is_alight(cell) { continue }
+    if grass.heights[cell] > 0 { @scars[cell] = @flames[cell] }
     grass.burn(cell, appetite)
     if grass.heights[cell] == 0 { @douse(cell) }
   }
@@ -153,6 +176,10 @@ pub fn Fire.advance(edit self, edit grass: Grass, sparks: [Spark]) {
       or any spark in sparks { spark.to == cell and catches(spark, old self, old grass) }
     grass.heights[cell] == (if is_burning { max(before - appetite, 0) } else { before })
       and @is_alight(cell) == (is_burning and before > appetite)
+  }
+
+  claim every cell in 0..cell_count {
+    follows_flames(self, old self, cell, grass.heights[cell] < (old grass).heights[cell])
   }
 
   claim grass.grown == old grass.grown and grass.eaten == old grass.eaten
