@@ -70,6 +70,11 @@ pub fn tap(tab: BrowserTab, at: Vec2) {
   tab.pointer_up()
 }
 
+pub fn tap_pixel(tab: BrowserTab, pixel: Vec2) {
+  tab.finger_down(css("canvas"), F64(pixel.x), F64(pixel.y))
+  tab.finger_up()
+}
+
 // The numbers in one of the tally's lists.
 pub fn figures(tab: BrowserTab, list: Str) -> List<Int> {
   tab.texts(css("{list} dd")).filter_map(text => text.replace(",", "").to_int())

@@ -1,7 +1,7 @@
 import random
 import shading { Vec2, vec2 }
 import test_tabs { BoundingBox, BrowserTab, css, wait }
-import ../helpers { draw, open_plain }
+import ../helpers { draw, open_plain, tap_pixel }
 import ../plain/opening
 import ../plain/terrain
 
@@ -15,11 +15,6 @@ fn ring_box(feet: Vec2, window: Vec2, cell_pixels: F32) -> BoundingBox {
   corner = (feet - vec2(2.3, 3.4) - middle) * cell_pixels + window / 2
   size = F64(cell_pixels) * 4.6
   BoundingBox { x: F64(corner.x), y: F64(corner.y), width: size, height: size }
-}
-
-fn tap_pixel(tab: BrowserTab, pixel: Vec2) {
-  tab.finger_down(css("canvas"), F64(pixel.x), F64(pixel.y))
-  tab.finger_up()
 }
 
 test "on a phone, the card keeps off a gazelle and an impala near the bottom of the plain" {

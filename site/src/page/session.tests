@@ -1,5 +1,5 @@
 import test_tabs { BrowserTab, css, wait }
-import ../helpers { goes_on_like, matches_left, open_plain, play }
+import ../helpers { goes_on_like, matches_left, open_plain, play, tap_pixel }
 import ../plain/terrain
 import ../rules/grass { Grass }
 
@@ -159,4 +159,36 @@ test "with Watch, a touch or Enter that finds no animal lets go, and tells of th
   tab.pointer_down()
   tab.pointer_up()
   expect messages(tab).is_empty() and matches_left(tab) == 3
+}
+
+test "Watch tells of empty clover in the midst of a herd, and still picks a gazelle that's touched" {
+  set_time_limit(8m)
+  tab = open_plain(seed: 7, size: (1280, 800))
+  tab.click("Watch")
+  tap_pixel(tab, vec2(700, 620))
+  expect tab.count(css(".story")) == 0
+  expect messages(tab) == ["Old lawn. It lasts another 173 s ungrazed."]
+  tap_pixel(tab, vec2(720, 560))
+  expect tab.texts(css(".story h2")) == ["Gazelle"]
+}
+
+test "a touch that's 1.8 cells from a gazelle picks it at 18 pixels, and not at 36" {
+  set_time_limit(8m)
+  (tab, pixel) = (open_plain(seed: 7, size: (1280, 800)), vec2(714, 646))
+  tab.click("Watch")
+  tap_pixel(tab, pixel)
+  expect tab.texts(css(".story h2")) == ["Gazelle"]
+  tab.click("Stop watching")
+  expect messages(tab).is_empty()
+
+  // A pinch about that pixel keeps the same place under it.
+  tab.finger_down(css("canvas"), 664.0, 646.0)
+  tab.finger_down(css("canvas"), 764.0, 646.0, finger: 2)
+  tab.finger_move(css("canvas"), 614.0, 646.0)
+  tab.finger_move(css("canvas"), 814.0, 646.0, finger: 2)
+  tab.finger_up(2)
+  tab.finger_up()
+  tap_pixel(tab, pixel)
+  expect tab.count(css(".story")) == 0
+  expect messages(tab) == ["Old lawn. It lasts another 179 s ungrazed."]
 }

@@ -44,3 +44,15 @@ test "old lawn gives its seconds rounded up, and short grass the units that it s
 
   expect told.size == 4
 }
+
+test "the last unit that short grass needs isn't plural" {
+  var plain = opening.world(7)
+  loop {
+    plain.step()
+    cell = List.filled_by(grid.cell_count, k => k).find_where(k => plain.land.grass.count(k) == 39)
+      else continue
+    expect report(plain, terrain.center_of(cell))
+      == "Short grass. 1 more unit grazed will make it old lawn."
+    return
+  }
+}
