@@ -1,6 +1,8 @@
+import random
 import test_tabs { BrowserTab, css, wait }
 import ../helpers { goes_on_like, matches_left, open_plain, play, tap_pixel }
 import ../plain/terrain
+import ../plain/world { World }
 import ../rules/grass { Grass }
 
 with test_tabs
@@ -191,4 +193,48 @@ test "a touch that's 1.8 cells from a gazelle picks it at 18 pixels, and not at 
   tap_pixel(tab, pixel)
   expect tab.count(css(".story")) == 0
   expect messages(tab) == ["Old lawn. It lasts another 179 s ungrazed."]
+}
+
+// The animal that a touch should pick, by the figures in README.md.
+fn rightly_picked(twin: World, at: Vec2, pixels_per_cell: F32) -> Size? {
+  var in_reach = List<(F32, Size)>()
+  for who, animal in twin.herds.animals {
+    cells = (animal.at - vec2(0, 1.2) - at).length()
+    is_on_body = cells <= if twin.herds.minds.all[who].species == :wildebeest { 2 } else { 1.5 }
+    if cells < 4 and (is_on_body or cells * pixels_per_cell <= 20) { in_reach.push((cells, who)) }
+  }
+
+  in_reach.min_by(((cells, _)) => cells)?.1
+}
+
+test "at any scale, a touch near a herd picks the nearest animal in reach, or tells of the ground" {
+  set_time_limit(8m)
+  scale = each(4, 8, 16)
+  var tab = open_plain(seed: 7, size: (128 * scale, 80 * scale)), rng = random.new(scale)
+  var twin = opening.world(7), picks = 0, reports = 0
+  tab.click("Watch")
+  tab.set_frame_rate(1)
+  while picks < 8 or reports < 8 {
+    (x, y) = rng.float32_pair()
+    near = rng.choice(twin.herds.animals) else panic("there are no animals")
+    pixel = ((near.at + vec2(x - 0.5, y - 0.6) * 11) * F32(scale)).map(part => part.round())
+    at = pixel / F32(scale)
+
+    // The rest of the plain may be behind a panel.
+    if not (60 < at.x < 127 and 1 < at.y < 56) { continue }
+    picked = rightly_picked(twin, at, F32(scale))
+    if (if picked is none { reports } else { picks }) >= 8 { continue }
+    tap_pixel(tab, pixel)
+    if picked is some(who) {
+      told = Story.of(twin, who)
+      expect tab.texts(css(".story h2, .story p")) == [told.name, told.plan, told.food]
+      tab.click("Stop watching")
+      wait(500ms)
+      picks += 1
+    } else {
+      expect tab.count(css(".story")) == 0
+      expect messages(tab) == [survey.report(twin, at) else "nothing"]
+      reports += 1
+    }
+  }
 }
