@@ -68,7 +68,9 @@ With a keyboard, Tab to the plain. The arrows move a mark over it, and Enter use
 - **Going home isn't traveling to a burn,** even across one, or if home has since burned. On the way
   an animal runs from flames, notices smoke, and may lead or follow as a grazing animal would.
 - **Herds travel and arrive with room between them.**
-- **With Watch, a touch or Enter that finds no animal gets one message** about the ground there.
+- **With Watch, a touch or Enter picks the nearest animal that's in reach.** That's within 1.5 cells of
+  the middle of its body, or 2 for a wildebeest, or within 20 pixels if that's farther, but never four
+  cells or more. One that finds no animal gets one message about the ground there.
 - **Old lawn has its own color and texture,** by day and night, and they fade over its last minute.
 - **The viewer has three matches,** and never more. A touch, Enter or one whole drag spends one when
   it first lights a cell, and is free if it lights nothing. While there are fewer than three, one
@@ -133,6 +135,8 @@ and fuel is grass that stands at 32 units or more.
   Enter or drag is one stroke, and that the 20 cells are measured along its path from where it caught,
   are only tested.
 - **Calling for rain off the plain changes nothing.** Which place a pixel shows is only tested.
+- **Watch picks the nearest animal that's in reach, and finds none only if none is.** Where a body's
+  middle is, and how many pixels a cell takes, are only tested.
 - **The seconds and units that Watch reports are the cell's own,** with the seconds rounded up.
   Finding the cell and wording the message are only tested.
 - **The place that's chosen for the card doesn't overlap its animal's ring.** Measuring the two,
@@ -251,7 +255,8 @@ software GPU, so its frame rate on a real one is unmeasured, and touches have on
   animal that would otherwise be deserted.
 - A follower that's standing on ash has arrived once it's within 11.5 cells of its leader, and it ambles
   and may eat while the rest catch up.
-- Bare ash is "Short grass", and the message says "1 more units" as the ticket words it.
+- Bare ash is "Short grass".
+- For Watch's aim, the middle of every animal's body is 1.2 cells above its feet.
 - With several burns in mind, the card and the bubble speak of the foremost. So an animal that has
   turned one down says so, even while it waits for a newer one.
 - Antelope wade through water, and are never born, burned or starved. Trees and kites are scenery.

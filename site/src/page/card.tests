@@ -2,6 +2,7 @@ import random
 import shading { Vec2, vec2 }
 import test_tabs { BoundingBox, BrowserTab, css, wait }
 import ../helpers { draw, open_plain, tap_pixel }
+import ../plain/aim
 import ../plain/opening
 import ../plain/terrain
 
@@ -28,7 +29,7 @@ test "on a phone, the card keeps off a gazelle and an impala near the bottom of 
   ] {
     tap_pixel(tab, pixel)
     wait(2s)
-    who = twin.herds.animal_near(pixel / 10 + vec2(F32(left_edge), 1.2))
+    who = aim.pick(twin.herds, pixel / 10 + vec2(F32(left_edge), 0), 10)
       else panic("nobody's there")
     ring = ring_box(twin.herds.animals[who].at, vec2(390, 800), 10)
     expect tab.texts(css(".story h2")) == [name]

@@ -1,6 +1,7 @@
 // The world that the page is showing, and what the viewer can do to it.
-import shading { Vec2, vec2 }
+import shading { Vec2 }
 import widgets/toasts
+import ../plain/aim
 import ../plain/census { Census }
 import ../plain/clock { tick_seconds }
 import ../plain/opening
@@ -69,8 +70,8 @@ pub fn pass_time(seconds: F32) {
   }
 }
 
-// A tap that does nothing is told why.
-pub fn tap(at: Vec2) {
+// A tap that does nothing is told why. `cell_pixels` is how wide a cell is drawn.
+pub fn tap(at: Vec2, cell_pixels: F32) {
   match @tool {
     :rain => @world.bring_rain(at)
     :fire => match @world.touch_torch(at) {
@@ -79,13 +80,13 @@ pub fn tap(at: Vec2) {
       :tried(:too_wet) => toasts.show("That grass is too wet to burn.")
       :no_match => tell_of_next_match()
     }
-    :watch => watch(at)
+    :watch => watch(at, cell_pixels)
   }
 }
 
-// An animal's body is a little above its feet. With none there, it tells of the ground.
-fn watch(at: Vec2) {
-  @watched = @world.herds.animal_near(at + vec2(0, 1.2))
+// With no animal there, it tells of the ground.
+fn watch(at: Vec2, cell_pixels: F32) {
+  @watched = aim.pick(@world.herds, at, cell_pixels)
   if @watched is none and survey.report(@world, at) is some(words) { toasts.show(words) }
 }
 

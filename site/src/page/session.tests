@@ -1,4 +1,5 @@
 import random
+import shading { vec2 }
 import test_tabs { BrowserTab, css, wait }
 import ../helpers { goes_on_like, matches_left, open_plain, play, tap_pixel }
 import ../plain/terrain
@@ -120,7 +121,7 @@ fn lonely_cell(is_right: fn(Grass, Int) -> Bool) -> (Int, Int) {
     for x in 25..100 {
       at = place_of((x, y))
       if is_right(twin.land.grass, terrain.cell_under(at))
-          and twin.herds.animal_near(at + vec2(0, 1.2)) is none {
+          and rightly_picked(twin, at, F32(cell_pixels)) is none {
         return (x, y)
       }
     }

@@ -82,9 +82,12 @@ pub fn camera() -> Camera2d {
 // The place on the plain that's shown at a share of the window's width and height.
 fn place_shown(share: Vec2) -> Vec2 { camera().top_left + camera().size * share }
 
+// How wide a cell is drawn.
+fn pixels_per_cell() -> F32 { F32(Window.size().0) / camera().size.x }
+
 // The part of the window that a watched animal and its ring take up.
 pub fn ring_around(who: Size) -> Rect {
-  cell_pixels = F32(Window.size().0) / camera().size.x
+  cell_pixels = pixels_per_cell()
   corner =
     (halo_center(session.world, who, session.ahead) - halo_radius - camera().top_left) * cell_pixels
   size = F64(halo_radius * 2 * cell_pixels)
@@ -186,7 +189,7 @@ fn use_tool(move: Move) {
 fn lift(event: PointerEvent) {
   is_tap = @pointers.lift(event)
   if @grip is :undecided(_) and @pointers.count() == 0 { take_up_tool() }
-  if is_tap and @grip == :tool { session.tap(place_at(event.x, event.y)) }
+  if is_tap and @grip == :tool { session.tap(place_at(event.x, event.y), pixels_per_cell()) }
 }
 
 // A touch that the browser takes away before it's decided does nothing.
@@ -199,7 +202,7 @@ fn cancel(event: PointerEvent) {
 // The arrows move the aim, +, - and 0 zoom about it, and Enter uses the tool there. The view keeps
 // the aim in its middle, except near the edges of the plain.
 fn press(event: KeyEvent) {
-  if event.key == "Enter" { session.tap(place_shown(@aim)) }
+  if event.key == "Enter" { session.tap(place_shown(@aim), pixels_per_cell()) }
   (across, down) = extents()
   motion = gestures.key(event, across.frame, down.frame) else return
   step = vec2(F32(motion.dx / across.frame), F32(motion.dy / down.frame))

@@ -288,12 +288,6 @@ fn Herds.walk_toward(edit self, who: Size, place: Vec2, speed: F32) {
   animal.head_for(animal.at + heading / max(heading.length(), 1) * 2, speed)
 }
 
-// The nearest animal to a place, unless they're all more than a few steps from it.
-pub fn Herds.animal_near(self, place: Vec2) -> Size? {
-  nearest = try @animals.min_by(animal => animal.distance_to(place))
-  if nearest.distance_to(place) < 4 { @animals.find(nearest) } else { none }
-}
-
 pub fn Herds.followers_of(self, leader: Size) -> List<Size> {
   var followers = List<Size>()
   for who, mind in @minds.all {

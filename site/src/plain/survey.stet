@@ -43,6 +43,6 @@ pub fn report(world: World, at: Vec2) -> Text? {
     :barren => "Nothing grows here."
     :fuel => "Fuel."
     :old_lawn(seconds) => "Old lawn. It lasts another {seconds} s ungrazed."
-    :short(units) => "Short grass. {units} more units grazed will make it old lawn."
+    :short(units) => "Short grass. {units.with_noun("more unit")} grazed will make it old lawn."
   }
 }
