@@ -11,8 +11,10 @@ const cell_pixels = 6
 pub fn open_plain(
   seed: Int = 1,
   size: (Int, Int) = (128 * cell_pixels, 80 * cell_pixels),
+  has_touch_screen: Bool = false,
 ) -> BrowserTab {
   tab = open_blank_tab()
+  if has_touch_screen { tab.add_touch_screen() }
   tab.add_gpu()
   tab.set_gpu_drawing(false)
   tab.resize(size.0, size.1)
@@ -72,6 +74,16 @@ pub fn tap(tab: BrowserTab, at: Vec2) {
 
 pub fn tap_pixel(tab: BrowserTab, pixel: Vec2) {
   tab.finger_down(css("canvas"), F64(pixel.x), F64(pixel.y))
+  tab.finger_up()
+}
+
+// Two fingers land `gap` pixels either side of a point of the target, and spread twice as far.
+pub fn spread(tab: BrowserTab, target: Str, x: F64, y: F64, gap: F64) {
+  tab.finger_down(target, x - gap, y)
+  tab.finger_down(target, x + gap, y, finger: 2)
+  tab.finger_move(target, x - gap * 2.0, y)
+  tab.finger_move(target, x + gap * 2.0, y, finger: 2)
+  tab.finger_up(2)
   tab.finger_up()
 }
 

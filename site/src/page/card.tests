@@ -1,7 +1,7 @@
 import random
 import shading { Vec2, vec2 }
 import test_tabs { BoundingBox, BrowserTab, css, wait }
-import ../helpers { draw, open_plain, tap_pixel }
+import ../helpers { draw, open_plain, spread, tap_pixel }
 import ../plain/aim
 import ../plain/opening
 import ../plain/terrain
@@ -86,5 +86,43 @@ test "in any window, at any zoom, a watched animal isn't under its card" {
     }
 
     if height >= 560 { expect not card.overlaps(tab.bounding_box(css(".toolbar"))) }
+  }
+}
+
+// Whatever else the page is showing where the card is.
+fn things_at_card(tab: BrowserTab) -> List<Text> {
+  card = tab.bounding_box(css(".story"))
+  others: List<Text> = [
+    ".toolbar", ".hint", ".tally", ".zoom button", ".toast", "[role=tooltip]", ".aim",
+  ]
+  others.filter(selector => {
+    tab.is_visible(css(selector))
+      and tab.bounding_boxes(css(selector)).any(box => box.overlaps(card))
+  })
+}
+
+fn is_in_window(box: BoundingBox, window: Vec2) -> Bool {
+  0.0 <= box.x <= F64(window.x) - box.width and 0.0 <= box.y <= F64(window.y) - box.height
+}
+
+test "on a small phone held sideways, the card can be read however close the view is" {
+  set_time_limit(8m)
+  (size, pixel) = each(((667, 375), vec2(386, 94)), ((640, 360), vec2(370, 90)))
+  (tab, twin) = (open_plain(seed: 7, size: size, has_touch_screen: true), opening.world(7))
+  window = vec2(F32(size.0), F32(size.1))
+  scale = window.x / 128
+  who = aim.pick(twin.herds, (pixel - window / 2) / scale + terrain.size / 2, scale)
+    else panic("nobody's there")
+  tab.click("Watch")
+  tap_pixel(tab, pixel)
+  tab.set_frame_rate(2)
+  wait(2s)
+  for closeness in [2, 4, 5] {
+    spread(tab, css("canvas"), F64(size.0 / 2), 112.0, 30.0)
+    wait(3s)
+    card = tab.bounding_box(css(".story"))
+    expect tab.texts(css(".story h2")) == ["Impala"] and things_at_card(tab).is_empty()
+    expect is_in_window(card, window) and not tab.overflows_horizontally(css(".story"))
+    expect not card.overlaps(ring_box(twin.herds.animals[who].at, window, scale * F32(closeness)))
   }
 }

@@ -1,7 +1,7 @@
 import random
 import shading { vec2 }
 import test_tabs { BrowserTab, css, wait }
-import ../helpers { goes_on_like, matches_left, open_plain, play, tap_pixel }
+import ../helpers { goes_on_like, matches_left, open_plain, play, spread, tap_pixel }
 import ../plain/terrain
 import ../plain/world { World }
 import ../rules/grass { Grass }
@@ -185,12 +185,7 @@ test "a touch that's 1.8 cells from a gazelle picks it at 18 pixels, and not at 
   expect messages(tab).is_empty()
 
   // A pinch about that pixel keeps the same place under it.
-  tab.finger_down(css("canvas"), 664.0, 646.0)
-  tab.finger_down(css("canvas"), 764.0, 646.0, finger: 2)
-  tab.finger_move(css("canvas"), 614.0, 646.0)
-  tab.finger_move(css("canvas"), 814.0, 646.0, finger: 2)
-  tab.finger_up(2)
-  tab.finger_up()
+  spread(tab, css("canvas"), 714.0, 646.0, 50.0)
   tap_pixel(tab, pixel)
   expect tab.count(css(".story")) == 0
   expect messages(tab) == ["Old lawn. It lasts another 179 s ungrazed."]
