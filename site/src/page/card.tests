@@ -48,7 +48,7 @@ test "on a phone, the card keeps off a gazelle and an impala near the bottom of 
 // Phones held each way, and a desktop.
 const windows = [((320, 430), (560, 900)), ((560, 900), (320, 420)), ((701, 1100), (420, 800))]
 
-test "in any window, at any zoom, a watched animal isn't under its card" {
+test "in any window, at any zoom, the card is off its animal and has nothing else over or under it" {
   set_time_limit(8m)
   kind = each(0..3)
   (widths, heights) = windows[kind]
@@ -56,7 +56,7 @@ test "in any window, at any zoom, a watched animal isn't under its card" {
   tab.click("Watch")
   tab.set_frame_rate(2)
   tab.focus(css("canvas"))
-  for _ in 0..30 {
+  for turn in 0..30 {
     (x, y) = rng.float32_pair()
     animal = twin.herds.animals.min_by(other => other.distance_to(vec2(x, y) * terrain.size))
       else panic("there are no animals")
@@ -72,6 +72,12 @@ test "in any window, at any zoom, a watched animal isn't under its card" {
     tab.resize(width, height)
     zooms = rng.below(5)
     for _ in 0..zooms { tab.press("+") }
+
+    // Fire gets a message once the three matches have gone, and that shows for five seconds.
+    if turn % 3 == 0 {
+      for key in ["f", "enter", "w"] { tab.press(key) }
+    }
+
     wait(4s)
 
     window = vec2(F32(width), F32(height))
@@ -81,24 +87,15 @@ test "in any window, at any zoom, a watched animal isn't under its card" {
     expect not card.overlaps(ring)
 
     // Hiding the card would be no answer.
-    if max(ring.y, F64(height) - ring.y - ring.height) > card.height + 24.0 {
-      expect card.y >= 0.0 and card.y + card.height <= F64(height)
-    }
-
-    if height >= 560 { expect not card.overlaps(tab.bounding_box(css(".toolbar"))) }
+    expect is_in_window(card, window)
+    expect things_at(tab, card).is_empty()
   }
 }
 
-// Whatever else the page is showing where the card is.
-fn things_at_card(tab: BrowserTab) -> List<Text> {
-  card = tab.bounding_box(css(".story"))
-  others: List<Text> = [
-    ".toolbar", ".hint", ".tally", ".zoom button", ".toast", "[role=tooltip]", ".aim",
-  ]
-  others.filter(selector => {
-    tab.is_visible(css(selector))
-      and tab.bounding_boxes(css(selector)).any(box => box.overlaps(card))
-  })
+// The boxes of whatever else the page is showing where the card is.
+fn things_at(tab: BrowserTab, card: BoundingBox) -> List<BoundingBox> {
+  tab.bounding_boxes(css(".toolbar, .hint, .tally, .zoom button, .toast, [role=tooltip], .aim"))
+    .filter(box => box.overlaps(card))
 }
 
 fn is_in_window(box: BoundingBox, window: Vec2) -> Bool {
@@ -121,8 +118,19 @@ test "on a small phone held sideways, the card can be read however close the vie
     spread(tab, css("canvas"), F64(size.0 / 2), 112.0, 30.0)
     wait(3s)
     card = tab.bounding_box(css(".story"))
-    expect tab.texts(css(".story h2")) == ["Impala"] and things_at_card(tab).is_empty()
+    expect tab.texts(css(".story h2")) == ["Impala"] and things_at(tab, card).is_empty()
     expect is_in_window(card, window) and not tab.overflows_horizontally(css(".story"))
     expect not card.overlaps(ring_box(twin.herds.animals[who].at, window, scale * F32(closeness)))
   }
+}
+
+test "on an upright phone, the card and a message can both be read" {
+  set_time_limit(8m)
+  tab = open_plain(seed: 7, size: (390, 800))
+  tab.click("Watch")
+  tap_pixel(tab, vec2(150, 300))
+  tap_pixel(tab, vec2(300, 200))
+  wait(100ms)
+  expect tab.texts(css(".story h2")) == ["Impala"] and tab.is_visible(css(".toast"))
+  expect things_at(tab, tab.bounding_box(css(".story"))).is_empty()
 }
