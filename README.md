@@ -85,8 +85,9 @@ With a keyboard, Tab to the plain. The arrows move a mark over it, and Enter use
   lit, watered or let go by then stays so. A mouse or a pen acts at once.
 - **A visit opens with the plain filling the window,** and every way of zooming out reaches the whole
   of it, centered. A touch on the margin around it lights nothing, brings no rain and gets no message.
-- **The card keeps off its animal.** It moves up or down the window when the animal comes near, and
-  goes back once there's room.
+- **The card keeps off its animal and the toolbar, and nothing is printed over it.** It moves aside when
+  the animal comes near or a message shows, and goes back once there's room. If it has to cover the hint
+  or the tally, those are hidden meanwhile. It only runs off the edge where there's no room for it.
 - **The grass keeps its colors at night.** Fuel is dim gold, and a lawn is dim green.
 
 ### Proved
@@ -139,8 +140,9 @@ and fuel is grass that stands at 32 units or more.
   middle is, and how many pixels a cell takes, are only tested.
 - **The seconds and units that Watch reports are the cell's own,** with the seconds rounded up.
   Finding the cell and wording the message are only tested.
-- **The place that's chosen for the card doesn't overlap its animal's ring.** Measuring the two,
-  putting the card there, and that it stays in the window if there's room, are only tested.
+- **The place that's chosen for the card overlaps neither its animal's ring nor the toolbar.** It's wholly
+  in the window if a card of that size fits anywhere there. Measuring them, the card's size, putting it
+  there, and that nothing else is shown over it, are only tested.
 - **An animal travels to a burn only if it saw the smoke, or is following a companion who did.** The
   only way to learn of a burn is from one of its flames, within 44 cells of where the animal is
   standing. A leader always remembers the burn that it's going to. A follower's leader is always of
@@ -242,7 +244,9 @@ software GPU, so its frame rate on a real one is unmeasured, and touches have on
   if one comes back before it ends.
 - A finger's drag that the browser interrupts in its first 150 ms does nothing.
 - When the window changes shape, a view that filled it still does, and one that showed all still does.
-- In a window too short for both, the card runs off the edge sooner than cover its animal.
+- A phone that's held sideways has a narrow card in the top corner, so that it fits beside the animal.
+- The card only covers a message, a tooltip, the zoom buttons or the keyboard's mark if it would
+  otherwise run off the edge. Those are then hidden too, though a screen reader still gets the message.
 - The tally is counted twice in each second of the plain's time, so it can lag a little in a pause.
   Its "Remembering smoke" leaves out those that are traveling to a burn, but not those that are going
   home, which have a bubble as well as a house. Old lawn is counted as that even if it has ash on it.

@@ -163,11 +163,12 @@ main > footer {
 /* Its button takes the focus, which would scroll a small phone to the end. */
 .help footer { position: sticky; bottom: 0; }
 
+/* In a wide window, an animal's ring takes up to 18% of the width, and the card fits beside it. */
 .story {
   position: fixed;
   top: 0.75rem;
   right: 0.75rem;
-  width: 17rem;
+  width: min(17rem, 40vw - 1.5rem);
   padding: 0.7rem 1rem 0.8rem;
   display: grid;
   grid-template-columns: 1fr auto;
@@ -176,6 +177,14 @@ main > footer {
 }
 .story h2 { margin: 0; font-size: 1.1rem; }
 .story p { grid-column: 1 / -1; margin: 0; font-size: 0.85rem; }
+
+/* Where the card has to cover something, that gives way. A toast is still read out. */
+main:has([data-covers~="hint"]) .hint,
+main:has([data-covers~="tally"]) .tally,
+main:has([data-covers~="tooltip"]) [role="tooltip"],
+main:has([data-covers~="zoom"]) .zoom,
+main:has([data-covers~="aim"]) .aim { visibility: hidden; }
+main:has([data-covers~="toasts"]) .toasts { opacity: 0; }
 
 /* A toast mustn't get in the way of the next touch. */
 .toasts { --toasts-inset: auto 1rem 6.5rem auto; }
@@ -188,5 +197,7 @@ main > footer {
   .toolbar button span { position: absolute; clip-path: inset(50%); width: 1px; overflow: hidden; }
   .toolbar { gap: 0; }
   .toolbar button { width: min(2.6rem, 10.5vw); min-width: 0; padding-inline: 0; }
+}
+@media (max-width: 700px) and (orientation: portrait) {
   .story { inset: auto 0.75rem 7.5rem; width: auto; }
 }

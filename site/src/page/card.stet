@@ -1,26 +1,45 @@
 // The card that tells what the watched animal is thinking.
 import icons { Icon }
 import page
-import ./dodge { Area, Layout }
+import ./dodge { Area, Layout, Shift }
 import ./session
 import ./viewport
 
-fn area_of(selector: Str) -> Area? { Area.around(try page.rect(selector)) }
+// What may be in the card's way, besides the toolbar. The style sheet hides any that it covers.
+table Neighbor | selector: Str    | is_spare: Bool {
+  hint         | ".hint"          | true
+  tally        | ".tally"         | true
+  toasts       | ".toasts"        | false
+  tooltip      | "[role=tooltip]" | false
+  zoom         | ".zoom > *"      | false
+  aim          | ".aim"           | false
+}
+
+// Something that isn't showing has no height.
+fn area_of(selector: Str) -> Area? {
+  rect = try page.rect(selector)
+  if rect.height > 0.0 { Area.around(rect) } else { none }
+}
 
 pub view Card() {
-  // How far it's lowered from where the style sheet puts it, in pixels.
-  var shift = 0
+  var shift = Shift {}
+  var covered = List<Neighbor>()
 
   fn keep_off(who: Size) {
     card = area_of(".story") else return
+    neighbors = Neighbor.all.filter_map(one => (one, try area_of(one.selector)))
     layout = Layout {
-      home: card.lowered(-@shift),
-      tally: area_of(".tally") else return,
-      footer: area_of("main > footer") else return,
-      window_height: Window.size().1,
+      window: Window.size(),
+      home: card.moved(-@shift.across, -@shift.down),
+      toolbar: area_of(".toolbar") else return,
+      needed: neighbors.filter(((one, _)) => not one.is_spare).map(((_, area)) => area),
+      spare: neighbors.filter(((one, _)) => one.is_spare).map(((_, area)) => area),
     }
 
     @shift = dodge.shift(layout, Area.around(viewport.ring_around(who)), @shift)
+    @covered = neighbors
+      .filter(((_, area)) => not area.is_clear_of(layout.card_at(@shift)))
+      .map(((one, _)) => one)
   }
 
   task keep_off_animal {
@@ -37,7 +56,8 @@ pub view Card() {
   <aside
     class="story panel"
     aria-label="The animal that you're watching"
-    style.translate="0 {@shift}px"
+    style.translate="{@shift.across}px {@shift.down}px"
+    data-covers={@covered.map(one => one.name).join(" ")}
   >
     <h2>{story.name}</h2>
     <button class="ghost icon small" aria-label="Stop watching" on.click={session.stop_watching()}>

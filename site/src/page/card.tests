@@ -133,4 +133,5 @@ test "on an upright phone, the card and a message can both be read" {
   wait(100ms)
   expect tab.texts(css(".story h2")) == ["Impala"] and tab.is_visible(css(".toast"))
   expect things_at(tab, tab.bounding_box(css(".story"))).is_empty()
+  expect tab.is_visible(css(".hint")) and tab.is_visible(css(".tally"))
 }

@@ -1,5 +1,5 @@
-// Where the card goes to keep off its animal. The view can't always bring the animal out from under
-// it, since the view stops at the plain's edge.
+// Where the card goes to keep off its animal and the rest of the page. The view can't always bring
+// the animal out from under it, since the view stops at the plain's edge.
 import page { Rect }
 
 // The room that's left between the card and anything else, in pixels.
@@ -19,57 +19,160 @@ pub fn Area.around(rect: Rect) -> Area {
 
 fn whole(pixels: F64) -> Int { pixels.to_int() else panic("a box isn't finite") }
 
-pub fn Area.lowered(self, distance: Int) -> Area {
-  Area { ..self, top: @top + distance, bottom: @bottom + distance }
+pub fn Area.moved(self, across: Int, down: Int) -> Area {
+  Area { left: @left + across, top: @top + down, right: @right + across, bottom: @bottom + down }
 }
 
-fn Area.is_clear_of(self, other: Area, room: Int) -> Bool {
+pub fn Area.is_clear_of(self, other: Area, room: Int = 0) -> Bool {
   @right + room <= other.left
     or other.right + room <= @left
     or @bottom + room <= other.top
     or other.bottom + room <= @top
 }
 
-// `home` is where the style sheet puts the card, and `tally` and `footer` are the other panels.
-pub data Layout { home: Area, tally: Area, footer: Area, window_height: Int }
+// How far it sticks out of the window, over all four edges.
+fn Area.overhang(self, window: (Int, Int)) -> Int {
+  max(-@left, 0) + max(-@top, 0) + max(@right - window.0, 0) + max(@bottom - window.1, 0)
+}
 
-// How far to lower the card from its home, given how far it's lowered now.
-pub fn shift(layout: Layout, animal: Area, now: Int) -> Int {
-  // They have no pixel in common.
-  spec card = layout.home
-  claim max(card.left, animal.left) >= min(card.right, animal.right)
-    or max(card.top + result, animal.top) >= min(card.bottom + result, animal.bottom)
+// `home` is where the style sheet puts the card. It never covers the toolbar, and only covers
+// what's `needed` if it wouldn't fit otherwise. It may also cover what's `spare` to give its animal
+// room.
+pub data Layout {
+  window: (Int, Int),
+  home: Area,
+  toolbar: Area,
+  needed: List<Area> = [],
+  spare: List<Area> = [],
+}
 
-  // It's slower to come home than to leave, or an animal that's grazing there would have it
-  // hopping.
-  Layout { home, tally, footer, window_height } = layout
-  if home.is_clear_of(animal, if now == 0 { gap } else { gap * 3 }) { return 0 }
+// How far the card is from its home, to the right and down.
+pub data Shift { across: Int = 0, down: Int = 0 }
 
-  tops = [footer.top - gap - (home.bottom - home.top), tally.bottom + gap, gap]
-  for top in tops {
-    moved = home.lowered(top - home.top)
-    if top >= 0 and moved.bottom <= footer.top and moved.is_clear_of(animal, gap * 3) {
-      return top - home.top
+pub fn Layout.card_at(self, shift: Shift) -> Area { @home.moved(shift.across, shift.down) }
+
+// Shifted that far, the card is wholly to one side of an area.
+spec fn Layout.misses(self, across: Int, down: Int, area: Area) -> Bool {
+  @home.right + across <= area.left
+    or area.right <= @home.left + across
+    or @home.bottom + down <= area.top
+    or area.bottom <= @home.top + down
+}
+
+// Shifted that far, the whole card is in the window, and misses its animal and the toolbar.
+spec fn Layout.fits(self, across: Int, down: Int, animal: Area) -> Bool {
+  -@home.left <= across <= @window.0 - @home.right
+    and -@home.top <= down <= @window.1 - @home.bottom
+    and @misses(across, down, animal)
+    and @misses(across, down, @toolbar)
+}
+
+// Where the card should go, given where it is now.
+pub fn shift(layout: Layout, animal: Area, now: Shift) -> Shift {
+  claim layout.misses(result.across, result.down, animal)
+  claim layout.misses(result.across, result.down, layout.toolbar)
+
+  // It only runs off the edge if there's no room for it anywhere.
+  claim every across: Int {
+    every down: Int {
+      if layout.fits(across, down, animal) { layout.fits(result.across, result.down, animal) }
     }
   }
 
-  // A short window may have no room but right beside the animal.
-  has_more_room_above = animal.top > window_height - animal.bottom
-  if has_more_room_above { animal.top - gap - home.bottom } else { animal.bottom + gap - home.top }
-}
+  // It's tried at home, a little way from each thing, and flush with those that it can't cover.
+  solid: List<Area> = [animal, layout.toolbar]
+  everything = solid + layout.needed + layout.spare
+  acrosses = layout.stops_across(everything, gap) + layout.stops_across(solid, 0) + [0]
+  downs = layout.stops_down(everything, gap) + layout.stops_down(solid, 0) + [0]
 
-test "the card leaves home for an animal, and doesn't hop back as soon as it could" {
-  phone = Layout {
-    home: Area { left: 12, top: 583, right: 378, bottom: 680 },
-    tally: Area { left: 12, top: 12, right: 228, bottom: 67 },
-    footer: Area { left: 8, top: 694, right: 382, bottom: 788 },
-    window_height: 800,
+  // Wherever it fits, it can be slid left and up to a place that's tried.
+  prove every across: Int {
+    every down: Int {
+      if layout.fits(across, down, animal) {
+        left = slid(across, layout.home.left, animal.right, layout.toolbar.right)
+        up = slid(down, layout.home.top, animal.bottom, layout.toolbar.bottom)
+        acrosses.has(left) and downs.has(up) and layout.fits(left, up, animal)
+      }
+    }
   }
 
-  animal = Area { left: 170, top: 520, right: 216, bottom: 566 }
-  below_tally = 67 + gap - 583
-  expect shift(phone, animal, 0) == 0
-  expect shift(phone, animal.lowered(10), 0) == below_tally
-  expect shift(phone, animal, below_tally) == below_tally
-  expect shift(phone, animal.lowered(-30), below_tally) == 0
+  layout.best_of(acrosses, downs, animal, now)
+}
+
+// A shift, reduced until the card's edge is in line with `a`, `b` or the window's edge.
+spec fn slid(from: Int, home: Int, a: Int, b: Int) -> Int {
+  max(0, max(if a <= home + from { a } else { 0 }, if b <= home + from { b } else { 0 })) - home
+}
+
+fn Layout.best_of(self, acrosses: [Int], downs: [Int], animal: Area, now: Shift) -> Shift {
+  claim @misses(result.across, result.down, animal)
+    and @misses(result.across, result.down, @toolbar)
+  claim every across in acrosses {
+    every down in downs {
+      if @fits(across, down, animal) { @fits(result.across, result.down, animal) }
+    }
+  }
+
+  // There's always room above both, though it may be out of the window.
+  var best = Shift { down: min(animal.top, @toolbar.top) - @home.bottom }
+  for i, across in acrosses {
+    invariant @allows(best, animal)
+    invariant @fits(best.across, best.down, animal) or every done in acrosses[..i] {
+      every down in downs { not @fits(done, down, animal) }
+    }
+
+    spec has_fitted = @fits(best.across, best.down, animal)
+    for k, down in downs {
+      invariant @allows(best, animal)
+      invariant @fits(best.across, best.down, animal)
+        or (not has_fitted and every done in downs[..k] { not @fits(across, done, animal) })
+
+      choice = Shift { across, down }
+      if @allows(choice, animal)
+          and @drawbacks(choice, animal, now) < @drawbacks(best, animal, now) {
+        best = choice
+      }
+    }
+  }
+
+  best
+}
+
+fn Layout.allows(self, choice: Shift, animal: Area) -> Bool {
+  @card_at(choice).is_clear_of(animal) and @card_at(choice).is_clear_of(@toolbar)
+}
+
+// The shifts across that leave this much room between the card and the window's side, or an area.
+fn Layout.stops_across(self, areas: [Area], room: Int) -> List<Int> {
+  claim result.has(room - @home.left)
+  claim every area in areas { result.has(area.right + room - @home.left) }
+
+  areas.map(area => area.left - room - @home.right)
+    + areas.map(area => area.right + room - @home.left)
+    + [room - @home.left, @window.0 - room - @home.right]
+}
+
+fn Layout.stops_down(self, areas: [Area], room: Int) -> List<Int> {
+  claim result.has(room - @home.top)
+  claim every area in areas { result.has(area.bottom + room - @home.top) }
+
+  areas.map(area => area.top - room - @home.bottom)
+    + areas.map(area => area.bottom + room - @home.top)
+    + [room - @home.top, @window.1 - room - @home.bottom]
+}
+
+// What's wrong with a place, with the worst first.
+fn Layout.drawbacks(self, choice: Shift, animal: Area, now: Shift) -> (Int, Int, Int, Int, Int) {
+  card = @card_at(choice)
+
+  // It wants more room to move to a place than to stay there, or an animal that's grazing nearby
+  // would have it hopping.
+  wanted = [gap, if choice == now { gap } else { gap * 3 }]
+  (
+    card.overhang(@window),
+    @needed.count(area => not card.is_clear_of(area)),
+    wanted.count(room => not card.is_clear_of(animal, room: room)),
+    @spare.count(area => not card.is_clear_of(area)),
+    choice.across.abs() + choice.down.abs(),
+  )
 }
