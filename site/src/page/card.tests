@@ -1,7 +1,7 @@
 import random
 import shading { Vec2, vec2 }
 import test_tabs { BoundingBox, BrowserTab, css, wait }
-import ../helpers { draw, open_plain, spread, tap_pixel }
+import ../helpers { draw, matches_left, open_plain, spread, tap_pixel }
 import ../plain/aim
 import ../plain/opening
 import ../plain/terrain
@@ -134,4 +134,45 @@ test "on an upright phone, the card and a message can both be read" {
   expect tab.texts(css(".story h2")) == ["Impala"] and tab.is_visible(css(".toast"))
   expect things_at(tab, tab.bounding_box(css(".story"))).is_empty()
   expect tab.is_visible(css(".hint")) and tab.is_visible(css(".tally"))
+}
+
+// The ring is drawn where it should be if the view has come to rest at this scale.
+fn is_ring_drawn(tab: BrowserTab, feet: Vec2, cell_pixels: F32) -> Bool {
+  tab.set_frame_rate(2)
+  wait(2s)
+  tab.set_frame_rate(60)
+  wait(500ms)
+  draw(tab)
+  ring = ring_box(feet, vec2(390, 800), cell_pixels)
+  [(ring.width / 2.0, 0.0), (0.0, ring.height / 2.0), (ring.width, ring.height / 2.0)].all(
+    ((x, y)) => tab.color_at(css("canvas"), ring.x + x, ring.y + y).b > 200
+  )
+}
+
+// A phone with Fire chosen, and the feet of the impala that it's watching.
+fn watch_impala() -> (BrowserTab, Vec2) {
+  (tab, twin) = (open_plain(seed: 7, size: (390, 800), has_touch_screen: true), opening.world(7))
+  tab.click("Watch")
+  tap_pixel(tab, vec2(300, 200))
+  tab.click("Fire")
+  who = aim.pick(twin.herds, vec2(74.5, 20), 10) else panic("nobody's there")
+  (tab, twin.herds.animals[who].at)
+}
+
+test "a pinch on the card brings the plain closer, and one finger there uses no tool" {
+  set_time_limit(8m)
+  (tab, feet) = watch_impala()
+  (card, toolbar) = (tab.bounding_box(css(".story")), tab.bounding_box(css(".toolbar")))
+  tab.finger_down(css(".story"), 150.0, 60.0)
+  tab.finger_down(css(".story"), 200.0, 60.0, finger: 2)
+  tab.finger_move(css("canvas"), card.x + 125.0, card.y + 60.0)
+  tab.finger_move(css("canvas"), card.x + 225.0, card.y + 60.0, finger: 2)
+  expect tab.bounding_box(css(".toolbar")) == toolbar
+  tab.finger_up(2)
+  tab.finger_up()
+  expect is_ring_drawn(tab, feet, 20)
+
+  tab.tap(css(".story p.muted"))
+  expect matches_left(tab) == 3 and tab.count(css(".toast")) == 0
+  expect tab.texts(css(".story h2")) == ["Impala"]
 }
