@@ -401,3 +401,100 @@ test "a touch on the window's very edge is on the plain, when that fills it" {
   tab.pointer_up()
   expect matches_left(tab) == 2
 }
+
+// Whether the page grows while two fingers spread far apart from a point of the target.
+fn is_enlarged_by_pinch(tab: BrowserTab, target: Str, x: F64, y: F64) -> Bool {
+  toolbar = tab.bounding_box(css(".toolbar"))
+  tab.finger_down(target, x - 8.0, y)
+  tab.finger_down(target, x + 8.0, y, finger: 2)
+  tab.finger_move(css("canvas"), 5.0, 300.0)
+  tab.finger_move(css("canvas"), 700.0, 300.0, finger: 2)
+  is_enlarged = tab.bounding_box(css(".toolbar")) != toolbar
+  tab.finger_up(2)
+  tab.finger_up()
+  is_enlarged
+}
+
+test "only a pinch inside the help enlarges the page" {
+  set_time_limit(8m)
+  tab = open_plain(size: (768, 480), has_touch_screen: true)
+  tab.click("Watch")
+  tap(tab, herd)
+  tab.click("Fire")
+  for part in [".tally summary", ".ledger", ".toolbar", ".zoom > *", ".story button", ".story"] {
+    box = tab.bounding_box(css(part))
+    expect not is_enlarged_by_pinch(tab, css(part), box.width / 2.0, box.height / 2.0)
+  }
+
+  expect not is_enlarged_by_pinch(tab, css("canvas"), 380.0, 300.0)
+  expect tab.count(css(".story")) == 1 and matches_left(tab) == 3
+
+  // The first of these is on the backdrop beside it.
+  tab.press("?")
+  expect not is_enlarged_by_pinch(tab, css("dialog"), -40.0, 100.0)
+  expect is_enlarged_by_pinch(tab, css("dialog"), 100.0, 100.0)
+}
+
+type OnCard = both | first | second | trackpad
+
+test "a pinch zooms the plain if any of it is on the card, and goes on watching" {
+  set_time_limit(8m)
+  tab = open_plain()
+  tab.click("Watch")
+  tap(tab, herd)
+  for k, way in OnCard.all {
+    tab.click(["Fire", "Rain", "Watch", "Fire"][k])
+    tab.press_in(css("canvas"), "0")
+    wait(200ms)
+    expect tab.is_disabled("Zoom out")
+    if way == :trackpad {
+      // It arrives as the wheel, with Ctrl held.
+      tab.key_down("ctrl")
+      tab.scroll_by(css(".story"), 0.0, -50.0)
+      tab.key_up("ctrl")
+    } else {
+      for finger in 1..=2 {
+        if way == :both or (way == :first) == (finger == 1) {
+          tab.finger_down(css(".story"), F64(finger) * 40.0, 60.0, finger: finger)
+        } else {
+          tab.finger_down(css("canvas"), 400.0, 100.0, finger: finger)
+        }
+      }
+
+      tab.finger_move(css("canvas"), 20.0, 400.0, finger: if way == :first { 2 } else { 1 })
+      tab.finger_up(2)
+      tab.finger_up()
+    }
+
+    expect tab.is_enabled("Zoom out") and tab.texts(css(".story h2")) == ["Gazelle"]
+  }
+
+  expect matches_left(tab) == 3 and is_untouched(tab)
+}
+
+test "one finger on the card uses no tool, even if it slides onto the plain or the card goes" {
+  set_time_limit(8m)
+  tab = open_plain()
+  tab.click("Watch")
+  tap(tab, herd)
+  for tool in ["Watch", "Rain", "Fire"] {
+    tab.click(tool)
+    tab.finger_down(css(".story"), 40.0, 60.0)
+    wait(200ms)
+    tab.finger_move(css("canvas"), 300.0, 20.0)
+    tab.finger_up()
+    expect tab.count(css(".story")) == 1
+  }
+
+  tab.finger_down(css(".story"), 40.0, 60.0)
+  tab.press_in(css("canvas"), "left")
+  expect tab.count(css(".story")) == 0
+  tab.finger_move(css("canvas"), 300.0, 20.0)
+  tab.finger_move(css(".ledger"), 20.0, 20.0)
+  tab.finger_up()
+  expect matches_left(tab) == 3 and is_untouched(tab)
+
+  // That finger isn't still counted.
+  tap_pixel(tab, 360.0, 30.0)
+  expect matches_left(tab) == 2
+}
