@@ -83,6 +83,8 @@ With a keyboard, Tab to the plain. The arrows move a mark over it, and Enter use
   even on a panel, the touch only moves the view. Otherwise the drag acts from where it began. No
   rule can tell every pinch from a drag: if the second finger comes later, whatever the first has
   lit, watered or let go by then stays so. A mouse or a pen acts at once.
+- **A pinch on the card moves the view like any other,** and goes on watching the animal. One finger on
+  the card uses no tool. No pinch outside the help enlarges the page.
 - **A visit opens with the plain filling the window,** and every way of zooming out reaches the whole
   of it, centered. A touch on the margin around it lights nothing, brings no rain and gets no message.
 - **The card keeps off its animal and the toolbar, and nothing is printed over it.** It moves aside when
@@ -213,6 +215,8 @@ These gaps apply to the whole list:
 - A drag lights its 20 cells, or draws one shower along, however fast it is. A touch whose second
   finger lands within 150 ms changes nothing on the plain, and spends no match. The keyboard's mark
   reaches the corners, and Enter acts under it.
+- A pinch that's wholly or partly on the card zooms the plain, and one on any panel but the help leaves
+  the page its own size. One finger on the card changes nothing.
 - The count at the Fire button follows the matches, and a refused touch or drag gets one message.
 - In windows of many shapes, the buttons, the keys, the wheel and a pinch all reach the whole plain.
 - Tall grass is gold at every hour, and a lawn is green except that a sunset may redden it.
@@ -227,8 +231,9 @@ These gaps apply to the whole list:
   of the world says that they are. They also read the tally, the card and Watch's messages. Old lawn's
   fading and an ember's arc are tested in their formulas, and not in the picture.
 
-No test checks the shadows, the rising embers or the gait. The picture has only been seen on Chromium's
-software GPU, so its frame rate on a real one is unmeasured, and touches have only been simulated.
+No test checks the shadows, the rising embers, the gait or a pinch on a trackpad. The picture has only
+been seen on Chromium's software GPU, so its frame rate on a real one is unmeasured, and touches have
+only been simulated.
 
 ### Where the brief was silent
 
@@ -243,6 +248,7 @@ software GPU, so its frame rate on a real one is unmeasured, and touches have on
 - A touch on flames that lights no new cell is free. A drag that began with no match can still catch
   if one comes back before it ends.
 - A finger's drag that the browser interrupts in its first 150 ms does nothing.
+- A pinch on a trackpad counts as a pinch. One that's wholly on the tally or the buttons does nothing.
 - When the window changes shape, a view that filled it still does, and one that showed all still does.
 - A phone that's held sideways has a narrow card in the top corner, so that it fits beside the animal.
 - The card only covers a message, a tooltip, the zoom buttons or the keyboard's mark if it would

@@ -3,12 +3,15 @@
 
 :root { --radius: 10px; --font-heading: "Iowan Old Style", Palatino, Georgia, serif; }
 html, body { margin: 0; height: 100%; overflow: hidden; background: #1d1813; }
+
+/* Only a pinch inside the help may enlarge the page. */
+main > :not(dialog) { touch-action: none; }
+
 canvas {
   position: fixed;
   inset: 0;
   width: 100%;
   height: 100%;
-  touch-action: none;
   cursor: crosshair;
 }
 canvas.grab { cursor: grab; }

@@ -115,6 +115,8 @@ view Page() {
     on.pointerdown={viewport.notice_landing(event)}
     on.pointerup={viewport.notice_leaving(event)}
     on.pointercancel={viewport.notice_leaving(event)}
+    // This is a pinch on a trackpad, which would enlarge the page.
+    on.wheel={if event.ctrl { event.prevent_default() }}
   >
     <Viewport/>
     if @has_gpu == false {

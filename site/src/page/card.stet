@@ -58,6 +58,9 @@ pub view Card() {
     aria-label="The animal that you're watching"
     style.translate="{@shift.across}px {@shift.down}px"
     data-covers={@covered.map(one => one.name).join(" ")}
+    on.pointerdown={viewport.touch_card(event)}
+    on.pointermove={viewport.drag_on_card(event)}
+    on.wheel={viewport.turn_wheel_on_card(event)}
   >
     <h2>{story.name}</h2>
     <button class="ghost icon small" aria-label="Stop watching" on.click={session.stop_watching()}>

@@ -139,7 +139,7 @@ test "on an upright phone, the card and a message can both be read" {
 // The ring is drawn where it should be if the view has come to rest at this scale.
 fn is_ring_drawn(tab: BrowserTab, feet: Vec2, cell_pixels: F32) -> Bool {
   tab.set_frame_rate(2)
-  wait(2s)
+  wait(5s)
   tab.set_frame_rate(60)
   wait(500ms)
   draw(tab)

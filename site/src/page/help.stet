@@ -7,8 +7,24 @@ import ../plain/matches
 import ../plain/stroke
 import ../rules/grass
 
+// The dialog also hears what happens on the backdrop around it.
+fn is_on_backdrop(event: PointerEvent) -> Bool {
+  not (0.0 <= event.x <= event.width and 0.0 <= event.y <= event.height)
+}
+
 pub view Help(on.close) {
-  <Dialog class="dark help" aria-label="How the plain works" on.close={on.close()}>
+  var is_backdrop_pressed = false
+
+  <Dialog
+    class="dark help"
+    aria-label="How the plain works"
+    on.close={on.close()}
+    // A pinch may enlarge these words, but not the page around them. A browser ignores a backdrop's
+    // `touch-action`.
+    on.pointerdown={@is_backdrop_pressed = is_on_backdrop(event)}
+    on.touchmove={if @is_backdrop_pressed { event.prevent_default() }}
+    on.wheel={if not is_on_backdrop(event) { event.stop_propagation() }}
+  >
     <h2>"How the plain works"</h2>
     <p>
       "Tall gold grass burns, and is poor food. Short green grass is sweet, and won't carry a flame. "

@@ -15,8 +15,9 @@ const closest = 5.0
 // How long a finger waits for a second one before it uses the tool, in milliseconds.
 const pinch_ms = 150.0
 
-// What a touch is for. Once it's a pinch, it stays one until the last of its fingers lifts.
-type Grip = undecided(since: F64) | tool | pinch
+// What a touch is for. Once it's a pinch, it stays one until the last of its fingers lifts. An
+// idle one does nothing, unless it becomes a pinch.
+type Grip = undecided(since: F64) | tool | pinch | idle
 
 // A step of a drag, and the places on the plain that it went between when it was made.
 data Move { motion: Motion, from: Vec2, to: Vec2 }
@@ -137,6 +138,28 @@ fn touch(event: PointerEvent) {
   session.begin_drag()
 }
 
+// The card calls these three, so that a pinch on it is like any other.
+pub fn touch_card(event: PointerEvent) {
+  if not event.touch { return }
+  decide_by(event.time_stamp)
+  @pointers.press(on_canvas(event))
+  @grip = if @pointers.count() > 1 { :pinch } else { :idle }
+}
+
+pub fn drag_on_card(event: PointerEvent) { drag(on_canvas(event)) }
+
+// A pinch on a trackpad arrives as the wheel, with Ctrl held.
+pub fn turn_wheel_on_card(event: PointerEvent) {
+  if event.ctrl { turn_wheel(on_canvas(event)) }
+}
+
+// The same event, measured from the canvas's corner.
+fn on_canvas(event: PointerEvent) -> PointerEvent {
+  PointerEvent { ..event, x: event.client_x, y: event.client_y }
+}
+
+fn turn_wheel(event: PointerEvent) { move_view(gestures.wheel(event, always_zooms: true)) }
+
 // The page calls these two for every pointer, since one finger of a pinch may be on a panel.
 pub fn notice_landing(event: PointerEvent) {
   if not event.touch { return }
@@ -145,7 +168,11 @@ pub fn notice_landing(event: PointerEvent) {
   @landings[event.id] = event.time_stamp
 }
 
-pub fn notice_leaving(event: PointerEvent) { _ = @landings.swap_remove(event.id) }
+// A finger that landed on the card is let go here, since the card may have closed under it.
+pub fn notice_leaving(event: PointerEvent) {
+  _ = @landings.swap_remove(event.id)
+  @pointers.cancel(event)
+}
 
 // A finger that has stopped sends no events. Frames come after any that are on their way.
 task wait_for_second_finger {
@@ -173,6 +200,7 @@ fn drag(event: PointerEvent) {
     :undecided(_) => @held_moves.push(move)
     :tool => use_tool(move)
     :pinch => move_view(motion)
+    :idle => {}
   }
 }
 
@@ -225,7 +253,7 @@ pub view Viewport() {
     on.pointermove={drag(event)}
     on.pointerup={lift(event)}
     on.pointercancel={cancel(event)}
-    on.wheel.prevent={move_view(gestures.wheel(event, always_zooms: true))}
+    on.wheel.prevent={turn_wheel(event)}
   ></canvas>
   <div class="aim" style.left="{@aim.x * 100}%" style.top="{@aim.y * 100}%"></div>
   <div class="zoom">

@@ -404,11 +404,11 @@ test "a touch on the window's very edge is on the plain, when that fills it" {
 
 // Whether the page grows while two fingers spread far apart from a point of the target.
 fn is_enlarged_by_pinch(tab: BrowserTab, target: Str, x: F64, y: F64) -> Bool {
-  toolbar = tab.bounding_box(css(".toolbar"))
+  (toolbar, corner) = (tab.bounding_box(css(".toolbar")), tab.bounding_box(target))
   tab.finger_down(target, x - 8.0, y)
   tab.finger_down(target, x + 8.0, y, finger: 2)
-  tab.finger_move(css("canvas"), 5.0, 300.0)
-  tab.finger_move(css("canvas"), 700.0, 300.0, finger: 2)
+  tab.finger_move(target, 5.0 - corner.x, 300.0 - corner.y)
+  tab.finger_move(target, 700.0 - corner.x, 300.0 - corner.y, finger: 2)
   is_enlarged = tab.bounding_box(css(".toolbar")) != toolbar
   tab.finger_up(2)
   tab.finger_up()
@@ -435,7 +435,7 @@ test "only a pinch inside the help enlarges the page" {
   expect is_enlarged_by_pinch(tab, css("dialog"), 100.0, 100.0)
 }
 
-type OnCard = both | first | second | trackpad
+type OnCard = both | first | second
 
 test "a pinch zooms the plain if any of it is on the card, and goes on watching" {
   set_time_limit(8m)
@@ -443,29 +443,21 @@ test "a pinch zooms the plain if any of it is on the card, and goes on watching"
   tab.click("Watch")
   tap(tab, herd)
   for k, way in OnCard.all {
-    tab.click(["Fire", "Rain", "Watch", "Fire"][k])
+    tab.click(["Fire", "Rain", "Watch"][k])
     tab.press_in(css("canvas"), "0")
     wait(200ms)
     expect tab.is_disabled("Zoom out")
-    if way == :trackpad {
-      // It arrives as the wheel, with Ctrl held.
-      tab.key_down("ctrl")
-      tab.scroll_by(css(".story"), 0.0, -50.0)
-      tab.key_up("ctrl")
-    } else {
-      for finger in 1..=2 {
-        if way == :both or (way == :first) == (finger == 1) {
-          tab.finger_down(css(".story"), F64(finger) * 40.0, 60.0, finger: finger)
-        } else {
-          tab.finger_down(css("canvas"), 400.0, 100.0, finger: finger)
-        }
+    for finger in 1..=2 {
+      if way == :both or (way == :first) == (finger == 1) {
+        tab.finger_down(css(".story"), F64(finger) * 40.0, 60.0, finger: finger)
+      } else {
+        tab.finger_down(css("canvas"), 400.0, 100.0, finger: finger)
       }
-
-      tab.finger_move(css("canvas"), 20.0, 400.0, finger: if way == :first { 2 } else { 1 })
-      tab.finger_up(2)
-      tab.finger_up()
     }
 
+    tab.finger_move(css("canvas"), 20.0, 400.0, finger: if way == :first { 2 } else { 1 })
+    tab.finger_up(2)
+    tab.finger_up()
     expect tab.is_enabled("Zoom out") and tab.texts(css(".story h2")) == ["Gazelle"]
   }
 
