@@ -490,3 +490,31 @@ test "one finger on the card uses no tool, even if it slides onto the plain or t
   tap_pixel(tab, 360.0, 30.0)
   expect matches_left(tab) == 2
 }
+
+fn click_again(tab: BrowserTab) {
+  tab.pointer_down()
+  tab.pointer_up()
+}
+
+test "a double click on the help's button sets no fire, and a click there a second later does" {
+  set_time_limit(8m)
+  tab = open_plain(seed: 7, size: each((768, 480), (1280, 800)))
+  tab.click("Help")
+  tab.double_click("Back to the plain")
+  expect tab.count(css("dialog")) == 0 and tab.count(css(".toast")) == 0 and matches_left(tab) == 3
+  tab.set_frame_rate(2)
+  wait(1s)
+  click_again(tab)
+  expect matches_left(tab) == 2
+}
+
+test "a double click on the card's button sets no fire and brings no rain" {
+  set_time_limit(8m)
+  tab = open_plain(seed: 7, size: (1280, 800))
+  tab.click("Watch")
+  tap_pixel(tab, 720.0, 560.0)
+  tab.click(each("Fire", "Rain"))
+  tab.double_click("Stop watching")
+  expect tab.count(css(".story")) == 0 and tab.count(css(".toast")) == 0 and matches_left(tab) == 3
+  expect goes_on_like(tab, opening.world(7))
+}
