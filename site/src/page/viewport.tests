@@ -518,3 +518,113 @@ test "a double click on the card's button sets no fire and brings no rain" {
   expect tab.count(css(".story")) == 0 and tab.count(css(".toast")) == 0 and matches_left(tab) == 3
   expect goes_on_like(tab, opening.world(7))
 }
+
+type Closing = help_button | backdrop | card_button | ground
+
+// Opens a panel, chooses the tool, and closes the panel with the mouse or a finger.
+fn open_and_close(tab: BrowserTab, closing: Closing, tool: Str, is_finger: Bool) {
+  if closing is :help_button | :backdrop {
+    tab.click(tool)
+    tab.click("Help")
+  } else {
+    tab.click("Watch")
+    tap(tab, herd)
+    expect tab.count(css(".story")) == 1
+    if closing == :card_button { tab.click(tool) }
+  }
+
+  (target, x, y) = match closing {
+    :help_button => (css("dialog footer button"), 10.0, 10.0)
+    :backdrop => (css("dialog"), -40.0, 100.0)
+    :card_button => (css(".story button"), 10.0, 10.0)
+    :ground => (css("canvas"), 162.0, 342.0)
+  }
+
+  if is_finger {
+    tab.finger_down(target, x, y)
+    tab.finger_up()
+  } else {
+    tab.point_at(target, x, y)
+    click_again(tab)
+  }
+
+  expect tab.count(css("dialog, .story")) == 0
+  if closing == :ground { tab.click(tool) }
+}
+
+test "for half a second after any click or touch closes a panel, a press on the plain does nothing" {
+  set_time_limit(8m)
+  (tab, tool) = (open_plain(), each("Fire", "Rain", "Watch"))
+  tab.set_frame_rate(2)
+  for k in 0..8 {
+    closing = Closing.all[k / 2]
+    open_and_close(tab, closing, tool, k % 2 == 0)
+
+    // A press on an animal's lawn, and then a drag through fuel that outlasts the half second.
+    tap(tab, herd)
+    wait(499ms)
+    if k % 4 < 2 {
+      tab.finger_down(css("canvas"), 300.0, 20.0)
+      wait(200ms)
+      tab.finger_move(css("canvas"), 360.0, 20.0)
+      tab.finger_up()
+    } else {
+      point_at(tab, vec2(50, 3))
+      tab.pointer_down()
+      wait(200ms)
+      point_at(tab, vec2(60, 3))
+      tab.pointer_up()
+    }
+
+    // The touch on the ground gets its own message.
+    expect tab.texts(css(".toast")).join("")
+      == if closing == :ground { "Nothing grows here." } else { "" }
+    expect tab.count(css(".story")) == 0 and matches_left(tab) == 3
+  }
+
+  expect is_untouched(tab)
+}
+
+test "the tool works again after just half a second, and at once if a key closed the help" {
+  set_time_limit(8m)
+  tab = open_plain()
+  open_and_close(tab, :help_button, "Fire", false)
+  wait(500ms)
+  tap(tab, vec2(50, 3))
+  for k, key in ["escape", "enter"] {
+    tab.click("Help")
+    tab.press_in("Back to the plain", key)
+    tap(tab, vec2(70 + F32(k) * 40, 3))
+  }
+
+  expect matches_left(tab) == 0
+}
+
+test "a pinch still zooms just after a panel has closed" {
+  set_time_limit(8m)
+  tab = open_plain()
+  open_and_close(tab, :card_button, "Fire", true)
+  pinch(tab)
+  expect tab.is_enabled("Zoom out") and matches_left(tab) == 3
+}
+
+test "an Enter that closes the help and is held down sets no fire, but one held on the plain does" {
+  set_time_limit(8m)
+  tab = open_plain()
+  tab.press_in(css("canvas"), "up")
+  for key in ["enter", "up", "up", "right", "right", "right", "?"] { tab.press(key) }
+  matches = matches_left(tab)
+  tab.focus("Back to the plain")
+  tab.key_down("enter")
+  expect tab.count(css("dialog")) == 0 and tab.is_focused(css("canvas"))
+  wait(600ms)
+  tab.key_repeat("enter")
+  tab.key_up("enter")
+  expect matches_left(tab) == matches
+
+  tab.key_down("enter")
+  expect matches_left(tab) == matches - 1
+  tab.press("right")
+  tab.key_repeat("enter")
+  expect matches_left(tab) == matches - 2
+}
