@@ -85,6 +85,9 @@ With a keyboard, Tab to the plain. The arrows move a mark over it, and Enter use
   lit, watered or let go by then stays so. A mouse or a pen acts at once.
 - **A pinch on the card moves the view like any other,** and goes on watching the animal. One finger on
   the card uses no tool. No pinch outside the help enlarges the page.
+- **Closing a panel never sets a fire or brings rain.** For half a second of real time after a click or
+  touch closes the help or the card, a press on the plain uses no tool and gets no message. An Enter
+  that closes the help does nothing on the plain while it's held.
 - **A visit opens with the plain filling the window,** and every way of zooming out reaches the whole
   of it, centered. A touch on the margin around it lights nothing, brings no rain and gets no message.
 - **The card keeps off its animal and the toolbar, and nothing is printed over it.** It moves aside when
@@ -217,6 +220,8 @@ These gaps apply to the whole list:
   reaches the corners, and Enter acts under it.
 - A pinch that's wholly or partly on the card zooms the plain, and one on any panel but the help leaves
   the page its own size. One finger on the card changes nothing.
+- However a click or touch closes the help or the card, a press in the next half second does nothing with
+  any tool, and one after that works.
 - The count at the Fire button follows the matches, and a refused touch or drag gets one message.
 - In windows of many shapes, the buttons, the keys, the wheel and a pinch all reach the whole plain.
 - Tall grass is gold at every hour, and a lawn is green except that a sunset may redden it.
@@ -249,6 +254,9 @@ only been simulated.
   if one comes back before it ends.
 - A finger's drag that the browser interrupts in its first 150 ms does nothing.
 - A pinch on a trackpad counts as a pinch. One that's wholly on the tally or the buttons does nothing.
+- The half second also follows a click on the help's backdrop, and a touch on the ground that closes the
+  card, but not a key or a drag. A press that begins in it uses no tool however long it lasts, though
+  it can become a pinch. It doesn't hold up Enter.
 - When the window changes shape, a view that filled it still does, and one that showed all still does.
 - A phone that's held sideways has a narrow card in the top corner, so that it fits beside the animal.
 - The card only covers a message, a tooltip, the zoom buttons or the keyboard's mark if it would

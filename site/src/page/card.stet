@@ -21,6 +21,11 @@ fn area_of(selector: Str) -> Area? {
   if rect.height > 0.0 { Area.around(rect) } else { none }
 }
 
+fn close(click: PointerEvent) {
+  viewport.notice_closing(click)
+  session.stop_watching()
+}
+
 pub view Card() {
   var shift = Shift {}
   var covered = List<Neighbor>()
@@ -63,7 +68,7 @@ pub view Card() {
     on.wheel={viewport.turn_wheel_on_card(event)}
   >
     <h2>{story.name}</h2>
-    <button class="ghost icon small" aria-label="Stop watching" on.click={session.stop_watching()}>
+    <button class="ghost icon small" aria-label="Stop watching" on.click={close(event)}>
       <Icon name={icons.x}/>
     </button>
     <p>{story.plan}</p>

@@ -2,6 +2,7 @@
 import widgets/dialog { Dialog }
 import widgets/shortcuts
 import ./toolbar
+import ./viewport
 import ../plain/clock
 import ../plain/matches
 import ../plain/stroke
@@ -15,10 +16,16 @@ fn is_on_backdrop(event: PointerEvent) -> Bool {
 pub view Help(on.close) {
   var is_backdrop_pressed = false
 
+  fn close(click: PointerEvent) {
+    viewport.notice_closing(click)
+    on.close()
+  }
+
   <Dialog
     class="dark help"
     aria-label="How the plain works"
     on.close={on.close()}
+    on.click={if is_on_backdrop(event) { viewport.notice_closing(event) }}
     // A pinch may enlarge these words, but not the page around them. A browser ignores a backdrop's
     // `touch-action`.
     on.pointerdown={@is_backdrop_pressed = is_on_backdrop(event)}
@@ -56,6 +63,6 @@ pub view Help(on.close) {
       "Tab to the plain, and the arrow keys move a mark over it. Enter uses the tool there, and +, − "
       "and 0 zoom."
     </p>
-    <footer><button class="primary" on.click={on.close()}>"Back to the plain"</button></footer>
+    <footer><button class="primary" on.click={close(event)}>"Back to the plain"</button></footer>
   </Dialog>
 }

@@ -15,6 +15,9 @@ const closest = 5.0
 // How long a finger waits for a second one before it uses the tool, in milliseconds.
 const pinch_ms = 150.0
 
+// How long the plain ignores presses after a click or a touch closes a panel, in milliseconds.
+const closing_ms = 500.0
+
 // What a touch is for. Once it's a pinch, it stays one until the last of its fingers lifts. An
 // idle one does nothing, unless it becomes a pinch.
 type Grip = undecided(since: F64) | tool | pinch | idle
@@ -37,6 +40,12 @@ var held_moves = List<Move>()
 
 // When each finger landed, for those that are still down and did so lately.
 var landings = Map<Int, F64>()
+
+// When a click or a touch last closed the help or the card.
+var closed_at: F64? = none
+
+// Whether Enter has been pressed since the plain got the focus.
+var has_heard_enter = false
 
 // Where Enter uses the tool, as a share of the window's width and height.
 var aim = vec2(0.5, 0.5)
@@ -133,9 +142,20 @@ fn touch(event: PointerEvent) {
     return
   }
 
+  if @closed_at is some(time) and event.time_stamp - time < closing_ms {
+    @grip = :idle
+    return
+  }
+
   @grip = if event.touch { :undecided(event.time_stamp) } else { :tool }
   @held_moves.clear()
   session.begin_drag()
+}
+
+// Call this for a click that closes a panel, or the second half of a double click would use the
+// tool on what was under it. A click that a key has made doesn't count.
+pub fn notice_closing(click: PointerEvent) {
+  if click.click_count > 0 { @closed_at = click.time_stamp }
 }
 
 // The card calls these three, so that a pinch on it is like any other.
@@ -217,7 +237,11 @@ fn use_tool(move: Move) {
 fn lift(event: PointerEvent) {
   is_tap = @pointers.lift(event)
   if @grip is :undecided(_) and @pointers.count() == 0 { take_up_tool() }
-  if is_tap and @grip == :tool { session.tap(place_at(event.x, event.y), pixels_per_cell()) }
+  if not is_tap or @grip != :tool { return }
+
+  had_card = session.watched is not none
+  session.tap(place_at(event.x, event.y), pixels_per_cell())
+  if had_card and session.watched is none { @closed_at = event.time_stamp }
 }
 
 // A touch that the browser takes away before it's decided does nothing.
@@ -230,7 +254,12 @@ fn cancel(event: PointerEvent) {
 // The arrows move the aim, +, - and 0 zoom about it, and Enter uses the tool there. The view keeps
 // the aim in its middle, except near the edges of the plain.
 fn press(event: KeyEvent) {
-  if event.key == "Enter" { session.tap(place_shown(@aim), pixels_per_cell()) }
+  // An Enter that closed the help may still be repeating when the focus comes back here.
+  if event.key == "Enter" and (@has_heard_enter or not event.repeat) {
+    @has_heard_enter = true
+    session.tap(place_shown(@aim), pixels_per_cell())
+  }
+
   (across, down) = extents()
   motion = gestures.key(event, across.frame, down.frame) else return
   step = vec2(F32(motion.dx / across.frame), F32(motion.dy / down.frame))
@@ -249,6 +278,7 @@ pub view Viewport() {
     class.grab={session.tool == :watch}
     on.mount={@screen = element}
     on.keydown={press(event)}
+    on.blur={@has_heard_enter = false}
     on.pointerdown={if event.button == 0 { touch(event) }}
     on.pointermove={drag(event)}
     on.pointerup={lift(event)}

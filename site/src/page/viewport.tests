@@ -576,9 +576,8 @@ test "for half a second after any click or touch closes a panel, a press on the 
       tab.pointer_up()
     }
 
-    // The touch on the ground gets its own message.
-    expect tab.texts(css(".toast")).join("")
-      == if closing == :ground { "Nothing grows here." } else { "" }
+    // The last two closings are touches on the water, and each gets its own message.
+    expect tab.texts(css(".toast")) == List.filled(max(k - 5, 0), Text("Nothing grows here."))
     expect tab.count(css(".story")) == 0 and matches_left(tab) == 3
   }
 
