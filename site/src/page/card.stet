@@ -58,20 +58,23 @@ pub view Card() {
 
   story = session.story else return
 
-  <aside
-    class="story panel"
-    aria-label="The animal that you're watching"
-    style.translate="{@shift.across}px {@shift.down}px"
-    data-covers={@covered.map(one => one.name).join(" ")}
-    on.pointerdown={viewport.touch_card(event)}
-    on.pointermove={viewport.drag_on_card(event)}
-    on.wheel={viewport.turn_wheel_on_card(event)}
-  >
-    <h2>{story.name}</h2>
-    <button class="ghost icon small" aria-label="Stop watching" on.click={close(event)}>
-      <Icon name={icons.x}/>
-    </button>
-    <p>{story.plan}</p>
-    <p class="muted">{story.food}</p>
-  </aside>
+  // An element that heard both presses and moves would capture the mouse, and take the button's
+  // click.
+  <div on.pointermove={viewport.drag_on_card(event)}>
+    <aside
+      class="story panel"
+      aria-label="The animal that you're watching"
+      style.translate="{@shift.across}px {@shift.down}px"
+      data-covers={@covered.map(one => one.name).join(" ")}
+      on.pointerdown={viewport.touch_card(event)}
+      on.wheel={viewport.turn_wheel_on_card(event)}
+    >
+      <h2>{story.name}</h2>
+      <button class="ghost icon small" aria-label="Stop watching" on.click={close(event)}>
+        <Icon name={icons.x}/>
+      </button>
+      <p>{story.plan}</p>
+      <p class="muted">{story.food}</p>
+    </aside>
+  </div>
 }

@@ -176,3 +176,13 @@ test "a pinch on the card brings the plain closer, and one finger there uses no 
   expect matches_left(tab) == 3 and tab.count(css(".toast")) == 0
   expect tab.texts(css(".story h2")) == ["Impala"]
 }
+
+test "a click on the card's button closes it even if the mouse slips" {
+  set_time_limit(8m)
+  (tab, _) = watch_impala()
+  tab.point_at(css(".story button"), 8.0, 8.0)
+  tab.pointer_down()
+  tab.point_at(css(".story button"), 20.0, 20.0)
+  tab.pointer_up()
+  expect tab.count(css(".story")) == 0
+}
