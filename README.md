@@ -42,8 +42,7 @@ With a keyboard, Tab to the plain. The arrows move a mark over it, and Enter use
   that threw it, and is as old. A fire in open grass makes about ten. An ember dies if it comes down
   off the plain, or on ground that's too short or too wet for a match.
 - **An ember can't carry a fire over a firebreak.** It also dies if any cell under its flight is too
-  short to burn and isn't alight, as a lawn, water or burned ground is. The ticket for embers doesn't
-  say so, but SPEC.md says that fire cannot cross ground with too little fuel, and that comes first.
+  short to burn and isn't alight, as a lawn, water or burned ground is.
 - **A thrown ember is a bright speck that arcs to the ground,** by day and night, and is larger than
   those that only rise. Pause holds it in the air, and Thoughts doesn't hide it.
 - **Grazing onto a burn isn't traveling.** An animal looks for food within six cells, keeps near its
@@ -294,4 +293,5 @@ It's all in site/src, and each folder only uses those above it.
 The page uses Stet's look, icons, dialog, toasts, tooltips, shortcuts and gestures, and the zoom
 rules and buttons of extra/zoomable. It leaves out the `Zoomable` view itself, since that would
 enlarge the canvas's pixels and take the drags that light fires. The tally is a few labeled figures
-and not a table, so it doesn't use extra/data_table.
+and not a table, so it doesn't use extra/data_table. The card doesn't use widgets/floating, which
+places a box beside one anchor, and wouldn't keep it off the toolbar or the other panels.
