@@ -115,15 +115,11 @@ fn Layout.best_of(self, acrosses: [Int], downs: [Int], animal: Area, now: Shift)
 
   // There's always room above both, though it may be out of the window.
   var best = Shift { down: min(animal.top, @toolbar.top) - @home.bottom }
-  for i, across in acrosses {
+  for across in acrosses {
     invariant @allows(best, animal)
-    invariant @fits(best.across, best.down, animal) or every done in acrosses[..i] {
-      every down in downs { not @fits(done, down, animal) }
-    }
 
     spec has_fitted = @fits(best.across, best.down, animal)
     for k, down in downs {
-      invariant @allows(best, animal)
       invariant @fits(best.across, best.down, animal)
         or (not has_fitted and every done in downs[..k] { not @fits(across, done, animal) })
 
