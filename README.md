@@ -279,6 +279,14 @@ only been simulated.
 - Antelope wade through water, and are never born, burned or starved. Trees and kites are scenery.
 - The grass that stands at the start counts as grown, and the first lawns count as eaten.
 
+## Known limits
+
+- A pinch inside the help enlarges the whole page. If the help is closed like that, the page stays
+  enlarged. Only another pinch in the help undoes it, and the Help button may be out of sight.
+- If the page misses the release of a mouse button, moving the mouse can set a fire.
+- Holding P, H, Z or T flips its switch each time the key repeats.
+- Without WebGPU, a click on the empty page still gets a message.
+
 ## The code
 
 It's all in site/src, and each folder only uses those above it.
