@@ -11,6 +11,7 @@ import ./helpers {
 import ./plain/census { Census }
 import ./plain/embers { Ember }
 import ./plain/opening
+import ./plain/running { run, run_ticks }
 import ./plain/terrain
 import ./plain/weather
 import ./plain/world { World }
@@ -128,7 +129,7 @@ test "a leader's trail ends in a ring at the burn" {
   tab = open_plain()
   var twin = opening.world(1)
   play(tab, 8s)
-  for _ in 0..8 * 20 { twin.step() }
+  run(edit twin, 8)
   draw(tab)
 
   leader =
@@ -161,7 +162,7 @@ test "a thread runs from a follower to its leader, until thoughts are hidden" {
   set_time_limit(8m)
   var tab = open_plain(seed: 7), twin = opening.world(7), frames = 0
   while long_thread(twin) is none {
-    for _ in 0..4 { twin.step() }
+    run_ticks(edit twin, 4)
     frames += 1
   }
 
@@ -199,7 +200,7 @@ test "an animal that's going home has a mark that Thoughts hides, a card and a p
   // counted on every tenth, so nobody may have set off or got home during the last frame.
   while homebound(twin).size < 3 or not is_steady {
     before = twin.herds.minds.all.map(mind => mind.errand == :going_home)
-    for _ in 0..16 { twin.step() }
+    run_ticks(edit twin, 16)
     is_steady = twin.herds.minds.all.map(mind => mind.errand == :going_home) == before
     frames += 1
   }
@@ -386,7 +387,7 @@ test "by day and night a pause holds an ember in the air, and nothing lights unt
 
   // It's hurried, so a frame is 16 ticks.
   while twin.time() < time or promising_ember(twin) is none {
-    for _ in 0..16 { twin.step() }
+    run_ticks(edit twin, 16)
     frames += 1
   }
 

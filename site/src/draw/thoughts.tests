@@ -2,22 +2,23 @@ import random
 import ../plain/animal { gallop }
 import ../plain/herds { Founders }
 import ../plain/opening
-import ../plain/story { Story }
+import ../plain/running { run, run_ticks }
+import ../plain/story { Story, promised_wait }
 
 test "a grazing animal's bubble is as full as its card says" {
   set_time_limit(2m)
   var plain = opening.world(7), with_two_burns = 0
   for _ in 0..300 {
-    for _ in 0..clock.ticks_per_second { plain.step() }
+    run(edit plain, 1)
     for who, mind in plain.herds.minds.all {
       if mind.errand != :grazing { continue }
       (plan, marks) = (Story.of(plain, who).plan, marks_of(plain, who, 0))
       if mind.sightings.size > 1 { with_two_burns += 1 }
       if plan == "It knows of no burn." {
         expect marks.is_empty()
-      } else if plan.cut_text("It won't lead the way for another ").1 is some(rest) {
+      } else if promised_wait(plan) is some(seconds) {
         whole: F32 = if plan.contains("then rain") { 16 } else { 32 }
-        left = F32(rest.cut(' ').0.to_int() else panic("the card doesn't say how long"))
+        left = F32(seconds)
         expect marks.size == 1 and left - 1 < (1 - marks[0].ripeness) * whole <= left + 0.001
       } else {
         expect marks.size == 1 and marks[0].ripeness == 1
@@ -30,7 +31,7 @@ test "a grazing animal's bubble is as full as its card says" {
 
 test "a follower's thread runs to its leader, and only a leader has a trail" {
   var plain = opening.world(1)
-  for _ in 0..8 * clock.ticks_per_second { plain.step() }
+  run(edit plain, 8)
   expect plain.herds.minds.all.any(mind => mind.errand is :following(_))
   for who, mind in plain.herds.minds.all {
     (animal, marks) = (plain.herds.animals[who], marks_of(plain, who, 0))
@@ -66,7 +67,7 @@ test "a leader that runs from flames still has its ring on the burn" {
     plain.step()
   }
 
-  for _ in 0..8 { plain.step() }
+  run_ticks(edit plain, 8)
   expect plain.herds.animals[leader].speed == gallop
   expect ring_from_smoke(plain, leader) < 13
 }
@@ -95,7 +96,7 @@ test "however many fires are in the way, each leader's ring is on its burn" {
 test "just those that are going home have a house, which is clear of any bubble" {
   var plain = opening.world(7), with_bubble = 0, without = 0
   for _ in 0..120 {
-    for _ in 0..clock.ticks_per_second { plain.step() }
+    run(edit plain, 1)
     for who, mind in plain.herds.minds.all {
       marks = marks_of(plain, who, 0)
       expect marks.any(mark => mark.kind == :house) == (mind.errand == :going_home)

@@ -1,7 +1,7 @@
 import shading { vec2 }
-import ./clock { ticks_per_second }
 import ./herds { Founders }
 import ./opening
+import ./running { run }
 import ./terrain
 
 // The test of the lasting patchwork relies on these counts.
@@ -18,11 +18,11 @@ test "wild grass counts as gold, a lawn as old or green, and a burn as black unt
   expect lawn > 100 and cover_of(grazed) == Cover { old_lawn: lawn, gold: dry_land - lawn }
 
   expect world.set_fire(vec2(50, 30)) == :caught
-  for _ in 0..35 * ticks_per_second { world.step() }
+  run(edit world, 35)
   burn = world.land.soil.count(soil => soil.ash > 0)
   expect burn > 100 and cover_of(world) == Cover { black: burn, gold: dry_land - burn }
 
-  for _ in 0..50 * ticks_per_second { world.step() }
+  run(edit world, 50)
   expect cover_of(world).black == 0 and cover_of(world).green > burn / 2
 }
 

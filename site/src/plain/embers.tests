@@ -3,6 +3,7 @@ import ./clock { ticks_per_second }
 import ./herds { Founders }
 import ./land { Land }
 import ./opening
+import ./running { run }
 import ./terrain
 import ./wildfire { Wildfire }
 import ./world { World }
@@ -72,7 +73,7 @@ test "a young fire's flames throw embers downwind, and a spot fire appears just 
 
   expect thrown.size > 10 and world.wildfire.burns.is_empty()
   burned = world.land.grass.burned
-  for _ in 0..60 * ticks_per_second { world.step() }
+  run(edit world, 60)
   expect world.land.grass.burned == burned and world.matchbox.count() == 3
 }
 

@@ -1,6 +1,7 @@
 import random
 import shading { Vec2 }
 import ./census { Census }
+import ./running { run, run_ticks }
 import ./terrain
 import ./warden { Warden }
 import ../rules/grid { cell_count }
@@ -19,7 +20,7 @@ test "left alone, a seed gives the plain that it always has" {
     (42, [880_297, 212_143, 163_675, 779_997]),
   )
   var plain = world(seed)
-  for _ in 0..120 * ticks_per_second { plain.step() }
+  run(edit plain, 120)
   (grass, places) = (plain.land.grass, plain.herds.animals.sum(animal => Int(animal.cell())))
   expect [grass.grown, grass.eaten, grass.burned, places] == figures
 }
@@ -28,7 +29,7 @@ test "left alone for twenty minutes, it stays a patchwork and the herds keep mov
   set_time_limit(2m)
   var plain = world(each(1, 2, 3)), checks_with_travelers = 0
   for _ in 0..40 {
-    for _ in 0..30 * ticks_per_second { plain.step() }
+    run(edit plain, 30)
     Census { cover, errands, .. } = Census.of(plain)
     expect cover.black > 50
       and cover.percent(cover.green + cover.old_lawn) >= 15
@@ -74,10 +75,10 @@ fn old_lawn_of(plain: World) -> List<Int> {
 fn old_lawn_on_burn(is_watered: Bool, delay: Size = 0) -> Int {
   var plain = world(7)
   plain.has_lightning = false
-  for _ in 0..delay { plain.step() }
+  run_ticks(edit plain, delay)
   for second in 0..112 + 300 {
     if is_watered and second % 8 == 0 and second < 120 { plain.bring_rain(vec2(46, 24)) }
-    for _ in 0..ticks_per_second { plain.step() }
+    run(edit plain, 1)
   }
 
   old_lawn_of(plain).count(cell => (terrain.center_of(cell) - vec2(46, 24)).length() <= 9)
@@ -97,7 +98,7 @@ test "herds travel and arrive with room between them" {
   set_time_limit(2m)
   var plain = world(each(1, 3, 7)), heaps = 0
   for _ in 0..600 {
-    for _ in 0..ticks_per_second { plain.step() }
+    run(edit plain, 1)
     animals = plain.herds.animals
     if animals.any(one => animals.count(other => one.distance_to(other.at) <= 3) > 12) {
       heaps += 1
@@ -111,7 +112,7 @@ test "every journey ends within a minute" {
   set_time_limit(2m)
   var plain = world(each(1, 2)), seconds_away = List.filled(plain.herds.animals.size, 0)
   for _ in 0..900 {
-    for _ in 0..ticks_per_second { plain.step() }
+    run(edit plain, 1)
     for who, mind in plain.herds.minds.all {
       seconds_away[who] = if mind.errand == :grazing { 0 } else { seconds_away[who] + 1 }
     }
@@ -180,7 +181,7 @@ test "wherever rain falls on or near burns, it hurries just those that see it on
 test "the plain recovers after all of it is set alight" {
   var plain = world(1)
   for cell in 0..cell_count by 3 { _ = plain.set_fire(terrain.center_of(cell)) }
-  for _ in 0..300 * ticks_per_second { plain.step() }
+  run(edit plain, 300)
   cover = Census.of(plain).cover
   expect cover.percent(cover.gold) > 40
 }
@@ -189,7 +190,7 @@ test "the plain recovers after all of it is set alight" {
 fn after_rain(at: Vec2, ticks: Size = 1) -> World {
   var plain = world(7)
   plain.bring_rain(at)
-  for _ in 0..ticks { plain.step() }
+  run_ticks(edit plain, ticks)
   plain
 }
 

@@ -1,9 +1,10 @@
 import ./opening
+import ./running { run }
 
 test "each animal's story fits its errand, and every kind of story gets told" {
   var plain = opening.world(1), told = ""
   for _ in 0..120 {
-    for _ in 0..ticks_per_second { plain.step() }
+    run(edit plain, 1)
     for who, mind in plain.herds.minds.all {
       plan = Story.of(plain, who).plan
       expect plan.contains("walking to the burn") == (mind.errand is :leading(_))
@@ -29,7 +30,7 @@ test "each animal's story fits its errand, and every kind of story gets told" {
 }
 
 // The seconds that a card says it won't lead for, or none if it isn't waiting.
-fn promised_wait(plan: Str) -> Int? {
+pub fn promised_wait(plan: Str) -> Int? {
   rest = try plan.cut_text("It won't lead the way for another ").1
   rest.cut(' ').0.to_int() else panic("the card doesn't say how long")
 }
@@ -62,7 +63,7 @@ test "a follower's card tells what it remembers, and a leader's counts its follo
   set_time_limit(2m)
   var plain = opening.world(1), seen = Set<(Size, Size)>(), have_forgotten = 0
   for _ in 0..300 {
-    for _ in 0..ticks_per_second { plain.step() }
+    run(edit plain, 1)
     minds = plain.herds.minds.all
     for who, mind in minds {
       for burn, _ in mind.sightings { seen.add((who, burn)) }

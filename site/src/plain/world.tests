@@ -1,12 +1,9 @@
 import shading { vec2 }
 import ./clock { ticks_per_second }
 import ./opening
+import ./running { run, run_ticks }
 
 const meadow: Vec2 = vec2(30, 30)
-
-fn run(edit world: World, seconds: Size) {
-  for _ in 0..seconds * ticks_per_second { world.step() }
-}
 
 test "rain puts a fire out" {
   var wet = World(1, [])
@@ -40,7 +37,7 @@ test "lightning starts a fire if nobody else does, unless it's turned off" {
 test "turning lightning off calls off a storm that has gathered, and no bolt is seen" {
   var world = World(1, [])
   while world.weather.clouds.is_empty() { world.step() }
-  for _ in 0..each(0, 40, 88) { world.step() }
+  run_ticks(edit world, each(0, 40, 88))
   world.has_lightning = false
   for _ in 0..5 * ticks_per_second {
     world.step()
