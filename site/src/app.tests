@@ -4,9 +4,10 @@ import ./draw/antelope
 import ./draw/birds
 import ./draw/specks { Speck }
 import ./draw/trees
+import ./hand { click_place, drag_mouse }
 import ./helpers {
   color_at, colors_around, draw, figures, is_black, is_flame, is_gold, is_gray, is_green, is_pink,
-  is_rust, is_white, open_plain, play, point_at, tap,
+  is_rust, is_white, open_plain, pixel_of, play, wait_cheaply,
 }
 import ./plain/census { Census }
 import ./plain/embers { Ember }
@@ -221,7 +222,7 @@ test "an animal that's going home has a mark that Thoughts hides, a card and a p
   tab.click("Watch")
   clear_of_tally =
     going.map(who => twin.herds.animals[who].at).max_by(at => at.x) else panic("nobody")
-  tap(tab, clear_of_tally - vec2(0, 1.2))
+  click_place(tab, clear_of_tally - vec2(0, 1.2))
   expect tab.texts(css(".story p"))[0] == "It's going back to the lawn that it remembers."
 }
 
@@ -248,10 +249,7 @@ test "hurrying brings the night four times as fast, and a lost GPU loses nothing
   play(tab, 31s)
   ledger = figures(tab, ".ledger")
   tab.lose_gpu(missing_for: 1s)
-  tab.set_frame_rate(2)
-  wait(5s)
-  tab.set_frame_rate(60)
-  wait(500ms)
+  wait_cheaply(tab, 5s)
   draw(tab)
   expect figures(tab, ".ledger") == ledger
   expect colors_around(tab, vec2(60, 4), gap: 1.5).count(color => 20 < color.b < color.r < 125) > 12
@@ -417,10 +415,7 @@ test "by day and night a pause holds an ember in the air, and nothing lights unt
 test "dragging the torch lights a line" {
   set_time_limit(8m)
   tab = open_plain()
-  point_at(tab, meadow)
-  tab.pointer_down()
-  for k in 1..=8 { point_at(tab, meadow + vec2(F32(k) * 2, 0)) }
-  tab.pointer_up()
+  drag_mouse(tab, List.filled_by(9, k => pixel_of(meadow + vec2(F32(k) * 2, 0))))
   wait(500ms)
   draw(tab)
   expect colors_around(tab, meadow + vec2(6, 0), gap: 0.5).any(is_flame)
@@ -430,10 +425,7 @@ test "dragging the torch lights a line" {
 test "a quick drag lights its whole line, from where it began" {
   set_time_limit(8m)
   tab = open_plain()
-  point_at(tab, meadow)
-  tab.pointer_down()
-  point_at(tab, meadow + vec2(16, 0))
-  tab.pointer_up()
+  drag_mouse(tab, [pixel_of(meadow), pixel_of(meadow + vec2(16, 0))])
   wait(500ms)
   draw(tab)
   for along in [16, 8, 0] {
@@ -444,7 +436,7 @@ test "a quick drag lights its whole line, from where it began" {
 test "a touch sets a fire there even during a pause, and it leaves the ground black" {
   set_time_limit(8m)
   tab = open_plain()
-  tap(tab, meadow)
+  click_place(tab, meadow)
   wait(500ms)
   draw(tab)
   expect colors_around(tab, meadow, gap: 0.5).any(is_flame)
@@ -458,16 +450,16 @@ test "the rain tool brings a cloud, and neither wet grass nor a lawn will light"
   (tab, shower) = (open_plain(), meadow)
   tab.press("r")
   expect tab.attribute("Rain", "aria-pressed") == "true"
-  tap(tab, shower)
+  click_place(tab, shower)
   play(tab, 2s)
   draw(tab)
   expect color_at(tab, shower - vec2(0, 15)).b > 190
   expect colors_around(tab, shower).all(color => color.r < 200 and color.b > 100)
 
   tab.click("Fire")
-  tap(tab, shower)
+  click_place(tab, shower)
   expect tab.has_text(css(".toasts"), "That grass is too wet to burn.")
-  tap(tab, vec2(72, 56))
+  click_place(tab, vec2(72, 56))
   expect tab.has_text(css(".toasts"), "There's too little fuel there.")
 }
 
@@ -475,7 +467,7 @@ test "rain on a burn turns it green, and brings out lilies" {
   set_time_limit(8m)
   (tab, burn) = (open_plain(), vec2(50, 30))
   tab.click("Rain")
-  tap(tab, burn - vec2(2, 0))
+  click_place(tab, burn - vec2(2, 0))
   play(tab, 14s)
   tab.click("Thoughts")
   draw(tab)
@@ -494,7 +486,7 @@ test "watching an animal rings it, and tells what it knows" {
   ) else panic("all saw it")
   body = twin.herds.animals[who].at - vec2(0, 1.1)
   tab.click("Watch")
-  tap(tab, body)
+  click_place(tab, body)
   draw(tab)
   expect tab.texts(css(".story h2")) == ["Wildebeest"]
   expect tab.texts(css(".story p"))[0] == "It knows of no burn."
@@ -517,7 +509,7 @@ test "zooming in magnifies the plain, and a touch still lands where it's aimed" 
   expect color_at(tab, vec2(25, 56)).b < color_at(tab, vec2(25, 56)).r
 
   // Without the zoom, this would be gold grass. With it, it's the river.
-  tap(tab, vec2(64, 40) + vec2(22.3, -2) * 2)
+  click_place(tab, vec2(64, 40) + vec2(22.3, -2) * 2)
   expect tab.has_text(css(".toasts"), "There's too little fuel there.")
 }
 

@@ -1,7 +1,7 @@
-// For tests that look at the picture. Unless a test asks for another size, the window has the
-// plain's shape, so a place on the plain is always at the same place in the window.
+// For tests that open the page. Unless a test asks for another size, the window has the plain's
+// shape, so a place on the plain is always at the same place in the window.
 import shading { Vec2, vec2 }
-import test_tabs { BrowserTab, TestColor, css, open_blank_tab, wait }
+import test_tabs { BoundingBox, BrowserTab, TestColor, css, open_blank_tab, wait }
 import ./plain/world { World }
 
 const cell_pixels = 6
@@ -28,6 +28,18 @@ pub fn draw(tab: BrowserTab) {
   tab.set_gpu_drawing(true)
   wait(34ms)
   tab.set_gpu_drawing(false)
+}
+
+// A wait has to run every frame that's in it, which is slow on a GPU that's in software. So call
+// this before long waits, unless the test needs what happens from one frame to the next.
+pub fn use_few_frames(tab: BrowserTab) { tab.set_frame_rate(2) }
+
+// Waits with few frames, and then until they're coming at the usual rate again.
+pub fn wait_cheaply(tab: BrowserTab, time: Duration) {
+  use_few_frames(tab)
+  wait(time)
+  tab.set_frame_rate(60)
+  wait(500ms)
 }
 
 // Lets about this much time pass on the plain, and pauses again. A tiny window makes it cheap.
@@ -62,29 +74,11 @@ pub fn matches_left(tab: BrowserTab) -> Int {
   tab.texts(css("#matches"))[0].cut(' ').0.to_int() else panic("the count isn't a number")
 }
 
-pub fn point_at(tab: BrowserTab, at: Vec2) {
-  tab.point_at(css("canvas"), F64(at.x * F32(cell_pixels)), F64(at.y * F32(cell_pixels)))
-}
+// Where a place is drawn in a window of the usual size.
+pub fn pixel_of(place: Vec2) -> Vec2 { place * F32(cell_pixels) }
 
-pub fn tap(tab: BrowserTab, at: Vec2) {
-  point_at(tab, at)
-  tab.pointer_down()
-  tab.pointer_up()
-}
-
-pub fn tap_pixel(tab: BrowserTab, pixel: Vec2) {
-  tab.finger_down(css("canvas"), F64(pixel.x), F64(pixel.y))
-  tab.finger_up()
-}
-
-// Two fingers land `gap` pixels either side of a point of the target, and spread twice as far.
-pub fn spread(tab: BrowserTab, target: Str, x: F64, y: F64, gap: F64) {
-  tab.finger_down(target, x - gap, y)
-  tab.finger_down(target, x + gap, y, finger: 2)
-  tab.finger_move(target, x - gap * 2.0, y)
-  tab.finger_move(target, x + gap * 2.0, y, finger: 2)
-  tab.finger_up(2)
-  tab.finger_up()
+pub fn middle_of(box: BoundingBox) -> Vec2 {
+  vec2(F32(box.x + box.width / 2.0), F32(box.y + box.height / 2.0))
 }
 
 // The numbers in one of the tally's lists.
@@ -93,7 +87,7 @@ pub fn figures(tab: BrowserTab, list: Str) -> List<Int> {
 }
 
 pub fn color_at(tab: BrowserTab, at: Vec2) -> TestColor {
-  tab.color_at(css("canvas"), F64(at.x * F32(cell_pixels)), F64(at.y * F32(cell_pixels)))
+  tab.color_at(css("canvas"), F64(pixel_of(at).x), F64(pixel_of(at).y))
 }
 
 // The colors of a square of places, which are `gap` cells apart.

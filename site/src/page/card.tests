@@ -1,7 +1,8 @@
 import random
 import shading { Vec2, vec2 }
 import test_tabs { BoundingBox, BrowserTab, css, wait }
-import ../helpers { draw, matches_left, open_plain, spread, tap_pixel }
+import ../hand { drag_finger, drag_mouse, pinch_twice_as_close, touch_pixel }
+import ../helpers { draw, matches_left, open_plain, use_few_frames, wait_cheaply }
 import ../plain/aim
 import ../plain/opening
 import ../plain/terrain
@@ -27,7 +28,7 @@ test "on a phone, the card keeps off a gazelle and an impala near the bottom of 
   for (pixel, left_edge, name) in [
     (vec2(260, 590), 44.5, "Gazelle"), (vec2(160, 660), 0.0, "Impala"),
   ] {
-    tap_pixel(tab, pixel)
+    touch_pixel(tab, pixel)
     wait(2s)
     who = aim.pick(twin.herds, pixel / 10 + vec2(F32(left_edge), 0), 10)
       else panic("nobody's there")
@@ -37,11 +38,7 @@ test "on a phone, the card keeps off a gazelle and an impala near the bottom of 
     draw(tab)
     expect tab.color_at(css("canvas"), ring.x + ring.width / 2.0, ring.y).b > 200
 
-    for _ in 0..2 {
-      tab.finger_down(css("canvas"), 20.0, 400.0)
-      tab.finger_move(css("canvas"), 380.0, 400.0)
-      tab.finger_up()
-    }
+    for _ in 0..2 { drag_finger(tab, [vec2(20, 400), vec2(380, 400)]) }
   }
 }
 
@@ -54,7 +51,7 @@ test "in any window, at any zoom, the card is off its animal and has nothing els
   (widths, heights) = windows[kind]
   var tab = open_plain(seed: 7), twin = opening.world(7), rng = random.new(kind)
   tab.click("Watch")
-  tab.set_frame_rate(2)
+  use_few_frames(tab)
   tab.focus(css("canvas"))
   for turn in 0..30 {
     (x, y) = rng.float32_pair()
@@ -65,7 +62,7 @@ test "in any window, at any zoom, the card is off its animal and has nothing els
     tab.resize(1280, 2000)
     wait(500ms)
     tab.press("0")
-    tap_pixel(tab, (animal.at - vec2(0, 1.2)) * 10 + vec2(0, 600))
+    touch_pixel(tab, (animal.at - vec2(0, 1.2)) * 10 + vec2(0, 600))
 
     (width, height) =
       (widths.0 + rng.below(widths.1 - widths.0), heights.0 + rng.below(heights.1 - heights.0))
@@ -111,11 +108,11 @@ test "on a small phone held sideways, the card can be read however close the vie
   who = aim.pick(twin.herds, (pixel - window / 2) / scale + terrain.size / 2, scale)
     else panic("nobody's there")
   tab.click("Watch")
-  tap_pixel(tab, pixel)
-  tab.set_frame_rate(2)
+  touch_pixel(tab, pixel)
+  use_few_frames(tab)
   wait(2s)
   for closeness in [2, 4, 5] {
-    spread(tab, css("canvas"), F64(size.0 / 2), 112.0, 30.0)
+    pinch_twice_as_close(tab, vec2(F32(size.0 / 2), 112), 30)
     wait(3s)
     card = tab.bounding_box(css(".story"))
     expect tab.texts(css(".story h2")) == ["Impala"] and things_at(tab, card).is_empty()
@@ -128,8 +125,8 @@ test "on an upright phone, the card and a message can both be read" {
   set_time_limit(8m)
   tab = open_plain(seed: 7, size: (390, 800))
   tab.click("Watch")
-  tap_pixel(tab, vec2(150, 300))
-  tap_pixel(tab, vec2(300, 200))
+  touch_pixel(tab, vec2(150, 300))
+  touch_pixel(tab, vec2(300, 200))
   wait(100ms)
   expect tab.texts(css(".story h2")) == ["Impala"] and tab.is_visible(css(".toast"))
   expect things_at(tab, tab.bounding_box(css(".story"))).is_empty()
@@ -138,10 +135,7 @@ test "on an upright phone, the card and a message can both be read" {
 
 // The ring is drawn where it should be if the view has come to rest at this scale.
 fn is_ring_drawn(tab: BrowserTab, feet: Vec2, cell_pixels: F32) -> Bool {
-  tab.set_frame_rate(2)
-  wait(5s)
-  tab.set_frame_rate(60)
-  wait(500ms)
+  wait_cheaply(tab, 5s)
   draw(tab)
   ring = ring_box(feet, vec2(390, 800), cell_pixels)
   [(ring.width / 2.0, 0.0), (0.0, ring.height / 2.0), (ring.width, ring.height / 2.0)].all(
@@ -153,7 +147,7 @@ fn is_ring_drawn(tab: BrowserTab, feet: Vec2, cell_pixels: F32) -> Bool {
 fn watch_impala() -> (BrowserTab, Vec2) {
   (tab, twin) = (open_plain(seed: 7, size: (390, 800), has_touch_screen: true), opening.world(7))
   tab.click("Watch")
-  tap_pixel(tab, vec2(300, 200))
+  touch_pixel(tab, vec2(300, 200))
   tab.click("Fire")
   who = aim.pick(twin.herds, vec2(74.5, 20), 10) else panic("nobody's there")
   (tab, twin.herds.animals[who].at)
@@ -180,9 +174,6 @@ test "a pinch on the card brings the plain closer, and one finger there uses no 
 test "a click on the card's button closes it even if the mouse slips" {
   set_time_limit(8m)
   (tab, _) = watch_impala()
-  tab.point_at(css(".story button"), 8.0, 8.0)
-  tab.pointer_down()
-  tab.point_at(css(".story button"), 20.0, 20.0)
-  tab.pointer_up()
+  drag_mouse(tab, [vec2(8, 8), vec2(20, 20)], on: ".story button")
   expect tab.count(css(".story")) == 0
 }

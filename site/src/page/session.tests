@@ -1,7 +1,8 @@
 import random
 import shading { vec2 }
 import test_tabs { BrowserTab, css, wait }
-import ../helpers { goes_on_like, matches_left, open_plain, play, spread, tap_pixel }
+import ../hand { click_pixel, drag_mouse, pinch_twice_as_close, touch_pixel }
+import ../helpers { goes_on_like, matches_left, open_plain, play, use_few_frames }
 import ../plain/terrain
 import ../plain/world { World }
 import ../rules/grass { Grass }
@@ -15,24 +16,17 @@ fn open_wide() -> BrowserTab {
   open_plain(seed: 7, size: (128 * cell_pixels, 80 * cell_pixels))
 }
 
-// One cell makes a touch, and several make a drag. It goes through their middles.
-fn trace_out(tab: BrowserTab, places: [(Int, Int)]) {
-  for k, (x, y) in places {
-    tab.point_at(
-      css("canvas"),
-      (F64(x) + 0.5) * F64(cell_pixels),
-      (F64(y) + 0.5) * F64(cell_pixels),
-    )
-    if k == 0 { tab.pointer_down() }
-  }
+// These two give a cell's middle, on the plain and in the wide window.
+fn place_of(cell: (Int, Int)) -> Vec2 { vec2(F32(cell.0), F32(cell.1)) + 0.5 }
 
-  tab.pointer_up()
-}
+fn pixel_in(cell: (Int, Int)) -> Vec2 { place_of(cell) * F32(cell_pixels) }
+
+fn click_cell(tab: BrowserTab, cell: (Int, Int)) { click_pixel(tab, pixel_in(cell)) }
 
 // The messages that are showing. It then waits for them to go.
 fn messages(tab: BrowserTab) -> List<Text> {
   shown = tab.texts(css(".toast"))
-  tab.set_frame_rate(1)
+  use_few_frames(tab)
   wait(6s)
   shown
 }
@@ -40,20 +34,20 @@ fn messages(tab: BrowserTab) -> List<Text> {
 test "three touches catch, and then a touch, a drag or Enter is only told how long to wait" {
   set_time_limit(8m)
   var tab = open_wide(), twin = opening.world(7)
-  trace_out(tab, [(72, 56)])
+  click_cell(tab, (72, 56))
   expect messages(tab) == ["There's too little fuel there. Try the gold grass."]
   expect matches_left(tab) == 3
   for k, x in [20, 60, 100] {
-    trace_out(tab, [(x, 5)])
+    click_cell(tab, (x, 5))
     expect twin.set_fire(place_of((x, 5))) == :caught and matches_left(tab) == 2 - k
   }
 
   expect messages(tab).is_empty()
   refusal: List<Text> = ["You're out of matches. The next comes in 20 s."]
-  trace_out(tab, [(120, 5)])
+  click_cell(tab, (120, 5))
   expect messages(tab) == refusal
   for _ in 0..2 {
-    trace_out(tab, [(100, 40), (110, 40), (120, 40)])
+    drag_mouse(tab, [(100, 40), (110, 40), (120, 40)].map(pixel_in))
     expect messages(tab) == refusal
   }
 
@@ -62,7 +56,7 @@ test "three touches catch, and then a touch, a drag or Enter is only told how lo
   expect goes_on_like(tab, twin)
 
   // The plain has now run for a little under or over two seconds.
-  trace_out(tab, [(120, 5)])
+  click_cell(tab, (120, 5))
   expect messages(tab)[0].cut_text("comes in ").1 is some("18 s." | "19 s.")
 }
 
@@ -70,9 +64,9 @@ test "matches come back by the plain's time, hurried or not" {
   set_time_limit(8m)
   (tab, speed) = (open_wide(), each(1, 4))
   if speed == 4 { tab.click("Hurry") }
-  trace_out(tab, [(20, 5)])
+  click_cell(tab, (20, 5))
   play(tab, 10s / speed)
-  trace_out(tab, [(60, 5)])
+  click_cell(tab, (60, 5))
   for (seconds, count) in [(9, 1), (2, 2), (20, 3), (59, 3)] {
     play(tab, 1s * seconds / speed)
     expect matches_left(tab) == count
@@ -87,7 +81,7 @@ test "each drag spends one match, and the one that takes the last isn't refused"
     List.filled_by(2, n => (72, 56 + n * 23)),
     List.filled_by(2, n => (10 + n * 60, 72)),
   ] {
-    trace_out(tab, places)
+    drag_mouse(tab, places.map(pixel_in))
     var stroke = Stroke()
     for n in 1..places.size {
       _ = twin.drag_torch(edit stroke, place_of(places[n - 1]), place_of(places[n]))
@@ -98,8 +92,6 @@ test "each drag spends one match, and the one that takes the last isn't refused"
 
   expect messages(tab).is_empty() and goes_on_like(tab, twin)
 }
-
-fn place_of(cell: (Int, Int)) -> Vec2 { vec2(F32(cell.0), F32(cell.1)) + 0.5 }
 
 test "on a phone the count is at the Fire button, a screen reader has it, and the help explains" {
   set_time_limit(8m)
@@ -134,20 +126,20 @@ test "with Watch, a touch or Enter that finds no animal lets go, and tells of th
   set_time_limit(8m)
   (tab, twin) = (open_wide(), opening.world(7))
   tab.click("Watch")
-  trace_out(tab, [(60, 5)])
+  click_cell(tab, (60, 5))
   expect messages(tab) == ["Fuel."]
-  trace_out(tab, [(27, 57)])
+  click_cell(tab, (27, 57))
   expect messages(tab) == ["Nothing grows here."]
-  trace_out(tab, [lonely_cell((_, cell) => twin.wildfire.fire.is_alight(cell))])
+  click_cell(tab, lonely_cell((_, cell) => twin.wildfire.fire.is_alight(cell)))
   expect messages(tab) == ["Burning."]
-  trace_out(tab, [
-    lonely_cell((grass, cell) => grass.is_old_lawn(cell) and grass.ticks_left(cell) == 142 * 20),
-  ])
+  aged =
+    lonely_cell((grass, cell) => grass.is_old_lawn(cell) and grass.ticks_left(cell) == 142 * 20)
+  click_cell(tab, aged)
   expect messages(tab) == ["Old lawn. It lasts another 142 s ungrazed."]
 
-  trace_out(tab, [(72, 56)])
+  click_cell(tab, (72, 56))
   expect messages(tab).is_empty() and tab.texts(css(".story h2")) == ["Gazelle"]
-  trace_out(tab, [(50, 30)])
+  click_cell(tab, (50, 30))
   expect messages(tab) == ["Short grass. 40 more units grazed will make it old lawn."]
   expect tab.count(css(".story")) == 0
 
@@ -158,9 +150,7 @@ test "with Watch, a touch or Enter that finds no animal lets go, and tells of th
   tab.resize(1280, 2000)
   wait(1s)
   tab.press("0")
-  tab.point_at(css("canvas"), 640.0, 590.0)
-  tab.pointer_down()
-  tab.pointer_up()
+  click_pixel(tab, vec2(640, 590))
   expect messages(tab).is_empty() and matches_left(tab) == 3
 }
 
@@ -168,10 +158,10 @@ test "Watch tells of empty clover in the midst of a herd, and still picks a gaze
   set_time_limit(8m)
   tab = open_plain(seed: 7, size: (1280, 800))
   tab.click("Watch")
-  tap_pixel(tab, vec2(700, 620))
+  touch_pixel(tab, vec2(700, 620))
   expect tab.count(css(".story")) == 0
   expect messages(tab) == ["Old lawn. It lasts another 173 s ungrazed."]
-  tap_pixel(tab, vec2(720, 560))
+  touch_pixel(tab, vec2(720, 560))
   expect tab.texts(css(".story h2")) == ["Gazelle"]
 }
 
@@ -179,14 +169,14 @@ test "a touch that's 1.8 cells from a gazelle picks it at 18 pixels, and not at 
   set_time_limit(8m)
   (tab, pixel) = (open_plain(seed: 7, size: (1280, 800)), vec2(714, 646))
   tab.click("Watch")
-  tap_pixel(tab, pixel)
+  touch_pixel(tab, pixel)
   expect tab.texts(css(".story h2")) == ["Gazelle"]
   tab.click("Stop watching")
   expect messages(tab).is_empty()
 
   // A pinch about that pixel keeps the same place under it.
-  spread(tab, css("canvas"), 714.0, 646.0, 50.0)
-  tap_pixel(tab, pixel)
+  pinch_twice_as_close(tab, pixel, 50)
+  touch_pixel(tab, pixel)
   expect tab.count(css(".story")) == 0
   expect messages(tab) == ["Old lawn. It lasts another 179 s ungrazed."]
 }
@@ -209,7 +199,7 @@ test "at any scale, a touch near a herd picks the nearest animal in reach, or te
   var tab = open_plain(seed: 7, size: (128 * scale, 80 * scale)), rng = random.new(scale)
   var twin = opening.world(7), picks = 0, reports = 0
   tab.click("Watch")
-  tab.set_frame_rate(1)
+  use_few_frames(tab)
   while picks < 8 or reports < 8 {
     (x, y) = rng.float32_pair()
     near = rng.choice(twin.herds.animals) else panic("there are no animals")
@@ -220,7 +210,7 @@ test "at any scale, a touch near a herd picks the nearest animal in reach, or te
     if not (60 < at.x < 127 and 1 < at.y < 56) { continue }
     picked = rightly_picked(twin, at, F32(scale))
     if (if picked is none { reports } else { picks }) >= 8 { continue }
-    tap_pixel(tab, pixel)
+    touch_pixel(tab, pixel)
     if picked is some(who) {
       told = Story.of(twin, who)
       expect tab.texts(css(".story h2, .story p")) == [told.name, told.plan, told.food]

@@ -1,6 +1,11 @@
 import random { Rng }
 import test_tabs { BrowserTab, css, wait }
-import ../helpers { draw, goes_on_like, is_black, matches_left, open_plain, point_at, tap }
+import ../hand {
+  click_pixel, click_place, drag_finger, move_mouse, pinch, pinch_and_slip, touch_pixel,
+}
+import ../helpers {
+  draw, goes_on_like, is_black, matches_left, middle_of, open_plain, pixel_of, use_few_frames,
+}
 import ../plain/opening
 import ../plain/stroke { Stroke }
 import ../plain/terrain
@@ -12,20 +17,10 @@ const herd = vec2(72, 56)
 
 fn is_untouched(tab: BrowserTab) -> Bool { goes_on_like(tab, opening.world(1)) }
 
-// Two fingers spread over gold grass. One lifts, and the other slips a little before it does.
-fn pinch(tab: BrowserTab) {
-  tab.finger_down(css("canvas"), 300.0, 40.0)
-  tab.finger_down(css("canvas"), 340.0, 40.0, finger: 2)
-  tab.finger_move(css("canvas"), 380.0, 40.0, finger: 2)
-  tab.finger_up(2)
-  tab.finger_move(css("canvas"), 298.0, 41.0)
-  tab.finger_up()
-}
-
 test "a pinch goes closer, and its last finger sets no fire" {
   set_time_limit(8m)
   tab = open_plain()
-  pinch(tab)
+  pinch_and_slip(tab)
   expect not tab.is_disabled("Zoom out")
   expect is_untouched(tab)
 }
@@ -34,24 +29,19 @@ test "a pinch goes on watching the animal" {
   set_time_limit(8m)
   tab = open_plain()
   tab.click("Watch")
-  tap(tab, herd)
-  pinch(tab)
+  click_place(tab, herd)
+  pinch_and_slip(tab)
   expect tab.texts(css(".story h2")) == ["Gazelle"]
 }
 
 // The plain's cells are ten pixels wide here at first, and the window's left edge is at 44.5.
 fn open_phone() -> BrowserTab { open_plain(seed: 7, size: (390, 800)) }
 
-fn tap_pixel(tab: BrowserTab, x: F64, y: F64) {
-  tab.finger_down(css("canvas"), x, y)
-  tab.finger_up()
-}
-
 test "a pinch whose first finger slides before the second lands only zooms" {
   set_time_limit(8m)
   (tab, tool) = (open_phone(), each("Fire", "Rain", "Watch"))
   tab.click("Watch")
-  tap_pixel(tab, 260.0, 590.0)
+  touch_pixel(tab, vec2(260, 590))
   tab.click(tool)
   tab.finger_down(css("canvas"), 200.0, 340.0)
   tab.finger_move(css("canvas"), 188.0, 340.0)
@@ -132,7 +122,7 @@ test "a touch with two fingers in 150 ms only moves the view, and the next one u
   set_time_limit(8m)
   (tab, tool) = (open_plain(), each("Fire", "Rain", "Watch"))
   tab.click("Watch")
-  tap(tab, herd)
+  click_place(tab, herd)
   tab.click(tool)
   var rng = random.new(1)
   for _ in 0..8 { fumble(tab, edit rng) }
@@ -142,9 +132,7 @@ test "a touch with two fingers in 150 ms only moves the view, and the next one u
 
   tab.focus(css("canvas"))
   tab.press("0")
-  tab.finger_down(css("canvas"), 300.0, 20.0)
-  tab.finger_move(css("canvas"), 340.0, 20.0)
-  tab.finger_up()
+  drag_finger(tab, [vec2(300, 20), vec2(340, 20)])
   expect if tool == "Watch" { tab.count(css(".story")) == 0 } else { not is_untouched(tab) }
 }
 
@@ -189,15 +177,15 @@ test "one finger's drag acts from where it began, once it lifts or 150 ms have p
 test "the mouse doesn't wait, and nor does a finger that taps just after another has lifted" {
   set_time_limit(8m)
   tab = open_plain(seed: 7)
-  point_at(tab, vec2(60, 5))
+  move_mouse(tab, pixel_of(vec2(60, 5)))
   tab.pointer_down()
-  point_at(tab, vec2(64, 5))
+  move_mouse(tab, pixel_of(vec2(64, 5)))
   expect matches_left(tab) == 2
   tab.pointer_up()
 
   tab.tap("Fire")
-  tap_pixel(tab, 600.0, 30.0)
-  tap_pixel(tab, 720.0, 30.0)
+  touch_pixel(tab, vec2(600, 30))
+  touch_pixel(tab, vec2(720, 30))
   expect matches_left(tab) == 0
 }
 
@@ -224,7 +212,7 @@ test "the arrow keys let a watched animal go, as a drag does, and the zoom keys 
   set_time_limit(8m)
   tab = open_plain()
   tab.click("Watch")
-  tap(tab, herd)
+  click_place(tab, herd)
   tab.focus(css("canvas"))
   tab.press("+")
   expect tab.count(css(".story")) == 1
@@ -241,7 +229,7 @@ const arrows: List<(Text, Vec2)> = [
 ]
 
 // The pixel that a place is drawn at, when the view is centered on it as nearly as it can be.
-fn pixel_of(place: Vec2, scale: F32) -> Vec2 {
+fn pixel_when_centered(place: Vec2, scale: F32) -> Vec2 {
   half = terrain.size / 2 / scale
   (place - place.max(half).min(terrain.size - half) + half) * scale * 6
 }
@@ -265,8 +253,8 @@ test "at any zoom, the arrows take a mark all over the plain, and Enter acts whe
     if turn == 0 { continue }
 
     mark = tab.bounding_box(css(".aim"))
-    middle = vec2(F32(mark.x + mark.width / 2.0), F32(mark.y + mark.height / 2.0))
-    expect mark.width > 10.0 and (middle - pixel_of(place, F32(scale))).length() < 1
+    expect mark.width > 10.0
+      and (middle_of(mark) - pixel_when_centered(place, F32(scale))).length() < 1
     if turn % 3 != visit { continue }
     tab.press("enter")
     _ = twin.set_fire(place)
@@ -285,20 +273,16 @@ fn pixel_in_whole(tab: BrowserTab, place: Vec2) -> (F64, F64) {
   )
 }
 
-fn tap_in_whole(tab: BrowserTab, place: Vec2) {
+fn touch_in_whole(tab: BrowserTab, place: Vec2) {
   (x, y) = pixel_in_whole(tab, place)
-  tap_pixel(tab, x, y)
+  touch_pixel(tab, vec2(F32(x), F32(y)))
 }
 
-fn pinch_out(tab: BrowserTab) {
+fn pinch_far_out(tab: BrowserTab) {
   window = tab.bounding_box(css("canvas"))
-  (x, y) = (window.width * 0.7, window.height * 0.3)
+  still = vec2(F32(window.width * 0.7 - 40.0), F32(window.height * 0.3))
   for _ in 0..2 {
-    tab.finger_down(css("canvas"), x - 40.0, y)
-    tab.finger_down(css("canvas"), x + 60.0, y, finger: 2)
-    tab.finger_move(css("canvas"), x - 30.0, y, finger: 2)
-    tab.finger_up(2)
-    tab.finger_up()
+    pinch(tab, [still, still + vec2(100, 0)], [still, still + vec2(10, 0)])
   }
 }
 
@@ -306,7 +290,7 @@ test "a wide window and a phone can both show all, and a touch on the margin doe
   set_time_limit(8m)
   (size, margin) = each(((1440, 640), vec2(131, 40)), ((390, 800), vec2(60, -3)))
   var tab = open_plain(seed: 7, size: size), twin = opening.world(7)
-  if size.0 > 700 { tab.click("Show all") } else { pinch_out(tab) }
+  if size.0 > 700 { tab.click("Show all") } else { pinch_far_out(tab) }
   draw(tab)
   for corner in [vec2(0.7, 0.7), vec2(127.3, 0.7), vec2(0.7, 79.3), vec2(127.3, 79.3)] {
     (x, y) = pixel_in_whole(tab, corner)
@@ -316,15 +300,14 @@ test "a wide window and a phone can both show all, and a touch on the margin doe
 
   for tool in ["Rain", "Fire"] {
     tab.click(tool)
-    tap_in_whole(tab, margin)
+    touch_in_whole(tab, margin)
     (x, y) = pixel_in_whole(tab, margin)
-    tab.finger_down(css("canvas"), x, y)
-    tab.finger_move(css("canvas"), x + 30.0, y - 30.0)
-    tab.finger_up()
+    start = vec2(F32(x), F32(y))
+    drag_finger(tab, [start, start + vec2(30, -30)])
   }
 
   expect matches_left(tab) == 3 and tab.count(css(".toast")) == 0
-  tap_in_whole(tab, vec2(60.5, 38.5))
+  touch_in_whole(tab, vec2(60.5, 38.5))
   expect matches_left(tab) == 2 and twin.set_fire(vec2(60.5, 38.5)) == :caught
   if size.0 <= 700 { tab.click(css("summary")) }
   expect goes_on_like(tab, twin)
@@ -357,7 +340,7 @@ fn expect_no_margin(tab: BrowserTab) {
 type WayOut = show_all | zoom_out | zero | minus | wheel | pinch
 
 test "in any window the plain fills it at first, and every way out reaches the whole plain" {
-  set_time_limit(8m)
+  set_time_limit(15m)
   is_tall = each(false, true)
   var tab = open_plain(seed: 7), rng = random.new(if is_tall { 1 } else { 2 })
   for k, way in WayOut.all {
@@ -378,7 +361,7 @@ test "in any window the plain fills it at first, and every way out reaches the w
       :zero => tab.press("0")
       :minus => press_keys(tab, "-", 12)
       :wheel => for _ in 0..12 { tab.scroll_by(css("canvas"), 0.0, 400.0) }
-      :pinch => pinch_out(tab)
+      :pinch => pinch_far_out(tab)
     }
 
     expect_whole_plain(tab)
@@ -396,9 +379,7 @@ test "in any window the plain fills it at first, and every way out reaches the w
 test "a touch on the window's very edge is on the plain, when that fills it" {
   set_time_limit(8m)
   tab = open_plain(seed: 7, size: (1920, 652))
-  tab.point_at(css("canvas"), 0.0, 500.0)
-  tab.pointer_down()
-  tab.pointer_up()
+  click_pixel(tab, vec2(0, 500))
   expect matches_left(tab) == 2
 }
 
@@ -419,7 +400,7 @@ test "only a pinch inside the help enlarges the page" {
   set_time_limit(8m)
   tab = open_plain(size: (768, 480), has_touch_screen: true)
   tab.click("Watch")
-  tap(tab, herd)
+  click_place(tab, herd)
   tab.click("Fire")
   for part in [".tally summary", ".ledger", ".toolbar", ".zoom > *", ".story button", ".story"] {
     box = tab.bounding_box(css(part))
@@ -441,7 +422,7 @@ test "a pinch zooms the plain if any of it is on the card, and goes on watching"
   set_time_limit(8m)
   tab = open_plain()
   tab.click("Watch")
-  tap(tab, herd)
+  click_place(tab, herd)
   for k, way in OnCard.all {
     tab.click(["Fire", "Rain", "Watch"][k])
     tab.press_in(css("canvas"), "0")
@@ -468,7 +449,7 @@ test "one finger on the card uses no tool, even if it slides onto the plain or t
   set_time_limit(8m)
   tab = open_plain()
   tab.click("Watch")
-  tap(tab, herd)
+  click_place(tab, herd)
   for tool in ["Watch", "Rain", "Fire"] {
     tab.click(tool)
     tab.finger_down(css(".story"), 40.0, 60.0)
@@ -487,24 +468,20 @@ test "one finger on the card uses no tool, even if it slides onto the plain or t
   expect matches_left(tab) == 3 and is_untouched(tab)
 
   // That finger isn't still counted.
-  tap_pixel(tab, 360.0, 30.0)
+  touch_pixel(tab, vec2(360, 30))
   expect matches_left(tab) == 2
-}
-
-fn click_again(tab: BrowserTab) {
-  tab.pointer_down()
-  tab.pointer_up()
 }
 
 test "a double click on the help's button sets no fire, and a click there a second later does" {
   set_time_limit(8m)
   tab = open_plain(seed: 7, size: each((768, 480), (1280, 800)))
   tab.click("Help")
+  button = tab.bounding_box("Back to the plain")
   tab.double_click("Back to the plain")
   expect tab.count(css("dialog")) == 0 and tab.count(css(".toast")) == 0 and matches_left(tab) == 3
-  tab.set_frame_rate(2)
+  use_few_frames(tab)
   wait(1s)
-  click_again(tab)
+  click_pixel(tab, middle_of(button))
   expect matches_left(tab) == 2
 }
 
@@ -512,7 +489,7 @@ test "a double click on the card's button sets no fire and brings no rain" {
   set_time_limit(8m)
   tab = open_plain(seed: 7, size: (1280, 800))
   tab.click("Watch")
-  tap_pixel(tab, 720.0, 560.0)
+  touch_pixel(tab, vec2(720, 560))
   tab.click(each("Fire", "Rain"))
   tab.double_click("Stop watching")
   expect tab.count(css(".story")) == 0 and tab.count(css(".toast")) == 0 and matches_left(tab) == 3
@@ -528,26 +505,19 @@ fn open_and_close(tab: BrowserTab, closing: Closing, tool: Str, is_finger: Bool)
     tab.click("Help")
   } else {
     tab.click("Watch")
-    tap(tab, herd)
+    click_place(tab, herd)
     expect tab.count(css(".story")) == 1
     if closing == :card_button { tab.click(tool) }
   }
 
-  (target, x, y) = match closing {
-    :help_button => (css("dialog footer button"), 10.0, 10.0)
-    :backdrop => (css("dialog"), -40.0, 100.0)
-    :card_button => (css(".story button"), 10.0, 10.0)
-    :ground => (css("canvas"), 162.0, 342.0)
+  (on, pixel) = match closing {
+    :help_button => ("dialog footer button", vec2(10, 10))
+    :backdrop => ("dialog", vec2(-40, 100))
+    :card_button => (".story button", vec2(10, 10))
+    :ground => ("canvas", vec2(162, 342))
   }
 
-  if is_finger {
-    tab.finger_down(target, x, y)
-    tab.finger_up()
-  } else {
-    tab.point_at(target, x, y)
-    click_again(tab)
-  }
-
+  if is_finger { touch_pixel(tab, pixel, on: on) } else { click_pixel(tab, pixel, on: on) }
   expect tab.count(css("dialog, .story")) == 0
   if closing == :ground { tab.click(tool) }
 }
@@ -555,13 +525,13 @@ fn open_and_close(tab: BrowserTab, closing: Closing, tool: Str, is_finger: Bool)
 test "for half a second after any click or touch closes a panel, a press on the plain does nothing" {
   set_time_limit(8m)
   (tab, tool) = (open_plain(), each("Fire", "Rain", "Watch"))
-  tab.set_frame_rate(2)
+  use_few_frames(tab)
   for k in 0..8 {
     closing = Closing.all[k / 2]
     open_and_close(tab, closing, tool, k % 2 == 0)
 
     // A press on an animal's lawn, and then a drag through fuel that outlasts the half second.
-    tap(tab, herd)
+    click_place(tab, herd)
     wait(499ms)
     if k % 4 < 2 {
       tab.finger_down(css("canvas"), 300.0, 20.0)
@@ -569,10 +539,10 @@ test "for half a second after any click or touch closes a panel, a press on the 
       tab.finger_move(css("canvas"), 360.0, 20.0)
       tab.finger_up()
     } else {
-      point_at(tab, vec2(50, 3))
+      move_mouse(tab, pixel_of(vec2(50, 3)))
       tab.pointer_down()
       wait(200ms)
-      point_at(tab, vec2(60, 3))
+      move_mouse(tab, pixel_of(vec2(60, 3)))
       tab.pointer_up()
     }
 
@@ -589,11 +559,11 @@ test "the tool works again after just half a second, and at once if a key closed
   tab = open_plain()
   open_and_close(tab, :help_button, "Fire", false)
   wait(500ms)
-  tap(tab, vec2(50, 3))
+  click_place(tab, vec2(50, 3))
   for k, key in ["escape", "enter"] {
     tab.click("Help")
     tab.press_in("Back to the plain", key)
-    tap(tab, vec2(70 + F32(k) * 40, 3))
+    click_place(tab, vec2(70 + F32(k) * 40, 3))
   }
 
   expect matches_left(tab) == 0
@@ -603,7 +573,7 @@ test "a pinch still zooms just after a panel has closed" {
   set_time_limit(8m)
   tab = open_plain()
   open_and_close(tab, :card_button, "Fire", true)
-  pinch(tab)
+  pinch_and_slip(tab)
   expect tab.is_enabled("Zoom out") and matches_left(tab) == 3
 }
 
