@@ -4,11 +4,12 @@ import ./draw/antelope
 import ./draw/birds
 import ./draw/specks { Speck }
 import ./draw/trees
-import ./hand { click_place, drag_mouse }
+import ./hand { click_pixel, click_place, drag_mouse }
 import ./helpers {
-  color_at, colors_around, draw, figures, is_black, is_flame, is_gold, is_gray, is_green, is_pink,
-  is_rust, is_white, open_plain, pixel_of, play, wait_cheaply,
+  color_at, color_at_pixel, colors_around, draw, figures, is_black, is_flame, is_gold, is_gray,
+  is_green, is_pink, is_rust, is_white, open_desktop, open_plain, pixel_of, play, wait_cheaply,
 }
+import ./plain/aim
 import ./plain/census { Census }
 import ./plain/embers { Ember }
 import ./plain/opening
@@ -123,6 +124,36 @@ test "a bubble hangs over each animal that saw smoke, until thoughts are hidden"
   tab.click("Thoughts")
   draw(tab)
   expect knowing.count(at => has_bubble(tab, at)) < knowing.size / 4
+}
+
+// In a large window, a bubble's middle is all orange or all green.
+fn is_bubble_face(color: TestColor) -> Bool {
+  (color.r > 235 and color.g < 160) or (color.g > 200 and color.r < 200)
+}
+
+test "with Thoughts off, only the watched animal keeps its bubble, and it has a ring and a trail" {
+  set_time_limit(8m)
+  (tab, twin) = (open_desktop(), opening.world(7))
+  who = aim.pick(twin.herds, vec2(65.3, 46.1), 10) else panic("nobody's there")
+  feet = twin.herds.animals[who].at * 10
+  tab.click("Watch")
+  click_pixel(tab, vec2(653, 461))
+  expect tab.texts(css(".story h2")) == ["Gazelle"]
+  tab.click("Thoughts")
+  draw(tab)
+  bubbles = overhead(twin, true).filter(at => is_bubble_face(color_at_pixel(tab, at * 10)))
+  expect bubbles == [twin.herds.animals[who].at - vec2(0, antelope.breed_of(:gazelle).size + 0.3)]
+  expect is_white(color_at_pixel(tab, feet + vec2(23, -11)))
+
+  // The trail is dots with gaps between them, and ends in a circle.
+  end = vec2(515, 235)
+  along = List.filled_by(60, k => color_at_pixel(tab, feet.mix(end, 0.5 + F32(k) / 300)))
+  expect 5 < along.count(is_white) < 30
+  for side in [vec2(8, 0), vec2(-8, 0), vec2(0, 8), vec2(0, -8)] {
+    expect is_white(color_at_pixel(tab, end + side))
+  }
+
+  expect not is_white(color_at_pixel(tab, end))
 }
 
 test "a leader's trail ends in a ring at the burn" {

@@ -6,21 +6,33 @@ import ./plain/world { World }
 
 const cell_pixels = 6
 
-// The page opens paused, and so shows exactly what `opening.world(seed)` holds. The GPU is drawn in
-// software, which is slow, so it only draws when a test asks for a picture.
+// The page opens paused, and so shows exactly what `opening.world(seed)` holds.
 pub fn open_plain(
   seed: Int = 1,
   size: (Int, Int) = (128 * cell_pixels, 80 * cell_pixels),
   has_touch_screen: Bool = false,
 ) -> BrowserTab {
+  tab = open_browser(size, has_touch_screen: has_touch_screen)
+  visit_paused(tab, "/?seed={seed}")
+  tab
+}
+
+// Seed 7, in a window where a cell is ten pixels wide.
+pub fn open_desktop() -> BrowserTab { open_plain(seed: 7, size: (1280, 800)) }
+
+// The GPU is drawn in software, which is slow, so it only draws when a test asks for a picture.
+pub fn open_browser(size: (Int, Int), has_touch_screen: Bool = false) -> BrowserTab {
   tab = open_blank_tab()
   if has_touch_screen { tab.add_touch_screen() }
   tab.add_gpu()
   tab.set_gpu_drawing(false)
   tab.resize(size.0, size.1)
-  tab.visit("/?seed={seed}")
-  tab.press("p")
   tab
+}
+
+pub fn visit_paused(tab: BrowserTab, address: Str) {
+  tab.visit(address)
+  tab.press("p")
 }
 
 pub fn draw(tab: BrowserTab) {
@@ -86,9 +98,11 @@ pub fn figures(tab: BrowserTab, list: Str) -> List<Int> {
   tab.texts(css("{list} dd")).filter_map(text => text.replace(",", "").to_int())
 }
 
-pub fn color_at(tab: BrowserTab, at: Vec2) -> TestColor {
-  tab.color_at(css("canvas"), F64(pixel_of(at).x), F64(pixel_of(at).y))
+pub fn color_at_pixel(tab: BrowserTab, pixel: Vec2) -> TestColor {
+  tab.color_at(css("canvas"), F64(pixel.x), F64(pixel.y))
 }
+
+pub fn color_at(tab: BrowserTab, at: Vec2) -> TestColor { color_at_pixel(tab, pixel_of(at)) }
 
 // The colors of a square of places, which are `gap` cells apart.
 pub fn colors_around(tab: BrowserTab, at: Vec2, gap: F32 = 1) -> List<TestColor> {

@@ -1,8 +1,10 @@
 import random
 import shading { Vec2, vec2 }
 import test_tabs { BoundingBox, BrowserTab, css, wait }
-import ../hand { drag_finger, drag_mouse, pinch_twice_as_close, touch_pixel }
-import ../helpers { draw, matches_left, open_plain, use_few_frames, wait_cheaply }
+import ../hand { click_pixel, drag_finger, drag_mouse, pinch_twice_as_close, touch_pixel }
+import ../helpers {
+  draw, matches_left, open_desktop, open_plain, play, use_few_frames, wait_cheaply,
+}
 import ../plain/aim
 import ../plain/opening
 import ../plain/terrain
@@ -176,4 +178,34 @@ test "a click on the card's button closes it even if the mouse slips" {
   (tab, _) = watch_impala()
   drag_mouse(tab, [vec2(8, 8), vec2(20, 20)], on: ".story button")
   expect tab.count(css(".story")) == 0
+}
+
+test "rain on the first burn halves the wait on a gazelle's card" {
+  set_time_limit(8m)
+  tab = open_desktop()
+  tab.click("Watch")
+  click_pixel(tab, vec2(643, 547))
+  expect tab.texts(css(".story h2")) == ["Gazelle"]
+  expect tab.texts(css(".story p"))[0]
+    == "It saw smoke 1 s ago. It won't lead the way for another 31 s."
+
+  tab.click("Rain")
+  click_pixel(tab, vec2(500, 560))
+  play(tab, 200ms)
+  expect tab.texts(css(".story p"))[0]
+    == "It saw smoke 1 s ago, and then rain. It won't lead the way for another 15 s."
+}
+
+test "the tally is hidden while the card has to cover it, and comes back when the card closes" {
+  set_time_limit(8m)
+  tab = open_plain(seed: 7, size: (720, 300))
+  tab.click("Watch")
+  click_pixel(tab, vec2(416, 38))
+  expect tab.texts(css(".story h2")) == ["Impala"] and tab.is_visible(css(".tally"))
+  for _ in 0..3 { tab.click("Zoom in") }
+  wait(3s)
+  card = tab.bounding_box(css(".story"))
+  expect (card.x, card.y) == (12.0, 12.0) and not tab.is_visible(css(".tally"))
+  tab.click("Stop watching")
+  expect tab.is_visible(css(".tally"))
 }

@@ -2,9 +2,12 @@ import random
 import shading { vec2 }
 import test_tabs { BrowserTab, css, wait }
 import ../hand { click_pixel, drag_mouse, pinch_twice_as_close, touch_pixel }
-import ../helpers { goes_on_like, matches_left, open_plain, play, use_few_frames }
+import ../helpers {
+  figures, goes_on_like, matches_left, open_browser, open_desktop, open_plain, play, use_few_frames,
+  visit_paused,
+}
 import ../plain/terrain
-import ../plain/world { World }
+import ../plain/world { World, after_first_moves }
 import ../rules/grass { Grass }
 
 with test_tabs
@@ -156,7 +159,7 @@ test "with Watch, a touch or Enter that finds no animal lets go, and tells of th
 
 test "Watch tells of empty clover in the midst of a herd, and still picks a gazelle that's touched" {
   set_time_limit(8m)
-  tab = open_plain(seed: 7, size: (1280, 800))
+  tab = open_desktop()
   tab.click("Watch")
   touch_pixel(tab, vec2(700, 620))
   expect tab.count(css(".story")) == 0
@@ -167,7 +170,7 @@ test "Watch tells of empty clover in the midst of a herd, and still picks a gaze
 
 test "a touch that's 1.8 cells from a gazelle picks it at 18 pixels, and not at 36" {
   set_time_limit(8m)
-  (tab, pixel) = (open_plain(seed: 7, size: (1280, 800)), vec2(714, 646))
+  (tab, pixel) = (open_desktop(), vec2(714, 646))
   tab.click("Watch")
   touch_pixel(tab, pixel)
   expect tab.texts(css(".story h2")) == ["Gazelle"]
@@ -223,4 +226,37 @@ test "at any scale, a touch near a herd picks the nearest animal in reach, or te
       reports += 1
     }
   }
+}
+
+test "a click, a drag and a shower do on the page just what they do to a world" {
+  set_time_limit(8m)
+  tab = open_desktop()
+  click_pixel(tab, vec2(1050, 380))
+  drag_mouse(tab, [vec2(100, 760), vec2(700, 760)])
+  tab.click("Rain")
+  click_pixel(tab, vec2(520, 340))
+  expect matches_left(tab) == 1 and goes_on_like(tab, after_first_moves())
+}
+
+// The units that have grown and burned when a visit begins.
+fn opening_figures(tab: BrowserTab, address: Str) -> (Int, Int) {
+  visit_paused(tab, address)
+  [grown, _, _, burned] = figures(tab, ".ledger") else panic("a figure is missing")
+  (grown, burned)
+}
+
+test "a seed that's negative or zero opens the same plain on every visit" {
+  set_time_limit(8m)
+  tab = open_browser((1280, 800))
+  for _ in 0..2 {
+    expect opening_figures(tab, "/?seed=-3") == (775_378, 65_567)
+    expect opening_figures(tab, "/?seed=0") == (774_791, 52_619)
+  }
+}
+
+test "a seed that isn't a number opens a new plain on each visit, as no seed does" {
+  set_time_limit(8m)
+  (tab, address) = (open_browser((1280, 800)), each("/?seed=abc", "/"))
+  (first, second) = (opening_figures(tab, address), opening_figures(tab, address))
+  expect first.0 > first.1 > 0 and second.0 > second.1 > 0 and first != second
 }

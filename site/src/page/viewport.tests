@@ -4,7 +4,8 @@ import ../hand {
   click_pixel, click_place, drag_finger, move_mouse, pinch, pinch_and_slip, touch_pixel,
 }
 import ../helpers {
-  draw, goes_on_like, is_black, matches_left, middle_of, open_plain, pixel_of, use_few_frames,
+  draw, goes_on_like, is_black, matches_left, middle_of, open_desktop, open_plain, pixel_of,
+  use_few_frames,
 }
 import ../plain/opening
 import ../plain/stroke { Stroke }
@@ -487,7 +488,7 @@ test "a double click on the help's button sets no fire, and a click there a seco
 
 test "a double click on the card's button sets no fire and brings no rain" {
   set_time_limit(8m)
-  tab = open_plain(seed: 7, size: (1280, 800))
+  tab = open_desktop()
   tab.click("Watch")
   touch_pixel(tab, vec2(720, 560))
   tab.click(each("Fire", "Rain"))
@@ -596,4 +597,24 @@ test "an Enter that closes the help and is held down sets no fire, but one held 
   tab.press("right")
   tab.key_repeat("enter")
   expect matches_left(tab) == matches - 2
+}
+
+test "a right click uses no tool and gets no message, and a left click there sets a fire" {
+  set_time_limit(8m)
+  tab = open_desktop()
+  tab.right_click(css("canvas"))
+  expect matches_left(tab) == 3 and tab.count(css(".toast")) == 0
+  tab.click(css("canvas"))
+  expect matches_left(tab) == 2
+}
+
+test "scrolling up over the card doesn't zoom, and scrolling up over the plain does" {
+  set_time_limit(8m)
+  tab = open_desktop()
+  tab.click("Watch")
+  click_pixel(tab, vec2(720, 560))
+  tab.scroll_by(css(".story"), 0.0, -400.0)
+  expect tab.is_disabled("Zoom out")
+  tab.scroll_by(css("canvas"), 0.0, -400.0)
+  expect tab.is_enabled("Zoom out")
 }

@@ -1,4 +1,5 @@
 import shading { vec2 }
+import ./census { Census, Ledger }
 import ./clock { ticks_per_second }
 import ./opening
 import ./running { run, run_ticks }
@@ -245,4 +246,22 @@ test "rain only comes where a touch or a drag is on the plain" (drag: Drag) {
   expect touched.weather.clouds.is_empty() != terrain.is_on_plain(drag.at(0))
   for k in 0..drag.moves { dragged.drag_shower(drag.after(k), drag.after(k + 1)) }
   expect dragged.weather.clouds.all(cloud => terrain.is_on_plain(cloud.at))
+}
+
+// Seed 7, after a touch, a drag and a shower that all come before its first tick.
+pub fn after_first_moves() -> World {
+  var world = opening.world(7)
+  expect world.touch_torch(vec2(105, 38)) == :tried(:caught)
+  drag_through(edit world, [vec2(10, 76), vec2(70, 76)])
+  world.bring_rain(vec2(52, 34))
+  world
+}
+
+test "the same seed and the same moves give the plain that they always have" {
+  var world = after_first_moves()
+  expect world.matchbox.count() == 1
+  run(edit world, 300)
+  Census { cover, ledger, .. } = Census.of(world)
+  expect ledger == Ledger { grown: 1_128_770, standing: 444_434, eaten: 340_833, burned: 343_503 }
+  expect cover.old_lawn == 1785 and world.matchbox.count() == 3
 }
