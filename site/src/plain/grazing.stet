@@ -4,6 +4,7 @@ import math { tau }
 import random { Rng }
 import shading { Vec2, direction, mix, saturate, smoothstep, sqrt, vec2 }
 import ./animal { Animal, amble }
+import ./companions { Company, intrusion }
 import ./land { Land }
 import ./terrain
 import ../rules/grass { Grass, follows_bites, stubble }
@@ -11,24 +12,7 @@ import ../rules/grid { Cell, cell_count }
 
 const bite_units = 2
 const search_radius: F32 = 6
-const elbow_room: F32 = 2.4
 const places_tried = 9
-
-// What an animal sees of the others. `companions` has the places of those of its own kind that are
-// in sight, and `crowd` those that the nearest animals of any kind are taking up.
-pub data Company { companions: List<Vec2> = [], crowd: List<Vec2> = [] }
-
-// This is zero if nobody is too close, and longer the closer they are.
-pub fn Company.way_out_of_crowd(self, at: Vec2) -> Vec2 {
-  var away = Vec2.zero()
-  for other in @crowd {
-    away += (at - other).normalize_or_zero() * intrusion(at, other)
-  }
-
-  away
-}
-
-fn intrusion(at: Vec2, other: Vec2) -> F32 { max(elbow_room - (other - at).length(), 0) }
 
 // Takes a mouthful from somewhere within reach. Returns the cell, if what it ate was old lawn.
 pub fn bite(edit animal: Animal, edit land: Land, edit rng: Rng) -> Cell? {

@@ -4,7 +4,8 @@ import random { Rng }
 import shading { Vec2, clamp, direction, noise, sqrt, vec2 }
 import ./animal { Animal, amble, gallop, trek, within_bounds }
 import ./clock
-import ./grazing { Company, can_reach, has_eaten_old_lawn }
+import ./companions { Company }
+import ./grazing { can_reach, has_eaten_old_lawn }
 import ./homing
 import ./journeys { leads_by_choice, learns_by_sight, sees_rain_on }
 import ./land { Land }
@@ -277,7 +278,7 @@ fn Herds.walk_home(edit self, who: Size) {
 
 // It takes a few steps that way, and steps aside from any others that are too close.
 fn Herds.walk_toward(edit self, who: Size, place: Vec2, speed: F32) {
-  elbow_room = @company_of(who).way_out_of_crowd(@animals[who].at)
+  elbow_room = Company.of(@minds, who, @animals).way_out_of_crowd(@animals[who].at)
   edit animal = @animals[who]
   forward = (place - animal.at).normalize_or_zero()
 
@@ -303,22 +304,7 @@ fn Herds.graze(edit self, who: Size, land: Land, edit rng: Rng) {
   @animals[who].speed = amble
   @animals[who].is_alert = rng.chance(if @animals[who].is_alert { 0.7 } else { 0.07 })
   if not @animals[who].is_alert and rng.chance(0.3) {
-    company = @company_of(who)
+    company = Company.of(@minds, who, @animals)
     grazing.browse(edit @animals[who], company, land, edit rng)
   }
-}
-
-fn Herds.company_of(self, who: Size) -> Company {
-  var company = Company {}
-  for other, animal in @animals {
-    distance = animal.distance_to(@animals[who].at)
-    if other == who or distance > F32(companion_sight) { continue }
-    if distance < 6 {
-      company.crowd.push(if animal.speed > amble { animal.at } else { animal.goal })
-    }
-
-    if @minds.all[other].species == @minds.all[who].species { company.companions.push(animal.at) }
-  }
-
-  company
 }

@@ -2,6 +2,7 @@
 import random { Rng }
 import ./animal { Animal }
 import ./clock { ticks_per_second }
+import ./companions
 import ./terrain
 import ../rules/grass { Grass }
 import ../rules/minds { Mind, Minds, companion_sight, keeps_errands, keeps_homes, keeps_memories }
@@ -70,16 +71,6 @@ pub fn consider_going(edit minds: Minds, who: Size, animals: [Animal], tick: Siz
     return
   }
 
-  if rng.chance(if sees_companion_going(minds, who, animals) { 0.5 } else { 0.05 }) {
-    _ = minds.go_home(who)
-  }
-}
-
-fn sees_companion_going(minds: Minds, who: Size, animals: [Animal]) -> Bool {
-  for other, mind in minds.all {
-    if mind.errand != :going_home or mind.species != minds.all[who].species { continue }
-    if animals[who].distance_to(animals[other].at) < F32(companion_sight) { return true }
-  }
-
-  false
+  already_going = companions.with_errand(minds, who, animals, errand => errand == :going_home)
+  if rng.chance(if already_going.is_empty() { 0.05 } else { 0.5 }) { _ = minds.go_home(who) }
 }

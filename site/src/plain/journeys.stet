@@ -3,6 +3,7 @@ import random { Rng }
 import shading { saturate }
 import ./animal { Animal }
 import ./clock { ticks_per_second }
+import ./companions
 import ./terrain
 import ./weather { Cloud, is_by_burn }
 import ./wildfire { Wildfire }
@@ -252,14 +253,9 @@ fn shoots_due(sighting: Sighting) -> Int {
 }
 
 fn nearest_leader(minds: Minds, who: Size, animals: [Animal]) -> Size? {
-  var nearest: Size? = none, least_distance = F32(companion_sight)
-  for other, mind in minds.all {
-    if mind.errand is not :leading(_) or mind.species != minds.all[who].species { continue }
-    distance = animals[who].distance_to(animals[other].at)
-    if distance < least_distance { (nearest, least_distance) = (other, distance) }
-  }
-
-  nearest
+  companions
+    .with_errand(minds, who, animals, errand => errand is :leading(_))
+    .min_by(leader => animals[who].distance_to(animals[leader].at))
 }
 
 // One that saw the same smoke has its own opinion. The others go on trust, unless their lawn is
@@ -295,13 +291,6 @@ fn is_deserted(minds: Minds, who: Size, animals: [Animal]) -> Bool {
 
   claim result == (company < 7)
 
-  var staying = 0
-  for other, mind in minds.all {
-    is_near = animals[who].distance_to(animals[other].at) < F32(companion_sight)
-    if is_near and not mind.errand.is_traveling() and mind.species == minds.all[who].species {
-      staying += 1
-    }
-  }
-
-  staying < smallest_herd
+  companions.with_errand(minds, who, animals, errand => not errand.is_traveling()).size
+    < smallest_herd
 }
