@@ -52,7 +52,7 @@ claim never uses Matchbox.step except [World.step]
 claim never uses Minds.look except [Herds.step]
 claim never uses Minds.lead except [Herds.step]
 claim never uses Minds.follow except [Herds.step]
-claim never uses Minds.notice_rain except [Herds.watch_rain]
+claim never uses Minds.notice_rain except [Herds.look_for_rain]
 
 // They only forget a burn when they tidy their memory, or when a leader ends a journey.
 claim never uses Minds.forget except [journeys.tidy_memory, Herds.lead]

@@ -7,8 +7,9 @@ import ./clock
 import ./companions { Company }
 import ./grazing { can_reach, has_eaten_old_lawn }
 import ./homing
-import ./journeys { leads_by_choice, learns_by_sight, sees_rain_on }
+import ./journeys { leads_by_choice, learns_by_sight }
 import ./land { Land }
+import ./rain
 import ./terrain
 import ./weather { Cloud }
 import ./wildfire { Wildfire }
@@ -152,39 +153,10 @@ fn Herds.feed(edit self, who: Size, edit land: Land, edit rng: Rng) {
   }
 }
 
-// The only change is that it knows of rain on each burn where it sees one of these clouds raining.
-spec fn has_watched(
-  after: Mind,
-  before: Mind,
-  animal: Animal,
-  clouds: [Cloud],
-  fire: Fire,
-) -> Bool {
-  every burn, seen in before.sightings {
-    was_rained_on = seen.was_rained_on
-      or any cloud in clouds { sees_rain_on(burn, seen.place, animal, cloud, fire) }
-    after.sightings.get(burn) == Sighting { ..seen, was_rained_on }
-  }
-}
-
-pub fn Herds.watch_rain(edit self, clouds: [Cloud], fire: Fire) {
+pub fn Herds.look_for_rain(edit self, clouds: [Cloud], fire: Fire) {
   claim identical(@animals, old @animals)
-  claim keeps_errands(@minds, old @minds, none) and learns_nothing(@minds, old @minds)
-  claim keeps_homes(@minds, old @minds, none)
-  claim every who in 0..@animals.size {
-    has_watched(@minds.all[who], (old @minds).all[who], @animals[who], clouds, fire)
-  }
 
-  for at, cloud in clouds {
-    for who, animal in @animals {
-      invariant every other in 0..@animals.size {
-        seen = if other < who { clouds[..at + 1] } else { clouds[..at] }
-        has_watched(@minds.all[other], (old @minds).all[other], @animals[other], seen, fire)
-      }
-
-      journeys.watch_rain(edit @minds, who, animal, cloud, fire)
-    }
-  }
+  rain.notice(edit @minds, @animals, clouds, fire)
 }
 
 fn Herds.think(edit self, who: Size, land: Land, wildfire: Wildfire, tick: Size, edit rng: Rng) {

@@ -5,7 +5,6 @@ import ./animal { Animal }
 import ./clock { ticks_per_second }
 import ./companions
 import ./terrain
-import ./weather { Cloud, is_by_burn }
 import ./wildfire { Wildfire }
 import ../rules/diet { Prospect, Verdict }
 import ../rules/fire { BurnId, Fire }
@@ -68,60 +67,6 @@ pub fn watch(
   animal.turn_toward(terrain.center_of(flame))
 }
 
-// The cloud is a shower that hasn't begun to clear, and is in sight. It's over the burn's ground,
-// or over the place where the animal saw its smoke.
-pub spec fn sees_rain_on(
-  burn: BurnId,
-  place: Cell,
-  animal: Animal,
-  cloud: Cloud,
-  fire: Fire,
-) -> Bool {
-  not cloud.is_storm
-    and cloud.seconds_left > 2
-    and (is_by_burn(cloud.at, burn, fire) or (terrain.center_of(place) - cloud.at).length() < 9)
-    and (cloud.at - animal.at).length() <= 44
-}
-
-// Rain that falls on a burn means that the shoots will be early.
-pub fn watch_rain(edit minds: Minds, who: Size, animal: Animal, cloud: Cloud, fire: Fire) {
-  require who < minds.all.size
-  claim keeps_errands(minds, old minds, none) and keeps_memories(minds, old minds, who)
-  claim keeps_homes(minds, old minds, none)
-  claim learns_nothing(minds, old minds)
-  claim every burn, before in (old minds).all[who].sightings {
-    was_rained_on = before.was_rained_on or sees_rain_on(burn, before.place, animal, cloud, fire)
-    minds.all[who].sightings.get(burn) == Sighting { ..before, was_rained_on }
-  }
-
-  is_in_sight = animal.distance_to(cloud.at) <= F32(smoke_sight)
-  if not is_in_sight { return }
-  watered = burns_where(minds.all[who], (burn, seen) => {
-    cloud.is_raining_on_burn(burn, fire) or cloud.is_raining_on(terrain.center_of(seen.place))
-  })
-
-  for at, burn in watered {
-    invariant every other, before in (old minds).all[who].sightings {
-      was_rained_on = before.was_rained_on or watered[..at].has(other)
-      minds.all[who].sightings.get(other) == Sighting { ..before, was_rained_on }
-    }
-
-    minds.notice_rain(who, burn)
-  }
-}
-
-fn burns_where(mind: Mind, is_wanted: fn(BurnId, Sighting) -> Bool) -> List<BurnId> {
-  claim every burn in result { mind.sightings.has(burn) }
-  claim every burn, sighting in mind.sightings { result.has(burn) == is_wanted(burn, sighting) }
-
-  var burns = List<BurnId>()
-  for burn, sighting in mind.sightings {
-    if is_wanted(burn, sighting) { burns.push(burn) }
-  }
-
-  burns
-}
-
 pub fn verdict_on(sighting: Sighting, animal: Animal, species: Species, tick: Size) -> Verdict {
   claim (result == :too_soon) == (tick < shoots_due(sighting))
 
@@ -156,7 +101,7 @@ pub fn tidy_memory(edit minds: Minds, who: Size, animal: Animal, tick: Size) {
   }
 
   mind = minds.all[who]
-  finished = burns_where(mind, (_, sighting) => {
+  finished = mind.burns_where((_, sighting) => {
     is_there = animal.distance_to(terrain.center_of(sighting.place)) < near_enough
     tick - sighting.tick > diet.seconds_remembered * ticks_per_second
       or (is_there and verdict_on(sighting, animal, mind.species, tick) != :too_soon)
@@ -222,7 +167,7 @@ fn tempting_burn(mind: Mind, animal: Animal, tick: Size) -> BurnId? {
     every _, sighting in mind.sightings { verdict_on(sighting, animal, mind.species, tick) != :go }
   }
 
-  burns_where(mind, (_, seen) => verdict_on(seen, animal, mind.species, tick) == :go).last()
+  mind.burns_where((_, seen) => verdict_on(seen, animal, mind.species, tick) == :go).last()
 }
 
 // Of the burns that an animal remembers, the one that it would leave for, or else the one whose

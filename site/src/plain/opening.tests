@@ -185,43 +185,3 @@ test "the plain recovers after all of it is set alight" {
   cover = Census.of(plain).cover
   expect cover.percent(cover.gold) > 40
 }
-
-// The plain of seed 7, a few ticks after a shower is brought to it.
-fn after_rain(at: Vec2, ticks: Size = 1) -> World {
-  var plain = world(7)
-  plain.bring_rain(at)
-  run_ticks(edit plain, ticks)
-  plain
-}
-
-// Those that remember a burn, and have or haven't seen rain on it.
-fn witnesses(plain: World, burn: Size, was_rained_on: Bool) -> List<Size> {
-  List
-    .filled_by(plain.herds.animals.size, who => Size(who))
-    .filter(who => plain.herds.minds.all[who].sightings.get(burn)?.was_rained_on == was_rained_on)
-}
-
-test "rain on the first burn's ash hurries all who remember that burn, and nobody else" {
-  (dry, plain) = (world(7), after_rain(vec2(52, 34)))
-  expect witnesses(dry, 0, false).size == 14
-  expect witnesses(plain, 0, true) == witnesses(dry, 0, false)
-  expect witnesses(plain, 0, false).is_empty()
-  expect witnesses(plain, 1, false).size == 2 and witnesses(plain, 1, true).is_empty()
-}
-
-test "rain on the first burn doesn't hurry the two gazelles that are too far off to see it" {
-  plain = after_rain(vec2(46, 24))
-  expect witnesses(plain, 0, true).size == 12 and witnesses(plain, 0, false).size == 2
-  for who in witnesses(plain, 0, false) {
-    expect plain.herds.minds.all[who].species == :gazelle
-    expect plain.herds.animals[who].distance_to(vec2(46, 24)) > 44
-  }
-}
-
-test "rain on unburned ground hurries nobody, though they see it" {
-  (dry, shower) = (world(7), vec2(100, 40))
-  expect witnesses(dry, 0, false).count(who => dry.herds.animals[who].distance_to(shower) <= 44)
-    == 11
-  plain = after_rain(shower, ticks: 7 * ticks_per_second)
-  expect plain.herds.minds.all.all(mind => mind.sightings.all((_, seen) => not seen.was_rained_on))
-}

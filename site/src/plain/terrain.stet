@@ -18,37 +18,6 @@ pub fn cell_under(at: Vec2) -> Cell {
 
 pub fn is_on_plain(at: Vec2) -> Bool { 0 <= at.x < size.x and 0 <= at.y < size.y }
 
-// The cells whose middles are within two cells of a place, which may be off the plain.
-pub fn cells_near(at: Vec2) -> List<Cell> {
-  claim every cell in 0..cell_count { result.has(cell) == ((center_of(cell) - at).length() <= 2) }
-
-  // The square has all of them, even with rounding.
-  prove every cell in 0..cell_count {
-    if (center_of(cell) - at).length() <= 2 {
-      (grid.column(cell) - grid.column(cell_under(at))).abs() <= 2
-        and (grid.row(cell) - grid.row(cell_under(at))).abs() <= 2
-    }
-  } by {
-    short_line_has_short_sides(center_of(cell) - at)
-    is_two_cells_off(grid.column(cell), at.x, grid.width - 1)
-    is_two_cells_off(grid.row(cell), at.y, grid.height - 1)
-  }
-
-  grid.square_around(cell_under(at)).filter(cell => (center_of(cell) - at).length() <= 2)
-}
-
-proof fn short_line_has_short_sides(line: Vec2) {
-  claim if line.length() <= 2 { line.x.abs() < 2.25 and line.y.abs() < 2.25 }
-}
-
-// This is about one direction, so `index` is a column or a row.
-proof fn is_two_cells_off(index: Int, place: F32, last: Int) {
-  require 0 <= index <= last < 128
-  claim if (F32(index) + 0.5 - place).abs() < 2.25 {
-    (index - place.to_int_clamped(0, last)).abs() <= 2
-  }
-}
-
 // Both ends of a straight line, and a place at least every half cell between them.
 pub fn places_along(from: Vec2, to: Vec2) -> List<Vec2> {
   steps = ((to - from).length() * 2).to_int() else panic("a line's ends aren't finite")

@@ -56,23 +56,10 @@ pub fn Weather.bring_rain(edit self, at: Vec2, edit rng: Rng) {
 }
 
 // It's a shower that hasn't begun to clear.
-fn Cloud.is_raining(self) -> Bool { not @is_storm and @seconds_left > 2 }
+pub fn Cloud.is_raining(self) -> Bool { not @is_storm and @seconds_left > 2 }
 
 pub fn Cloud.is_raining_on(self, place: Vec2) -> Bool {
   @is_raining() and (place - @at).length() < rain_radius
-}
-
-// The place is within two cells of the middle of a cell that belongs to this burn.
-pub spec fn is_by_burn(at: Vec2, burn: BurnId, fire: Fire) -> Bool {
-  any cell in 0..cell_count {
-    fire.burn_at(cell) == some(burn) and (terrain.center_of(cell) - at).length() <= 2
-  }
-}
-
-pub fn Cloud.is_raining_on_burn(self, burn: BurnId, fire: Fire) -> Bool {
-  claim result == (not @is_storm and @seconds_left > 2 and is_by_burn(@at, burn, fire))
-
-  @is_raining() and terrain.cells_near(@at).any(cell => fire.burn_at(cell) == some(burn))
 }
 
 pub fn Cloud.is_about_to_strike(self) -> Bool {

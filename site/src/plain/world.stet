@@ -4,10 +4,10 @@ import shading { Vec2 }
 import ./clock
 import ./grazing { can_reach }
 import ./herds { Founders, Herds, homes_where_it_ate }
-import ./journeys { sees_rain_on }
 import ./kites { Kite }
 import ./land { Land }
 import ./matches { Matchbox }
+import ./rain { sees_rain_on }
 import ./smoke { Puff }
 import ./stroke { Stroke }
 import ./terrain
@@ -221,7 +221,7 @@ pub fn World.step(edit self) {
   @land.step(@tick)
   @wildfire.step(edit @land, @tick, edit @rng)
   @herds.step(edit @land, @wildfire, @tick, edit @rng)
-  @herds.watch_rain(clouds, @wildfire.fire)
+  @herds.look_for_rain(clouds, @wildfire.fire)
   smoke.step(edit @puffs, @wildfire.alight, wind, edit @rng)
   for edit kite in @flock { kite.step(@wildfire.alight) }
 }

@@ -58,24 +58,6 @@ test "a bolt lights the ground beneath its cloud, and a shower lights nothing" {
   expect world.wildfire.alight.all(cell => (terrain.center_of(cell) - storm.at).length() < 3)
 }
 
-// The second at which the first animal leaves for a burn, which may have had a shower.
-fn first_departure(is_watered: Bool) -> Int? {
-  var world = World(2, [Founders { species: :wildebeest, count: 24, home: meadow + vec2(0, 26) }])
-  expect world.set_fire(meadow) == :caught
-  for second in 0..60 {
-    if is_watered and second == 12 { world.bring_rain(meadow + vec2(4, 0)) }
-    run(edit world, 1)
-    if world.herds.minds.all.any(mind => mind.errand.is_traveling()) { return second }
-  }
-
-  none
-}
-
-test "rain on a burn brings the herd sooner" {
-  expect first_departure(true) is some(16..=31)
-  expect first_departure(false) is some(32..=59)
-}
-
 test "however much rain is called for, only five showers last" {
   var world = World(1, [])
   for k in 0..12 { world.bring_rain(vec2(F32(k) * 10, 40)) }

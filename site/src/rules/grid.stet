@@ -35,30 +35,6 @@ pub fn are_within(a: Cell, b: Cell, distance: u8) -> Bool {
   across * across + down * down <= Int(distance) * distance
 }
 
-// The cells that are within two of this one, across and down.
-pub fn square_around(middle: Cell) -> List<Cell> {
-  claim every cell in 0..cell_count {
-    result.has(cell)
-      == ((column(cell) - column(middle)).abs() <= 2 and (row(cell) - row(middle)).abs() <= 2)
-  }
-
-  var cells = List<Cell>()
-  for y in row(middle) - 2..=row(middle) + 2 {
-    for x in column(middle) - 2..=column(middle) + 2 {
-      invariant every cell in 0..cell_count {
-        cells.has(cell)
-          == ((column(cell) - column(middle)).abs() <= 2
-            and row(cell) >= row(middle) - 2
-            and (row(cell) < y or (row(cell) == y and column(cell) < x)))
-      }
-
-      if cell_at(x, y) is some(cell) { cells.push(cell) }
-    }
-  }
-
-  cells
-}
-
 // The cell that comes after `at` on the straight line from the middle of `from` to that of `to`.
 // The line never slips between two cells that only meet at a corner.
 pub fn next_on_line(at: Cell, from: Cell, to: Cell) -> Cell {

@@ -27,6 +27,18 @@ pub data Mind {
   arrived_at: Size? = none,
 }
 
+pub fn Mind.burns_where(self, is_wanted: fn(BurnId, Sighting) -> Bool) -> List<BurnId> {
+  claim every burn in result { @sightings.has(burn) }
+  claim every burn, sighting in @sightings { result.has(burn) == is_wanted(burn, sighting) }
+
+  var burns = List<BurnId>()
+  for burn, sighting in @sightings {
+    if is_wanted(burn, sighting) { burns.push(burn) }
+  }
+
+  burns
+}
+
 // An animal travels to a burn only if it saw the smoke, or is following a companion who did. It
 // only goes home if it has one.
 pub type Minds { pub readonly all: List<Mind> }
