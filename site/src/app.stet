@@ -17,6 +17,7 @@ import ./plain/herds { Herds }
 import ./plain/journeys
 import ./plain/land { Land }
 import ./plain/matches { Matchbox }
+import ./plain/memory
 import ./plain/opening
 import ./plain/stroke { Stroke }
 import ./plain/wildfire { Wildfire }
@@ -55,7 +56,7 @@ claim never uses Minds.follow except [Herds.step]
 claim never uses Minds.notice_rain except [Herds.look_for_rain]
 
 // They only forget a burn when they tidy their memory, or when a leader ends a journey.
-claim never uses Minds.forget except [journeys.tidy_memory, Herds.lead]
+claim never uses Minds.forget except [memory.tidy, Herds.lead]
 claim never uses Minds.settle except [Herds.lead]
 
 // An animal only gets a home by eating, and only leaves for it or forgets it by the rules for that.

@@ -7,8 +7,9 @@ import ./clock
 import ./companions { Company }
 import ./grazing { can_reach, has_eaten_old_lawn }
 import ./homing
-import ./journeys { leads_by_choice, learns_by_sight }
+import ./journeys { leads_by_choice }
 import ./land { Land }
+import ./memory { learns_by_sight }
 import ./rain
 import ./terrain
 import ./weather { Cloud }
@@ -181,10 +182,10 @@ fn Herds.think(edit self, who: Size, land: Land, wildfire: Wildfire, tick: Size,
   }
 
   if not @animals[who].is_eating() {
-    journeys.watch(edit @minds, who, edit @animals[who], wildfire, tick, edit rng)
+    memory.look_for_smoke(edit @minds, who, edit @animals[who], wildfire, tick, edit rng)
   }
 
-  journeys.tidy_memory(edit @minds, who, @animals[who], tick)
+  memory.tidy(edit @minds, who, @animals[who], tick)
   homing.check_home(edit @minds, who, @animals[who], land.grass)
   if not @minds.all[who].errand.is_traveling() {
     journeys.consider_leaving(edit @minds, who, @animals, tick, edit rng)

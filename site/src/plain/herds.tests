@@ -147,15 +147,6 @@ fn Pasture.watch_line_of_fire(edit self) {
   }
 }
 
-test "an animal on a sweet lawn stays for it, where a hungry one would walk" {
-  sighting = minds.Sighting { place: terrain.cell_under(home - vec2(38, 0)), tick: 0 }
-  ripe = 32 * clock.ticks_per_second
-  (fed, hungry) = (Animal { ..Animal(home, 0), lawn: 55 }, Animal { ..Animal(home, 0), lawn: 20 })
-  expect journeys.verdict_on(sighting, fed, :gazelle, ripe) == :not_worth_it
-  expect journeys.verdict_on(sighting, hungry, :gazelle, ripe) == :go
-  expect journeys.verdict_on(sighting, fed, :wildebeest, ripe) == :go
-}
-
 // Of ten herds, how many animals set off for a line of fire that's 30 cells away.
 fn count_leaving(is_lawn_old: Bool) -> Int {
   var leaving = 0

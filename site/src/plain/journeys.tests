@@ -2,20 +2,6 @@ import shading { Vec2, vec2 }
 import ./witnesses { animal_at, burn, meadow, show_smoke, ticks, witness }
 import ../rules/minds { Errand }
 
-fn still_remembers(cells_away: F32, tick: Size) -> Bool {
-  var minds = witness()
-  tidy_memory(edit minds, 0, animal_at(cells_away), tick)
-  minds.all[0].sightings.has(burn)
-}
-
-test still_remembers {
-  20, ticks(85)      => true
-  20, ticks(85) + 1  => false
-  5.5, ticks(32) - 1 => true
-  5.5, ticks(32)     => false
-  6.5, ticks(32)     => true
-}
-
 // The distance is 30 cells, and the lawns are either side of where each kind changes its mind.
 fn verdict_at(seconds: Size, was_rained_on: Bool, species: Species, lawn: F32) -> Verdict {
   sighting = Sighting { place: terrain.cell_under(meadow), tick: 100, was_rained_on }
@@ -35,6 +21,14 @@ test verdict_at {
   32, false, :wildebeest, 69 => :not_worth_it
   32, false, :gazelle, 50    => :go
   32, false, :gazelle, 51    => :not_worth_it
+}
+
+test "an animal on a sweet lawn stays for it, where a hungry one would walk" {
+  sighting = Sighting { place: terrain.cell_under(meadow - vec2(38, 0)), tick: 0 }
+  fed = Animal { ..Animal(vec2(50, 30), 0), lawn: 55 }
+  expect verdict_on(sighting, fed, :gazelle, ticks(32)) == :not_worth_it
+  expect verdict_on(sighting, Animal { ..fed, lawn: 20 }, :gazelle, ticks(32)) == :go
+  expect verdict_on(sighting, fed, :wildebeest, ticks(32)) == :go
 }
 
 // What the first animal is doing after many chances to leave.
