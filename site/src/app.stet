@@ -14,18 +14,19 @@ import ./page/toolbar { Toolbar }
 import ./page/viewport { Viewport }
 import ./plain/grazing
 import ./plain/herds { Herds }
+import ./plain/homing
 import ./plain/journeys
 import ./plain/land { Land }
 import ./plain/matches { Matchbox }
 import ./plain/memory
 import ./plain/opening
+import ./plain/steering
 import ./plain/stroke { Stroke }
 import ./plain/wildfire { Wildfire }
 import ./plain/world { World }
 import ./rules/fire { Fire }
 import ./rules/grass { Grass }
 import ./rules/minds { Minds }
-import ./plain/homing
 
 // Nothing on the page can go around the functions that have the claims. Each entry in the books of
 // grass has one author, apart from the grass and the lawns that the plain begins with.
@@ -56,8 +57,8 @@ claim never uses Minds.follow except [Herds.step]
 claim never uses Minds.notice_rain except [Herds.look_for_rain]
 
 // They only forget a burn when they tidy their memory, or when a leader ends a journey.
-claim never uses Minds.forget except [memory.tidy, Herds.lead]
-claim never uses Minds.settle except [Herds.lead]
+claim never uses Minds.forget except [memory.tidy, steering.lead]
+claim never uses Minds.settle except [steering.lead]
 
 // An animal only gets a home by eating, and only leaves for it or forgets it by the rules for that.
 claim never uses Minds.make_home except [Herds.feed]

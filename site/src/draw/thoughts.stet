@@ -8,6 +8,7 @@ import ./antelope
 import ./sky { Sky }
 import ../plain/clock
 import ../plain/journeys
+import ../plain/steering
 import ../plain/terrain
 import ../plain/world { World }
 import ../rules/diet
@@ -33,7 +34,8 @@ pub fn marks_of(world: World, who: Size, ahead: F32) -> List<Mark> {
   }
 
   if mind.errand is :leading(_) {
-    marks.push(Mark { kind: :trail, from: at, to: world.herds.end_of_journey(who, world.land) })
+    end = steering.end_of_journey(world.herds.minds, who, world.herds.animals, world.land)
+    marks.push(Mark { kind: :trail, from: at, to: end })
   }
 
   var overhead = at - vec2(0, antelope.breed_of(mind.species).size + 0.3)

@@ -1,6 +1,6 @@
 import random
 import ../plain/animal { gallop }
-import ../plain/herds { Founders }
+import ../plain/founding { Founders }
 import ../plain/opening
 import ../plain/running { run, run_ticks }
 import ../plain/story { Story, promised_wait }

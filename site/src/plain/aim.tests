@@ -1,5 +1,5 @@
 import random
-import ./herds { Founders }
+import ./founding { Founders }
 import ./land { Land }
 
 // One animal, which is touched so many cells to the right of its body's middle.

@@ -1,5 +1,5 @@
 import shading { vec2 }
-import ./herds { Founders }
+import ./founding { Founders }
 import ./opening
 import ./running { run }
 import ./terrain

@@ -1,6 +1,6 @@
 import random
 import ./clock { ticks_per_second }
-import ./herds { Founders }
+import ./founding { Founders }
 import ./land { Land }
 import ./opening
 import ./running { run }

@@ -1,4 +1,5 @@
-import ./clock
+import shading { Vec2, vec2 }
+import ./terrain
 import ../rules/fire { least_fuel }
 
 const home: Vec2 = vec2(50, 30)
@@ -200,26 +201,6 @@ test "a herd's sense of its lawn follows what it has been eating" {
   pasture.land = Land()
   pasture.run(6)
   expect pasture.herds.animals.count(animal => animal.lawn < 66) > 10
-}
-
-test "a herd begins on an old lawn of its own, and no other grass has been eaten" {
-  (grass, wild) = (one_herd().land.grass, Land().grass)
-  expect grass.eaten == wild.standing() - grass.standing() and grass.burned == 0
-  for cell in 0..cell_count {
-    distance = (terrain.center_of(cell) - home).length()
-    if distance < 5 { expect grass.heights[cell] == 14 }
-    if distance > 13 { expect grass.heights[cell] == wild.heights[cell] }
-    expect grass.is_old_lawn(cell) == (grass.heights[cell] == 14)
-    if grass.is_old_lawn(cell) {
-      expect grass.ticks_left(cell) == 180 * clock.ticks_per_second
-    }
-  }
-}
-
-test "the water in a first lawn isn't old lawn" {
-  grass = Pasture([Founders { species: :impala, count: 20, home: vec2(27, 57) }]).land.grass
-  expect not grass.is_old_lawn(terrain.cell_under(vec2(27, 57)))
-  expect grass.is_old_lawn(terrain.cell_under(vec2(27, 61.5)))
 }
 
 test "an animal's home is the last cell that it ate from while that was old lawn" {

@@ -5,7 +5,7 @@ import ./clock { ticks_per_second }
 import ./companions
 import ./terrain
 import ../rules/grass { Grass }
-import ../rules/minds { Mind, Minds, companion_sight, keeps_errands, keeps_homes, keeps_memories }
+import ../rules/minds { Mind, Minds, keeps_errands, keeps_homes, keeps_memories }
 
 // An animal that's this near to its home can see whether that's still old lawn.
 const in_view: F32 = 6

@@ -1,19 +1,14 @@
 // Whether a remembered burn is worth the walk, and deciding to lead or follow there.
 // rules/minds.stet has the last word on who may go.
 import random { Rng }
-import shading { saturate }
 import ./animal { Animal }
 import ./clock { ticks_per_second }
 import ./companions
 import ./terrain
-import ./wildfire { Wildfire }
 import ../rules/diet { Prospect, Verdict }
-import ../rules/fire { BurnId, Fire }
-import ../rules/grid { Cell, are_within }
-import ../rules/minds {
-  Mind, Minds, Sighting, Species, companion_sight, keeps_errands, keeps_homes, keeps_memories,
-  learns_nothing, smoke_sight,
-}
+import ../rules/fire { BurnId }
+import ../rules/grid { are_within }
+import ../rules/minds { Mind, Minds, Sighting, Species, keeps_errands, keeps_homes, keeps_memories }
 
 const smallest_herd = 7
 

@@ -1,4 +1,4 @@
-import shading { Vec2, vec2 }
+import shading { vec2 }
 import ./witnesses { animal_at, burn, meadow, show_smoke, ticks, witness }
 import ../rules/minds { Errand }
 

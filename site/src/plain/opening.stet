@@ -1,7 +1,7 @@
 // How the plain is when the viewer arrives.
 import shading { vec2 }
 import ./clock { ticks_per_second }
-import ./herds { Founders }
+import ./founding { Founders }
 import ./world { World }
 
 const founders = [

@@ -1,5 +1,4 @@
 import random
-import shading { Vec2 }
 import ./census { Census }
 import ./running { run, run_ticks }
 import ./terrain

@@ -1,6 +1,6 @@
 import shading { vec2 }
 import ./clock { ticks_per_second }
-import ./herds { Founders }
+import ./founding { Founders }
 import ./land { Land }
 import ./opening
 import ./running { run, run_ticks }

@@ -33,7 +33,7 @@ fn plan_of(world: World, who: Size) -> Text {
   mind = world.herds.minds.all[who]
   match mind.errand {
     :leading(_) => {
-      followers = world.herds.followers_of(who).size
+      followers = world.herds.minds.followers_of(who).size
       company = if followers == 0 { "alone" } else { "with {followers} following" }
       "It saw the smoke, and is walking to the burn {company}."
     }

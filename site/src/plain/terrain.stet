@@ -1,6 +1,6 @@
 // The lie of the land, which never changes. Places are measured in cells, with y running down.
 import shading { Vec2, abs, cos, noise, sin, smoothstep, sqrt, vec2 }
-import ../rules/grid { Cell, cell_count }
+import ../rules/grid { Cell }
 
 pub const size: Vec2 = vec2(F32(grid.width), F32(grid.height))
 

@@ -208,7 +208,7 @@ fn check_arrival(before: World, after: World, leader: Size, burn: BurnId) {
   expect body.distance_to(terrain.center_of(before.herds.minds.all[leader].sightings[burn].place))
     < 14
   expect not after.herds.minds.all[leader].sightings.has(burn)
-  for who in before.herds.followers_of(leader) {
+  for who in before.herds.minds.followers_of(leader) {
     expect body.distance_to(before.herds.animals[who].at) < 12
   }
 }

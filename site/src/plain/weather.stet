@@ -4,8 +4,8 @@ import shading { Vec2, saturate, smoothstep, vec2 }
 import ./clock { tick_seconds }
 import ./land { Land }
 import ./terrain
-import ../rules/fire { BurnId, Fire, least_fuel }
-import ../rules/grid { cell_count }
+import ../rules/fire { least_fuel }
+import ../rules/grid
 
 pub const rain_radius: F32 = 9
 pub const strike_age: F32 = 4.5

@@ -2,8 +2,9 @@
 import random { Rng }
 import shading { Vec2 }
 import ./clock
+import ./founding { Founders }
 import ./grazing { can_reach }
-import ./herds { Founders, Herds, homes_where_it_ate }
+import ./herds { Herds, homes_where_it_ate }
 import ./kites { Kite }
 import ./land { Land }
 import ./matches { Matchbox }

@@ -230,6 +230,15 @@ pub fn Minds.destination(self, animal: Size) -> Cell? {
   mind.sightings.get(burn)?.place
 }
 
+pub fn Minds.followers_of(self, leader: Size) -> List<Size> {
+  var followers = List<Size>()
+  for who, mind in @all {
+    if mind.errand == :following(leader) { followers.push(who) }
+  }
+
+  followers
+}
+
 // No animal knows of a burn, or a place, that it didn't know of before.
 pub spec fn learns_nothing(after: Minds, before: Minds) -> Bool {
   after.all.size == before.all.size and every animal in 0..after.all.size {
