@@ -4,7 +4,7 @@ import ./clock { ticks_per_second }
 import ./founding { Founders }
 import ./world { World }
 
-const founders = [
+pub const founders = [
   Founders { species: :wildebeest, count: 30, home: vec2(14, 34) },
   Founders { species: :wildebeest, count: 22, home: vec2(108, 54) },
   Founders { species: :gazelle, count: 22, home: vec2(72, 56) },

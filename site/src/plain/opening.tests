@@ -1,8 +1,6 @@
-import random
 import ./census { Census }
 import ./running { run, run_ticks }
 import ./terrain
-import ./warden { Warden }
 import ../rules/grid { cell_count }
 
 test "the viewer arrives to a fire, a burn and some lawns" {
@@ -118,63 +116,6 @@ test "every journey ends within a minute" {
 
     expect seconds_away.all(seconds => seconds < 60)
   }
-}
-
-// A place on the plain or a little way off it, and how many seconds pass after the touch.
-data Touch { is_rain: Bool, x: u8, y: u8, seconds: u8 }
-type Touches = List<Touch> where it.size <= 12
-
-test "whatever the viewer does, fire needs fuel and only witnesses lead" (
-  seed: u8,
-  touches: Touches,
-) {
-  set_time_limit(6m)
-  var plain = World(seed, founders), warden = Warden()
-  for touch in touches {
-    at = vec2(F32(Int(touch.x) * 37 % 140 - 6), F32(Int(touch.y) * 37 % 90 - 5))
-    if touch.is_rain { plain.bring_rain(at) } else { _ = plain.set_fire(at) }
-    for _ in 0..Int(touch.seconds % 10) * ticks_per_second { warden.check_step(edit plain) }
-  }
-
-  for _ in 0..45 * ticks_per_second { warden.check_step(edit plain) }
-  expect plain.wildfire.alight.size == plain.wildfire.fire.flames.count(flame => flame is not none)
-}
-
-test "for five minutes of fires and showers, legs obey errands and ash follows flames" {
-  set_time_limit(2m)
-  seed = each(1, 2, 3)
-  var plain = World(seed, founders), warden = Warden(checks_ground: true), viewer = random.new(seed)
-  for tick in 0..300 * ticks_per_second {
-    if tick % 300 == 0 {
-      (x, y) = viewer.float32_pair()
-      at = vec2(x, y) * terrain.size
-      if tick % 600 == 0 { _ = plain.set_fire(at) } else { plain.bring_rain(at) }
-    }
-
-    warden.check_step(edit plain)
-  }
-
-  expect warden.arrivals > 10 and warden.homecomings > 10
-}
-
-test "wherever rain falls on or near burns, it hurries just those that see it on one that they know" {
-  set_time_limit(2m)
-  seed = each(1, 2, 3, 4)
-  var plain = World(seed, founders), warden = Warden(), viewer = random.new(seed)
-  for tick in 0..240 * ticks_per_second {
-    (x, y) = viewer.float32_pair()
-    if tick % 200 == 0 {
-      _ = plain.set_fire(vec2(x, y) * terrain.size)
-    } else if tick % 90 == 0 {
-      ash = List.filled_by(cell_count, cell => cell).filter(cell => plain.land.soil[cell].ash > 0.5)
-      near = viewer.choice(ash) else continue
-      plain.bring_rain(terrain.center_of(near) + (vec2(x, y) - 0.5) * 12)
-    }
-
-    warden.check_step(edit plain)
-  }
-
-  expect warden.hurryings > 30
 }
 
 test "the plain recovers after all of it is set alight" {

@@ -1,7 +1,9 @@
-// A warden watches the world from outside, a tick at a time. It goes by the figures in README.md,
-// and not by the code's constants.
-import shading { Vec2 }
+// A warden checks the world from outside, a tick at a time. It goes by the figures in README.md,
+// and not by the code's constants. Its runs are at the end of this file.
+import random
+import shading { Vec2, vec2 }
 import ./clock { ticks_per_second }
+import ./opening
 import ./terrain
 import ./world { World }
 import ../rules/fire { BurnId }
@@ -10,20 +12,20 @@ import ../rules/grid { Cell, cell_count }
 // It keeps its own list of who has been within sight of which fire, of the tick at which each was
 // last traveling, and of the fire that last burned each cell. It counts finished journeys, walks
 // home, and the times that an animal has seen rain on a burn.
-pub type Warden {
+type Warden {
   witnesses: Set<(Size, BurnId)> = Set(),
-  pub readonly arrivals: Size = 0,
-  pub readonly homecomings: Size = 0,
-  pub readonly hurryings: Size = 0,
+  arrivals: Size = 0,
+  homecomings: Size = 0,
+  hurryings: Size = 0,
   last_traveled: Map<Size, Size> = Map(),
   last_burned_by: Map<Cell, BurnId> = Map(),
   checks_ground: Bool,
 }
 
 // Looking at every cell on every tick is slow, so a test has to ask for it.
-pub fn Warden.new(checks_ground: Bool = false) -> Warden { Warden { checks_ground } }
+fn Warden.new(checks_ground: Bool = false) -> Warden { Warden { checks_ground } }
 
-pub fn Warden.check_step(edit self, edit plain: World) {
+fn Warden.check_step(edit self, edit plain: World) {
   before = copy plain
   plain.step()
   for cell in plain.wildfire.alight {
@@ -235,4 +237,63 @@ fn check_ground(before: World, plain: World) {
   }
 
   expect plain.wildfire.alight.size == flames and Set.of(plain.wildfire.alight).size == flames
+}
+
+// A place on the plain or a little way off it, and how many seconds pass after the touch.
+data Touch { is_rain: Bool, x: u8, y: u8, seconds: u8 }
+type Touches = List<Touch> where it.size <= 12
+
+test "whatever the viewer does, fire needs fuel and only witnesses lead" (
+  seed: u8,
+  touches: Touches,
+) {
+  set_time_limit(6m)
+  var plain = World(seed, opening.founders), warden = Warden()
+  for touch in touches {
+    at = vec2(F32(Int(touch.x) * 37 % 140 - 6), F32(Int(touch.y) * 37 % 90 - 5))
+    if touch.is_rain { plain.bring_rain(at) } else { _ = plain.set_fire(at) }
+    for _ in 0..Int(touch.seconds % 10) * ticks_per_second { warden.check_step(edit plain) }
+  }
+
+  for _ in 0..45 * ticks_per_second { warden.check_step(edit plain) }
+  expect plain.wildfire.alight.size == plain.wildfire.fire.flames.count(flame => flame is not none)
+}
+
+test "for five minutes of fires and showers, legs obey errands and ash follows flames" {
+  set_time_limit(2m)
+  seed = each(1, 2, 3)
+  var plain = World(seed, opening.founders)
+  var warden = Warden(checks_ground: true)
+  var viewer = random.new(seed)
+  for tick in 0..300 * ticks_per_second {
+    if tick % 300 == 0 {
+      (x, y) = viewer.float32_pair()
+      at = vec2(x, y) * terrain.size
+      if tick % 600 == 0 { _ = plain.set_fire(at) } else { plain.bring_rain(at) }
+    }
+
+    warden.check_step(edit plain)
+  }
+
+  expect warden.arrivals > 10 and warden.homecomings > 10
+}
+
+test "wherever rain falls on or near burns, it hurries just those that see it on one that they know" {
+  set_time_limit(2m)
+  seed = each(1, 2, 3, 4)
+  var plain = World(seed, opening.founders), warden = Warden(), viewer = random.new(seed)
+  for tick in 0..240 * ticks_per_second {
+    (x, y) = viewer.float32_pair()
+    if tick % 200 == 0 {
+      _ = plain.set_fire(vec2(x, y) * terrain.size)
+    } else if tick % 90 == 0 {
+      ash = List.filled_by(cell_count, cell => cell).filter(cell => plain.land.soil[cell].ash > 0.5)
+      near = viewer.choice(ash) else continue
+      plain.bring_rain(terrain.center_of(near) + (vec2(x, y) - 0.5) * 12)
+    }
+
+    warden.check_step(edit plain)
+  }
+
+  expect warden.hurryings > 30
 }
