@@ -17,8 +17,8 @@ canvas {
 canvas.grab { cursor: grab; }
 canvas:focus-visible { outline-offset: -3px; }
 
-/* It's only for the keyboard, and is drawn over the panels, since it can be aimed beneath them. */
-.aim {
+/* It's only for the keyboard, and is drawn over the panels, since Enter can act beneath them. */
+.mark {
   display: none;
   position: fixed;
   z-index: 1;
@@ -31,7 +31,7 @@ canvas:focus-visible { outline-offset: -3px; }
   box-shadow: 0 0 0 1.5px #20160e, inset 0 0 0 1.5px #20160e;
   pointer-events: none;
 }
-canvas:focus-visible + .aim { display: block; }
+canvas:focus-visible + .mark { display: block; }
 
 .zoom { position: fixed; right: 0.25rem; bottom: 0.25rem; width: 10rem; height: 0; }
 
@@ -167,7 +167,7 @@ main > footer {
 .help footer { position: sticky; bottom: 0; }
 
 /* In a wide window, an animal's ring takes up to 18% of the width, and the card fits beside it. */
-.story {
+.animal-card {
   position: fixed;
   top: 0.75rem;
   right: 0.75rem;
@@ -178,15 +178,15 @@ main > footer {
   gap: 0.25rem;
   align-items: center;
 }
-.story h2 { margin: 0; font-size: 1.1rem; }
-.story p { grid-column: 1 / -1; margin: 0; font-size: 0.85rem; }
+.animal-card h2 { margin: 0; font-size: 1.1rem; }
+.animal-card p { grid-column: 1 / -1; margin: 0; font-size: 0.85rem; }
 
 /* Where the card has to cover something, that gives way. A toast is still read out. */
 main:has([data-covers~="hint"]) .hint,
 main:has([data-covers~="tally"]) .tally,
 main:has([data-covers~="tooltip"]) [role="tooltip"],
 main:has([data-covers~="zoom"]) .zoom,
-main:has([data-covers~="aim"]) .aim { visibility: hidden; }
+main:has([data-covers~="mark"]) .mark { visibility: hidden; }
 main:has([data-covers~="toasts"]) .toasts { opacity: 0; }
 
 /* A toast mustn't get in the way of the next touch. */
@@ -202,5 +202,5 @@ main:has([data-covers~="toasts"]) .toasts { opacity: 0; }
   .toolbar button { width: min(2.6rem, 10.5vw); min-width: 0; padding-inline: 0; }
 }
 @media (max-width: 700px) and (orientation: portrait) {
-  .story { inset: auto 0.75rem 7.5rem; width: auto; }
+  .animal-card { inset: auto 0.75rem 7.5rem; width: auto; }
 }

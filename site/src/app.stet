@@ -66,7 +66,7 @@ claim never uses Minds.go_home except [homing.consider_going]
 claim never uses Minds.reach_home except [homing.check_home]
 claim never uses Minds.forget_home except [homing.check_home]
 
-// Within that step, these are the functions whose claims speak of an animal's lawn.
+// Within that step, these are the functions whose claims speak of what an animal has been eating.
 claim never uses Grass.graze except [grazing.bite, Herds.new]
 claim never uses Minds.follow except [journeys.consider_leaving]
 

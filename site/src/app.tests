@@ -2,14 +2,14 @@ import shading { Vec2, vec2 }
 import test_tabs { BrowserTab, TestColor, css, open_tab, wait }
 import ./draw/antelope
 import ./draw/birds
-import ./draw/specks { Speck }
+import ./draw/flying_embers { FlyingEmber }
 import ./draw/trees
 import ./hand { click_pixel, click_place, drag_mouse }
 import ./helpers {
   color_at, color_at_pixel, colors_around, draw, figures, is_black, is_flame, is_gold, is_gray,
   is_green, is_pink, is_rust, is_white, open_desktop, open_plain, pixel_of, play, wait_cheaply,
 }
-import ./plain/aim
+import ./plain/picking
 import ./plain/census { Census }
 import ./plain/embers { Ember }
 import ./plain/opening
@@ -134,11 +134,11 @@ fn is_bubble_face(color: TestColor) -> Bool {
 test "with Thoughts off, only the watched animal keeps its bubble, and it has a ring and a trail" {
   set_time_limit(8m)
   (tab, twin) = (open_desktop(), opening.world(7))
-  who = aim.pick(twin.herds, vec2(65.3, 46.1), 10) else panic("nobody's there")
+  who = picking.pick(twin.herds, vec2(65.3, 46.1), 10) else panic("nobody's there")
   feet = twin.herds.animals[who].at * 10
   tab.click("Watch")
   click_pixel(tab, vec2(653, 461))
-  expect tab.texts(css(".story h2")) == ["Gazelle"]
+  expect tab.texts(css(".animal-card h2")) == ["Gazelle"]
   tab.click("Thoughts")
   draw(tab)
   bubbles = overhead(twin, true).filter(at => is_bubble_face(color_at_pixel(tab, at * 10)))
@@ -156,7 +156,7 @@ test "with Thoughts off, only the watched animal keeps its bubble, and it has a 
   expect not is_white(color_at_pixel(tab, end))
 }
 
-test "a leader's trail ends in a ring at the burn" {
+test "a leader's trail ends in a circle at the burn" {
   set_time_limit(8m)
   tab = open_plain()
   var twin = opening.world(1)
@@ -224,7 +224,7 @@ fn has_house(tab: BrowserTab, twin: World, who: Size) -> Bool {
   color.b > 210 and color.r < 130
 }
 
-test "an animal that's going home has a mark that Thoughts hides, a card and a place in the tally" {
+test "an animal that's going home has a house that Thoughts hides, a card and a place in the tally" {
   set_time_limit(8m)
   var tab = open_plain(seed: 7), twin = opening.world(7), frames = 0, is_steady = false
 
@@ -254,7 +254,7 @@ test "an animal that's going home has a mark that Thoughts hides, a card and a p
   clear_of_tally =
     going.map(who => twin.herds.animals[who].at).max_by(at => at.x) else panic("nobody")
   click_place(tab, clear_of_tally - vec2(0, 1.2))
-  expect tab.texts(css(".story p"))[0] == "It's going back to the lawn that it remembers."
+  expect tab.texts(css(".animal-card p"))[0] == "It's going back to the lawn that it remembers."
 }
 
 test "lightning is seen to strike where the next fire starts" {
@@ -406,7 +406,7 @@ fn promising_ember(twin: World) -> Ember? {
   })
 }
 
-// No flame or rising ember has this much blue.
+// No flame or mote has this much blue.
 fn is_white_hot(color: TestColor) -> Bool { color.r > 245 and color.g > 235 and color.b > 200 }
 
 test "by day and night a pause holds an ember in the air, and nothing lights until it lands" {
@@ -422,14 +422,14 @@ test "by day and night a pause holds an ember in the air, and nothing lights unt
 
   expect twin.time() < time + 15
   ember = promising_ember(twin) else panic("no ember is in the air")
-  speck = Speck.of(ember, twin.tick, 0).head
+  in_air = FlyingEmber.of(ember, twin.tick, 0).head
   landing = terrain.center_of(ember.from) + ember.flight()
   tab.click("Hurry")
   play(tab, 200ms * frames)
   ledger = figures(tab, ".ledger")
   for _ in 0..2 {
     draw(tab)
-    expect colors_around(tab, speck, gap: 1.0 / 6).count(is_white_hot) >= 4
+    expect colors_around(tab, in_air, gap: 1.0 / 6).count(is_white_hot) >= 4
     expect not colors_around(tab, landing, gap: 0.3).any(is_flame)
     tab.click("Thoughts")
     wait(2s)
@@ -439,7 +439,7 @@ test "by day and night a pause holds an ember in the air, and nothing lights unt
   play(tab, 200ms)
   play(tab, 200ms)
   draw(tab)
-  expect not is_white_hot(color_at(tab, speck))
+  expect not is_white_hot(color_at(tab, in_air))
   expect colors_around(tab, landing, gap: 0.3).any(is_flame)
 }
 
@@ -519,15 +519,15 @@ test "watching an animal rings it, and tells what it knows" {
   tab.click("Watch")
   click_place(tab, body)
   draw(tab)
-  expect tab.texts(css(".story h2")) == ["Wildebeest"]
-  expect tab.texts(css(".story p"))[0] == "It knows of no burn."
+  expect tab.texts(css(".animal-card h2")) == ["Wildebeest"]
+  expect tab.texts(css(".animal-card p"))[0] == "It knows of no burn."
   expect color_at(tab, body + vec2(2.3, 0)).b > 200
 
   tab.click("Stop watching")
-  expect tab.count(css(".story")) == 0
+  expect tab.count(css(".animal-card")) == 0
 }
 
-test "zooming in magnifies the plain, and a touch still lands where it's aimed" {
+test "zooming in magnifies the plain, and a touch still lands on the place that's shown" {
   set_time_limit(8m)
   tab = open_plain()
   tab.click("Zoom in")

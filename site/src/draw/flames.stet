@@ -1,4 +1,4 @@
-// Flames and embers, which rise from the tufts that are burning, and the smoke above them.
+// Flames and motes of light, which rise from the tufts that are burning, and the smoke above them.
 import graphics { Fragment }
 import shading { Quad, Rgba, Vec2, abs, fract, noise, rgb, sin, smoothstep, sqrt, srgb, vec2 }
 import ./ground { Ground }
@@ -34,8 +34,8 @@ pub fn tongue_color(tuft: Tuft, pixel: Fragment, sky: Sky) -> Rgba {
     .with_alpha(smoothstep(0, 0.45, depth) * smoothstep(0, 0.3, y) * 0.9)
 }
 
-// One tuft in four throws up an ember, again and again.
-pub fn ember_quad(tuft: Tuft, sky: Sky) -> Quad {
+// One tuft in four sends up a mote, again and again. Unlike an ember, it's only decoration.
+pub fn mote_quad(tuft: Tuft, sky: Sky) -> Quad {
   if tuft.patch.flame < 0.3 or tuft.seed > 0.25 { return nothing }
   flight = fract(sky.time * 0.55 + tuft.seed * 97)
   drift = sky.wind * (flight * 4) + vec2(sin(flight * 7 + tuft.seed * 200) * 0.6, -6)
@@ -45,7 +45,7 @@ pub fn ember_quad(tuft: Tuft, sky: Sky) -> Quad {
   )
 }
 
-pub fn ember_color(pixel: Fragment) -> Rgba {
+pub fn mote_color(pixel: Fragment) -> Rgba {
   (flame_body * 2.5).with_alpha(smoothstep(0.5, 0.1, (pixel.uv - 0.5).length()))
 }
 

@@ -31,13 +31,13 @@ fn version_of(world: World) -> (Size, Size) { (world.tick, world.wildfire.alight
 
 pub fn Ground.new(world: World) -> Ground {
   var patches = Grid.filled(grid.width, grid.height, Patch {})
-  patches.cells = gpu.Buffer.of(patchwork.survey(world))
+  patches.cells = gpu.Buffer.of(patchwork.patches_of(world))
   Ground { patches, latest: patches, version: version_of(world) }
 }
 
 // Closes `share` of the gap between what's shown and the world.
 pub fn Ground.follow(edit self, world: World, share: F32) {
-  if version_of(world) != @version { @latest.cells = gpu.Buffer.of(patchwork.survey(world)) }
+  if version_of(world) != @version { @latest.cells = gpu.Buffer.of(patchwork.patches_of(world)) }
   @version = version_of(world)
   @patches.update((x, y, edit patch) => { patch += (@latest.at(x, y) - patch) * share })
 }

@@ -9,7 +9,7 @@ import ./figures
 import ./flames
 import ./ground { Ground }
 import ./sky { Sky }
-import ./specks { Speck }
+import ./flying_embers { FlyingEmber }
 import ./thoughts
 import ./trees { Tree }
 import ./tufts { Tuft }
@@ -44,7 +44,7 @@ pub fn Painter.draw(edit self, canvas: HTMLCanvasElement, world: World, shot: Sh
     @draw_flames(edit pass, sky)
     draw_birds(edit pass, world, shot.ahead, sky)
     draw_thoughts(edit pass, world, shot, sky)
-    draw_thrown_embers(edit pass, world, shot.ahead, sky)
+    draw_embers(edit pass, world, shot.ahead, sky)
     draw_weather(edit pass, world, shot.ahead, sky)
   })
 }
@@ -77,8 +77,8 @@ fn Painter.draw_flames(self, edit pass: RenderPass, sky: Sky) {
   pass.draw_quads(
     @tufts,
     :add,
-    tuft => flames.ember_quad(tuft, sky),
-    (pixel, _) => flames.ember_color(pixel),
+    tuft => flames.mote_quad(tuft, sky),
+    (pixel, _) => flames.mote_color(pixel),
   )
 }
 
@@ -113,22 +113,25 @@ fn draw_birds(edit pass: RenderPass, world: World, ahead: F32, sky: Sky) {
 }
 
 fn draw_thoughts(edit pass: RenderPass, world: World, shot: Shot, sky: Sky) {
-  var marks = shot.open_minds.flat_map(who => thoughts.marks_of(world, who, shot.ahead))
-  if shot.watched is some(who) { marks.append(thoughts.spotlight_on(world, who, shot.ahead)) }
+  var symbols = shot.open_minds.flat_map(who => thoughts.symbols_of(world, who, shot.ahead))
+  if shot.watched is some(who) {
+    symbols.append(thoughts.spotlight_on(world, who, shot.ahead))
+  }
+
   pass.draw_quads(
-    gpu.Buffer.of(marks),
+    gpu.Buffer.of(symbols),
     :alpha,
-    mark => mark.quad(sky),
-    (pixel, mark) => mark.color_at(pixel, sky),
+    symbol => symbol.quad(sky),
+    (pixel, symbol) => symbol.color_at(pixel, sky),
   )
 }
 
-fn draw_thrown_embers(edit pass: RenderPass, world: World, ahead: F32, sky: Sky) {
+fn draw_embers(edit pass: RenderPass, world: World, ahead: F32, sky: Sky) {
   pass.draw_quads(
-    gpu.Buffer.of(world.wildfire.embers.map(ember => Speck.of(ember, world.tick, ahead))),
+    gpu.Buffer.of(world.wildfire.embers.map(ember => FlyingEmber.of(ember, world.tick, ahead))),
     :alpha,
-    speck => speck.quad(sky),
-    (pixel, speck) => speck.color_at(pixel, sky),
+    ember => ember.quad(sky),
+    (pixel, ember) => ember.color_at(pixel, sky),
   )
 }
 

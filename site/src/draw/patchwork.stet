@@ -25,7 +25,7 @@ pub data Patch {
 
 pub Patch is vector
 
-pub fn survey(world: World) -> List<Patch> {
+pub fn patches_of(world: World) -> List<Patch> {
   var patches = List.filled_by(cell_count, cell => Patch.of(world, cell))
   for cell in world.wildfire.alight { light_up(edit patches, cell) }
   patches

@@ -12,16 +12,16 @@ test "a grazing animal's bubble is as full as its card says" {
     run(edit plain, 1)
     for who, mind in plain.herds.minds.all {
       if mind.errand != :grazing { continue }
-      (plan, marks) = (Story.of(plain, who).plan, marks_of(plain, who, 0))
+      (plan, symbols) = (Story.of(plain, who).plan, symbols_of(plain, who, 0))
       if mind.sightings.size > 1 { with_two_burns += 1 }
       if plan == "It knows of no burn." {
-        expect marks.is_empty()
+        expect symbols.is_empty()
       } else if promised_wait(plan) is some(seconds) {
         whole: F32 = if plan.contains("then rain") { 16 } else { 32 }
         left = F32(seconds)
-        expect marks.size == 1 and left - 1 < (1 - marks[0].ripeness) * whole <= left + 0.001
+        expect symbols.size == 1 and left - 1 < (1 - symbols[0].ripeness) * whole <= left + 0.001
       } else {
-        expect marks.size == 1 and marks[0].ripeness == 1
+        expect symbols.size == 1 and symbols[0].ripeness == 1
       }
     }
   }
@@ -34,24 +34,26 @@ test "a follower's thread runs to its leader, and only a leader has a trail" {
   run(edit plain, 8)
   expect plain.herds.minds.all.any(mind => mind.errand is :following(_))
   for who, mind in plain.herds.minds.all {
-    (animal, marks) = (plain.herds.animals[who], marks_of(plain, who, 0))
-    expect marks.any(mark => mark.kind == :trail) == (mind.errand is :leading(_))
+    (animal, symbols) = (plain.herds.animals[who], symbols_of(plain, who, 0))
+    expect symbols.any(symbol => symbol.kind == :trail) == (mind.errand is :leading(_))
     if mind.errand is :following(leader) {
-      expect marks == [Mark { kind: :thread, from: animal.at, to: plain.herds.animals[leader].at }]
+      expect symbols
+        == [Symbol { kind: :thread, from: animal.at, to: plain.herds.animals[leader].at }]
     } else {
-      expect not marks.any(mark => mark.kind == :thread)
+      expect not symbols.any(symbol => symbol.kind == :thread)
     }
   }
 }
 
-// How far the ring at the end of a leader's trail is from where it saw the smoke.
-fn ring_from_smoke(plain: World, leader: Size) -> F32 {
-  trail = marks_of(plain, leader, 0).first_where(mark => mark.kind == :trail) else panic("no trail")
+// How far the circle at the end of a leader's trail is from where it saw the smoke.
+fn circle_from_smoke(plain: World, leader: Size) -> F32 {
+  trail =
+    symbols_of(plain, leader, 0).first_where(symbol => symbol.kind == :trail) else panic("no trail")
   smoke = plain.herds.minds.destination(leader) else panic("it isn't traveling")
   (trail.to - terrain.center_of(smoke)).length()
 }
 
-test "a leader that runs from flames still has its ring on the burn" {
+test "a leader that runs from flames still has its circle on the burn" {
   var plain = World(1, [Founders { species: :wildebeest, count: 24, home: vec2(26, 30) }])
   plain.has_lightning = false
 
@@ -69,12 +71,12 @@ test "a leader that runs from flames still has its ring on the burn" {
 
   run_ticks(edit plain, 8)
   expect plain.herds.animals[leader].speed == gallop
-  expect ring_from_smoke(plain, leader) < 13
+  expect circle_from_smoke(plain, leader) < 13
 }
 
 // A leader can't tell where the burn's middle is until it's within 14 cells of the smoke. A place
 // at the very edge of the plain is a few steps farther than it can go.
-test "however many fires are in the way, each leader's ring is on its burn" {
+test "however many fires are in the way, each leader's circle is on its burn" {
   set_time_limit(2m)
   seed = each(1, 2, 3)
   var plain = opening.world(seed), viewer = random.new(seed), frights = 0
@@ -85,7 +87,7 @@ test "however many fires are in the way, each leader's ring is on its burn" {
     for who, animal in plain.herds.animals {
       :leading(burn) = plain.herds.minds.all[who].errand else continue
       smoke = terrain.center_of(plain.herds.minds.all[who].sightings[burn].place)
-      expect ring_from_smoke(plain, who) < if animal.distance_to(smoke) < 14 { 13 } else { 3 }
+      expect circle_from_smoke(plain, who) < if animal.distance_to(smoke) < 14 { 13 } else { 3 }
       if animal.speed == gallop { frights += 1 }
     }
   }
@@ -98,14 +100,14 @@ test "just those that are going home have a house, which is clear of any bubble"
   for _ in 0..120 {
     run(edit plain, 1)
     for who, mind in plain.herds.minds.all {
-      marks = marks_of(plain, who, 0)
-      expect marks.any(mark => mark.kind == :house) == (mind.errand == :going_home)
+      symbols = symbols_of(plain, who, 0)
+      expect symbols.any(symbol => symbol.kind == :house) == (mind.errand == :going_home)
       if mind.errand != :going_home { continue }
       if mind.sightings.is_empty() {
-        expect marks.size == 1
+        expect symbols.size == 1
         without += 1
       } else {
-        [bubble, house] = marks else panic("there should be two marks")
+        [bubble, house] = symbols else panic("there should be two symbols")
         expect bubble.kind == :bubble and house.from.y < bubble.from.y - 1.2
         with_bubble += 1
       }

@@ -12,7 +12,7 @@ table Neighbor | selector: Str    | is_spare: Bool {
   toasts       | ".toasts"        | false
   tooltip      | "[role=tooltip]" | false
   zoom         | ".zoom > *"      | false
-  aim          | ".aim"           | false
+  mark         | ".mark"          | false
 }
 
 // Something that isn't showing has no height.
@@ -31,7 +31,7 @@ pub view Card() {
   var covered = List<Neighbor>()
 
   fn keep_off(who: Size) {
-    card = area_of(".story") else return
+    card = area_of(".animal-card") else return
     neighbors = Neighbor.all.filter_map(one => (one, try area_of(one.selector)))
     layout = Layout {
       window: Window.size(),
@@ -62,7 +62,7 @@ pub view Card() {
   // click.
   <div on.pointermove={viewport.drag_on_card(event)}>
     <aside
-      class="story panel"
+      class="animal-card panel"
       aria-label="The animal that you're watching"
       style.translate="{@shift.across}px {@shift.down}px"
       data-covers={@covered.map(one => one.name).join(" ")}

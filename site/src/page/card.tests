@@ -5,7 +5,7 @@ import ../hand { click_pixel, drag_finger, drag_mouse, pinch_twice_as_close, tou
 import ../helpers {
   draw, matches_left, open_desktop, open_plain, play, use_few_frames, wait_cheaply,
 }
-import ../plain/aim
+import ../plain/picking
 import ../plain/opening
 import ../plain/terrain
 
@@ -32,11 +32,11 @@ test "on a phone, the card keeps off a gazelle and an impala near the bottom of 
   ] {
     touch_pixel(tab, pixel)
     wait(2s)
-    who = aim.pick(twin.herds, pixel / 10 + vec2(F32(left_edge), 0), 10)
+    who = picking.pick(twin.herds, pixel / 10 + vec2(F32(left_edge), 0), 10)
       else panic("nobody's there")
     ring = ring_box(twin.herds.animals[who].at, vec2(390, 800), 10)
-    expect tab.texts(css(".story h2")) == [name]
-    expect not tab.bounding_box(css(".story")).overlaps(ring)
+    expect tab.texts(css(".animal-card h2")) == [name]
+    expect not tab.bounding_box(css(".animal-card")).overlaps(ring)
     draw(tab)
     expect tab.color_at(css("canvas"), ring.x + ring.width / 2.0, ring.y).b > 200
 
@@ -82,7 +82,7 @@ test "in any window, at any zoom, the card is off its animal and has nothing els
     window = vec2(F32(width), F32(height))
     fits = window / terrain.size
     cell_pixels = min(min(fits.x, fits.y) * F32(2.pow(zooms)), max(fits.x, fits.y) * 5)
-    (ring, card) = (ring_box(animal.at, window, cell_pixels), tab.bounding_box(css(".story")))
+    (ring, card) = (ring_box(animal.at, window, cell_pixels), tab.bounding_box(css(".animal-card")))
     expect not card.overlaps(ring)
 
     // Hiding the card would be no answer.
@@ -93,7 +93,7 @@ test "in any window, at any zoom, the card is off its animal and has nothing els
 
 // The boxes of whatever else the page is showing where the card is.
 fn things_at(tab: BrowserTab, card: BoundingBox) -> List<BoundingBox> {
-  tab.bounding_boxes(css(".toolbar, .hint, .tally, .zoom button, .toast, [role=tooltip], .aim"))
+  tab.bounding_boxes(css(".toolbar, .hint, .tally, .zoom button, .toast, [role=tooltip], .mark"))
     .filter(box => box.overlaps(card))
 }
 
@@ -107,7 +107,7 @@ test "on a small phone held sideways, the card can be read however close the vie
   (tab, twin) = (open_plain(seed: 7, size: size, has_touch_screen: true), opening.world(7))
   window = vec2(F32(size.0), F32(size.1))
   scale = window.x / 128
-  who = aim.pick(twin.herds, (pixel - window / 2) / scale + terrain.size / 2, scale)
+  who = picking.pick(twin.herds, (pixel - window / 2) / scale + terrain.size / 2, scale)
     else panic("nobody's there")
   tab.click("Watch")
   touch_pixel(tab, pixel)
@@ -116,9 +116,9 @@ test "on a small phone held sideways, the card can be read however close the vie
   for closeness in [2, 4, 5] {
     pinch_twice_as_close(tab, vec2(F32(size.0 / 2), 112), 30)
     wait(3s)
-    card = tab.bounding_box(css(".story"))
-    expect tab.texts(css(".story h2")) == ["Impala"] and things_at(tab, card).is_empty()
-    expect is_in_window(card, window) and not tab.overflows_horizontally(css(".story"))
+    card = tab.bounding_box(css(".animal-card"))
+    expect tab.texts(css(".animal-card h2")) == ["Impala"] and things_at(tab, card).is_empty()
+    expect is_in_window(card, window) and not tab.overflows_horizontally(css(".animal-card"))
     expect not card.overlaps(ring_box(twin.herds.animals[who].at, window, scale * F32(closeness)))
   }
 }
@@ -130,8 +130,8 @@ test "on an upright phone, the card and a message can both be read" {
   touch_pixel(tab, vec2(150, 300))
   touch_pixel(tab, vec2(300, 200))
   wait(100ms)
-  expect tab.texts(css(".story h2")) == ["Impala"] and tab.is_visible(css(".toast"))
-  expect things_at(tab, tab.bounding_box(css(".story"))).is_empty()
+  expect tab.texts(css(".animal-card h2")) == ["Impala"] and tab.is_visible(css(".toast"))
+  expect things_at(tab, tab.bounding_box(css(".animal-card"))).is_empty()
   expect tab.is_visible(css(".hint")) and tab.is_visible(css(".tally"))
 }
 
@@ -151,16 +151,16 @@ fn watch_impala() -> (BrowserTab, Vec2) {
   tab.click("Watch")
   touch_pixel(tab, vec2(300, 200))
   tab.click("Fire")
-  who = aim.pick(twin.herds, vec2(74.5, 20), 10) else panic("nobody's there")
+  who = picking.pick(twin.herds, vec2(74.5, 20), 10) else panic("nobody's there")
   (tab, twin.herds.animals[who].at)
 }
 
 test "a pinch on the card brings the plain closer, and one finger there uses no tool" {
   set_time_limit(8m)
   (tab, feet) = watch_impala()
-  (card, toolbar) = (tab.bounding_box(css(".story")), tab.bounding_box(css(".toolbar")))
-  tab.finger_down(css(".story"), 150.0, 60.0)
-  tab.finger_down(css(".story"), 200.0, 60.0, finger: 2)
+  (card, toolbar) = (tab.bounding_box(css(".animal-card")), tab.bounding_box(css(".toolbar")))
+  tab.finger_down(css(".animal-card"), 150.0, 60.0)
+  tab.finger_down(css(".animal-card"), 200.0, 60.0, finger: 2)
   tab.finger_move(css("canvas"), card.x + 125.0, card.y + 60.0)
   tab.finger_move(css("canvas"), card.x + 225.0, card.y + 60.0, finger: 2)
   expect tab.bounding_box(css(".toolbar")) == toolbar
@@ -168,16 +168,16 @@ test "a pinch on the card brings the plain closer, and one finger there uses no 
   tab.finger_up()
   expect is_ring_drawn(tab, feet, 20)
 
-  tab.tap(css(".story p.muted"))
+  tab.tap(css(".animal-card p.muted"))
   expect matches_left(tab) == 3 and tab.count(css(".toast")) == 0
-  expect tab.texts(css(".story h2")) == ["Impala"]
+  expect tab.texts(css(".animal-card h2")) == ["Impala"]
 }
 
 test "a click on the card's button closes it even if the mouse slips" {
   set_time_limit(8m)
   (tab, _) = watch_impala()
-  drag_mouse(tab, [vec2(8, 8), vec2(20, 20)], on: ".story button")
-  expect tab.count(css(".story")) == 0
+  drag_mouse(tab, [vec2(8, 8), vec2(20, 20)], on: ".animal-card button")
+  expect tab.count(css(".animal-card")) == 0
 }
 
 test "rain on the first burn halves the wait on a gazelle's card" {
@@ -185,14 +185,14 @@ test "rain on the first burn halves the wait on a gazelle's card" {
   tab = open_desktop()
   tab.click("Watch")
   click_pixel(tab, vec2(643, 547))
-  expect tab.texts(css(".story h2")) == ["Gazelle"]
-  expect tab.texts(css(".story p"))[0]
+  expect tab.texts(css(".animal-card h2")) == ["Gazelle"]
+  expect tab.texts(css(".animal-card p"))[0]
     == "It saw smoke 1 s ago. It won't lead the way for another 31 s."
 
   tab.click("Rain")
   click_pixel(tab, vec2(500, 560))
   play(tab, 200ms)
-  expect tab.texts(css(".story p"))[0]
+  expect tab.texts(css(".animal-card p"))[0]
     == "It saw smoke 1 s ago, and then rain. It won't lead the way for another 15 s."
 }
 
@@ -201,10 +201,10 @@ test "the tally is hidden while the card has to cover it, and comes back when th
   tab = open_plain(seed: 7, size: (720, 300))
   tab.click("Watch")
   click_pixel(tab, vec2(416, 38))
-  expect tab.texts(css(".story h2")) == ["Impala"] and tab.is_visible(css(".tally"))
+  expect tab.texts(css(".animal-card h2")) == ["Impala"] and tab.is_visible(css(".tally"))
   for _ in 0..3 { tab.click("Zoom in") }
   wait(3s)
-  card = tab.bounding_box(css(".story"))
+  card = tab.bounding_box(css(".animal-card"))
   expect (card.x, card.y) == (12.0, 12.0) and not tab.is_visible(css(".tally"))
   tab.click("Stop watching")
   expect tab.is_visible(css(".tally"))

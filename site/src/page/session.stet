@@ -1,7 +1,7 @@
 // The world that the page is showing, and what the viewer can do to it.
 import shading { Vec2 }
 import widgets/toasts
-import ../plain/aim
+import ../plain/picking
 import ../plain/census { Census }
 import ../plain/clock { tick_seconds }
 import ../plain/opening
@@ -86,7 +86,7 @@ pub fn tap(at: Vec2, cell_pixels: F32) {
 
 // With no animal there, it tells of the ground.
 fn watch(at: Vec2, cell_pixels: F32) {
-  @watched = aim.pick(@world.herds, at, cell_pixels)
+  @watched = picking.pick(@world.herds, at, cell_pixels)
   if @watched is none and survey.report(@world, at) is some(words) { toasts.show(words) }
 }
 

@@ -141,10 +141,10 @@ test "with Watch, a touch or Enter that finds no animal lets go, and tells of th
   expect messages(tab) == ["Old lawn. It lasts another 142 s ungrazed."]
 
   click_cell(tab, (72, 56))
-  expect messages(tab).is_empty() and tab.texts(css(".story h2")) == ["Gazelle"]
+  expect messages(tab).is_empty() and tab.texts(css(".animal-card h2")) == ["Gazelle"]
   click_cell(tab, (50, 30))
   expect messages(tab) == ["Short grass. 40 more units grazed will make it old lawn."]
-  expect tab.count(css(".story")) == 0
+  expect tab.count(css(".animal-card")) == 0
 
   tab.press_in(css("canvas"), "enter")
   expect messages(tab) == [survey.report(twin, vec2(64, 40)) else "nothing"]
@@ -162,10 +162,10 @@ test "Watch tells of empty clover in the midst of a herd, and still picks a gaze
   tab = open_desktop()
   tab.click("Watch")
   touch_pixel(tab, vec2(700, 620))
-  expect tab.count(css(".story")) == 0
+  expect tab.count(css(".animal-card")) == 0
   expect messages(tab) == ["Old lawn. It lasts another 173 s ungrazed."]
   touch_pixel(tab, vec2(720, 560))
-  expect tab.texts(css(".story h2")) == ["Gazelle"]
+  expect tab.texts(css(".animal-card h2")) == ["Gazelle"]
 }
 
 test "a touch that's 1.8 cells from a gazelle picks it at 18 pixels, and not at 36" {
@@ -173,14 +173,14 @@ test "a touch that's 1.8 cells from a gazelle picks it at 18 pixels, and not at 
   (tab, pixel) = (open_desktop(), vec2(714, 646))
   tab.click("Watch")
   touch_pixel(tab, pixel)
-  expect tab.texts(css(".story h2")) == ["Gazelle"]
+  expect tab.texts(css(".animal-card h2")) == ["Gazelle"]
   tab.click("Stop watching")
   expect messages(tab).is_empty()
 
   // A pinch about that pixel keeps the same place under it.
   pinch_twice_as_close(tab, pixel, 50)
   touch_pixel(tab, pixel)
-  expect tab.count(css(".story")) == 0
+  expect tab.count(css(".animal-card")) == 0
   expect messages(tab) == ["Old lawn. It lasts another 179 s ungrazed."]
 }
 
@@ -216,12 +216,12 @@ test "at any scale, a touch near a herd picks the nearest animal in reach, or te
     touch_pixel(tab, pixel)
     if picked is some(who) {
       told = Story.of(twin, who)
-      expect tab.texts(css(".story h2, .story p")) == [told.name, told.plan, told.food]
+      expect tab.texts(css(".animal-card h2, .animal-card p")) == [told.name, told.plan, told.food]
       tab.click("Stop watching")
       wait(500ms)
       picks += 1
     } else {
-      expect tab.count(css(".story")) == 0
+      expect tab.count(css(".animal-card")) == 0
       expect messages(tab) == [survey.report(twin, at) else "nothing"]
       reports += 1
     }

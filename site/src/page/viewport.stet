@@ -6,7 +6,7 @@ import extra/gestures { Motion }
 import extra/zoomable/buttons { Buttons }
 import extra/zoomable/zoom { Extent, Zoom }
 import ./session
-import ../draw/thoughts { halo_center, halo_radius }
+import ../draw/thoughts { ring_center, ring_radius }
 import ../plain/terrain
 
 // How many times closer the view can go than it starts.
@@ -48,7 +48,7 @@ var closed_at: F64? = none
 var has_heard_enter = false
 
 // Where Enter uses the tool, as a share of the window's width and height.
-var aim = vec2(0.5, 0.5)
+var mark = vec2(0.5, 0.5)
 
 // The whole plain fits the window, so a window of another shape has a margin on two sides.
 fn extents() -> (Extent, Extent) {
@@ -99,8 +99,8 @@ fn pixels_per_cell() -> F32 { F32(Window.size().0) / camera().size.x }
 pub fn ring_around(who: Size) -> Rect {
   cell_pixels = pixels_per_cell()
   corner =
-    (halo_center(session.world, who, session.ahead) - halo_radius - camera().top_left) * cell_pixels
-  size = F64(halo_radius * 2 * cell_pixels)
+    (ring_center(session.world, who, session.ahead) - ring_radius - camera().top_left) * cell_pixels
+  size = F64(ring_radius * 2 * cell_pixels)
   Rect { x: F64(corner.x), y: F64(corner.y), width: size, height: size }
 }
 
@@ -251,23 +251,23 @@ fn cancel(event: PointerEvent) {
   @grip = :pinch
 }
 
-// The arrows move the aim, +, - and 0 zoom about it, and Enter uses the tool there. The view keeps
-// the aim in its middle, except near the edges of the plain.
+// The arrows move the mark, +, - and 0 zoom about it, and Enter uses the tool there. The view keeps
+// the mark in its middle, except near the edges of the plain.
 fn press(event: KeyEvent) {
   // An Enter that closed the help may still be repeating when the focus comes back here.
   if event.key == "Enter" and (@has_heard_enter or not event.repeat) {
     @has_heard_enter = true
-    session.tap(place_shown(@aim), pixels_per_cell())
+    session.tap(place_shown(@mark), pixels_per_cell())
   }
 
   (across, down) = extents()
   motion = gestures.key(event, across.frame, down.frame) else return
   step = vec2(F32(motion.dx / across.frame), F32(motion.dy / down.frame))
   if step != Vec2.zero() { session.stop_watching() }
-  target = place_shown(@aim - step).max(vec2(0.5, 0.5)).min(terrain.size - 0.5)
+  target = place_shown(@mark - step).max(vec2(0.5, 0.5)).min(terrain.size - 0.5)
   zoom_by(motion.scale)
   move_toward(target, 1)
-  @aim = (target - camera().top_left) / camera().size
+  @mark = (target - camera().top_left) / camera().size
 }
 
 pub view Viewport() {
@@ -285,7 +285,7 @@ pub view Viewport() {
     on.pointercancel={cancel(event)}
     on.wheel.prevent={turn_wheel(event)}
   ></canvas>
-  <div class="aim" style.left="{@aim.x * 100}%" style.top="{@aim.y * 100}%"></div>
+  <div class="mark" style.left="{@mark.x * 100}%" style.top="{@mark.y * 100}%"></div>
   <div class="zoom">
     <Buttons
       can_zoom_in={@view_point.scale < closest * @filling}

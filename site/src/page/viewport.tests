@@ -32,7 +32,7 @@ test "a pinch goes on watching the animal" {
   tab.click("Watch")
   click_place(tab, herd)
   pinch_and_slip(tab)
-  expect tab.texts(css(".story h2")) == ["Gazelle"]
+  expect tab.texts(css(".animal-card h2")) == ["Gazelle"]
 }
 
 // The plain's cells are ten pixels wide here at first, and the window's left edge is at 44.5.
@@ -53,7 +53,7 @@ test "a pinch whose first finger slides before the second lands only zooms" {
   wait(300ms)
   tab.finger_up(2)
   tab.finger_up()
-  expect matches_left(tab) == 3 and tab.texts(css(".story h2")) == ["Gazelle"]
+  expect matches_left(tab) == 3 and tab.texts(css(".animal-card h2")) == ["Gazelle"]
 
   // A phone hides the zoom buttons, and starts with the tally closed.
   tab.resize(780, 1600)
@@ -128,13 +128,13 @@ test "a touch with two fingers in 150 ms only moves the view, and the next one u
   var rng = random.new(1)
   for _ in 0..8 { fumble(tab, edit rng) }
   for k in 0..6 { straddle(tab, edit rng, k % 2 == 0) }
-  expect tab.texts(css(".story h2")) == ["Gazelle"] and matches_left(tab) == 3
+  expect tab.texts(css(".animal-card h2")) == ["Gazelle"] and matches_left(tab) == 3
   expect is_untouched(tab)
 
   tab.focus(css("canvas"))
   tab.press("0")
   drag_finger(tab, [vec2(300, 20), vec2(340, 20)])
-  expect if tool == "Watch" { tab.count(css(".story")) == 0 } else { not is_untouched(tab) }
+  expect if tool == "Watch" { tab.count(css(".animal-card")) == 0 } else { not is_untouched(tab) }
 }
 
 type Ending = lifts_early | lifts_late | is_joined_late | is_cut_off_early
@@ -216,12 +216,12 @@ test "the arrow keys let a watched animal go, as a drag does, and the zoom keys 
   click_place(tab, herd)
   tab.focus(css("canvas"))
   tab.press("+")
-  expect tab.count(css(".story")) == 1
+  expect tab.count(css(".animal-card")) == 1
   tab.press("left")
-  expect tab.count(css(".story")) == 0
+  expect tab.count(css(".animal-card")) == 0
 }
 
-// An arrow moves the aim by a tenth of the view, as far as the middle of the outermost cells.
+// An arrow moves the mark by a tenth of the view, as far as the middle of the outermost cells.
 const arrows: List<(Text, Vec2)> = [
   ("left", vec2(-12.8, 0)),
   ("right", vec2(12.8, 0)),
@@ -253,9 +253,9 @@ test "at any zoom, the arrows take a mark all over the plain, and Enter acts whe
     place = place.max(vec2(0.5, 0.5)).min(terrain.size - 0.5)
     if turn == 0 { continue }
 
-    mark = tab.bounding_box(css(".aim"))
-    expect mark.width > 10.0
-      and (middle_of(mark) - pixel_when_centered(place, F32(scale))).length() < 1
+    box = tab.bounding_box(css(".mark"))
+    expect box.width > 10.0
+      and (middle_of(box) - pixel_when_centered(place, F32(scale))).length() < 1
     if turn % 3 != visit { continue }
     tab.press("enter")
     _ = twin.set_fire(place)
@@ -403,13 +403,20 @@ test "only a pinch inside the help enlarges the page" {
   tab.click("Watch")
   click_place(tab, herd)
   tab.click("Fire")
-  for part in [".tally summary", ".ledger", ".toolbar", ".zoom > *", ".story button", ".story"] {
+  for part in [
+    ".tally summary",
+    ".ledger",
+    ".toolbar",
+    ".zoom > *",
+    ".animal-card button",
+    ".animal-card",
+  ] {
     box = tab.bounding_box(css(part))
     expect not is_enlarged_by_pinch(tab, css(part), box.width / 2.0, box.height / 2.0)
   }
 
   expect not is_enlarged_by_pinch(tab, css("canvas"), 380.0, 300.0)
-  expect tab.count(css(".story")) == 1 and matches_left(tab) == 3
+  expect tab.count(css(".animal-card")) == 1 and matches_left(tab) == 3
 
   // The first of these is on the backdrop beside it.
   tab.press("?")
@@ -431,7 +438,7 @@ test "a pinch zooms the plain if any of it is on the card, and goes on watching"
     expect tab.is_disabled("Zoom out")
     for finger in 1..=2 {
       if way == :both or (way == :first) == (finger == 1) {
-        tab.finger_down(css(".story"), F64(finger) * 40.0, 60.0, finger: finger)
+        tab.finger_down(css(".animal-card"), F64(finger) * 40.0, 60.0, finger: finger)
       } else {
         tab.finger_down(css("canvas"), 400.0, 100.0, finger: finger)
       }
@@ -440,7 +447,7 @@ test "a pinch zooms the plain if any of it is on the card, and goes on watching"
     tab.finger_move(css("canvas"), 20.0, 400.0, finger: if way == :first { 2 } else { 1 })
     tab.finger_up(2)
     tab.finger_up()
-    expect tab.is_enabled("Zoom out") and tab.texts(css(".story h2")) == ["Gazelle"]
+    expect tab.is_enabled("Zoom out") and tab.texts(css(".animal-card h2")) == ["Gazelle"]
   }
 
   expect matches_left(tab) == 3 and is_untouched(tab)
@@ -453,16 +460,16 @@ test "one finger on the card uses no tool, even if it slides onto the plain or t
   click_place(tab, herd)
   for tool in ["Watch", "Rain", "Fire"] {
     tab.click(tool)
-    tab.finger_down(css(".story"), 40.0, 60.0)
+    tab.finger_down(css(".animal-card"), 40.0, 60.0)
     wait(200ms)
     tab.finger_move(css("canvas"), 300.0, 20.0)
     tab.finger_up()
-    expect tab.count(css(".story")) == 1
+    expect tab.count(css(".animal-card")) == 1
   }
 
-  tab.finger_down(css(".story"), 40.0, 60.0)
+  tab.finger_down(css(".animal-card"), 40.0, 60.0)
   tab.press_in(css("canvas"), "left")
-  expect tab.count(css(".story")) == 0
+  expect tab.count(css(".animal-card")) == 0
   tab.finger_move(css("canvas"), 300.0, 20.0)
   tab.finger_move(css(".ledger"), 20.0, 20.0)
   tab.finger_up()
@@ -493,7 +500,9 @@ test "a double click on the card's button sets no fire and brings no rain" {
   touch_pixel(tab, vec2(720, 560))
   tab.click(each("Fire", "Rain"))
   tab.double_click("Stop watching")
-  expect tab.count(css(".story")) == 0 and tab.count(css(".toast")) == 0 and matches_left(tab) == 3
+  expect tab.count(css(".animal-card")) == 0
+    and tab.count(css(".toast")) == 0
+    and matches_left(tab) == 3
   expect goes_on_like(tab, opening.world(7))
 }
 
@@ -507,19 +516,19 @@ fn open_and_close(tab: BrowserTab, closing: Closing, tool: Str, is_finger: Bool)
   } else {
     tab.click("Watch")
     click_place(tab, herd)
-    expect tab.count(css(".story")) == 1
+    expect tab.count(css(".animal-card")) == 1
     if closing == :card_button { tab.click(tool) }
   }
 
   (on, pixel) = match closing {
     :help_button => ("dialog footer button", vec2(10, 10))
     :backdrop => ("dialog", vec2(-40, 100))
-    :card_button => (".story button", vec2(10, 10))
+    :card_button => (".animal-card button", vec2(10, 10))
     :ground => ("canvas", vec2(162, 342))
   }
 
   if is_finger { touch_pixel(tab, pixel, on: on) } else { click_pixel(tab, pixel, on: on) }
-  expect tab.count(css("dialog, .story")) == 0
+  expect tab.count(css("dialog, .animal-card")) == 0
   if closing == :ground { tab.click(tool) }
 }
 
@@ -549,7 +558,7 @@ test "for half a second after any click or touch closes a panel, a press on the 
 
     // The last two closings are touches on the water, and each gets its own message.
     expect tab.texts(css(".toast")) == List.filled(max(k - 5, 0), Text("Nothing grows here."))
-    expect tab.count(css(".story")) == 0 and matches_left(tab) == 3
+    expect tab.count(css(".animal-card")) == 0 and matches_left(tab) == 3
   }
 
   expect is_untouched(tab)
@@ -613,7 +622,7 @@ test "scrolling up over the card doesn't zoom, and scrolling up over the plain d
   tab = open_desktop()
   tab.click("Watch")
   click_pixel(tab, vec2(720, 560))
-  tab.scroll_by(css(".story"), 0.0, -400.0)
+  tab.scroll_by(css(".animal-card"), 0.0, -400.0)
   expect tab.is_disabled("Zoom out")
   tab.scroll_by(css("canvas"), 0.0, -400.0)
   expect tab.is_enabled("Zoom out")

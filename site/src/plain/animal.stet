@@ -13,17 +13,17 @@ pub const gallop: F32 = 5.5
 const nearest_corner = vec2(1.5, 3)
 const farthest_corner = terrain.size - vec2(1.5, 1)
 
-// It walks toward `goal` at `speed`. `lawn` is the sweetness of its recent bites, `old_lawn_share`
-// is how much of them was old lawn, and `seed` is a random number that sets it apart from the
-// others. `facing` goes from -1 for left to 1 for right, `head` from 0 in the grass to 1 held high,
-// and `stride` is how far it has ever walked.
+// It walks toward `goal` at `speed`. `recent_sweetness` is that of its recent bites,
+// `old_lawn_share` is how much of them was old lawn, and `seed` is a random number that sets it
+// apart from the others. `facing` goes from -1 for left to 1 for right, `head` from 0 in the grass
+// to 1 held high, and `stride` is how far it has ever walked.
 pub data Animal {
   at: Vec2,
   seed: F32,
   goal: Vec2,
   speed: F32 = amble,
   velocity: Vec2 = Vec2.zero(),
-  lawn: F32 = 50,
+  recent_sweetness: F32 = 50,
   old_lawn_share: F32 = 0,
   is_alert: Bool = false,
   facing: F32 = 1,
@@ -57,7 +57,7 @@ pub fn Animal.turn_toward(edit self, place: Vec2) {
 
 pub fn Animal.is_eating(self) -> Bool { @head < 0.3 }
 
-pub fn Animal.has_been_eating_shoots(self) -> Bool { @lawn >= 66 }
+pub fn Animal.has_been_eating_shoots(self) -> Bool { @recent_sweetness >= 66 }
 
 pub fn Animal.has_been_eating_old_lawn(self) -> Bool { @old_lawn_share > 0.5 }
 

@@ -25,7 +25,7 @@ pub fn bite(edit animal: Animal, edit land: Land, edit rng: Rng) -> Cell? {
   claim every cell in 0..cell_count { follows_bites(land.grass, old land.grass, cell) }
   claim identical(animal, Animal {
     ..old animal,
-    lawn: animal.lawn,
+    recent_sweetness: animal.recent_sweetness,
     old_lawn_share: animal.old_lawn_share,
   })
 
@@ -33,19 +33,24 @@ pub fn bite(edit animal: Animal, edit land: Land, edit rng: Rng) -> Cell? {
     (result == some(cell)) == has_eaten_old_lawn(land.grass, old land.grass, cell)
   }
 
-  // Its sense of its lawn moves toward the grass that it has just bitten, and only if it got some.
+  // Its recent sweetness moves toward the grass that it has just bitten, and only if it got some.
   claim every cell in 0..cell_count {
     if land.grass.heights[cell] < (old land).grass.heights[cell] {
-      identical(animal.lawn, mix(old animal.lawn, F32((old land).sweetness(cell)), 0.04))
+      identical(
+        animal.recent_sweetness,
+        mix(old animal.recent_sweetness, F32((old land).sweetness(cell)), 0.04),
+      )
     }
   }
 
-  claim if land.grass.eaten == old land.grass.eaten { identical(animal.lawn, old animal.lawn) }
+  claim if land.grass.eaten == old land.grass.eaten {
+    identical(animal.recent_sweetness, old animal.recent_sweetness)
+  }
 
   cell = cell_in_reach(animal, edit rng)
   (sweetness, is_old_lawn) = (land.sweetness(cell), land.grass.is_old_lawn(cell))
   if not land.graze(cell, bite_units) { return none }
-  animal.lawn = mix(animal.lawn, F32(sweetness), 0.04)
+  animal.recent_sweetness = mix(animal.recent_sweetness, F32(sweetness), 0.04)
   animal.old_lawn_share = mix(animal.old_lawn_share, if is_old_lawn { 1 } else { 0 }, 0.04)
   if is_old_lawn { cell } else { none }
 }

@@ -23,15 +23,15 @@ fn land_of(west: Food, east: Food, border: F32) -> Land {
   land
 }
 
-// What an animal thinks of its lawn after 40 bites of one food, having begun at 50.
-fn lawn_after_eating(food: Food) -> Int {
+// An animal's recent sweetness after 40 bites of one food, having begun at 50.
+fn sweetness_after_eating(food: Food) -> Int {
   var land = land_of(food, food, 0), animal = Animal(home, 0.5), rng = random.new(1)
   for _ in 0..40 { _ = bite(edit animal, edit land, edit rng) }
-  animal.lawn.to_int_clamped(0, 100)
+  animal.recent_sweetness.to_int_clamped(0, 100)
 }
 
 // Forty bites go four fifths of the way. Straw is 10, and a little sweeter once it's cropped.
-test lawn_after_eating {
+test sweetness_after_eating {
   :bare     => 50
   :straw    => 19
   :lawn     => 54

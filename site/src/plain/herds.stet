@@ -137,7 +137,7 @@ fn Herds.think(edit self, who: Size, land: Land, wildfire: Wildfire, tick: Size,
   }
 
   claim identical(@animals[who].at, (old @animals)[who].at)
-  claim identical(@animals[who].lawn, (old @animals)[who].lawn)
+  claim identical(@animals[who].recent_sweetness, (old @animals)[who].recent_sweetness)
   claim every other in 0..@animals.size {
     other == who or only_lets_go(@minds.all[other], (old @minds).all[other])
   }

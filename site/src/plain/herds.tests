@@ -118,7 +118,7 @@ test "a herd notices the fire beside it, even while others burn across the plain
 // Each is a place at the far east of the plain.
 type FarFires = List<(u8, u8)> where it.size <= 6
 
-// The herds have their own dice, and the flames stand still while they watch, so that nothing but
+// The herds have their own dice, and the flames stand still while they look, so that nothing but
 // the animals' senses could carry news from the east.
 test "fires and burns that a herd can't see change nothing that it does" (
   seed: u8,
@@ -132,13 +132,13 @@ test "fires and burns that a herd can't see change nothing that it does" (
   }
 
   for tick in 0..200 { fiery.wildfire.step(edit fiery.land, tick, edit sparks) }
-  calm.watch_line_of_fire()
-  fiery.watch_line_of_fire()
+  calm.live_by_line_of_fire()
+  fiery.live_by_line_of_fire()
   expect fiery.herds.animals == calm.herds.animals
 }
 
 // It burns nearby for 20 seconds, and then there's time for the herd to go there.
-fn Pasture.watch_line_of_fire(edit self) {
+fn Pasture.live_by_line_of_fire(edit self) {
   @tick = 200
   for y in 20..36 { @set_fire(vec2(26, F32(y))) }
   for tick in 200..1200 {
@@ -180,7 +180,7 @@ test "old lawn holds a herd better than an ordinary lawn does" {
   expect count_leaving(true) < count_leaving(false) * 3 / 4
 }
 
-test "a herd's sense of its lawn follows what it has been eating" {
+test "a herd's recent sweetness follows what it has been eating" {
   var pasture = one_herd()
   pasture.land = Land()
   for cell in 0..cell_count {
@@ -188,19 +188,19 @@ test "a herd's sense of its lawn follows what it has been eating" {
   }
 
   pasture.run(30)
-  expect pasture.herds.animals.all(animal => 54 < animal.lawn <= 55)
+  expect pasture.herds.animals.all(animal => 54 < animal.recent_sweetness <= 55)
 
   for cell in 0..cell_count { pasture.land.grass.found_old_lawn(cell) }
   pasture.run(20)
-  expect pasture.herds.animals.all(animal => 61 < animal.lawn <= 62)
+  expect pasture.herds.animals.all(animal => 61 < animal.recent_sweetness <= 62)
 
   for edit soil in pasture.land.soil { soil.ash = 0.8 }
   pasture.run(20)
-  expect pasture.herds.animals.all(animal => animal.lawn > 66)
+  expect pasture.herds.animals.all(animal => animal.recent_sweetness > 66)
 
   pasture.land = Land()
   pasture.run(6)
-  expect pasture.herds.animals.count(animal => animal.lawn < 66) > 10
+  expect pasture.herds.animals.count(animal => animal.recent_sweetness < 66) > 10
 }
 
 test "an animal's home is the last cell that it ate from while that was old lawn" {

@@ -45,7 +45,7 @@ pub fn is_homesick(mind: Mind, animal: Animal, tick: Size) -> Bool {
   claim result
     == (mind.home is some(cell)
       and (terrain.center_of(cell) - animal.at).length() > 14
-      and not (animal.lawn >= 66)
+      and not (animal.recent_sweetness >= 66)
       and (if mind.arrived_at is some(then) { tick - then >= 30 * 20 }))
 
   home = mind.home else return false

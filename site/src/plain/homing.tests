@@ -25,7 +25,11 @@ fn is_homesick_after(ticks: Size, cells_away: F32, sweetness: F32) -> Bool {
   var minds = Minds([:impala])
   minds.make_home(0, terrain.cell_under(lawn))
   minds.settle(0, 100)
-  is_homesick(minds.all[0], Animal { ..animal_at(cells_away), lawn: sweetness }, 100 + ticks)
+  is_homesick(
+    minds.all[0],
+    Animal { ..animal_at(cells_away), recent_sweetness: sweetness },
+    100 + ticks,
+  )
 }
 
 test is_homesick_after {

@@ -22,9 +22,9 @@ table effort_of(species: Species) -> u8 {
 pub fn verdict_on(sighting: Sighting, animal: Animal, species: Species, tick: Size) -> Verdict {
   claim (result == :too_soon) == (tick < shoots_due(sighting))
 
-  // What's weighed is this animal's own lawn, and its own walk.
+  // What's weighed is this animal's own recent food, and its own walk.
   spec walk = (terrain.center_of(sighting.place) - animal.at).length().to_int_clamped(0, 255)
-  spec price = animal.lawn.to_int_clamped(0, 100) + walk * effort_of(species) / 10
+  spec price = animal.recent_sweetness.to_int_clamped(0, 100) + walk * effort_of(species) / 10
   claim if result == :go { price < 100 }
   claim if result == :not_worth_it and tick - sighting.tick <= 85 * ticks_per_second { price >= 60 }
 
@@ -35,7 +35,7 @@ pub fn verdict_on(sighting: Sighting, animal: Animal, species: Species, tick: Si
     effort: effort_of(species),
   }
 
-  diet.weigh(prospect, animal.lawn.to_int_clamped(0, 100))
+  diet.weigh(prospect, animal.recent_sweetness.to_int_clamped(0, 100))
 }
 
 // An animal that has just set off remembered that burn, and found it ripe and worth the walk.
@@ -124,7 +124,7 @@ fn nearest_leader(minds: Minds, who: Size, animals: [Animal]) -> Size? {
     .min_by(leader => animals[who].distance_to(animals[leader].at))
 }
 
-// One that saw the same smoke has its own opinion. The others go on trust, unless their lawn is
+// One that saw the same smoke has its own opinion. The others go on trust, unless their grass is
 // too sweet to leave, and some are harder to please than others.
 fn wants_to_follow(mind: Mind, animal: Animal, leader: Mind, tick: Size) -> Bool {
   spec opinion = if leader.errand is :leading(burn) and mind.sightings.get(burn) is some(seen) {
@@ -135,7 +135,8 @@ fn wants_to_follow(mind: Mind, animal: Animal, leader: Mind, tick: Size) -> Bool
 
   claim if opinion != :too_soon { result == (opinion == :go) }
   claim if opinion == :too_soon and 0 <= animal.seed <= 1 {
-    (if animal.lawn < 42 { result }) and (if animal.lawn >= 79 { not result })
+    (if animal.recent_sweetness < 42 { result })
+      and (if animal.recent_sweetness >= 79 { not result })
   }
 
   if leader.errand is :leading(burn) and mind.sightings.get(burn) is some(sighting) {
@@ -143,7 +144,7 @@ fn wants_to_follow(mind: Mind, animal: Animal, leader: Mind, tick: Size) -> Bool
     if verdict != :too_soon { return verdict == :go }
   }
 
-  animal.lawn < 42 + animal.seed * 36
+  animal.recent_sweetness < 42 + animal.seed * 36
 }
 
 // An animal would sooner go than be left with only a few others.

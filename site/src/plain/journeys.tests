@@ -2,10 +2,11 @@ import shading { vec2 }
 import ./witnesses { animal_at, burn, meadow, show_smoke, ticks, witness }
 import ../rules/minds { Errand }
 
-// The distance is 30 cells, and the lawns are either side of where each kind changes its mind.
-fn verdict_at(seconds: Size, was_rained_on: Bool, species: Species, lawn: F32) -> Verdict {
+// The distance is 30 cells, and the sweetnesses are either side of where each kind changes its
+// mind.
+fn verdict_at(seconds: Size, was_rained_on: Bool, species: Species, sweetness: F32) -> Verdict {
   sighting = Sighting { place: terrain.cell_under(meadow), tick: 100, was_rained_on }
-  verdict_on(sighting, animal_at(30, lawn), species, 100 + ticks(seconds))
+  verdict_on(sighting, animal_at(30, sweetness), species, 100 + ticks(seconds))
 }
 
 test verdict_at {
@@ -25,9 +26,9 @@ test verdict_at {
 
 test "an animal on a sweet lawn stays for it, where a hungry one would walk" {
   sighting = Sighting { place: terrain.cell_under(meadow - vec2(38, 0)), tick: 0 }
-  fed = Animal { ..Animal(vec2(50, 30), 0), lawn: 55 }
+  fed = Animal { ..Animal(vec2(50, 30), 0), recent_sweetness: 55 }
   expect verdict_on(sighting, fed, :gazelle, ticks(32)) == :not_worth_it
-  expect verdict_on(sighting, Animal { ..fed, lawn: 20 }, :gazelle, ticks(32)) == :go
+  expect verdict_on(sighting, Animal { ..fed, recent_sweetness: 20 }, :gazelle, ticks(32)) == :go
   expect verdict_on(sighting, fed, :wildebeest, ticks(32)) == :go
 }
 
@@ -41,9 +42,9 @@ fn errand_after_thinking(edit minds: Minds, animals: [Animal], tick: Size) -> Er
   minds.all[0].errand
 }
 
-fn leads(seconds: Size, lawn: F32) -> Bool {
+fn leads(seconds: Size, sweetness: F32) -> Bool {
   var minds = witness()
-  errand_after_thinking(edit minds, [animal_at(30, lawn)], ticks(seconds)) == :leading(burn)
+  errand_after_thinking(edit minds, [animal_at(30, sweetness)], ticks(seconds)) == :leading(burn)
 }
 
 test leads {
@@ -54,9 +55,9 @@ test leads {
 
 // An impala is 30 cells from the meadow, with a leader `gap` cells off. `staying` counts it and
 // those that are grazing beside it. It may have seen the smoke itself, so many seconds ago.
-fn follows(gap: F32, lawn: F32, staying: Size, seen_ago: Size?) -> Bool {
+fn follows(gap: F32, sweetness: F32, staying: Size, seen_ago: Size?) -> Bool {
   var minds = Minds(List.filled(staying + 1, Species.impala))
-  var animals = List.filled(staying + 1, animal_at(30, lawn))
+  var animals = List.filled(staying + 1, animal_at(30, sweetness))
   animals[1] = animal_at(30 + gap)
   show_smoke(edit minds, 1, burn, meadow, 0)
   expect minds.lead(1, burn)

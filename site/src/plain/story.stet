@@ -25,7 +25,7 @@ table name_of(species: Species) -> Str {
 fn food_of(animal: Animal) -> Str {
   if animal.has_been_eating_old_lawn() { return "It has been eating old lawn." }
   if animal.has_been_eating_shoots() { return "It has been eating fresh shoots." }
-  if animal.lawn >= 45 { return "It has been eating sweet lawn." }
+  if animal.recent_sweetness >= 45 { return "It has been eating sweet lawn." }
   "It has been making do with dry grass."
 }
 

@@ -87,9 +87,9 @@ test "the card tells an animal's kind, and what it has been eating" {
   var foods = Set<Text>()
   for who, animal in plain.herds.animals {
     story = Story.of(plain, who)
-    other = if animal.lawn >= 66 {
+    other = if animal.recent_sweetness >= 66 {
       "shoots"
-    } else if animal.lawn >= 45 {
+    } else if animal.recent_sweetness >= 45 {
       "sweet lawn"
     } else {
       "dry"

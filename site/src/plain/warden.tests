@@ -116,13 +116,13 @@ fn check_legs(before: World, after: World, who: Size) {
     smoke = terrain.center_of(after.herds.minds.all[who].sightings[burn].place)
     expect (now.goal - smoke).length() < if was.distance_to(smoke) < 14 { 13 } else { 3 }
   } else if has_room(before, was.at, who) and has_room(after, was.at, who) {
-    aim = if errand is :following(leader) {
+    target = if errand is :following(leader) {
       before.herds.animals[leader].at
     } else {
       terrain.center_of(before.herds.minds.all[who].home else panic("it has no home to go to"))
     }
 
-    expect (aim - now.goal).length() < was.distance_to(aim) - 1.5
+    expect (target - now.goal).length() < was.distance_to(target) - 1.5
   }
 }
 
@@ -150,7 +150,7 @@ fn Warden.check_walk_home(edit self, before: World, after: World, who: Size) {
   body = before.herds.animals[who]
   distance = body.distance_to(terrain.center_of(was.home else panic("it had no home")))
   if now.errand == :going_home {
-    expect was.errand == :grazing and distance > 14 and body.lawn < 66
+    expect was.errand == :grazing and distance > 14 and body.recent_sweetness < 66
     if @last_traveled.get(who) is some(tick) { expect after.tick - tick >= 30 * ticks_per_second }
   } else if now.errand == :grazing and now.arrived_at != after.tick {
     expect distance <= 6

@@ -28,6 +28,6 @@ pub fn witness() -> Minds {
   minds
 }
 
-pub fn animal_at(cells_east: F32, lawn: F32 = 50) -> Animal {
-  Animal { ..Animal(meadow + vec2(cells_east, 0), 0.5), lawn }
+pub fn animal_at(cells_east: F32, sweetness: F32 = 50) -> Animal {
+  Animal { ..Animal(meadow + vec2(cells_east, 0), 0.5), recent_sweetness: sweetness }
 }

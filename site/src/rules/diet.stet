@@ -55,8 +55,8 @@ pub const seconds_remembered = 85
 
 pub type Verdict = too_soon | not_worth_it | go
 
-// `lawn` is the sweetness of what the animal has been eating lately.
-pub fn weigh(prospect: Prospect, lawn: Sweetness) -> Verdict {
+// `recent_sweetness` is that of what the animal has been eating lately.
+pub fn weigh(prospect: Prospect, recent_sweetness: Sweetness) -> Verdict {
   claim if result == :go {
     prospect.seconds_since_smoke >= if prospect.was_rained_on { 16 } else { 32 }
   }
@@ -64,9 +64,9 @@ pub fn weigh(prospect: Prospect, lawn: Sweetness) -> Verdict {
   claim (result == :too_soon)
     == (prospect.seconds_since_smoke < seconds_to_wait(prospect.was_rained_on))
 
-  // Nothing is sweeter than 100, so nobody gives up more than that in lawn and walk together. Nor
+  // Nothing is sweeter than 100, so nobody gives up more than that in food and walk together. Nor
   // does anybody turn down a remembered burn that would cost it little.
-  spec price = lawn + prospect.distance * prospect.effort / 10
+  spec price = recent_sweetness + prospect.distance * prospect.effort / 10
   claim if result == :go { price < 100 }
   claim if result == :not_worth_it and prospect.seconds_since_smoke <= seconds_remembered {
     price >= 60
@@ -76,20 +76,22 @@ pub fn weigh(prospect: Prospect, lawn: Sweetness) -> Verdict {
   if overdue < 0 { return :too_soon }
   promise = (if prospect.was_rained_on { 100 } else { 90 }) - overdue / 2
   walk = Int(prospect.distance) * prospect.effort / 10
-  if promise - walk > lawn { :go } else { :not_worth_it }
+  if promise - walk > recent_sweetness { :go } else { :not_worth_it }
 }
 
-// An animal that would go would also go from nearer, from a poorer lawn, or after rain.
+// An animal that would go would also go from nearer, from poorer food, or after rain.
 pub proof fn choices_make_sense(
   prospect: Prospect,
-  lawn: Sweetness,
+  recent_sweetness: Sweetness,
   nearer: u8,
   poorer: Sweetness,
 ) {
-  require weigh(prospect, lawn) == :go and nearer <= prospect.distance and poorer <= lawn
-  claim weigh(Prospect { ..prospect, distance: nearer }, lawn) == :go
+  require weigh(prospect, recent_sweetness) == :go
+    and nearer <= prospect.distance
+    and poorer <= recent_sweetness
+  claim weigh(Prospect { ..prospect, distance: nearer }, recent_sweetness) == :go
   claim weigh(prospect, poorer) == :go
-  claim weigh(Prospect { ..prospect, was_rained_on: true }, lawn) == :go
+  claim weigh(Prospect { ..prospect, was_rained_on: true }, recent_sweetness) == :go
 }
 
 test sweetness {

@@ -1,4 +1,4 @@
-// A thrown ember, which is a bright speck with a short tail.
+// An ember in the air, which is drawn as a bright point with a short tail.
 import graphics { Fragment }
 import shading { Quad, Rgba, Vec2, rgb, smoothstep, vec2 }
 import ./shapes { limb }
@@ -17,12 +17,12 @@ const heart = rgb(1, 0.97, 0.75)
 const glow = rgb(1, 0.3, 0.01)
 const rim = rgb(0.22, 0.015, 0.003)
 
-pub data Speck { head: Vec2, tail: Vec2 }
+pub data FlyingEmber { head: Vec2, tail: Vec2 }
 
 // `ahead` is how many seconds have passed since that tick.
-pub fn Speck.of(ember: Ember, tick: Size, ahead: F32) -> Speck {
+pub fn FlyingEmber.of(ember: Ember, tick: Size, ahead: F32) -> FlyingEmber {
   share = (clock.seconds(tick - ember.thrown_at) + ahead) / clock.seconds(flight_ticks)
-  Speck { head: along_arc(ember, share), tail: along_arc(ember, max(share - tail_share, 0)) }
+  FlyingEmber { head: along_arc(ember, share), tail: along_arc(ember, max(share - tail_share, 0)) }
 }
 
 fn along_arc(ember: Ember, share: F32) -> Vec2 {
@@ -34,12 +34,12 @@ fn along_arc(ember: Ember, share: F32) -> Vec2 {
 // It's a few pixels wide however far off the view is.
 fn radius(sky: Sky) -> F32 { 0.25 + sky.pixel * 2 }
 
-pub fn Speck.quad(self, sky: Sky) -> Quad {
+pub fn FlyingEmber.quad(self, sky: Sky) -> Quad {
   Quad.square(@head, (@tail - @head).length() + radius(sky) * 2)
 }
 
 // It makes its own light, and has a dark rim so that it shows against gold grass and flames.
-pub fn Speck.color_at(self, pixel: Fragment, sky: Sky) -> Rgba {
+pub fn FlyingEmber.color_at(self, pixel: Fragment, sky: Sky) -> Rgba {
   (at, size) = (pixel.position_2d(), radius(sky))
   outside = limb(at, @head, @tail, size, 0)
   color = glow.mix(heart, smoothstep(size * 0.85, size * 0.5, (at - @head).length()))
@@ -49,7 +49,7 @@ pub fn Speck.color_at(self, pixel: Fragment, sky: Sky) -> Rgba {
 test "an ember arcs from its flame to where it lands" {
   from = terrain.cell_under(vec2(30, 30))
   ember = Ember { from, across: 4, down: -1, burn: 0, thrown_at: 100 }
-  expect Speck.of(ember, 100, 0).head == vec2(30.5, 30.5)
-  expect (Speck.of(ember, 110, 0.025).head - vec2(32.5, 27)).length() < 0.01
-  expect (Speck.of(ember, 120, 0.05).head - vec2(34.5, 29.5)).length() < 0.01
+  expect FlyingEmber.of(ember, 100, 0).head == vec2(30.5, 30.5)
+  expect (FlyingEmber.of(ember, 110, 0.025).head - vec2(32.5, 27)).length() < 0.01
+  expect (FlyingEmber.of(ember, 120, 0.05).head - vec2(34.5, 29.5)).length() < 0.01
 }

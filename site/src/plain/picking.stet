@@ -4,7 +4,7 @@ import ./animal { Animal }
 import ./herds { Herds }
 import ../rules/minds { Species }
 
-// A finger can't aim more finely than this many pixels, however small the animals are drawn.
+// A finger can't point more finely than this many pixels, however small the animals are drawn.
 const finger_pixels: F32 = 20
 
 // But no animal is picked from this many cells away.
@@ -16,8 +16,10 @@ table body_reach(species: Species) -> F32 {
   :gazelle or :impala => 1.5
 }
 
-// The middle of an animal's body is a little above its feet.
-fn cells_from_body(animal: Animal, at: Vec2) -> F32 { animal.distance_to(at + vec2(0, 1.2)) }
+// For a touch, the middle of any animal's body is this many cells above its feet.
+const body_lift: F32 = 1.2
+
+fn cells_from_body(animal: Animal, at: Vec2) -> F32 { animal.distance_to(at + vec2(0, body_lift)) }
 
 spec fn is_in_reach(herds: Herds, who: Size, at: Vec2, cell_pixels: F32) -> Bool {
   cells = cells_from_body(herds.animals[who], at)
