@@ -2,7 +2,7 @@
 // A pixel is counted from the corner of the element that `on` selects.
 import shading { Vec2, vec2 }
 import test_tabs { BrowserTab, css }
-import ./helpers { pixel_of }
+import ./helpers { herd, pixel_of }
 
 pub fn move_mouse(tab: BrowserTab, pixel: Vec2, on: Str = "canvas") {
   tab.point_at(css(on), F64(pixel.x), F64(pixel.y))
@@ -22,6 +22,12 @@ pub fn click_pixel(tab: BrowserTab, pixel: Vec2, on: Str = "canvas") {
 
 // This is for a window of the usual size.
 pub fn click_place(tab: BrowserTab, place: Vec2) { click_pixel(tab, pixel_of(place)) }
+
+// This leaves Watch chosen.
+pub fn watch_gazelle(tab: BrowserTab) {
+  tab.click("Watch")
+  click_place(tab, herd)
+}
 
 // It lands on the first pixel, and slides to each of the others.
 pub fn drag_finger(tab: BrowserTab, pixels: [Vec2], on: Str = "canvas") {

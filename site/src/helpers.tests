@@ -2,9 +2,13 @@
 // shape, so a place on the plain is always at the same place in the window.
 import shading { Vec2, vec2 }
 import test_tabs { BoundingBox, BrowserTab, TestColor, css, open_blank_tab, wait }
+import ./plain/opening
 import ./plain/world { World }
 
 const cell_pixels = 6
+
+// The middle of a herd of gazelles.
+pub const herd = vec2(72, 56)
 
 // The page opens paused, and so shows exactly what `opening.world(seed)` holds.
 pub fn open_plain(
@@ -19,6 +23,9 @@ pub fn open_plain(
 
 // Seed 7, in a window where a cell is ten pixels wide.
 pub fn open_desktop() -> BrowserTab { open_plain(seed: 7, size: (1280, 800)) }
+
+// Seed 7 on a phone. A cell is ten pixels wide at first, and the window's left edge is at 44.5.
+pub fn open_phone() -> BrowserTab { open_plain(seed: 7, size: (390, 800)) }
 
 // The GPU is drawn in software, which is slow, so it only draws when a test asks for a picture.
 pub fn open_browser(size: (Int, Int), has_touch_screen: Bool = false) -> BrowserTab {
@@ -80,6 +87,9 @@ pub fn goes_on_like(tab: BrowserTab, take twin: World) -> Bool {
 
   false
 }
+
+// This is for seed 1.
+pub fn is_untouched(tab: BrowserTab) -> Bool { goes_on_like(tab, opening.world(1)) }
 
 // The count at the Fire button.
 pub fn matches_left(tab: BrowserTab) -> Int {

@@ -1,6 +1,7 @@
 // The card that tells what the watched animal is thinking.
 import icons { Icon }
 import page
+import ./closing
 import ./dodge { Area, Layout, Shift }
 import ./session
 import ./viewport
@@ -22,7 +23,7 @@ fn area_of(selector: Str) -> Area? {
 }
 
 fn close(click: PointerEvent) {
-  viewport.notice_closing(click)
+  closing.notice_click(click)
   session.stop_watching()
 }
 

@@ -3,7 +3,7 @@ import shading { Vec2, vec2 }
 import test_tabs { BoundingBox, BrowserTab, css, wait }
 import ../hand { click_pixel, drag_finger, drag_mouse, pinch_twice_as_close, touch_pixel }
 import ../helpers {
-  draw, matches_left, open_desktop, open_plain, play, use_few_frames, wait_cheaply,
+  draw, matches_left, open_desktop, open_phone, open_plain, play, use_few_frames, wait_cheaply,
 }
 import ../plain/picking
 import ../plain/opening
@@ -23,7 +23,7 @@ fn ring_box(feet: Vec2, window: Vec2, cell_pixels: F32) -> BoundingBox {
 
 test "on a phone, the card keeps off a gazelle and an impala near the bottom of the plain" {
   set_time_limit(8m)
-  (tab, twin) = (open_plain(seed: 7, size: (390, 800)), opening.world(7))
+  (tab, twin) = (open_phone(), opening.world(7))
   tab.click("Watch")
 
   // The second is at (16, 66), once the view has been dragged to the plain's left edge.
@@ -125,7 +125,7 @@ test "on a small phone held sideways, the card can be read however close the vie
 
 test "on an upright phone, the card and a message can both be read" {
   set_time_limit(8m)
-  tab = open_plain(seed: 7, size: (390, 800))
+  tab = open_phone()
   tab.click("Watch")
   touch_pixel(tab, vec2(150, 300))
   touch_pixel(tab, vec2(300, 200))

@@ -1,8 +1,8 @@
 // A few words on how the plain works, and the keys.
 import widgets/dialog { Dialog }
 import widgets/shortcuts
+import ./closing
 import ./toolbar
-import ./viewport
 import ../plain/clock
 import ../plain/matches
 import ../plain/stroke
@@ -17,7 +17,7 @@ pub view Help(on.close) {
   var is_backdrop_pressed = false
 
   fn close(click: PointerEvent) {
-    viewport.notice_closing(click)
+    closing.notice_click(click)
     on.close()
   }
 
@@ -25,7 +25,7 @@ pub view Help(on.close) {
     class="dark help"
     aria-label="How the plain works"
     on.close={on.close()}
-    on.click={if is_on_backdrop(event) { viewport.notice_closing(event) }}
+    on.click={if is_on_backdrop(event) { closing.notice_click(event) }}
     // A pinch may enlarge these words, but not the page around them. A browser ignores a backdrop's
     // `touch-action`.
     on.pointerdown={@is_backdrop_pressed = is_on_backdrop(event)}

@@ -70,24 +70,35 @@ pub fn pass_time(seconds: F32) {
   }
 }
 
+pub type Outcome = closed_card | other
+
 // A tap that does nothing is told why. `cell_pixels` is how wide a cell is drawn.
-pub fn tap(at: Vec2, cell_pixels: F32) {
+pub fn tap(at: Vec2, cell_pixels: F32) -> ignorable Outcome {
   match @tool {
     :rain => @world.bring_rain(at)
-    :fire => match @world.touch_torch(at) {
-      :tried(:caught) | :out_of_reach => {}
-      :tried(:too_short) => toasts.show("There's too little fuel there. Try the gold grass.")
-      :tried(:too_wet) => toasts.show("That grass is too wet to burn.")
-      :no_match => tell_of_next_match()
-    }
-    :watch => watch(at, cell_pixels)
+    :fire => touch_torch(at)
+    :watch => return watch(at, cell_pixels)
+  }
+
+  :other
+}
+
+fn touch_torch(at: Vec2) {
+  match @world.touch_torch(at) {
+    :tried(:caught) | :out_of_reach => {}
+    :tried(:too_short) => toasts.show("There's too little fuel there. Try the gold grass.")
+    :tried(:too_wet) => toasts.show("That grass is too wet to burn.")
+    :no_match => tell_of_next_match()
   }
 }
 
-// With no animal there, it tells of the ground.
-fn watch(at: Vec2, cell_pixels: F32) {
+// With no animal there, it lets go of any that was being watched, and tells of the ground.
+fn watch(at: Vec2, cell_pixels: F32) -> Outcome {
+  had_card = @watched is not none
   @watched = picking.pick(@world.herds, at, cell_pixels)
-  if @watched is none and survey.report(@world, at) is some(words) { toasts.show(words) }
+  if @watched is not none { return :other }
+  if survey.report(@world, at) is some(words) { toasts.show(words) }
+  if had_card { :closed_card } else { :other }
 }
 
 pub fn begin_drag() { (@drag_stroke, @is_drag_told) = (Stroke(), false) }

@@ -3,8 +3,8 @@ import shading { vec2 }
 import test_tabs { BrowserTab, css, wait }
 import ../hand { click_pixel, drag_mouse, pinch_twice_as_close, touch_pixel }
 import ../helpers {
-  figures, goes_on_like, matches_left, open_browser, open_desktop, open_plain, play, use_few_frames,
-  visit_paused,
+  figures, goes_on_like, matches_left, open_browser, open_desktop, open_phone, open_plain, play,
+  use_few_frames, visit_paused,
 }
 import ../plain/terrain
 import ../plain/world { World, after_first_moves }
@@ -98,7 +98,7 @@ test "each drag spends one match, and the one that takes the last isn't refused"
 
 test "on a phone the count is at the Fire button, a screen reader has it, and the help explains" {
   set_time_limit(8m)
-  tab = open_plain(seed: 7, size: (390, 800))
+  tab = open_phone()
   count = tab.bounding_box(css("#matches"))
   expect count.width > 14.0 and count.overlaps(tab.bounding_box("Fire"))
   expect tab.attribute("Fire", "aria-describedby") == "matches"

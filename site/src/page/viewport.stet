@@ -5,6 +5,7 @@ import shading { Camera2d, Vec2, vec2 }
 import extra/gestures { Motion }
 import extra/zoomable/buttons { Buttons }
 import extra/zoomable/zoom { Extent, Zoom }
+import ./closing
 import ./session
 import ../draw/thoughts { ring_center, ring_radius }
 import ../plain/terrain
@@ -14,9 +15,6 @@ const closest = 5.0
 
 // How long a finger waits for a second one before it uses the tool, in milliseconds.
 const pinch_ms = 150.0
-
-// How long the plain ignores presses after a click or a touch closes a panel, in milliseconds.
-const closing_ms = 500.0
 
 // What a touch is for. Once it's a pinch, it stays one until the last of its fingers lifts. An
 // idle one does nothing, unless it becomes a pinch.
@@ -40,9 +38,6 @@ var held_moves = List<Move>()
 
 // When each finger landed, for those that are still down and did so lately.
 var landings = Map<Int, F64>()
-
-// When a click or a touch last closed the help or the card.
-var closed_at: F64? = none
 
 // Whether Enter has been pressed since the plain got the focus.
 var has_heard_enter = false
@@ -142,7 +137,7 @@ fn touch(event: PointerEvent) {
     return
   }
 
-  if @closed_at is some(time) and event.time_stamp - time < closing_ms {
+  if closing.is_too_soon(event) {
     @grip = :idle
     return
   }
@@ -150,12 +145,6 @@ fn touch(event: PointerEvent) {
   @grip = if event.touch { :undecided(event.time_stamp) } else { :tool }
   @held_moves.clear()
   session.begin_drag()
-}
-
-// Call this for a click that closes a panel, or the second half of a double click would use the
-// tool on what was under it. A click that a key has made doesn't count.
-pub fn notice_closing(click: PointerEvent) {
-  if click.click_count > 0 { @closed_at = click.time_stamp }
 }
 
 // The card calls these three, so that a pinch on it is like any other.
@@ -239,9 +228,8 @@ fn lift(event: PointerEvent) {
   if @grip is :undecided(_) and @pointers.count() == 0 { take_up_tool() }
   if not is_tap or @grip != :tool { return }
 
-  had_card = session.watched is not none
-  session.tap(place_at(event.x, event.y), pixels_per_cell())
-  if had_card and session.watched is none { @closed_at = event.time_stamp }
+  outcome = session.tap(place_at(event.x, event.y), pixels_per_cell())
+  if outcome == :closed_card { closing.notice(event) }
 }
 
 // A touch that the browser takes away before it's decided does nothing.

@@ -1,22 +1,17 @@
 import random { Rng }
 import test_tabs { BrowserTab, css, wait }
 import ../hand {
-  click_pixel, click_place, drag_finger, move_mouse, pinch, pinch_and_slip, touch_pixel,
+  click_pixel, drag_finger, move_mouse, pinch, pinch_and_slip, touch_pixel, watch_gazelle,
 }
 import ../helpers {
-  draw, goes_on_like, is_black, matches_left, middle_of, open_desktop, open_plain, pixel_of,
-  use_few_frames,
+  draw, goes_on_like, is_black, is_untouched, matches_left, middle_of, open_desktop, open_phone,
+  open_plain, pixel_of,
 }
 import ../plain/opening
 import ../plain/stroke { Stroke }
 import ../plain/terrain
 
 with test_tabs
-
-// The middle of a herd of gazelles.
-const herd = vec2(72, 56)
-
-fn is_untouched(tab: BrowserTab) -> Bool { goes_on_like(tab, opening.world(1)) }
 
 test "a pinch goes closer, and its last finger sets no fire" {
   set_time_limit(8m)
@@ -29,14 +24,10 @@ test "a pinch goes closer, and its last finger sets no fire" {
 test "a pinch goes on watching the animal" {
   set_time_limit(8m)
   tab = open_plain()
-  tab.click("Watch")
-  click_place(tab, herd)
+  watch_gazelle(tab)
   pinch_and_slip(tab)
   expect tab.texts(css(".animal-card h2")) == ["Gazelle"]
 }
-
-// The plain's cells are ten pixels wide here at first, and the window's left edge is at 44.5.
-fn open_phone() -> BrowserTab { open_plain(seed: 7, size: (390, 800)) }
 
 test "a pinch whose first finger slides before the second lands only zooms" {
   set_time_limit(8m)
@@ -122,8 +113,7 @@ fn straddle(tab: BrowserTab, edit rng: Rng, is_plain_first: Bool) {
 test "a touch with two fingers in 150 ms only moves the view, and the next one uses the tool" {
   set_time_limit(8m)
   (tab, tool) = (open_plain(), each("Fire", "Rain", "Watch"))
-  tab.click("Watch")
-  click_place(tab, herd)
+  watch_gazelle(tab)
   tab.click(tool)
   var rng = random.new(1)
   for _ in 0..8 { fumble(tab, edit rng) }
@@ -212,8 +202,7 @@ test "the keyboard can set a fire in the corner of the plain, and the help says 
 test "the arrow keys let a watched animal go, as a drag does, and the zoom keys don't" {
   set_time_limit(8m)
   tab = open_plain()
-  tab.click("Watch")
-  click_place(tab, herd)
+  watch_gazelle(tab)
   tab.focus(css("canvas"))
   tab.press("+")
   expect tab.count(css(".animal-card")) == 1
@@ -400,8 +389,7 @@ fn is_enlarged_by_pinch(tab: BrowserTab, target: Str, x: F64, y: F64) -> Bool {
 test "only a pinch inside the help enlarges the page" {
   set_time_limit(8m)
   tab = open_plain(size: (768, 480), has_touch_screen: true)
-  tab.click("Watch")
-  click_place(tab, herd)
+  watch_gazelle(tab)
   tab.click("Fire")
   for part in [
     ".tally summary",
@@ -429,8 +417,7 @@ type OnCard = both | first | second
 test "a pinch zooms the plain if any of it is on the card, and goes on watching" {
   set_time_limit(8m)
   tab = open_plain()
-  tab.click("Watch")
-  click_place(tab, herd)
+  watch_gazelle(tab)
   for k, way in OnCard.all {
     tab.click(["Fire", "Rain", "Watch"][k])
     tab.press_in(css("canvas"), "0")
@@ -456,8 +443,7 @@ test "a pinch zooms the plain if any of it is on the card, and goes on watching"
 test "one finger on the card uses no tool, even if it slides onto the plain or the card goes" {
   set_time_limit(8m)
   tab = open_plain()
-  tab.click("Watch")
-  click_place(tab, herd)
+  watch_gazelle(tab)
   for tool in ["Watch", "Rain", "Fire"] {
     tab.click(tool)
     tab.finger_down(css(".animal-card"), 40.0, 60.0)
@@ -478,134 +464,6 @@ test "one finger on the card uses no tool, even if it slides onto the plain or t
   // That finger isn't still counted.
   touch_pixel(tab, vec2(360, 30))
   expect matches_left(tab) == 2
-}
-
-test "a double click on the help's button sets no fire, and a click there a second later does" {
-  set_time_limit(8m)
-  tab = open_plain(seed: 7, size: each((768, 480), (1280, 800)))
-  tab.click("Help")
-  button = tab.bounding_box("Back to the plain")
-  tab.double_click("Back to the plain")
-  expect tab.count(css("dialog")) == 0 and tab.count(css(".toast")) == 0 and matches_left(tab) == 3
-  use_few_frames(tab)
-  wait(1s)
-  click_pixel(tab, middle_of(button))
-  expect matches_left(tab) == 2
-}
-
-test "a double click on the card's button sets no fire and brings no rain" {
-  set_time_limit(8m)
-  tab = open_desktop()
-  tab.click("Watch")
-  touch_pixel(tab, vec2(720, 560))
-  tab.click(each("Fire", "Rain"))
-  tab.double_click("Stop watching")
-  expect tab.count(css(".animal-card")) == 0
-    and tab.count(css(".toast")) == 0
-    and matches_left(tab) == 3
-  expect goes_on_like(tab, opening.world(7))
-}
-
-type Closing = help_button | backdrop | card_button | ground
-
-// Opens a panel, chooses the tool, and closes the panel with the mouse or a finger.
-fn open_and_close(tab: BrowserTab, closing: Closing, tool: Str, is_finger: Bool) {
-  if closing is :help_button | :backdrop {
-    tab.click(tool)
-    tab.click("Help")
-  } else {
-    tab.click("Watch")
-    click_place(tab, herd)
-    expect tab.count(css(".animal-card")) == 1
-    if closing == :card_button { tab.click(tool) }
-  }
-
-  (on, pixel) = match closing {
-    :help_button => ("dialog footer button", vec2(10, 10))
-    :backdrop => ("dialog", vec2(-40, 100))
-    :card_button => (".animal-card button", vec2(10, 10))
-    :ground => ("canvas", vec2(162, 342))
-  }
-
-  if is_finger { touch_pixel(tab, pixel, on: on) } else { click_pixel(tab, pixel, on: on) }
-  expect tab.count(css("dialog, .animal-card")) == 0
-  if closing == :ground { tab.click(tool) }
-}
-
-test "for half a second after any click or touch closes a panel, a press on the plain does nothing" {
-  set_time_limit(8m)
-  (tab, tool) = (open_plain(), each("Fire", "Rain", "Watch"))
-  use_few_frames(tab)
-  for k in 0..8 {
-    closing = Closing.all[k / 2]
-    open_and_close(tab, closing, tool, k % 2 == 0)
-
-    // A press on an animal's lawn, and then a drag through fuel that outlasts the half second.
-    click_place(tab, herd)
-    wait(499ms)
-    if k % 4 < 2 {
-      tab.finger_down(css("canvas"), 300.0, 20.0)
-      wait(200ms)
-      tab.finger_move(css("canvas"), 360.0, 20.0)
-      tab.finger_up()
-    } else {
-      move_mouse(tab, pixel_of(vec2(50, 3)))
-      tab.pointer_down()
-      wait(200ms)
-      move_mouse(tab, pixel_of(vec2(60, 3)))
-      tab.pointer_up()
-    }
-
-    // The last two closings are touches on the water, and each gets its own message.
-    expect tab.texts(css(".toast")) == List.filled(max(k - 5, 0), Text("Nothing grows here."))
-    expect tab.count(css(".animal-card")) == 0 and matches_left(tab) == 3
-  }
-
-  expect is_untouched(tab)
-}
-
-test "the tool works again after just half a second, and at once if a key closed the help" {
-  set_time_limit(8m)
-  tab = open_plain()
-  open_and_close(tab, :help_button, "Fire", false)
-  wait(500ms)
-  click_place(tab, vec2(50, 3))
-  for k, key in ["escape", "enter"] {
-    tab.click("Help")
-    tab.press_in("Back to the plain", key)
-    click_place(tab, vec2(70 + F32(k) * 40, 3))
-  }
-
-  expect matches_left(tab) == 0
-}
-
-test "a pinch still zooms just after a panel has closed" {
-  set_time_limit(8m)
-  tab = open_plain()
-  open_and_close(tab, :card_button, "Fire", true)
-  pinch_and_slip(tab)
-  expect tab.is_enabled("Zoom out") and matches_left(tab) == 3
-}
-
-test "an Enter that closes the help and is held down sets no fire, but one held on the plain does" {
-  set_time_limit(8m)
-  tab = open_plain()
-  tab.press_in(css("canvas"), "up")
-  for key in ["enter", "up", "up", "right", "right", "right", "?"] { tab.press(key) }
-  matches = matches_left(tab)
-  tab.focus("Back to the plain")
-  tab.key_down("enter")
-  expect tab.count(css("dialog")) == 0 and tab.is_focused(css("canvas"))
-  wait(600ms)
-  tab.key_repeat("enter")
-  tab.key_up("enter")
-  expect matches_left(tab) == matches
-
-  tab.key_down("enter")
-  expect matches_left(tab) == matches - 1
-  tab.press("right")
-  tab.key_repeat("enter")
-  expect matches_left(tab) == matches - 2
 }
 
 test "a right click uses no tool and gets no message, and a left click there sets a fire" {
