@@ -6,6 +6,7 @@ import widgets/shortcuts
 import widgets/toasts
 import widgets/tooltips
 import ./draw/painter { Painter, Shot }
+import ./page/camera
 import ./page/card { Card }
 import ./page/help { Help }
 import ./page/session
@@ -98,11 +99,10 @@ task play {
     seconds = F32(min(now - last_frame, 250.0) / 1000.0)
     last_frame = now
     session.pass_time(seconds)
-    viewport.keep_up(seconds)
+    camera.keep_up(seconds)
     graphics.resize_to_display(canvas)
-    camera = viewport.camera()
     painter.draw(canvas, session.world, Shot {
-      camera,
+      camera: camera.framing(),
       ahead: session.ahead,
       open_minds: session.open_minds(),
       watched: session.watched,

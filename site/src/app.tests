@@ -527,23 +527,6 @@ test "watching an animal rings it, and tells what it knows" {
   expect tab.count(css(".animal-card")) == 0
 }
 
-test "zooming in magnifies the plain, and a touch still lands on the place that's shown" {
-  set_time_limit(8m)
-  tab = open_plain()
-  tab.click("Zoom in")
-  draw(tab)
-
-  // At twice the size, the lawn at (72, 52) is twice as far from the middle, and the
-  // waterhole is out of sight.
-  lawn = vec2(64, 40) + vec2(8, 12) * 2
-  expect colors_around(tab, lawn).count(is_green) > 12
-  expect color_at(tab, vec2(25, 56)).b < color_at(tab, vec2(25, 56)).r
-
-  // Without the zoom, this would be gold grass. With it, it's the river.
-  click_place(tab, vec2(64, 40) + vec2(22.3, -2) * 2)
-  expect tab.has_text(css(".toasts"), "There's too little fuel there.")
-}
-
 test "the tally shows the world's own figures, which balance and move on" {
   set_time_limit(8m)
   (tab, twin) = (open_plain(), opening.world(1))

@@ -71,3 +71,7 @@ pub fn pinch_and_slip(tab: BrowserTab) {
 fn slide(tab: BrowserTab, finger: Int, pixel: Vec2, on: Str = "canvas") {
   tab.finger_move(css(on), F64(pixel.x), F64(pixel.y), finger: finger)
 }
+
+pub fn press_keys(tab: BrowserTab, key: Str, times: Int) {
+  for _ in 0..times { tab.press(key) }
+}

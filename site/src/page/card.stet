@@ -1,6 +1,7 @@
 // The card that tells what the watched animal is thinking.
 import icons { Icon }
 import page
+import ./camera
 import ./closing
 import ./dodge { Area, Layout, Shift }
 import ./session
@@ -42,7 +43,7 @@ pub view Card() {
       spare: neighbors.filter(((one, _)) => one.is_spare).map(((_, area)) => area),
     }
 
-    @shift = dodge.shift(layout, Area.around(viewport.ring_around(who)), @shift)
+    @shift = dodge.shift(layout, Area.around(camera.ring_around(who)), @shift)
     @covered = neighbors
       .filter(((_, area)) => not area.is_clear_of(layout.card_at(@shift)))
       .map(((one, _)) => one)
