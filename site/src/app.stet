@@ -9,6 +9,7 @@ import ./draw/painter { Painter, Shot }
 import ./page/camera
 import ./page/card { Card }
 import ./page/help { Help }
+import ./page/presses
 import ./page/session
 import ./page/tally { Tally }
 import ./page/toolbar { Toolbar }
@@ -114,9 +115,9 @@ view Page() {
   <main
     class="dark"
     on.keydown={if @keys.press(event, toolbar.commands) is some(action) { toolbar.perform(action) }}
-    on.pointerdown={viewport.notice_landing(event)}
-    on.pointerup={viewport.notice_leaving(event)}
-    on.pointercancel={viewport.notice_leaving(event)}
+    on.pointerdown={presses.notice_landing(event)}
+    on.pointerup={presses.notice_leaving(event)}
+    on.pointercancel={presses.notice_leaving(event)}
     // This is a pinch on a trackpad, which would enlarge the page.
     on.wheel={if event.ctrl { event.prevent_default() }}
   >

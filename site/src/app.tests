@@ -4,10 +4,11 @@ import ./draw/antelope
 import ./draw/birds
 import ./draw/flying_embers { FlyingEmber }
 import ./draw/trees
-import ./hand { click_pixel, click_place, drag_mouse }
+import ./hand { click_pixel, click_place, drag_mouse, watch_gazelle }
 import ./helpers {
   color_at, color_at_pixel, colors_around, draw, figures, is_black, is_flame, is_gold, is_gray,
-  is_green, is_pink, is_rust, is_white, open_desktop, open_plain, pixel_of, play, wait_cheaply,
+  is_green, is_pink, is_rust, is_white, matches_left, open_desktop, open_plain, pixel_of, play,
+  wait_cheaply,
 }
 import ./plain/picking
 import ./plain/census { Census }
@@ -570,4 +571,43 @@ test "the help opens by its key, and the page fits a phone" {
 test "a browser with no GPU is told why there's nothing to see" {
   set_time_limit(2m)
   expect open_tab("/").is_visible("This page needs WebGPU.")
+}
+
+// Whether the page grows while two fingers spread far apart from a point of the target.
+fn is_enlarged_by_pinch(tab: BrowserTab, target: Str, x: F64, y: F64) -> Bool {
+  (toolbar, corner) = (tab.bounding_box(css(".toolbar")), tab.bounding_box(target))
+  tab.finger_down(target, x - 8.0, y)
+  tab.finger_down(target, x + 8.0, y, finger: 2)
+  tab.finger_move(target, 5.0 - corner.x, 300.0 - corner.y)
+  tab.finger_move(target, 700.0 - corner.x, 300.0 - corner.y, finger: 2)
+  is_enlarged = tab.bounding_box(css(".toolbar")) != toolbar
+  tab.finger_up(2)
+  tab.finger_up()
+  is_enlarged
+}
+
+test "only a pinch inside the help enlarges the page" {
+  set_time_limit(8m)
+  tab = open_plain(size: (768, 480), has_touch_screen: true)
+  watch_gazelle(tab)
+  tab.click("Fire")
+  for part in [
+    ".tally summary",
+    ".ledger",
+    ".toolbar",
+    ".zoom > *",
+    ".animal-card button",
+    ".animal-card",
+  ] {
+    box = tab.bounding_box(css(part))
+    expect not is_enlarged_by_pinch(tab, css(part), box.width / 2.0, box.height / 2.0)
+  }
+
+  expect not is_enlarged_by_pinch(tab, css("canvas"), 380.0, 300.0)
+  expect tab.count(css(".animal-card")) == 1 and matches_left(tab) == 3
+
+  // The first of these is on the backdrop beside it.
+  tab.press("?")
+  expect not is_enlarged_by_pinch(tab, css("dialog"), -40.0, 100.0)
+  expect is_enlarged_by_pinch(tab, css("dialog"), 100.0, 100.0)
 }

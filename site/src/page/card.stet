@@ -4,8 +4,8 @@ import page
 import ./camera
 import ./closing
 import ./dodge { Area, Layout, Shift }
+import ./presses
 import ./session
-import ./viewport
 
 // What may be in the card's way, besides the toolbar. The style sheet hides any that it covers.
 table Neighbor | selector: Str    | is_spare: Bool {
@@ -26,6 +26,11 @@ fn area_of(selector: Str) -> Area? {
 fn close(click: PointerEvent) {
   closing.notice_click(click)
   session.stop_watching()
+}
+
+// The same event, measured from the canvas's corner, so that a pinch on the card is like any other.
+fn on_canvas(event: PointerEvent) -> PointerEvent {
+  PointerEvent { ..event, x: event.client_x, y: event.client_y }
 }
 
 pub view Card() {
@@ -62,14 +67,15 @@ pub view Card() {
 
   // An element that heard both presses and moves would capture the mouse, and take the button's
   // click.
-  <div on.pointermove={viewport.drag_on_card(event)}>
+  <div on.pointermove={presses.drag(on_canvas(event))}>
     <aside
       class="animal-card panel"
       aria-label="The animal that you're watching"
       style.translate="{@shift.across}px {@shift.down}px"
       data-covers={@covered.map(one => one.name).join(" ")}
-      on.pointerdown={viewport.touch_card(event)}
-      on.wheel={viewport.turn_wheel_on_card(event)}
+      on.pointerdown={if event.touch { presses.begin(on_canvas(event), :card) }}
+      // A pinch on a trackpad arrives as the wheel, with Ctrl held.
+      on.wheel={if event.ctrl { camera.turn_wheel(on_canvas(event)) }}
     >
       <h2>{story.name}</h2>
       <button class="ghost icon small" aria-label="Stop watching" on.click={close(event)}>

@@ -1,9 +1,12 @@
 import random
 import shading { Vec2, vec2 }
 import test_tabs { BoundingBox, BrowserTab, css, wait }
-import ../hand { click_pixel, drag_finger, drag_mouse, pinch_twice_as_close, touch_pixel }
+import ../hand {
+  click_pixel, drag_finger, drag_mouse, pinch_twice_as_close, touch_pixel, watch_gazelle,
+}
 import ../helpers {
-  draw, matches_left, open_desktop, open_phone, open_plain, play, use_few_frames, wait_cheaply,
+  draw, is_untouched, matches_left, open_desktop, open_phone, open_plain, play, use_few_frames,
+  wait_cheaply,
 }
 import ../plain/picking
 import ../plain/opening
@@ -171,6 +174,71 @@ test "a pinch on the card brings the plain closer, and one finger there uses no 
   tab.tap(css(".animal-card p.muted"))
   expect matches_left(tab) == 3 and tab.count(css(".toast")) == 0
   expect tab.texts(css(".animal-card h2")) == ["Impala"]
+}
+
+type OnCard = both | first | second
+
+test "a pinch zooms the plain if any of it is on the card, and goes on watching" {
+  set_time_limit(8m)
+  tab = open_plain()
+  watch_gazelle(tab)
+  for k, way in OnCard.all {
+    tab.click(["Fire", "Rain", "Watch"][k])
+    tab.press_in(css("canvas"), "0")
+    wait(200ms)
+    expect tab.is_disabled("Zoom out")
+    for finger in 1..=2 {
+      if way == :both or (way == :first) == (finger == 1) {
+        tab.finger_down(css(".animal-card"), F64(finger) * 40.0, 60.0, finger: finger)
+      } else {
+        tab.finger_down(css("canvas"), 400.0, 100.0, finger: finger)
+      }
+    }
+
+    tab.finger_move(css("canvas"), 20.0, 400.0, finger: if way == :first { 2 } else { 1 })
+    tab.finger_up(2)
+    tab.finger_up()
+    expect tab.is_enabled("Zoom out") and tab.texts(css(".animal-card h2")) == ["Gazelle"]
+  }
+
+  expect matches_left(tab) == 3 and is_untouched(tab)
+}
+
+test "one finger on the card uses no tool, even if it slides onto the plain or the card goes" {
+  set_time_limit(8m)
+  tab = open_plain()
+  watch_gazelle(tab)
+  for tool in ["Watch", "Rain", "Fire"] {
+    tab.click(tool)
+    tab.finger_down(css(".animal-card"), 40.0, 60.0)
+    wait(200ms)
+    tab.finger_move(css("canvas"), 300.0, 20.0)
+    tab.finger_up()
+    expect tab.count(css(".animal-card")) == 1
+  }
+
+  tab.finger_down(css(".animal-card"), 40.0, 60.0)
+  tab.press_in(css("canvas"), "left")
+  expect tab.count(css(".animal-card")) == 0
+  tab.finger_move(css("canvas"), 300.0, 20.0)
+  tab.finger_move(css(".ledger"), 20.0, 20.0)
+  tab.finger_up()
+  expect matches_left(tab) == 3 and is_untouched(tab)
+
+  // That finger isn't still counted.
+  touch_pixel(tab, vec2(360, 30))
+  expect matches_left(tab) == 2
+}
+
+test "scrolling up over the card doesn't zoom, and scrolling up over the plain does" {
+  set_time_limit(8m)
+  tab = open_desktop()
+  tab.click("Watch")
+  click_pixel(tab, vec2(720, 560))
+  tab.scroll_by(css(".animal-card"), 0.0, -400.0)
+  expect tab.is_disabled("Zoom out")
+  tab.scroll_by(css("canvas"), 0.0, -400.0)
+  expect tab.is_enabled("Zoom out")
 }
 
 test "a click on the card's button closes it even if the mouse slips" {

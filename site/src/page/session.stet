@@ -103,19 +103,15 @@ fn watch(at: Vec2, cell_pixels: F32) -> Outcome {
 
 pub fn begin_drag() { (@drag_stroke, @is_drag_told) = (Stroke(), false) }
 
-pub fn drag(from: Vec2, to: Vec2) {
-  match @tool {
-    :rain => @world.drag_shower(from, to)
-    :fire => {
-      wants_match = @world.drag_torch(edit @drag_stroke, from, to)
-      if wants_match and not @is_drag_told {
-        tell_of_next_match()
-        @is_drag_told = true
-      }
-    }
-    :watch => {}
+pub fn drag_torch(from: Vec2, to: Vec2) {
+  wants_match = @world.drag_torch(edit @drag_stroke, from, to)
+  if wants_match and not @is_drag_told {
+    tell_of_next_match()
+    @is_drag_told = true
   }
 }
+
+pub fn drag_shower(from: Vec2, to: Vec2) { @world.drag_shower(from, to) }
 
 fn tell_of_next_match() {
   toasts.show("You're out of matches. The next comes in {@world.matchbox.seconds_to_next()} s.")

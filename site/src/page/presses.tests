@@ -1,7 +1,7 @@
 import random { Rng }
 import shading { vec2 }
 import test_tabs { BrowserTab, css, wait }
-import ../hand { click_pixel, drag_finger, move_mouse, pinch_and_slip, touch_pixel, watch_gazelle }
+import ../hand { drag_finger, move_mouse, pinch_and_slip, touch_pixel, watch_gazelle }
 import ../helpers {
   goes_on_like, is_untouched, matches_left, open_desktop, open_phone, open_plain, pixel_of,
 }
@@ -177,99 +177,6 @@ test "the mouse doesn't wait, and nor does a finger that taps just after another
   expect matches_left(tab) == 0
 }
 
-// Whether the page grows while two fingers spread far apart from a point of the target.
-fn is_enlarged_by_pinch(tab: BrowserTab, target: Str, x: F64, y: F64) -> Bool {
-  (toolbar, corner) = (tab.bounding_box(css(".toolbar")), tab.bounding_box(target))
-  tab.finger_down(target, x - 8.0, y)
-  tab.finger_down(target, x + 8.0, y, finger: 2)
-  tab.finger_move(target, 5.0 - corner.x, 300.0 - corner.y)
-  tab.finger_move(target, 700.0 - corner.x, 300.0 - corner.y, finger: 2)
-  is_enlarged = tab.bounding_box(css(".toolbar")) != toolbar
-  tab.finger_up(2)
-  tab.finger_up()
-  is_enlarged
-}
-
-test "only a pinch inside the help enlarges the page" {
-  set_time_limit(8m)
-  tab = open_plain(size: (768, 480), has_touch_screen: true)
-  watch_gazelle(tab)
-  tab.click("Fire")
-  for part in [
-    ".tally summary",
-    ".ledger",
-    ".toolbar",
-    ".zoom > *",
-    ".animal-card button",
-    ".animal-card",
-  ] {
-    box = tab.bounding_box(css(part))
-    expect not is_enlarged_by_pinch(tab, css(part), box.width / 2.0, box.height / 2.0)
-  }
-
-  expect not is_enlarged_by_pinch(tab, css("canvas"), 380.0, 300.0)
-  expect tab.count(css(".animal-card")) == 1 and matches_left(tab) == 3
-
-  // The first of these is on the backdrop beside it.
-  tab.press("?")
-  expect not is_enlarged_by_pinch(tab, css("dialog"), -40.0, 100.0)
-  expect is_enlarged_by_pinch(tab, css("dialog"), 100.0, 100.0)
-}
-
-type OnCard = both | first | second
-
-test "a pinch zooms the plain if any of it is on the card, and goes on watching" {
-  set_time_limit(8m)
-  tab = open_plain()
-  watch_gazelle(tab)
-  for k, way in OnCard.all {
-    tab.click(["Fire", "Rain", "Watch"][k])
-    tab.press_in(css("canvas"), "0")
-    wait(200ms)
-    expect tab.is_disabled("Zoom out")
-    for finger in 1..=2 {
-      if way == :both or (way == :first) == (finger == 1) {
-        tab.finger_down(css(".animal-card"), F64(finger) * 40.0, 60.0, finger: finger)
-      } else {
-        tab.finger_down(css("canvas"), 400.0, 100.0, finger: finger)
-      }
-    }
-
-    tab.finger_move(css("canvas"), 20.0, 400.0, finger: if way == :first { 2 } else { 1 })
-    tab.finger_up(2)
-    tab.finger_up()
-    expect tab.is_enabled("Zoom out") and tab.texts(css(".animal-card h2")) == ["Gazelle"]
-  }
-
-  expect matches_left(tab) == 3 and is_untouched(tab)
-}
-
-test "one finger on the card uses no tool, even if it slides onto the plain or the card goes" {
-  set_time_limit(8m)
-  tab = open_plain()
-  watch_gazelle(tab)
-  for tool in ["Watch", "Rain", "Fire"] {
-    tab.click(tool)
-    tab.finger_down(css(".animal-card"), 40.0, 60.0)
-    wait(200ms)
-    tab.finger_move(css("canvas"), 300.0, 20.0)
-    tab.finger_up()
-    expect tab.count(css(".animal-card")) == 1
-  }
-
-  tab.finger_down(css(".animal-card"), 40.0, 60.0)
-  tab.press_in(css("canvas"), "left")
-  expect tab.count(css(".animal-card")) == 0
-  tab.finger_move(css("canvas"), 300.0, 20.0)
-  tab.finger_move(css(".ledger"), 20.0, 20.0)
-  tab.finger_up()
-  expect matches_left(tab) == 3 and is_untouched(tab)
-
-  // That finger isn't still counted.
-  touch_pixel(tab, vec2(360, 30))
-  expect matches_left(tab) == 2
-}
-
 test "a right click uses no tool and gets no message, and a left click there sets a fire" {
   set_time_limit(8m)
   tab = open_desktop()
@@ -277,15 +184,4 @@ test "a right click uses no tool and gets no message, and a left click there set
   expect matches_left(tab) == 3 and tab.count(css(".toast")) == 0
   tab.click(css("canvas"))
   expect matches_left(tab) == 2
-}
-
-test "scrolling up over the card doesn't zoom, and scrolling up over the plain does" {
-  set_time_limit(8m)
-  tab = open_desktop()
-  tab.click("Watch")
-  click_pixel(tab, vec2(720, 560))
-  tab.scroll_by(css(".animal-card"), 0.0, -400.0)
-  expect tab.is_disabled("Zoom out")
-  tab.scroll_by(css("canvas"), 0.0, -400.0)
-  expect tab.is_enabled("Zoom out")
 }
