@@ -23,6 +23,26 @@ fn area_of(selector: Str) -> Area? {
   if rect.height > 0.0 { Area.around(rect) } else { none }
 }
 
+// How far the card is moved, and the neighbors that are hidden because it's over them there.
+data Placing { shift: Shift = Shift {}, covered: List<Neighbor> = [] }
+
+// Measures the page, and has dodge.stet choose. Returns none until the card has been laid out.
+fn next_placing(who: Size, now: Shift) -> Placing? {
+  card = try area_of(".animal-card")
+  neighbors = Neighbor.all.filter_map(one => (one, try area_of(one.selector)))
+  layout = Layout {
+    window: Window.size(),
+    home: card.moved(-now.across, -now.down),
+    toolbar: try area_of(".toolbar"),
+    needed: neighbors.filter(((one, _)) => not one.is_spare).map(((_, area)) => area),
+    spare: neighbors.filter(((one, _)) => one.is_spare).map(((_, area)) => area),
+  }
+
+  shift = dodge.shift(layout, Area.around(camera.ring_around(who)), now)
+  covered = neighbors.filter(((_, area)) => not area.is_clear_of(layout.card_at(shift)))
+  Placing { shift, covered: covered.map(((one, _)) => one) }
+}
+
 fn close(click: PointerEvent) {
   closing.notice_click(click)
   session.stop_watching()
@@ -34,31 +54,14 @@ fn on_canvas(event: PointerEvent) -> PointerEvent {
 }
 
 pub view Card() {
-  var shift = Shift {}
-  var covered = List<Neighbor>()
+  var placing = Placing {}
 
-  fn keep_off(who: Size) {
-    card = area_of(".animal-card") else return
-    neighbors = Neighbor.all.filter_map(one => (one, try area_of(one.selector)))
-    layout = Layout {
-      window: Window.size(),
-      home: card.moved(-@shift.across, -@shift.down),
-      toolbar: area_of(".toolbar") else return,
-      needed: neighbors.filter(((one, _)) => not one.is_spare).map(((_, area)) => area),
-      spare: neighbors.filter(((one, _)) => one.is_spare).map(((_, area)) => area),
-    }
-
-    @shift = dodge.shift(layout, Area.around(camera.ring_around(who)), @shift)
-    @covered = neighbors
-      .filter(((_, area)) => not area.is_clear_of(layout.card_at(@shift)))
-      .map(((one, _)) => one)
-  }
-
-  task keep_off_animal {
+  // The animal and the rest of the page can move at any time.
+  task place_on_each_frame {
     run while session.watched is some(who)
 
     loop {
-      keep_off(who)
+      if next_placing(who, @placing.shift) is some(next) { @placing = next }
       _ = await Window.next_frame()
     }
   }
@@ -71,8 +74,8 @@ pub view Card() {
     <aside
       class="animal-card panel"
       aria-label="The animal that you're watching"
-      style.translate="{@shift.across}px {@shift.down}px"
-      data-covers={@covered.map(one => one.name).join(" ")}
+      style.translate="{@placing.shift.across}px {@placing.shift.down}px"
+      data-covers={@placing.covered.map(one => one.name).join(" ")}
       on.pointerdown={if event.touch { presses.begin(on_canvas(event), :card) }}
       // A pinch on a trackpad arrives as the wheel, with Ctrl held.
       on.wheel={if event.ctrl { camera.turn_wheel(on_canvas(event)) }}

@@ -35,6 +35,16 @@ fn Area.overhang(self, window: (Int, Int)) -> Int {
   max(-@left, 0) + max(-@top, 0) + max(@right - window.0, 0) + max(@bottom - window.1, 0)
 }
 
+type Axis = across | down
+
+fn Area.start(self, axis: Axis) -> Int {
+  if axis == :across { @left } else { @top }
+}
+
+fn Area.end(self, axis: Axis) -> Int {
+  if axis == :across { @right } else { @bottom }
+}
+
 // `home` is where the style sheet puts the card. It never covers the toolbar, and only covers
 // what's `needed` if it wouldn't fit otherwise. It may also cover what's `spare` to give its animal
 // room.
@@ -82,8 +92,8 @@ pub fn shift(layout: Layout, animal: Area, now: Shift) -> Shift {
   // It's tried at home, a little way from each thing, and flush with those that it can't cover.
   solid: List<Area> = [animal, layout.toolbar]
   everything = solid + layout.needed + layout.spare
-  acrosses = layout.stops_across(everything, gap) + layout.stops_across(solid, 0) + [0]
-  downs = layout.stops_down(everything, gap) + layout.stops_down(solid, 0) + [0]
+  acrosses = layout.stops(:across, everything, gap) + layout.stops(:across, solid, 0) + [0]
+  downs = layout.stops(:down, everything, gap) + layout.stops(:down, solid, 0) + [0]
 
   // Wherever it fits, it can be slid left and up to a place that's tried.
   prove every across: Int {
@@ -138,37 +148,44 @@ fn Layout.allows(self, choice: Shift, animal: Area) -> Bool {
   @card_at(choice).is_clear_of(animal) and @card_at(choice).is_clear_of(@toolbar)
 }
 
-// The shifts across that leave this much room between the card and the window's side, or an area.
-fn Layout.stops_across(self, areas: [Area], room: Int) -> List<Int> {
-  claim result.has(room - @home.left)
-  claim every area in areas { result.has(area.right + room - @home.left) }
+// The shifts along an axis that leave this much room between the card and an area, on either side
+// of it, or between the card and an edge of the window.
+fn Layout.stops(self, axis: Axis, areas: [Area], room: Int) -> List<Int> {
+  claim result.has(room - @home.start(axis))
+  claim every area in areas { result.has(area.end(axis) + room - @home.start(axis)) }
 
-  areas.map(area => area.left - room - @home.right)
-    + areas.map(area => area.right + room - @home.left)
-    + [room - @home.left, @window.0 - room - @home.right]
+  window = Area { left: 0, top: 0, right: @window.0, bottom: @window.1 }
+  (start, end) = (@home.start(axis), @home.end(axis))
+  areas.map(area => area.start(axis) - room - end)
+    + areas.map(area => area.end(axis) + room - start)
+    + [window.start(axis) + room - start, window.end(axis) - room - end]
 }
 
-fn Layout.stops_down(self, areas: [Area], room: Int) -> List<Int> {
-  claim result.has(room - @home.top)
-  claim every area in areas { result.has(area.bottom + room - @home.top) }
-
-  areas.map(area => area.top - room - @home.bottom)
-    + areas.map(area => area.bottom + room - @home.top)
-    + [room - @home.top, @window.1 - room - @home.bottom]
+// What's wrong with a place. Two are compared a field at a time, so this order is the whole policy:
+// less of one drawback is worth any amount of those below it.
+data Drawbacks {
+  pixels_off_window: Int,
+  needed_covered: Int,
+  // This is 1 if the card has less room from its animal than it wants, and 2 if it has under a
+  // `gap`.
+  crowding: Int,
+  spare_covered: Int,
+  pixels_from_home: Int,
 }
 
-// What's wrong with a place, with the worst first.
-fn Layout.drawbacks(self, choice: Shift, animal: Area, now: Shift) -> (Int, Int, Int, Int, Int) {
+Drawbacks is Ordered
+
+fn Layout.drawbacks(self, choice: Shift, animal: Area, now: Shift) -> Drawbacks {
   card = @card_at(choice)
 
   // It wants more room to move to a place than to stay there, or an animal that's grazing nearby
   // would have it hopping.
-  wanted = [gap, if choice == now { gap } else { gap * 3 }]
-  (
-    card.overhang(@window),
-    @needed.count(area => not card.is_clear_of(area)),
-    wanted.count(room => not card.is_clear_of(animal, room: room)),
-    @spare.count(area => not card.is_clear_of(area)),
-    choice.across.abs() + choice.down.abs(),
-  )
+  wanted = if choice == now { gap } else { gap * 3 }
+  Drawbacks {
+    pixels_off_window: card.overhang(@window),
+    needed_covered: @needed.count(area => not card.is_clear_of(area)),
+    crowding: [gap, wanted].count(room => not card.is_clear_of(animal, room: room)),
+    spare_covered: @spare.count(area => not card.is_clear_of(area)),
+    pixels_from_home: choice.across.abs() + choice.down.abs(),
+  }
 }
