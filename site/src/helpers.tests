@@ -61,7 +61,8 @@ pub fn wait_cheaply(tab: BrowserTab, time: Duration) {
   wait(500ms)
 }
 
-// Lets about this much time pass on the plain, and pauses again. A tiny window makes it cheap.
+// Lets about this much time pass on the plain, and pauses again. A tiny window and few frames make
+// it cheap. A frame is four ticks, and can't be much longer, since the page counts at most 250 ms.
 pub fn play(tab: BrowserTab, time: Duration) {
   window = tab.bounding_box(css("canvas"))
   tab.resize(160, 100)

@@ -2,11 +2,12 @@ import random
 import shading { Vec2, vec2 }
 import test_tabs { BoundingBox, BrowserTab, css, wait }
 import ../hand {
-  click_pixel, drag_finger, drag_mouse, pinch_twice_as_close, touch_pixel, watch_gazelle,
+  click_pixel, click_place, drag_finger, drag_mouse, pinch_twice_as_close, touch_pixel,
+  watch_gazelle,
 }
 import ../helpers {
-  draw, is_untouched, matches_left, open_desktop, open_phone, open_plain, play, use_few_frames,
-  wait_cheaply,
+  color_at, draw, is_untouched, matches_left, open_desktop, open_phone, open_plain, play,
+  use_few_frames, wait_cheaply,
 }
 import ../plain/picking
 import ../plain/opening
@@ -22,6 +23,24 @@ fn ring_box(feet: Vec2, window: Vec2, cell_pixels: F32) -> BoundingBox {
   corner = (feet - vec2(2.3, 3.4) - middle) * cell_pixels + window / 2
   size = F64(cell_pixels) * 4.6
   BoundingBox { x: F64(corner.x), y: F64(corner.y), width: size, height: size }
+}
+
+test "watching an animal rings it, and tells what it knows" {
+  set_time_limit(8m)
+  (tab, twin) = (open_plain(), opening.world(1))
+  who = twin.herds.minds.all.find_last_where(
+    mind => mind.species == :wildebeest and mind.sightings.is_empty()
+  ) else panic("all saw it")
+  body = twin.herds.animals[who].at - vec2(0, 1.1)
+  tab.click("Watch")
+  click_place(tab, body)
+  draw(tab)
+  expect tab.texts(css(".animal-card h2")) == ["Wildebeest"]
+  expect tab.texts(css(".animal-card p"))[0] == "It knows of no burn."
+  expect color_at(tab, body + vec2(2.3, 0)).b > 200
+
+  tab.click("Stop watching")
+  expect tab.count(css(".animal-card")) == 0
 }
 
 test "on a phone, the card keeps off a gazelle and an impala near the bottom of the plain" {
