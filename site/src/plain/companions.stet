@@ -1,7 +1,7 @@
 // Who is around an animal. Its companions are those of its own kind that it can see.
 import shading { Vec2 }
 import ./animal { Animal, amble }
-import ../rules/minds { Errand, Minds, companion_sight }
+import ../rules/minds { Errand, Mind, Minds, companion_sight }
 
 const sight = F32(companion_sight)
 
@@ -10,10 +10,20 @@ const crowd_radius: F32 = 6
 const elbow_room: F32 = 2.4
 
 // Gives `visit` each wanted animal that's no more than 14 cells from this one, and its distance.
-fn look_around(who: Size, animals: [Animal], is_wanted: fn(Size) -> Bool, visit: fn(Size, F32)) {
+// The animal itself is among them.
+fn look_around(
+  minds: Minds,
+  who: Size,
+  animals: [Animal],
+  is_wanted: fn(Mind) -> Bool,
+  visit: fn(Size, F32),
+) {
+  require who < minds.all.size and animals.size == minds.all.size
+
+  body = animals[who]
   for other, animal in animals {
-    if not is_wanted(other) { continue }
-    distance = animals[who].distance_to(animal.at)
+    if not is_wanted(minds.all[other]) { continue }
+    distance = body.distance_to(animal.at)
     if distance <= sight { visit(other, distance) }
   }
 }
@@ -26,11 +36,13 @@ pub fn with_errand(
   animals: [Animal],
   is_wanted: fn(Errand) -> Bool,
 ) -> List<Size> {
+  species = minds.all[who].species
   var found = List<Size>()
   look_around(
+    minds,
     who,
     animals,
-    other => is_wanted(minds.all[other].errand) and are_akin(minds, who, other),
+    mind => is_wanted(mind.errand) and mind.species == species,
     (other, distance) => {
       if distance < sight { found.push(other) }
     },
@@ -39,27 +51,26 @@ pub fn with_errand(
   found
 }
 
-fn are_akin(minds: Minds, who: Size, other: Size) -> Bool {
-  minds.all[other].species == minds.all[who].species
-}
-
 // What an animal sees of the others. `companions` has the places of those of its own kind that are
 // in sight, and `crowd` those that the nearest animals of any kind are taking up.
 pub data Company { companions: List<Vec2> = [], crowd: List<Vec2> = [] }
 
 pub fn Company.of(minds: Minds, who: Size, animals: [Animal]) -> Company {
+  species = minds.all[who].species
   var company = Company {}
   look_around(
+    minds,
     who,
     animals,
-    other => other != who,
+    _ => true,
     (other, distance) => {
+      if other == who { return }
       animal = animals[other]
       if distance < crowd_radius {
         company.crowd.push(if animal.speed > amble { animal.at } else { animal.goal })
       }
 
-      if are_akin(minds, who, other) { company.companions.push(animal.at) }
+      if minds.all[other].species == species { company.companions.push(animal.at) }
     },
   )
 
