@@ -267,7 +267,7 @@ test "a click on the card's button closes it even if the mouse slips" {
   expect tab.count(css(".animal-card")) == 0
 }
 
-test "rain on the first burn halves the wait on a gazelle's card" {
+test "rain on the burn that a gazelle has just seen halves the wait on its card" {
   set_time_limit(8m)
   tab = open_desktop()
   tab.click("Watch")
