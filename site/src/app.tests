@@ -1,7 +1,9 @@
 import shading { vec2 }
 import test_tabs { BrowserTab, css, open_tab }
-import ./hand { watch_gazelle }
-import ./helpers { colors_around, draw, figures, matches_left, open_plain, play, wait_cheaply }
+import ./hand { click_pixel, watch_gazelle }
+import ./helpers {
+  colors_around, draw, figures, matches_left, open_desktop, open_plain, play, wait_cheaply,
+}
 
 with test_tabs
 
@@ -60,4 +62,20 @@ test "only a pinch inside the help enlarges the page" {
 test "a browser with no GPU is told why there's nothing to see" {
   set_time_limit(2m)
   expect open_tab("/").is_visible("This page needs WebGPU.")
+}
+
+test "the example in README.md works as shown" {
+  set_time_limit(8m)
+  tab = open_desktop()
+  tab.click("Watch")
+  click_pixel(tab, vec2(653, 461))
+  expect tab.texts(css(".animal-card h2")) == ["Gazelle"]
+  expect tab.texts(css(".animal-card p"))[0]
+    == "It saw smoke 26 s ago. It won't lead the way for another 6 s."
+
+  tab.click("Rain")
+  click_pixel(tab, vec2(515, 235))
+  play(tab, 200ms)
+  expect tab.texts(css(".animal-card p"))[0]
+    == "It saw smoke 26 s ago, and then rain. The shoots should be up, and it's tempted."
 }
